@@ -1,0 +1,128 @@
+// A question, the rules for moving its answer, and the move itself.
+import ./letters { Place, alphabet_size }
+
+// A range of bytes in the paper as it was read.
+pub data Span { start: Size, end: Size } where start <= end
+
+// The letter at byte `at` of the paper, which stands for the option at `place`.
+pub data Mention { at: Size, place: Place }
+
+// Why an option has to stay where it is.
+pub type Pin = ascending_numbers | unclear_letter(Place) | named_by_position | unclear_layout
+
+pub data Option {
+  text: Span,  // This doesn't include the label, and it identifies the option wherever it moves.
+  mentions: List<Mention> = [],
+  pin: Pin? = none,
+  is_catch_all: Bool = false,  // It speaks of all the options above it, as "none of these" does.
+}
+
+pub data Question {
+  number: Int,
+  options: List<Option>,
+  answer: Place,
+  answer_letters: List<Size> = [],  // These are the bytes at which the paper gives the answer.
+  solution_mentions: List<Mention> = [],
+  is_fixed: Bool = false,
+} where answer < options.size <= alphabet_size
+
+// The two lists point at the same options, letter for letter.
+pub spec fn mean_the_same(
+  before: Question,
+  was: [Mention],
+  after: Question,
+  now: [Mention],
+) -> Bool {
+  now.size == was.size and every i in 0..was.size {
+    now[i].at == was[i].at
+      and if was[i].place < before.options.size {
+        now[i].place < after.options.size
+          and after.options[now[i].place].text == before.options[was[i].place].text
+      }
+  }
+}
+
+// The question has the same options and the same right one, and each letter in an option or in a
+// solution still stands for the same option.
+pub spec fn is_same_in_substance(before: Question, after: Question) -> Bool {
+  after.number == before.number
+    and after.answer_letters == before.answer_letters
+    and after.options.size == before.options.size
+    and after.options[after.answer].text == before.options[before.answer].text
+    and mean_the_same(before, before.solution_mentions, after, after.solution_mentions)
+    and every was in before.options {
+      any now in after.options {
+        now.text == was.text and mean_the_same(before, was.mentions, after, now.mentions)
+      }
+    }
+}
+
+// Nothing has moved that had to stay, and a catch-all has the same options above it.
+pub spec fn keeps_order(before: Question, after: Question) -> Bool {
+  after.options.size == before.options.size and every place, was in before.options {
+    (if before.is_fixed or was.pin is not none or was.is_catch_all {
+      after.options[place].text == was.text
+    })
+      and (if was.is_catch_all {
+        every above in 0..place {
+          any now in 0..place { after.options[now].text == before.options[above].text }
+        }
+      })
+  }
+}
+
+// Returns whether the right option may trade places with the one at `to`.
+pub fn Question.can_move_answer(self, to: Place) -> Bool {
+  if to == @answer { return true }
+  if @is_fixed or to >= @options.size { return false }
+
+  passed = @options[min(to, @answer)..max(to, @answer) + 1]
+  @options[to].pin is none
+    and @options[@answer].pin is none
+    and not passed.any(option => option.is_catch_all)
+}
+
+// Returns every place that the answer may have, including its present one.
+pub fn Question.possible_answers(self) -> List<Place> {
+  claim every place: Place { result.has(place) == @can_move_answer(place) }
+
+  var places = List<Place>()
+  for place in 0..alphabet_size {
+    if @can_move_answer(place) { places.push(place) }
+  }
+
+  places
+}
+
+fn traded(place: Place, first: Place, second: Place) -> Place {
+  if place == first { second } else if place == second { first } else { place }
+}
+
+fn relettered(mentions: [Mention], first: Place, second: Place) -> List<Mention> {
+  mentions.map(mention => Mention { ..mention, place: traded(mention.place, first, second) })
+}
+
+// The right option trades places with the one at `to`, and the others stay.
+pub fn Question.with_answer_at(self, to: Place) -> Question {
+  proved require @can_move_answer(to)
+  claim result.answer == to
+  claim is_same_in_substance(self, result)
+  claim keeps_order(self, result)
+
+  var options = @options.map(option => {
+    Option { ..option, mentions: relettered(option.mentions, @answer, to) }
+  })
+
+  options.swap(@answer, to)
+  solution_mentions = relettered(@solution_mentions, @answer, to)
+  Question { ..self, options, answer: to, solution_mentions }
+}
+
+// Returns whether an option mentions one that comes after it, which is correct but reads badly.
+pub fn Question.looks_ahead(self) -> Bool {
+  for place, option in @options {
+    if option.mentions.any(mention => mention.place > place) { return true }
+  }
+
+  false
+}
