@@ -1,0 +1,103 @@
+// A piece of the paper that knows where it came from, so that it can be rewritten in place.
+import unicode
+
+pub data Excerpt { paper: Str, start: Size, end: Size } where start <= end <= paper.size
+
+// Something at byte `at` that keeps the paper from being read safely.
+pub data Problem { at: Size, message: Text }
+
+const byte_order_mark = "\u{feff}"
+
+pub fn whole(paper: Str) -> Excerpt {
+  start = if paper.starts_with(byte_order_mark) { byte_order_mark.size } else { 0 }
+  Excerpt { paper, start, end: paper.size }
+}
+
+pub fn Excerpt.text(self) -> Str { @paper[@start..@end] }
+
+pub fn Excerpt.from(self, start: Size) -> Excerpt { Excerpt { ..self, start } }
+
+pub fn Excerpt.until(self, end: Size) -> Excerpt { Excerpt { ..self, end } }
+
+// Returns the part that's left once parsing has got as far as `rest`.
+pub fn Excerpt.tail(self, rest: Str) -> Excerpt { @from(@end - rest.size) }
+
+pub fn Excerpt.trim(self) -> Excerpt {
+  rest = @tail(@text().trim_start())
+  rest.until(rest.start + rest.text().trim_end().size)
+}
+
+pub fn Excerpt.is_blank(self) -> Bool { unicode.trim(@text()).is_empty() }
+
+// Returns the columns of white space at the start, with four for a tab.
+pub fn Excerpt.indent(self) -> Int {
+  margin = @text().bytes[..@text().size - @text().trim_start().size]
+  margin.sum(byte => if byte == '\t' { 4 } else { 1 })
+}
+
+pub fn Excerpt.lines(self) -> List<Excerpt> {
+  var lines = List<Excerpt>(), start = @start
+  for line in @text().split('\n') {
+    lines.push(Excerpt { paper: @paper, start, end: start + line.trim_suffix("\r").size })
+    start += line.size + 1
+  }
+
+  lines
+}
+
+// A word, a number or one other character.
+pub data Token {
+  text: Str,
+  lower: Text,
+  at: Size,
+  is_word: Bool,    // Numbers count as words.
+  is_spaced: Bool,  // It's the first token, or white space comes before it.
+  starts_line: Bool,
+}
+
+pub fn Token.end(self) -> Size { @at + @text.size }
+
+// `words` is a list with a space between each two.
+pub fn Token.is_one_of(self, words: Str) -> Bool { words.words().any(word => word == @lower) }
+
+fn is_word_char(char: Char) -> Bool { unicode.is_letter(char) or unicode.is_digit(char) }
+
+// Returns the size of the word at the start of `text`. "v_A", "2.5" and "1/2" are each one word.
+fn word_size(text: Str) -> Size {
+  var size = 0
+  while text.bytes.decode_char(size) is some((char, width)) {
+    is_inside = size > 0 and text.get(size + 1) is some(next) and match char {
+      '_' => next.is_letter() or next.is_digit()
+      '.' | '/' => text[size - 1].is_digit() and next.is_digit()
+      else => false
+    }
+
+    if not is_word_char(char) and not is_inside { break }
+    size += width
+  }
+
+  size
+}
+
+// Markdown's marks for emphasis are left out, so that "**C**" reads as "C".
+pub fn Excerpt.tokens(self) -> List<Token> {
+  var tokens = List<Token>(), at = @start, is_spaced = true, starts_line = true
+  while @paper.bytes[..@end].decode_char(at) is some((char, width)) {
+    is_word = is_word_char(char)
+    text = @paper[at..at + if is_word { word_size(@paper[at..@end]) } else { width }]
+    if char.is_space() or char == '\u{a0}' {
+      is_spaced = true
+      if char == '\n' { starts_line = true }
+    } else if char is not '*' | '_' {
+      tokens.push(Token { text, lower: text.lower_ascii(), at, is_word, is_spaced, starts_line })
+      is_spaced = false
+      starts_line = false
+    }
+
+    at += text.size
+  }
+
+  tokens
+}
+
+pub fn Excerpt.words(self) -> List<Token> { @tokens().filter(token => token.is_word) }
