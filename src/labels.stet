@@ -1,0 +1,131 @@
+// Finds a question's lettered options.
+import ./excerpt { Excerpt }
+import ./letters { Place, place_of }
+
+type Punctuation = brackets | closing_bracket | full_stop
+data Style { punctuation: Punctuation, is_lower: Bool }
+
+// "(A)", "A)" or "A.", in either case. `start` is its first byte, and `rest` is what follows it.
+data Label { place: Place, style: Style, start: Size, rest: Excerpt }
+
+fn label_at(from: Excerpt) -> Label? {
+  text = from.text()
+  inner = text.trim_prefix("(")
+  name = try inner.slice(0, 1)
+  place = try place_of(name)
+  mark = try inner.get(1)
+  punctuation: Punctuation = match (inner.size < text.size, mark) {
+    (true, ')') => :brackets
+    (false, ')') => :closing_bracket
+    (false, '.') if inner.get(2) is none | some(' ' | '\t') => :full_stop
+    else => return none
+  }
+
+  style = Style { punctuation, is_lower: name == name.lower_ascii() }
+  Label { place, style, start: from.start, rest: from.tail(inner[2..]) }
+}
+
+// A label may follow a Markdown bullet.
+fn opening_label(line: Excerpt) -> Label? {
+  label_at(line.tail(line.text().trim_start().trim_prefix("- ").trim_prefix("* ")))
+}
+
+pub fn opens_with_label(line: Excerpt) -> Bool { opening_label(line) is not none }
+
+fn Label.follows(self, previous: Label) -> Bool {
+  @style == previous.style and @place == previous.place + 1
+}
+
+// Options that share a line have a tab or two spaces between them, which tells the label in
+// "(a) 1  (b) 2" from the mention in "(a) Both (b) and (c)".
+fn next_on_line(previous: Label) -> Label? {
+  rest = previous.rest.trim()
+  for at in rest.start + 1..rest.end {
+    before = rest.paper.bytes[..at]
+    if before.ends_with("\t") or before.ends_with("  ") {
+      if label_at(rest.from(at)) is some(label) and label.follows(previous) { return label }
+    }
+  }
+
+  none
+}
+
+// Finds a label that's out of sequence, as in a list that runs down two columns.
+fn hides_label(option: Excerpt, style: Style, option_count: Int) -> Bool {
+  option.tokens().any(token => {
+    token.is_spaced
+      and label_at(option.from(token.at)) is some(label)
+      and label.style == style
+      and label.place == option_count
+  })
+}
+
+pub data Layout {
+  stem: Excerpt,
+  options: List<Excerpt>,  // These leave out the labels.
+  after: Excerpt,
+  is_lower: Bool,
+  is_clear: Bool,  // If it's false, what belongs to each option is only a guess.
+}
+
+// An option as it's being read. `indent` is that of the line with its label.
+data Item { label: Label, end: Size, indent: Int }
+
+// The options are the last list that starts at A, since the stem may have lettered statements.
+// Returns none if there aren't at least two.
+pub fn find_options(body: Excerpt) -> Layout? {
+  var items = List<Item>(), stem_end = body.start, styles = List<Style>()
+  var is_clear = true, is_after_blank = false, has_stray_line = false
+  for line in body.lines() {
+    if line.is_blank() {
+      is_after_blank = true
+      continue
+    }
+
+    var label = opening_label(line)
+    if label is some(first) and first.place == 0 {
+      // Two lists with the same labels may be two questions, or one in two languages.
+      is_clear = not styles.has(first.style)
+      styles.push(first.style)
+      items.clear()
+      stem_end = line.start
+      has_stray_line = false
+    } else if label is some(next) and items.last() is some(last) and next.follows(last.label) {
+      if has_stray_line { is_clear = false }
+    } else {
+      label = none
+      if edit items.last() is some(last) {
+        is_indented = line.indent() > last.indent
+        if is_indented and not is_after_blank and not has_stray_line {
+          last.end = line.end
+        } else {
+          // Only an unindented paragraph is plainly not part of the option above it.
+          if not has_stray_line and (is_indented or not is_after_blank) { is_clear = false }
+          if opens_with_label(line) { is_clear = false }
+          has_stray_line = true
+        }
+      }
+    }
+
+    while label is some(found) {
+      label = next_on_line(found)
+      items.push(Item { label: found, end: label?.start else line.end, indent: line.indent() })
+    }
+
+    is_after_blank = false
+  }
+
+  if items.size < 2 { return none }
+  style = items[0].label.style
+  options = items.map(item => item.label.rest.until(item.end).trim())
+  Layout {
+    stem: body.until(stem_end),
+    options,
+    after: body.from(items[items.size - 1].end),
+    is_lower: style.is_lower,
+    is_clear: is_clear
+      and options.all(
+        option => not option.is_blank() and not hides_label(option, style, items.size)
+      ),
+  }
+}
