@@ -1,0 +1,137 @@
+// Divides a paper into its numbered questions, its answer key and its numbered solutions.
+import ./excerpt { Excerpt, Problem }
+import ./labels
+import ./letters { place_of }
+
+// A numbered question or solution. Its text starts after the number, and runs to the next one.
+pub data Entry { number: Int, text: Excerpt }
+
+pub data Outline { questions: List<Entry>, key_lines: List<Excerpt>, solutions: List<Entry> }
+
+table Section | noun: Str  | prefixes: Str {
+  questions   | "question" | "question ques que q"
+  key         | "answer"   | ""
+  solutions   | "solution" | "question ques que q solution soln sol answer ans"
+}
+
+const decoration = ascii_set(" \t#*_")
+const digits = ascii_set("0123456789")
+const full_stop_or_space = ascii_set(". ")
+
+// Recognizes headings such as "Answer Key" and "## Hints and Solutions".
+fn section_opened_by(line: Excerpt) -> Section? {
+  words = line.words()
+  heading_words = "answer answers key keys solutions explanations hints and with worked detailed"
+  if not words.all(word => word.is_one_of(heading_words)) { return none }
+  if line.text().trim_end().ends_with(".") { return none }  // It's the end of a wrapped sentence.
+  if words.any(word => word.is_one_of("solutions explanations hints")) { return :solutions }
+  if words.any(word => word.is_one_of("answers key keys")) { :key } else { none }
+}
+
+// The start of an entry. It has a prefix if it's written like "Q7" and not like "7.".
+data Opening { entry: Entry, has_prefix: Bool, line: Excerpt }
+
+fn opening(line: Excerpt, section: Section) -> Opening? {
+  var text = line.text().trim_start_chars(decoration)
+  prefix = section.prefixes.words().first_where(word => text.lower_ascii().starts_with(word))
+  if prefix is some(word) {
+    text = text[word.size..].trim_start_chars(full_stop_or_space)
+  }
+
+  after_number = text.trim_start_chars(digits)
+  number = try text[..text.size - after_number.size].to_int()
+
+  rest = after_number.trim_start_chars(decoration)
+  if rest.get(0) is some('.' | ')' | ':') and after_number.get(0) != ' ' {
+    if rest.get(1) is some('0'..='9') { return none }  // It's a decimal or a ratio.
+    entry = Entry { number, text: line.tail(rest[1..]) }
+    return Opening { entry, has_prefix: prefix is not none, line }
+  }
+
+  // "Q1 = 2 C" and "Question 1 is similar" start nothing.
+  if prefix is none or rest.get(0) is not none | some('A'..='Z' | '(' | '[') { return none }
+  Opening { entry: Entry { number, text: line.tail(rest) }, has_prefix: true, line }
+}
+
+// Numbered lists inside an entry are told apart by its prefix, or else by being indented.
+fn openings(lines: [Excerpt], section: Section) -> List<Opening> {
+  found = lines.filter_map(line => opening(line, section))
+  if found.any(each => each.has_prefix) { return found.filter(each => each.has_prefix) }
+  margin = found.first()?.line.indent() else return []
+  found.filter(each => each.line.indent() <= max(margin, 1))
+}
+
+fn entries(lines: [Excerpt], section: Section) -> List<Entry> {
+  starts = openings(lines, section)
+  var found = List<Entry>()
+  for at, start in starts {
+    entry = start.entry
+    if found.last() is some(previous) and entry.number <= previous.number {
+      if section == :questions and are_instructions(found) {
+        found.clear()
+      } else {
+        message = "{section.noun} {entry.number} comes after {section.noun} {previous.number}. "
+          + "Numbers have to rise through the paper, so indent any other numbered list"
+        fail Problem { at: start.line.start, message }
+      }
+    }
+
+    end = starts.get(at + 1)?.line.start else lines[lines.size - 1].end
+    found.push(Entry { ..entry, text: entry.text.until(end) })
+  }
+
+  found
+}
+
+// A numbered list that has no options and ends with a blank line isn't the questions.
+fn are_instructions(list: [Entry]) -> Bool {
+  last_lines = list[list.size - 1].text.lines()
+  last_lines.size > 2
+    and last_lines[last_lines.size - 2].is_blank()
+    and not list.any(entry => entry.text.lines().any(labels.opens_with_label))
+}
+
+fn has_letter(line: Excerpt) -> Bool {
+  words = line.words()
+  is_heading = words.first() is some(first) and first.is_one_of("section part")
+  not is_heading and words.any(word => place_of(word.text) is not none)
+}
+
+// Solutions that weren't recognized would keep their old letters, so they're refused.
+fn solution_entries(lines: [Excerpt]) -> List<Entry> {
+  found = entries(lines, :solutions)
+  for line in lines {
+    if found.first() is some(first) and line.end >= first.text.start { break }
+    if has_letter(line) {
+      message = "this isn't part of any solution. Start each one like \"7.\" or \"Q7.\", all alike"
+      fail Problem { at: line.start, message }
+    }
+  }
+
+  found
+}
+
+pub fn outline(paper: Str) -> Outline {
+  var question_lines = List<Excerpt>(), key_lines = List<Excerpt>()
+  var solution_lines = List<Excerpt>(), solutions = List<Entry>()
+  var section = Section.questions, has_seen_options = false
+  for line in excerpt.whole(paper).lines() {
+    // Before the first question, "Solutions" is the name of a chapter in chemistry.
+    if has_seen_options and section_opened_by(line) is some(next) {
+      solutions.append(solution_entries(solution_lines))
+      solution_lines.clear()
+      section = next
+      continue
+    }
+
+    if labels.opens_with_label(line) { has_seen_options = true }
+    match section {
+      :questions => question_lines.push(line)
+      :key => key_lines.push(line)
+      :solutions => solution_lines.push(line)
+    }
+  }
+
+  solutions.append(solution_entries(solution_lines))
+  Outline { questions: entries(question_lines, :questions), key_lines, solutions }
+}

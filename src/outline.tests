@@ -1,0 +1,44 @@
+const options = "\n(A) x\n(B) y\n"
+
+fn numbers(paper: Str) -> List<Int> { outline(paper).questions.map(entry => entry.number) }
+
+test "a paper has questions, a key and solutions" {
+  found = outline("Title\n1. Why?{options}\n## Answer Key\n1. A\nSOLUTIONS:\n1) Because.\nMore.")
+  expect found.questions.map(entry => entry.text.text()) == [" Why?{options}"]
+  expect found.key_lines.map(line => line.text()) == ["1. A"]
+  expect found.solutions.map(entry => entry.text.text()) == [" Because.\nMore."]
+}
+
+test "each way of numbering" {
+  start = each("7.", "7)", "**7.**", "### 7.", "Q7", "Q.7", "Q 7:", "Ques. 7.", "Question 7")
+  expect numbers("{start} Why?{options}") == [7]
+  expect outline(
+    "7. Why?{options}Solutions\n{each("Sol. 7", "Solution 7:", "Ans 7.")} So."
+  ).solutions.size == 1
+}
+
+test "other numbers start nothing" {
+  line = each("2.5 kg", "2:1", "2 kg", "  2. Step", "99999999999999999999. x", "Q2 = 5", "Q2 is")
+  expect numbers("1. Why?\n{line}{options}") == [1]
+  expect numbers("Q1. Which?\n1. This\n2. That{options}Q2. Why?") == [1, 2]
+  expect numbers(" 9. Why?{options}10. Why?") == [9, 10]
+}
+
+test "numbered instructions and a chapter called Solutions come before the questions" {
+  expect numbers("Solutions\n1. Be quiet.\n2. Be quick.\n\n1. Why?{options}") == [1]
+}
+
+test "the end of a sentence isn't a heading" {
+  expect numbers("1. Why?{options}2. Mix the two\nsolutions.{options}3. Why?") == [1, 2, 3]
+}
+
+test "numbers that don't rise are refused" {
+  expect outline("1. Why?{options}\n1. Why?{options}") fails Problem { at: 21, .. }
+  expect outline("1. Which?\n1. This\n2. That{options}") fails Problem { at: 10, .. }
+  expect outline("1. Why?{options}Solutions\n1. So.\n1. Step") fails Problem { .. }
+}
+
+test "solutions that are numbered in an unknown way are refused" {
+  expect outline("1. Why?{options}Solutions\n[1] Option B.") fails Problem { at: 30, .. }
+  expect outline("1. Why?{options}Solutions\nTest 3\nSection A\n1. So.").solutions.size == 1
+}
