@@ -91,7 +91,7 @@ pub fn leading_answer(text: Excerpt) -> Answer? {
 
   next = tokens.get(at + 1) else return :letter(mention)
   is_alone = next.is_one_of(") ] . , : ; – —")
-    or next.is_spaced and next.is_one_of("( - is as because since")
+    or next.is_spaced and next.is_one_of("( [ - is as because since")
   if is_alone { :letter(mention) } else { none }
 }
 

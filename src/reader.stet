@@ -1,0 +1,125 @@
+// Reads a whole paper.
+import ./answers { Answer }
+import ./excerpt { Excerpt, Problem }
+import ./labels { Layout }
+import ./letters { letter }
+import ./outline { Entry }
+import ./parts { Part }
+import ./question { Mention, Option, Question, Span }
+
+// Why a question is left as it is, and isn't counted.
+pub table Omission | explanation: Str {
+  no_options       | "no lettered options were found"
+  no_answer        | "no answer letter was found"
+  no_single_answer | "its answer isn't a single letter"
+}
+
+pub data Omitted { number: Int, omission: Omission }
+pub data Paper { questions: List<Question>, omitted: List<Omitted> }
+
+// All that the paper says about one question. The first part is the question itself.
+data Dossier {
+  number: Int,
+  parts: List<Part>,
+  answers: List<Answer>,
+  opening_letters: List<Mention> = [],
+}
+
+fn no_such_question(at: Size, number: Int) -> Problem {
+  Problem { at, message: "the paper has no question {number}" }
+}
+
+fn gather(text: Str) -> Map<Int, Dossier> {
+  found = outline.outline(text)
+  var dossiers = Map<Int, Dossier>()
+  for entry in found.questions {
+    divided = parts.divide(entry.text, :question)
+    number = entry.number
+    dossiers[number] = Dossier { number, parts: divided.parts, answers: divided.answers }
+  }
+
+  for line in found.key_lines {
+    for entry in answers.read_key_line(line) {
+      edit dossier = dossiers.get(entry.number) else fail no_such_question(entry.at, entry.number)
+      dossier.answers.push(entry.answer)
+    }
+  }
+
+  for entry in found.solutions {
+    at = entry.text.start
+    edit dossier = dossiers.get(entry.number) else fail no_such_question(at, entry.number)
+    divided = parts.divide(entry.text, :solution)
+    dossier.parts.extend(divided.parts)
+    dossier.answers.extend(divided.answers)
+    if answers.opening_letter(entry.text.lines()[0]) is some(mention) {
+      dossier.opening_letters.push(mention)
+    }
+  }
+
+  dossiers
+}
+
+// Returns the letters that give the answer, which all agree. A solution may open with a wrong
+// option in order to rule it out, so its first letter is the answer only if nothing contradicts it.
+fn Dossier.answer_letters(self, option_count: Int) -> List<Mention> {
+  var stated = @answers.filter_map(answer => if answer is :letter(one) { some(one) } else { none })
+  first = stated.first() else @opening_letters.first() else return []
+  name = letter(first.place)
+  if first.place >= option_count {
+    fail Problem { at: first.at, message: "question {@number} has no option {name}" }
+  }
+
+  if stated.first_where(other => other.place != first.place) is some(other) {
+    message = "question {@number} is answered {letter(other.place)} here, but {name} elsewhere"
+    fail Problem { at: other.at, message }
+  }
+
+  for opening in @opening_letters {
+    if opening.place == first.place { stated.push_unique(opening) }
+  }
+
+  stated
+}
+
+fn Dossier.is_marked_fixed(self) -> Bool {
+  @parts.any(part => part.text.text().lower_ascii().contains("[fixed]"))
+}
+
+fn Dossier.question(self, layout: Layout, answer_letters: [Mention]) -> Question {
+  options = layout.options.map(text => Option {
+    text: Span { start: text.start, end: text.end },
+    pin: if layout.is_clear { none } else { :unclear_layout },
+  })
+
+  Question {
+    number: @number,
+    options,
+    answer: answer_letters[0].place,
+    answer_letters: answer_letters.map(mention => mention.at),
+    is_fixed: @is_marked_fixed(),
+  }
+}
+
+pub fn read_paper(text: Str) -> Paper {
+  var questions = List<Question>(), omitted = List<Omitted>()
+  for number, dossier in gather(text) {
+    layout = labels.find_options(dossier.parts[0].text) else {
+      omitted.push(Omitted { number, omission: :no_options })
+      continue
+    }
+
+    if dossier.answers.has(:other) {
+      omitted.push(Omitted { number, omission: :no_single_answer })
+      continue
+    }
+
+    answer_letters = dossier.answer_letters(layout.options.size)
+    if answer_letters.is_empty() {
+      omitted.push(Omitted { number, omission: :no_answer })
+    } else {
+      questions.push(dossier.question(layout, answer_letters))
+    }
+  }
+
+  Paper { questions, omitted }
+}
