@@ -69,7 +69,13 @@ pub data Layout {
 }
 
 // An option as it's being read. `indent` is that of the line with its label.
-data Item { label: Label, end: Size, indent: Int }
+data Item { label: Label, end: Size, indent: Int, shares_line: Bool }
+
+// An option of several lines only fits under a label that starts a line at the same indent.
+fn are_interchangeable(items: [Item], options: [Excerpt]) -> Bool {
+  not options.any(option => option.text().has('\n'))
+    or items.all(item => item.indent == items[0].indent and not item.shares_line)
+}
 
 // The options are the last list that starts at A, since the stem may have lettered statements.
 // Returns none if there aren't at least two.
@@ -109,7 +115,8 @@ pub fn find_options(body: Excerpt) -> Layout? {
 
     while label is some(found) {
       label = next_on_line(found)
-      items.push(Item { label: found, end: label?.start else line.end, indent: line.indent() })
+      end = label?.start else line.end
+      items.push(Item { label: found, end, indent: line.indent(), shares_line: end < line.end })
     }
 
     is_after_blank = false
@@ -124,6 +131,7 @@ pub fn find_options(body: Excerpt) -> Layout? {
     after: body.from(items[items.size - 1].end),
     is_lower: style.is_lower,
     is_clear: is_clear
+      and are_interchangeable(items, options)
       and options.all(
         option => not option.is_blank() and not hides_label(option, style, items.size)
       ),

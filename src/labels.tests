@@ -45,6 +45,7 @@ test "a layout that could be misread is unclear" {
     "Why?\n(A) one\n\nmore\n(B) two",
     "Why?\n(A) one\n(B) two\n\n    more",
     "Why?\n(A) one\n(B) two\n\n(D) four",
+    "Why?\n(A) one  (B) two\n    more",
     "Why?\n(A)\n(B) two",
     "Why?\n(a) 1  (c) 3\n(b) 2  (d) 4",
     "Why?\n(a) 1\n(b) 2\n(c) 3 (d) 4",
