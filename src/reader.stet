@@ -3,6 +3,7 @@ import ./answers { Answer }
 import ./excerpt { Excerpt, Problem }
 import ./labels { Layout }
 import ./letters { letter }
+import ./numbers
 import ./outline { Entry }
 import ./parts { Part }
 import ./question { Mention, Option, Question, Span }
@@ -86,10 +87,13 @@ fn Dossier.is_marked_fixed(self) -> Bool {
 }
 
 fn Dossier.question(self, layout: Layout, answer_letters: [Mention]) -> Question {
-  options = layout.options.map(text => Option {
-    text: Span { start: text.start, end: text.end },
-    pin: if layout.is_clear { none } else { :unclear_layout },
-  })
+  var options =
+    layout.options.map(text => Option { text: Span { start: text.start, end: text.end } })
+  is_ascending = numbers.are_ascending(layout.options)
+  for place, text in layout.options {
+    if is_ascending and numbers.is_number(text) { options[place].pin = :ascending_numbers }
+    if not layout.is_clear { options[place].pin = :unclear_layout }
+  }
 
   Question {
     number: @number,

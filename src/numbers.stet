@@ -1,0 +1,89 @@
+// Decides whether a question's options are numbers in ascending order.
+import unicode
+import ./excerpt { Excerpt, Token }
+
+// An option's first number, and the wording on each side of it.
+data Quantity { before: Text, value: F64?, after: Text }
+
+const number_words = "zero one two three four five six seven eight nine ten eleven twelve"
+const other_number_words = """
+  thirteen fourteen fifteen sixteen seventeen eighteen nineteen twenty thirty forty fifty sixty
+  seventy eighty ninety hundred thousand infinite infinity half
+  """
+const digits = ascii_set("0123456789")
+const digits_and_point = ascii_set("0123456789.")
+
+// The digits in "CO₂" and "H2O" aren't numbers, but those in "Rs5" are.
+fn number_start(tokens: [Token], at: Size) -> Size? {
+  token = tokens[at]
+  if token.lower.starts_with("rs") and token.text.get(2) is some('0'..='9') { return token.at + 2 }
+  if not token.is_spaced and tokens[at - 1].is_word { return none }
+  first = token.text.char_list()[0]
+  is_number = unicode.category(first).label.starts_with("N") or first is 'π' | '∞'
+  if is_number { token.at } else { none }
+}
+
+// Splits "1,200.5 kg" or "3/4 kg" into its value and the rest. Commas may be in the Indian style.
+fn split_value(text: Str) -> (F64?, Str) {
+  var rest = text.trim_start_chars(digits_and_point)
+  while rest.strip_prefix(",") is some(group) {
+    size = group.bytes.skip(0, digits)
+    if size != 3 and not (size == 2 and group.get(2) == ',') { break }
+    rest = group.trim_start_chars(digits_and_point)
+  }
+
+  value = text[..text.size - rest.size].replace(",", "").trim_suffix(".").to_float()
+  if value is some(top) and rest.strip_prefix("/") is some(below) {
+    after = below.trim_start_chars(digits)
+    if below[..below.size - after.size].to_float() is some(bottom) { return (top / bottom, after) }
+  }
+
+  (value, rest)
+}
+
+fn quantity(option: Excerpt) -> Quantity? {
+  tokens = option.tokens()
+  first = try tokens.first()
+  if first.is_one_of(number_words) or first.is_one_of(other_number_words) {
+    value = number_words.words().list().find(first.lower).map(number => F64(number))
+    return Quantity { before: "", value, after: option.from(first.end()).text().trim() }
+  }
+
+  var start =
+    try List.filled_by(tokens.size, at => number_start(tokens, at)).filter_map(at => at).first()
+  lead = option.until(start).text()
+  if lead.ends_with(".") and not lead.lower_ascii().ends_with("rs.") { start -= 1 }
+  (size, after) = split_value(option.from(start).text())
+  wording = option.until(start).text().replace("−", "-").replace("–", "-")
+  before = wording.trim().trim_suffix("+")
+  is_negative = before.ends_with("-")
+  Quantity {
+    before: before.trim_suffix("-").trim(),
+    value: size.map(number => if is_negative { -number } else { number }),
+    after: after.trim(),
+  }
+}
+
+// Only numbers with the same wording are compared, and not where a larger one means less, as it
+// does in "π/4", "-√3" and "300 BC".
+fn Quantity.is_surely_above(self, other: Quantity) -> Bool {
+  is_comparable = @before == other.before
+    and @after == other.after
+    and not (@before.has('/') or @before.has('-') or @before.contains("frac"))
+    and not @after.replace(".", "").starts_with("BC")
+  is_comparable and @value is some(mine) and other.value is some(theirs) and mine > theirs
+}
+
+pub fn is_number(option: Excerpt) -> Bool { quantity(option) is not none }
+
+// Numbers that can't be compared, such as "500 g" and "1 kg", are taken to be ascending, since
+// leaving them does less harm than shuffling them. At least half the options have to be numbers.
+pub fn are_ascending(options: [Excerpt]) -> Bool {
+  quantities = options.filter_map(quantity)
+  if quantities.size < 2 or 2 * quantities.size < options.size { return false }
+  for at, later in quantities {
+    if quantities[..at].any(earlier => earlier.is_surely_above(later)) { return false }
+  }
+
+  true
+}
