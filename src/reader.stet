@@ -6,7 +6,8 @@ import ./letters { letter }
 import ./numbers
 import ./outline { Entry }
 import ./parts { Part }
-import ./question { Mention, Option, Question, Span }
+import ./positions { is_catch_all }
+import ./question { Mention, Option, Pin, Question, Span }
 
 // Why a question is left as it is, and isn't counted.
 pub table Omission | explanation: Str {
@@ -86,15 +87,42 @@ fn Dossier.is_marked_fixed(self) -> Bool {
   @parts.any(part => part.text.text().lower_ascii().contains("[fixed]"))
 }
 
-fn Dossier.question(self, layout: Layout, answer_letters: [Mention]) -> Question {
-  var options =
-    layout.options.map(text => Option { text: Span { start: text.start, end: text.end } })
-  is_ascending = numbers.are_ascending(layout.options)
-  for place, text in layout.options {
-    if is_ascending and numbers.is_number(text) { options[place].pin = :ascending_numbers }
-    if not layout.is_clear { options[place].pin = :unclear_layout }
+fn Dossier.names_positions(self, layout: Layout) -> Bool {
+  for place, option in layout.options {
+    if positions.points_at_neighbors(option, place) { return true }
   }
 
+  @parts.any(part => match part.role {
+    :question | :aside => positions.names_option_by_position(part.text)
+    :solution => positions.solution_names_position(part.text)
+  })
+}
+
+// Returns the options with the pins that their order and layout call for.
+fn Dossier.options(self, layout: Layout) -> List<Option> {
+  is_ascending = numbers.are_ascending(layout.options.filter(text => not is_catch_all(text)))
+  names_positions = @names_positions(layout)
+  layout.options.map(text => {
+    pin: Pin? = if not layout.is_clear {
+      :unclear_layout
+    } else if is_ascending and numbers.is_number(text) {
+      :ascending_numbers
+    } else if names_positions {
+      :named_by_position
+    } else {
+      none
+    }
+
+    Option {
+      text: Span { start: text.start, end: text.end },
+      pin,
+      is_catch_all: is_catch_all(text),
+    }
+  })
+}
+
+fn Dossier.question(self, layout: Layout, answer_letters: [Mention]) -> Question {
+  options = @options(layout)
   Question {
     number: @number,
     options,

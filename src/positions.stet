@@ -1,0 +1,79 @@
+// Finds wording that depends on where options stand, without naming their letters.
+import ./excerpt { Excerpt, Token }
+
+const quantifiers = "none all both neither either any more nota"
+const others = "above below these those them foregoing preceding following aforementioned"
+const catch_all_words = """
+  of the than one two three four is are option options choice choices answer answers statement
+  statements given mentioned listed correct incorrect true false right wrong
+  """
+
+// These speak of no option, but by custom they come after the real answers.
+const give_ups: List<Text> = [
+  "be determined",
+  "be said",
+  "t say",
+  "cannot say",
+  "data in",
+  "data is in",
+  "insufficient data",
+  "insufficient information",
+  "not enough information",
+  "not attempted",
+]
+
+// Returns whether the option is like "None of the above", "All of these" or "Neither".
+pub fn is_catch_all(option: Excerpt) -> Bool {
+  words = option.words()
+  first = words.first() else return false
+  is_whole_phrase = first.is_one_of(quantifiers)
+    and words[1..].all(word => word.is_one_of(others) or word.is_one_of(catch_all_words))
+  if is_whole_phrase { return true }
+
+  for at, word in words {
+    rest = words[at + 1..].first_items(4).first_where(next => not next.is_one_of("of the than one"))
+    if word.is_one_of(quantifiers) and rest is some(next) and next.is_one_of(others) { return true }
+  }
+
+  text = words.map(word => word.lower).join(" ")
+  words.size <= 8 and give_ups.any(phrase => text.contains(phrase))
+}
+
+fn has_pair(words: [Token], firsts: Str, seconds: Str) -> Bool {
+  for at in 1..words.size {
+    if words[at - 1].is_one_of(firsts) and words[at].is_one_of(seconds) { return true }
+  }
+
+  false
+}
+
+const option_nouns = "option options choice choices alternative alternatives"
+const ordinals = "first second third fourth fifth last 1st 2nd 3rd 4th 5th"
+
+// Returns whether the text has words such as "the third option" or "option 3".
+pub fn names_option_by_position(text: Excerpt) -> Bool {
+  words = text.words().filter(word => not word.is_one_of("two three no number"))
+  has_pair(words, ordinals, option_nouns)
+    or has_pair(words, "final next previous preceding top bottom middle", option_nouns)
+    or has_pair(words, option_nouns, "1 2 3 4 5 one i ii iii iv")
+}
+
+// A solution may also leave out the noun, as in "the first one" or "the last is wrong".
+pub fn solution_names_position(solution: Excerpt) -> Bool {
+  names_option_by_position(solution)
+    or has_pair(solution.words(), ordinals, "one two three is are answer")
+}
+
+// Returns whether the option at this place points at particular ones, as "Same as above" does.
+pub fn points_at_neighbors(option: Excerpt, place: Int) -> Bool {
+  words = option.words()
+  if is_catch_all(option) {
+    // It's only safe if it covers every option above it.
+    is_about_two = words.any(word => word.is_one_of("both neither either two"))
+    return is_about_two and place != 2 and words.any(word => word.is_one_of("above preceding"))
+  }
+
+  names_option_by_position(option)
+    or has_pair(words, "the as one two three", "above below former latter foregoing")
+    or has_pair(words, "first last previous preceding next above", "one two three")
+}
