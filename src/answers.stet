@@ -102,10 +102,5 @@ pub fn opening_letter(line: Excerpt) -> Mention? {
   after = line.from(mention.at + 1).tokens()
   next = after.first() else return mention
   if not next.is_one_of(") ] . :") { return none }
-  is_subject = after.get(1) is some(word)
-    and word.is_word
-    and word.text == word.lower
-    and word.text.size > 1
-    and english.could_follow_letter(word)
-  if is_subject { none } else { mention }
+  if after.get(1) is some(word) and english.is_verb_like(word) { none } else { mention }
 }

@@ -1,5 +1,6 @@
 // The little grammar that's needed to tell a letter from a word.
 import ./excerpt { Token }
+import ./letters { place_of }
 
 const never_after_an_article = """
   and or nor but to too is was has are were does did can cannot could may might must shall should
@@ -15,15 +16,20 @@ pub fn could_follow_letter(word: Token) -> Bool {
   text = word.lower
   is_verb = text.ends_with("ed") and not text.ends_with("eed")
     or text.ends_with("s") and not ["ss", "us", "is", "gas", "lens"].any(end => text.ends_with(end))
-  text.size == 1
+  place_of(text) is not none
     or is_verb
     or text.ends_with("ly") and text != "body"
     or word.is_one_of(never_after_an_article)
 }
 
+// Returns whether the word carries on a sentence that a letter began, as in "(B) forgets".
+pub fn is_verb_like(word: Token) -> Bool {
+  word.is_word and word.text == word.lower and word.text.size > 1 and could_follow_letter(word)
+}
+
 // Returns whether a sentence or a line starts with this token.
 pub fn starts_sentence(tokens: [Token], at: Size) -> Bool {
-  tokens[at].starts_line or tokens[at - 1].is_one_of(". ? ! : ; - – — • \" “")
+  tokens[at].starts_line or tokens[at - 1].is_one_of(". ? ! : ; ) - – — • \" “")
 }
 
 // Returns whether this is the word "a", as in "A ball falls" or "it's a gas".
@@ -31,4 +37,27 @@ pub fn is_article(tokens: [Token], at: Size) -> Bool {
   next = tokens.get(at + 1) else return false
   if not next.is_word or not next.is_spaced or could_follow_letter(next) { return false }
   tokens[at].text == "a" or tokens[at].text == "A" and starts_sentence(tokens, at)
+}
+
+// Returns whether no word carries the sentence on at this position, which may be past the end.
+pub fn ends_clause(tokens: [Token], at: Size) -> Bool {
+  next = tokens.get(at) else return true
+  next.is_one_of(". , ; ! because since as but while whereas here too")
+    or next.starts_line and next.text != next.lower
+}
+
+// Returns whether the words from here on judge an option, as "is not the right answer" does.
+pub fn gives_verdict(tokens: [Token], at: Size) -> Bool {
+  if not (tokens.get(at) is some(verb) and verb.is_one_of("is are")) { return false }
+  rest = tokens[at + 1..]
+  word = rest.find_where(token => {
+    not token.is_one_of("also not the both all only clearly therefore thus")
+  }) else return false
+
+  if rest[word].is_one_of("right true false best") {
+    // "A is right of the lens" is no verdict.
+    return ends_clause(rest, word + 1) or rest[word + 1].is_one_of("and answer option choice")
+  }
+
+  rest[word].is_one_of("correct incorrect wrong answer ruled")
 }

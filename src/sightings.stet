@@ -1,0 +1,235 @@
+// Finds the single letters in some text, and judges from the words around each what it stands for.
+import unicode
+import ./english { ends_clause, gives_verdict, is_article, is_verb_like, starts_sentence }
+import ./excerpt { Excerpt, Token }
+import ./letters { Place, place_of }
+import ./question { Mention }
+
+pub type Reading =
+  | cited   // "option C" is certainly an option.
+  | likely  // "C is wrong" is an option, unless the question names other things by letter.
+  | unsure  // "C gives 5" could be either.
+  | name    // "vitamin C" is certainly something else.
+
+pub type Form = capital | small | small_label
+
+pub type Context =
+  | prose
+  | formula
+  | like_article  // "A charged ball"
+  | list_item     // "(a) Find the mass", at the start of a line
+
+pub data Sighting { mention: Mention, reading: Reading, form: Form, context: Context }
+
+// A letter, which with any brackets takes up the tokens from `first` to just before `end`.
+data Letter { place: Place, token: Size, first: Size, end: Size }
+
+fn Letter.is_bracketed(self) -> Bool { @first < @token }
+
+// Letters that are read together, as in "A, B and D" or "(a) to (c)".
+data Group { letters: List<Letter>, is_range: Bool }
+
+fn Group.end(self) -> Size { @letters[@letters.size - 1].end }
+
+const option_noun = "option choice alternative opt"
+const option_nouns = "options choices alternatives"
+const conclusions = "so hence thus therefore"
+const connectives = "so hence thus therefore and but while whereas because since that then , ("
+const before_a_bracket = """
+  is are be or nor not out in for of than unlike like eliminate eliminates eliminating leaves leaving
+  choose mark pick select
+  """
+const naming_words = """
+  vitamin vitamins hepatitis group type class point points vertex vertices angle triangle side line
+  set sets matrix vector vectors event events statement statements assertion section part column list
+  figure diagram table block blocks body bodies particle particles ball wire plate bulb compound
+  compounds element elements substance gas tube beaker car train pipe pipes tank town station let
+  """
+
+fn letter_at(tokens: [Token], first: Size) -> Letter? {
+  opener = try tokens.get(first)
+  if opener.text == "(" and tokens.get(first + 2)?.text == ")" {
+    return Letter {
+      place: try place_of(tokens[first + 1].text),
+      token: first + 1,
+      first,
+      end: first + 3,
+    }
+  }
+
+  Letter { place: try place_of(opener.text), token: first, first, end: first + 1 }
+}
+
+fn is_small(token: Token) -> Bool { token.text == token.lower }
+
+fn group_from(tokens: [Token], start: Letter, option_count: Int) -> Group {
+  var group = Group { letters: [start], is_range: false }, last = start
+  while tokens.get(last.end) is some(joiner) {
+    is_range = joiner.is_one_of("to through - –")
+    if not is_range and not joiner.is_one_of(", and or nor & /") { break }
+    has_both =
+      joiner.text == "," and tokens.get(last.end + 1) is some(word) and word.is_one_of("and or")
+    next = letter_at(tokens, last.end + if has_both { 2 } else { 1 }) else break
+    if is_small(tokens[next.token]) != is_small(tokens[last.token]) { break }
+    if is_article(tokens, next.token) { break }
+    if is_range and not last.place < next.place < option_count { break }
+    group.letters.push(next)
+    group.is_range = group.is_range or is_range
+    last = next
+  }
+
+  group
+}
+
+// Returns the word that introduces a letter, as "answer" does in "the answer must be C".
+fn introducer(tokens: [Token], first: Size) -> read Token? {
+  tokens[..first].last_where(
+    token => not token.is_one_of(": - – = $ ` \" “ ' ‘ is are be must should")
+  )
+}
+
+fn opens_clause(tokens: [Token], first: Size) -> Bool {
+  if first > 0 and tokens[first - 1].is_one_of("both either neither only") {
+    return opens_clause_here(tokens, first - 1) or tokens[first - 2].is_one_of("is")
+  }
+
+  opens_clause_here(tokens, first)
+}
+
+fn opens_clause_here(tokens: [Token], at: Size) -> Bool {
+  starts_sentence(tokens, at) or tokens[at - 1].is_one_of(connectives)
+}
+
+// Returns whether a sign next to the letters makes them part of a formula.
+fn is_in_formula(tokens: [Token], first: Size, end: Size) -> Bool {
+  is_glued = not tokens[first].is_spaced and not tokens[first - 1].is_one_of("( :")
+  is_glued or tokens.get(end) is some(next) and next.is_one_of("= + × ^ / < > ²")
+}
+
+// Returns none for letters that are just words or units.
+fn read_group(tokens: [Token], group: Group) -> Reading? {
+  head = group.letters[0]
+  (first, end) = (head.first, group.end())
+  cue = introducer(tokens, first)?.lower else ""
+  is_cited = option_noun.words().has(cue) or option_nouns.words().has(cue)
+  is_answer = cue is "answer" | "ans"
+  if is_article(tokens, head.token) {
+    return if is_cited or is_answer { :unsure } else { none }
+  }
+
+  if is_cited { return :cited }
+
+  has_verdict = gives_verdict(tokens, end)
+  if not has_verdict and not tokens[first].starts_line {
+    before = tokens[first - 1]
+    is_lone = group.letters.size == 1
+    is_number = unicode.category(before.text.char_list()[0]).label.starts_with("N")
+    if is_lone and tokens[first].text is "A" | "C" | "F" and (is_number or before.text == "°") {
+      return none
+    }
+
+    is_idiom = first >= 2 and tokens[first - 2].is_one_of("this that")  // "At this point B fails."
+    is_named = if head.is_bracketed() {
+      not tokens[first].is_spaced and place_of(before.text) is not none  // It's like "P(A)".
+    } else {
+      before.is_one_of(naming_words) and not is_idiom
+        or before.is_one_of("$ `") and tokens.get(end)?.text == before.text and not is_answer
+    }
+
+    if is_named { return :name }
+  }
+
+  if is_in_formula(tokens, first, end) { return :unsure }
+  is_opener = opens_clause(tokens, first)
+  is_likely = if head.is_bracketed() {
+    is_opener or is_answer or tokens[first - 1].is_one_of(before_a_bracket)
+  } else if has_verdict {
+    is_opener
+  } else {
+    ends_clause(tokens, end) and (is_answer or is_concluded(tokens[..first], is_opener))
+  }
+
+  if is_likely { :likely } else { :unsure }
+}
+
+// Returns whether these words lead up to an option, as "Hence," and "This rules out" do.
+fn is_concluded(before: [Token], is_opener: Bool) -> Bool {
+  words = before.last_items(3).filter(token => token.text != ",")
+  last = words.last() else return false
+  last.is_one_of(conclusions)
+    or is_opener and last.is_one_of("both either neither")
+    or last.lower == "out" and words.any(word => word.is_one_of("rule rules ruling"))
+}
+
+fn form_of(tokens: [Token], letter: Letter) -> Form {
+  token = tokens[letter.token]
+  if not is_small(token) { return :capital }
+  is_label = letter.is_bracketed()
+    or token.starts_line and tokens.get(letter.end) is some(next) and next.is_one_of(". )")
+  if is_label { :small_label } else { :small }
+}
+
+fn context_of(tokens: [Token], group: Group, reading: Reading) -> Context {
+  head = group.letters[0]
+  if is_in_formula(tokens, head.first, group.end()) { return :formula }
+  next = tokens.get(head.end) else return :prose
+  if group.letters.size > 1 { return :prose }
+
+  first = tokens[head.first]
+  if head.is_bracketed() and first.starts_line and not is_verb_like(next) { return :list_item }
+  could_be_article = first.text == "a" or first.text == "A" and starts_sentence(tokens, head.first)
+  if could_be_article and next.is_word and reading is :unsure { :like_article } else { :prose }
+}
+
+// In "option C, B being the field", the word "option" only vouches for the first letter.
+fn read_member(tokens: [Token], group: Group, at: Size, reading: Reading) -> Reading {
+  if reading is :name { return :name }
+  if group.is_range { return :unsure }
+  if at == 0 { return reading }
+
+  head = group.letters[0]
+  last = group.letters[group.letters.size - 1]
+  if group.letters[at].is_bracketed() != head.is_bracketed() { return :unsure }
+  if reading is not :cited { return reading }
+  if introducer(tokens, head.first) is some(cue) and cue.is_one_of(option_nouns) { return :cited }
+  if tokens[last.first - 1].text == "," { :unsure } else { :likely }
+}
+
+// Returns the letters that could be those of a question with this many options. A range such as
+// "A to C" also yields the letters that it spans, all as unsure.
+pub fn sightings(text: Excerpt, option_count: Int) -> List<Sighting> {
+  tokens = text.tokens()
+  var found = List<Sighting>(), at = 0
+  while at < tokens.size {
+    head = letter_at(tokens, at) else {
+      at += 1
+      continue
+    }
+
+    group = group_from(tokens, head, option_count)
+    at = group.end()
+    var reading = read_group(tokens, group) else continue
+    if reading is :likely and group.letters.any(letter => letter.place >= option_count) {
+      reading = :unsure
+    }
+
+    for index, letter in group.letters {
+      from = if group.is_range and index > 0 {
+        group.letters[index - 1].place + 1
+      } else {
+        letter.place
+      }
+
+      for place in min(from, letter.place)..min(letter.place + 1, option_count) {
+        found.push(Sighting {
+          mention: Mention { at: tokens[letter.token].at, place },
+          reading: read_member(tokens, group, index, reading),
+          form: form_of(tokens, letter),
+          context: context_of(tokens, group, reading),
+        })
+      }
+    }
+  }
+
+  found
+}
