@@ -3,23 +3,30 @@ import ./answers { Answer }
 import ./excerpt { Excerpt }
 import ./labels
 
-// An aside is text after a heading, which may be about the next questions instead of this one.
-pub type Role = question | solution | aside
+// Directions are for the questions that follow. An aside is text after any other heading, which may
+// be about either.
+pub type Role = question | solution | directions | aside
 
 pub data Part { role: Role, text: Excerpt }
 pub data Parts { parts: List<Part>, answers: List<Answer> }
 
-// Until the options have begun, most headings could be part of the stem.
-fn is_heading(line: Excerpt, is_after_blank: Bool, is_in_stem: Bool) -> Bool {
+// Recognizes "Directions:" and "Instructions for 6 to 10", but not "Direction of the force".
+fn opens_directions(line: Excerpt) -> Bool {
+  tokens = line.tokens().filter(token => token.text != "#")
+  tokens.first() is some(first)
+    and first.text != first.lower
+    and first.is_one_of("directions instructions")
+    and (tokens.size == 1 or tokens[1].is_one_of(": ( . - – — for"))
+}
+
+fn is_heading(line: Excerpt, is_after_blank: Bool) -> Bool {
   text = line.text()
   first = line.words().first()
-    else return not is_in_stem and ["---", "===", "***", "___"].any(rule => text.starts_with(rule))
+    else return ["---", "===", "***", "___"].any(rule => text.starts_with(rule))
 
-  if not is_in_stem and text.starts_with("#") { return true }
-  is_after_blank
-    and first.text != first.lower
-    and (first.is_one_of("direction directions instructions")
-      or not is_in_stem and first.is_one_of("section part passage comprehension paragraph read"))
+  is_title = first.text != first.lower
+    and first.is_one_of("section part passage comprehension paragraph read")
+  text.starts_with("#") or is_after_blank and is_title
 }
 
 pub fn divide(text: Excerpt, first_role: Role) -> Parts {
@@ -33,7 +40,9 @@ pub fn divide(text: Excerpt, first_role: Role) -> Parts {
       if answers.leading_answer(rest) is some(answer) { found.push(answer) }
     } else if answers.after_solution_marker(line) is not none {
       next = :solution
-    } else if is_heading(line, is_after_blank, is_in_stem) {
+    } else if is_after_blank and opens_directions(line) {
+      next = :directions
+    } else if not is_in_stem and is_heading(line, is_after_blank) {
       next = :aside
     }
 

@@ -13,6 +13,7 @@ pub type Pin = ascending_numbers | unclear_letter(Place) | named_by_position | u
 pub data Option {
   text: Span,  // This doesn't include the label, and it identifies the option wherever it moves.
   mentions: List<Mention> = [],
+  is_alphabetical: Bool = false,  // Its mentions form one list, which is to stay in that order.
   pin: Pin? = none,
   is_catch_all: Bool = false,  // It speaks of all the options above it, as "none of these" does.
 }

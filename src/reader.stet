@@ -8,6 +8,7 @@ import ./outline { Entry }
 import ./parts { Part }
 import ./positions { is_catch_all }
 import ./question { Mention, Option, Pin, Question, Span }
+import ./references
 
 // Why a question is left as it is, and isn't counted.
 pub table Omission | explanation: Str {
@@ -95,6 +96,7 @@ fn Dossier.names_positions(self, layout: Layout) -> Bool {
   @parts.any(part => match part.role {
     :question | :aside => positions.names_option_by_position(part.text)
     :solution => positions.solution_names_position(part.text)
+    :directions => false
   })
 }
 
@@ -122,12 +124,24 @@ fn Dossier.options(self, layout: Layout) -> List<Option> {
 }
 
 fn Dossier.question(self, layout: Layout, answer_letters: [Mention]) -> Question {
-  options = @options(layout)
+  var options = @options(layout)
+  found = references.find_references(layout, @parts, answer_letters)
+  for place, mentions in found.in_options {
+    options[place].mentions = mentions
+    options[place].is_alphabetical =
+      references.is_alphabetical_list(layout.options[place], mentions)
+  }
+
+  for place in found.unclear {
+    if options[place].pin is none { options[place].pin = :unclear_letter(place) }
+  }
+
   Question {
     number: @number,
     options,
     answer: answer_letters[0].place,
     answer_letters: answer_letters.map(mention => mention.at),
+    solution_mentions: found.in_solutions,
     is_fixed: @is_marked_fixed(),
   }
 }

@@ -37,7 +37,6 @@ const conclusions = "so hence thus therefore"
 const connectives = "so hence thus therefore and but while whereas because since that then , ("
 const before_a_bracket = """
   is are be or nor not out in for of than unlike like eliminate eliminates eliminating leaves leaving
-  choose mark pick select
   """
 const naming_words = """
   vitamin vitamins hepatitis group type class point points vertex vertices angle triangle side line
@@ -118,6 +117,7 @@ fn read_group(tokens: [Token], group: Group) -> Reading? {
   }
 
   if is_cited { return :cited }
+  if head.is_bracketed() and cue is "choose" | "mark" | "pick" | "select" { return :cited }
 
   has_verdict = gives_verdict(tokens, end)
   if not has_verdict and not tokens[first].starts_line {

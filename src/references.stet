@@ -1,0 +1,165 @@
+// Decides which of a question's letters to rewrite. A letter that might or might not mean an option
+// is left as it is, and that option is kept in place, which is right on either reading.
+import ./excerpt { Excerpt }
+import ./labels { Layout }
+import ./letters { Place, place_of }
+import ./parts { Part }
+import ./question { Mention }
+import ./sightings { Form, Sighting }
+
+pub data References {
+  in_options: List<List<Mention>>,
+  in_solutions: List<Mention>,
+  unclear: List<Place>,
+}
+
+const list_words = """
+  both either neither only all none except but not and or nor of the option options choice choices
+  is are correct incorrect true false right wrong same as also
+  """
+
+// Returns whether an option says nothing but which letters hold, as "A and C only" does.
+fn is_about_letters(option: Excerpt) -> Bool {
+  tokens = option.tokens()
+  tokens.any(token => token.is_one_of(list_words) or token.text == "&") and tokens.all(token => {
+    place_of(token.text) is not none or token.is_one_of(list_words) or token.is_one_of("( ) , . &")
+  })
+}
+
+// Returns whether the mentions are in alphabetical order, and would mean the same in any other.
+// That holds for "A, B and C", but not for "A but not B" or "A and B or C".
+pub fn is_alphabetical_list(option: Excerpt, mentions: [Mention]) -> Bool {
+  if mentions.size < 2 or not mentions.is_sorted_by(mention => mention.place) { return false }
+  list = option.from(mentions[0].at).until(mentions[mentions.size - 1].at + 1)
+  joiners = list.words().filter(word => not mentions.any(mention => mention.at == word.at))
+  is_about_letters(option)
+    and joiners.all(word => word.is_one_of("and or nor") and word.lower == joiners[0].lower)
+    and (joiners.is_empty() or not list.text().has('&'))
+    and not option.until(list.start).words().any(word => word.is_one_of("not"))
+}
+
+// Returns whether an option is like "K only" or "O", which makes "A and B" look like things too.
+fn lists_other_letters(option: Excerpt, option_count: Int) -> Bool {
+  (is_about_letters(option) or option.words().size == 1) and option.words().any(word => {
+    word.text is not "I"
+      and word.text != word.lower
+      and place_of(word.text) is some(place)
+      and place >= option_count
+  })
+}
+
+fn sightings_in_option(option: Excerpt, option_count: Int) -> List<Sighting> {
+  var found = sightings.sightings(option, option_count)
+  if is_about_letters(option) {
+    for edit one in found {
+      if one.reading is :unsure { one.reading = :likely }
+    }
+  }
+
+  found
+}
+
+// Returns whether the options can be read as mentioning each other. "(A) A and B" can't.
+fn mention_only_plain_options(in_options: [List<Sighting>]) -> Bool {
+  in_options.all(found => found.all(one => {
+    one.reading is not :likely
+      or not in_options[one.mention.place].any(other => other.reading is :likely)
+  }))
+}
+
+fn is_evidence_of_name(one: Sighting) -> Bool {
+  one.reading is not :cited and one.context is not :like_article
+}
+
+// What's known of a question as a whole. `name_forms` has the ways in which it writes letters that
+// stand for points, statements and the like.
+data Usage { is_lower: Bool, stem_names: List<Sighting>, name_forms: List<Form> }
+
+fn Usage.is_label_case(self, one: Sighting) -> Bool { @is_lower == (one.form != :capital) }
+
+fn Usage.may_be_name(self, one: Sighting) -> Bool {
+  @name_forms.has(one.form) or one.form is :small and @name_forms.has(:small_label)
+}
+
+// Beside labels in the other case, a variable or a point from the stem isn't an option.
+fn Usage.is_plainly_name(self, one: Sighting) -> Bool {
+  is_from_stem = @stem_names.any(name => {
+    name.form == one.form and name.mention.place == one.mention.place
+  })
+
+  not @is_label_case(one)
+    and (is_from_stem
+      or one.context is :formula
+      or one.context is :like_article and one.form is :small)
+}
+
+// Adds the letter to `mentions` if it's an option, or to `unclear` if it may be.
+fn Usage.record(
+  self,
+  one: Sighting,
+  is_trusted: Bool,
+  edit mentions: List<Mention>,
+  edit unclear: List<Place>,
+) {
+  match one.reading {
+    :cited => mentions.push(one.mention)
+    :likely if is_trusted and not @may_be_name(one) => mentions.push(one.mention)
+    :likely => unclear.push(one.mention.place)
+    :unsure => if not @is_plainly_name(one) { unclear.push(one.mention.place) }
+    :name => {}
+  }
+}
+
+// A list in a solution may be its steps, unless it goes through all the wrong options.
+fn covers_wrong_options(found: [Sighting], option_count: Int, answer: Place) -> Bool {
+  listed = found.filter(one => one.context is :list_item).map(one => one.mention.place)
+  for place in 0..option_count {
+    if place != answer and not listed.has(place) { return false }
+  }
+
+  true
+}
+
+// The letters that give the answer are rewritten separately, so they're left out.
+pub fn find_references(layout: Layout, parts: [Part], answer_letters: [Mention]) -> References {
+  count = layout.options.size
+  in_stem = sightings.sightings(layout.stem, count)
+  in_options = layout.options.map(option => sightings_in_option(option, count))
+  in_solutions = parts
+    .filter(part => part.role is :solution)
+    .flat_map(part => sightings.sightings(part.text, count))
+    .filter(one => not answer_letters.has(one.mention))
+
+  stem_names = in_stem.filter(is_evidence_of_name)
+  names = stem_names
+    + in_options.flatten().filter(one => one.reading is not :likely and is_evidence_of_name(one))
+    + in_solutions.filter(one => one.reading is :name)
+  var name_forms = names.map(one => one.form)
+  if not mention_only_plain_options(in_options) { name_forms = [:capital, :small, :small_label] }
+  if layout.options.any(option => lists_other_letters(option, count)) { name_forms.push(:capital) }
+  usage = Usage { is_lower: layout.is_lower, stem_names, name_forms }
+
+  var found = References { in_options: List.filled(count, []), in_solutions: [], unclear: [] }
+  for place, in_option in in_options {
+    for one in in_option {
+      if one.reading is :likely and usage.is_plainly_name(one) { continue }
+      usage.record(one, true, edit found.in_options[place], edit found.unclear)
+    }
+  }
+
+  is_review = covers_wrong_options(in_solutions, count, answer_letters[0].place)
+  for one in in_solutions {
+    is_trusted = usage.is_label_case(one) and (is_review or one.context is not :list_item)
+    usage.record(one, is_trusted, edit found.in_solutions, edit found.unclear)
+  }
+
+  // Stems and asides are never rewritten.
+  asides = [layout.after].list() + parts.filter(part => part.role is :aside).map(part => part.text)
+  kept = in_stem.filter(one => one.reading is :cited)
+    + asides.flat_map(text => sightings.sightings(text, count))
+  for one in kept {
+    if one.reading is not :name { found.unclear.push(one.mention.place) }
+  }
+
+  found
+}

@@ -1,0 +1,89 @@
+import ./helpers { moved, possible }
+
+fn paper(last_option: Str, solution: Str = "", stem: Str = "Why?") -> Text {
+  "1. {stem}\n(A) Red\n(B) Green\n(C) Blue\n(D) {last_option}\nAnswer: C\n{solution}"
+}
+
+fn swapped(last_option: Str, solution: Str = "") -> Text {
+  "1. Why?\n(A) Red\n(B) Blue\n(C) Green\n(D) {last_option}\nAnswer: B\n{solution}"
+}
+
+test "an option that mentions others is rewritten" {
+  (before, after) = each(
+    ("Both A and C", "Both A and B"),
+    ("(a) and (c) only", "(a) and (b) only"),
+    ("Neither A nor B", "Neither A nor C"),
+    ("B but not C", "C but not B"),
+    ("All except option B", "All except option C"),
+    ("Both A & C, in daylight", "Both A & B, in daylight"),
+  )
+
+  expect moved(paper(before), 1) == swapped(after)
+}
+
+test "a list of letters stays alphabetical, unless its order matters" {
+  (before, after) = each(
+    ("Both B and C", "Both B and C"),
+    ("(A), (B) or (C)", "(A), (B) or (C)"),
+    ("A and B or C", "A and C or B"),
+    ("Not B and C", "Not C and B"),
+  )
+
+  expect moved(paper(before), 1) == swapped(after)
+}
+
+test "a solution's letters are rewritten, and its other words aren't" {
+  expect moved(paper("Pink", "A lamp draws 2 A. Option B fails, so (C) holds. C is correct."), 1)
+    == swapped("Pink", "A lamp draws 2 A. Option C fails, so (B) holds. B is correct.")
+  expect moved(paper("Vitamin C", "Vitamin B isn't option C."), 1)
+    == swapped("Vitamin C", "Vitamin B isn't option B.")
+}
+
+test "an unclear letter keeps its option in place" {
+  expect possible(paper("Pink", "B gives too much.")) == "ACD"
+  expect possible(paper("Pink", "Take carbon (C).")) == "C"
+  expect possible(paper("Any from A to B")) == "CD"
+}
+
+test "letters that the stem defines aren't rewritten" {
+  stem = each("Which of the trains A and B is late?", "Which hold?\nA. It's hot.\nB. It's wet.")
+  expect possible(paper("Both A and B", stem: stem)) == "CD"
+  expect possible(paper("Pink", "So B is wrong.", stem)) == "ACD"
+  expect possible(paper("Pink", "So option B is wrong.", stem)) == "ABCD"
+}
+
+test "an article in the stem defines nothing" {
+  expect possible(paper("Both A and B", stem: "A charged ball hits a fixed wall.")) == "ABCD"
+}
+
+test "options that are themselves letters aren't rewritten" {
+  options = each(
+    "(A) A and D\n(B) B and C\n(C) C and D\n(D) A and B",
+    "(A) B\n(B) AB\n(C) C\n(D) A or B",
+    "(A) K only\n(B) E only\n(C) E and K\n(D) B and C",
+    "(A) Vitamin B\n(B) Vitamin C\n(C) Vitamin A\n(D) Both B and C",
+  )
+
+  expect possible("1. Which?\n{options}\nAnswer: C") == "C"
+}
+
+test "statements in capitals aren't confused with small labels" {
+  stem = "1. Assertion (A): Ice floats.\nReason (R): It's cold.\n"
+  expect moved("{stem}(a) A and R hold\n(b) Only A holds\nAns: b\nA holds, so (b).", 0)
+    == "{stem}(a) Only A holds\n(b) A and R hold\nAns: a\nA holds, so (a)."
+  expect possible("1. Which?\nA. x\nB. y\nC. z\n(a) A and B\n(b) B and C\n(c) C only\nAns: c")
+    == "ABC"
+}
+
+test "a solution's list is rewritten only if it goes through the options" {
+  expect moved(paper("Pink", "(A) Too warm.\n(B) Too pale.\n(D) Too rare."), 1)
+    == swapped("Pink", "(A) Too warm.\n(C) Too pale.\n(D) Too rare.")
+  expect possible(paper("Pink", "(A) Find the hue.\n(B) Name it.")) == "CD"
+  expect possible(paper("Pink", "(a) Find it.\n(b) Name it.\n(d) Say it.")) == "C"
+}
+
+test "options that a stem or an aside cites stay in place" {
+  expect possible(paper("Pink", stem: "If in doubt, {each("mark option D", "choose (D)")}."))
+    == "ABC"
+  expect possible(paper("Pink", "\nPart of option B is true.")) == "ACD"
+}
