@@ -8,7 +8,12 @@ pub data Span { start: Size, end: Size } where start <= end
 pub data Mention { at: Size, place: Place }
 
 // Why an option has to stay where it is.
-pub type Pin = ascending_numbers | unclear_letter(Place) | named_by_position | unclear_layout
+pub type Pin =
+  | ascending_numbers
+  | unclear_letter(Place)
+  | named_by_position
+  | shared_letter(Place)
+  | unclear_layout
 
 pub data Option {
   text: Span,  // This doesn't include the label, and it identifies the option wherever it moves.

@@ -2,7 +2,8 @@
 import ./answers { Answer }
 import ./excerpt { Excerpt, Problem }
 import ./labels { Layout }
-import ./letters { letter }
+import ./letters { Place, letter }
+import ./links
 import ./numbers
 import ./outline { Entry }
 import ./parts { Part }
@@ -26,6 +27,9 @@ data Dossier {
   parts: List<Part>,
   answers: List<Answer>,
   opening_letters: List<Mention> = [],
+  numbered_solutions: List<Excerpt> = [],
+  shared_places: List<Place> = [],   // Text that names two questions has these letters in it.
+  has_mixed_solution: Bool = false,  // Its solution may have run together with another.
 }
 
 fn no_such_question(at: Size, number: Int) -> Problem {
@@ -52,6 +56,7 @@ fn gather(text: Str) -> Map<Int, Dossier> {
     at = entry.text.start
     edit dossier = dossiers.get(entry.number) else fail no_such_question(at, entry.number)
     divided = parts.divide(entry.text, :solution)
+    dossier.numbered_solutions.push(entry.text)
     dossier.parts.extend(divided.parts)
     dossier.answers.extend(divided.answers)
     if answers.opening_letter(entry.text.lines()[0]) is some(mention) {
@@ -59,13 +64,50 @@ fn gather(text: Str) -> Map<Int, Dossier> {
     }
   }
 
+  share_letters(edit dossiers)
+  mark_mixed_solutions(edit dossiers)
   dossiers
+}
+
+// There's no telling which question a letter belongs to in text that names another one.
+fn share_letters(edit dossiers: Map<Int, Dossier>) {
+  all_numbers = dossiers.keys()
+  var shared = List<(Int, List<Place>)>()
+  for own, dossier in dossiers {
+    for part in dossier.parts {
+      others = links.other_questions_named(part.text, own, all_numbers)
+      if others.is_empty() or part.role is :directions { continue }
+      places = links.places_spoken_of(part, dossier.stated_letters() + dossier.opening_letters)
+      for number in others + [own] { shared.push((number, places)) }
+    }
+  }
+
+  for (number, places) in shared { dossiers[number].shared_places.extend(places) }
+}
+
+fn mark_mixed_solutions(edit dossiers: Map<Int, Dossier>) {
+  var mixed = List<Int>()
+  for own, dossier in dossiers {
+    for number in dossier.numbered_solutions.flat_map(links.line_numbers) {
+      if number > own
+          and dossiers.get(number) is some(other)
+          and other.numbered_solutions.is_empty() {
+        mixed.extend([own, number])
+      }
+    }
+  }
+
+  for number in mixed { dossiers[number].has_mixed_solution = true }
+}
+
+fn Dossier.stated_letters(self) -> List<Mention> {
+  @answers.filter_map(answer => if answer is :letter(one) { some(one) } else { none })
 }
 
 // Returns the letters that give the answer, which all agree. A solution may open with a wrong
 // option in order to rule it out, so its first letter is the answer only if nothing contradicts it.
 fn Dossier.answer_letters(self, option_count: Int) -> List<Mention> {
-  var stated = @answers.filter_map(answer => if answer is :letter(one) { some(one) } else { none })
+  var stated = @stated_letters()
   first = stated.first() else @opening_letters.first() else return []
   name = letter(first.place)
   if first.place >= option_count {
@@ -105,7 +147,7 @@ fn Dossier.options(self, layout: Layout) -> List<Option> {
   is_ascending = numbers.are_ascending(layout.options.filter(text => not is_catch_all(text)))
   names_positions = @names_positions(layout)
   layout.options.map(text => {
-    pin: Pin? = if not layout.is_clear {
+    pin: Pin? = if not layout.is_clear or @has_mixed_solution {
       :unclear_layout
     } else if is_ascending and numbers.is_number(text) {
       :ascending_numbers
@@ -134,6 +176,12 @@ fn Dossier.question(self, layout: Layout, answer_letters: [Mention]) -> Question
 
   for place in found.unclear {
     if options[place].pin is none { options[place].pin = :unclear_letter(place) }
+  }
+
+  for place in @shared_places {
+    if edit options.get(place) is some(option) and option.pin is none {
+      option.pin = :shared_letter(place)
+    }
   }
 
   Question {

@@ -1,0 +1,37 @@
+import ./excerpt { whole }
+import ./letters { letter }
+import ./reader
+
+const options = "\n(A) x\n(B) y\n(C) z\n"
+
+fn named(text: Str) -> List<Int> { other_questions_named(whole(text), 5, [1, 2, 3, 5, 7]) }
+
+// Returns the letters that each of two questions may have, when both are answered C.
+fn possible(solutions: Str, second_stem: Str = "Why?") -> Text {
+  text = "1. Why?{options}2. {second_stem}{options}Key\n1. C 2. C\nSolutions\n{solutions}"
+  reader.read_paper(text).questions
+    .map(asked => asked.possible_answers().map(place => "{letter(place)}").join(""))
+    .join(" ")
+}
+
+test "each way of naming another question" {
+  expect named(each("See Q3.", "as in Q. 3", "question no. 3", "the previous problem")) == [3]
+  expect named("Questions 1-2 and 7") == [1, 2, 7]
+  expect named("the next question") == [7]
+  expect named(each("This question has 3 parts", "Q5", "Q99", "problems 3-1")).is_empty()
+}
+
+test "a letter beside another question's number stays in place in both" {
+  expect possible("2. Option B of Q1 is similar.") == "AC AC"
+  expect possible("", second_stem: "What does option A of the previous question do?") == "BC BC"
+  expect possible("2. See the first option in Q1.") == "C C"
+}
+
+test "naming another question isn't enough" {
+  expect possible("2. (C) As in Q1.\nAnswer: C") == "ABC ABC"
+}
+
+test "a solution that's numbered unlike the rest keeps both questions as they are" {
+  expect possible(each("Q1. So.\n2. Option B fails.", "1. So.\n[2] Option B fails.")) == "C C"
+  expect possible("Q1. Steps:\n1. Add.\n2. Halve.\nQ2. So.") == "ABC ABC"
+}
