@@ -74,10 +74,12 @@ fn share_letters(edit dossiers: Map<Int, Dossier>) {
   all_numbers = dossiers.keys()
   var shared = List<(Int, List<Place>)>()
   for own, dossier in dossiers {
+    var answer_letters = dossier.stated_letters()
+    answer_letters.extend(dossier.opening_letters)
     for part in dossier.parts {
       others = links.other_questions_named(part.text, own, all_numbers)
       if others.is_empty() or part.role is :directions { continue }
-      places = links.places_spoken_of(part, dossier.stated_letters() + dossier.opening_letters)
+      places = links.places_spoken_of(part, answer_letters)
       for number in others + [own] { shared.push((number, places)) }
     }
   }

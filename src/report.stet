@@ -1,0 +1,73 @@
+// Tells the teacher what changed, and what stood in the way.
+import ./letters { letter }
+import ./question { Pin, Question }
+import ./revision { Revision }
+
+fn summary(questions: [Question]) -> Text {
+  letter_count = questions.map(asked => asked.options.size).max() else 0
+  counts = List.filled_by(letter_count, place => {
+    "{letter(place)} {questions.count(asked => asked.answer == place)}"
+  })
+
+  longest = questions.chunks_by(asked => asked.answer).map(run => run.size).max() else 0
+  "{counts.join(", ")}; longest run {longest}"
+}
+
+fn explanation(pin: Pin) -> Text {
+  match pin {
+    :ascending_numbers => "its numbers are kept in order"
+    :unclear_letter(place) => "it's unclear whether the letter {letter(place)} means an option"
+    :shared_letter(place) => "the letter {letter(place)} may mean an option of another question"
+    :named_by_position => "it speaks of options by their position"
+    :unclear_layout => "it's unclear where its options or its solution end"
+  }
+}
+
+// Returns none if nothing but a catch-all that's a wrong option limits the question.
+fn obstacle(asked: Question) -> Text? {
+  right = asked.options[asked.answer]
+  if asked.is_fixed { return "it's fixed" }
+  if right.is_catch_all { return "its answer is one like \"none of the above\"" }
+  if right.pin is some(pin) { return explanation(pin) }
+  if asked.options.filter_map(option => option.pin).first() is some(pin) { return explanation(pin) }
+  if asked.possible_answers().size > 1 { return none }
+  "its answer can't pass an option like \"none of the above\""
+}
+
+// The obstacles are only listed if the paper is still outside the limits.
+pub fn describe(revised: Revision, is_balanced: Bool) -> Text {
+  var lines: List<Text> = ["Before: {summary(revised.before)}"]
+  if revised.after != revised.before { lines.push("After:  {summary(revised.after)}") }
+  for at, before in revised.before {
+    answer = revised.after[at].answer
+    if answer != before.answer {
+      lines.push("Question {before.number}: {letter(before.answer)} -> {letter(answer)}")
+    }
+  }
+
+  for asked in revised.before {
+    if not is_balanced and obstacle(asked) is some(reason) {
+      lines.push("Question {asked.number} is held back: {reason}")
+    }
+  }
+
+  for other in revised.omitted {
+    lines.push("Question {other.number} isn't counted: {other.omission.explanation}")
+  }
+
+  lines.join("\n")
+}
+
+pub fn verdict(revised: Revision, is_balanced: Bool, is_dry_run: Bool) -> Text {
+  moved = List.filled_by(revised.before.size, at => revised.before[at] != revised.after[at])
+  count = moved.count(has_moved => has_moved).with_noun("question")
+  match (moved.has(true), is_dry_run, is_balanced) {
+    (false, _, true) => "The paper is already within the limits, and wasn't changed."
+    (false, _, false) => "The paper is outside the limits, and no move was found that helps."
+    (true, true, true) => "Reordering {count} would balance the paper. It wasn't changed."
+    (true, true, false) =>
+      "Reordering {count} would leave it outside the limits. It wasn't changed."
+    (true, false, true) => "Reordered {count}. The paper is now within the limits."
+    (true, false, false) => "Reordered {count}, but the paper is still outside the limits."
+  }
+}

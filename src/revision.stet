@@ -1,0 +1,57 @@
+// Takes a paper from its old text to its new one, without touching any file.
+import ./balance { imbalance_of }
+import ./limits { Limits }
+import ./question { Question, is_same_in_substance, keeps_order }
+import ./reader { Omitted }
+import ./writer
+
+pub data Revision {
+  before: List<Question>,
+  after: List<Question>,
+  omitted: List<Omitted>,
+  text: Text,
+}
+
+pub type Refusal = nothing_to_balance | unknown_fixed_question(Int)
+
+// The same paper always gets the same key, but two papers with the same old key don't.
+fn seed_of(text: Str) -> Int {
+  var seed = 0
+  for byte in text.bytes { seed = seed *% 1_000_003 +% Int(byte) }
+  seed
+}
+
+// `fixed` has the numbers of questions to treat as if they were marked fixed.
+pub fn revise(text: Str, within: Limits, fixed: [Int]) -> Revision {
+  claim if succeeds {
+    result.after.size == result.before.size and every at, before in result.before {
+      is_same_in_substance(before, result.after[at]) and keeps_order(before, result.after[at])
+    }
+  }
+
+  claim if succeeds {
+    every asked in result.before {
+      if fixed.has(asked.number) { asked.is_fixed }
+    }
+  }
+
+  claim if succeeds and imbalance_of(result.before, within).is_zero() { result.text == text }
+  claim if succeeds {
+    imbalance_of(result.after, within) <= imbalance_of(result.before, within)
+  }
+
+  paper = reader.read_paper(text)
+  if paper.questions.is_empty() { fail Refusal.nothing_to_balance }
+  for number in fixed {
+    is_known = paper.questions.any(asked => asked.number == number)
+      or paper.omitted.any(other => other.number == number)
+    if not is_known { fail Refusal.unknown_fixed_question(number) }
+  }
+
+  before = paper.questions.map(asked => {
+    Question { ..asked, is_fixed: asked.is_fixed or fixed.has(asked.number) }
+  })
+
+  after = balance.balance(before, within, seed_of(text))
+  Revision { text: writer.rewrite(text, before, after), before, after, omitted: paper.omitted }
+}
