@@ -1,0 +1,120 @@
+// Generates whole papers, and checks the result by reading its lines without the program's reader.
+import ./excerpt { Problem }
+
+type Kind = plain | fixed | ascending | none_last | both
+
+// Small numbers pick the third option more often than the others, as the teachers do.
+data Spec { kind: Kind, pick: u8 }
+
+const names = ["A", "B", "C", "D"]
+
+fn Spec.answer(self) -> Int { [2, 2, 2, 0, 1, 3, 2][Int(@pick) % 7] }
+
+fn Spec.options(self) -> List<Text> {
+  match @kind {
+    :plain | :fixed => ["red", "green", "blue", "pink"]
+    :ascending => ["-1 m", "2.5 m", "10 m", "1,200 m"]
+    :none_last => ["red", "green", "blue", "None of the above"]
+    :both => ["red", "green", "blue", "Both A and C"]
+  }
+}
+
+// `shown` has each question's options in the order in which they're printed.
+fn print_paper(specs: [Spec], shown: [List<Text>]) -> Text {
+  var questions = "", key = "Answer Key\n", solutions = "Solutions\n"
+  for at, spec in specs {
+    options = shown[at]
+    letters = spec.options().map(option => names[options.find(option) else panic("it's lost")])
+    questions.add("{at + 1}. {if spec.kind == :fixed { "[fixed] " } else { "" }}A lamp is what?\n")
+    for place, option in options {
+      both = "Both {min(letters[0], letters[2])} and {max(letters[0], letters[2])}"
+      questions.add("({names[place]}) {if option.starts_with("Both") { both } else { option }}\n")
+    }
+
+    right = letters[spec.answer()]
+    key.add("{at + 1}. {right}\n")
+    solutions.add("{at + 1}. A lamp draws 2 A. Option {letters[1]} is close. Hence ({right}).\n")
+  }
+
+  questions + key + solutions
+}
+
+fn shown_options(paper: Str, count: Int) -> List<List<Text>> {
+  lines = paper.lines()
+  List.filled_by(count, at => lines[5 * at + 1..5 * at + 5].map(line => {
+    if line.contains("Both") { "Both A and C" } else { copy line[4..] }
+  }))
+}
+
+fn is_within(answers: [Int], max_run: Int, tolerance: Int) -> Bool {
+  text = answers.map(place => names[place]).join("")
+  names.all(name => {
+    not text.contains(name.repeat(max_run + 1))
+      and answers.size / 4 - tolerance <= text.count(name) <= (answers.size + 3) / 4 + tolerance
+  })
+}
+
+test "a generated paper keeps every rule" (first: Spec, rest: List<Spec>, is_strict: Bool) {
+  specs = [first].list() + rest
+  (max_run, tolerance) = if is_strict { (2, 0) } else { (3, 1) }
+  original = print_paper(specs, specs.map(spec => spec.options()))
+  revised = revise(original, Limits { max_run, tolerance }, [])
+  shown = shown_options(revised.text, specs.size)
+
+  // Given the order of the options, every other byte of the paper is determined.
+  expect revised.text == print_paper(specs, shown)
+
+  var answers = List<Int>()
+  for at, spec in specs {
+    expect shown[at].sorted() == spec.options().sorted()
+    if spec.kind is :fixed | :ascending { expect shown[at] == spec.options() }
+    if spec.kind is :none_last { expect shown[at][3] == "None of the above" }
+    answers.push(shown[at].find(spec.options()[spec.answer()]) else panic("it's lost"))
+  }
+
+  if is_within(specs.map(spec => spec.answer()), max_run, tolerance) {
+    expect revised.text == original
+  }
+
+  is_balanced = is_within(answers, max_run, tolerance)
+  expect is_balanced == imbalance_of(revised.after, Limits { max_run, tolerance }).is_zero()
+  if specs.all(spec => spec.kind is :plain | :both) { expect is_balanced }
+  expect revise(revised.text, Limits { max_run, tolerance }, []).text == revised.text
+}
+
+const sample: Str = embed "../examples/science.txt"
+
+table Damage | text: Str {
+  nothing    | ""
+  new_line   | "\n"
+  blank_line | "\n\n"
+  gap        | "  "
+  label      | "(B) "
+  number     | "\n3. "
+  answer     | "\nAnswer: "
+  heading    | "\nSolutions\n"
+  other      | " Q2 "
+  letter     | " A "
+  sign       | "−"
+  point      | "."
+}
+
+test "a damaged paper is refused, or balanced with nothing lost" (edits: List<(u16, Damage)>) {
+  var text = copy sample
+  for (position, damage) in edits.first_items(4) {
+    at = Int(position) % text.size
+    if not text.is_boundary(at) or not text.is_boundary(at + 1) { continue }
+    text = text[..at] + damage.text + text[at + 1..]
+  }
+
+  revised = revise(text, Limits { max_run: 1, tolerance: 0 }, []) catch e {
+    if e is Problem(problem) { expect text.is_boundary(problem.at) }
+    return
+  }
+
+  expect other_bytes(revised.text) == other_bytes(text) and revised.text.size == text.size
+}
+
+fn other_bytes(text: Str) -> List<u8> {
+  text.bytes.filter(byte => byte.lower_ascii() is not 'a'..='e').sorted()
+}
