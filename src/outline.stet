@@ -18,13 +18,31 @@ const decoration = ascii_set(" \t#*_")
 const digits = ascii_set("0123456789")
 const full_stop_or_space = ascii_set(". ")
 
-// Recognizes headings such as "Answer Key" and "## Hints and Solutions".
+const heading_words = """
+  answer answers key keys solution solutions explanation explanations hint hints and with worked
+  detailed
+  """
+
+// Recognizes headings such as "## Hints and Solutions" and "Answer Key for Test 4".
 fn section_opened_by(line: Excerpt) -> Section? {
-  words = line.words()
-  heading_words = "answer answers key keys solutions explanations hints and with worked detailed"
-  if not words.all(word => word.is_one_of(heading_words)) { return none }
-  if line.text().trim_end().ends_with(".") { return none }  // It's the end of a wrapped sentence.
-  if words.any(word => word.is_one_of("solutions explanations hints")) { return :solutions }
+  tokens = line.tokens().filter(token => not token.is_one_of("# & / , = ["))
+  start = try tokens.find_where(token => token.is_word)
+  end = tokens[start..].find_where(token => not token.is_one_of(heading_words))
+    else tokens.size - start
+  words = tokens[start..start + end]
+  rest = tokens[start + end..]
+
+  // A line that ends with a full stop is the end of a wrapped sentence.
+  if tokens[tokens.size - 1].text == "." { return none }
+  has_title = rest.any(token => token.is_word)
+  is_title = rest.size <= 8 and tokens[start].text != tokens[start].lower
+  if has_title and not (is_title and rest[0].is_one_of("to for - – — : (")) { return none }
+
+  // Under a question, "Hints: use energy" and "Answers: A, C" are about that question alone.
+  is_inline = has_title and rest[0].text != "to" and rest[0].text != "for" and words.size == 1
+  if words.any(word => word.is_one_of("solutions")) { return :solutions }
+  if is_inline { return none }
+  if words.any(word => word.is_one_of("explanations hints")) { return :solutions }
   if words.any(word => word.is_one_of("answers key keys")) { :key } else { none }
 }
 

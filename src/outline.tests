@@ -9,6 +9,18 @@ test "a paper has questions, a key and solutions" {
   expect found.solutions.map(entry => entry.text.text()) == [" Because.\nMore."]
 }
 
+test "a heading may have a title" {
+  key = each("ANSWER KEY (Set 2)", "Answer Key: Test 4", "Answers to Test 4", "== Key ==")
+  solutions = each("Solutions - Test 4", "Hints & Solution", "**Worked solutions for Test 4**")
+  found = outline("1. Why?{options}{key}\n1. A\n{solutions}\n1. So.")
+  expect found.key_lines.size == 1 and found.solutions.size == 1
+}
+
+test "a line under a question that starts like a heading isn't one" {
+  line = each("Answers: A, B", "Hints: use energy", "Solutions of salt conduct", "Key idea")
+  expect numbers("1. Why?{options}{line}\n2. Why?") == [1, 2]
+}
+
 test "each way of numbering" {
   start = each("7.", "7)", "**7.**", "### 7.", "Q7", "Q.7", "Q 7:", "Ques. 7.", "Question 7")
   expect numbers("{start} Why?{options}") == [7]

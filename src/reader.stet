@@ -10,6 +10,7 @@ import ./parts { Part }
 import ./positions { is_catch_all }
 import ./question { Mention, Option, Pin, Question, Span }
 import ./references
+import ./strays
 
 // Why a question is left as it is, and isn't counted.
 pub table Omission | explanation: Str {
@@ -62,6 +63,12 @@ fn gather(text: Str) -> Map<Int, Dossier> {
     if answers.opening_letter(entry.text.lines()[0]) is some(mention) {
       dossier.opening_letters.push(mention)
     }
+  }
+
+  if found.solutions.is_empty() and found.questions.last() is some(last) {
+    body = dossiers[last.number].parts[0].text
+    tail = last.text.from(labels.find_options(body)?.after.start else body.end)
+    strays.check_for_unread_solutions(tail, dossiers.keys())
   }
 
   share_letters(edit dossiers)
@@ -217,5 +224,6 @@ pub fn read_paper(text: Str) -> Paper {
     }
   }
 
+  strays.check_for_unread_key(text, questions)
   Paper { questions, omitted }
 }
