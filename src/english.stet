@@ -8,6 +8,7 @@ const never_after_an_article = """
   the a an this that these it its if as at by for from in into of on with without than through
   because since so hence thus therefore while whereas which when where being both instead however
   correct right wrong incorrect true false best got gave took made forgot left lost had said went
+  plus minus versus vs need rather
   """
 
 // Guesses whether the word could follow the letter A, as in "A gives" or "A wrongly", rather than

@@ -65,6 +65,7 @@ pub data Layout {
   options: List<Excerpt>,  // These leave out the labels.
   after: Excerpt,
   is_lower: Bool,
+  has_tag: Bool,   // The end of the last option may not be part of it.
   is_clear: Bool,  // If it's false, what belongs to each option is only a guess.
 }
 
@@ -75,6 +76,16 @@ data Item { label: Label, end: Size, indent: Int, shares_line: Bool }
 fn are_interchangeable(items: [Item], options: [Excerpt]) -> Bool {
   not options.any(option => option.text().has('\n'))
     or items.all(item => item.indent == items[0].indent and not item.shares_line)
+}
+
+// A tag such as "[NEET 2019]" or "(2 marks)" after the last option may belong to the question.
+fn ends_with_tag(options: [Excerpt]) -> Bool {
+  last = options[options.size - 1]
+  words = last.words()
+  if not last.text().ends_with("]") and not last.text().ends_with(")") { return false }
+  words.last() is some(word)
+      and (word.is_one_of("mark marks") or word.text.size == 4 and word.text.to_int() is not none)
+    or last.text().contains(" [")
 }
 
 // The options are the last list that starts at A, since the stem may have lettered statements.
@@ -130,6 +141,7 @@ pub fn find_options(body: Excerpt) -> Layout? {
     options,
     after: body.from(items[items.size - 1].end),
     is_lower: style.is_lower,
+    has_tag: ends_with_tag(options),
     is_clear: is_clear
       and are_interchangeable(items, options)
       and options.all(

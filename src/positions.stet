@@ -20,6 +20,7 @@ const give_ups: List<Text> = [
   "insufficient information",
   "not enough information",
   "not attempted",
+  "no error",
 ]
 
 // Returns whether the option is like "None of the above", "All of these" or "Neither".
@@ -76,4 +77,14 @@ pub fn points_at_neighbors(option: Excerpt, place: Int) -> Bool {
   names_option_by_position(option)
     or has_pair(words, "the as one two three", "above below former latter foregoing")
     or has_pair(words, "first last previous preceding next above", "one two three")
+}
+
+// "Both 1 and 2" means the first two options, unless the stem numbers something.
+pub fn numbers_options(option: Excerpt, stem: Excerpt) -> Bool {
+  words = option.words()
+  numerals = words.filter(word => word.is_one_of("1 2 3 4 i ii iii iv"))
+  words.first() is some(first)
+    and first.is_one_of("both neither either")
+    and numerals.size >= 2
+    and not numerals.all(numeral => stem.words().any(word => word.lower == numeral.lower))
 }

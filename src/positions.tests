@@ -41,3 +41,8 @@ test "nothing moves if options are named by position" {
   expect with_last("Pink", solution) == "C"
   expect with_last("Pink", "By the second law, the other options fail.") == "ABCD"
 }
+
+test "numerals mean options unless the stem has them" {
+  expect with_last(each("Both 1 and 2", "Neither (i) nor (iii)")) == "C"
+  expect possible("1. Which?\nI. x\nII. y\n(A) I\n(B) II\n(C) Both I and II\nAnswer: C") == "ABC"
+}

@@ -142,6 +142,7 @@ fn Dossier.is_marked_fixed(self) -> Bool {
 fn Dossier.names_positions(self, layout: Layout) -> Bool {
   for place, option in layout.options {
     if positions.points_at_neighbors(option, place) { return true }
+    if positions.numbers_options(option, layout.stem) { return true }
   }
 
   @parts.any(part => match part.role {
@@ -183,6 +184,7 @@ fn Dossier.question(self, layout: Layout, answer_letters: [Mention]) -> Question
       references.is_alphabetical_list(layout.options[place], mentions)
   }
 
+  if layout.has_tag { options[options.size - 1].pin = :unclear_layout }
   for place in found.unclear {
     if options[place].pin is none { options[place].pin = :unclear_letter(place) }
   }

@@ -48,3 +48,8 @@ test "a heading or directions after the options aren't part of them" {
 test "a question whose layout is unclear stays as it is" {
   expect only_question("1. Why?{options}more\nKey\n1. B").possible_answers() == [1]
 }
+
+test "a tag after the last option stays at the end" {
+  tag = each("[NEET 2019]", "(2 marks)", "(AIPMT 2008)", "[Easy]")
+  expect only_question("1. Why?\n(A) x\n(B) y\n(C) z {tag}\nAnswer: B").possible_answers() == [0, 1]
+}
