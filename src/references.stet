@@ -114,7 +114,7 @@ fn Usage.record(
 fn covers_wrong_options(found: [Sighting], option_count: Int, answer: Place) -> Bool {
   listed = found.filter(one => one.context is :list_item).map(one => one.mention.place)
   for place in 0..option_count {
-    if place != answer and not listed.has(place) { return false }
+    if place != answer and not listed.has(Place(place)) { return false }
   }
 
   true
