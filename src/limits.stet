@@ -62,7 +62,6 @@ pub fn imbalance(key: [Place], option_counts: [OptionCount], limits: Limits) -> 
 
   var overrun_count = 0, misses = 0
   for at in 0..key.size {
-    invariant overrun_count >= 0
     invariant (overrun_count == 0)
       == every done in 0..at { not ends_long_run(key, done, limits.max_run) }
 

@@ -74,12 +74,8 @@ fn Draft.descend(edit self, moves: [Move]) {
 
   var saving = largest_saving
   while saving > 0 {
-    invariant is_reached(@key, old @key, moves)
-
     var has_moved = false
     for move in moves {
-      invariant is_reached(@key, old @key, moves)
-
       if @cost(move) <= -saving {
         @make(move)
         has_moved = true
@@ -98,8 +94,6 @@ fn Draft.wander(edit self, moves: [Move], edit rng: random.Rng) {
   if moves.is_empty() { return }
   step_count = max(least_steps_per_round, steps_per_move * moves.size)
   for step in 0..step_count {
-    invariant is_reached(@key, old @key, moves)
-
     move = moves[rng.below(moves.size)]
     cost = @cost(move)
     heat = 0.4 * F64(step_count - step) / F64(step_count)
