@@ -17,3 +17,19 @@ SPEC.md is a brief, so these were decided here.
 4. Ascending numbers stay in order, and "none of the above" stays last.
 5. A paper that's already within the balance limits stays untouched, and no paper ends up further from them.
 6. Nothing changes but the order of options and the letters that name them, and a paper is never left half written.
+
+## Other rules
+- A move trades the right option with one other. The rest of the question's options stay.
+- Moving stops once the paper is within the limits. `--tolerance 0` asks for the evenest key.
+- The same paper and options always give the same result, and different papers get different keys.
+- A letter's fair share comes only from the questions that offer it, and is rounded both ways.
+- When both limits can't be met, shorter runs come before even counts.
+- A question that isn't counted doesn't break a run.
+- "Both A and C" stays below A and C unless the search can't balance the paper that way.
+- A list of letters in an option stays alphabetical. One in a solution keeps its order, since it may be followed by "respectively".
+- Numbers that can't be compared, such as "500 g" and "1 kg", are taken to be ascending. Ties count as ascending. The rule applies when at least half the options are numbers.
+- "All of the above", "Neither", "Cannot be determined" and the like stay where they are, even if that isn't last, and no option passes them.
+- A last option that ends with a tag such as "[NEET 2019]" or "(2 marks)" stays last.
+- Stems are never rewritten. An option that a stem cites stays in place.
+- If a question's text names another question, the letters in that text stay in place in both.
+- A paper is refused, with a line number, if its answers disagree, if it answers a question or names an answer that isn't there, or if it seems to have a key or solutions under no known heading.
