@@ -1,14 +1,7 @@
 # Notes
 
 ## Open questions about the spec
-SPEC.md is a brief, so these were decided here.
-
-- **What does a paper look like?** Plain text or Markdown in English, with numbered questions and lettered options. Word and PDF files are refused.
-- **What are the balance limits?** No letter is the answer more than 3 times in a row, and each letter's count is within 1 of its fair share. Both can be set on the command line.
-- **What is a fixed question?** One that's marked `[fixed]`, or named by `--fixed`. It still counts toward the balance.
-- **What if the limits can't be met?** The closest arrangement that was found is saved, and the command says so and exits with 1.
-- **What if a letter may or may not mean an option,** as in "B lies on the circle"? The letter isn't rewritten and option B stays at B, which is right on either reading.
-- **Do descending numbers stay in order too?** No. The spec only names ascending ones.
+None.
 
 ## Rules that must always hold
 1. Every question keeps the same options, and the same correct answer in substance.
@@ -17,6 +10,16 @@ SPEC.md is a brief, so these were decided here.
 4. Ascending numbers stay in order, and "none of the above" stays last.
 5. A paper that's already within the balance limits stays untouched, and no paper ends up further from them.
 6. Nothing changes but the order of options and the letters that name them, and a paper is never left half written.
+
+## Settled decisions
+SPEC.md is a brief that leaves these out. The owner has accepted them.
+
+- **A paper** is plain text or Markdown in English, with numbered questions and lettered options. Word and PDF files are refused.
+- **The balance limits** are that no letter is the answer more than 3 times in a row, and each letter's count is within 1 of its fair share. Both can be set on the command line.
+- **A fixed question** is one that's marked `[fixed]`, or named by `--fixed`. It still counts toward the balance.
+- **If the limits can't be met,** the closest arrangement that was found is saved, and the command says so and exits with 1.
+- **A letter that may or may not mean an option,** as in "B lies on the circle", isn't rewritten, and option B stays at B, which is right on either reading.
+- **Descending numbers** needn't stay in order. The spec only names ascending ones.
 
 ## Other rules
 - A move trades the right option with one other. The rest of the question's options stay.
