@@ -122,3 +122,91 @@ test "two runs at once act as if one ran after the other" with scenarios {
     check_concurrent("paper", second)
   })
 }
+
+// Numbers the questions. Each is given as its stem, options, answer and any solution, with a bar
+// between each two.
+fn paper_of(questions: [Str]) -> Text {
+  var text = ""
+  for at, asked in questions {
+    parts = asked.split('|').list()
+    text.add("{at + 1}. {parts[0]}\n")
+    for place, name in ["A", "B", "C", "D"] { text.add("({name}) {parts[place + 1]}\n") }
+    text.add("Answer: {parts[5]}\n")
+    if parts.get(6) is some(solution) { text.add("Solution: {solution}\n") }
+    text.add("\n")
+  }
+
+  text
+}
+
+const fixed_at_a = "[fixed] Pick a colour.|red|green|blue|pink|A"
+const fixed_at_c = "[fixed] Pick a colour.|red|green|blue|pink|C"
+const unclear_c = "it's unclear whether the letter C means an option"
+
+fn expect_held_back(questions: [Str], args: Str, before: Str, reasons: [Str]) {
+  var stdout = "Before: {before}\n"
+  for at, reason in reasons { stdout.add("Question {at + 1} is held back: {reason}\n") }
+  stdout.add("The paper is outside the limits, and no move was found that helps.\n")
+  with_paper(paper_of(questions), () => {
+    expect run_command(args) == CommandResult { exit_code: 1, stdout }
+    expect read_file("paper") == paper_of(questions)
+  })
+}
+
+fn expect_move_from_c_to_b(before: Str, after: Str) {
+  stdout = """
+    Before: A 1, B 0, C 2, D 0; longest run 2
+    After:  A 1, B 1, C 1, D 0; longest run 1
+    Question 2: C -> B
+    Reordered 1 question. The paper is now within the limits.
+
+    """
+  with_paper(paper_of([fixed_at_c, before, fixed_at_a]), () => {
+    expect run_command("--max-run 1 paper") == CommandResult { stdout }
+    expect read_file("paper") == paper_of([fixed_at_c, after, fixed_at_a])
+  })
+}
+
+test "\"both statements A and B\" holds its question back" with scenarios {
+  asked = "Which is true?|Copper conducts|Iron conducts|Both statements A and B|None of the above|C"
+  expect_held_back([fixed_at_c, asked], "--max-run 1 paper", "A 0, B 0, C 2, D 0; longest run 2", [
+    "it's fixed",
+    "it's unclear whether the letter A means an option",
+  ])
+}
+
+test "\"statement C\" in a solution holds its question back" with scenarios {
+  questions: [Str] = [
+    "Which of the following statements is correct?|Wood conducts|Glass conducts|Iron conducts"
+      + "|Wax conducts|C|Only statement C agrees with the test.",
+    "Which compound is aromatic?|Hexane|Ethene|Benzene|Ethanol|C"
+      + "|Compound C has six pi electrons in a ring.",
+    "Which set is empty?|primes|squares|even odd numbers|cubes|C|Set C has no members.",
+  ]
+
+  expect_held_back(questions, "paper", "A 0, B 0, C 3, D 0; longest run 3", [unclear_c; 3])
+}
+
+test "a compound from the stem, or a vitamin, holds nothing back" with scenarios {
+  (stem, a, b, c, solution) = each(
+    (
+      "Phenol is heated with zinc dust to give compound C. What is it?",
+      "Hexane",
+      "Ethene",
+      "Benzene",
+      "Compound C has lost the oxygen.",
+    ),
+    (
+      "Which disease do lemons prevent?",
+      "Rickets",
+      "Goitre",
+      "Scurvy",
+      "Lemons are rich in vitamin C.",
+    ),
+  )
+
+  expect_move_from_c_to_b(
+    "{stem}|{a}|{b}|{c}|None of the above|C|{solution}",
+    "{stem}|{a}|{c}|{b}|None of the above|B|{solution}",
+  )
+}
