@@ -1,4 +1,5 @@
 import ./helpers { moved, possible }
+import ./letters { letter }
 
 fn paper(last_option: Str, solution: Str = "", stem: Str = "Why?") -> Text {
   "1. {stem}\n(A) Red\n(B) Green\n(C) Blue\n(D) {last_option}\nAnswer: C\n{solution}"
@@ -86,4 +87,104 @@ test "options that a stem or an aside cites stay in place" {
   expect possible(paper("Pink", stem: "If in doubt, {each("mark option D", "choose (D)")}."))
     == "ABC"
   expect possible(paper("Pink", "\nPart of option B is true.")) == "ACD"
+}
+
+type Noun = statement | statements | compound | figure | point | set | group | assertion | block
+type Site = option | solution | aside
+type Case = capital | small
+
+fn Case.of(self, text: Str) -> Text {
+  if self is :small { text.lower_ascii() } else { text.upper_ascii() }
+}
+
+// Some of the letters A to C, and the others of them.
+table Letters | list: Str    | rest: Str {
+  a           | "A"          | "BC"
+  b           | "B"          | "AC"
+  c           | "C"          | "AB"
+  a_and_b     | "A and B"    | "C"
+  b_or_c      | "B or C"     | "A"
+  all_three   | "A, B and C" | ""
+  a_to_c      | "A-C"        | ""
+}
+
+fn Letters.written(self, case: Case) -> Text {
+  @list.words().map(word => if word is "and" | "or" { copy word } else { case.of(word) }).join(" ")
+}
+
+// Five options with the answer at D, and `text` in the last option or below the answer.
+fn paper_saying(text: Str, site: Site, stem: Str, labels: Case) -> Text {
+  var printed = "1. {stem}\n"
+  for place, option in [
+    "Red",
+    "Green",
+    "Blue",
+    "Pink",
+    if site is :option { text } else { "Tan" },
+  ] {
+    printed.add("({labels.of("{letter(place)}")}) {option}\n")
+  }
+
+  printed + match site {
+    :option => "Answer: D"
+    :solution => "Answer: D\n{text}"
+    :aside => "Answer: D\n## Working\n{text}"
+  }
+}
+
+table Wording | before: Str | between: Str | after: Str {
+  plain       | "Only "     | " "          | " agrees with the test."
+  ending      | "See "      | " "          | "."
+  verdict     | "So "       | " "          | " is wrong."
+  this        | "In this "  | " "          | " fails."
+  formula     | ""          | " "          | " = 5"
+  hyphen      | ""          | "-"          | " fits."
+  quoted      | ""          | " \""        | "\" fits."
+  bold        | "**"        | "** "        | " fits."
+  wrapped     | "Only "     | "\n  "       | " fits."
+}
+
+// None of these gives a meaning to A, B or C, in either case.
+table BareStem  | text: Str {
+  no_letter     | "Which is true?"
+  article       | "A ball hits a wall."
+  participle    | "A charged ball hits a fixed wall."
+  after_tag     | "[Easy] A ball falls."
+  after_noun    | "It gives the ball a fixed push."
+  before_symbol | "A $5$ kg ball has a +2 charge."
+  before_blank  | "A ____ is a ____."
+  unfinished    | "Iron is a:"
+  title         | "Which Is A Metal?"
+  units         | "It draws 5 A at 20 °C."
+  other_letters | "Points P and D lie on line e."
+}
+
+test "whatever options a noun's letters might mean stay in place" (
+  noun: Noun,
+  letters: Letters,
+  wording: Wording,
+  stem: BareStem,
+) {
+  (site, case, labels) = (each(Site.all), each(Case.all), each(Case.all))
+  text = "{wording.before}{noun.name}{wording.between}{letters.written(case)}{wording.after}"
+  expect possible(paper_saying(text, site, stem.text, labels)) == "{letters.rest}DE"
+}
+
+table NamingStem | before: Str                | after: Str {
+  after_noun     | "The lines through point " | " are parallel."
+  subject        | ""                         | " is on the circle."
+  math           | "What is $"                | "$?"
+  formula        | "If "                      | " = 5, what follows?"
+}
+
+test "a noun's letters are names just when the stem has them in that case" (
+  noun: Noun,
+  letters: Letters,
+  stem: NamingStem,
+) {
+  (site, case, stem_case, labels) = (each(Site.all), each(Case.all), each(Case.all), each(Case.all))
+  text = "Only {noun.name} {letters.written(case)} fits."
+  naming = "{stem.before}{letters.written(stem_case)}{stem.after}"
+  expect possible(paper_saying(text, site, naming, labels))
+    == if case == stem_case { "ABCDE" } else { "{letters.rest}DE" }
 }
