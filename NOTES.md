@@ -1,7 +1,8 @@
 # Notes
 
 ## Open questions about the spec
-None.
+- **Does the stem use a letter that's only a unit, as in "20 °C", or part of a word, as in "triangle ABC"?** No, since "statement C" could then go stale. Nor does an "A" or "a" count if it might be the article. So "angle B" under "triangle ABC" keeps option B in place.
+- **What if the stem uses only some of the letters in "points A, B and D"?** Each is judged alone, so those are names and the rest are unclear.
 
 ## Rules that must always hold
 1. Every question keeps the same options, and the same correct answer in substance.
@@ -33,6 +34,8 @@ SPEC.md is a brief that leaves these out. The owner has accepted them.
 - Numbers that can't be compared, such as "500 g" and "1 kg", are taken to be ascending. Ties count as ascending. The rule applies when at least half the options are numbers.
 - "All of the above", "Neither", "Cannot be determined" and the like stay where they are, even if that isn't last, and no option passes them.
 - A last option that ends with a tag such as "[NEET 2019]" or "(2 marks)" stays last.
+- Nouns are known from a list. A letter in the labels' case is unclear, even if the stem uses it, after any other word ("Salt C"), in brackets ("point (C)") or before a verdict ("Statement C is wrong").
+- The rule for letters after a noun also covers text between the options and the answer, and text under a heading that follows them.
 - Stems are never rewritten. An option that a stem cites stays in place.
 - If a question's text names another question, the letters in that text stay in place in both.
 - A paper is refused, with a line number, if its answers disagree, if it answers a question or names an answer that isn't there, or if it seems to have a key or solutions under no known heading.

@@ -29,7 +29,10 @@ A question that has no options or no single answer letter is listed, left alone 
 ## What stays in place
 - Fixed questions, ascending numbers, and options such as "None of the above".
 - An option whose letter is used unclearly. "Option B", "Hence (B)" and "B is wrong" are rewritten, and "vitamin B", "5 A" and "A ball" aren't. But "B gives 5" could be either, so option B stays at B. Write "option B" to let it move, or `$B$` if it's a name.
+- An option whose letter comes after a noun in an option or a solution, as in "statement C" or "Compounds A and B". Such a letter is a name only if the question's stem also uses it, in the same case, for something. The article "A" doesn't count. "Vitamin C", "hepatitis B", "Let C be", `$C$`, "P(A)" and units such as "5 A" are always names.
 - A question that speaks of "the third option", or whose options could be misread.
+
+The rule for nouns has a limit. If the stem has a point C, and the solution says "statement C" to mean option C, that's taken for a name, and goes stale when the option moves. Write "option C" there, or mark the question as fixed.
 
 Letters are told apart by the words around them, which unusual wording can fool, so look over the questions that it reports as moved. Directions that cover several questions are never rewritten, so if they name a letter, mark those questions as fixed.
 

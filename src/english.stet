@@ -40,6 +40,25 @@ pub fn is_article(tokens: [Token], at: Size) -> Bool {
   tokens[at].text == "a" or tokens[at].text == "A" and starts_sentence(tokens, at)
 }
 
+// Returns whether this might be the article even if `is_article` isn't sure, as in "A charged
+// ball", "[Easy] A ball", "A ____ is" or a stem that breaks off at "Iron is a:".
+pub fn may_be_article(tokens: [Token], at: Size) -> Bool {
+  token = tokens[at]
+  if token.lower != "a" { return false }
+  is_small = token.text == "a"
+  next = tokens.get(at + 1)
+  if next is some(mark) and not mark.is_spaced {
+    return is_small and not token.starts_line and mark.is_one_of(": . … ? / ( - – —")
+  }
+
+  is_before_blank = next?.at != token.end() + 1
+  if not is_before_blank and tokens[at + 1].is_one_of("is are was has and or of =") { return false }
+  if is_small or token.starts_line or not tokens[at - 1].is_word { return true }
+
+  // Only a title, such as "Which Is A Metal?", gives it a capital after another word.
+  tokens[at - 1].text != tokens[at - 1].lower and next?.text != next?.lower
+}
+
 // Returns whether no word carries the sentence on at this position, which may be past the end.
 pub fn ends_clause(tokens: [Token], at: Size) -> Bool {
   next = tokens.get(at) else return true

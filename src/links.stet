@@ -56,14 +56,15 @@ pub fn other_questions_named(text: Excerpt, own: Int, numbers: [Int]) -> List<In
 }
 
 // Returns the places that this part may be speaking of, in whichever question it means.
-pub fn places_spoken_of(part: Part, answer_letters: [Mention]) -> List<Place> {
+pub fn places_spoken_of(part: Part, stem: Excerpt, answer_letters: [Mention]) -> List<Place> {
   if positions.names_option_by_position(part.text) {
     return List.filled_by(alphabet_size, place => Place(place))
   }
 
+  in_stem = sightings.sightings(stem, alphabet_size)
   sightings.sightings(part.text, alphabet_size)
     .filter(one => not answer_letters.has(one.mention))
-    .filter(one => one.reading is :cited or one.reading is not :name and part.role is not :question)
+    .filter(one => one.reading is :cited or not one.is_name(in_stem) and part.role is not :question)
     .map(one => one.mention.place)
 }
 

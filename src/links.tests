@@ -27,6 +27,12 @@ test "a letter beside another question's number stays in place in both" {
   expect possible("2. See the first option in Q1.") == "C C"
 }
 
+test "a noun's letter may be another question's, unless the stem uses it" {
+  solution = "2. As in Q1, statement B fails."
+  expect possible(solution) == "AC AC"
+  expect possible(solution, second_stem: "Is statement B true?") == "ABC ABC"
+}
+
 test "naming another question isn't enough" {
   expect possible("2. (C) As in Q1.\nAnswer: C") == "ABC ABC"
 }

@@ -86,7 +86,7 @@ fn share_letters(edit dossiers: Map<Int, Dossier>) {
     for part in dossier.parts {
       others = links.other_questions_named(part.text, own, all_numbers)
       if others.is_empty() or part.role is :directions { continue }
-      places = links.places_spoken_of(part, answer_letters)
+      places = links.places_spoken_of(part, dossier.stem(), answer_letters)
       for number in others + [own] { shared.push((number, places)) }
     }
   }
@@ -107,6 +107,10 @@ fn mark_mixed_solutions(edit dossiers: Map<Int, Dossier>) {
   }
 
   for number in mixed { dossiers[number].has_mixed_solution = true }
+}
+
+fn Dossier.stem(self) -> Excerpt {
+  labels.find_options(@parts[0].text)?.stem else @parts[0].text
 }
 
 fn Dossier.stated_letters(self) -> List<Mention> {

@@ -73,7 +73,7 @@ fn is_evidence_of_name(one: Sighting) -> Bool {
 
 // What's known of a question as a whole. `name_forms` has the ways in which it writes letters that
 // stand for points, statements and the like.
-data Usage { is_lower: Bool, stem_names: List<Sighting>, name_forms: List<Form> }
+data Usage { is_lower: Bool, in_stem: List<Sighting>, name_forms: List<Form> }
 
 fn Usage.is_label_case(self, one: Sighting) -> Bool { @is_lower == (one.form != :capital) }
 
@@ -83,11 +83,12 @@ fn Usage.may_be_name(self, one: Sighting) -> Bool {
 
 // Beside labels in the other case, a variable or a point from the stem isn't an option.
 fn Usage.is_plainly_name(self, one: Sighting) -> Bool {
-  is_from_stem = @stem_names.any(name => {
-    name.form == one.form and name.mention.place == one.mention.place
+  is_from_stem = @in_stem.any(name => {
+    is_evidence_of_name(name) and name.form == one.form and name.mention.place == one.mention.place
   })
 
   not @is_label_case(one)
+    and not one.lacks_definition(@in_stem)
     and (is_from_stem
       or one.context is :formula
       or one.context is :like_article and one.form is :small)
@@ -106,7 +107,7 @@ fn Usage.record(
     :likely if is_trusted and not @may_be_name(one) => mentions.push(one.mention)
     :likely => unclear.push(one.mention.place)
     :unsure => if not @is_plainly_name(one) { unclear.push(one.mention.place) }
-    :name => {}
+    :name => if not one.is_name(@in_stem) { unclear.push(one.mention.place) }
   }
 }
 
@@ -130,14 +131,13 @@ pub fn find_references(layout: Layout, parts: [Part], answer_letters: [Mention])
     .flat_map(part => sightings.sightings(part.text, count))
     .filter(one => not answer_letters.has(one.mention))
 
-  stem_names = in_stem.filter(is_evidence_of_name)
-  names = stem_names
+  names = in_stem.filter(is_evidence_of_name)
     + in_options.flatten().filter(one => one.reading is not :likely and is_evidence_of_name(one))
     + in_solutions.filter(one => one.reading is :name)
   var name_forms = names.map(one => one.form)
   if not mention_only_plain_options(in_options) { name_forms = [:capital, :small, :small_label] }
   if layout.options.any(option => lists_other_letters(option, count)) { name_forms.push(:capital) }
-  usage = Usage { is_lower: layout.is_lower, stem_names, name_forms }
+  usage = Usage { is_lower: layout.is_lower, in_stem, name_forms }
 
   var found = References { in_options: List.filled(count, []), in_solutions: [], unclear: [] }
   for place, in_option in in_options {
@@ -158,7 +158,7 @@ pub fn find_references(layout: Layout, parts: [Part], answer_letters: [Mention])
   kept = in_stem.filter(one => one.reading is :cited)
     + asides.flat_map(text => sightings.sightings(text, count))
   for one in kept {
-    if one.reading is not :name { found.unclear.push(one.mention.place) }
+    if not one.is_name(in_stem) { found.unclear.push(one.mention.place) }
   }
 
   found

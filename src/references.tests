@@ -89,6 +89,27 @@ test "options that a stem or an aside cites stay in place" {
   expect possible(paper("Pink", "\nPart of option B is true.")) == "ACD"
 }
 
+test "some letters are names whatever the stem says" {
+  text = each("Vitamin C", "vitamins A, B and C", "hepatitis B", "Let C be", "$C$", "P(A)", "5 A")
+  expect possible(paper(text)) == "ABCD" and possible(paper("Pink", text)) == "ABCD"
+}
+
+test "each letter after a noun needs its own use in the stem" {
+  expect possible(paper("Pink", "Points A, B and D lie on it.", "Where is point B?")) == "BC"
+  expect possible(paper("Pink", "Angle B is right.", "What is triangle ABC?")) == "ACD"
+}
+
+test "an option is still rewritten beside a noun's letter" {
+  expect moved(paper("Pink", "Statement A fails, and so does option B."), 1)
+    == swapped("Pink", "Statement A fails, and so does option C.")
+}
+
+test "a small a after a noun is unclear only beside small labels" {
+  text = each("In figure a light bends.", "It gives the ball a push.")
+  expect possible(paper_saying(text, :solution, "Why?", :small)) == "BCDE"
+  expect possible(paper_saying(text, :solution, "Why?", :capital)) == "ABCDE"
+}
+
 type Noun = statement | statements | compound | figure | point | set | group | assertion | block
 type Site = option | solution | aside
 type Case = capital | small

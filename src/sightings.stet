@@ -1,6 +1,8 @@
 // Finds the single letters in some text, and judges from the words around each what it stands for.
 import unicode
-import ./english { ends_clause, gives_verdict, is_article, is_verb_like, starts_sentence }
+import ./english {
+  ends_clause, gives_verdict, is_article, is_verb_like, may_be_article, starts_sentence,
+}
 import ./excerpt { Excerpt, Token }
 import ./letters { Place, place_of }
 import ./question { Mention }
@@ -9,7 +11,7 @@ pub type Reading =
   | cited   // "option C" is certainly an option.
   | likely  // "C is wrong" is an option, unless the question names other things by letter.
   | unsure  // "C gives 5" could be either.
-  | name    // "vitamin C" is certainly something else.
+  | name    // "vitamin C" is something else. So is "point C", unless it `lacks_definition`.
 
 pub type Form = capital | small | small_label
 
@@ -19,7 +21,28 @@ pub type Context =
   | like_article  // "A charged ball"
   | list_item     // "(a) Find the mass", at the start of a line
 
-pub data Sighting { mention: Mention, reading: Reading, form: Form, context: Context }
+pub data Sighting {
+  mention: Mention,
+  reading: Reading,
+  form: Form,
+  context: Context,
+  follows_noun: Bool,
+  may_be_article: Bool,
+}
+
+// "Statement C" may mean option C, unless the stem uses a C for something.
+pub fn Sighting.lacks_definition(self, in_stem: [Sighting]) -> Bool {
+  @follows_noun and not in_stem.any(used => {
+    used.mention.place == @mention.place
+      and (used.form is :capital) == (@form is :capital)
+      and used.reading is not :cited
+      and not used.may_be_article
+  })
+}
+
+pub fn Sighting.is_name(self, in_stem: [Sighting]) -> Bool {
+  @reading is :name and not @lacks_definition(in_stem)
+}
 
 // A letter, which with any brackets takes up the tokens from `first` to just before `end`.
 data Letter { place: Place, token: Size, first: Size, end: Size }
@@ -38,11 +61,12 @@ const connectives = "so hence thus therefore and but while whereas because since
 const before_a_bracket = """
   is are be or nor not out in for of than unlike like eliminate eliminates eliminating leaves leaving
   """
-const naming_words = """
-  vitamin vitamins hepatitis group type class point points vertex vertices angle triangle side line
+const naming_words = "vitamin vitamins hepatitis let"
+const nouns = """
+  group type class point points vertex vertices angle triangle side line
   set sets matrix vector vectors event events statement statements assertion section part column list
   figure diagram table block blocks body bodies particle particles ball wire plate bulb compound
-  compounds element elements substance gas tube beaker car train pipe pipes tank town station let
+  compounds element elements substance gas tube beaker car train pipe pipes tank town station
   """
 
 fn letter_at(tokens: [Token], first: Size) -> Letter? {
@@ -87,6 +111,12 @@ fn introducer(tokens: [Token], first: Size) -> read Token? {
   )
 }
 
+// A mark may come between the two, as in "Statement-C".
+fn follows_noun(tokens: [Token], first: Size) -> Bool {
+  tokens[..first].last_where(token => not token.is_one_of(": - – \" “ ' ‘")) is some(word)
+    and word.is_one_of(nouns)
+}
+
 fn opens_clause(tokens: [Token], first: Size) -> Bool {
   if first > 0 and tokens[first - 1].is_one_of("both either neither only") {
     return opens_clause_here(tokens, first - 1) or tokens[first - 2].is_one_of("is")
@@ -113,7 +143,9 @@ fn read_group(tokens: [Token], group: Group) -> Reading? {
   is_cited = option_noun.words().has(cue) or option_nouns.words().has(cue)
   is_answer = cue is "answer" | "ans"
   if is_article(tokens, head.token) {
-    return if is_cited or is_answer { :unsure } else { none }
+    // "In figure a light bends" reads just like "It gives the ball a push".
+    is_after_noun = not tokens[first].starts_line and tokens[first - 1].is_one_of(nouns)
+    return if is_cited or is_answer or is_after_noun { :unsure } else { none }
   }
 
   if is_cited { return :cited }
@@ -132,7 +164,7 @@ fn read_group(tokens: [Token], group: Group) -> Reading? {
     is_named = if head.is_bracketed() {
       not tokens[first].is_spaced and place_of(before.text) is not none  // It's like "P(A)".
     } else {
-      before.is_one_of(naming_words) and not is_idiom
+      (before.is_one_of(naming_words) or before.is_one_of(nouns)) and not is_idiom
         or before.is_one_of("$ `") and tokens.get(end)?.text == before.text and not is_answer
     }
 
@@ -226,6 +258,8 @@ pub fn sightings(text: Excerpt, option_count: Int) -> List<Sighting> {
           reading: read_member(tokens, group, index, reading),
           form: form_of(tokens, letter),
           context: context_of(tokens, group, reading),
+          follows_noun: follows_noun(tokens, head.first) and not is_article(tokens, head.token),
+          may_be_article: group.letters.size == 1 and may_be_article(tokens, head.token),
         })
       }
     }
