@@ -210,3 +210,14 @@ test "a compound from the stem, or a vitamin, holds nothing back" with scenarios
     "{stem}|{a}|{c}|{b}|None of the above|B|{solution}",
   )
 }
+
+test "an answer like \"none of the options provided\" holds its question back" with scenarios {
+  questions: [Str] = [
+    "Which conducts?|Wood|Glass|Wax|None of the options provided|D",
+    "Which floats?|Iron|Lead|Gold|No option is correct|D",
+    "Which is a metal?|Iron|Lead|Gold|ALL OF THE CHOICES GIVEN HERE|D",
+  ]
+
+  reason = "its answer is one like \"none of the above\""
+  expect_held_back(questions, "paper", "A 0, B 0, C 0, D 3; longest run 3", [reason; 3])
+}

@@ -16,6 +16,11 @@ test "none of the above stays last" {
     "It may be any of these colors",
     "Cannot be determined",
     "Data inadequate",
+    "None of the options provided",
+    "None of the options listed here",
+    "None of the other options",
+    "All of the options provided",
+    "No option is correct",
   )
 
   expect with_last(option) == "ABC"
