@@ -51,3 +51,49 @@ test "numerals mean options unless the stem has them" {
   expect with_last(each("Both 1 and 2", "Neither (i) nor (iii)")) == "C"
   expect possible("1. Which?\nI. x\nII. y\n(A) I\n(B) II\n(C) Both I and II\nAnswer: C") == "ABC"
 }
+
+type Noun = option | choice | alternative | answer | statement
+type Lettering = as_written | capitals | small | bold
+
+// Each counts as one word.
+table Filler | text: Str {
+  of         | "of"
+  the        | "the"
+  other      | "other"
+  provided   | "provided"
+  here       | "here,"
+  previous   | "previous"
+  hyphenated | "so-called"
+  possessive | "author's"
+  bracketed  | "(many)"
+}
+
+type Fillers = List<Filler> where it.size <= 3
+
+test "an option that sums up the others acts like none of the above" (
+  noun: Noun,
+  is_plural: Bool,
+  before: Fillers,
+  after: Fillers,
+  lettering: Lettering,
+) {
+  var words: List<Text> = [each("None", "All", "No")]
+  for filler in before { words.push(filler.text) }
+  words.push(if is_plural { "{noun.name}s" } else { copy noun.name })
+  for filler in after { words.push(filler.text) }
+  text = match lettering {
+    :as_written => words.join(" ")
+    :capitals => words.join(" ").upper_ascii()
+    :small => words.join(" ").lower_ascii()
+    :bold => "**{words.join(" ")}**."
+  }
+
+  (place, answer) = (each(1..4), each("A", "B", "C", "D"))
+  expect possible(among(text, place, answer)) == possible(among("None of the above", place, answer))
+}
+
+fn among(option: Str, place: Size, answer: Str) -> Text {
+  var options: List<Text> = ["Red", "Green", "Blue"]
+  options.insert(place, option)
+  "1. Why?\n(A) {options[0]}\n(B) {options[1]}\n(C) {options[2]}\n(D) {options[3]}\nAnswer: {answer}"
+}
