@@ -23,9 +23,29 @@ const give_ups: List<Text> = [
   "no error",
 ]
 
-// Returns whether the option is like "None of the above", "All of these" or "Neither".
-pub fn is_catch_all(option: Excerpt) -> Bool {
-  words = option.words()
+const summary_nouns = """
+  option options choice choices alternative alternatives answer answers statement statements
+  """
+
+// Returns whether an option is like "None of the options provided" or "No answer is correct". The
+// noun has to be among its first five words, and "so-called" counts as one.
+fn is_summary(tokens: [Token]) -> Bool {
+  var word_count = 0, is_after_space = false
+  for token in tokens {
+    if token.is_spaced { is_after_space = true }
+    if not token.is_word { continue }
+    if word_count == 0 and not token.is_one_of("none all no") { return false }
+    if is_after_space { word_count += 1 }
+    if word_count > 5 { return false }
+    if token.is_one_of(summary_nouns) { return true }
+    is_after_space = false
+  }
+
+  false
+}
+
+// Returns whether the words are like "None of the above", "All of these" or "Neither".
+fn is_stock_phrase(words: [Token]) -> Bool {
   first = words.first() else return false
   is_whole_phrase = first.is_one_of(quantifiers)
     and words[1..].all(word => word.is_one_of(others) or word.is_one_of(catch_all_words))
@@ -38,6 +58,12 @@ pub fn is_catch_all(option: Excerpt) -> Bool {
 
   text = words.map(word => word.lower).join(" ")
   words.size <= 8 and give_ups.any(phrase => text.contains(phrase))
+}
+
+// Returns whether the option is to be treated as "None of the above" is.
+pub fn is_catch_all(option: Excerpt) -> Bool {
+  tokens = option.tokens()
+  is_summary(tokens) or is_stock_phrase(tokens.filter(token => token.is_word))
 }
 
 fn has_pair(words: [Token], firsts: Str, seconds: Str) -> Bool {
@@ -65,17 +91,30 @@ pub fn solution_names_position(solution: Excerpt) -> Bool {
     or has_pair(solution.words(), ordinals, "one two three is are answer")
 }
 
+const narrowing_words = """
+  except but only both neither either one two three 1 2 3 4 5 i ii iii iv
+  final next top bottom middle former latter
+  """
+
 // Returns whether the option at this place points at particular ones, as "Same as above" does.
 pub fn points_at_neighbors(option: Excerpt, place: Int) -> Bool {
-  words = option.words()
-  if is_catch_all(option) {
+  tokens = option.tokens()
+  words = tokens.filter(token => token.is_word)
+
+  // "None of the previous options" covers them all, but "All options except the last one" doesn't.
+  if is_summary(tokens)
+      and not words.any(word => word.is_one_of(narrowing_words) or word.is_one_of(ordinals)) {
+    return false
+  }
+
+  if names_option_by_position(option) { return true }
+  if is_stock_phrase(words) {
     // It's only safe if it covers every option above it.
     is_about_two = words.any(word => word.is_one_of("both neither either two"))
     return is_about_two and place != 2 and words.any(word => word.is_one_of("above preceding"))
   }
 
-  names_option_by_position(option)
-    or has_pair(words, "the as one two three", "above below former latter foregoing")
+  has_pair(words, "the as one two three", "above below former latter foregoing")
     or has_pair(words, "first last previous preceding next above", "one two three")
 }
 

@@ -31,6 +31,26 @@ test "an ordinary option with such a word moves" {
   expect with_last(option) == "ABCD"
 }
 
+test "the word for an option has to be among the first five, after none, all or no" {
+  option =
+    each("None of the three pupils answers", "Not an option", "Noble choice", "Almost no choice")
+  expect with_last(option) == "ABCD"
+}
+
+test "an option that sums up only some of the others keeps them all in place" {
+  option = each(
+    "All options except the last one",
+    "None of first two choices",
+    "All except the previous option",
+    "No option but the one above",
+    "None of the two options above",
+    "All of these but option 2",
+  )
+
+  expect with_last(option) == "C"
+  expect with_last("No option in the above list") == "ABC"
+}
+
 test "all of the above keeps the same options above it" {
   expect possible("1. Why?\n(A) x\n(B) y\n(C) All of the above\n(D) z\nAnswer: A") == "AB"
   expect possible("1. Why?\n(A) x\n(B) y\n(C) Both of the above\n(D) None\nAnswer: A") == "AB"
@@ -44,6 +64,8 @@ test "nothing moves if options are named by position" {
   expect with_last(each("Same as above", "Both of the above", "Only the first two")) == "C"
   solution = each("The third option fits.", "The first two choices fail.", "See option 3.")
   expect with_last("Pink", solution) == "C"
+  expect possible("1. Is the last option right?\n(A) x\n(B) y\nAnswer: A") == "A"
+  expect possible("1. Why?\n(A) x\n(B) y\n\nSkip the last option.\nAnswer: A") == "A"
   expect with_last("Pink", "By the second law, the other options fail.") == "ABCD"
 }
 
