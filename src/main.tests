@@ -221,3 +221,23 @@ test "an answer like \"none of the options provided\" holds its question back" w
   reason = "its answer is one like \"none of the above\""
   expect_held_back(questions, "paper", "A 0, B 0, C 0, D 3; longest run 3", [reason; 3])
 }
+
+test "ascending numerals hold their question back" with scenarios {
+  questions: [Str] = [
+    "In which quadrant are both coordinates negative?|I|II|III|IV|C",
+    "Which kind of lever are tongs?|Class I|Class II|Class III|None of the above|C",
+    "The rate is proportional to the square of the concentration. The reaction is"
+      + "|Zero order|First order|Second order|Third order|C",
+  ]
+
+  reason = "its numbers are kept in order"
+  expect_held_back(questions, "paper", "A 0, B 0, C 3, D 0; longest run 3", [reason; 3])
+}
+
+test "numerals that are out of order may move" with scenarios {
+  stem = "In which quadrant are both coordinates negative?"
+  expect_move_from_c_to_b(
+    "{stem}|II|I|III|None of the above|C",
+    "{stem}|II|III|I|None of the above|B",
+  )
+}
