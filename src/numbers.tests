@@ -1,5 +1,7 @@
 import ./excerpt { whole }
 import ./helpers { possible }
+import ./letters { letter }
+import ./reader
 
 fn ascend(options: Str) -> Bool {
   are_ascending(options.split('|').map(option => whole(option)))
@@ -58,4 +60,70 @@ test "whole numbers are ascending just when they're sorted" (values: List<i32>) 
 test "ascending numbers stay, and others move" {
   expect possible("1. How far?\n(A) 1 m\n(B) 2 m\n(C) 3 m\n(D) Far\nAnswer: C") == "C"
   expect possible("1. How far?\n(A) 2 m\n(B) 1 m\n(C) 3 m\n(D) Far\nAnswer: C") == "ABCD"
+}
+
+type Notation = roman | small_roman | word | capitalized_word
+
+const ordinal_words: List<Text> = [
+  "Zero", "First", "Second", "Third", "Fourth", "Fifth", "Sixth", "Seventh", "Eighth", "Ninth",
+  "Tenth", "Eleventh", "Twelfth",
+]
+
+fn roman(value: Int) -> Text {
+  "X".repeat(value / 10) + match value % 10 {
+    4 => "IV"
+    9 => "IX"
+    else => "V".repeat(value % 10 / 5) + "I".repeat(value % 5)
+  }
+}
+
+// A larger pick never gives a smaller numeral.
+fn Notation.numeral(self, pick: Pick) -> Text {
+  match self {
+    :roman => roman(pick + 1)
+    :small_roman => roman(pick + 1).lower_ascii()
+    :word => ordinal_words[pick * 13 / 20].lower_ascii()
+    :capitalized_word => ordinal_words[pick * 13 / 20]
+  }
+}
+
+table Wording   | before: Str        | after: Str {
+  bare          | ""                 | ""
+  class         | "Class "           | ""
+  order         | ""                 | " order"
+  bracketed     | "Iron("            | ") oxide"
+  bold          | "**"               | "** only."
+  other_numeral | "First law, case " | " of type X"
+}
+
+table Ending | text: Str {
+  nothing    | ""
+  tag        | " [NEET 2019]"
+  catch_all  | "\n(Z) None of the above"
+  summary    | "\n(Z) No option is correct"
+}
+
+type Pick = Int where 0 <= it < 20
+type Picks = List<Pick> where 2 <= it.size <= 5
+
+test "numerals stay in place just when they never fall" (
+  drawn: Picks,
+  notation: Notation,
+  wording: Wording,
+  ending: Ending,
+) {
+  picks = each(drawn.sorted(), copy drawn)
+  var paper = "1. Which?", never_fall = true
+  for place, pick in picks {
+    numeral = notation.numeral(pick)
+    paper.add("\n({letter(place)}) {wording.before}{numeral}{wording.after}")
+    if place > 0 and pick < picks[place - 1] and numeral != notation.numeral(picks[place - 1]) {
+      never_fall = false
+    }
+  }
+
+  paper.add(ending.text.replace("Z", "{letter(picks.size)}") + "\nAnswer: A")
+  asked = reader.read_paper(paper).questions[0]
+  if never_fall { expect asked.possible_answers() == [0] }
+  expect asked.options[..picks.size].all(option => option.pin is not none) == never_fall
 }
