@@ -32,6 +32,7 @@ SPEC.md is a brief that leaves these out. The owner has accepted them.
 - "Both A and C" stays below A and C unless the search can't balance the paper that way.
 - A list of letters in an option stays alphabetical. One in a solution keeps its order, since it may be followed by "respectively".
 - Numbers that can't be compared, such as "500 g" and "1 kg", are taken to be ascending. Ties count as ascending. The rule applies when at least half the options are numbers.
+- The wording around numerals is compared without its case, stops, commas, hyphens or a closing tag. It may have numerals of its own that don't vary, as in "I and II", "I and III".
 - "All of the above", "Neither", "Cannot be determined" and the like stay where they are, even if that isn't last, and no option passes them.
 - If one of those singles out options by their position, as "All options except the last one" does, nothing in the question moves.
 - A last option that ends with a tag such as "[NEET 2019]" or "(2 marks)" stays last.

@@ -27,7 +27,8 @@ A paper is plain text or Markdown, in English and UTF-8. [examples/science.txt](
 A question that has no options or no single answer letter is listed, left alone and not counted.
 
 ## What stays in place
-- Fixed questions and ascending numbers.
+- Fixed questions.
+- Ascending numbers. That includes options that all have the same wording around a numeral that never falls, such as "Class I" to "Class IV", leaving aside any like "None of the above". A numeral is a Roman one from I to XX, a word from "first" to "twelfth", or "zero".
 - Options such as "None of the above". That includes any that starts with "none", "all" or "no", and has "option", "choice", "alternative", "answer" or "statement", or a plural, among its first five words.
 - An option whose letter is used unclearly. "Option B", "Hence (B)" and "B is wrong" are rewritten, and "vitamin B", "5 A" and "A ball" aren't. But "B gives 5" could be either, so option B stays at B. Write "option B" to let it move, or `$B$` if it's a name.
 - An option whose letter comes after a noun in an option or a solution, as in "statement C" or "Compounds A and B". Such a letter is a name only if the question's stem also uses it, in the same case, for something. The article "A" doesn't count. "Vitamin C", "hepatitis B", "Let C be", `$C$`, "P(A)" and units such as "5 A" are always names.

@@ -88,6 +88,17 @@ fn ends_with_tag(options: [Excerpt]) -> Bool {
     or last.text().contains(" [")
 }
 
+pub fn Layout.options_without_tag(self) -> List<Excerpt> {
+  var options = copy @options
+  while ends_with_tag(options) {
+    edit last = options[options.size - 1]
+    opener = last.text().bytes.find_last_where(byte => byte is '(' | '[') else break
+    last = last.until(last.start + opener).trim()
+  }
+
+  options
+}
+
 // The options are the last list that starts at A, since the stem may have lettered statements.
 // Returns none if there aren't at least two.
 pub fn find_options(body: Excerpt) -> Layout? {

@@ -87,3 +87,39 @@ pub fn are_ascending(options: [Excerpt]) -> Bool {
 
   true
 }
+
+const roman_numerals = "i ii iii iv v vi vii viii ix x xi xii xiii xiv xv xvi xvii xviii xix xx"
+const ordinals = """
+  zero first second third fourth fifth sixth seventh eighth ninth tenth eleventh twelfth
+  """
+
+fn numeral_value(word: Str) -> Int? {
+  roman_numerals.words().list().find(word).map(at => at + 1) else ordinals.words().list().find(word)
+}
+
+// Leaves out case and punctuation, so that "First-order." is worded like "Second order". Signs
+// stay, since "+I" and "-I" differ.
+fn wording_of(option: Excerpt) -> List<Text> {
+  option.tokens()
+    .filter(token => not token.is_one_of(". , ;") and (token.text != "-" or token.is_spaced))
+    .map(token => token.lower)
+}
+
+// Returns whether the options are worded alike around a numeral that never falls, as "Class I" and
+// "Class II" are.
+pub fn are_ascending_numerals(options: [Excerpt]) -> Bool {
+  if options.size < 2 { return false }
+  first = wording_of(options[0])
+  first_numeral = first.find_where(word => numeral_value(word) is not none) else return false
+  wordings = options.map(wording_of)
+  if wordings.any(words => words.size != first.size) { return false }
+
+  var varying = List<Size>()
+  for at, word in first {
+    if wordings.any(words => words[at] != word) { varying.push(at) }
+  }
+
+  at = varying.first() else first_numeral
+  values = wordings.filter_map(words => numeral_value(words[at]))
+  varying.size <= 1 and values.size == options.size and values.is_sorted()
+}

@@ -62,6 +62,30 @@ test "ascending numbers stay, and others move" {
   expect possible("1. How far?\n(A) 2 m\n(B) 1 m\n(C) 3 m\n(D) Far\nAnswer: C") == "ABCD"
 }
 
+fn numerals_ascend(options: Str) -> Bool {
+  are_ascending_numerals(options.split('|').map(option => whole(option)))
+}
+
+test "case and punctuation don't change a numeral's wording" {
+  expect numerals_ascend(each("Zero order|First-order|second order.", "Class I,|class ii"))
+}
+
+test "numerals need the same wording, and no other option beside them" {
+  options = each(
+    "I",
+    "II|I|III",
+    "F|Cl|I|Br",
+    "I|II|Far",
+    "XIX|XX|XXI",
+    "Class I|Type II",
+    "I only|II only|I and II",
+    "I and II|II and III",
+    "+I effect|-I effect",
+  )
+
+  expect not numerals_ascend(options)
+}
+
 type Notation = roman | small_roman | word | capitalized_word
 
 const ordinal_words: List<Text> = [

@@ -157,14 +157,22 @@ fn Dossier.names_positions(self, layout: Layout) -> Bool {
   })
 }
 
+fn without_catch_alls(options: [Excerpt]) -> List<Excerpt> {
+  options.filter(text => not is_catch_all(text))
+}
+
 // Returns the options with the pins that their order and layout call for.
 fn Dossier.options(self, layout: Layout) -> List<Option> {
-  is_ascending = numbers.are_ascending(layout.options.filter(text => not is_catch_all(text)))
+  others = without_catch_alls(layout.options)
+  is_ascending = numbers.are_ascending(others)
+  has_ascending_numerals = numbers.are_ascending_numerals(others)
+    or layout.has_tag
+      and numbers.are_ascending_numerals(without_catch_alls(layout.options_without_tag()))
   names_positions = @names_positions(layout)
   layout.options.map(text => {
     pin: Pin? = if not layout.is_clear or @has_mixed_solution {
       :unclear_layout
-    } else if is_ascending and numbers.is_number(text) {
+    } else if has_ascending_numerals or is_ascending and numbers.is_number(text) {
       :ascending_numbers
     } else if names_positions {
       :named_by_position
