@@ -36,7 +36,7 @@ SPEC.md is a brief that leaves these out. The owner has accepted them.
 - "All of the above", "Neither", "Cannot be determined" and the like stay where they are, even if that isn't last, and no option passes them.
 - If one of those singles out options by their position, as "All options except the last one" does, nothing in the question moves.
 - A last option that ends with a tag such as "[NEET 2019]" or "(2 marks)" stays last.
-- Nouns are known from a list. A letter in the labels' case is unclear, even if the stem uses it, after any other word ("Salt C"), in brackets ("point (C)") or before a verdict ("Statement C is wrong").
+- A letter in the labels' case is unclear, even if the stem uses it, after a word that isn't a known noun ("Salt C"), in brackets ("point (C)") or before a verdict ("Statement C is wrong").
 - The rule for letters after a noun also covers text between the options and the answer, and text under a heading that follows them.
 - Stems are never rewritten. An option that a stem cites stays in place.
 - If a question's text names another question, the letters in that text stay in place in both.

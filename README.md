@@ -34,7 +34,7 @@ A question that has no options or no single answer letter is listed, left alone 
 - An option whose letter comes after a noun in an option or a solution, as in "statement C" or "Compounds A and B". Such a letter is a name only if the question's stem also uses it, in the same case, for something. The article "A" doesn't count. "Vitamin C", "hepatitis B", "Let C be", `$C$`, "P(A)" and units such as "5 A" are always names.
 - A question that speaks of "the third option", or whose options could be misread.
 
-The rule for nouns has a limit. If the stem has a point C, and the solution says "statement C" to mean option C, that's taken for a name, and goes stale when the option moves. Write "option C" there, or mark the question as fixed.
+The rule for nouns has a limit. If the stem has a point C, and the solution says "statement C" to mean option C, that's taken for a name, and goes stale when the option moves. Write "option C" there, or mark the question as fixed. Nouns are known from a list of common ones. After any other word a letter is usually unclear too, but a small "a" may be taken for the article, and a letter whose case isn't the labels' may be taken for part of a formula, as in "Graph-C".
 
 Letters are told apart by the words around them, which unusual wording can fool, so look over the questions that it reports as moved. Directions that cover several questions are never rewritten, so if they name a letter, mark those questions as fixed.
 
