@@ -17,6 +17,13 @@ test "a letter only has a share of the questions that offer it" {
   expect fair_share([2, 2, 4, 4, 4, 4], 4) == Share { low: 0, high: 0 }
 }
 
+test "the shares never ask for more answers than there are, or leave any over" (
+  counts: List<OptionCount>,
+) {
+  shares = List.filled_by(alphabet_size, place => fair_share(counts, Place(place)))
+  expect shares.sum(share => share.low) <= counts.size <= shares.sum(share => share.high)
+}
+
 test "a run may be as long as the limit, and no longer" {
   expect measure("ACCCB", 3, 9).is_zero()
   expect measure("ACCCCB", 3, 9) == Imbalance { overruns: 1, misses: 0 }

@@ -82,6 +82,31 @@ test "a generated paper keeps every rule" (first: Spec, rest: List<Spec>, is_str
   expect revise(revised.text, Limits { max_run, tolerance }, []).text == revised.text
 }
 
+// Returns whether the answers are within one of their shares, which are counted in sixtieths.
+fn is_fair(option_counts: [Int], answers: [Int]) -> Bool {
+  [0, 1, 2, 3, 4].all(place => {
+    owed = option_counts.filter(count => place < count).sum(count => 60 / count)
+    (answers.count(answer => answer == place) * 60 - owed).abs() < 120
+  })
+}
+
+test "a paper of mixed questions stays untouched just when its counts are fair" (
+  drawn: List<(u8, u8)>,
+) {
+  picks = [(u8(0), u8(0))].list() + drawn
+  counts = picks.map(pick => 2 + Int(pick.0) % 4)
+  answers = picks.map(pick => Int(pick.1) % (2 + Int(pick.0) % 4))
+  var text = ""
+  for at, count in counts {
+    text.add("{at + 1}. Why?\n")
+    for name in ["A", "B", "C", "D", "E"].first_items(count) { text.add("({name}) {name}x\n") }
+    text.add("Answer: {"ABCDE".char_list()[answers[at]]}\n")
+  }
+
+  revised = revise(text, Limits { max_run: counts.size, tolerance: 1 }, [])
+  expect (revised.text == text) == is_fair(counts, answers)
+}
+
 const sample: Str = embed "../examples/science.txt"
 
 table Damage | text: Str {
