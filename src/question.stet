@@ -30,7 +30,20 @@ pub data Question {
   answer_letters: List<Size> = [],  // These are the bytes at which the paper gives the answer.
   solution_mentions: List<Mention> = [],
   is_fixed: Bool = false,
-} where answer < options.size <= alphabet_size
+}
+  where answer < options.size <= alphabet_size
+    and are_among(solution_mentions, options.size)
+    and options.all(option => are_among(option.mentions, options.size))
+
+fn are_among(mentions: [Mention], option_count: Int) -> Bool {
+  mentions.all(mention => mention.place < option_count)
+}
+
+pub spec fn name_one_option(before: Question, was: Mention, after: Question, now: Mention) -> Bool {
+  was.place < before.options.size
+    and now.place < after.options.size
+    and after.options[now.place].text == before.options[was.place].text
+}
 
 // The two lists point at the same options, letter for letter.
 pub spec fn mean_the_same(
@@ -40,12 +53,35 @@ pub spec fn mean_the_same(
   now: [Mention],
 ) -> Bool {
   now.size == was.size and every i in 0..was.size {
-    now[i].at == was[i].at
-      and if was[i].place < before.options.size {
-        now[i].place < after.options.size
-          and after.options[now[i].place].text == before.options[was[i].place].text
-      }
+    now[i].at == was[i].at and name_one_option(before, was[i], after, now[i])
   }
+}
+
+// The two lists point at the same options, though not always in the same order.
+pub spec fn list_the_same(
+  before: Question,
+  was: [Mention],
+  after: Question,
+  now: [Mention],
+) -> Bool {
+  now.size == was.size
+    and (every i in 0..was.size { now[i].at == was[i].at })
+    and (every one in was {
+      any other in now { name_one_option(before, one, after, other) }
+    })
+    and every other in now {
+      any one in was { name_one_option(before, one, after, other) }
+    }
+}
+
+// "Both A and C" means the same with its letters in either order, but "A but not C" doesn't.
+pub spec fn is_same_option(before: Question, was: Option, after: Question, now: Option) -> Bool {
+  now.text == was.text
+    and if was.is_alphabetical {
+      list_the_same(before, was.mentions, after, now.mentions)
+    } else {
+      mean_the_same(before, was.mentions, after, now.mentions)
+    }
 }
 
 // The question has the same options and the same right one, and each letter in an option or in a
@@ -56,10 +92,11 @@ pub spec fn is_same_in_substance(before: Question, after: Question) -> Bool {
     and after.options.size == before.options.size
     and after.options[after.answer].text == before.options[before.answer].text
     and mean_the_same(before, before.solution_mentions, after, after.solution_mentions)
-    and every was in before.options {
-      any now in after.options {
-        now.text == was.text and mean_the_same(before, was.mentions, after, now.mentions)
-      }
+    and (every was in before.options {
+      any now in after.options { is_same_option(before, was, after, now) }
+    })
+    and every now in after.options {
+      any was in before.options { is_same_option(before, was, after, now) }
     }
 }
 
@@ -108,20 +145,77 @@ fn relettered(mentions: [Mention], first: Place, second: Place) -> List<Mention>
   mentions.map(mention => Mention { ..mention, place: traded(mention.place, first, second) })
 }
 
+pub spec fn are_in_order(mentions: [Mention]) -> Bool {
+  every i in 1..mentions.size { mentions[i - 1].place <= mentions[i].place }
+}
+
+// Puts the letters in order, in the same positions on the paper.
+fn alphabetized(mentions: [Mention]) -> List<Mention> {
+  claim result.size == mentions.size
+  claim every i in 0..result.size { result[i].at == mentions[i].at }
+  claim are_in_order(result)
+  claim every one in mentions {
+    any other in result { other.place == one.place }
+  }
+
+  claim every other in result {
+    any one in mentions { other.place == one.place }
+  }
+
+  places = mentions.map(mention => mention.place).sorted()
+  List.filled_by(mentions.size, i => Mention { at: mentions[i].at, place: places[i] })
+}
+
+fn Option.after_trade(self, first: Place, second: Place) -> Option {
+  mentions = relettered(@mentions, first, second)
+  Option { ..self, mentions: if @is_alphabetical { alphabetized(mentions) } else { mentions } }
+}
+
+proof fn follows_trade(
+  before: Question,
+  was: Option,
+  after: Question,
+  first: Place,
+  second: Place,
+) {
+  require are_among(was.mentions, before.options.size)
+  require first < before.options.size,
+    second < before.options.size,
+    after.options.size == before.options.size
+  require every place, option in before.options {
+    after.options[traded(Place(place), first, second)].text == option.text
+  }
+
+  claim is_same_option(before, was, after, was.after_trade(first, second))
+
+  prove mean_the_same(before, was.mentions, after, relettered(was.mentions, first, second))
+}
+
 // The right option trades places with the one at `to`, and the others stay.
 pub fn Question.with_answer_at(self, to: Place) -> Question {
   proved require @can_move_answer(to)
   claim result.answer == to
   claim is_same_in_substance(self, result)
   claim keeps_order(self, result)
+  claim every option in result.options {
+    if option.is_alphabetical { are_in_order(option.mentions) }
+  }
 
-  var options = @options.map(option => {
-    Option { ..option, mentions: relettered(option.mentions, @answer, to) }
-  })
-
+  var options = @options.map(option => option.after_trade(@answer, to))
   options.swap(@answer, to)
   solution_mentions = relettered(@solution_mentions, @answer, to)
-  Question { ..self, options, answer: to, solution_mentions }
+  moved = Question { ..self, options, answer: to, solution_mentions }
+  prove every place, was in @options {
+    is_same_option(self, was, moved, moved.options[traded(Place(place), @answer, to)])
+  } by {
+    follows_trade(self, was, moved, @answer, to)
+  }
+
+  prove every place, now in moved.options {
+    is_same_option(self, @options[traded(Place(place), @answer, to)], moved, now)
+  }
+
+  moved
 }
 
 // Returns whether an option mentions one that comes after it, which is correct but reads badly.

@@ -21,6 +21,16 @@ test "mentions follow the options that they name" {
   expect question.with_answer_at(3).looks_ahead()
 }
 
+test "only an alphabetical list is put back in order" {
+  var question = four_options(2)
+  question.options[3].mentions = [Mention { at: 7, place: 1 }, Mention { at: 9, place: 2 }]
+  expect question.with_answer_at(0).options[3].mentions
+    == [Mention { at: 7, place: 1 }, Mention { at: 9, place: 0 }]
+  question.options[3].is_alphabetical = true
+  expect question.with_answer_at(0).options[3].mentions
+    == [Mention { at: 7, place: 0 }, Mention { at: 9, place: 1 }]
+}
+
 test "an ordinary answer can go anywhere, and a fixed one nowhere" {
   expect four_options(2).possible_answers() == [0, 1, 2, 3]
   expect Question { ..four_options(2), is_fixed: true }.possible_answers() == [2]

@@ -28,11 +28,7 @@ fn new_letters(paper: Str, mentions: [Mention]) -> List<Replacement> {
 }
 
 fn option_text(paper: Str, option: Option) -> Text {
-  var places = option.mentions.map(mention => mention.place)
-  if option.is_alphabetical { places.sort() }
-  replacements =
-    List.filled_by(places.size, i => new_letter(paper, option.mentions[i].at, places[i]))
-  spliced(paper, option.text, replacements)
+  spliced(paper, option.text, new_letters(paper, option.mentions))
 }
 
 fn replacements_for(paper: Str, before: Question, after: Question) -> List<Replacement> {
