@@ -114,6 +114,11 @@ pub spec fn keeps_order(before: Question, after: Question) -> Bool {
   }
 }
 
+// From the first option's text to the last one's, in a question that's as it was read.
+pub fn Question.options_span(self) -> Span {
+  Span { start: @options[0].text.start, end: @options[@options.size - 1].text.end }
+}
+
 // Returns whether the right option may trade places with the one at `to`.
 pub fn Question.can_move_answer(self, to: Place) -> Bool {
   if to == @answer { return true }

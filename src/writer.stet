@@ -3,19 +3,7 @@ import ./excerpt { Problem }
 import ./letters { Place, letter }
 import ./question { Mention, Option, Question, Span }
 import ./reader
-
-data Replacement { span: Span, text: Text }
-
-fn spliced(paper: Str, within: Span, replacements: [Replacement]) -> Text {
-  var text = "", at = within.start
-  for replacement in replacements.sorted_by(each => each.span.start) {
-    text.add(paper[at..replacement.span.start])
-    text.add(replacement.text)
-    at = replacement.span.end
-  }
-
-  text + paper[at..within.end]
-}
+import ./splice { Replacement, spliced }
 
 // The new letter has the case of the old one.
 fn new_letter(paper: Str, at: Size, place: Place) -> Replacement {
@@ -31,16 +19,21 @@ fn option_text(paper: Str, option: Option) -> Text {
   spliced(paper, option.text, new_letters(paper, option.mentions))
 }
 
+// The labels and the spacing stay in their order, and the options go between them.
+fn new_options(paper: Str, before: Question, after: Question) -> Replacement {
+  var text = option_text(paper, after.options[0])
+  for place in 1..before.options.size {
+    text.add(paper[before.options[place - 1].text.end..before.options[place].text.start])
+    text.add(option_text(paper, after.options[place]))
+  }
+
+  Replacement { span: before.options_span(), text }
+}
+
 fn replacements_for(paper: Str, before: Question, after: Question) -> List<Replacement> {
   var replacements = new_letters(paper, after.solution_mentions)
   for at in after.answer_letters { replacements.push(new_letter(paper, at, after.answer)) }
-  for place, slot in before.options {
-    replacements.push(Replacement {
-      span: slot.text,
-      text: option_text(paper, after.options[place]),
-    })
-  }
-
+  replacements.push(new_options(paper, before, after))
   replacements
 }
 
@@ -74,9 +67,7 @@ pub fn rewrite(paper: Str, before: [Question], after: [Question]) -> Text {
   if after == before { return copy paper }
   var replacements = List<Replacement>()
   for at, asked in before {
-    if after[at] != asked {
-      replacements.append(replacements_for(paper, asked, after[at]))
-    }
+    replacements.append(replacements_for(paper, asked, after[at]))
   }
 
   rewritten = spliced(paper, Span { start: 0, end: paper.size }, replacements)
