@@ -1,6 +1,7 @@
 // Takes a paper from its old text to its new one, without touching any file.
 import ./balance { imbalance_of }
 import ./limits { Limits }
+import ./printing { is_rewritten }
 import ./question { Question, is_same_in_substance, keeps_order }
 import ./reader { Omitted }
 import ./writer
@@ -32,6 +33,14 @@ pub fn revise(text: Str, within: Limits, fixed: [Int]) -> Revision {
   claim if succeeds {
     every asked in result.before {
       if fixed.has(asked.number) { asked.is_fixed }
+    }
+  }
+
+  claim if succeeds {
+    if result.after == result.before {
+      result.text == text
+    } else {
+      is_rewritten(text, result.text, result.before, result.after)
     }
   }
 

@@ -1,12 +1,16 @@
 // Writes the moves into the paper's own text, so that all the rest of it stays byte for byte.
 import ./excerpt { Problem }
 import ./letters { Place, letter }
-import ./question { Mention, Option, Question, Span }
+import ./printing { is_relettered, is_rewritten, laid_out, letter_like, owns, shows, worded }
+import ./question { Mention, Option, Question, Span, is_same_in_substance }
 import ./reader
-import ./splice { Replacement, spliced }
+import ./splice { Replacement, is_replaced, spliced }
 
 // The new letter has the case of the old one.
 fn new_letter(paper: Str, at: Size, place: Place) -> Replacement {
+  claim at < paper.size and result.span == Span { start: at, end: at + 1 }
+  claim result.text[0] == letter_like(paper[at], place)
+
   name = if paper[at] is 'a'..='z' { letter(place).lower_ascii() } else { letter(place) }
   Replacement { span: Span { start: at, end: at + 1 }, text: "{name}" }
 }
@@ -16,13 +20,20 @@ fn new_letters(paper: Str, mentions: [Mention]) -> List<Replacement> {
 }
 
 fn option_text(paper: Str, option: Option) -> Text {
+  claim result.bytes == worded(paper, option)
+
   spliced(paper, option.text, new_letters(paper, option.mentions))
 }
 
 // The labels and the spacing stay in their order, and the options go between them.
 fn new_options(paper: Str, before: Question, after: Question) -> Replacement {
+  claim result.text.bytes == laid_out(paper, before.options, after.options, before.options.size - 1)
+  claim result.span == before.options_span()
+
   var text = option_text(paper, after.options[0])
   for place in 1..before.options.size {
+    invariant text.bytes == laid_out(paper, before.options, after.options, place - 1)
+
     text.add(paper[before.options[place - 1].text.end..before.options[place].text.start])
     text.add(option_text(paper, after.options[place]))
   }
@@ -30,11 +41,49 @@ fn new_options(paper: Str, before: Question, after: Question) -> Replacement {
   Replacement { span: before.options_span(), text }
 }
 
+spec fn are_made(replacements: [Replacement], saved: [u8]) -> Bool {
+  every each in replacements { appears_at(saved, each.text, each.span.start) }
+}
+
 fn replacements_for(paper: Str, before: Question, after: Question) -> List<Replacement> {
+  proved require is_same_in_substance(before, after)
+  claim every saved: List<u8> {
+    if are_made(result, saved) { shows(paper, saved, before, after) }
+  }
+
+  claim every at in 0..paper.size {
+    if is_replaced(result, at) { owns(before, at) }
+  }
+
   var replacements = new_letters(paper, after.solution_mentions)
   for at in after.answer_letters { replacements.push(new_letter(paper, at, after.answer)) }
   replacements.push(new_options(paper, before, after))
   replacements
+}
+
+fn new_text(paper: Str, before: [Question], after: [Question]) -> Text {
+  proved require before.size == after.size
+  proved require every at, asked in before { is_same_in_substance(asked, after[at]) }
+  claim is_rewritten(paper, result, before, after)
+
+  var replacements = List<Replacement>()
+  for at, asked in before {
+    invariant every saved: List<u8> {
+      if are_made(replacements, saved) {
+        every done in 0..at { shows(paper, saved, before[done], after[done]) }
+      }
+    }
+
+    invariant every byte in 0..paper.size {
+      if is_replaced(replacements, byte) {
+        any owner in before { owns(owner, byte) }
+      }
+    }
+
+    replacements.append(replacements_for(paper, asked, after[at]))
+  }
+
+  spliced(paper, Span { start: 0, end: paper.size }, replacements)
 }
 
 // Text can read differently in a new place, as when part of an option looks like the next label.
@@ -61,16 +110,13 @@ fn check_reads_back(paper: Str, rewritten: Str, after: [Question]) {
 
 // `before` has the questions as they were read from the paper, and `after` as they should be.
 pub fn rewrite(paper: Str, before: [Question], after: [Question]) -> Text {
-  require before.size == after.size
+  proved require before.size == after.size
+  proved require every at, asked in before { is_same_in_substance(asked, after[at]) }
   claim if after == before { succeeds and result == paper }
+  claim if succeeds and after != before { is_rewritten(paper, result, before, after) }
 
   if after == before { return copy paper }
-  var replacements = List<Replacement>()
-  for at, asked in before {
-    replacements.append(replacements_for(paper, asked, after[at]))
-  }
-
-  rewritten = spliced(paper, Span { start: 0, end: paper.size }, replacements)
+  rewritten = new_text(paper, before, after)
   check_reads_back(paper, rewritten, after)
   rewritten
 }
