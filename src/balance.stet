@@ -43,6 +43,10 @@ pub fn balance(questions: [Question], within: Limits, seed: Int) -> List<Questio
   claim result.size == questions.size
   claim every at, before in questions { is_same_in_substance(before, result[at]) }
   claim every at, before in questions { keeps_order(before, result[at]) }
+  claim every at, before in questions {
+    if before.is_fixed { result[at] == before }
+  }
+
   claim if imbalance_of(questions, within).is_zero() { result == questions }
   claim imbalance_of(result, within) <= imbalance_of(questions, within)
 

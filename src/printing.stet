@@ -65,3 +65,42 @@ pub spec fn is_rewritten(paper: [u8], saved: [u8], before: [Question], after: [Q
       saved[at] == byte or any asked in before { owns(asked, at) }
     }
 }
+
+// The paper really has the question's options in this order, and its letters at these bytes.
+pub spec fn is_found_in(paper: [u8], asked: Question) -> Bool {
+  (every place in 1..asked.options.size {
+    asked.options[place - 1].text.end <= asked.options[place].text.start
+  })
+    and (every option in asked.options {
+      option.text.end <= paper.size
+        and every mention in option.mentions { has_letter(paper, mention.at, mention.place) }
+    })
+    and (every at in asked.answer_letters { has_letter(paper, at, asked.answer) })
+    and every mention in asked.solution_mentions { has_letter(paper, mention.at, mention.place) }
+}
+
+pub spec fn is_untouched(paper: [u8], saved: [u8], asked: Question) -> Bool {
+  saved.size == paper.size and every at, byte in paper {
+    if owns(asked, at) { saved[at] == byte }
+  }
+}
+
+proof fn old_order_is_old_text(paper: [u8], asked: Question, last: Int) {
+  require is_found_in(paper, asked), 0 <= last < asked.options.size
+
+  spec start = asked.options[0].text.start
+  spec end = asked.options[last].text.end
+  claim start <= end and laid_out(paper, asked.options, asked.options, last) == paper[start..end]
+
+  spec option = asked.options[last]
+  prove worded(paper, option) == paper[option.text.start..end]
+  if last > 0 { old_order_is_old_text(paper, asked, last - 1) }
+}
+
+// The rules above can't be met by changing a question that hasn't moved.
+pub proof fn unmoved_is_untouched(paper: [u8], saved: [u8], asked: Question) {
+  require is_found_in(paper, asked), saved.size == paper.size, shows(paper, saved, asked, asked)
+  claim is_untouched(paper, saved, asked)
+
+  old_order_is_old_text(paper, asked, asked.options.size - 1)
+}

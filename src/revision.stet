@@ -1,7 +1,7 @@
 // Takes a paper from its old text to its new one, without touching any file.
 import ./balance { imbalance_of }
 import ./limits { Limits }
-import ./printing { is_rewritten }
+import ./printing { is_rewritten, is_untouched }
 import ./question { Question, is_same_in_substance, keeps_order }
 import ./reader { Omitted }
 import ./writer
@@ -41,6 +41,12 @@ pub fn revise(text: Str, within: Limits, fixed: [Int]) -> Revision {
       result.text == text
     } else {
       is_rewritten(text, result.text, result.before, result.after)
+    }
+  }
+
+  claim if succeeds {
+    every at, asked in result.before {
+      if asked.is_fixed or result.after[at] == asked { is_untouched(text, result.text, asked) }
     }
   }
 

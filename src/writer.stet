@@ -1,10 +1,34 @@
 // Writes the moves into the paper's own text, so that all the rest of it stays byte for byte.
 import ./excerpt { Problem }
 import ./letters { Place, letter }
-import ./printing { is_relettered, is_rewritten, laid_out, letter_like, owns, shows, worded }
+import ./printing {
+  has_letter, is_found_in, is_rewritten, is_untouched, laid_out, letter_like, owns, shows, worded,
+}
 import ./question { Mention, Option, Question, Span, is_same_in_substance }
 import ./reader
 import ./splice { Replacement, is_replaced, spliced }
+
+fn is_printed(paper: Str, at: Size, place: Place) -> Bool {
+  claim result == has_letter(paper, at, place)
+
+  paper.get(at) is some(byte) and byte.lower_ascii() == 97 + place
+}
+
+// The reader isn't proved, so this checks that no byte will be overwritten by its mistake.
+fn is_as_printed(paper: Str, asked: Question) -> Bool {
+  claim result == is_found_in(paper, asked)
+
+  for place, option in asked.options {
+    if place > 0 and asked.options[place - 1].text.end > option.text.start { return false }
+    if option.text.end > paper.size { return false }
+    if not option.mentions.all(mention => is_printed(paper, mention.at, mention.place)) {
+      return false
+    }
+  }
+
+  asked.answer_letters.all(at => is_printed(paper, at, asked.answer))
+    and asked.solution_mentions.all(mention => is_printed(paper, mention.at, mention.place))
+}
 
 // The new letter has the case of the old one.
 fn new_letter(paper: Str, at: Size, place: Place) -> Replacement {
@@ -110,13 +134,25 @@ fn check_reads_back(paper: Str, rewritten: Str, after: [Question]) {
 
 // `before` has the questions as they were read from the paper, and `after` as they should be.
 pub fn rewrite(paper: Str, before: [Question], after: [Question]) -> Text {
+  require before.all(asked => is_as_printed(paper, asked))
   proved require before.size == after.size
   proved require every at, asked in before { is_same_in_substance(asked, after[at]) }
   claim if after == before { succeeds and result == paper }
   claim if succeeds and after != before { is_rewritten(paper, result, before, after) }
+  claim if succeeds {
+    every at, asked in before {
+      if after[at] == asked { is_untouched(paper, result, asked) }
+    }
+  }
 
   if after == before { return copy paper }
   rewritten = new_text(paper, before, after)
+  prove every at, asked in before {
+    if after[at] == asked { is_untouched(paper, rewritten, asked) }
+  } by {
+    printing.unmoved_is_untouched(paper, rewritten, asked)
+  }
+
   check_reads_back(paper, rewritten, after)
   rewritten
 }

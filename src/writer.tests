@@ -18,3 +18,18 @@ test "options that share a line trade places" {
 test "a move that wouldn't read back is refused" {
   expect moved("1. Why?\nA. x\nB. y\nC. Use  B. cereus\nAnswer: C", 0) fails Problem { .. }
 }
+
+test "a question that isn't where the reader said is noticed" {
+  paper = "1. Why?\n(A) x\n(B) y\n(C) A and B\nAnswer: C\nOption A fails."
+  var asked = copy reader.read_paper(paper).questions[0]
+  expect is_as_printed(paper, asked)
+  match each(0..5) {
+    0 => asked.answer = 1
+    1 => asked.solution_mentions[0].at += 1
+    2 => asked.options[2].mentions[1].place = 0
+    3 => asked.options.swap(0, 1)
+    else => asked.options[2].text.end = paper.size + 1
+  }
+
+  expect not is_as_printed(paper, asked)
+}
