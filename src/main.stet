@@ -8,6 +8,8 @@ import ./limits { Limits, RunLength, Tolerance }
 import ./report
 import ./revision { Refusal, Revision }
 
+claim never uses files except [revise_file]
+
 // Reorders the options in a multiple-choice paper, in place, to even out the answer letters.
 data Options {
   paper: cli.File,
@@ -44,6 +46,12 @@ fn explain(refusal: Refusal) -> Text {
 }
 
 fn revise_bytes(contents: [u8], within: Limits, fixed: [Int]) -> Revision {
+  claim if succeeds {
+    contents.utf8() is some(paper)
+      and revision.revise(paper, within, fixed) returns revised
+      and result == revised
+  }
+
   text = contents.utf8() else fail Failure { message: "the paper isn't plain text in UTF-8" }
   revision.revise(text, within, fixed) catch e {
     fail Failure {
@@ -57,6 +65,7 @@ fn revise_bytes(contents: [u8], within: Limits, fixed: [Int]) -> Revision {
 
 fn revise_file(path: Path, within: Limits, fixed: [Int], is_dry_run: Bool) -> Revision {
   claim if is_dry_run { io.update never called }
+  claim io.update.calls.size <= 1
   claim never uses files except [io.read, io.update]
 
   if is_dry_run { return revise_bytes(io.read(path), within, fixed) }
@@ -64,6 +73,12 @@ fn revise_file(path: Path, within: Limits, fixed: [Int], is_dry_run: Bool) -> Re
   // An update replaces the file all at once, and not at all if its bytes are the same.
   var saved: Revision? = none
   io.update(path, contents => {
+    claim if succeeds {
+      contents is some(paper)
+        and revise_bytes(paper, within, fixed) returns wanted
+        and result == wanted.text.bytes
+    }
+
     revised = revise_bytes(contents else fail io.error(path, :missing), within, fixed)
     saved = revised
     copy revised.text.bytes

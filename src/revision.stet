@@ -36,6 +36,26 @@ pub fn revise(text: Str, within: Limits, fixed: [Int]) -> Revision {
     }
   }
 
+  // The other claims are about the questions that the reader found, with nothing left out.
+  claim if succeeds {
+    reader.read_paper(text) returns found
+      and found.questions.size == result.before.size
+      and every at, asked in found.questions {
+        result.before[at]
+          == Question { ..asked, is_fixed: asked.is_fixed or fixed.has(asked.number) }
+      }
+  }
+
+  // A paper that's within the limits isn't refused, once it has been read.
+  claim if reader.read_paper(text) returns found
+      and not found.questions.is_empty()
+      and (every number in fixed {
+        any asked in found.questions { asked.number == number }
+      })
+      and imbalance_of(found.questions, within).is_zero() {
+    succeeds and result.text == text
+  }
+
   claim if succeeds {
     if result.after == result.before {
       result.text == text
@@ -66,6 +86,10 @@ pub fn revise(text: Str, within: Limits, fixed: [Int]) -> Revision {
   before = paper.questions.map(asked => {
     Question { ..asked, is_fixed: asked.is_fixed or fixed.has(asked.number) }
   })
+
+  // Fixing a question doesn't change the key. These steps make the proof much quicker.
+  prove balance.key_of(before) == balance.key_of(paper.questions)
+  prove balance.option_counts(before) == balance.option_counts(paper.questions)
 
   after = balance.balance(before, within, seed_of(text))
   Revision { text: writer.rewrite(text, before, after), before, after, omitted: paper.omitted }
