@@ -21,6 +21,17 @@ const give_ups: List<Text> = [
   "not enough information",
   "not attempted",
   "no error",
+  "t be calculated",
+  "t be decided",
+  "t be found",
+  "t be predicted",
+  "impossible to tell",
+  "is insufficient",
+  "not sufficient",
+  "more information",
+  "not applicable",
+  "some other",
+  "something else",
 ]
 
 const summary_nouns = """
@@ -57,13 +68,63 @@ fn is_stock_phrase(words: [Token]) -> Bool {
   }
 
   text = words.map(word => word.lower).join(" ")
+  if text is "other" | "others" | "n o t a" { return true }
   words.size <= 8 and give_ups.any(phrase => text.contains(phrase))
+}
+
+const wide_quantifiers = "none all both neither either any each every no not nothing nobody other"
+const listing_words = "listed given named shown stated mentioned provided"
+
+// Returns whether the word at `at` points at the list of options. "Above" does in "the gases above
+// burn", but not in "above the axis" or "above 5 V".
+fn points_at_list(words: [Token], at: Size) -> Bool {
+  word = words[at]
+  is_last = at + 1 == words.size or words[at + 1].is_one_of("above here is are")
+  is_after_the = words[at - 1].is_one_of("the those")
+  has_object = words.get(at + 1) is some(next)
+    and (next.is_one_of("the a an its their zero") or next.text[0].is_digit())
+  if word.lower == "above" { return is_after_the or not has_object }
+
+  word.is_one_of("these aforesaid abovementioned aforementioned foregoing")
+    or word.is_one_of(listing_words) and (is_last or is_after_the)
+    or word.is_one_of("previous preceding earlier") and is_after_the
+    or word.is_one_of("this those them others rest") and is_last
+}
+
+// Returns whether the words are like "None of the compounds above". This goes by their shape, so
+// the noun may be any word.
+fn quantifies_list(words: [Token]) -> Bool {
+  start = words.find_where(word => word.is_one_of(wide_quantifiers)) else return false
+  for at in start + 1..words.size {
+    if points_at_list(words, at) { return true }
+  }
+
+  false
+}
+
+// Returns whether "none" or "all" can only be about the options, as in "None is a metal", "All 3"
+// and "None of the compounds", but not in "All metals" or "None of the heat is lost".
+fn leaves_list_unsaid(words: [Token]) -> Bool {
+  [first, second, ..] = words else return false
+  if not first.is_one_of("none all") { return false }
+  if first.lower == "none" and second.lower != "of" { return true }
+  if second.is_one_of("are have apply can") { return true }
+
+  rest = words[1..].filter(word => not word.is_one_of("of the two three four 2 3 4"))
+  noun = rest.first() else return true
+  noun.lower.ends_with("s")
+    and words.any(word => word.lower == "the")
+    and (rest.size == 1 or first.lower == "none" and rest[1].is_one_of("is are"))
 }
 
 // Returns whether the option is to be treated as "None of the above" is.
 pub fn is_catch_all(option: Excerpt) -> Bool {
   tokens = option.tokens()
-  is_summary(tokens) or is_stock_phrase(tokens.filter(token => token.is_word))
+  words = tokens.filter(token => token.is_word)
+  is_summary(tokens)
+    or is_stock_phrase(words)
+    or quantifies_list(words)
+    or leaves_list_unsaid(words)
 }
 
 fn has_pair(words: [Token], firsts: Str, seconds: Str) -> Bool {
@@ -96,6 +157,20 @@ const narrowing_words = """
   final next top bottom middle former latter
   """
 
+// Returns whether the words are like "Only the first" or "All the gases above except the last".
+fn picks_by_ordinal(words: [Token]) -> Bool {
+  words.last() is some(last)
+    and last.is_one_of(ordinals)
+    and has_pair(words, "only except but both either neither", "the")
+}
+
+// Returns whether the words are like "Both the gases above".
+fn means_two_above(words: [Token]) -> Bool {
+  quantifies_list(words)
+    and words.any(word => word.is_one_of("both neither either two"))
+    and words.any(word => word.is_one_of("above preceding"))
+}
+
 // Returns whether the option at this place points at particular ones, as "Same as above" does.
 pub fn points_at_neighbors(option: Excerpt, place: Int) -> Bool {
   tokens = option.tokens()
@@ -107,7 +182,8 @@ pub fn points_at_neighbors(option: Excerpt, place: Int) -> Bool {
     return false
   }
 
-  if names_option_by_position(option) { return true }
+  if names_option_by_position(option) or picks_by_ordinal(words) { return true }
+  if place != 2 and means_two_above(words) { return true }
   if is_stock_phrase(words) {
     // It's only safe if it covers every option above it.
     is_about_two = words.any(word => word.is_one_of("both neither either two"))
