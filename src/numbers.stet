@@ -1,6 +1,6 @@
 // Decides whether a question's options are numbers in ascending order.
 import unicode
-import ./excerpt { Excerpt, Token }
+import ./excerpt { Excerpt, Token, whole }
 
 // An option's first number, and the wording on each side of it.
 data Quantity { before: Text, value: F64?, after: Text }
@@ -8,7 +8,9 @@ data Quantity { before: Text, value: F64?, after: Text }
 const number_words = "zero one two three four five six seven eight nine ten eleven twelve"
 const other_number_words = """
   thirteen fourteen fifteen sixteen seventeen eighteen nineteen twenty thirty forty fifty sixty
-  seventy eighty ninety hundred thousand infinite infinity half
+  seventy eighty ninety hundred thousand infinite infinity half lakh crore million billion nil once
+  twice thrice single double triple quadruple halved doubled tripled quadrupled twofold threefold
+  fourfold
   """
 const digits = ascii_set("0123456789")
 const digits_and_point = ascii_set("0123456789.")
@@ -41,20 +43,40 @@ fn split_value(text: Str) -> (F64?, Str) {
   (value, rest)
 }
 
+fn is_number_word(token: Token) -> Bool {
+  token.is_one_of(number_words) or token.is_one_of(other_number_words)
+}
+
+fn spelled_quantity(option: Excerpt, word: Token) -> Quantity {
+  Quantity {
+    before: option.until(word.at).text().trim(),
+    value: number_words.words().list().find(word.lower).map(number => F64(number)),
+    after: option.from(word.end()).text().trim(),
+  }
+}
+
+// A number in words only counts if it comes first, or if the option has none in digits.
 fn quantity(option: Excerpt) -> Quantity? {
   tokens = option.tokens()
   first = try tokens.first()
-  if first.is_one_of(number_words) or first.is_one_of(other_number_words) {
-    value = number_words.words().list().find(first.lower).map(number => F64(number))
-    return Quantity { before: "", value, after: option.from(first.end()).text().trim() }
+  if is_number_word(first) { return spelled_quantity(option, first) }
+
+  var start = List
+      .filled_by(tokens.size, at => number_start(tokens, at))
+      .filter_map(at => at)
+      .first()
+    else return spelled_quantity(option, try tokens.first_where(is_number_word))
+
+  // The stop in ".5" is a decimal point, but the one in "No.5" isn't.
+  lead = option.until(start).text()
+  if lead.strip_suffix(".") is some(word)
+      and not (word.bytes.last() is some(last) and last.is_letter()) {
+    start -= 1
   }
 
-  var start =
-    try List.filled_by(tokens.size, at => number_start(tokens, at)).filter_map(at => at).first()
-  lead = option.until(start).text()
-  if lead.ends_with(".") and not lead.lower_ascii().ends_with("rs.") { start -= 1 }
   (size, after) = split_value(option.from(start).text())
-  wording = option.until(start).text().replace("−", "-").replace("–", "-")
+  var wording = copy option.until(start).text()
+  for dash in ["−", "–", "—", "‑", "‒"] { wording = wording.replace(dash, "-") }
   before = wording.trim().trim_suffix("+")
   is_negative = before.ends_with("-")
   Quantity {
@@ -64,14 +86,20 @@ fn quantity(option: Excerpt) -> Quantity? {
   }
 }
 
-// Only numbers with the same wording are compared, and not where a larger one means less, as it
-// does in "π/4", "-√3" and "300 BC".
+// Returns whether a larger number may mean less, as it does in "π/4", "-√3" and "300 BC".
+fn Quantity.may_count_down(self) -> Bool {
+  words = whole("{@before} {@after}".replace(".", "")).words().map(word => word.lower)
+  ["/", "÷", "-", "frac"].any(sign => @before.contains(sign))
+    or @after.replace(".", "").starts_with("BC")
+    or words.any(
+      word => word is "bc" | "bce" | "ago" | "minus" | "negative" | "below" | "cos" | "cot"
+    )
+}
+
+// Only numbers with the same wording are compared.
 fn Quantity.is_surely_above(self, other: Quantity) -> Bool {
-  is_comparable = @before == other.before
-    and @after == other.after
-    and not (@before.has('/') or @before.has('-') or @before.contains("frac"))
-    and not @after.replace(".", "").starts_with("BC")
-  is_comparable and @value is some(mine) and other.value is some(theirs) and mine > theirs
+  is_larger = @value is some(mine) and other.value is some(theirs) and mine > theirs
+  is_larger and @before == other.before and @after == other.after and not @may_count_down()
 }
 
 pub fn is_number(option: Excerpt) -> Bool { quantity(option) is not none }
@@ -94,6 +122,7 @@ const ordinals = """
   """
 
 fn numeral_value(word: Str) -> Int? {
+  if word == "zeroth" { return 0 }
   roman_numerals.words().list().find(word).map(at => at + 1) else ordinals.words().list().find(word)
 }
 

@@ -2,6 +2,7 @@
 // show. The phrases were written by hand, as a teacher would, and the invented words are on no
 // list. When a real paper shows a new miss, add its wording here first.
 import ./helpers { possible }
+import ./letters { letter }
 
 // A word that English doesn't have, though it may end as one does.
 data Invented { letters: List<u8>, ending: Ending }
@@ -84,4 +85,53 @@ const ordinary_options = """
 
 test "an ordinary option with the same words still moves" {
   expect with_last(each(phrases(ordinary_options))) == "ABCD"
+}
+
+// Returns the letters that the answer may have, given options with a semicolon between each two.
+fn among(options: Str, answer: Char) -> Text {
+  var paper = "1. Why?\n"
+  for place, option in options.split(';').list() {
+    paper.add("({letter(place)}) {option.trim()}\n")
+  }
+
+  possible("{paper}Answer: {answer}")
+}
+
+const ascending = """
+  Only one; Only two; Only three; All four | Only one pair; Only two pairs; Only three pairs
+  At least one; At least two; At least three | About ten; About twenty; About thirty
+  A hundred; A thousand; A million; A billion | one lakh; ten lakh; one crore
+  One-third; One-half; Two-thirds | twenty-one; twenty-two; thirty | Nil; One; Two
+  Once; Twice; Thrice; Four times | Single; Double; Triple; Quadruple
+  Halved; Doubled; Tripled | Twofold; Threefold; Fourfold | Zeroth law; First law; Second law
+  minus 3; minus 2; minus 1 | negative 3; negative 2; 0 | 3 below zero; 2 below zero; 0
+  —3; —2; —1 | ‑3; ‑2; ‑1 | - 3; - 2; - 1 | -$3; -$2; $0 | $-3$; $-2$; $0$ | -1/2; -1/3; 1/3
+  BC 300; BC 200; AD 1 | 300 bc; 200 bc; 100 bc | 5th century BCE; 4th century BCE
+  500 years ago; 400 years ago | 9 am; 11 am; 1 pm | 26 January; 2 March; 15 August
+  x ÷ 4; x ÷ 3; x ÷ 2 | g/4; g/2; 2g | 1/√3; 1/√2; 1 | cos 90°; cos 60°; cos 45°
+  1 1/4; 1 1/2; 1 3/4 | 1 in 1000; 1 in 100; 1 in 10 | 1:5; 1:4; 1:3 | 1/1,000; 1/100; 1/10
+  1e-3; 1e-2; 1 | 10⁻³; 10⁻²; 1 | 2^-3; 2^-2; 1 | 900; 1 000; 1 100 | 0,5; 0,75; 1,25
+  approx.5; approx.10; approx.15 | No.9; No.10; No.11 | Rs.900; Rs.1000 | १; २; ३ | Ⅰ; Ⅱ; Ⅲ
+  **9**; **10**; **11** | Less than 5; 5-10; More than 10 | 2; 4; None of the values above
+  """
+
+test "ascending numbers stay in order, however they're written" {
+  answer = each('A', 'B')
+  expect among(each(phrases(ascending)), answer) == "{answer}"
+}
+
+test "numbers stay just when they ascend, whatever their wording" (
+  before: Invented,
+  after: Invented,
+) {
+  numbers = each(["9", "10", "11"], ["-2.5", "-1", "0"], ["two", "nine", "ten"], ["IV", "V", "IX"])
+  options = numbers.map(number => "{before.text()} {number} {after.text()}")
+  expect among(options.join(";"), 'B') == "B"
+  expect among(options.reversed().join(";"), 'B') == "ABC"
+}
+
+test "other options with such words still move" {
+  options =
+    each(phrases("Only two; Only one; Only three | The red one; Blue; Green | No.10; No.9; No.11"))
+  expect among(options, 'B') == "ABC"
 }
