@@ -1,5 +1,6 @@
 // Finds wording that depends on where options stand, without naming their letters.
 import ./excerpt { Excerpt, Token }
+import ./letters { place_of }
 
 const quantifiers = "none all both neither either any more nota"
 const others = "above below these those them foregoing preceding following aforementioned"
@@ -138,12 +139,29 @@ fn has_pair(words: [Token], firsts: Str, seconds: Str) -> Bool {
 const option_nouns = "option options choice choices alternative alternatives"
 const ordinals = "first second third fourth fifth last 1st 2nd 3rd 4th 5th"
 
+// Returns whether the words have a phrase like "the options before C".
+fn bounds_options_by_letter(words: [Token]) -> Bool {
+  for at, word in words {
+    rest = words[at + 1..].first_items(4)
+    if word.is_one_of(option_nouns)
+        and rest.first() is some(next)
+        and next.is_one_of("before after above below from up")
+        and rest[1..].first_where(other => not other.is_one_of("to option choice")) is some(bound)
+        and place_of(bound.text) is not none {
+      return true
+    }
+  }
+
+  false
+}
+
 // Returns whether the text has words such as "the third option" or "option 3".
 pub fn names_option_by_position(text: Excerpt) -> Bool {
   words = text.words().filter(word => not word.is_one_of("two three no number"))
   has_pair(words, ordinals, option_nouns)
     or has_pair(words, "final next previous preceding top bottom middle", option_nouns)
     or has_pair(words, option_nouns, "1 2 3 4 5 one i ii iii iv")
+    or bounds_options_by_letter(words)
 }
 
 // A solution may also leave out the noun, as in "the first one" or "the last is wrong".

@@ -68,7 +68,7 @@ fn mention_only_plain_options(in_options: [List<Sighting>]) -> Bool {
 }
 
 fn is_evidence_of_name(one: Sighting) -> Bool {
-  one.reading is not :cited and one.context is not :like_article
+  one.reading is not :cited and one.context is not :like_article | :beside_option
 }
 
 // What's known of a question as a whole. `name_forms` has the ways in which it writes letters that
@@ -89,6 +89,7 @@ fn Usage.is_plainly_name(self, one: Sighting) -> Bool {
 
   not @is_label_case(one)
     and not one.lacks_definition(@in_stem)
+    and one.context is not :beside_option
     and (is_from_stem
       or one.context is :formula
       or one.context is :like_article and one.form is :small)

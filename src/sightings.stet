@@ -18,8 +18,9 @@ pub type Form = capital | small | small_label
 pub type Context =
   | prose
   | formula
-  | like_article  // "A charged ball"
-  | list_item     // "(a) Find the mass", at the start of a line
+  | like_article   // "A charged ball"
+  | beside_option  // "option a fails" and "b and a differ", where it only may be the article
+  | list_item      // "(a) Find the mass", at the start of a line
 
 pub data Sighting {
   mention: Mention,
@@ -61,6 +62,7 @@ const connectives = "so hence thus therefore and but while whereas because since
 const before_a_bracket = """
   is are be or nor not out in for of than unlike like eliminate eliminates eliminating leaves leaving
   """
+const list_links = ", and or nor not & / vs versus as well"
 const naming_words = "vitamin vitamins hepatitis let"
 const nouns = """
   group type class point points vertex vertices angle triangle side line
@@ -135,8 +137,36 @@ fn is_in_formula(tokens: [Token], first: Size, end: Size) -> Bool {
   is_glued or tokens.get(end) is some(next) and next.is_one_of("= + × ^ / < > ²")
 }
 
+// Returns whether the marks that touch these letters only frame them, as in "'c' fits", "i.e.(c)"
+// and "[c] is right".
+fn is_framed(tokens: [Token], group: Group) -> Bool {
+  head = group.letters[0]
+  before = tokens.get(head.first - 1) else return false
+  after = tokens.get(group.end())
+  is_quoted = before.is_one_of("\" “ ' ‘") and after is some(mark) and mark.is_one_of("\" ” ' ’")
+  is_quoted
+    or head.is_bracketed() and not before.is_word
+    or before.text == "[" and gives_verdict(tokens, group.end() + 1)
+}
+
+// Returns whether a small "a" stands where an option's letter would, after a word for an option or
+// in a list of their letters. A move can put it there, and a later run mustn't overlook it.
+fn is_beside_option(tokens: [Token], head: Letter, option_count: Int) -> Bool {
+  if tokens[head.token].text != "a" or head.is_bracketed() { return false }
+  if introducer(tokens, head.first) is some(cue)
+      and (cue.is_one_of(option_noun) or cue.is_one_of(option_nouns)) {
+    return true
+  }
+
+  tokens[..head.first].last_where(token => not token.is_one_of(list_links)) is some(previous)
+    and previous.at != tokens[head.first - 1].at
+    and is_small(previous)
+    and place_of(previous.text) is some(place)
+    and place < option_count
+}
+
 // Returns none for letters that are just words or units.
-fn read_group(tokens: [Token], group: Group) -> Reading? {
+fn read_group(tokens: [Token], group: Group, option_count: Int) -> Reading? {
   head = group.letters[0]
   (first, end) = (head.first, group.end())
   cue = introducer(tokens, first)?.lower else ""
@@ -145,7 +175,9 @@ fn read_group(tokens: [Token], group: Group) -> Reading? {
   if is_article(tokens, head.token) {
     // "In figure a light bends" reads just like "It gives the ball a push".
     is_after_noun = not tokens[first].starts_line and tokens[first - 1].is_one_of(nouns)
-    return if is_cited or is_answer or is_after_noun { :unsure } else { none }
+    may_be_option =
+      is_cited or is_answer or is_after_noun or is_beside_option(tokens, head, option_count)
+    return if may_be_option { :unsure } else { none }
   }
 
   if is_cited { return :cited }
@@ -201,9 +233,16 @@ fn form_of(tokens: [Token], letter: Letter) -> Form {
   if is_label { :small_label } else { :small }
 }
 
-fn context_of(tokens: [Token], group: Group, reading: Reading) -> Context {
+fn context_of(tokens: [Token], group: Group, reading: Reading, option_count: Int) -> Context {
   head = group.letters[0]
-  if is_in_formula(tokens, head.first, group.end()) { return :formula }
+  if is_article(tokens, head.token) and is_beside_option(tokens, head, option_count) {
+    return :beside_option
+  }
+
+  if is_in_formula(tokens, head.first, group.end()) and not is_framed(tokens, group) {
+    return :formula
+  }
+
   next = tokens.get(head.end) else return :prose
   if group.letters.size > 1 { return :prose }
 
@@ -240,7 +279,7 @@ pub fn sightings(text: Excerpt, option_count: Int) -> List<Sighting> {
 
     group = group_from(tokens, head, option_count)
     at = group.end()
-    var reading = read_group(tokens, group) else continue
+    var reading = read_group(tokens, group, option_count) else continue
     if reading is :likely and group.letters.any(letter => letter.place >= option_count) {
       reading = :unsure
     }
@@ -257,7 +296,7 @@ pub fn sightings(text: Excerpt, option_count: Int) -> List<Sighting> {
           mention: Mention { at: tokens[letter.token].at, place },
           reading: read_member(tokens, group, index, reading),
           form: form_of(tokens, letter),
-          context: context_of(tokens, group, reading),
+          context: context_of(tokens, group, reading, option_count),
           follows_noun: follows_noun(tokens, head.first) and not is_article(tokens, head.token),
           may_be_article: group.letters.size == 1 and may_be_article(tokens, head.token),
         })

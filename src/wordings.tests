@@ -1,8 +1,8 @@
 // Tries the rules on wording that doesn't come from the reader's word lists, so that a miss can
 // show. The phrases were written by hand, as a teacher would, and the invented words are on no
 // list. When a real paper shows a new miss, add its wording here first.
-import ./helpers { possible }
-import ./letters { letter }
+import ./helpers { moved, possible }
+import ./letters { Place, letter }
 
 // A word that English doesn't have, though it may end as one does.
 data Invented { letters: List<u8>, ending: Ending }
@@ -134,4 +134,119 @@ test "other options with such words still move" {
   options =
     each(phrases("Only two; Only one; Only three | The red one; Blue; Green | No.10; No.9; No.11"))
   expect among(options, 'B') == "ABC"
+}
+
+type Case = capital | small
+
+fn Case.letter(self, place: Int) -> Text {
+  name = "{letter(Place(place))}"
+  if self is :small { name.lower_ascii() } else { name }
+}
+
+// A solution's wording, with # and % for the letters of two options.
+data Remark { wording: Text, first: Int, second: Int, case: Case, labels: Case }
+
+// Prints the paper with its answer at `to`, having traded places with option C.
+fn Remark.paper(self, to: Int) -> Text {
+  var order = [0, 1, 2, 3], paper = "1. Why?\n"
+  order.swap(2, to)
+  for place, was in order {
+    paper.add("({@labels.letter(place)}) {["Red", "Tan", "Blue", "Pink"][was]}\n")
+  }
+
+  solution =
+    @wording.replace("#", @case.letter(order[@first])).replace("%", @case.letter(order[@second]))
+  "{paper}Answer: {@labels.letter(to)}\n{solution}"
+}
+
+// Each letter has to follow its option, or else keep it from moving. That's tried from every order
+// of the options, so it also covers what a second run makes of the first run's letters.
+fn expect_never_stale(wording: Str, case: Case, labels: Case) {
+  for first in 0..4 {
+    for second in 0..4 {
+      if (second == first) == wording.has('%') { continue }
+      remark = Remark { wording, first, second, case, labels }
+      for to in [0, 1, 3] {
+        after = moved(remark.paper(2), Place(to))
+        if after != "it can't move" { expect after == remark.paper(to) }
+      }
+    }
+  }
+}
+
+const remarks_in_any_case = """
+  Option # is right. | Option-# is right. | Option(#) is right. | Option # fail here.
+  Options # and % differ. | Options #, % look alike. | Options # or % work. | Options #/% work.
+  Options # as well as % work. | Option # and not % work. | Option # vs % differ.
+  The right option is # copper. | # is the answer. | Ans is #. | That leaves #. | Key: #
+  [#] is right. | #) is right. | "#" is right. | '#' fits. | Hence "#". | i.e.(#) | ⇒(#) | (#)(%) fail.
+  Not #, as it sinks. | #: too heavy. | (see #) | Graph (#) is linear. | ∴ # | #'s claim is false.
+  """
+
+test "a letter in a solution never goes stale" {
+  set_time_limit(120s)
+  expect_never_stale(each(phrases(remarks_in_any_case)), each(Case.all), each(Case.all))
+}
+
+const remarks_in_the_labels_case = """
+  So, # it is. | We pick #. | Go with # here. | Many choose # too quickly. | Compare # with %.
+  **#** fits. | # - too heavy. | # cannot hold. | # contradicts the data. | # gave 5. | # won't do.
+  Answer # ignores friction. | Distractor # ignores friction. | Salt # is soluble. | Graph-# is linear.
+  Between # and % pick the lighter. | Either # or % could work. | # and % look alike. | #&% look alike.
+  Neither # nor % work. | For x = 2, # gives 5. | At step 2 # is wrong. | Tick # only. | =># | Hence,#.
+  \\boxed\{#} | Hence <b>#</b>. | Hence \\(#\\). | The answer is # obviously. | Option no. # fits.
+  """
+
+test "nor does one in the labels' case, with less to go by" {
+  set_time_limit(120s)
+  case = each(Case.all)
+  expect_never_stale(each(phrases(remarks_in_the_labels_case)), case, case)
+}
+
+test "nor does a capital between any two words" (before: Invented, after: Invented) {
+  expect_never_stale("{before.text()} # {after.text()}.", :capital, each(Case.all))
+}
+
+test "nothing moves if a solution speaks of the options on one side of a letter" {
+  solution = each(
+    phrases(
+      "Options before C fail. | All the choices after (b) fail. | Options up to B fail. | The options from B on fail."
+    )
+  )
+  expect possible("1. Why?\n(A) w\n(B) x\n(C) y\n(D) z\nAnswer: C\n{solution}") == "C"
+}
+
+test "a small letter that's plainly something else holds nothing back" {
+  solution = each(
+    phrases("I'd add a drop. | Take mass m and a ball. | So sin(c) = 1. | The answer is a prime.")
+  )
+  expect possible("1. Why?\n(A) w\n(B) x\n(C) y\n(D) z\nAnswer: C\n{solution}") == "ABCD"
+}
+
+// A list's letters stay alphabetical, and the others stay in their roles.
+const lists = "Both # and % | Either # or % | (#) and (%) only | Only # & % | All except # and % | #, % are true"
+const other_mentions = """
+  # but not % | # as well as % | # is true, % is false | Both # and %, in daylight | More # than %
+  Same as #, not % | A mix of # and % | #, because of % | # + % | # followed by % | Options # and % together
+  """
+
+fn paper_mentioning(wording: Str, named: [Int], case: Case, to: Int) -> Text {
+  var order = [0, 1, 2, 3], paper = "1. Why?\n"
+  order.swap(2, to)
+  var places = named.map(place => order[place])
+  if phrases(lists).has(wording) { places.sort() }
+  last = wording.replace("#", case.letter(places[0])).replace("%", case.letter(places[1]))
+  options: List<Text> = ["Red", "Tan", "Blue", last]
+  for place, was in order { paper.add("({case.letter(place)}) {options[was]}\n") }
+  "{paper}Answer: {case.letter(to)}"
+}
+
+test "a letter in an option never goes stale" {
+  (wording, case) = (each(phrases(lists) + phrases(other_mentions)), each(Case.all))
+  for named in [[0, 1], [0, 2], [1, 2], [1, 0], [2, 0], [2, 1]] {
+    for to in [0, 1, 3] {
+      after = moved(paper_mentioning(wording, named, case, 2), Place(to))
+      if after != "it can't move" { expect after == paper_mentioning(wording, named, case, to) }
+    }
+  }
 }
