@@ -1,11 +1,10 @@
 // Writes the moves into the paper's own text, so that all the rest of it stays byte for byte.
-import ./excerpt { Problem }
 import ./letters { Place, letter }
 import ./printing {
   has_letter, is_found_in, is_rewritten, is_untouched, laid_out, letter_like, owns, shows, worded,
 }
 import ./question { Mention, Option, Question, Span, is_same_in_substance }
-import ./reader
+import ./read_back
 import ./splice { Replacement, is_replaced, spliced }
 
 fn is_printed(paper: Str, at: Size, place: Place) -> Bool {
@@ -110,28 +109,6 @@ fn new_text(paper: Str, before: [Question], after: [Question]) -> Text {
   spliced(paper, Span { start: 0, end: paper.size }, replacements)
 }
 
-// Text can read differently in a new place, as when part of an option looks like the next label.
-fn check_reads_back(paper: Str, rewritten: Str, after: [Question]) {
-  message = "wouldn't read the same after its options moved. Mark it [fixed]"
-  reread = reader.read_paper(rewritten) catch _ {
-    fail Problem { at: 0, message: "a question {message}" }
-  }
-
-  for at, wanted in after {
-    is_same = reread.questions.get(at) is some(found)
-      and found.number == wanted.number
-      and found.answer == wanted.answer
-      and found.options.map(option => option_text(rewritten, option))
-        == wanted.options.map(option => option_text(paper, option))
-    if not is_same {
-      fail Problem {
-        at: wanted.options[0].text.start,
-        message: "question {wanted.number} {message}",
-      }
-    }
-  }
-}
-
 // `before` has the questions as they were read from the paper, and `after` as they should be.
 pub fn rewrite(paper: Str, before: [Question], after: [Question]) -> Text {
   require before.all(asked => is_as_printed(paper, asked))
@@ -153,6 +130,6 @@ pub fn rewrite(paper: Str, before: [Question], after: [Question]) -> Text {
     printing.unmoved_is_untouched(paper, rewritten, asked)
   }
 
-  check_reads_back(paper, rewritten, after)
+  read_back.check(paper, rewritten, after)
   rewritten
 }

@@ -1,4 +1,6 @@
+import ./excerpt { Problem }
 import ./helpers { moved }
+import ./reader
 
 test "the options trade places, and every statement of the answer follows" {
   expect moved("1. Why?\n(A) x\n(B) y\n(C) z\nAns: c\nKey\n1-C\nSolutions\n1. (C) So.", 0)
