@@ -52,7 +52,7 @@ fn sightings_in_option(option: Excerpt, option_count: Int) -> List<Sighting> {
   var found = sightings.sightings(option, option_count)
   if is_about_letters(option) {
     for edit one in found {
-      if one.reading is :unsure { one.reading = :likely }
+      if one.reading is :unsure and one.context is not :beside_option { one.reading = :likely }
     }
   }
 

@@ -250,3 +250,7 @@ test "a letter in an option never goes stale" {
     }
   }
 }
+
+test "an \"a\" that may be the article isn't rewritten in an option either" {
+  expect possible("1. Why?\n(a) w\n(b) x\n(c) y\n(d) b, not a choice\nAnswer: c") == "BCD"
+}
