@@ -57,8 +57,11 @@ pub data Token {
 
 pub fn Token.end(self) -> Size { @at + @text.size }
 
-// `words` is a list with a space between each two.
-pub fn Token.is_one_of(self, words: Str) -> Bool { words.words().any(word => word == @lower) }
+// `words` is a list with a space between each two. Most tokens aren't in it, which `contains` finds
+// sooner.
+pub fn Token.is_one_of(self, words: Str) -> Bool {
+  words.contains(@lower) and words.words().any(word => word == @lower)
+}
 
 fn is_word_char(char: Char) -> Bool { unicode.is_letter(char) or unicode.is_digit(char) }
 
