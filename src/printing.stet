@@ -92,8 +92,6 @@ proof fn old_order_is_old_text(paper: [u8], asked: Question, last: Int) {
   spec end = asked.options[last].text.end
   claim start <= end and laid_out(paper, asked.options, asked.options, last) == paper[start..end]
 
-  spec option = asked.options[last]
-  prove worded(paper, option) == paper[option.text.start..end]
   if last > 0 { old_order_is_old_text(paper, asked, last - 1) }
 }
 

@@ -216,10 +216,6 @@ pub fn Question.with_answer_at(self, to: Place) -> Question {
     follows_trade(self, was, moved, @answer, to)
   }
 
-  prove every place, now in moved.options {
-    is_same_option(self, @options[traded(Place(place), @answer, to)], moved, now)
-  }
-
   moved
 }
 

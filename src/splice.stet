@@ -31,6 +31,7 @@ pub fn spliced(paper: Str, within: Span, replacements: [Replacement]) -> Text {
         and appears_at(text, each.text, each.span.start - within.start)
     }
 
+    // The text so far differs from the paper only where it was replaced.
     invariant every done in within.start..at {
       is_replaced(replacements, done)
         or done < paper.size and text[done - within.start] == paper[done]

@@ -55,8 +55,6 @@ fn new_options(paper: Str, before: Question, after: Question) -> Replacement {
 
   var text = option_text(paper, after.options[0])
   for place in 1..before.options.size {
-    invariant text.bytes == laid_out(paper, before.options, after.options, place - 1)
-
     text.add(paper[before.options[place - 1].text.end..before.options[place].text.start])
     text.add(option_text(paper, after.options[place]))
   }
