@@ -18,7 +18,12 @@ const digits_and_point = ascii_set("0123456789.")
 // The digits in "CO₂" and "H2O" aren't numbers, but those in "Rs5" are.
 fn number_start(tokens: [Token], at: Size) -> Size? {
   token = tokens[at]
-  if token.lower.starts_with("rs") and token.text.get(2) is some('0'..='9') { return token.at + 2 }
+  for currency in ["rs", "inr", "usd"] {
+    if token.lower.strip_prefix(currency)?.get(0) is some('0'..='9') {
+      return token.at + currency.size
+    }
+  }
+
   if not token.is_spaced and tokens[at - 1].is_word { return none }
   first = token.text.char_list()[0]
   is_number = unicode.category(first).label.starts_with("N") or first is 'π' | '∞'
@@ -118,7 +123,8 @@ pub fn are_ascending(options: [Excerpt]) -> Bool {
 
 const roman_numerals = "i ii iii iv v vi vii viii ix x xi xii xiii xiv xv xvi xvii xviii xix xx"
 const ordinals = """
-  zero first second third fourth fifth sixth seventh eighth ninth tenth eleventh twelfth
+  zero first second third fourth fifth sixth seventh eighth ninth tenth eleventh twelfth thirteenth
+  fourteenth fifteenth sixteenth seventeenth eighteenth nineteenth twentieth
   """
 
 fn numeral_value(word: Str) -> Int? {

@@ -69,11 +69,16 @@ fn is_stock_phrase(words: [Token]) -> Bool {
   }
 
   text = words.map(word => word.lower).join(" ")
-  if text is "other" | "others" | "n o t a" { return true }
+  if text is "other" | "others" | "n o t a" | "every option" | "don t know" | "not sure" {
+    return true
+  }
+
   words.size <= 8 and give_ups.any(phrase => text.contains(phrase))
 }
 
-const wide_quantifiers = "none all both neither either any each every no not nothing nobody other"
+const wide_quantifiers =
+  "none all both neither either any each every no not nothing nobody nowhere other"
+
 const listing_words = "listed given named shown stated mentioned provided"
 
 // Returns whether the word at `at` points at the list of options. "Above" does in "the gases above
@@ -155,6 +160,11 @@ fn bounds_options_by_letter(words: [Token]) -> Bool {
   false
 }
 
+// The letter in "OptionC" isn't a word, so it would be neither rewritten nor kept in place.
+fn is_joined_to_letter(word: Token) -> Bool {
+  word.lower.strip_prefix("option") is some(rest) and rest != "s" and place_of(rest) is not none
+}
+
 // Returns whether the text has words such as "the third option" or "option 3".
 pub fn names_option_by_position(text: Excerpt) -> Bool {
   words = text.words().filter(word => not word.is_one_of("two three no number"))
@@ -162,6 +172,7 @@ pub fn names_option_by_position(text: Excerpt) -> Bool {
     or has_pair(words, "final next previous preceding top bottom middle", option_nouns)
     or has_pair(words, option_nouns, "1 2 3 4 5 one i ii iii iv")
     or bounds_options_by_letter(words)
+    or words.any(is_joined_to_letter)
 }
 
 // A solution may also leave out the noun, as in "the first one" or "the last is wrong".

@@ -62,6 +62,7 @@ const connectives = "so hence thus therefore and but while whereas because since
 const before_a_bracket = """
   is are be or nor not out in for of than unlike like eliminate eliminates eliminating leaves leaving
   """
+const choosing_words = "choose pick select mark tick prefer eliminate reject only"
 const list_links = ", and or nor not & / vs versus as well"
 const naming_words = "vitamin vitamins hepatitis let"
 const nouns = """
@@ -175,8 +176,12 @@ fn read_group(tokens: [Token], group: Group, option_count: Int) -> Reading? {
   if is_article(tokens, head.token) {
     // "In figure a light bends" reads just like "It gives the ball a push".
     is_after_noun = not tokens[first].starts_line and tokens[first - 1].is_one_of(nouns)
-    may_be_option =
-      is_cited or is_answer or is_after_noun or is_beside_option(tokens, head, option_count)
+    is_chosen = not tokens[first].starts_line and tokens[first - 1].is_one_of(choosing_words)
+    may_be_option = is_chosen
+      or is_cited
+      or is_answer
+      or is_after_noun
+      or is_beside_option(tokens, head, option_count)
     return if may_be_option { :unsure } else { none }
   }
 

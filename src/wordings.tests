@@ -46,6 +46,7 @@ const like_none_of_the_above = """
   The correct answer is not given | Not applicable | Impossible to tell | Can't be decided
   Cannot be calculated | Cannot be predicted | Cannot be found from the given data
   Data not sufficient | Information is insufficient | More information is needed
+  Nowhere above | Every option | Don't know | Not sure
   """
 
 test "an option that speaks of the others stays last" {
@@ -113,6 +114,7 @@ const ascending = """
   1e-3; 1e-2; 1 | 10⁻³; 10⁻²; 1 | 2^-3; 2^-2; 1 | 900; 1 000; 1 100 | 0,5; 0,75; 1,25
   approx.5; approx.10; approx.15 | No.9; No.10; No.11 | Rs.900; Rs.1000 | १; २; ३ | Ⅰ; Ⅱ; Ⅲ
   **9**; **10**; **11** | Less than 5; 5-10; More than 10 | 2; 4; None of the values above
+  Twelfth century; Nineteenth century; Twentieth century | INR900; INR1000 | USD5; USD10
   """
 
 test "ascending numbers stay in order, however they're written" {
@@ -195,6 +197,7 @@ const remarks_in_the_labels_case = """
   Between # and % pick the lighter. | Either # or % could work. | # and % look alike. | #&% look alike.
   Neither # nor % work. | For x = 2, # gives 5. | At step 2 # is wrong. | Tick # only. | =># | Hence,#.
   \\boxed\{#} | Hence <b>#</b>. | Hence \\(#\\). | The answer is # obviously. | Option no. # fits.
+  Eliminate # first. | Students pick # often. | Mark # straight away. | Only # fit. | Option# is right.
   """
 
 test "nor does one in the labels' case, with less to go by" {
