@@ -241,3 +241,31 @@ test "numerals that are out of order may move" with scenarios {
     "{stem}|II|III|I|None of the above|B",
   )
 }
+
+test "each other reason for holding a question back is given" with scenarios {
+  (asked, reason) = each(
+    ("Why?|w|x|y|z|C|The third option fits.", "it speaks of options by their position"),
+    ("Why?|w|x|y|z\nmore|C", "it's unclear where its options or its solution end"),
+    ("Why?|w|x|y|z|C|Option C is like Q1.", "the letter C may mean an option of another question"),
+    (
+      "Why?|w|All of these|y|None of these|C",
+      "its answer can't pass an option like \"none of the above\"",
+    ),
+  )
+
+  expect_held_back([fixed_at_c, asked], "--max-run 1 paper", "A 0, B 0, C 2, D 0; longest run 2", [
+    "it's fixed",
+    reason,
+  ])
+}
+
+test "a move that wouldn't read back is refused, and nothing is saved" with scenarios {
+  text = "1. [fixed] Why?\nA. x\nB. y\nC. z\nAnswer: C\n"
+    + "2. Why?\nA. x\nB. y\nC. Use  B. cereus\nAnswer: C\n"
+  with_paper(text, () => {
+    expect run_command("paper --max-run 1") == refusal(
+      "line 9: question 2 wouldn't read the same after its options moved. Mark it [fixed]"
+    )
+    expect read_file("paper") == text
+  })
+}
