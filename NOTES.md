@@ -3,6 +3,8 @@
 ## Open questions about the spec
 - **Does the stem use a letter that's only a unit, as in "20 °C", or part of a word, as in "triangle ABC"?** No, since "statement C" could then go stale. Nor does an "A" or "a" count if it might be the article. So "angle B" under "triangle ABC" keeps option B in place.
 - **What if the stem uses only some of the letters in "points A, B and D"?** Each is judged alone, so those are names and the rest are unclear.
+- **Should ascending Roman numerals above XX stay in order?** They don't, since an earlier ticket drew the line there. Its list of ordinals has been widened to "zeroth" and "twentieth", since rule 4 was broken without them.
+- **Is "None of the light escapes" like "none of the above"?** No, since nothing in it points at the options. "None of the pairs is matched" and "All are metals" are. When in doubt an option stays, which can only cost some balance.
 
 ## Rules that must always hold
 1. Every question keeps the same options, and the same correct answer in substance.
@@ -32,11 +34,15 @@ SPEC.md is a brief that leaves these out. The owner has accepted them.
 - "Both A and C" stays below A and C unless the search can't balance the paper that way.
 - A list of letters in an option stays alphabetical. One in a solution keeps its order, since it may be followed by "respectively".
 - Numbers that can't be compared, such as "500 g" and "1 kg", are taken to be ascending. Ties count as ascending. The rule applies when at least half the options are numbers.
+- So are numbers whose wording may reverse them, such as "minus 3", "300 BC" and "cos 60°", and words such as "twice" and "double".
 - The wording around numerals is compared without its case, stops, commas, hyphens or a closing tag. It may have numerals of its own that don't vary, as in "I and II", "I and III".
 - "All of the above", "Neither", "Cannot be determined" and the like stay where they are, even if that isn't last, and no option passes them.
 - If one of those singles out options by their position, as "All options except the last one" does, nothing in the question moves.
+- Nor does anything move if an option is like "Only the first", or is like "Both the gases above" and doesn't have exactly two above it, or if a letter is joined to its word, as in "OptionC".
 - A last option that ends with a tag such as "[NEET 2019]" or "(2 marks)" stays last.
 - A letter in the labels' case is unclear, even if the stem uses it, after a word that isn't a known noun ("Salt C"), in brackets ("point (C)") or before a verdict ("Statement C is wrong").
+- A small "a" that reads like the article is unclear after "option" or in a list of letters, as in "b and a differ". Beside small labels, it's also unclear after a word such as "eliminate" or "only".
+- A letter that isn't in the labels' case is unclear, and not part of a formula, if it only touches quotes or its own brackets, as in "i.e.(c)".
 - The rule for letters after a noun also covers text between the options and the answer, and text under a heading that follows them.
 - Stems are never rewritten. An option that a stem cites stays in place.
 - If a question's text names another question, the letters in that text stay in place in both.

@@ -28,25 +28,42 @@ A question that has no options or no single answer letter is listed, left alone 
 
 ## What stays in place
 - Fixed questions.
-- Ascending numbers. That includes options that all have the same wording around a numeral that never falls, such as "Class I" to "Class IV", leaving aside any like "None of the above". A numeral is a Roman one from I to XX, a word from "first" to "twelfth", or "zero".
-- Options such as "None of the above". That includes any that starts with "none", "all" or "no", and has "option", "choice", "alternative", "answer" or "statement", or a plural, among its first five words.
+- Ascending numbers, in digits or in words, such as "Only one" to "Only three". That includes options that all have the same wording around a numeral that never falls, such as "Class I" to "Class IV", leaving aside any like "None of the above". A numeral is a Roman one from I to XX, a word from "zeroth" to "twentieth", or "zero".
+- Options such as "None of the above". That includes any that starts with "none", "all" or "no", and has "option", "choice", "alternative", "answer" or "statement", or a plural, among its first five words. It also includes any with a word like those and then one that points at the list, whatever the noun, as in "None of the compounds above" or "All the metals listed".
 - An option whose letter is used unclearly. "Option B", "Hence (B)" and "B is wrong" are rewritten, and "vitamin B", "5 A" and "A ball" aren't. But "B gives 5" could be either, so option B stays at B. Write "option B" to let it move, or `$B$` if it's a name.
 - An option whose letter comes after a noun in an option or a solution, as in "statement C" or "Compounds A and B". Such a letter is a name only if the question's stem also uses it, in the same case, for something. The article "A" doesn't count. "Vitamin C", "hepatitis B", "Let C be", `$C$`, "P(A)" and units such as "5 A" are always names.
-- A question that speaks of "the third option", or whose options could be misread.
+- A question that speaks of "the third option" or "the options before C", or whose options could be misread.
 
 The rule for nouns has a limit. If the stem has a point C, and the solution says "statement C" to mean option C, that's taken for a name, and goes stale when the option moves. Write "option C" there, or mark the question as fixed. Nouns are known from a list of common ones. After any other word a letter is usually unclear too, but a small "a" may be taken for the article, and a letter whose case isn't the labels' may be taken for part of a formula, as in "Graph-C".
 
-Letters are told apart by the words around them, which unusual wording can fool, so look over the questions that it reports as moved. Directions that cover several questions are never rewritten, so if they name a letter, mark those questions as fixed.
+All of this is judged from the wording, which can fool it, so look over the questions that it reports as moved. It's known to miss an "A" that reads like the article ("A put the sign wrong"), letters that run together ("options AB"), Roman numerals above XX, numbers that are joined to a word ("pH3"), and last options such as "N/A". Directions that cover several questions are never rewritten, so if they name a letter, mark those questions as fixed.
 
 ## What's proved and what's tested
-These are proved of the questions as they were read:
-- Each keeps the same options and the same correct one.
-- Each letter that was found to mean an option still means that option.
-- A question that was found to be fixed, or is named by `--fixed`, doesn't move. Nor does an option that was found to need its place, and one like "None of the above" keeps the same options above it.
-- If no run is too long and each letter is near enough to its fair share, the text comes back unchanged. Working out the fair share is only tested.
-- The key never gets further from the limits, judged first by its runs and then by its counts.
-- A dry run writes no file.
+Reading the paper is only tested, so the proofs start from the questions as they were read. They hold for every run that doesn't stop with an error.
 
-Reading the paper is only tested. That includes finding the `[fixed]` marks, the ascending numbers, the options like "None of the above" and the letters that mean options. Writing the new text is tested too, and on every run that text is read back before it's saved, to check its options and answers. Tests also cover crashes while saving, and two runs at once.
+**Proved of the moves**
+- Each question keeps the same options and the same correct one.
+- Each letter that was found to mean an option still means that option. A list that was found to be alphabetical, such as "Both A and C", names the same options and is still alphabetical.
+- An option that was found to need its place keeps it, and one like "None of the above" keeps the same options above it.
 
-The search may miss a balanced key that exists. It's tested against trying every key on short papers, and on long ones with a balanced key planted in them.
+**Proved of the saved text**
+- Each question's options are there in their new order, byte for byte apart from the letters that name options, and with the old labels and spacing between them.
+- Each of those letters, and each that was found in an answer or a solution, is the one that the moves call for, in its old case.
+- Every other byte stays where it was.
+- A question that was found to be fixed, is named by `--fixed` or just didn't move keeps its options and letters byte for byte.
+- That text is what's handed over to be saved, in one update of one file. A dry run writes no file.
+
+**Proved of the balance**
+- A letter's fair share is the exact sum of its part in each question that offers it, rounded down and up.
+- If no run is too long and each letter is near enough to its fair share, the text comes back unchanged.
+- The key never gets further from the limits. That's judged first by how many answers make a run too long, and then by how far the counts are outside their limits.
+
+**Checked on every run, before a changed paper is saved**
+- Each letter is really where it was found, and no two changes overlap. Otherwise the command stops, since that would be a bug.
+- The new text is read back. It has to have the same questions, with the intended options and answers. Each letter in an option or a solution has to mean the intended option, or else keep that option in place. Otherwise the paper is refused. This uses the same reader, so it can't see a letter that's missed both times.
+
+**Only tested**
+- Finding the questions, options, answers and `[fixed]` marks, the ascending numbers, the options like "None of the above", and the letters that mean options. [src/wordings.tests](src/wordings.tests) tries the last three on hand-written phrases and invented words, which don't come from the reader's word lists.
+- That the search balances a paper. It may miss a balanced key that exists. It's tested against trying every key on short papers, and on long ones with a balanced key planted in them.
+- The command's options, its report and its exit code, and that no paper makes it crash.
+- That a paper is never left half written, after a crash while saving or two runs at once.
