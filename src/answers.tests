@@ -65,3 +65,8 @@ test "a solution may open with its answer" {
   expect opening_letter(whole(each(" (C) Ice floats", " C. Ice", " c", "(c) v = u")))?.place == 2
   expect opening_letter(whole(each("(A) is wrong", "C lies on it", "A, B and C"))) is none
 }
+
+test "an initial isn't an answer" {
+  expect stated(each("Answer: D.C. motor", "Answer: B. R. Ambedkar")) == "none"
+  expect opening_letter(whole(" C. V. Raman found it.")) is none
+}

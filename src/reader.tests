@@ -53,3 +53,9 @@ test "a tag after the last option stays at the end" {
   tag = each("[NEET 2019]", "(2 marks)", "(AIPMT 2008)", "[Easy]")
   expect only_question("1. Why?\n(A) x\n(B) y\n(C) z {tag}\nAnswer: B").possible_answers() == [0, 1]
 }
+
+test "an answer's letter stays if it may be a species' initial" {
+  paper = "1. Why?{options}Key\n1. C\nSolutions\n1. "
+  expect only_question(paper + "C. tetani causes it.").possible_answers() == [2]
+  expect only_question("1. Why?\n(A) ice\n(B) steam\nAnswer: B. steam").possible_answers() == [0, 1]
+}

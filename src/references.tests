@@ -209,3 +209,15 @@ test "a noun's letters are names just when the stem has them in that case" (
   expect possible(paper_saying(text, site, naming, labels))
     == if case == stem_case { "ABCDE" } else { "{letters.rest}DE" }
 }
+
+test "a word that only looks like an option's letter isn't rewritten" {
+  solution = each(
+    "The only choice is a fixed pulley.",
+    "The best option is C-14 dating.",
+    "The answer is C. V. Raman.",
+    "Check each option:\nA charged rod attracts.",
+  )
+
+  after = moved(paper("Pink", solution), each(0, 1, 3))
+  expect after == "it can't move" or after.ends_with(solution)
+}
