@@ -257,3 +257,26 @@ test "a letter in an option never goes stale" {
 test "an \"a\" that may be the article isn't rewritten in an option either" {
   expect possible("1. Why?\n(a) w\n(b) x\n(c) y\n(d) b, not a choice\nAnswer: c") == "BCD"
 }
+
+// Each of these may come before an option's letter, but also before anything else.
+const lead_ins = """
+  The only choice is | The best option must be | Other alternatives are | Take this option:
+  In this option | So the answer is | Hence, | This rules out
+  """
+
+// Each starts with a letter that's part of it. # is any word.
+const terms = """
+  a # rod | a fixed # | a right angle | a series circuit | a $5$ ohm # | a "soft" # | a while loop
+  C-14 # | D-# | C. V. # | B.R. # | D.C. # | A.C. | C. # cells | c = 3 | B/2 | a + b
+  """
+
+test "a letter that's part of a term is never rewritten" (word: Invented) {
+  term = each(phrases(terms)).replace("#", word.text())
+  text = "{each(phrases(lead_ins))}{each(" ", "\n  ")}{term}."
+  labels = each(Case.all)
+  remark = Remark { wording: text, first: 0, second: 0, case: labels, labels }
+  for to in [0, 1, 3] {
+    after = moved(remark.paper(2), Place(to))
+    if after != "it can't move" { expect after == remark.paper(to) }
+  }
+}
