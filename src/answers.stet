@@ -76,11 +76,12 @@ pub fn after_solution_marker(line: Excerpt) -> Excerpt? {
 }
 
 // Reads the answer that the text starts with, as in "(C) Paris", "option C" or "A and C".
-// Returns none if it starts with anything else, such as "A ball" or "B = 5 T".
+// Returns none if it starts with anything else, such as "A ball", "D.C." or "B = 5 T".
 pub fn leading_answer(text: Excerpt) -> Answer? {
   tokens = text.tokens()
   at = try tokens.find_where(token => not token.is_one_of("( [ - option"))
   mention = try mention_of(tokens[at])
+  if english.is_initial(tokens, at) { return none }
   if tokens[..at].any(token => token.text == "-" and token.end() == mention.at) { return none }
 
   rest = tokens[at + 1..].filter(token => not token.is_one_of("( ) [ ] option"))

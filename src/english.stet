@@ -59,10 +59,28 @@ pub fn may_be_article(tokens: [Token], at: Size) -> Bool {
   tokens[at - 1].text != tokens[at - 1].lower and next?.text != next?.lower
 }
 
+// Returns whether this letter is the first of some initials, as in "C. V. Raman" and "D.C.".
+pub fn is_initial(tokens: [Token], at: Size) -> Bool {
+  [_, stop, next, ..] = tokens[at..] else return false
+  if stop.text != "." or next.starts_line or place_of(next.text) is none { return false }
+  not next.is_spaced
+    or next.text != next.lower and (next.text is not "A" | "I" or tokens.get(at + 3)?.text == ".")
+}
+
+// Returns whether this letter may be the start of a term, as in "C-14" and "C. tetani".
+pub fn may_start_term(tokens: [Token], at: Size) -> Bool {
+  if is_initial(tokens, at) { return true }
+  [letter, mark, next, ..] = tokens[at..] else return false
+  if mark.is_spaced or not next.is_word or next.starts_line { return false }
+  is_species = letter.text != letter.lower and next.text.size > 1 and next.text[0] is 'a'..='z'
+  mark.text == "-" and not next.is_spaced or mark.text == "." and is_species
+}
+
 // Returns whether no word carries the sentence on at this position, which may be past the end.
 pub fn ends_clause(tokens: [Token], at: Size) -> Bool {
   next = tokens.get(at) else return true
-  next.is_one_of(". , ; ! because since as but while whereas here too")
+  if next.lower == "while" { return tokens[at - 1].text != "a" }
+  next.is_one_of(". , ; ! because since as but whereas here too")
     or next.starts_line and next.text != next.lower
 }
 

@@ -64,7 +64,7 @@ pub fn places_spoken_of(part: Part, stem: Excerpt, answer_letters: [Mention]) ->
   in_stem = sightings.sightings(stem, alphabet_size)
   sightings.sightings(part.text, alphabet_size)
     .filter(one => not answer_letters.has(one.mention))
-    .filter(one => one.reading is :cited or not one.is_name(in_stem) and part.role is not :question)
+    .filter(one => one.is_cued or not one.is_name(in_stem) and part.role is not :question)
     .map(one => one.mention.place)
 }
 

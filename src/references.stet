@@ -68,7 +68,7 @@ fn mention_only_plain_options(in_options: [List<Sighting>]) -> Bool {
 }
 
 fn is_evidence_of_name(one: Sighting) -> Bool {
-  one.reading is not :cited and one.context is not :like_article | :beside_option
+  not one.is_cued and one.context is not :like_article | :beside_option
 }
 
 // What's known of a question as a whole. `name_forms` has the ways in which it writes letters that
@@ -89,6 +89,7 @@ fn Usage.is_plainly_name(self, one: Sighting) -> Bool {
 
   not @is_label_case(one)
     and not one.lacks_definition(@in_stem)
+    and not one.is_cued
     and one.context is not :beside_option
     and (is_from_stem
       or one.context is :formula
@@ -122,15 +123,24 @@ fn covers_wrong_options(found: [Sighting], option_count: Int, answer: Place) -> 
   true
 }
 
+const label_marks = ascii_set(".*_ \t")
+
+// Returns whether the option's own first word comes after its letter, as in "Answer: B. steam".
+fn quotes_option(mention: Mention, option: Excerpt) -> Bool {
+  rest = option.paper[mention.at + 1..].trim_start_chars(label_marks)
+  option.words().first() is some(word)
+    and rest.first_bytes(word.text.size).lower_ascii() == word.lower
+}
+
 // The letters that give the answer are rewritten separately, so they're left out.
 pub fn find_references(layout: Layout, parts: [Part], answer_letters: [Mention]) -> References {
   count = layout.options.size
   in_stem = sightings.sightings(layout.stem, count)
   in_options = layout.options.map(option => sightings_in_option(option, count))
-  in_solutions = parts
+  with_answers = parts
     .filter(part => part.role is :solution)
     .flat_map(part => sightings.sightings(part.text, count))
-    .filter(one => not answer_letters.has(one.mention))
+  in_solutions = with_answers.filter(one => not answer_letters.has(one.mention))
 
   names = in_stem.filter(is_evidence_of_name)
     + in_options.flatten().filter(one => one.reading is not :likely and is_evidence_of_name(one))
@@ -154,10 +164,18 @@ pub fn find_references(layout: Layout, parts: [Part], answer_letters: [Mention])
     usage.record(one, is_trusted, edit found.in_solutions, edit found.unclear)
   }
 
+  for one in with_answers {
+    if one.context is :term
+        and answer_letters.has(one.mention)
+        and not quotes_option(one.mention, layout.options[one.mention.place]) {
+      found.unclear.push(one.mention.place)
+    }
+  }
+
   // Stems and asides are never rewritten.
   asides = [layout.after].list() + parts.filter(part => part.role is :aside).map(part => part.text)
-  kept = in_stem.filter(one => one.reading is :cited)
-    + asides.flat_map(text => sightings.sightings(text, count))
+  kept =
+    in_stem.filter(one => one.is_cued) + asides.flat_map(text => sightings.sightings(text, count))
   for one in kept {
     if not one.is_name(in_stem) { found.unclear.push(one.mention.place) }
   }

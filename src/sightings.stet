@@ -1,7 +1,8 @@
 // Finds the single letters in some text, and judges from the words around each what it stands for.
 import unicode
 import ./english {
-  ends_clause, gives_verdict, is_article, is_verb_like, may_be_article, starts_sentence,
+  ends_clause, gives_verdict, is_article, is_verb_like, may_be_article, may_start_term,
+  starts_sentence,
 }
 import ./excerpt { Excerpt, Token }
 import ./letters { Place, place_of }
@@ -18,6 +19,7 @@ pub type Form = capital | small | small_label
 pub type Context =
   | prose
   | formula
+  | term           // "C-14" and "C. tetani"
   | like_article   // "A charged ball"
   | beside_option  // "option a fails" and "b and a differ", where it only may be the article
   | list_item      // "(a) Find the mass", at the start of a line
@@ -27,6 +29,7 @@ pub data Sighting {
   reading: Reading,
   form: Form,
   context: Context,
+  is_cued: Bool,  // A word for an option introduces it, even if it may be something else.
   follows_noun: Bool,
   may_be_article: Bool,
 }
@@ -36,7 +39,7 @@ pub fn Sighting.lacks_definition(self, in_stem: [Sighting]) -> Bool {
   @follows_noun and not in_stem.any(used => {
     used.mention.place == @mention.place
       and (used.form is :capital) == (@form is :capital)
-      and used.reading is not :cited
+      and not used.is_cued
       and not used.may_be_article
   })
 }
@@ -54,6 +57,10 @@ fn Letter.is_bracketed(self) -> Bool { @first < @token }
 data Group { letters: List<Letter>, is_range: Bool }
 
 fn Group.end(self) -> Size { @letters[@letters.size - 1].end }
+
+fn Group.may_start_term(self, tokens: [Token]) -> Bool {
+  may_start_term(tokens, @letters[@letters.size - 1].token)
+}
 
 const option_noun = "option choice alternative opt"
 const option_nouns = "options choices alternatives"
@@ -114,6 +121,11 @@ fn introducer(tokens: [Token], first: Size) -> read Token? {
   )
 }
 
+fn follows_option_noun(tokens: [Token], first: Size) -> Bool {
+  introducer(tokens, first) is some(cue)
+    and (cue.is_one_of(option_noun) or cue.is_one_of(option_nouns))
+}
+
 // A mark may come between the two, as in "Statement-C".
 fn follows_noun(tokens: [Token], first: Size) -> Bool {
   tokens[..first].last_where(token => not token.is_one_of(": - – \" “ ' ‘")) is some(word)
@@ -154,10 +166,7 @@ fn is_framed(tokens: [Token], group: Group) -> Bool {
 // in a list of their letters. A move can put it there, and a later run mustn't overlook it.
 fn is_beside_option(tokens: [Token], head: Letter, option_count: Int) -> Bool {
   if tokens[head.token].text != "a" or head.is_bracketed() { return false }
-  if introducer(tokens, head.first) is some(cue)
-      and (cue.is_one_of(option_noun) or cue.is_one_of(option_nouns)) {
-    return true
-  }
+  if follows_option_noun(tokens, head.first) { return true }
 
   tokens[..head.first].last_where(token => not token.is_one_of(list_links)) is some(previous)
     and previous.at != tokens[head.first - 1].at
@@ -166,26 +175,50 @@ fn is_beside_option(tokens: [Token], head: Letter, option_count: Int) -> Bool {
     and place < option_count
 }
 
+// Returns whether letters after a word for an option can only be labels. They needn't be in "the
+// best choice is B cells", "in this option c = 3" and "in this option a charged rod is used".
+fn is_citation(tokens: [Token], group: Group) -> Bool {
+  (head, end) = (group.letters[0], group.end())
+  next = tokens.get(end) else return true
+  if head.is_bracketed() { return true }
+  if next.is_one_of("= + × ^ / > ²") or next.text == "<" and next.is_spaced { return false }
+  if not next.is_spaced { return true }
+
+  before = tokens[head.first - 1]
+  if group.letters.size == 1 and may_be_article(tokens, head.token) {
+    return before.is_one_of(option_noun)
+      and not tokens[head.first].starts_line
+      and opens_clause_here(tokens, head.first - 1)
+  }
+
+  is_predicate = before.is_one_of("is are be :")
+  not is_predicate or not next.is_word or ends_clause(tokens, end) or gives_verdict(tokens, end)
+}
+
 // Returns none for letters that are just words or units.
 fn read_group(tokens: [Token], group: Group, option_count: Int) -> Reading? {
   head = group.letters[0]
   (first, end) = (head.first, group.end())
   cue = introducer(tokens, first)?.lower else ""
-  is_cited = option_noun.words().has(cue) or option_nouns.words().has(cue)
+  is_cued = follows_option_noun(tokens, first)
   is_answer = cue is "answer" | "ans"
   if is_article(tokens, head.token) {
     // "In figure a light bends" reads just like "It gives the ball a push".
     is_after_noun = not tokens[first].starts_line and tokens[first - 1].is_one_of(nouns)
     is_chosen = not tokens[first].starts_line and tokens[first - 1].is_one_of(choosing_words)
     may_be_option = is_chosen
-      or is_cited
+      or is_cued
       or is_answer
       or is_after_noun
       or is_beside_option(tokens, head, option_count)
     return if may_be_option { :unsure } else { none }
   }
 
-  if is_cited { return :cited }
+  is_in_term = group.may_start_term(tokens)
+  if is_cued {
+    return if is_citation(tokens, group) and not is_in_term { :cited } else { :unsure }
+  }
+
   if head.is_bracketed() and cue is "choose" | "mark" | "pick" | "select" { return :cited }
 
   has_verdict = gives_verdict(tokens, end)
@@ -208,7 +241,7 @@ fn read_group(tokens: [Token], group: Group, option_count: Int) -> Reading? {
     if is_named { return :name }
   }
 
-  if is_in_formula(tokens, first, end) { return :unsure }
+  if is_in_term or is_in_formula(tokens, first, end) { return :unsure }
   is_opener = opens_clause(tokens, first)
   is_likely = if head.is_bracketed() {
     is_opener or is_answer or tokens[first - 1].is_one_of(before_a_bracket)
@@ -248,6 +281,7 @@ fn context_of(tokens: [Token], group: Group, reading: Reading, option_count: Int
     return :formula
   }
 
+  if group.may_start_term(tokens) { return :term }
   next = tokens.get(head.end) else return :prose
   if group.letters.size > 1 { return :prose }
 
@@ -289,6 +323,8 @@ pub fn sightings(text: Excerpt, option_count: Int) -> List<Sighting> {
       reading = :unsure
     }
 
+    is_cued = reading is :cited
+      or follows_option_noun(tokens, head.first) and not is_article(tokens, head.token)
     for index, letter in group.letters {
       from = if group.is_range and index > 0 {
         group.letters[index - 1].place + 1
@@ -302,6 +338,7 @@ pub fn sightings(text: Excerpt, option_count: Int) -> List<Sighting> {
           reading: read_member(tokens, group, index, reading),
           form: form_of(tokens, letter),
           context: context_of(tokens, group, reading, option_count),
+          is_cued,
           follows_noun: follows_noun(tokens, head.first) and not is_article(tokens, head.token),
           may_be_article: group.letters.size == 1 and may_be_article(tokens, head.token),
         })
