@@ -1,4 +1,6 @@
+import ./limits { Limits }
 import ./reader
+import ./revision
 
 const questions = "Q1. Why?\n(A) x\n(B) y\nAnswer: B\nQ2. Why?\n(A) x\n(B) y\nAnswer: A\n\n"
 
@@ -28,4 +30,64 @@ test "a remark in the key or in a heading, which wouldn't be rewritten, is refus
 test "a key in a grid, or with its letters joined to the numbers, is refused too" {
   key = each("Quick check\n| Q | 1 | 2 |\n|-|-|-|\n| Ans | B | A |", "Quick check: 1B 2A")
   expect reader.read_paper(questions + key) fails Problem { .. }
+}
+
+const all_answered_c = """
+  1. Why?
+  (A) w  (B) x  (C) y  (D) z
+  Answer: C
+  2. Why?
+  (A) w  (B) x  (C) y  (D) z
+  Answer: C
+  3. Why?
+  (A) w  (B) x  (C) y  (D) z
+  Answer: C
+
+  """
+
+// Returns whether the last question's answer moved, in a paper that's saved with this ending.
+fn moves_last_answer(ending: Str) -> Bool {
+  paper = all_answered_c + ending
+  revised = revision.revise(paper, Limits { max_run: 1, tolerance: 0 }, [1, 2]) catch _ {
+    return false
+  }
+
+  revised.after[2].answer != 2
+}
+
+table Remark | text: Str {
+  cited      | "Option C is right"
+  explained  | "Explanation: so it's (c)."
+  verdict    | "C is right"
+  bare       | "Clearly C."
+  part       | "Part of C fits"
+  position   | "The third option fits"
+  letters    | "Physics C C C"
+}
+
+test "no remark among the answers is left behind by a move" {
+  remark = each(Remark.all).text
+  ending = each(
+    "Answer Key\n#\n3. C",
+    "Answer Key\n3. C\n#",
+    "Answer Key\nSection A: #\n3. C",
+    "Answer Key: #\n3. C",
+    "Solutions - #\n3. So.",
+    "Solutions\n#\n3. So.",
+  )
+
+  expect not moves_last_answer(ending.replace("#", remark))
+}
+
+test "no second key is left behind by a move" {
+  (between, gap) = (each("", " ", "-", ". ", ") ", ": "), each(" ", ", ", " | ", "\n", "\t"))
+  numbers: List<Text> = ["1", "2", "3"].map(number => "{each("", "Q")}{number}")
+  listed = numbers.map(number => "{number}{between}C").join(gap)
+  grid = "No.\t{numbers.join("\t")}\nAns.\tC\tC\tC"
+  expect not moves_last_answer("Solutions\n1. So.\n\nQuick check:\n  {each(listed, grid)}")
+}
+
+test "a title with a letter holds nothing back" {
+  title = each("Section A", "Set-B", "Batch C (Physics)", "Part A answers", "Paper I", "Class X")
+  expect moves_last_answer(each("Answer Key\n#\n3. C", "Answer Key (#)\n3. C").replace("#", title))
 }
