@@ -9,11 +9,11 @@ pub type Answer = letter(Mention) | other
 
 pub data KeyEntry { number: Int, at: Size, answer: Answer }
 
-fn mention_of(token: Token) -> Mention? {
+pub fn mention_of(token: Token) -> Mention? {
   Mention { at: token.at, place: try place_of(token.text) }
 }
 
-fn question_number(word: Token) -> Int? { word.lower.trim_prefix("q").to_int() }
+pub fn question_number(word: Token) -> Int? { word.lower.trim_prefix("q").to_int() }
 
 fn unreadable_key(at: Size) -> Problem {
   Problem { at, message: "this line of the answer key isn't like \"7. C\" or \"7-C, 8-A\"" }

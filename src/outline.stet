@@ -6,7 +6,12 @@ import ./letters { place_of }
 // A numbered question or solution. Its text starts after the number, and runs to the next one.
 pub data Entry { number: Int, text: Excerpt }
 
-pub data Outline { questions: List<Entry>, key_lines: List<Excerpt>, solutions: List<Entry> }
+pub data Outline {
+  questions: List<Entry>,
+  key_lines: List<Excerpt>,
+  solutions: List<Entry>,
+  headings: List<Excerpt>,  // These open the key or the solutions, or come before the first one.
+}
 
 table Section | noun: Str  | prefixes: Str {
   questions   | "question" | "question ques que q"
@@ -115,29 +120,29 @@ fn has_letter(line: Excerpt) -> Bool {
   not is_heading and words.any(word => place_of(word.text) is not none)
 }
 
-// Solutions that weren't recognized would keep their old letters, so they're refused.
-fn solution_entries(lines: [Excerpt]) -> List<Entry> {
-  found = entries(lines, :solutions)
-  for line in lines {
-    if found.first() is some(first) and line.end >= first.text.start { break }
-    if has_letter(line) {
-      message = "this isn't part of any solution. Start each one like \"7.\" or \"Q7.\", all alike"
-      fail Problem { at: line.start, message }
-    }
-  }
+// Counts the lines that come before the first entry.
+fn lead_size(lines: [Excerpt], found: [Entry]) -> Size {
+  first = found.first() else return lines.size
+  lines.count(line => line.end < first.text.start)
+}
 
-  found
+// Solutions that weren't recognized would keep their old letters, so they're refused.
+fn check_for_letters(lead: [Excerpt]) {
+  if lead.first_where(has_letter) is some(line) {
+    message = "this isn't part of any solution. Start each one like \"7.\" or \"Q7.\", all alike"
+    fail Problem { at: line.start, message }
+  }
 }
 
 pub fn outline(paper: Str) -> Outline {
-  var question_lines = List<Excerpt>(), key_lines = List<Excerpt>()
-  var solution_lines = List<Excerpt>(), solutions = List<Entry>()
+  var question_lines = List<Excerpt>(), key_lines = List<Excerpt>(), headings = List<Excerpt>()
+  var solution_lists = List<List<Excerpt>>()
   var section = Section.questions, has_seen_options = false
   for line in excerpt.whole(paper).lines() {
     // Before the first question, "Solutions" is the name of a chapter in chemistry.
     if has_seen_options and section_opened_by(line) is some(next) {
-      solutions.append(solution_entries(solution_lines))
-      solution_lines.clear()
+      if next is :solutions { solution_lists.push([]) }
+      headings.push(line)
       section = next
       continue
     }
@@ -146,10 +151,18 @@ pub fn outline(paper: Str) -> Outline {
     match section {
       :questions => question_lines.push(line)
       :key => key_lines.push(line)
-      :solutions => solution_lines.push(line)
+      :solutions => solution_lists[solution_lists.size - 1].push(line)
     }
   }
 
-  solutions.append(solution_entries(solution_lines))
-  Outline { questions: entries(question_lines, :questions), key_lines, solutions }
+  var solutions = List<Entry>()
+  for lines in solution_lists {
+    found = entries(lines, :solutions)
+    lead = lines[..lead_size(lines, found)]
+    check_for_letters(lead)
+    headings.extend(lead)
+    solutions.extend(found)
+  }
+
+  Outline { questions: entries(question_lines, :questions), key_lines, solutions, headings }
 }

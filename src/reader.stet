@@ -5,7 +5,7 @@ import ./labels { Layout }
 import ./letters { Place, letter }
 import ./links
 import ./numbers
-import ./outline { Entry }
+import ./outline { Outline }
 import ./parts { Part }
 import ./positions { is_catch_all }
 import ./question { Mention, Option, Pin, Question, Span }
@@ -37,8 +37,7 @@ fn no_such_question(at: Size, number: Int) -> Problem {
   Problem { at, message: "the paper has no question {number}" }
 }
 
-fn gather(text: Str) -> Map<Int, Dossier> {
-  found = outline.outline(text)
+fn gather(found: Outline) -> Map<Int, Dossier> {
   var dossiers = Map<Int, Dossier>()
   for entry in found.questions {
     divided = parts.divide(entry.text, :question)
@@ -220,7 +219,8 @@ fn Dossier.question(self, layout: Layout, answer_letters: [Mention]) -> Question
 
 pub fn read_paper(text: Str) -> Paper {
   var questions = List<Question>(), omitted = List<Omitted>()
-  for number, dossier in gather(text) {
+  found = outline.outline(text)
+  for number, dossier in gather(found) {
     layout = labels.find_options(dossier.parts[0].text) else {
       omitted.push(Omitted { number, omission: :no_options })
       continue
@@ -240,5 +240,6 @@ pub fn read_paper(text: Str) -> Paper {
   }
 
   strays.check_for_unread_key(text, questions)
+  strays.check_for_unread_remarks(found, questions)
   Paper { questions, omitted }
 }

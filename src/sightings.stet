@@ -30,6 +30,7 @@ pub data Sighting {
   form: Form,
   context: Context,
   is_cued: Bool,  // A word for an option introduces it, even if it may be something else.
+  is_in_title: Bool,
   follows_noun: Bool,
   may_be_article: Bool,
 }
@@ -130,6 +131,17 @@ fn follows_option_noun(tokens: [Token], first: Size) -> Bool {
 fn follows_noun(tokens: [Token], first: Size) -> Bool {
   tokens[..first].last_where(token => not token.is_one_of(": - – \" “ ' ‘")) is some(word)
     and word.is_one_of(nouns)
+}
+
+// Returns whether the letters are like those in "Section A" and "Batch-B (Physics)".
+fn is_in_title(tokens: [Token], group: Group) -> Bool {
+  word = tokens[..group.letters[0].first].last_where(token => not token.is_one_of("- – \" “ ' ‘"))
+    else return false
+  if word.is_one_of("section part set") { return not gives_verdict(tokens, group.end()) }
+
+  is_in_sentence = tokens.get(group.end()) is some(next)
+    and (next.text == "." or next.is_word and next.text[0] is 'a'..='z')
+  word.text.size > 1 and not is_small(word) and not is_in_sentence
 }
 
 fn opens_clause(tokens: [Token], first: Size) -> Bool {
@@ -339,6 +351,7 @@ pub fn sightings(text: Excerpt, option_count: Int) -> List<Sighting> {
           form: form_of(tokens, letter),
           context: context_of(tokens, group, reading, option_count),
           is_cued,
+          is_in_title: not is_cued and reading is not :likely and is_in_title(tokens, group),
           follows_noun: follows_noun(tokens, head.first) and not is_article(tokens, head.token),
           may_be_article: group.letters.size == 1 and may_be_article(tokens, head.token),
         })

@@ -1,34 +1,95 @@
 // An answer key or solutions that weren't recognized would go on showing the old letters, and give
 // students the wrong answers. So a paper that seems to have any is refused.
-import ./answers
-import ./excerpt { Excerpt, Problem }
+import ./answers { KeyEntry }
+import ./excerpt { Excerpt, Problem, Token }
 import ./letters { place_of }
 import ./links
-import ./question { Question }
+import ./outline { Outline }
+import ./positions
+import ./question { Mention, Question }
+import ./sightings
+
+// Reads a word such as "7C" as an entry.
+fn joined_entry(word: Token) -> KeyEntry? {
+  last = word.text.size - 1
+  place = try place_of(try word.text.slice(last, last + 1))
+  number = try word.lower[..last].trim_prefix("q").to_int()
+  KeyEntry { number, at: word.at, answer: :letter(Mention { at: word.at + last, place }) }
+}
 
 // Reads the line as part of a key, after any title such as "Physics:".
-fn as_key_line(line: Excerpt) -> List<answers.KeyEntry> {
-  words = line.words()
-  start = words.first_where(word => word.lower.trim_prefix("q").to_int() is not none) else return []
-  if place_of(words[0].text) is not none and words[0].lower != "q" { return [] }  // It's an option.
+fn as_key_line(line: Excerpt, words: [Token]) -> List<KeyEntry> {
+  first = words[0]
+  if place_of(first.text) is not none and first.lower != "q" { return [] }  // It's an option.
+
+  joined = words.filter_map(joined_entry)
+  if joined.size == words.size or joined.size > 1 and line.until(joined[0].at).text().has(':') {
+    return joined
+  }
+
+  start = words.first_where(word => answers.question_number(word) is not none) else return []
   answers.read_key_line(line.from(start.at)) catch _ { [] }  // Most lines aren't like a key.
+}
+
+// Reads a row of letters as the answers to the row of numbers above it.
+fn as_grid(above: [Token], row: [Token]) -> List<KeyEntry> {
+  numbers = above.filter_map(answers.question_number)
+  if numbers.size < 2 or numbers.size < above.size - 2 or row.size < numbers.size { return [] }
+
+  var entries = List<KeyEntry>()
+  for column, word in row.last_items(numbers.size) {
+    mention = answers.mention_of(word) else return []
+    entries.push(KeyEntry { number: numbers[column], at: word.at, answer: :letter(mention) })
+  }
+
+  entries
+}
+
+// Returns whatever reads like part of a key, anywhere in the paper.
+fn seeming_entries(paper: Str) -> List<KeyEntry> {
+  var entries = List<KeyEntry>(), above = List<Token>()
+  for line in excerpt.whole(paper).lines() {
+    words = line.words()
+    if words.is_empty() { continue }
+    entries.append(as_key_line(line, words))
+    entries.append(as_grid(above, words))
+    above = words
+  }
+
+  entries
 }
 
 // One match could be chance, as with "2 A" for a current, so it takes two.
 pub fn check_for_unread_key(paper: Str, questions: [Question]) {
   by_number = Map.of(questions, asked => (asked.number, (asked.answer, asked.answer_letters)))
-  var first: answers.KeyEntry? = none
-  for line in excerpt.whole(paper).lines() {
-    for entry in as_key_line(line) {
-      :letter(mention) = entry.answer else continue
-      (answer, known) = by_number.get(entry.number) else continue
-      if mention.place != answer or known.has(mention.at) { continue }
-      if first is some(earlier) and earlier.number != entry.number {
-        message = "this looks like an answer key. Put it after the questions, under \"Answer Key\""
-        fail Problem { at: earlier.at, message }
-      }
+  var first: KeyEntry? = none
+  for entry in seeming_entries(paper) {
+    :letter(mention) = entry.answer else continue
+    (answer, known) = by_number.get(entry.number) else continue
+    if mention.place != answer or known.has(mention.at) { continue }
+    if first is some(earlier) and earlier.number != entry.number {
+      message = "this looks like an answer key. Put it after the questions, under \"Answer Key\""
+      fail Problem { at: earlier.at, message }
+    }
 
-      first = entry
+    first = entry
+  }
+}
+
+// Headings belong to no question, and nor does a line of the key that has no entries.
+pub fn check_for_unread_remarks(found: Outline, questions: [Question]) {
+  option_count = questions.map(asked => asked.options.size).max() else return
+  var lines = copy found.headings
+  for line in found.key_lines {
+    if answers.read_key_line(line).is_empty() { lines.push(line) }
+  }
+
+  for line in lines {
+    if sightings.sightings(line, option_count).any(one => not one.is_in_title)
+        or positions.names_option_by_position(line) {
+      message = "this may speak of an option, but isn't part of any solution. "
+        + "Put it under \"Solutions\", after its question's number"
+      fail Problem { at: line.start, message }
     }
   }
 }

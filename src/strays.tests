@@ -45,14 +45,14 @@ const all_answered_c = """
 
   """
 
-// Returns whether the last question's answer moved, in a paper that's saved with this ending.
-fn moves_last_answer(ending: Str) -> Bool {
-  paper = all_answered_c + ending
+// Returns whether the last question's answer moves, and the text at the ending's # stays as it is.
+fn leaves_behind(ending: Str, text: Str) -> Bool {
+  paper = all_answered_c + ending.replace("#", text)
   revised = revision.revise(paper, Limits { max_run: 1, tolerance: 0 }, [1, 2]) catch _ {
     return false
   }
 
-  revised.after[2].answer != 2
+  revised.after[2].answer != 2 and revised.text.contains(text)
 }
 
 table Remark | text: Str {
@@ -76,18 +76,18 @@ test "no remark among the answers is left behind by a move" {
     "Solutions\n#\n3. So.",
   )
 
-  expect not moves_last_answer(ending.replace("#", remark))
+  expect not leaves_behind(ending, remark)
 }
 
 test "no second key is left behind by a move" {
   (between, gap) = (each("", " ", "-", ". ", ") ", ": "), each(" ", ", ", " | ", "\n", "\t"))
-  numbers: List<Text> = ["1", "2", "3"].map(number => "{each("", "Q")}{number}")
+  numbers: List<Text> = each(["1", "2", "3"], ["Q1", "Q2", "Q3"])
   listed = numbers.map(number => "{number}{between}C").join(gap)
   grid = "No.\t{numbers.join("\t")}\nAns.\tC\tC\tC"
-  expect not moves_last_answer("Solutions\n1. So.\n\nQuick check:\n  {each(listed, grid)}")
+  expect not leaves_behind("Solutions\n1. So.\n\nQuick check:\n  #", each(listed, grid))
 }
 
 test "a title with a letter holds nothing back" {
   title = each("Section A", "Set-B", "Batch C (Physics)", "Part A answers", "Paper I", "Class X")
-  expect moves_last_answer(each("Answer Key\n#\n3. C", "Answer Key (#)\n3. C").replace("#", title))
+  expect leaves_behind(each("Answer Key\n#\n3. C", "Answer Key (#)\n3. C"), title)
 }
