@@ -91,3 +91,9 @@ test "a title with a letter holds nothing back" {
   title = each("Section A", "Set-B", "Batch C (Physics)", "Part A answers", "Paper I", "Class X")
   expect leaves_behind(each("Answer Key\n#\n3. C", "Answer Key (#)\n3. C"), title)
 }
+
+test "temperatures aren't mistaken for a key" {
+  options = "(A) w  (B) x  (C) y  (D) z\nAnswer: C\n"
+  paper = "25. Is it a gas at 27 °C?\n{options}27. What's its pH at 25 °C?\n{options}"
+  expect reader.read_paper(paper).questions.size == 2
+}
