@@ -97,3 +97,16 @@ test "temperatures aren't mistaken for a key" {
   paper = "25. Is it a gas at 27 °C?\n{options}27. What's its pH at 25 °C?\n{options}"
   expect reader.read_paper(paper).questions.size == 2
 }
+
+test "quantities never get a paper refused, whatever its answers are" {
+  unit = each(" °C", "°C", " ºC", " C", " A", "A")
+  wording = each("Is it safe at #?", "It comes to #.", "Total = #", "So it's # or less.")
+  answer = if unit.ends_with("A") { "A" } else { "C" }
+  var paper = ""
+  for number in 1..=3 {
+    line = wording.replace("#", "{number}{unit}")
+    paper.add("{number}. {line}\n(A) w  (B) x  (C) y  (D) z\nAnswer: {answer}\n{line}\n")
+  }
+
+  expect reader.read_paper(paper).questions.size == 3
+}
