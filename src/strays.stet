@@ -28,7 +28,17 @@ fn as_key_line(line: Excerpt, words: [Token]) -> List<KeyEntry> {
   }
 
   start = words.first_where(word => answers.question_number(word) is not none) else return []
-  answers.read_key_line(line.from(start.at)) catch _ { [] }  // Most lines aren't like a key.
+  entries = answers.read_key_line(line.from(start.at)) catch _ { [] }  // Most lines aren't a key.
+  is_prose = line.text().contains("°")
+    or words.size > 2 and entries.count(entry => entry.answer is :letter(_)) == 1
+  entries.filter(entry => not (is_prose and is_quantity(line, entry)))
+}
+
+// Returns whether an entry is written like "2 A" or "25 °C".
+fn is_quantity(line: Excerpt, entry: KeyEntry) -> Bool {
+  :letter(mention) = entry.answer else return false
+  written = line.from(entry.at).until(mention.at + 1).tokens().filter(token => token.text != "°")
+  written.size == 2 and written[0].text[0].is_digit() and written[1].text is "A" | "C" | "F"
 }
 
 // Reads a row of letters as the answers to the row of numbers above it.

@@ -100,7 +100,8 @@ test "temperatures aren't mistaken for a key" {
 
 test "quantities never get a paper refused, whatever its answers are" {
   unit = each(" °C", "°C", " ºC", " C", " A", "A")
-  wording = each("Is it safe at #?", "It comes to #.", "Total = #", "So it's # or less.")
+  wording =
+    each("Is it safe at #?", "It comes to #.", "Total = #", "So it's # or less.", "Try 2 °C and #")
   answer = if unit.ends_with("A") { "A" } else { "C" }
   var paper = ""
   for number in 1..=3 {
