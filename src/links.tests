@@ -41,3 +41,13 @@ test "a solution that's numbered unlike the rest keeps both questions as they ar
   expect possible(each("Q1. So.\n2. Option B fails.", "1. So.\n[2] Option B fails.")) == "C C"
   expect possible("Q1. Steps:\n1. Add.\n2. Halve.\nQ2. So.") == "ABC ABC"
 }
+
+test "answers that share a line under \"Solutions\" aren't taken for one solution" {
+  text = "1. Why?{options}2. Why?{options}Answers and Solutions\n1. (C)  2. (C)"
+  expect reader.read_paper(text).questions[0].possible_answers() == [2]
+}
+
+test "a question that wasn't found isn't taken for a solution" {
+  text = "1. Why?{options}Answer: C\n\n2 Why?{options}Answer: C"
+  expect reader.read_paper(text).questions[0].possible_answers() == [2]
+}
