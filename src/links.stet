@@ -1,6 +1,8 @@
 // Finds where the text of one question talks about another, as in "see option B of Q5".
+import ./answers
 import ./excerpt { Excerpt, Token }
-import ./letters { Place, alphabet_size }
+import ./labels
+import ./letters { Place, alphabet_size, place_of }
 import ./parts { Part }
 import ./positions
 import ./question { Mention }
@@ -28,6 +30,16 @@ fn leading_ranges(tokens: [Token]) -> List<(Int, Int)> {
   ranges
 }
 
+fn numbers_in(ranges: [(Int, Int)], numbers: [Int]) -> List<Int> {
+  var found = List<Int>()
+  for (low, high) in ranges {
+    from = numbers.partition_point(number => number < low)
+    found.extend(numbers[from..max(from, numbers.partition_point(number => number <= high))])
+  }
+
+  found
+}
+
 // `numbers` has all the questions' numbers in order, and `own` is among them.
 pub fn other_questions_named(text: Excerpt, own: Int, numbers: [Int]) -> List<Int> {
   tokens = text.tokens()
@@ -37,10 +49,7 @@ pub fn other_questions_named(text: Excerpt, own: Int, numbers: [Int]) -> List<In
     is_joined = token.lower.strip_prefix("q")?.to_int() is not none
     if not is_joined and not token.is_one_of(question_words) { continue }
 
-    for (low, high) in leading_ranges(tokens[if is_joined { at } else { at + 1 }..]) {
-      from = numbers.partition_point(number => number < low)
-      named.extend(numbers[from..max(from, numbers.partition_point(number => number <= high))])
-    }
+    named.append(numbers_in(leading_ranges(tokens[if is_joined { at } else { at + 1 }..]), numbers))
 
     if at == 0 { continue }
     if tokens[at - 1].is_one_of("previous preceding last above earlier") and position > 0 {
@@ -76,4 +85,40 @@ pub fn line_numbers(text: Excerpt) -> List<Int> {
       .trim_prefix("q")
       .to_int()
   })
+}
+
+// Returns the numbers that may head a solution without opening an entry, as in "1. (C)  2. (C)" and
+// "2, 3. Option C fits". `numbers` has all the questions' numbers in order.
+pub fn buried_numbers(solution: Excerpt, numbers: [Int]) -> List<Int> {
+  var buried = List<Int>()
+  for index, line in solution.lines() {
+    tokens = line.tokens()
+    if index > 0 { buried.append(numbers_in(leading_ranges(tokens), numbers)) }
+    for at in 1..tokens.size - 1 {
+      before = tokens[at - 1]
+      is_after_end = before.is_one_of(". , ; ) |") or place_of(before.text) is not none
+      if is_after_end and tokens[at + 1].is_one_of(". ) : - –") {
+        buried.append(numbers_in(leading_ranges(tokens[at..at + 1]), numbers))
+      }
+    }
+  }
+
+  buried
+}
+
+fn may_open_question(line: Excerpt, previous: Int) -> Bool {
+  first = line.words().first_where(word => not word.is_one_of("no number")) else return false
+  first.text == "OR" or answers.question_number(first) is some(number) and number - 1 == previous
+}
+
+fn states_answer(line: Excerpt) -> Bool { answers.after_answer_marker(line) is not none }
+
+// Returns whether the text after a question's options has another question in it, which wasn't
+// found. A list of options isn't enough, since a solution may go through them.
+pub fn hides_question(rest: Excerpt, own: Int) -> Bool {
+  lines = rest.lines()
+  first = lines.find_where(labels.opens_with_label) else return false
+  last = lines.find_last_where(labels.opens_with_label) else panic("a label was found")
+  lines[..last].any(line => may_open_question(line, own))
+    or lines[..first].any(states_answer) and lines[first..].any(states_answer)
 }

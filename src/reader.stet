@@ -30,7 +30,7 @@ data Dossier {
   opening_letters: List<Mention> = [],
   numbered_solutions: List<Excerpt> = [],
   shared_places: List<Place> = [],   // Text that names two questions has these letters in it.
-  has_mixed_solution: Bool = false,  // Its solution may have run together with another.
+  has_mixed_solution: Bool = false,  // Its solution may have run together with other text.
 }
 
 fn no_such_question(at: Size, number: Int) -> Problem {
@@ -42,7 +42,12 @@ fn gather(found: Outline) -> Map<Int, Dossier> {
   for entry in found.questions {
     divided = parts.divide(entry.text, :question)
     number = entry.number
-    dossiers[number] = Dossier { number, parts: divided.parts, answers: divided.answers }
+    dossiers[number] = Dossier {
+      number,
+      parts: divided.parts,
+      answers: divided.answers,
+      has_mixed_solution: links.hides_question(entry.text.from(divided.parts[0].text.end), number),
+    }
   }
 
   for line in found.key_lines {
@@ -94,9 +99,14 @@ fn share_letters(edit dossiers: Map<Int, Dossier>) {
 }
 
 fn mark_mixed_solutions(edit dossiers: Map<Int, Dossier>) {
+  all_numbers = dossiers.keys()
   var mixed = List<Int>()
   for own, dossier in dossiers {
-    for number in dossier.numbered_solutions.flat_map(links.line_numbers) {
+    listed = dossier.numbered_solutions.flat_map(text => {
+      links.line_numbers(text) + links.buried_numbers(text, all_numbers)
+    })
+
+    for number in listed {
       if number > own
           and dossiers.get(number) is some(other)
           and other.numbered_solutions.is_empty() {
