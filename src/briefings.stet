@@ -1,0 +1,1 @@
+// Reads the text that comes before questions, such as directions and passages.
