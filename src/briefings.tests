@@ -1,4 +1,6 @@
 import ./helpers { possible }
+import ./letters { letter }
+import ./reader
 
 const options = "\n(A) w\n(B) x\n(C) y\n(D) z\nAnswer: C\n"
 
@@ -9,4 +11,86 @@ test "an option that the directions name stays in place" {
 test "a compound that a passage names isn't rewritten" {
   passage = "Passage: An alkene (A) gives (B) and (C).\n\n"
   expect possible("{passage}1. Why?{options}(B) is ethanal.") == "ACD"
+}
+
+// Returns the letters that each of four questions may have, with `text` just before one of them.
+fn possible_under(text: Str, first: Int, solution: Str = "") -> List<Text> {
+  var paper = ""
+  for number in 1..=4 {
+    if number == first { paper.add("{text}\n\n") }
+    paper.add("{number}. Why?{options}{if number >= first { solution } else { "" }}\n\n")
+  }
+
+  reader.read_paper(paper).questions
+    .map(asked => asked.possible_answers().map(place => "{letter(place)}").join(""))
+}
+
+table Opener  | text: Str {
+  directions  | "Directions:"
+  instruction | "**Instructions**\n"
+  heading     | "## Chemistry\n"
+  section     | "Section B\n"
+  passage     | "Read this first."
+}
+
+test "whatever names an option above some questions keeps it in place in them all" {
+  wording = each(
+    "Mark (D) if none fits.",
+    "If none fits, choose d.",
+    "Option D is for a tie.",
+    "Answer the following questions. 1 mark each. Give answer (d) in a tie.",
+    "Write D if none fits.",
+    "Use these codes:\n(A) Both hold\n(B) One holds\n(C) Neither holds\n(D) It varies",
+    "\n(a) if both hold\n(b) if one holds\n(c) if neither holds\n(d) if it varies",
+  )
+
+  first = each(1, 3)
+  for places in possible_under("{each(Opener.all).text} {wording}", first)[first - 1..] {
+    expect not places.has('D')
+  }
+}
+
+test "whatever a passage names by a letter keeps that letter in the solutions under it" {
+  (naming, solution) = each(
+    ("An alkene (A) gives (B).", "(B) is ethanal."),
+    ("Salts (A), (B), (C) and (D) are heated.", "The gas comes from it, so (B)."),
+    ("Ann sits left of B.", "Who's left? Hence B."),
+    ("Graph (b) is for ice.", "The slope in (b) is steep."),
+  )
+
+  first = each(1, 3)
+  for places in possible_under("{each(Opener.all).text} {naming}", first, solution)[first - 1..] {
+    expect not places.has('B')
+  }
+}
+
+test "directions reach just the questions that they name, or else the next heading" {
+  range = each("(Q. 1-2)", "(1-2)", "for 1 to 2", "for questions 1 and 2")
+  expect possible_under("Directions {range}: Mark (D) in a tie.", 1)
+    == ["ABC", "ABC", "ABCD", "ABCD"]
+  expect possible_under("Note: in Q3, option D should read zz.", 1)
+    == ["ABCD", "ABCD", "ABC", "ABCD"]
+
+  two_sections = "Section A\nMark (D) in a tie.\n\n1. Why?{options}\nSection B\n\n2. Why?{options}"
+  expect reader.read_paper(two_sections).questions[1].can_move_answer(3)
+  two_sections_under_rules = "Mark (B) in a tie.\n\n{two_sections}"
+  expect not reader.read_paper(two_sections_under_rules).questions[1].can_move_answer(1)
+}
+
+test "the usual instructions hold nothing back" {
+  text = each(
+    "Class X, Set B\nPaper Code: C\n\nSECTION A",
+    "Each question has four options (A), (B), (C) and (D), of which only one is correct.",
+    "Choose the correct option. 1 mark each. A wrong answer loses a mark.",
+    "Darken the circle marked A, B, C or D. Options are lettered A to D.",
+    "General Instructions:\n(a) Attempt all questions.\n(b) Use a pen.\n(c) Take g = 10.",
+  )
+
+  expect possible_under(text, 1, "Hence (C). B is wrong, and so is (A).") == ["ABCD"; 4]
+}
+
+test "other text that's never rewritten keeps the option that it names" {
+  expect possible("1. Why? {each("[Ans: D]", "If unsure, mark D.")}{options}") == "ABC"
+  expect possible("1. Why?{options}{each("", "Solutions\n1. So.\n")}\nDirections: option D is up.")
+    == "ABC"
 }
