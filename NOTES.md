@@ -45,7 +45,9 @@ SPEC.md is a brief that leaves these out. The owner has accepted them.
 - A small "a" that reads like the article is unclear after "option" or in a list of letters, as in "b and a differ". Beside small labels, it's also unclear after a word such as "eliminate" or "only".
 - A letter that isn't in the labels' case is unclear, and not part of a formula, if it only touches quotes or its own brackets, as in "i.e.(c)".
 - The rule for letters after a noun also covers text between the options and the answer, and text under a heading that follows them.
-- Stems are never rewritten. An option that a stem cites stays in place.
+- Stems are never rewritten. An option that a stem cites, or names after a word such as "answer" or "mark", stays in place.
+- Nor are directions and passages. They cover the questions that they name by number, or else those up to the next heading. At the top of the paper, those above the last heading cover the whole paper. Directions without a list of codes also cover the question just above them.
+- In directions, a list of all the options, as in "four options (A), (B), (C) and (D)", holds nothing back. A lettered list of codes, as in "(a) if both are true", holds back every option.
 - If a solution may hold another question's, as in "1. (C)  2. (C)" or "2, 3. Option C fits", neither question moves. Nor does a question whose solution seems to hold a question that wasn't found, such as one after "OR".
 - If a question's text names another question, the letters in that text stay in place in both.
 - A paper is refused, with a line number, if its answers disagree, if it answers a question or names an answer that isn't there, if it seems to have a key or solutions under no known heading, or if a heading or a remark in the key may speak of an option. A title such as "Set B" doesn't.

@@ -40,18 +40,41 @@ fn numbers_in(ranges: [(Int, Int)], numbers: [Int]) -> List<Int> {
   found
 }
 
-// `numbers` has all the questions' numbers in order, and `own` is among them.
+// Returns the questions that the tokens name by number. `numbers` has them all, in order.
+fn numbered_questions(tokens: [Token], numbers: [Int]) -> List<Int> {
+  var named = List<Int>()
+  for at, token in tokens {
+    // "Answer these questions. 1 mark each" names none.
+    ends_sentence = token.lower == "questions" and tokens.get(at + 1)?.text == "."
+    if token.lower.strip_prefix("q")?.to_int() is not none {
+      named.append(numbers_in(leading_ranges(tokens[at..]), numbers))
+    } else if token.is_one_of(question_words) and not ends_sentence {
+      named.append(numbers_in(leading_ranges(tokens[at + 1..]), numbers))
+    }
+  }
+
+  named
+}
+
+// Returns the questions that a passage or some directions are for, if they say.
+pub fn questions_covered(text: Excerpt, numbers: [Int]) -> List<Int> {
+  var covered = numbered_questions(text.tokens(), numbers)
+  opener = text.lines()[0]
+  if parts.opens_directions(opener) {
+    tokens = opener.tokens().filter(token => not token.is_one_of("# ( for"))
+    covered.append(numbers_in(leading_ranges(tokens[1..]), numbers))
+  }
+
+  covered
+}
+
+// `own` is among the `numbers`.
 pub fn other_questions_named(text: Excerpt, own: Int, numbers: [Int]) -> List<Int> {
   tokens = text.tokens()
   position = numbers.partition_point(number => number < own)
-  var named = List<Int>()
+  var named = numbered_questions(tokens, numbers)
   for at, token in tokens {
-    is_joined = token.lower.strip_prefix("q")?.to_int() is not none
-    if not is_joined and not token.is_one_of(question_words) { continue }
-
-    named.append(numbers_in(leading_ranges(tokens[if is_joined { at } else { at + 1 }..]), numbers))
-
-    if at == 0 { continue }
+    if at == 0 or not token.is_one_of(question_words) { continue }
     if tokens[at - 1].is_one_of("previous preceding last above earlier") and position > 0 {
       named.push(numbers[position - 1])
     }

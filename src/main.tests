@@ -245,6 +245,10 @@ test "numerals that are out of order may move" with scenarios {
 test "each other reason for holding a question back is given" with scenarios {
   (asked, reason) = each(
     ("Why?|w|x|y|z|C|The third option fits.", "it speaks of options by their position"),
+    (
+      "Why?|w|x|y|z|C|So.\n\nDirections: mark (C).",
+      "directions or a passage may speak of option C",
+    ),
     ("Why?|w|x|y|z\nmore|C", "it's unclear where its options or its solution end"),
     ("Why?|w|x|y|z|C|Option C is like Q1.", "the letter C may mean an option of another question"),
     (

@@ -7,6 +7,7 @@ import ./letters { place_of }
 pub data Entry { number: Int, text: Excerpt }
 
 pub data Outline {
+  preamble: Excerpt,  // This is all that comes before the first question.
   questions: List<Entry>,
   key_lines: List<Excerpt>,
   solutions: List<Entry>,
@@ -164,5 +165,8 @@ pub fn outline(paper: Str) -> Outline {
     solutions.extend(found)
   }
 
-  Outline { questions: entries(question_lines, :questions), key_lines, solutions, headings }
+  questions = entries(question_lines, :questions)
+  first_line = question_lines.get(lead_size(question_lines, questions))
+  preamble = excerpt.whole(paper).until(first_line?.start else paper.size)
+  Outline { preamble, questions, key_lines, solutions, headings }
 }

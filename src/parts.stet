@@ -11,7 +11,7 @@ pub data Part { role: Role, text: Excerpt }
 pub data Parts { parts: List<Part>, answers: List<Answer> }
 
 // Recognizes "Directions:" and "Instructions for 6 to 10", but not "Direction of the force".
-fn opens_directions(line: Excerpt) -> Bool {
+pub fn opens_directions(line: Excerpt) -> Bool {
   tokens = line.tokens().filter(token => token.text != "#")
   tokens.first() is some(first)
     and first.text != first.lower
@@ -34,7 +34,7 @@ pub fn divide(text: Excerpt, first_role: Role) -> Parts {
   var role = first_role, start = text.start
   var is_after_blank = false, is_in_stem = first_role == :question
   for line in text.lines() {
-    var next = role
+    var next = role, is_opener = false
     if answers.after_answer_marker(line) is some(rest) {
       next = :solution
       if answers.leading_answer(rest) is some(answer) { found.push(answer) }
@@ -42,11 +42,13 @@ pub fn divide(text: Excerpt, first_role: Role) -> Parts {
       next = :solution
     } else if is_after_blank and opens_directions(line) {
       next = :directions
+      is_opener = true
     } else if not is_in_stem and is_heading(line, is_after_blank) {
       next = :aside
+      is_opener = true
     }
 
-    if next != role {
+    if next != role or is_opener {
       parts.push(Part { role, text: text.from(start).until(line.start) })
       role = next
       start = line.start

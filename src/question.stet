@@ -13,6 +13,7 @@ pub type Pin =
   | unclear_letter(Place)
   | named_by_position
   | shared_letter(Place)
+  | named_above(Place)
   | unclear_layout
 
 pub data Option {

@@ -1,5 +1,6 @@
 // Reads a whole paper.
 import ./answers { Answer }
+import ./briefings { Briefing }
 import ./excerpt { Excerpt, Problem }
 import ./labels { Layout }
 import ./letters { Place, letter }
@@ -29,6 +30,7 @@ data Dossier {
   answers: List<Answer>,
   opening_letters: List<Mention> = [],
   numbered_solutions: List<Excerpt> = [],
+  briefings: List<Briefing> = [],
   shared_places: List<Place> = [],   // Text that names two questions has these letters in it.
   has_mixed_solution: Bool = false,  // Its solution may have run together with other text.
 }
@@ -50,6 +52,7 @@ fn gather(found: Outline) -> Map<Int, Dossier> {
     }
   }
 
+  share_briefings(found.preamble, edit dossiers)
   for line in found.key_lines {
     for entry in answers.read_key_line(line) {
       edit dossier = dossiers.get(entry.number) else fail no_such_question(entry.at, entry.number)
@@ -62,7 +65,13 @@ fn gather(found: Outline) -> Map<Int, Dossier> {
     edit dossier = dossiers.get(entry.number) else fail no_such_question(at, entry.number)
     divided = parts.divide(entry.text, :solution)
     dossier.numbered_solutions.push(entry.text)
-    dossier.parts.extend(divided.parts)
+    for part in divided.parts {
+      // No question follows a numbered solution, so there's nothing for directions to be about.
+      dossier.parts.push(
+        if part.role is :directions { Part { ..part, role: :aside } } else { part }
+      )
+    }
+
     dossier.answers.extend(divided.answers)
     if answers.opening_letter(entry.text.lines()[0]) is some(mention) {
       dossier.opening_letters.push(mention)
@@ -78,6 +87,43 @@ fn gather(found: Outline) -> Map<Int, Dossier> {
   share_letters(edit dossiers)
   mark_mixed_solutions(edit dossiers)
   dossiers
+}
+
+// Directions and passages are for the questions that they name, or else for those up to the next
+// heading. At the top of the paper, all but the last of them are for the whole paper.
+fn share_briefings(preamble: Excerpt, edit dossiers: Map<Int, Dossier>) {
+  all_numbers = dossiers.keys()
+  var texts = parts.divide(preamble, :aside).parts.map(part => part.text)
+  var general = List<Briefing>(), current = List<Briefing>()
+  for position, own in all_numbers {
+    if not texts.is_empty() { current.clear() }
+    for at, text in texts {
+      briefing = Briefing(text)
+      covered = links.questions_covered(text, all_numbers)
+      for number in covered { dossiers[number].briefings.push(briefing) }
+      if not covered.is_empty() { continue }
+      if position == 0 and at + 1 < texts.size {
+        general.push(briefing)
+      } else {
+        current.push(briefing)
+      }
+    }
+
+    edit dossier = dossiers[own]
+    dossier.briefings.extend(general)
+    dossier.briefings.extend(current)
+
+    // What looks like directions may be the rest of this question's solution.
+    for part in dossier.parts {
+      if part.role is not :directions { continue }
+      briefing = Briefing(part.text)
+      if not briefing.has_codes { dossier.briefings.push(briefing) }
+    }
+
+    texts = dossier.parts
+      .filter(part => part.role is :directions | :aside and not part.text.words().is_empty())
+      .map(part => part.text)
+  }
 }
 
 // There's no telling which question a letter belongs to in text that names another one.
@@ -199,7 +245,8 @@ fn Dossier.options(self, layout: Layout) -> List<Option> {
 
 fn Dossier.question(self, layout: Layout, answer_letters: [Mention]) -> Question {
   var options = @options(layout)
-  found = references.find_references(layout, @parts, answer_letters)
+  in_passages = @briefings.flat_map(briefing => briefing.names(options.size))
+  found = references.find_references(layout, @parts, answer_letters, in_passages)
   for place, mentions in found.in_options {
     options[place].mentions = mentions
     options[place].is_alphabetical =
@@ -209,6 +256,10 @@ fn Dossier.question(self, layout: Layout, answer_letters: [Mention]) -> Question
   if layout.has_tag { options[options.size - 1].pin = :unclear_layout }
   for place in found.unclear {
     if options[place].pin is none { options[place].pin = :unclear_letter(place) }
+  }
+
+  for place in @briefings.flat_map(briefing => briefing.places(layout.options.size)) {
+    if options[place].pin is none { options[place].pin = :named_above(place) }
   }
 
   for place in @shared_places {

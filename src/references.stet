@@ -73,12 +73,21 @@ fn is_evidence_of_name(one: Sighting) -> Bool {
 
 // What's known of a question as a whole. `name_forms` has the ways in which it writes letters that
 // stand for points, statements and the like.
-data Usage { is_lower: Bool, in_stem: List<Sighting>, name_forms: List<Form> }
+data Usage {
+  is_lower: Bool,
+  in_stem: List<Sighting>,
+  in_passages: List<Sighting>,
+  name_forms: List<Form>,
+}
 
 fn Usage.is_label_case(self, one: Sighting) -> Bool { @is_lower == (one.form != :capital) }
 
 fn Usage.may_be_name(self, one: Sighting) -> Bool {
-  @name_forms.has(one.form) or one.form is :small and @name_forms.has(:small_label)
+  @name_forms.has(one.form)
+    or one.form is :small and @name_forms.has(:small_label)
+    or @in_passages.any(name => {
+      name.mention.place == one.mention.place and (name.form is :capital) == (one.form is :capital)
+    })
 }
 
 // Beside labels in the other case, a variable or a point from the stem isn't an option.
@@ -132,8 +141,14 @@ fn quotes_option(mention: Mention, option: Excerpt) -> Bool {
     and rest.first_bytes(word.text.size).lower_ascii() == word.lower
 }
 
-// The letters that give the answer are rewritten separately, so they're left out.
-pub fn find_references(layout: Layout, parts: [Part], answer_letters: [Mention]) -> References {
+// The letters that give the answer are rewritten separately, so they're left out. `in_passages`
+// has the letters that text above the question gives to other things.
+pub fn find_references(
+  layout: Layout,
+  parts: [Part],
+  answer_letters: [Mention],
+  in_passages: [Sighting],
+) -> References {
   count = layout.options.size
   in_stem = sightings.sightings(layout.stem, count)
   in_options = layout.options.map(option => sightings_in_option(option, count))
@@ -148,7 +163,7 @@ pub fn find_references(layout: Layout, parts: [Part], answer_letters: [Mention])
   var name_forms = names.map(one => one.form)
   if not mention_only_plain_options(in_options) { name_forms = [:capital, :small, :small_label] }
   if layout.options.any(option => lists_other_letters(option, count)) { name_forms.push(:capital) }
-  usage = Usage { is_lower: layout.is_lower, in_stem, name_forms }
+  usage = Usage { is_lower: layout.is_lower, in_stem, in_passages, name_forms }
 
   var found = References { in_options: List.filled(count, []), in_solutions: [], unclear: [] }
   for place, in_option in in_options {

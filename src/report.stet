@@ -18,6 +18,7 @@ fn explanation(pin: Pin) -> Text {
     :ascending_numbers => "its numbers are kept in order"
     :unclear_letter(place) => "it's unclear whether the letter {letter(place)} means an option"
     :shared_letter(place) => "the letter {letter(place)} may mean an option of another question"
+    :named_above(place) => "directions or a passage may speak of option {letter(place)}"
     :named_by_position => "it speaks of options by their position"
     :unclear_layout => "it's unclear where its options or its solution end"
   }

@@ -29,7 +29,7 @@ pub data Sighting {
   reading: Reading,
   form: Form,
   context: Context,
-  is_cued: Bool,  // A word for an option introduces it, even if it may be something else.
+  is_cued: Bool,  // A word such as "option" or "choose" introduces it, though it may be unsure.
   is_in_title: Bool,
   follows_noun: Bool,
   may_be_article: Bool,
@@ -127,6 +127,12 @@ fn follows_option_noun(tokens: [Token], first: Size) -> Bool {
     and (cue.is_one_of(option_noun) or cue.is_one_of(option_nouns))
 }
 
+fn follows_cue(tokens: [Token], first: Size) -> Bool {
+  follows_option_noun(tokens, first)
+    or introducer(tokens, first) is some(cue)
+      and cue.is_one_of("answer ans choose pick select mark tick")
+}
+
 // A mark may come between the two, as in "Statement-C".
 fn follows_noun(tokens: [Token], first: Size) -> Bool {
   tokens[..first].last_where(token => not token.is_one_of(": - – \" “ ' ‘")) is some(word)
@@ -137,7 +143,10 @@ fn follows_noun(tokens: [Token], first: Size) -> Bool {
 fn is_in_title(tokens: [Token], group: Group) -> Bool {
   word = tokens[..group.letters[0].first].last_where(token => not token.is_one_of("- – \" “ ' ‘"))
     else return false
-  if word.is_one_of("section part set") { return not gives_verdict(tokens, group.end()) }
+  if word.is_one_of("section part set")
+      or introducer(tokens, group.letters[0].first)?.lower == "code" {
+    return not gives_verdict(tokens, group.end())
+  }
 
   is_in_sentence = tokens.get(group.end()) is some(next)
     and (next.text == "." or next.is_word and next.text[0] is 'a'..='z')
@@ -335,8 +344,8 @@ pub fn sightings(text: Excerpt, option_count: Int) -> List<Sighting> {
       reading = :unsure
     }
 
-    is_cued = reading is :cited
-      or follows_option_noun(tokens, head.first) and not is_article(tokens, head.token)
+    is_cued =
+      reading is :cited or follows_cue(tokens, head.first) and not is_article(tokens, head.token)
     for index, letter in group.letters {
       from = if group.is_range and index > 0 {
         group.letters[index - 1].place + 1
