@@ -59,3 +59,8 @@ test "an answer's letter stays if it may be a species' initial" {
   expect only_question(paper + "C. tetani causes it.").possible_answers() == [2]
   expect only_question("1. Why?\n(A) ice\n(B) steam\nAnswer: B. steam").possible_answers() == [0, 1]
 }
+
+test "a mark that Markdown has escaped, or one on the line above, fixes its question too" {
+  expect only_question("1. \\[fixed\\] Why?{options}Answer: B").is_fixed
+  expect only_question("[fixed]\n1. Why?{options}Answer: B").is_fixed
+}
