@@ -64,3 +64,19 @@ test "a mark that Markdown has escaped, or one on the line above, fixes its ques
   expect only_question("1. \\[fixed\\] Why?{options}Answer: B").is_fixed
   expect only_question("[fixed]\n1. Why?{options}Answer: B").is_fixed
 }
+
+test "wherever a question's mark is, and however it's set, the question is fixed" {
+  mark =
+    each("[fixed]", "\\[FIXED\\]", "[ Fixed ]", "[**fixed**]", "**[fixed]**", "<!-- [fixed] -->")
+  asked = each(
+    "@\n2. Why?{options}Answer: B",
+    "\n@\n\n2. Why?{options}Answer: B",
+    "2. @ Why?{options}Answer: B",
+    "2. Why?\n@{options}Answer: B",
+    "2. Why?{options}Answer: B\n@",
+  )
+
+  earlier = each("", "Test 4\n", "1. Why?{options}Answer: B\n")
+  found = read_paper("{earlier}{asked.replace("@", mark)}\n\n3. Why?{options}Answer: B").questions
+  expect found[found.size - 2].is_fixed and not found[found.size - 1].is_fixed
+}
