@@ -25,6 +25,7 @@ SPEC.md is a brief that leaves these out. The owner has accepted them.
 - **Descending numbers** needn't stay in order. The spec only names ascending ones.
 
 ## Other rules
+- A `[fixed]` on a line of its own between two questions fixes both, unless it touches the first and a blank line follows it. One in a heading or in directions doesn't fix the questions under them.
 - A move trades the right option with one other. The rest of the question's options stay.
 - Moving stops once the paper is within the limits. `--tolerance 0` asks for the evenest key.
 - The same paper and options always give the same result, and different papers get different keys.

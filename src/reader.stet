@@ -5,6 +5,7 @@ import ./excerpt { Excerpt, Problem }
 import ./labels { Layout }
 import ./letters { Place, letter }
 import ./links
+import ./marks
 import ./numbers
 import ./outline { Outline }
 import ./parts { Part }
@@ -28,6 +29,7 @@ data Dossier {
   number: Int,
   parts: List<Part>,
   answers: List<Answer>,
+  is_marked_above: Bool,
   opening_letters: List<Mention> = [],
   numbered_solutions: List<Excerpt> = [],
   briefings: List<Briefing> = [],
@@ -41,6 +43,7 @@ fn no_such_question(at: Size, number: Int) -> Problem {
 
 fn gather(found: Outline) -> Map<Int, Dossier> {
   var dossiers = Map<Int, Dossier>()
+  var above = found.preamble
   for entry in found.questions {
     divided = parts.divide(entry.text, :question)
     number = entry.number
@@ -48,8 +51,11 @@ fn gather(found: Outline) -> Map<Int, Dossier> {
       number,
       parts: divided.parts,
       answers: divided.answers,
+      is_marked_above: marks.ends_with_mark(above),
       has_mixed_solution: links.hides_question(entry.text.from(divided.parts[0].text.end), number),
     }
+
+    above = entry.text
   }
 
   share_briefings(found.preamble, edit dossiers)
@@ -195,7 +201,7 @@ fn Dossier.answer_letters(self, option_count: Int) -> List<Mention> {
 }
 
 fn Dossier.is_marked_fixed(self) -> Bool {
-  @parts.any(part => part.text.text().lower_ascii().contains("[fixed]"))
+  @is_marked_above or @parts.any(part => marks.has_mark(part.text))
 }
 
 fn Dossier.names_positions(self, layout: Layout) -> Bool {
