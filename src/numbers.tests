@@ -151,3 +151,16 @@ test "numerals stay in place just when they never fall" (
   if never_fall { expect asked.possible_answers() == [0] }
   expect asked.options[..picks.size].all(option => option.pin is not none) == never_fall
 }
+
+test "numbers that only seem to fall, or that are joined to a word, stay in order" {
+  (a, b, c) = each(
+    ("Carbon-12", "Carbon-13", "Carbon-14"),
+    ("pH3", "pH5", "pH7"),
+    ("XX", "XXI", "XXII"),
+    ("12 pm", "1 pm", "2 pm"),
+    ("20% loss", "10% loss", "10% gain"),
+    ("2−", "1−", "1+"),
+  )
+
+  expect possible("1. Which?\n(A) {a}\n(B) {b}\n(C) {c}\nAnswer: C") == "C"
+}
