@@ -280,3 +280,34 @@ test "a letter that's part of a term is never rewritten" (word: Invented) {
     if after != "it can't move" { expect after == remark.paper(to) }
   }
 }
+
+// A way of writing a value, which is from -39 to 39.
+type Notation = hyphened | joined | roman | charge | change | odd_minus | clock | bare_clock | date
+
+fn Notation.written(self, value: Int, word: Str) -> Text {
+  (size, count) = (value.abs(), value + 40)
+  hour = (count / 4 + 11) % 12 + 1
+  minutes = (count % 4 * 15).zero_pad(2)
+  match self {
+    :hyphened => "{word}-{count}"
+    :joined => "{word}{count}"
+    :roman => "{word} "
+      + ["", "X", "XX", "XXX", "XL", "L", "LX", "LXX"][count / 10]
+      + ["", "I", "II", "III", "IV", "V", "VI", "VII", "VIII", "IX"][count % 10]
+    :charge => "{size}{if value < 0 { "−" } else { "+" }}"
+    :change => "{size}% {if value < 0 { "decrease" } else { "increase" }}"
+    :odd_minus => "{if value < 0 { "\u{2010}" } else { "" }}{size} {word}"
+    :clock => "{hour}.{minutes} {if count < 48 { "a.m." } else { "p.m." }}"
+    :bare_clock => "{hour}:{minutes}"
+    :date => "{count % 7 * 4 + 1}/{count / 7 + 1}/1950"
+  }
+}
+
+type Value = Int where -39 <= it <= 39
+type Values = List<Value> where 2 <= it.size <= 5
+
+test "values that ascend stay in order, in any notation" (values: Values, word: Invented) {
+  notation = each(Notation.all)
+  options = values.sorted().map(value => notation.written(value, word.text()))
+  expect among(options.join(";"), 'B') == "B"
+}
