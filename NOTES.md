@@ -3,7 +3,8 @@
 ## Open questions about the spec
 - **Does the stem use a letter that's only a unit, as in "20 °C", or part of a word, as in "triangle ABC"?** No, since "statement C" could then go stale. Nor does an "A" or "a" count if it might be the article. So "angle B" under "triangle ABC" keeps option B in place.
 - **What if the stem uses only some of the letters in "points A, B and D"?** Each is judged alone, so those are names and the rest are unclear.
-- **Should ascending Roman numerals above XX stay in order?** They don't, since an earlier ticket drew the line there. Its list of ordinals has been widened to "zeroth" and "twentieth", since rule 4 was broken without them.
+- **Which numerals count?** An earlier ticket named I to XX, and "first" to "twelfth". Since rule 4 was broken without them, any Roman numeral now counts, and so do "zeroth" to "twentieth" and digits that are joined to a word, as in "pH3".
+- **Should "I, II, III, It varies" stay in order?** It may move, since that ticket asks for the same wording in every option that isn't like "None of the above". "1 s, 2 s, 3 s, It varies" stays. The alternative is to ask only that half the options are numerals, as for digits.
 - **Is "None of the light escapes" like "none of the above"?** No, since nothing in it points at the options. "None of the pairs is matched" and "All are metals" are. When in doubt an option stays, which can only cost some balance.
 
 ## Rules that must always hold
@@ -35,7 +36,7 @@ SPEC.md is a brief that leaves these out. The owner has accepted them.
 - "Both A and C" stays below A and C unless the search can't balance the paper that way.
 - A list of letters in an option stays alphabetical. One in a solution keeps its order, since it may be followed by "respectively".
 - Numbers that can't be compared, such as "500 g" and "1 kg", are taken to be ascending. Ties count as ascending. The rule applies when at least half the options are numbers.
-- So are numbers whose wording may reverse them, such as "minus 3", "300 BC" and "cos 60°", and words such as "twice" and "double".
+- So are numbers whose wording may reverse them, such as "minus 3", "300 BC", "cos 60°", "20% loss", "2−" and "Carbon-12", times and dates, and words such as "twice" and "double".
 - The wording around numerals is compared without its case, stops, commas, hyphens or a closing tag. It may have numerals of its own that don't vary, as in "I and II", "I and III".
 - "All of the above", "Neither", "Cannot be determined" and the like stay where they are, even if that isn't last, and no option passes them.
 - If one of those singles out options by their position, as "All options except the last one" does, nothing in the question moves.

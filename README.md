@@ -28,15 +28,16 @@ A question that has no options or no single answer letter is listed, left alone 
 
 ## What stays in place
 - Fixed questions.
-- Ascending numbers, in digits or in words, such as "Only one" to "Only three". That includes options that all have the same wording around a numeral that never falls, such as "Class I" to "Class IV", leaving aside any like "None of the above". A numeral is a Roman one from I to XX, a word from "zeroth" to "twentieth", or "zero".
+- Ascending numbers, in digits or in words, such as "Only one" to "Only three". That includes options that all have the same wording around a numeral that never falls, such as "Class I" to "Class IV", leaving aside any like "None of the above". A numeral is a Roman one, a word from "zeroth" to "twentieth", "zero", or digits that are joined to a word, as in "pH3".
 - Options such as "None of the above". That includes any that starts with "none", "all" or "no", and has "option", "choice", "alternative", "answer" or "statement", or a plural, among its first five words. It also includes any with a word like those and then one that points at the list, whatever the noun, as in "None of the compounds above" or "All the metals listed".
 - An option whose letter is used unclearly. "Option B", "Hence (B)" and "B is wrong" are rewritten, and "vitamin B", "5 A" and "A ball" aren't. But "B gives 5" could be either, so option B stays at B. Write "option B" to let it move, or `$B$` if it's a name.
 - An option whose letter comes after a noun in an option or a solution, as in "statement C" or "Compounds A and B". Such a letter is a name only if the question's stem also uses it, in the same case, for something. The article "A" doesn't count. "Vitamin C", "hepatitis B", "Let C be", `$C$`, "P(A)" and units such as "5 A" are always names.
+- An option that directions above the question name, as in "Mark (D) if none fits". A letter that a passage gives to something else, as in "an alkene (A)", is unclear in the questions under it.
 - A question that speaks of "the third option" or "the options before C", or whose options could be misread.
 
 The rule for nouns has a limit. If the stem has a point C, and the solution says "statement C" to mean option C, that's taken for a name, and goes stale when the option moves. Write "option C" there, or mark the question as fixed. Nouns are known from a list of common ones. After any other word a letter is usually unclear too, but a small "a" may be taken for the article, and a letter whose case isn't the labels' may be taken for part of a formula, as in "Graph-C".
 
-All of this is judged from the wording, which can fool it, so look over the questions that it reports as moved. It's known to miss an "A" that reads like the article ("A put the sign wrong"), letters that run together ("options AB"), Roman numerals above XX, numbers that are joined to a word ("pH3"), and last options such as "N/A". Directions that cover several questions are never rewritten, so if they name a letter, mark those questions as fixed.
+All of this is judged from the wording, which can fool it, so look over the questions that it reports as moved. It's known to miss an "A" that reads like the article ("A put the sign wrong"), letters that run together ("options AB"), and last options such as "N/A".
 
 ## What's proved and what's tested
 Reading the paper is only tested, so the proofs start from the questions as they were read. They hold for every run that doesn't stop with an error.

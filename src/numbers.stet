@@ -60,6 +60,16 @@ fn spelled_quantity(option: Excerpt, word: Token) -> Quantity {
   }
 }
 
+fn ends_with_letter(text: Str) -> Bool {
+  text.char_list().last() is some(last) and unicode.is_letter(last)
+}
+
+fn with_plain_dashes(text: Str) -> Text {
+  var plain = copy text
+  for dash in ["−", "–", "—", "‐", "‑", "‒", "－"] { plain = plain.replace(dash, "-") }
+  plain
+}
+
 // A number in words only counts if it comes first, or if the option has none in digits.
 fn quantity(option: Excerpt) -> Quantity? {
   tokens = option.tokens()
@@ -74,31 +84,38 @@ fn quantity(option: Excerpt) -> Quantity? {
 
   // The stop in ".5" is a decimal point, but the one in "No.5" isn't.
   lead = option.until(start).text()
-  if lead.strip_suffix(".") is some(word)
-      and not (word.bytes.last() is some(last) and last.is_letter()) {
-    start -= 1
-  }
+  if lead.strip_suffix(".") is some(word) and not ends_with_letter(word) { start -= 1 }
 
   (size, after) = split_value(option.from(start).text())
-  var wording = copy option.until(start).text()
-  for dash in ["−", "–", "—", "‑", "‒"] { wording = wording.replace(dash, "-") }
+  wording = with_plain_dashes(option.until(start).text())
+
+  // A dash after a letter is a minus in "x-3" but not in "Carbon-12", so it stays in the wording.
+  is_hyphen = wording.strip_suffix("-") is some(word) and ends_with_letter(word)
   before = wording.trim().trim_suffix("+")
-  is_negative = before.ends_with("-")
+  is_negative = before.ends_with("-") and not is_hyphen
   Quantity {
-    before: before.trim_suffix("-").trim(),
+    before: if is_negative { before.trim_suffix("-").trim() } else { before.trim() },
     value: size.map(number => if is_negative { -number } else { number }),
-    after: after.trim(),
+    after: with_plain_dashes(after.trim()),
   }
 }
 
-// Returns whether a larger number may mean less, as it does in "π/4", "-√3" and "300 BC".
+const reversing_words = """
+  bc bce ago minus negative below cos cot am pm loss deficit decrease decreases decreased less fall
+  falls drop drops lower behind
+  """
+
+// Returns whether a larger number may mean less, as it does in "π/4", "-√3", "2-" and "300 BC", or
+// may come first, as in "12:30" and "26/1/1950".
 fn Quantity.may_count_down(self) -> Bool {
-  words = whole("{@before} {@after}".replace(".", "")).words().map(word => word.lower)
+  words = whole("{@before} {@after}".replace(".", "")).words()
+  digits_after_mark = if @after.is_empty() { 0 } else { @after.bytes.skip(1, digits) - 1 }
   ["/", "÷", "-", "frac"].any(sign => @before.contains(sign))
+    or @after == "-"
+    or @after.starts_with(":") and digits_after_mark == 2
+    or @after.starts_with("/") and digits_after_mark > 0
     or @after.replace(".", "").starts_with("BC")
-    or words.any(
-      word => word is "bc" | "bce" | "ago" | "minus" | "negative" | "below" | "cos" | "cot"
-    )
+    or words.any(word => word.is_one_of(reversing_words))
 }
 
 // Only numbers with the same wording are compared.
@@ -121,15 +138,54 @@ pub fn are_ascending(options: [Excerpt]) -> Bool {
   true
 }
 
-const roman_numerals = "i ii iii iv v vi vii viii ix x xi xii xiii xiv xv xvi xvii xviii xix xx"
+const roman_parts: List<(Text, Int)> = [
+  ("m", 1000),
+  ("cm", 900),
+  ("d", 500),
+  ("cd", 400),
+  ("c", 100),
+  ("xc", 90),
+  ("l", 50),
+  ("xl", 40),
+  ("x", 10),
+  ("ix", 9),
+  ("v", 5),
+  ("iv", 4),
+  ("i", 1),
+]
+
 const ordinals = """
   zero first second third fourth fifth sixth seventh eighth ninth tenth eleventh twelfth thirteenth
   fourteenth fifteenth sixteenth seventeenth eighteenth nineteenth twentieth
   """
 
-fn numeral_value(word: Str) -> Int? {
-  if word == "zeroth" { return 0 }
-  roman_numerals.words().list().find(word).map(at => at + 1) else ordinals.words().list().find(word)
+fn roman_value(word: Str) -> Int? {
+  var rest = word, value = 0
+  for (part, worth) in roman_parts {
+    while rest.strip_prefix(part) is some(shorter) {
+      rest = shorter
+      value += worth
+    }
+  }
+
+  if rest.is_empty() { value } else { none }
+}
+
+// `stem` has the letters that digits are joined to, as in "pH3".
+data Numeral { stem: Text = "", value: F64 }
+
+fn numeral(word: Str) -> Numeral? {
+  value = if word == "zeroth" {
+    0
+  } else {
+    roman_value(word) else ordinals.words().list().find(word)
+  }
+
+  if value is some(number) { return Numeral { value: F64(number) } }
+
+  stem = word.trim_end_chars(digits_and_point)
+  if stem.is_empty() { return none }
+  Numeral { stem, value: try word[stem.size..].to_float() }
 }
 
 // Leaves out case and punctuation, so that "First-order." is worded like "Second order". Signs
@@ -141,11 +197,11 @@ fn wording_of(option: Excerpt) -> List<Text> {
 }
 
 // Returns whether the options are worded alike around a numeral that never falls, as "Class I" and
-// "Class II" are.
+// "Class II" are, or "pH3" and "pH5".
 pub fn are_ascending_numerals(options: [Excerpt]) -> Bool {
   if options.size < 2 { return false }
   first = wording_of(options[0])
-  first_numeral = first.find_where(word => numeral_value(word) is not none) else return false
+  first_numeral = first.find_where(word => numeral(word) is not none) else return false
   wordings = options.map(wording_of)
   if wordings.any(words => words.size != first.size) { return false }
 
@@ -155,6 +211,9 @@ pub fn are_ascending_numerals(options: [Excerpt]) -> Bool {
   }
 
   at = varying.first() else first_numeral
-  values = wordings.filter_map(words => numeral_value(words[at]))
-  varying.size <= 1 and values.size == options.size and values.is_sorted()
+  numerals = wordings.filter_map(words => numeral(words[at]))
+  varying.size <= 1
+    and numerals.size == options.size
+    and numerals.all(each => each.stem == numerals[0].stem)
+    and numerals.is_sorted_by(each => each.value)
 }

@@ -76,7 +76,9 @@ test "numerals need the same wording, and no other option beside them" {
     "II|I|III",
     "F|Cl|I|Br",
     "I|II|Far",
-    "XIX|XX|XXI",
+    "XIX|XXI|XX",
+    "B2|B12|B6",
+    "B1|C2",
     "Class I|Type II",
     "I only|II only|I and II",
     "I and II|II and III",
