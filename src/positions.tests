@@ -119,3 +119,8 @@ fn among(option: Str, place: Size, answer: Str) -> Text {
   options.insert(place, option)
   "1. Why?\n(A) {options[0]}\n(B) {options[1]}\n(C) {options[2]}\n(D) {options[3]}\nAnswer: {answer}"
 }
+
+test "what belongs at the end of the options stays there" {
+  option = each("N/A", "Neither is a metal", "Pink **[NEET 2019]**", "Pink   Ans: C")
+  expect not with_last(option).has('D')
+}
