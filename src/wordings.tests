@@ -311,3 +311,26 @@ test "values that ascend stay in order, in any notation" (values: Values, word: 
   options = values.sorted().map(value => notation.written(value, word.text()))
   expect among(options.join(";"), 'B') == "B"
 }
+
+const endings = """
+  N/A | N.A. | NA | Not available | Can not say | Can not be determined | Neither is red
+  Neither of them is red | Pink [NEET 2019] | Pink (JEE Main 2020, Shift 1) | Pink (4 points)
+  Pink (2 Marks) | Pink [Easy] | Pink   Ans: C | Pink (Answer: C) | Pink  Ans. (c)
+  """
+
+test "what belongs last stays last, however it's set" {
+  ending = each(phrases(endings))
+  (plain, rest) = if ending.strip_prefix("Pink ") is some(tag) {
+    ("Pink ", tag.trim())
+  } else {
+    ("", ending)
+  }
+
+  styled = each("#", "#.", "**#**", "_#_", "<i>#</i>").replace("#", rest)
+  expect not with_last("{plain}{styled}").has('D')
+}
+
+test "a last option that only looks like those still moves" {
+  expect with_last(each("Na", "Iron (III)", "Ice (s)", "The answer varies", "Neither pole"))
+    == "ABCD"
+}
