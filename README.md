@@ -37,7 +37,7 @@ A question that has no options or no single answer letter is listed, left alone 
 
 The rule for nouns has a limit. If the stem has a point C, and the solution says "statement C" to mean option C, that's taken for a name, and goes stale when the option moves. Write "option C" there, or mark the question as fixed. Nouns are known from a list of common ones. After any other word a letter is usually unclear too, but a small "a" may be taken for the article, and a letter whose case isn't the labels' may be taken for part of a formula, as in "Graph-C".
 
-All of this is judged from the wording, which can fool it, so look over the questions that it reports as moved. It's known to miss an "A" that reads like the article ("A put the sign wrong"), letters that run together ("options AB"), and last options such as "N/A".
+All of this is judged from the wording, which can fool it, so look over the questions that it reports as moved. It's known to miss an "A" that reads like the article ("A put the sign wrong"), letters that run together ("options AB").
 
 ## What's proved and what's tested
 Reading the paper is only tested, so the proofs start from the questions as they were read. They hold for every run that doesn't stop with an error.

@@ -78,24 +78,32 @@ fn are_interchangeable(items: [Item], options: [Excerpt]) -> Bool {
     or items.all(item => item.indent == items[0].indent and not item.shares_line)
 }
 
-// A tag such as "[NEET 2019]" or "(2 marks)" after the last option may belong to the question.
-fn ends_with_tag(options: [Excerpt]) -> Bool {
-  last = options[options.size - 1]
-  words = last.words()
-  if not last.text().ends_with("]") and not last.text().ends_with(")") { return false }
-  words.last() is some(word)
-      and (word.is_one_of("mark marks") or word.text.size == 4 and word.text.to_int() is not none)
-    or last.text().contains(" [")
+// Returns where a tag such as "[NEET 2019]", "(2 marks)" or "Ans: C" starts, at an option's end.
+fn tag_start(option: Excerpt) -> Size? {
+  var tokens = option.plain_tokens()
+  if tokens.last()?.text == "." { _ = tokens.pop() }
+  for at in 1..tokens.size - 1 {
+    if tokens[at].is_one_of("ans answer") and tokens[at + 1].is_one_of(": .") {
+      return tokens[at].at
+    }
+  }
+
+  if tokens.last()?.text is not some(")" | "]") { return none }
+  opener = try tokens.find_last_where(token => token.is_one_of("( ["))
+  is_tag = tokens[opener..].any(token => {
+    token.is_one_of("mark marks points") or token.text.size == 4 and token.text.to_int() is not none
+  })
+
+  has_square_tag = tokens[1..].any(
+    token => token.text == "[" and (token.is_spaced or option.until(token.at).text().ends_with(">"))
+  )
+  if is_tag or has_square_tag { tokens[opener].at } else { none }
 }
 
 pub fn Layout.options_without_tag(self) -> List<Excerpt> {
   var options = copy @options
-  while ends_with_tag(options) {
-    edit last = options[options.size - 1]
-    opener = last.text().bytes.find_last_where(byte => byte is '(' | '[') else break
-    last = last.until(last.start + opener).trim()
-  }
-
+  edit last = options[options.size - 1]
+  while tag_start(last) is some(start) { last = last.until(start).trim() }
   options
 }
 
@@ -152,7 +160,7 @@ pub fn find_options(body: Excerpt) -> Layout? {
     options,
     after: body.from(items[items.size - 1].end),
     is_lower: style.is_lower,
-    has_tag: ends_with_tag(options),
+    has_tag: tag_start(options[options.size - 1]) is not none,
     is_clear: is_clear
       and are_interchangeable(items, options)
       and options.all(

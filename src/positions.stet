@@ -14,7 +14,7 @@ const give_ups: List<Text> = [
   "be determined",
   "be said",
   "t say",
-  "cannot say",
+  "not say",
   "data in",
   "data is in",
   "insufficient data",
@@ -31,6 +31,7 @@ const give_ups: List<Text> = [
   "not sufficient",
   "more information",
   "not applicable",
+  "not available",
   "some other",
   "something else",
 ]
@@ -69,10 +70,11 @@ fn is_stock_phrase(words: [Token]) -> Bool {
   }
 
   text = words.map(word => word.lower).join(" ")
-  if text is "other" | "others" | "n o t a" | "every option" | "don t know" | "not sure" {
+  if text is "other" | "others" | "n o t a" | "n a" | "every option" | "don t know" | "not sure" {
     return true
   }
 
+  if words.size == 1 and first.text == "NA" { return true }
   words.size <= 8 and give_ups.any(phrase => text.contains(phrase))
 }
 
@@ -112,6 +114,7 @@ fn quantifies_list(words: [Token]) -> Bool {
 // and "None of the compounds", but not in "All metals" or "None of the heat is lost".
 fn leaves_list_unsaid(words: [Token]) -> Bool {
   [first, second, ..] = words else return false
+  if first.lower == "neither" { return second.is_one_of("is are has can") }
   if not first.is_one_of("none all") { return false }
   if first.lower == "none" and second.lower != "of" { return true }
   if second.is_one_of("are have apply can") { return true }
@@ -125,7 +128,7 @@ fn leaves_list_unsaid(words: [Token]) -> Bool {
 
 // Returns whether the option is to be treated as "None of the above" is.
 pub fn is_catch_all(option: Excerpt) -> Bool {
-  tokens = option.tokens()
+  tokens = option.plain_tokens()
   words = tokens.filter(token => token.is_word)
   is_summary(tokens)
     or is_stock_phrase(words)
