@@ -221,3 +221,10 @@ test "a word that only looks like an option's letter isn't rewritten" {
   after = moved(paper("Pink", solution), each(0, 1, 3))
   expect after == "it can't move" or after.ends_with(solution)
 }
+
+test "a letter that was overlooked keeps its option in place" {
+  solution =
+    each("A put the sign wrong.", "A option is wrong.", "So $A$ is wrong.", "Options AB fail.")
+  expect not possible(paper("Pink", solution)).has('A')
+  expect possible(paper_saying("Hence \\boxed\{D}.", :solution, "Why?", :small)) == "D"
+}
