@@ -197,6 +197,9 @@ const remarks_in_the_labels_case = """
   Between # and % pick the lighter. | Either # or % could work. | # and % look alike. | #&% look alike.
   Neither # nor % work. | For x = 2, # gives 5. | At step 2 # is wrong. | Tick # only. | =># | Hence,#.
   \\boxed\{#} | Hence <b>#</b>. | Hence \\(#\\). | The answer is # obviously. | Option no. # fits.
+  # put the sign wrong. | # option is wrong. | # didn't count it. | # couldn't be. | # drew it badly.
+  So $#$ is wrong. | `#` is the correct option. | Hence $#$. | Options #% fail. | Choice# fits.
+  See option_#. | Lemons have vitamin K, and # fails. | Option <b>#</b> fits. | Hence \\textbf\{#}. | ∴#
   Eliminate # first. | Students pick # often. | Mark # straight away. | Only # fit. | Option# is right.
   """
 
@@ -204,6 +207,16 @@ test "nor does one in the labels' case, with less to go by" {
   set_time_limit(120s)
   case = each(Case.all)
   expect_never_stale(each(phrases(remarks_in_the_labels_case)), case, case)
+}
+
+test "nor does such a capital beside small labels" {
+  set_time_limit(120s)
+  expect_never_stale(each(phrases(remarks_in_the_labels_case)), :capital, :small)
+}
+
+test "nor does a capital that opens a sentence, if no article could stand there" (word: Invented) {
+  wording = each("# @ the sign.", "# @ its mass.", "# Zq@ sinks.", "#\n@ sinks.", "#\t@ sinks.")
+  expect_never_stale(wording.replace("@", word.text()), :capital, each(Case.all))
 }
 
 test "nor does a capital between any two words" (before: Invented, after: Invented) {
