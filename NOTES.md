@@ -40,10 +40,11 @@ SPEC.md is a brief that leaves these out. The owner has accepted them.
 - The wording around numerals is compared without its case, stops, commas, hyphens or a closing tag. It may have numerals of its own that don't vary, as in "I and II", "I and III".
 - "All of the above", "Neither", "Cannot be determined" and the like stay where they are, even if that isn't last, and no option passes them.
 - If one of those singles out options by their position, as "All options except the last one" does, nothing in the question moves.
-- Nor does anything move if an option is like "Only the first", or is like "Both the gases above" and doesn't have exactly two above it, or if a letter is joined to its word, as in "OptionC".
+- Nor does anything move if an option is like "Only the first", or is like "Both the gases above" and doesn't have exactly two above it, or if a letter is joined to a word or to other letters, as in "OptionC" and "options AB".
 - A last option that ends with a tag such as "[NEET 2019]", "(2 marks)" or "Ans: C" stays last.
 - A letter in the labels' case is unclear, even if the stem uses it, after a word that isn't a known noun ("Salt C"), in brackets ("point (C)") or before a verdict ("Statement C is wrong").
 - A letter that may start a term, as in "C-14", "C. V. Raman" and "C. tetani", is unclear, even after "option". So is one that more words follow in "the best choice is B cells".
+- A `$C$` is unclear, and not a name, before a verdict or after "hence". So is an "A" that opens a sentence before a capital, a wide gap, or a word and then "the", and the B in "vitamin C, and B fails".
 - A small "a" that reads like the article is unclear after "option" or in a list of letters, as in "b and a differ". Beside small labels, it's also unclear after a word such as "eliminate" or "only".
 - A letter that isn't in the labels' case is unclear, and not part of a formula, if it only touches quotes or its own brackets, as in "i.e.(c)".
 - The rule for letters after a noun also covers text between the options and the answer, and text under a heading that follows them.

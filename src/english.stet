@@ -8,7 +8,8 @@ const never_after_an_article = """
   the a an this that these it its if as at by for from in into of on with without than through
   because since so hence thus therefore while whereas which when where being both instead however
   correct right wrong incorrect true false best got gave took made forgot left lost had said went
-  plus minus versus vs need rather
+  plus minus versus vs need rather option didn couldn wouldn shouldn hasn put kept drew threw chose
+  wrote found thought knew held
   """
 
 // Guesses whether the word could follow the letter A, as in "A gives" or "A wrongly", rather than
@@ -37,7 +38,12 @@ pub fn starts_sentence(tokens: [Token], at: Size) -> Bool {
 pub fn is_article(tokens: [Token], at: Size) -> Bool {
   next = tokens.get(at + 1) else return false
   if not next.is_word or not next.is_spaced or could_follow_letter(next) { return false }
-  tokens[at].text == "a" or tokens[at].text == "A" and starts_sentence(tokens, at)
+  if tokens[at].text == "a" { return true }
+
+  // It's a letter in "A cut the wire", and may be one in a table's row, as in "A  Copper sinks".
+  has_object = tokens.get(at + 2) is some(word) and word.is_one_of("the its their an a")
+  is_set_off = next.text[0] is 'A'..='Z' or next.is_set_off
+  tokens[at].text == "A" and starts_sentence(tokens, at) and not has_object and not is_set_off
 }
 
 // Returns whether this might be the article even if `is_article` isn't sure, as in "A charged

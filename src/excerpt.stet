@@ -50,8 +50,9 @@ pub data Token {
   text: Str,
   lower: Text,
   at: Size,
-  is_word: Bool,    // Numbers count as words.
-  is_spaced: Bool,  // It's the first token, or white space comes before it.
+  is_word: Bool,     // Numbers count as words.
+  is_spaced: Bool,   // It's the first token, or white space comes before it.
+  is_set_off: Bool,  // A tab, a line break or several spaces come before it.
   starts_line: Bool,
 }
 
@@ -92,7 +93,10 @@ pub fn Excerpt.tokens(self) -> List<Token> {
       is_spaced = true
       if char == '\n' { starts_line = true }
     } else if char is not '*' | '_' {
-      tokens.push(Token { text, lower: text.lower_ascii(), at, is_word, is_spaced, starts_line })
+      before = @paper.bytes[@start..at]
+      is_set_off = starts_line or before.ends_with("\t") or before.ends_with("  ")
+      lower = text.lower_ascii()
+      tokens.push(Token { text, lower, at, is_word, is_spaced, is_set_off, starts_line })
       is_spaced = false
       starts_line = false
     }

@@ -165,7 +165,23 @@ fn bounds_options_by_letter(words: [Token]) -> Bool {
 
 // The letter in "OptionC" isn't a word, so it would be neither rewritten nor kept in place.
 fn is_joined_to_letter(word: Token) -> Bool {
-  word.lower.strip_prefix("option") is some(rest) and rest != "s" and place_of(rest) is not none
+  rest = word.lower.strip_prefix("option") else word.lower.strip_prefix("choice") else return false
+  rest != "s" and place_of(rest.trim_prefix("_")) is not none
+}
+
+// Nor are the letters in "options AB".
+fn runs_letters_together(words: [Token]) -> Bool {
+  for at in 1..words.size {
+    letters = words[at].lower
+    if words[at - 1].is_one_of(option_nouns)
+        and letters.size > 1
+        and letters != "be"
+        and letters.bytes.all(byte => byte is 'a'..='e') {
+      return true
+    }
+  }
+
+  false
 }
 
 // Returns whether the text has words such as "the third option" or "option 3".
@@ -176,6 +192,7 @@ pub fn names_option_by_position(text: Excerpt) -> Bool {
     or has_pair(words, option_nouns, "1 2 3 4 5 one i ii iii iv")
     or bounds_options_by_letter(words)
     or words.any(is_joined_to_letter)
+    or runs_letters_together(words)
 }
 
 // A solution may also leave out the noun, as in "the first one" or "the last is wrong".

@@ -165,10 +165,44 @@ fn opens_clause_here(tokens: [Token], at: Size) -> Bool {
   starts_sentence(tokens, at) or tokens[at - 1].is_one_of(connectives)
 }
 
+// A "<" that touches the letters is more likely to open a tag.
+fn precedes_operator(tokens: [Token], end: Size) -> Bool {
+  tokens.get(end) is some(next)
+    and (next.is_one_of("= + × ^ / > ²") or next.text == "<" and next.is_spaced)
+}
+
 // Returns whether a sign next to the letters makes them part of a formula.
 fn is_in_formula(tokens: [Token], first: Size, end: Size) -> Bool {
   is_glued = not tokens[first].is_spaced and not tokens[first - 1].is_one_of("( :")
   is_glued or tokens.get(end) is some(next) and next.is_one_of("= + × ^ / < > ²")
+}
+
+// Returns whether `$` or a backtick is on each side of the letters.
+fn is_in_math(tokens: [Token], group: Group) -> Bool {
+  tokens.get(group.letters[0].first - 1) is some(before)
+    and before.is_one_of("$ `")
+    and tokens.get(group.end())?.text == before.text
+}
+
+// Returns whether letters in math are used as an option's would be, as in "$C$ is wrong".
+fn is_judged_in_math(tokens: [Token], group: Group) -> Bool {
+  if not is_in_math(tokens, group) { return false }
+  (opener, end) = (group.letters[0].first - 1, group.end() + 1)
+  gives_verdict(tokens, end) or ends_clause(tokens, end) and is_concluded(tokens[..opener], false)
+}
+
+// Returns whether the mark before the letters belongs to the prose or to its markup, as in
+// "Hence,C", "Graph-C", "<b>C</b>" and "\boxed{C}".
+fn follows_prose_mark(tokens: [Token], first: Size) -> Bool {
+  if tokens[first - 1].is_one_of(", ; ∴ ⇒ →") { return true }
+  word = tokens.get(first - 2) else return false
+  match tokens[first - 1].text {
+    "-" => word.text.size > 2
+    "\{" => word.is_one_of("boxed text textbf mathbf mathrm")
+    ">" => word.text == "=" or word.is_one_of("b i u em strong")
+    "(" => word.text == "\\"
+    else => false
+  }
 }
 
 // Returns whether the marks that touch these letters only frame them, as in "'c' fits", "i.e.(c)"
@@ -179,6 +213,8 @@ fn is_framed(tokens: [Token], group: Group) -> Bool {
   after = tokens.get(group.end())
   is_quoted = before.is_one_of("\" “ ' ‘") and after is some(mark) and mark.is_one_of("\" ” ' ’")
   is_quoted
+    or is_judged_in_math(tokens, group)
+    or follows_prose_mark(tokens, head.first) and not precedes_operator(tokens, group.end())
     or head.is_bracketed() and not before.is_word
     or before.text == "[" and gives_verdict(tokens, group.end() + 1)
 }
@@ -202,7 +238,7 @@ fn is_citation(tokens: [Token], group: Group) -> Bool {
   (head, end) = (group.letters[0], group.end())
   next = tokens.get(end) else return true
   if head.is_bracketed() { return true }
-  if next.is_one_of("= + × ^ / > ²") or next.text == "<" and next.is_spaced { return false }
+  if precedes_operator(tokens, end) { return false }
   if not next.is_spaced { return true }
 
   before = tokens[head.first - 1]
@@ -256,7 +292,7 @@ fn read_group(tokens: [Token], group: Group, option_count: Int) -> Reading? {
       not tokens[first].is_spaced and place_of(before.text) is not none  // It's like "P(A)".
     } else {
       (before.is_one_of(naming_words) or before.is_one_of(nouns)) and not is_idiom
-        or before.is_one_of("$ `") and tokens.get(end)?.text == before.text and not is_answer
+        or is_in_math(tokens, group) and not is_judged_in_math(tokens, group) and not is_answer
     }
 
     if is_named { return :name }
@@ -314,7 +350,12 @@ fn context_of(tokens: [Token], group: Group, reading: Reading, option_count: Int
 
 // In "option C, B being the field", the word "option" only vouches for the first letter.
 fn read_member(tokens: [Token], group: Group, at: Size, reading: Reading) -> Reading {
-  if reading is :name { return :name }
+  if reading is :name {
+    // A list of two has no comma, so a new clause starts in "vitamin C, and B fails".
+    starts_clause = at == 1 and group.letters.size == 2 and tokens[group.letters[0].end].text == ","
+    return if starts_clause { :unsure } else { :name }
+  }
+
   if group.is_range { return :unsure }
   if at == 0 { return reading }
 
