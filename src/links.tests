@@ -91,3 +91,8 @@ test "however solutions run together, none changes or goes stale by another's mo
 test "a number in a solution's working holds nothing back" {
   expect possible(each("1. So x = 2. Hence (C).", "1. It is 2. Use (2).")) == "ABC ABC"
 }
+
+test "a question may be named by an ordinal, or as in \"Que. 1\"" {
+  expect possible(each("2. Option B of Que. 1 fails.", "2. See option B of the first question."))
+    == "AC AC"
+}

@@ -124,3 +124,9 @@ test "what belongs at the end of the options stays there" {
   option = each("N/A", "Neither is a metal", "Pink **[NEET 2019]**", "Pink   Ans: C")
   expect not with_last(option).has('D')
 }
+
+test "an option that's named by its number or its neighbor stays" {
+  solution = each("Option three is right.", "The third statement is correct.", "Ans. (3)")
+  expect with_last("Pink", solution) == "C"
+  expect with_last("Opposite of above") == "C"
+}
