@@ -96,3 +96,8 @@ test "a question may be named by an ordinal, or as in \"Que. 1\"" {
   expect possible(each("2. Option B of Que. 1 fails.", "2. See option B of the first question."))
     == "AC AC"
 }
+
+test "however another question is named, its letters stay in both" {
+  name = each("Que. 1", "Qn 1", "Q.No. 1", "Qno 1", "soln 1", "item 1", "the first question", "the 1st problem")
+  expect possible("2. Option B of {name} is similar.") == "AC AC"
+}

@@ -347,3 +347,60 @@ test "a last option that only looks like those still moves" {
   expect with_last(each("Na", "Iron (III)", "Ice (s)", "The answer varies", "Neither pole"))
     == "ABCD"
 }
+
+table Position | digit: Str | roman: Str | word: Str | ordinal: Str {
+  first        | "1"        | "i"        | "one"     | "first"
+  second       | "2"        | "ii"       | "two"     | "second"
+  third        | "3"        | "iii"      | "three"   | "third"
+  fourth       | "4"        | "iv"       | "four"    | "fourth"
+  fifth        | "5"        | "v"        | "five"    | "fifth"
+}
+
+fn five_options(solution: Str, stem: Str = "Why?") -> Text {
+  "1. {stem}\n(A) Red\n(B) Tan\n(C) Blue\n(D) Pink\n(E) Gray\nAnswer: C\n{solution}"
+}
+
+test "however a solution gives an option's position, that option stays" (noun: Invented) {
+  position = each(Position.all)
+  number = each(position.digit, position.roman)
+  solution = each(
+    "Option {number} fails.",
+    "Choice no. {position.word} fails.",
+    "Statement {number} fails.",
+    "Hence ({number}).",
+    "Ans. ({number})",
+    "({number}) is wrong.",
+    "The {position.ordinal} statement fails.",
+    "The {position.ordinal} {noun.text()} is wrong.",
+    "The {position.ordinal} gives 5.",
+    "The {position.ordinal} of the options fails.",
+    "The first {position.word} options fail.",
+  )
+
+  expect possible(five_options(solution)) == "C"
+}
+
+test "a range of options stays, however it's written" {
+  range = each(
+    phrases("A—D | A‑D | A till D | A until D | A up to D | A thru D | B onwards | B and later")
+  )
+  expect not possible(five_options("Options {range} fail.").replace("Answer: C", "Answer: E"))
+    .has('C')
+}
+
+test "a number that stands for something else holds nothing back" {
+  solution = each(
+    phrases("From (1) and (2), x = 3. | Hence 3. | The first law is used. | The answer is 4 m.")
+  )
+  expect possible(five_options(solution)) == "ABCDE"
+  stem = "Which hold?\nStatement I: x\nStatement II: y"
+  expect possible(five_options(each("Statement II is wrong.", "The first statement fails."), stem))
+    == "ABCDE"
+}
+
+test "an option that's worked out from its neighbor keeps them all in place" {
+  wording = each(phrases("Opposite of # | Twice # | Same as # | The reverse of #"))
+  expect with_last(
+    wording.replace("#", each("above", "the above", "the previous value", "the preceding"))
+  ) == "C"
+}
