@@ -41,6 +41,7 @@ SPEC.md is a brief that leaves these out. The owner has accepted them.
 - "All of the above", "Neither", "Cannot be determined" and the like stay where they are, even if that isn't last, and no option passes them.
 - If one of those singles out options by their position, as "All options except the last one" does, nothing in the question moves.
 - Nor does anything move if an option is like "Only the first", or is like "Both the gases above" and doesn't have exactly two above it, or if a letter is joined to a word or to other letters, as in "OptionC" and "options AB".
+- Nor if a solution says "statement 3", "Hence (3)" or "the third graph is wrong", unless the stem has a numbered list.
 - A last option that ends with a tag such as "[NEET 2019]", "(2 marks)" or "Ans: C" stays last.
 - A letter in the labels' case is unclear, even if the stem uses it, after a word that isn't a known noun ("Salt C"), in brackets ("point (C)") or before a verdict ("Statement C is wrong").
 - A letter that may start a term, as in "C-14", "C. V. Raman" and "C. tetani", is unclear, even after "option". So is one that more words follow in "the best choice is B cells".

@@ -8,7 +8,10 @@ import ./positions
 import ./question { Mention }
 import ./sightings
 
-const question_words = "q qs ques question questions problem problems solution sol"
+const question_words =
+  "q qs qn qno que ques question questions problem problems item solution soln sol"
+
+const ordinals = "first 1st second 2nd third 3rd fourth 4th fifth 5th"
 
 // Returns the ranges of numbers at the start of "5, 7 and 9-12".
 fn leading_ranges(tokens: [Token]) -> List<(Int, Int)> {
@@ -77,6 +80,11 @@ pub fn other_questions_named(text: Excerpt, own: Int, numbers: [Int]) -> List<In
     if at == 0 or not token.is_one_of(question_words) { continue }
     if tokens[at - 1].is_one_of("previous preceding last above earlier") and position > 0 {
       named.push(numbers[position - 1])
+    }
+
+    if ordinals.words().list().find(tokens[at - 1].lower) is some(found)
+        and numbers.get(found / 2) is some(number) {
+      named.push(number)
     }
 
     if tokens[at - 1].is_one_of("next following") and numbers.get(position + 1) is some(next) {

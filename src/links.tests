@@ -98,6 +98,15 @@ test "a question may be named by an ordinal, or as in \"Que. 1\"" {
 }
 
 test "however another question is named, its letters stay in both" {
-  name = each("Que. 1", "Qn 1", "Q.No. 1", "Qno 1", "soln 1", "item 1", "the first question", "the 1st problem")
+  name = each(
+    "Que. 1",
+    "Qn 1",
+    "Q.No. 1",
+    "Qno 1",
+    "soln 1",
+    "item 1",
+    "the first question",
+    "the 1st problem",
+  )
   expect possible("2. Option B of {name} is similar.") == "AC AC"
 }

@@ -1,4 +1,5 @@
 // Finds wording that depends on where options stand, without naming their letters.
+import ./english { ends_clause, gives_verdict, is_verb_like }
 import ./excerpt { Excerpt, Token }
 import ./letters { place_of }
 
@@ -146,8 +147,9 @@ fn has_pair(words: [Token], firsts: Str, seconds: Str) -> Bool {
 
 const option_nouns = "option options choice choices alternative alternatives"
 const ordinals = "first second third fourth fifth last 1st 2nd 3rd 4th 5th"
+const numerals = "1 2 3 4 5 i ii iii iv v"
 
-// Returns whether the words have a phrase like "the options before C".
+// Returns whether the words have a phrase like "the options before C" or "options B onwards".
 fn bounds_options_by_letter(words: [Token]) -> Bool {
   for at, word in words {
     rest = words[at + 1..].first_items(4)
@@ -156,6 +158,14 @@ fn bounds_options_by_letter(words: [Token]) -> Bool {
         and next.is_one_of("before after above below from up")
         and rest[1..].first_where(other => not other.is_one_of("to option choice")) is some(bound)
         and place_of(bound.text) is not none {
+      return true
+    }
+
+    if word.is_one_of(option_nouns)
+        and rest is [first, link, ..]
+        and place_of(first.text) is not none
+        and (link.is_one_of("till until thru upto up onward onwards")
+          or link.lower == "and" and rest.get(2)?.lower is some("later" | "beyond" | "after")) {
       return true
     }
   }
@@ -184,21 +194,79 @@ fn runs_letters_together(words: [Token]) -> Bool {
   false
 }
 
+// Returns whether the tokens have "option three", and not just "the right option. Three balls".
+fn spells_option_number(tokens: [Token]) -> Bool {
+  for at, token in tokens {
+    if not token.is_one_of(option_nouns) { continue }
+    rest = tokens[at + 1..]
+    has_prefix = rest.first() is some(next) and next.is_one_of("no number")
+    number = if has_prefix { rest[1..].first_where(next => next.is_word) } else { rest.first() }
+    if number is some(word) and word.is_one_of("one two three four five") { return true }
+  }
+
+  false
+}
+
 // Returns whether the text has words such as "the third option" or "option 3".
 pub fn names_option_by_position(text: Excerpt) -> Bool {
-  words = text.words().filter(word => not word.is_one_of("two three no number"))
-  has_pair(words, ordinals, option_nouns)
+  tokens = text.tokens()
+  words =
+    tokens.filter(token => token.is_word and not token.is_one_of("two three four five no number"))
+  has_pair(words.filter(word => not word.is_one_of("of the one")), ordinals, option_nouns)
     or has_pair(words, "final next previous preceding top bottom middle", option_nouns)
-    or has_pair(words, option_nouns, "1 2 3 4 5 one i ii iii iv")
+    or has_pair(words, option_nouns, numerals)
+    or spells_option_number(tokens)
     or bounds_options_by_letter(words)
     or words.any(is_joined_to_letter)
     or runs_letters_together(words)
 }
 
-// A solution may also leave out the noun, as in "the first one" or "the last is wrong".
-pub fn solution_names_position(solution: Excerpt) -> Bool {
-  names_option_by_position(solution)
-    or has_pair(solution.words(), ordinals, "one two three is are answer")
+// Returns whether the token is used as in "the third gives 5" or "the third graph is wrong".
+fn is_option_ordinal(tokens: [Token], at: Size) -> Bool {
+  next = tokens.get(at + 1) else return false
+  tokens[at].is_one_of(ordinals)
+    and tokens.get(at - 1)?.lower == "the"
+    and (next.is_one_of("statement statements")
+      or is_verb_like(next) and next.lower.ends_with("s")
+      or gives_verdict(tokens, at + 2))
+}
+
+// Returns whether the token is used as in "statement 3", "Hence (3)." or "(3) is wrong".
+fn is_option_number(tokens: [Token], at: Size) -> Bool {
+  if at == 0 or not tokens[at].is_one_of(numerals) { return false }
+  if tokens[at - 1].is_one_of("statement statements") { return true }
+  if tokens[at - 1].text != "(" or tokens.get(at + 1)?.text != ")" { return false }
+  lead = tokens[..at - 1].last_where(token => not token.is_one_of(". , : - is"))
+  gives_verdict(tokens, at + 2)
+    or lead is some(word)
+      and word.is_one_of("so hence thus therefore ans answer")
+      and ends_clause(tokens, at + 2)
+}
+
+// A solution may also leave out the noun, as in "the first one" or "the last is wrong". Vaguer
+// wordings are taken to mean the stem's own list, if it numbers one.
+pub fn solution_names_position(solution: Excerpt, stem: Excerpt) -> Bool {
+  tokens = solution.tokens()
+  if names_option_by_position(solution)
+      or has_pair(tokens.filter(token => token.is_word), ordinals, "one two three is are answer") {
+    return true
+  }
+
+  for at in 0..tokens.size {
+    if is_option_ordinal(tokens, at) or is_option_number(tokens, at) {
+      return not has_numbered_list(stem)
+    }
+  }
+
+  false
+}
+
+fn has_numbered_list(stem: Excerpt) -> Bool {
+  openers = stem.lines().filter_map(line => {
+    line.words().first_where(word => word.lower != "statement")?.lower
+  })
+
+  openers.has("1") and openers.has("2") or openers.has("i") and openers.has("ii")
 }
 
 const narrowing_words = """
@@ -218,6 +286,13 @@ fn means_two_above(words: [Token]) -> Bool {
   quantifies_list(words)
     and words.any(word => word.is_one_of("both neither either two"))
     and words.any(word => word.is_one_of("above preceding"))
+}
+
+// Returns whether the words are like "Opposite of above" or "Twice the previous value".
+fn is_worked_from_neighbor(words: [Token]) -> Bool {
+  not quantifies_list(words)
+    and (has_pair(words.last_items(2), "of twice the", "above previous preceding")
+      or has_pair(words, "previous preceding", "value result"))
 }
 
 // Returns whether the option at this place points at particular ones, as "Same as above" does.
@@ -240,15 +315,16 @@ pub fn points_at_neighbors(option: Excerpt, place: Int) -> Bool {
   }
 
   has_pair(words, "the as one two three", "above below former latter foregoing")
+    or is_worked_from_neighbor(words)
     or has_pair(words, "first last previous preceding next above", "one two three")
 }
 
 // "Both 1 and 2" means the first two options, unless the stem numbers something.
 pub fn numbers_options(option: Excerpt, stem: Excerpt) -> Bool {
   words = option.words()
-  numerals = words.filter(word => word.is_one_of("1 2 3 4 i ii iii iv"))
+  named = words.filter(word => word.is_one_of(numerals))
   words.first() is some(first)
     and first.is_one_of("both neither either")
-    and numerals.size >= 2
-    and not numerals.all(numeral => stem.words().any(word => word.lower == numeral.lower))
+    and named.size >= 2
+    and not named.all(numeral => stem.words().any(word => word.lower == numeral.lower))
 }

@@ -213,7 +213,7 @@ fn Dossier.names_positions(self, layout: Layout) -> Bool {
   @parts.any(part => match part.role {
     :question => [layout.stem, layout.after].any(positions.names_option_by_position)
     :aside => positions.names_option_by_position(part.text)
-    :solution => positions.solution_names_position(part.text)
+    :solution => positions.solution_names_position(part.text, layout.stem)
     :directions => false
   })
 }

@@ -99,7 +99,7 @@ fn is_small(token: Token) -> Bool { token.text == token.lower }
 fn group_from(tokens: [Token], start: Letter, option_count: Int) -> Group {
   var group = Group { letters: [start], is_range: false }, last = start
   while tokens.get(last.end) is some(joiner) {
-    is_range = joiner.is_one_of("to through - –")
+    is_range = joiner.is_one_of("to through - – — ‑ −")
     if not is_range and not joiner.is_one_of(", and or nor & /") { break }
     has_both =
       joiner.text == "," and tokens.get(last.end + 1) is some(word) and word.is_one_of("and or")

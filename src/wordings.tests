@@ -368,7 +368,8 @@ test "however a solution gives an option's position, that option stays" (noun: I
     "Choice no. {position.word} fails.",
     "Statement {number} fails.",
     "Hence ({number}).",
-    "Ans. ({number})",
+    "Ans. ({position.digit})",
+    "The answer is ({number}).",
     "({number}) is wrong.",
     "The {position.ordinal} statement fails.",
     "The {position.ordinal} {noun.text()} is wrong.",
@@ -393,6 +394,7 @@ test "a number that stands for something else holds nothing back" {
     phrases("From (1) and (2), x = 3. | Hence 3. | The first law is used. | The answer is 4 m.")
   )
   expect possible(five_options(solution)) == "ABCDE"
+  expect possible(five_options("", "Choose the right option. Two balls fall.")) == "ABCDE"
   stem = "Which hold?\nStatement I: x\nStatement II: y"
   expect possible(five_options(each("Statement II is wrong.", "The first statement fails."), stem))
     == "ABCDE"
