@@ -44,6 +44,8 @@ test "each way of stating an answer" {
     "  Correct option - C.",
     "Answer: Option C, a catalyst",
     "Answer: C (Paris)",
+    "Answer: C. P and Q",
+    "Answer: C. K.",
   )
 
   expect stated(line) == "C"

@@ -69,8 +69,12 @@ pub fn may_be_article(tokens: [Token], at: Size) -> Bool {
 pub fn is_initial(tokens: [Token], at: Size) -> Bool {
   [_, stop, next, ..] = tokens[at..] else return false
   if stop.text != "." or next.starts_line or place_of(next.text) is none { return false }
-  not next.is_spaced
-    or next.text != next.lower and (next.text is not "A" | "I" or tokens.get(at + 3)?.text == ".")
+  if not next.is_spaced { return true }
+
+  // A name has to follow, which it doesn't in "Answer: D. B and C".
+  has_stop = tokens.get(at + 3)?.text == "."
+  name = tokens.get(at + if has_stop { 4 } else { 3 }) else return false
+  next.text != next.lower and not name.starts_line and (has_stop or name.text[0] is 'A'..='Z')
 }
 
 // Returns whether this letter may be the start of a term, as in "C-14" and "C. tetani".
