@@ -56,5 +56,8 @@ pub fn balance(questions: [Question], within: Limits, seed: Int) -> List<Questio
     balanced.push(if key[at] == before.answer { before } else { before.with_answer_at(key[at]) })
   }
 
+  // These steps make the proof of the last claim much quicker.
+  prove key_of(balanced) == key
+  prove option_counts(balanced) == option_counts(questions)
   balanced
 }

@@ -65,6 +65,7 @@ fn revise_bytes(contents: [u8], within: Limits, fixed: [Int]) -> Revision {
 
 fn revise_file(path: Path, within: Limits, fixed: [Int], is_dry_run: Bool) -> Revision {
   claim if is_dry_run { io.update never called }
+  claim if succeeds and not is_dry_run { io.update returned _ }
   claim io.update.calls.size <= 1
   claim never uses files except [io.read, io.update]
 

@@ -75,11 +75,13 @@ pub spec fn list_the_same(
     }
 }
 
-// "Both A and C" means the same with its letters in either order, but "A but not C" doesn't.
+// "Both A and C" means the same with its letters in either order, and stays alphabetical. "A but
+// not C" has to keep each letter's role.
 pub spec fn is_same_option(before: Question, was: Option, after: Question, now: Option) -> Bool {
   now.text == was.text
     and if was.is_alphabetical {
       list_the_same(before, was.mentions, after, now.mentions)
+        and if are_in_order(was.mentions) { are_in_order(now.mentions) }
     } else {
       mean_the_same(before, was.mentions, after, now.mentions)
     }
