@@ -6,6 +6,9 @@
 - **Which numerals count?** An earlier ticket named I to XX, and "first" to "twelfth". Since rule 4 was broken without them, any Roman numeral now counts, and so do "zeroth" to "twentieth" and digits that are joined to a word, as in "pH3".
 - **Should "I, II, III, It varies" stay in order?** It may move, since that ticket asks for the same wording in every option that isn't like "None of the above". "1 s, 2 s, 3 s, It varies" stays. The alternative is to ask only that half the options are numerals, as for digits.
 - **Is "None of the light escapes" like "none of the above"?** No, since nothing in it points at the options. "None of the pairs is matched" and "All are metals" are. When in doubt an option stays, which can only cost some balance.
+- **Should explanations inside the answer key be rewritten?** A paper with "Explanation: Option C is right" under "1. C" in its key is refused, with the line number. The alternative is to read such lines as that question's solution.
+- **Should "statement C" keep option C in place even if the stem has a point C?** It doesn't, by the owner's rule for nouns, so it can go stale. The alternative is to take the letter for a name only after the noun that the stem uses, which would hold back more questions.
+- **Should a read-only paper be refused?** Saving replaces the file and keeps its permissions, and nothing checks that they allow writing. A hard link to the paper keeps the old text.
 
 ## Rules that must always hold
 1. Every question keeps the same options, and the same correct answer in substance.

@@ -14,14 +14,14 @@
 | `--tolerance N` | Allows a letter's count to be N away from its fair share (1 by default) |
 | `--fixed 3,7` | Keeps these questions as they are, as `[fixed]` in a question does |
 
-It exits with 0 if the paper ends up within the limits. It exits with 1 if it doesn't, after saving the closest arrangement that it found and listing the questions that held it back. It exits with 2 if the paper couldn't be read or saved.
+It exits with 0 if the paper ends up within the limits. It exits with 1 if it doesn't, after saving the closest arrangement that it found and listing the questions that held it back. It exits with 2 if the paper couldn't be read or saved. The report is printed after the save, so if it's lost, with code 101 or 141, the paper may have changed.
 
 ## The paper
 A paper is plain text or Markdown, in English and UTF-8. [examples/science.txt](examples/science.txt) is a whole one.
 
 - **Questions** start with `7.`, `7)`, `Q7.` or `Question 7`, and their numbers rise through the paper. Indent any other numbered list, unless the questions have a `Q`.
 - **Options** start with `(A)`, `A)` or `A.`, in either case. Those that share a line have a tab or two spaces between them. Indent an option's later lines.
-- **Answers** go under the question, as `Answer: C` or `Ans. (c)`, or after the questions under `Answer Key`, as `7. C` or `7-C, 8-A`.
+- **Answers** go under the question, as `Answer: C` or `Ans. (c)`, or after the questions under `Answer Key`, as `7. C` or `7-C, 8-A`. Keep explanations out of the key.
 - **Solutions** go under the question, after its answer or `Solution:`, or after the questions under `Solutions`, numbered like the questions.
 
 A question that has no options or no single answer letter is listed, left alone and not counted.
@@ -31,13 +31,18 @@ A question that has no options or no single answer letter is listed, left alone 
 - Ascending numbers, in digits or in words, such as "Only one" to "Only three". That includes options that all have the same wording around a numeral that never falls, such as "Class I" to "Class IV", leaving aside any like "None of the above". A numeral is a Roman one, a word from "zeroth" to "twentieth", "zero", or digits that are joined to a word, as in "pH3".
 - Options such as "None of the above". That includes any that starts with "none", "all" or "no", and has "option", "choice", "alternative", "answer" or "statement", or a plural, among its first five words. It also includes any with a word like those and then one that points at the list, whatever the noun, as in "None of the compounds above" or "All the metals listed".
 - An option whose letter is used unclearly. "Option B", "Hence (B)" and "B is wrong" are rewritten, and "vitamin B", "5 A" and "A ball" aren't. But "B gives 5" could be either, so option B stays at B. Write "option B" to let it move, or `$B$` if it's a name.
-- An option whose letter comes after a noun in an option or a solution, as in "statement C" or "Compounds A and B". Such a letter is a name only if the question's stem also uses it, in the same case, for something. The article "A" doesn't count. "Vitamin C", "hepatitis B", "Let C be", `$C$`, "P(A)" and units such as "5 A" are always names.
+- An option whose letter comes after a noun in an option or a solution, as in "statement C" or "Compounds A and B". Such a letter is a name only if the question's stem also uses it, in the same case, for something. The article "A" doesn't count. "Vitamin C", "hepatitis B", "Let C be", `$C$`, "P(A)" and units such as "5 A" are names whatever the stem says, unless a verdict follows, as in "`$C$` is wrong".
 - An option that directions above the question name, as in "Mark (D) if none fits". A letter that a passage gives to something else, as in "an alkene (A)", is unclear in the questions under it.
 - A question that speaks of "the third option" or "the options before C", or whose options could be misread.
 
-The rule for nouns has a limit. If the stem has a point C, and the solution says "statement C" to mean option C, that's taken for a name, and goes stale when the option moves. Write "option C" there, or mark the question as fixed. Nouns are known from a list of common ones. After any other word a letter is usually unclear too, but a small "a" may be taken for the article, and a letter whose case isn't the labels' may be taken for part of a formula, as in "Graph-C".
+The rule for nouns has a limit. If the stem has a point C, and the solution says "statement C" to mean option C, that's taken for a name, and goes stale when the option moves. Write "option C" there, or mark the question as fixed. Nouns are known from a list of common ones. After any other word a letter is usually unclear too, but a small "a" may be taken for the article, and a letter whose case isn't the labels' may be taken for part of a formula, as in "x/C".
 
-All of this is judged from the wording, which can fool it, so look over the questions that it reports as moved. It's known to miss an "A" that reads like the article ("A put the sign wrong"), letters that run together ("options AB").
+All of this is judged from the wording, which can fool it, so look over the questions that it reports as moved. These are its known mistakes:
+
+- It misses an "A" that reads like the article ("A cut corners"), a letter that reads like a unit ("In step 2 C fails"), and a letter that a stem only puts in brackets ("Why is (C) right?").
+- It misses a position with nothing to mark it as an option's ("The third graph is linear"), a position in directions, and an option such as "Vice versa".
+- It misses a second key that has no question numbers and no heading.
+- It takes a symbol in brackets for an option if the question doesn't otherwise use it ("Its unit is the ampere, (A)"). Write `$A$` there.
 
 ## What's proved and what's tested
 Reading the paper is only tested, so the proofs start from the questions as they were read. They hold for every run that doesn't stop with an error.
@@ -52,7 +57,7 @@ Reading the paper is only tested, so the proofs start from the questions as they
 - Each of those letters, and each that was found in an answer or a solution, is the one that the moves call for, in its old case.
 - Every other byte stays where it was.
 - A question that was found to be fixed, is named by `--fixed` or just didn't move keeps its options and letters byte for byte.
-- That text is what's handed over to be saved, in one update of one file. A dry run writes no file.
+- That text is what's handed over to be saved, in one update of one file, which every real run makes. A dry run writes no file.
 
 **Proved of the balance**
 - A letter's fair share is the exact sum of its part in each question that offers it, rounded down and up.
@@ -64,7 +69,8 @@ Reading the paper is only tested, so the proofs start from the questions as they
 - The new text is read back. It has to have the same questions, with the intended options and answers. Each letter in an option or a solution has to mean the intended option, or else keep that option in place. Otherwise the paper is refused. This uses the same reader, so it can't see a letter that's missed both times.
 
 **Only tested**
-- Finding the questions, options, answers and `[fixed]` marks, the ascending numbers, the options like "None of the above", and the letters that mean options. [src/wordings.tests](src/wordings.tests) tries the last three on hand-written phrases and invented words, which don't come from the reader's word lists.
+- Finding the questions, options, answers, directions and `[fixed]` marks, the ascending numbers, the options like "None of the above", and the letters that mean options. [src/wordings.tests](src/wordings.tests) tries the last three on hand-written phrases and invented words, which don't come from the reader's word lists.
+- Listing each question's answer and its number of options, which is what the balance is judged from.
 - That the search balances a paper. It may miss a balanced key that exists. It's tested against trying every key on short papers, and on long ones with a balanced key planted in them.
 - The command's options, its report and its exit code, and that no paper makes it crash.
 - That a paper is never left half written, after a crash while saving or two runs at once.
