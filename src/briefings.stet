@@ -40,9 +40,12 @@ fn is_before_if(words: [Token], at: Size) -> Bool {
 
 // A lettered list may just be rules, such as "(a) Attempt all questions".
 fn opens_codes(words: [Token], first: Size) -> Bool {
-  is_before_if(words, first) or words[..first].last_items(words_before_codes).any(word => {
-    word.is_one_of(words_for_options) or word.is_one_of("choose select mark")
-  })
+  lead = words[..first].last_items(words_before_codes)
+  start = lead.find_last_where(word => word.lower == "instructions") else 0
+  is_before_if(words, first)
+    or lead[start..].any(
+      word => word.is_one_of("code codes options choices alternatives choose select mark")
+    )
 }
 
 pub fn Briefing.new(text: Excerpt) -> Briefing {

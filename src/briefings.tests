@@ -83,6 +83,7 @@ test "the usual instructions hold nothing back" {
     "Each question has four options (A), (B), (C) and (D), of which only one is correct.",
     "Choose the correct option. 1 mark each. A wrong answer loses a mark.",
     "Darken the circle marked A, B, C or D. Options are lettered A to D.",
+    "Multiple Choice Test, Code 7\nInstructions on how to answer:\n(a) Use a pen.\n(b) Be brief.",
     "General Instructions:\n(a) Attempt all questions.\n(b) Use a pen.\n(c) Take g = 10.",
   )
 
