@@ -68,7 +68,7 @@ fn mention_only_plain_options(in_options: [List<Sighting>]) -> Bool {
 }
 
 fn is_evidence_of_name(one: Sighting) -> Bool {
-  not one.is_cued and one.context is not :like_article | :beside_option
+  one.reading is not :cited and one.context is not :like_article | :beside_option
 }
 
 // What's known of a question as a whole. `name_forms` has the ways in which it writes letters that

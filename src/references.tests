@@ -53,6 +53,10 @@ test "letters that the stem defines aren't rewritten" {
   expect possible(paper("Pink", "So option B is wrong.", stem)) == "ABCD"
 }
 
+test "letters that the stem asks to mark may be points" {
+  expect possible(paper("Pink", "So D is wrong.", "Mark A and B on the line.")) == "C"
+}
+
 test "an article in the stem defines nothing" {
   expect possible(paper("Both A and B", stem: "A charged ball hits a fixed wall.")) == "ABCD"
 }
