@@ -283,7 +283,8 @@ const terms = """
   C-14 # | D-# | C. V. # | B.R. # | D.C. # | A.C. | C. # cells | c = 3 | B/2 | a + b
   """
 
-test "a letter that's part of a term is never rewritten" (word: Invented) {
+test "a letter that's part of a term is never rewritten" {
+  word = Invented { letters: [], ending: each(Ending.all) }
   term = each(phrases(terms)).replace("#", word.text())
   text = "{each(phrases(lead_ins))}{each(" ", "\n  ")}{term}."
   labels = each(Case.all)
