@@ -1,18 +1,11 @@
 # Notes
 
 ## Open questions about the spec
-- **Does the stem use a letter that's only a unit, as in "20 °C", or part of a word, as in "triangle ABC"?** No, since "statement C" could then go stale. Nor does an "A" or "a" count if it might be the article. So "angle B" under "triangle ABC" keeps option B in place.
-- **What if the stem uses only some of the letters in "points A, B and D"?** Each is judged alone, so those are names and the rest are unclear.
-- **Which numerals count?** An earlier ticket named I to XX, and "first" to "twelfth". Since rule 4 was broken without them, any Roman numeral now counts, and so do "zeroth" to "twentieth" and digits that are joined to a word, as in "pH3".
-- **Should "I, II, III, It varies" stay in order?** It may move, since that ticket asks for the same wording in every option that isn't like "None of the above". "1 s, 2 s, 3 s, It varies" stays. The alternative is to ask only that half the options are numerals, as for digits.
-- **Is "None of the light escapes" like "none of the above"?** No, since nothing in it points at the options. "None of the pairs is matched" and "All are metals" are. When in doubt an option stays, which can only cost some balance.
-- **Should explanations inside the answer key be rewritten?** A paper with "Explanation: Option C is right" under "1. C" in its key is refused, with the line number. The alternative is to read such lines as that question's solution.
-- **Should "statement C" keep option C in place even if the stem has a point C?** It doesn't, by the owner's rule for nouns, so it can go stale. The alternative is to take the letter for a name only after the noun that the stem uses, which would hold back more questions.
-- **Should a read-only paper be refused?** Saving replaces the file and keeps its permissions, and nothing checks that they allow writing. A hard link to the paper keeps the old text.
+There are none.
 
 ## Rules that must always hold
 1. Every question keeps the same options, and the same correct answer in substance.
-2. An option or a solution that mentions options still means the same ones.
+2. An option or a solution that mentions options still means the same ones, wherever in the paper it's written.
 3. Fixed questions never move.
 4. Ascending numbers stay in order, and "none of the above" stays last.
 5. A paper that's already within the balance limits stays untouched, and no paper ends up further from them.
@@ -27,6 +20,13 @@ SPEC.md is a brief that leaves these out. The owner has accepted them.
 - **If the limits can't be met,** the closest arrangement that was found is saved, and the command says so and exits with 1.
 - **A letter that may or may not mean an option,** as in "B lies on the circle", isn't rewritten, and option B stays at B, which is right on either reading.
 - **Descending numbers** needn't stay in order. The spec only names ascending ones.
+- **A stem doesn't use a letter** that's only a unit, as in "20 °C", or part of a word, as in "triangle ABC", or an "A" or "a" that might be the article. So "angle B" under "triangle ABC" keeps option B in place.
+- **Each letter in "points A, B and D"** is judged alone. Those that the stem uses are names, and the rest are unclear.
+- **"Statement C" is a name if the stem has a point C,** so it can go stale if it meant option C.
+- **A numeral** is any Roman one, a word from "zeroth" to "twentieth", or digits that are joined to a word, as in "pH3".
+- **"None of the light escapes"** isn't like "none of the above", since nothing in it points at the options. "None of the pairs is matched" and "All are metals" are. When in doubt an option stays.
+- **A read-only paper** isn't refused. Saving replaces the file and keeps its permissions, and a hard link to the paper keeps the old text.
+- **An explanation in the key** is that question's solution, and follows every rule for one under "Solutions". A question may have one in each place. Under a line with several entries, a remark that may speak of an option is refused.
 
 ## Other rules
 - A `[fixed]` on a line of its own between two questions fixes both, unless it touches the first and a blank line follows it. One in a heading or in directions doesn't fix the questions under them.
