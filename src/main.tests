@@ -273,3 +273,16 @@ test "a move that wouldn't read back is refused, and nothing is saved" with scen
     expect read_file("paper") == text
   })
 }
+
+const fixed_at_b = "[fixed] Pick a colour.|red|green|blue|pink|B"
+
+test "a unit in brackets holds its option back" with scenarios {
+  asked = "What is the unit of current?|volt|ohm|ampere|None of the above|C"
+    + "|Its unit is the ampere, (A)."
+  expect_held_back(
+    [fixed_at_c, asked, fixed_at_b],
+    "--max-run 1 paper",
+    "A 0, B 1, C 2, D 0; longest run 2",
+    ["it's fixed", "it's unclear whether the letter A means an option", "it's fixed"],
+  )
+}
