@@ -295,6 +295,42 @@ test "a letter that's part of a term is never rewritten" {
   }
 }
 
+// Each gives the symbol @ for a thing called #.
+const symbols = """
+  Its unit is the #, (@). | The #, (@), is the unit. | Use the #,(@). | It's the **#**, **(@)**.
+  The #, (@), a base unit, fits. | So it's the #, (@), and E is wrong. | It's the #, (@), and B fails.
+  """
+
+test "a symbol that commas set off is never rewritten, and its option stays" (thing: Invented) {
+  (symbol, case, labels) = (each(0..4), each(Case.all), each(Case.all))
+  text = each(phrases(symbols)).replace("#", thing.text()).replace("@", case.letter(symbol))
+  remark = Remark { wording: text, first: 0, second: 0, case, labels }
+  paper = remark.paper(2).replace("Why?", each("Why?", "Is point {case.letter(symbol)} on it?"))
+  for to in [0, 1, 3] {
+    after = moved(paper, Place(to))
+    if symbol == to or symbol == 2 { expect after == "it can't move" }
+    expect after == "it can't move" or after.ends_with(text)
+  }
+}
+
+const options_after_commas = """
+  Hence, (#). | It floats, so, (#). | Thus, (#), as shown. | THEREFORE, (#). | Of these, (#) is wrong.
+  Two sink, (#), (%). | Of these, (#), (%), and no others sink. | Options (#), (%), then, fail.
+  """
+
+test "an option's letter after a comma is still rewritten in a list or a conclusion" {
+  case = each(Case.all)
+  remark = Remark {
+    wording: each(phrases(options_after_commas)),
+    first: 2,
+    second: 1,
+    case,
+    labels: case,
+  }
+
+  expect moved(remark.paper(2), 1) == remark.paper(1)
+}
+
 // A way of writing a value, which is from -39 to 39.
 type Notation = hyphened | joined | roman | charge | change | odd_minus | clock | bare_clock | date
 
