@@ -99,7 +99,7 @@ fn Usage.is_plainly_name(self, one: Sighting) -> Bool {
   not @is_label_case(one)
     and not one.lacks_definition(@in_stem)
     and not one.is_cued
-    and one.context is not :beside_option
+    and one.context is not :beside_option | :symbol
     and (is_from_stem
       or one.context is :formula
       or one.context is :like_article and one.form is :small)

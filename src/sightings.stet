@@ -23,6 +23,7 @@ pub type Context =
   | like_article   // "A charged ball"
   | beside_option  // "option a fails" and "b and a differ", where it only may be the article
   | list_item      // "(a) Find the mass", at the start of a line
+  | symbol         // "the ampere, (A)."
 
 pub data Sighting {
   mention: Mention,
@@ -252,6 +253,17 @@ fn is_citation(tokens: [Token], group: Group) -> Bool {
   not is_predicate or not next.is_word or ends_clause(tokens, end) or gives_verdict(tokens, end)
 }
 
+// Returns whether the first letter is set off as in "the ampere, (A).", and isn't in a list or a
+// conclusion. No list starts in "the ampere, (A), and B fails".
+fn may_be_symbol(tokens: [Token], group: Group) -> Bool {
+  head = group.letters[0]
+  head.is_bracketed()
+    and tokens.get(head.first - 1)?.text == ","
+    and tokens.get(head.end)?.text is some("." | ",")
+    and not group.letters[1..].any(letter => letter.is_bracketed())
+    and not (tokens.get(head.first - 2) is some(word) and word.is_one_of(conclusions))
+}
+
 // Returns none for letters that are just words or units.
 fn read_group(tokens: [Token], group: Group, option_count: Int) -> Reading? {
   head = group.letters[0]
@@ -298,7 +310,10 @@ fn read_group(tokens: [Token], group: Group, option_count: Int) -> Reading? {
     if is_named { return :name }
   }
 
-  if is_in_term or is_in_formula(tokens, first, end) { return :unsure }
+  if is_in_term or is_in_formula(tokens, first, end) or may_be_symbol(tokens, group) {
+    return :unsure
+  }
+
   is_opener = opens_clause(tokens, first)
   is_likely = if head.is_bracketed() {
     is_opener or is_answer or tokens[first - 1].is_one_of(before_a_bracket)
@@ -334,6 +349,7 @@ fn context_of(tokens: [Token], group: Group, reading: Reading, option_count: Int
     return :beside_option
   }
 
+  if may_be_symbol(tokens, group) { return :symbol }
   if is_in_formula(tokens, head.first, group.end()) and not is_framed(tokens, group) {
     return :formula
   }
