@@ -234,6 +234,16 @@ test "ascending numerals hold their question back" with scenarios {
   expect_held_back(questions, "paper", "A 0, B 0, C 3, D 0; longest run 3", [reason; 3])
 }
 
+test "ascending numerals hold their question back beside another option" with scenarios {
+  asked = "In which quadrant are both coordinates negative?|I|II|III|It varies|C"
+  expect_held_back(
+    [fixed_at_c, asked, fixed_at_a],
+    "--max-run 1 paper",
+    "A 1, B 0, C 2, D 0; longest run 2",
+    ["it's fixed", "its numbers are kept in order", "it's fixed"],
+  )
+}
+
 test "numerals that are out of order may move" with scenarios {
   stem = "In which quadrant are both coordinates negative?"
   expect_move_from_c_to_b(
