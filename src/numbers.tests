@@ -154,6 +154,42 @@ test "numerals stay in place just when they never fall" (
   expect asked.options[..picks.size].all(option => option.pin is not none) == never_fall
 }
 
+// None of these is worded like the numerals, though some have one.
+table Other | text: Str {
+  vague     | "It varies"
+  word      | "Red"
+  numeral   | "Phase I"
+  longer    | "Class I or Class II"
+  joined    | "pH3"
+}
+
+type ManyPicks = List<Pick> where 3 <= it.size <= 5
+type Others = List<(u8, Other)> where 1 <= it.size <= 2
+
+test "three or more numerals stay just when they never fall, and any other option is free" (
+  drawn: ManyPicks,
+  notation: Notation,
+  wording: Wording,
+  others: Others,
+) {
+  picks = each(drawn.sorted(), copy drawn)
+  numerals = picks.map(pick => notation.numeral(pick))
+  never_fall = numerals == picks.sorted().map(pick => notation.numeral(pick))
+  var options = numerals.map(numeral => ("{wording.before}{numeral}{wording.after}", never_fall))
+  for (position, other) in others {
+    options.insert(Int(position) % (options.size + 1), (other.text, false))
+  }
+
+  var paper = "1. Which?"
+  for place, (text, _) in options { paper.add("\n({letter(place)}) {text}") }
+  tag = each("", " [NEET 2019]")
+  asked = reader.read_paper("{paper}{tag}\nAnswer: A").questions[0]
+  for place, (_, stays) in options {
+    is_tagged = place == options.size - 1 and not tag.is_empty()
+    expect (asked.options[place].pin is not none) == (stays or is_tagged)
+  }
+}
+
 test "numbers that only seem to fall, or that are joined to a word, stay in order" {
   (a, b, c) = each(
     ("Carbon-12", "Carbon-13", "Carbon-14"),
