@@ -41,6 +41,7 @@ SPEC.md is a brief that leaves these out. The owner has accepted them.
 - Numbers that can't be compared, such as "500 g" and "1 kg", are taken to be ascending. Ties count as ascending. The rule applies when at least half the options are numbers.
 - So are numbers whose wording may reverse them, such as "minus 3", "300 BC", "cos 60°", "20% loss", "2−" and "Carbon-12", times and dates, and words such as "twice" and "double".
 - The wording around numerals is compared without its case, stops, commas, hyphens or a closing tag. It may have numerals of its own that don't vary, as in "I and II", "I and III".
+- A numeral has to rise or tie through all the options that share its wording, so "I, II, IV, III" may move, as "1, 2, 4, 3" may.
 - "All of the above", "Neither", "Cannot be determined" and the like stay where they are, even if that isn't last, and no option passes them.
 - If one of those singles out options by their position, as "All options except the last one" does, nothing in the question moves.
 - Nor does anything move if an option is like "Only the first", or is like "Both the gases above" and doesn't have exactly two above it, or if a letter is joined to a word or to other letters, as in "OptionC" and "options AB".

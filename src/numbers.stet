@@ -196,24 +196,53 @@ fn wording_of(option: Excerpt) -> List<Text> {
     .map(token => token.lower)
 }
 
-// Returns whether the options are worded alike around a numeral that never falls, as "Class I" and
-// "Class II" are, or "pH3" and "pH5".
-pub fn are_ascending_numerals(options: [Excerpt]) -> Bool {
-  if options.size < 2 { return false }
-  first = wording_of(options[0])
-  first_numeral = first.find_where(word => numeral(word) is not none) else return false
-  wordings = options.map(wording_of)
-  if wordings.any(words => words.size != first.size) { return false }
-
-  var varying = List<Size>()
-  for at, word in first {
-    if wordings.any(words => words[at] != word) { varying.push(at) }
+fn only_difference(words: [Text], others: [Text]) -> Size? {
+  if words.size != others.size { return none }
+  var found: Size? = none
+  for at, word in words {
+    if others[at] == word { continue }
+    if found is not none { return none }
+    found = at
   }
 
-  at = varying.first() else first_numeral
-  numerals = wordings.filter_map(words => numeral(words[at]))
-  varying.size <= 1
-    and numerals.size == options.size
-    and numerals.all(each => each.stem == numerals[0].stem)
-    and numerals.is_sorted_by(each => each.value)
+  found
+}
+
+// Returns where these words have a numeral that another wording varies, or else their first one.
+fn varied_numerals(words: [Text], wordings: [List<Text>]) -> List<Size> {
+  varied = wordings
+    .filter_map(others => only_difference(words, others))
+    .filter(at => numeral(words[at]) is not none)
+  if varied.is_empty() and words.find_where(word => numeral(word) is not none) is some(first) {
+    return [first]
+  }
+
+  varied
+}
+
+// Returns the value of the numeral at `at` in `others`, if they're otherwise the same as `words`.
+fn value_in_same_wording(words: [Text], at: Size, others: [Text]) -> F64? {
+  if others != words and only_difference(words, others) != at { return none }
+  found = try numeral(others[at])
+  if found.stem == numeral(words[at])?.stem { found.value } else { none }
+}
+
+// Returns the positions of the options that are worded alike around a numeral that never falls, as
+// "Class I" and "Class II" are, or "pH3" and "pH5". At least `min_count` have to share a wording.
+pub fn ascending_numerals(options: [Excerpt], min_count: Int) -> Set<Size> {
+  wordings = options.map(wording_of)
+  var ascending = Set<Size>()
+  for start, words in wordings {
+    if wordings.size - start < min_count { break }
+    for at in Set.of(varied_numerals(words, wordings)) {
+      values = wordings.map(others => value_in_same_wording(words, at, others))
+      series = values.filter_map(value => value)
+      if series.size < min_count or not series.is_sorted_by(value => value) { continue }
+      for position, value in values {
+        if value is not none { ascending.add(position) }
+      }
+    }
+  }
+
+  ascending
 }

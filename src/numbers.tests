@@ -63,14 +63,15 @@ test "ascending numbers stay, and others move" {
 }
 
 fn numerals_ascend(options: Str) -> Bool {
-  are_ascending_numerals(options.split('|').map(option => whole(option)))
+  excerpts = options.split('|').map(option => whole(option))
+  ascending_numerals(excerpts, max(excerpts.size, 2)).size == excerpts.size
 }
 
 test "case and punctuation don't change a numeral's wording" {
   expect numerals_ascend(each("Zero order|First-order|second order.", "Class I,|class ii"))
 }
 
-test "numerals need the same wording, and no other option beside them" {
+test "numerals need the same wording to be one series" {
   options = each(
     "I",
     "II|I|III",
@@ -86,6 +87,15 @@ test "numerals need the same wording, and no other option beside them" {
   )
 
   expect not numerals_ascend(options)
+}
+
+test "two numerals stay only if the rest are like \"none of the above\"" {
+  expect possible("1. Which?\n(A) I\n(B) II\n(C) Other [NEET 2019]\nAnswer: A") == "A"
+  expect possible("1. Which?\n(A) I\n(B) II\n(C) It varies\nAnswer: A") == "ABC"
+}
+
+test "the options beside ascending numerals may trade places" {
+  expect possible("1. Which?\n(A) Red\n(B) I\n(C) II\n(D) III\n(E) Tan\nAnswer: A") == "AE"
 }
 
 type Notation = roman | small_roman | word | capitalized_word
@@ -184,9 +194,17 @@ test "three or more numerals stay just when they never fall, and any other optio
   for place, (text, _) in options { paper.add("\n({letter(place)}) {text}") }
   tag = each("", " [NEET 2019]")
   asked = reader.read_paper("{paper}{tag}\nAnswer: A").questions[0]
+  tagged = if tag.is_empty() { none } else { some(options.size - 1) }
+
+  // "Zero" and the tag's year are also numbers, which stay if half the options have one.
+  with_numbers = List.filled_by(options.size, place => {
+    place == tagged or options[place].0.lower_ascii().contains("zero")
+  })
+
+  are_numbers_kept = 2 * with_numbers.count(has_number => has_number) >= options.size
   for place, (_, stays) in options {
-    is_tagged = place == options.size - 1 and not tag.is_empty()
-    expect (asked.options[place].pin is not none) == (stays or is_tagged)
+    expect (asked.options[place].pin is not none)
+      == (stays or place == tagged or are_numbers_kept and with_numbers[place])
   }
 }
 

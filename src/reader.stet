@@ -222,18 +222,30 @@ fn without_catch_alls(options: [Excerpt]) -> List<Excerpt> {
   options.filter(text => not is_catch_all(text))
 }
 
+// It takes three numerals to keep their order, or two if the rest are like "None of the above".
+// `plain_count` is the number of options that aren't.
+fn ascending_numerals(layout: Layout, plain_count: Int) -> Set<Size> {
+  if not layout.has_tag {
+    return numbers.ascending_numerals(layout.options, plain_count.clamp(2, 3))
+  }
+
+  // The last option may be worded like the others with its tag or without it, so it's listed twice.
+  untagged = layout.options_without_tag()
+  min_count = without_catch_alls(untagged).size.clamp(2, 3)
+  numbers.ascending_numerals(layout.options + untagged.last_items(1), min_count)
+}
+
 // Returns the options with the pins that their order and layout call for.
 fn Dossier.options(self, layout: Layout) -> List<Option> {
   others = without_catch_alls(layout.options)
   is_ascending = numbers.are_ascending(others)
-  has_ascending_numerals = numbers.are_ascending_numerals(others)
-    or layout.has_tag
-      and numbers.are_ascending_numerals(without_catch_alls(layout.options_without_tag()))
+  numerals = ascending_numerals(layout, others.size)
   names_positions = @names_positions(layout)
-  layout.options.map(text => {
+  List.filled_by(layout.options.size, place => {
+    text = layout.options[place]
     pin: Pin? = if not layout.is_clear or @has_mixed_solution {
       :unclear_layout
-    } else if has_ascending_numerals or is_ascending and numbers.is_number(text) {
+    } else if numerals.has(place) or is_ascending and numbers.is_number(text) {
       :ascending_numbers
     } else if names_positions {
       :named_by_position
