@@ -296,3 +296,11 @@ test "a unit in brackets holds its option back" with scenarios {
     ["it's fixed", "it's unclear whether the letter A means an option", "it's fixed"],
   )
 }
+
+test "the digits in a chemical name hold nothing back" with scenarios {
+  stem = "Which shows geometrical isomerism?"
+  expect_move_from_c_to_b(
+    "{stem}|But-1-ene|Propene|But-2-ene|None of the above|C",
+    "{stem}|But-1-ene|But-2-ene|Propene|None of the above|B",
+  )
+}
