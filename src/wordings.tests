@@ -362,6 +362,27 @@ test "values that ascend stay in order, in any notation" (values: Values, word: 
   expect among(options.join(";"), 'B') == "B"
 }
 
+// Each is a chemical's name, with # for digits and @ for any word.
+const chemical_names = """
+  @-#-ene | @-#-ol | @an-#-one | @-#-en-#-yne | cis-@-#-ene | **@-#-ene** | @‑#‑ene | @-#-ENE gas
+  """
+
+test "digits inside a name hold nothing back" (values: Values, word: Invented) {
+  name = each(phrases(chemical_names)).replace("@", word.text())
+  options = values.sorted().map(value => name.replace("#", "{value.abs()}"))
+  expect among(options.join(";"), 'B') == "ABCDE"[..options.size]
+}
+
+test "but any other number beside a hyphen stays in order" (values: Values, word: Invented) {
+  wording =
+    each(phrases("@-# | #-@ | @ #-@ | @-# @ | @-#- @ | @-#-5 | # g of @-2-ene | @-2-ene, # g"))
+  options = values.sorted().map(value => {
+    wording.replace("@", word.text()).replace("#", "{value + 40}")
+  })
+
+  expect among(options.join(";"), 'B') == "B"
+}
+
 const endings = """
   N/A | N.A. | NA | Not available | Can not say | Can not be determined | Neither is red
   Neither of them is red | Pink [NEET 2019] | Pink (JEE Main 2020, Shift 1) | Pink (4 points)
