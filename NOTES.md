@@ -40,6 +40,7 @@ SPEC.md is a brief that leaves these out. The owner has accepted them.
 - A list of letters in an option stays alphabetical. One in a solution keeps its order, since it may be followed by "respectively".
 - Numbers that can't be compared, such as "500 g" and "1 kg", are taken to be ascending. Ties count as ascending. The rule applies when at least half the options are numbers.
 - So are numbers whose wording may reverse them, such as "minus 3", "300 BC", "cos 60°", "20% loss", "2−" and "Carbon-12", times and dates, and words such as "twice" and "double".
+- The "one" in "Butan-2-one" is part of the name, and not a number.
 - The wording around numerals is compared without its case, stops, commas, hyphens or a closing tag. It may have numerals of its own that don't vary, as in "I and II", "I and III".
 - A numeral has to rise or tie through all the options that share its wording, so "I, II, IV, III" may move, as "1, 2, 4, 3" may.
 - "All of the above", "Neither", "Cannot be determined" and the like stay where they are, even if that isn't last, and no option passes them.

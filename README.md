@@ -28,7 +28,7 @@ A question that has no options or no single answer letter is listed, left alone 
 
 ## What stays in place
 - Fixed questions.
-- Ascending numbers, in digits or in words, such as "Only one" to "Only three". That includes three or more options that have the same wording around a numeral that never falls, such as "Class I" to "Class III", whatever the others say. The others may trade places. Two are enough if the rest are like "None of the above". A numeral is a Roman one, a word from "zeroth" to "twentieth", "zero", or digits that are joined to a word, as in "pH3".
+- Ascending numbers, in digits or in words, such as "Only one" to "Only three". That includes three or more options that have the same wording around a numeral that never falls, such as "Class I" to "Class III", whatever the others say. The others may trade places. Two are enough if the rest are like "None of the above". A numeral is a Roman one, a word from "zeroth" to "twentieth", "zero", or digits that are joined to a word, as in "pH3". Digits with a letter and a hyphen before them, and a hyphen and a letter after them, as in "But-2-ene", are neither a number nor a numeral.
 - Options such as "None of the above". That includes any that starts with "none", "all" or "no", and has "option", "choice", "alternative", "answer" or "statement", or a plural, among its first five words. It also includes any with a word like those and then one that points at the list, whatever the noun, as in "None of the compounds above" or "All the metals listed".
 - An option whose letter is used unclearly. "Option B", "Hence (B)" and "B is wrong" are rewritten, and "vitamin B", "5 A" and "A ball" aren't. But "B gives 5" could be either, so option B stays at B. Write "option B" to let it move, or `$B$` if it's a name.
 - An option whose letter is in brackets between a comma and a full stop or another comma, as in "Its unit is the ampere, (A)." Letters in a list, and one after "hence", "so", "thus" or "therefore", are still rewritten.
@@ -43,6 +43,7 @@ All of this is judged from the wording, which can fool it, so look over the ques
 - It misses an "A" that reads like the article ("A cut corners"), a letter that reads like a unit ("In step 2 C fails"), and a letter that a stem only puts in brackets ("Why is (C) right?").
 - It misses a position with nothing to mark it as an option's ("The third graph is linear"), a position in directions, and an option such as "Vice versa".
 - It shuffles two numerals beside another option ("I, II, It varies"), and numerals whose wording differs ("Class I, Type II, Class III").
+- It takes "Class-1-lever" for a chemical's name, and lets it move. It takes the digits in "2-butene" and "Buta-1,3-diene" for numbers, which may hold their options.
 - It misses a second key that has no question numbers and no heading.
 - It may take a symbol in brackets for an option if no full stop or comma follows it ("the ampere, (A) for short"), if no comma comes before it ("Its symbol is (A)."), or if it seems to start a list ("the ampere, (A), and (B) is wrong"). Write `$A$` there.
 

@@ -15,6 +15,17 @@ const other_number_words = """
 const digits = ascii_set("0123456789")
 const digits_and_point = ascii_set("0123456789.")
 
+// Returns whether the token at `at` is digits inside a chemical's name, as in "But-2-ene".
+fn is_locant(tokens: [Token], at: Int) -> Bool {
+  if at < 2 { return false }
+  [before, left, middle, right, after, ..] = tokens[at - 2..] else return false
+  [left, right].all(mark => mark.is_one_of("- ‐ ‑"))
+    and not [left, middle, right, after].any(token => token.is_spaced)
+    and middle.text.bytes.all(byte => byte.is_digit())
+    and ends_with_letter(before.text)
+    and unicode.is_letter(after.text.char_list()[0])
+}
+
 // The digits in "CO₂" and "H2O" aren't numbers, but those in "Rs5" are.
 fn number_start(tokens: [Token], at: Size) -> Size? {
   token = tokens[at]
@@ -27,7 +38,7 @@ fn number_start(tokens: [Token], at: Size) -> Size? {
   if not token.is_spaced and tokens[at - 1].is_word { return none }
   first = token.text.char_list()[0]
   is_number = unicode.category(first).label.starts_with("N") or first is 'π' | '∞'
-  if is_number { token.at } else { none }
+  if is_number and not is_locant(tokens, at) { token.at } else { none }
 }
 
 // Splits "1,200.5 kg" or "3/4 kg" into its value and the rest. Commas may be in the Indian style.
@@ -50,6 +61,15 @@ fn split_value(text: Str) -> (F64?, Str) {
 
 fn is_number_word(token: Token) -> Bool {
   token.is_one_of(number_words) or token.is_one_of(other_number_words)
+}
+
+// The "one" in "Butan-2-one" isn't a number either.
+fn first_number_word(tokens: [Token]) -> read Token? {
+  for at, token in tokens {
+    if is_number_word(token) and not is_locant(tokens, at - 2) { return token }
+  }
+
+  none
 }
 
 fn spelled_quantity(option: Excerpt, word: Token) -> Quantity {
@@ -80,7 +100,7 @@ fn quantity(option: Excerpt) -> Quantity? {
       .filled_by(tokens.size, at => number_start(tokens, at))
       .filter_map(at => at)
       .first()
-    else return spelled_quantity(option, try tokens.first_where(is_number_word))
+    else return spelled_quantity(option, try first_number_word(tokens))
 
   // The stop in ".5" is a decimal point, but the one in "No.5" isn't.
   lead = option.until(start).text()
