@@ -153,7 +153,7 @@ fn expect_held_back(questions: [Str], args: Str, before: Str, reasons: [Str]) {
   })
 }
 
-fn expect_move_from_c_to_b(before: Str, after: Str) {
+fn expect_move_from_c_to_b(before: Str, after: Str, front_page: Str = "") {
   stdout = """
     Before: A 1, B 0, C 2, D 0; longest run 2
     After:  A 1, B 1, C 1, D 0; longest run 1
@@ -161,9 +161,9 @@ fn expect_move_from_c_to_b(before: Str, after: Str) {
     Reordered 1 question. The paper is now within the limits.
 
     """
-  with_paper(paper_of([fixed_at_c, before, fixed_at_a]), () => {
+  with_paper(front_page + paper_of([fixed_at_c, before, fixed_at_a]), () => {
     expect run_command("--max-run 1 paper") == CommandResult { stdout }
-    expect read_file("paper") == paper_of([fixed_at_c, after, fixed_at_a])
+    expect read_file("paper") == front_page + paper_of([fixed_at_c, after, fixed_at_a])
   })
 }
 
@@ -303,4 +303,12 @@ test "the digits in a chemical name hold nothing back" with scenarios {
     "{stem}|But-1-ene|Propene|But-2-ene|None of the above|C",
     "{stem}|But-1-ene|But-2-ene|Propene|None of the above|B",
   )
+}
+
+const iron_at_c = "Which conducts?|Wood|Glass|Iron|None of the above|C"
+const iron_at_b = "Which conducts?|Wood|Iron|Glass|None of the above|B"
+
+test "an example of how to fill in the sheet holds nothing back" with scenarios {
+  front_page = "Use a black pen. For example, if your answer is (C), darken circle C.\n\n"
+  expect_move_from_c_to_b(iron_at_c, iron_at_b, front_page)
 }
