@@ -90,6 +90,58 @@ test "the usual instructions hold nothing back" {
   expect possible_under(text, 1, "Hence (C). B is wrong, and so is (A).") == ["ABCD"; 4]
 }
 
+// Each shows how to fill in the sheet, with # for an option's letter.
+table Example | text: Str {
+  plain       | "For example, if your answer is (#), darken circle #."
+  labeled     | "**Example:** to choose option #, shade it."
+  below_label | "Example:\nOption # is darkened here."
+  capitals    | "FOR EXAMPLE, MARK (#) ON THE OMR SHEET."
+  small       | "for example, mark (#) on the omr sheet."
+  numbered    | "For example, if the answer to Q. 99 is (#), darken it."
+  wrapped     | "For example, to choose\nthis, darken circle\n(#) on the\nOMR sheet, so mark (#)."
+}
+
+test "an example of filling in the sheet holds nothing back, above it or below" (
+  example: Example,
+  opener: Opener,
+) {
+  lead = each(" Use a pen. ", ":\n", ".\n- ", ".\n(a) Use a pen.\n(b) ", ".\n  2) ")
+  text = opener.text.trim() + lead + example.text.replace("#", each("A", "C", "d"))
+  first = each(1, 3)
+  places = possible_under(text, first, "Hence (C). B is wrong, and so is (A).")
+  expect places[first - 1..].all(letters => letters == "ABCD")
+  if opener is :directions | :instruction | :section { expect places[1] == "ABCD" }
+}
+
+test "the directions beside an example still hold just what they name" (example: Example) {
+  shown = example.text.replace("#", "C")
+  text = each(
+    "Mark (D) in a tie. {shown}",
+    "{shown} Mark (D) in a tie.",
+    "{shown} mark (d) in a tie.",
+    "{shown.trim_suffix(".")}\nMark (D) in a tie",
+    "{shown.trim_suffix(".")}\n\nmark (d) in a tie",
+    "(a) {shown.trim_suffix(".")}\n(b) mark (D) in a tie",
+    "- {shown.trim_suffix(".")}\n- mark (D) in a tie",
+  )
+
+  expect possible_under(text, 1) == ["ABC"; 4]
+}
+
+test "a sentence that's only half like such an example still holds its option" {
+  text = each(
+    "For example, mark (D) in a tie.",
+    "For example, mark (D) in a tie. Darken it fully.",
+    "In a tie, darken option D.",
+    "In a tie,\nfor example, darken option D.",
+    "Passage: For example, option D grows in shade.",
+    "Read the passage.\nFor example, option D grows in shade.",
+  )
+
+  expect possible_under(text, 1) == ["ABC"; 4]
+  expect possible("1. Why?{options}## Working\nFor example, option D grows in shade.") == "ABC"
+}
+
 test "other text that's never rewritten keeps the option that it names" {
   expect possible("1. Why? {each("[Ans: D]", "If unsure, mark D.")}{options}") == "ABC"
   expect possible("1. Why?{options}{each("", "Solutions\n1. So.\n")}\nDirections: option D is up.")
