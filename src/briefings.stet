@@ -1,8 +1,8 @@
 // Reads the text that comes before questions, such as directions and passages. It's never
 // rewritten, so the questions under it have to keep what it says true.
 import ./excerpt { Excerpt, Token }
-import ./labels
 import ./letters { Place, alphabet_size, place_of }
+import ./sheet_examples
 import ./sightings { Sighting }
 
 // A letter in such text. `offered` is 4 for each of "options A, B, C and D", and 0 for a letter
@@ -50,10 +50,14 @@ fn opens_codes(words: [Token], first: Size) -> Bool {
 
 pub fn Briefing.new(text: Excerpt) -> Briefing {
   words = text.words()
-  list_labels = text.lines().filter(labels.opens_with_label).map(line => line.words()[0].at)
+  examples = sheet_examples.find(text)
+  list_labels = sheet_examples.labels_outside(examples, text)
   var lists = List<List<Sighting>>()
   for one in sightings.sightings(text, alphabet_size) {
-    if list_labels.has(one.mention.at) { continue }
+    if list_labels.has(one.mention.at) or sheet_examples.cover(examples, one.mention.at) {
+      continue
+    }
+
     if edit lists.last() is some(list) and continues_list(text, list[list.size - 1], one) {
       list.push(one)
     } else {

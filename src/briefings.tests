@@ -97,7 +97,7 @@ table Example | text: Str {
   below_label | "Example:\nOption # is darkened here."
   capitals    | "FOR EXAMPLE, MARK (#) ON THE OMR SHEET."
   small       | "for example, mark (#) on the omr sheet."
-  numbered    | "For example, if the answer to Q. 99 is (#), darken it."
+  numbered    | "For example, if the answer to Q. 2 is (#), darken it."
   wrapped     | "For example, to choose\nthis, darken circle\n(#) on the\nOMR sheet, so mark (#)."
 }
 
@@ -105,7 +105,7 @@ test "an example of filling in the sheet holds nothing back, above it or below" 
   example: Example,
   opener: Opener,
 ) {
-  lead = each(" Use a pen. ", ":\n", ".\n- ", ".\n(a) Use a pen.\n(b) ", ".\n  2) ")
+  lead = each("\nUse a pen. ", ":\n", ".\n- ", ".\n(a) Use a pen.\n(b) ", ".\n  2) ")
   text = opener.text.trim() + lead + example.text.replace("#", each("A", "C", "d"))
   first = each(1, 3)
   places = possible_under(text, first, "Hence (C). B is wrong, and so is (A).")

@@ -6,6 +6,7 @@ import ./letters { Place, alphabet_size, place_of }
 import ./parts { Part }
 import ./positions
 import ./question { Mention }
+import ./sheet_examples
 import ./sightings
 
 const question_words =
@@ -59,9 +60,12 @@ fn numbered_questions(tokens: [Token], numbers: [Int]) -> List<Int> {
   named
 }
 
-// Returns the questions that a passage or some directions are for, if they say.
+// Returns the questions that a passage or some directions are for, if they say. One that's only
+// named in an example of filling in the sheet doesn't count.
 pub fn questions_covered(text: Excerpt, numbers: [Int]) -> List<Int> {
-  var covered = numbered_questions(text.tokens(), numbers)
+  examples = sheet_examples.find(text)
+  own_tokens = text.tokens().filter(token => not sheet_examples.cover(examples, token.at))
+  var covered = numbered_questions(own_tokens, numbers)
   opener = text.lines()[0]
   if parts.opens_directions(opener) {
     tokens = opener.tokens().filter(token => not token.is_one_of("# ( for"))

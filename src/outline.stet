@@ -2,6 +2,7 @@
 import ./excerpt { Excerpt, Problem }
 import ./labels
 import ./letters { place_of }
+import ./sheet_examples
 
 // A numbered question or solution. Its text starts after the number, and runs to the next one.
 pub data Entry { number: Int, text: Excerpt }
@@ -110,9 +111,9 @@ fn entries(lines: [Excerpt], section: Section) -> List<Entry> {
 // A numbered list that has no options and ends with a blank line isn't the questions.
 fn are_instructions(list: [Entry]) -> Bool {
   last_lines = list[list.size - 1].text.lines()
-  last_lines.size > 2
-    and last_lines[last_lines.size - 2].is_blank()
-    and not list.any(entry => entry.text.lines().any(labels.opens_with_label))
+  last_lines.size > 2 and last_lines[last_lines.size - 2].is_blank() and list.all(entry => {
+    sheet_examples.labels_outside(sheet_examples.find(entry.text), entry.text).is_empty()
+  })
 }
 
 fn has_letter(line: Excerpt) -> Bool {

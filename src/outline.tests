@@ -40,6 +40,11 @@ test "numbered instructions and a chapter called Solutions come before the quest
   expect numbers("Solutions\n1. Be quiet.\n2. Be quick.\n\n1. Why?{options}") == [1]
 }
 
+test "a wrapped example among numbered instructions has no options" {
+  instructions = "1. Be quiet.\n2. For example, darken circle\n(C) on the sheet.\n\n"
+  expect numbers("{instructions}1. Why?{options}") == [1]
+}
+
 test "the end of a sentence isn't a heading" {
   expect numbers("1. Why?{options}2. Mix the two\nsolutions.{options}3. Why?") == [1, 2, 3]
 }

@@ -2,6 +2,7 @@
 import ./answers { Answer }
 import ./excerpt { Excerpt }
 import ./labels
+import ./sheet_examples
 
 // Directions are for the questions that follow. An aside is text after any other heading, which may
 // be about either.
@@ -29,6 +30,15 @@ fn is_heading(line: Excerpt, is_after_blank: Bool) -> Bool {
   text.starts_with("#") or is_after_blank and is_title
 }
 
+// Under a heading like "Section B", an example of filling in the sheet shows that the text is
+// directions. Under one like "Working", it may still be a solution.
+fn part_of(role: Role, text: Excerpt) -> Part {
+  is_directions = role is :aside
+    and text.lines()[0].words().any(word => word.is_one_of("section part directions instructions"))
+    and not sheet_examples.find(text).is_empty()
+  Part { role: if is_directions { :directions } else { role }, text }
+}
+
 pub fn divide(text: Excerpt, first_role: Role) -> Parts {
   var parts = List<Part>(), found = List<Answer>()
   var role = first_role, start = text.start
@@ -49,7 +59,7 @@ pub fn divide(text: Excerpt, first_role: Role) -> Parts {
     }
 
     if next != role or is_opener {
-      parts.push(Part { role, text: text.from(start).until(line.start) })
+      parts.push(part_of(role, text.from(start).until(line.start)))
       role = next
       start = line.start
     }
@@ -58,6 +68,6 @@ pub fn divide(text: Excerpt, first_role: Role) -> Parts {
     is_after_blank = line.is_blank()
   }
 
-  parts.push(Part { role, text: text.from(start) })
+  parts.push(part_of(role, text.from(start)))
   Parts { parts, answers: found }
 }
