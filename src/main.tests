@@ -143,13 +143,19 @@ const fixed_at_a = "[fixed] Pick a colour.|red|green|blue|pink|A"
 const fixed_at_c = "[fixed] Pick a colour.|red|green|blue|pink|C"
 const unclear_c = "it's unclear whether the letter C means an option"
 
-fn expect_held_back(questions: [Str], args: Str, before: Str, reasons: [Str]) {
+fn expect_held_back(
+  questions: [Str],
+  args: Str,
+  before: Str,
+  reasons: [Str],
+  front_page: Str = "",
+) {
   var stdout = "Before: {before}\n"
   for at, reason in reasons { stdout.add("Question {at + 1} is held back: {reason}\n") }
   stdout.add("The paper is outside the limits, and no move was found that helps.\n")
-  with_paper(paper_of(questions), () => {
+  with_paper(front_page + paper_of(questions), () => {
     expect run_command(args) == CommandResult { exit_code: 1, stdout }
-    expect read_file("paper") == paper_of(questions)
+    expect read_file("paper") == front_page + paper_of(questions)
   })
 }
 
@@ -257,7 +263,7 @@ test "each other reason for holding a question back is given" with scenarios {
     ("Why?|w|x|y|z|C|The third option fits.", "it speaks of options by their position"),
     (
       "Why?|w|x|y|z|C|So.\n\nDirections: mark (C).",
-      "directions or a passage may speak of option C",
+      "directions or a passage may speak of option C (line 16)",
     ),
     ("Why?|w|x|y|z\nmore|C", "it's unclear where its options or its solution end"),
     ("Why?|w|x|y|z|C|Option C is like Q1.", "the letter C may mean an option of another question"),
@@ -311,4 +317,14 @@ const iron_at_b = "Which conducts?|Wood|Iron|Glass|None of the above|B"
 test "an example of how to fill in the sheet holds nothing back" with scenarios {
   front_page = "Use a black pen. For example, if your answer is (C), darken circle C.\n\n"
   expect_move_from_c_to_b(iron_at_c, iron_at_b, front_page)
+}
+
+test "the report says where directions hold an option" with scenarios {
+  expect_held_back(
+    [fixed_at_c, iron_at_c, fixed_at_a],
+    "--max-run 1 paper",
+    "A 1, B 0, C 2, D 0; longest run 2",
+    ["it's fixed", "directions or a passage may speak of option C (line 4)", "it's fixed"],
+    "Practice paper\n\nUse a black pen.\nMark (C) if you are unsure.\n\n",
+  )
 }
