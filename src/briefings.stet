@@ -2,6 +2,7 @@
 // rewritten, so the questions under it have to keep what it says true.
 import ./excerpt { Excerpt, Token }
 import ./letters { Place, alphabet_size, place_of }
+import ./question { Mention }
 import ./sheet_examples
 import ./sightings { Sighting }
 
@@ -11,8 +12,8 @@ data Use { sighting: Sighting, offered: Int }
 
 pub type Briefing {
   letters: List<Use>,
-  // It says what the options stand for, as in "(a) if both are true".
-  pub readonly has_codes: Bool,
+  // This is where it starts to say what the options stand for, as in "(a) if both are true".
+  pub readonly codes_at: Size?,
 }
 
 const words_for_options = """
@@ -79,10 +80,8 @@ pub fn Briefing.new(text: Excerpt) -> Briefing {
     }
   }
 
-  Briefing {
-    letters,
-    has_codes: list_labels.first() is some(at) and opens_codes(words, word_at(words, at)),
-  }
+  has_codes = list_labels.first() is some(at) and opens_codes(words, word_at(words, at))
+  Briefing { letters, codes_at: if has_codes { list_labels.first() } else { none } }
 }
 
 // A list of all the options says the same in any order. A paper that offers four may have a few
@@ -95,10 +94,11 @@ fn Briefing.singled_out(self, option_count: Int) -> List<Sighting> {
     .filter(one => one.is_cued or not one.may_be_article)
 }
 
-// Returns the places of the options that it speaks of, in a question with this many.
-pub fn Briefing.places(self, option_count: Int) -> List<Place> {
-  if @has_codes { return List.filled_by(option_count, place => Place(place)) }
-  @singled_out(option_count).filter(one => one.is_cued).map(one => one.mention.place)
+// Returns where it speaks of each option, in a question with this many. Codes speak of them all.
+pub fn Briefing.mentions(self, option_count: Int) -> List<Mention> {
+  cued = @singled_out(option_count).filter(one => one.is_cued).map(one => one.mention)
+  at = @codes_at else return cued
+  cued + List.filled_by(option_count, place => Mention { at, place: Place(place) })
 }
 
 // Returns the letters that it gives to other things, such as compounds or people.

@@ -13,7 +13,7 @@ pub type Pin =
   | unclear_letter(Place)
   | named_by_position
   | shared_letter(Place)
-  | named_above(Place)
+  | named_above(Mention)  // This is the paper's first such mention.
   | unclear_layout
 
 pub data Option {

@@ -123,7 +123,7 @@ fn share_briefings(preamble: Excerpt, edit dossiers: Map<Int, Dossier>) {
     for part in dossier.parts {
       if part.role is not :directions { continue }
       briefing = Briefing(part.text)
-      if not briefing.has_codes { dossier.briefings.push(briefing) }
+      if briefing.codes_at is none { dossier.briefings.push(briefing) }
     }
 
     texts = dossier.parts
@@ -276,8 +276,9 @@ fn Dossier.question(self, layout: Layout, answer_letters: [Mention]) -> Question
     if options[place].pin is none { options[place].pin = :unclear_letter(place) }
   }
 
-  for place in @briefings.flat_map(briefing => briefing.places(layout.options.size)) {
-    if options[place].pin is none { options[place].pin = :named_above(place) }
+  in_briefings = @briefings.flat_map(briefing => briefing.mentions(layout.options.size))
+  for mention in in_briefings.sorted_by(each => each.at) {
+    if options[mention.place].pin is none { options[mention.place].pin = :named_above(mention) }
   }
 
   for place in @shared_places {

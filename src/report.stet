@@ -1,4 +1,5 @@
 // Tells the teacher what changed, and what stood in the way.
+import ./excerpt
 import ./letters { letter }
 import ./question { Pin, Question }
 import ./revision { Revision }
@@ -13,24 +14,32 @@ fn summary(questions: [Question]) -> Text {
   "{counts.join(", ")}; longest run {longest}"
 }
 
-fn explanation(pin: Pin) -> Text {
+fn line_starts(paper: Str) -> List<Size> { excerpt.whole(paper).lines().map(line => line.start) }
+
+fn explanation(pin: Pin, starts: [Size]) -> Text {
   match pin {
     :ascending_numbers => "its numbers are kept in order"
     :unclear_letter(place) => "it's unclear whether the letter {letter(place)} means an option"
     :shared_letter(place) => "the letter {letter(place)} may mean an option of another question"
-    :named_above(place) => "directions or a passage may speak of option {letter(place)}"
+    :named_above(mention) => {
+      line = starts.partition_point(start => start <= mention.at)
+      "directions or a passage may speak of option {letter(mention.place)} (line {line})"
+    }
     :named_by_position => "it speaks of options by their position"
     :unclear_layout => "it's unclear where its options or its solution end"
   }
 }
 
 // Returns none if nothing but a catch-all that's a wrong option limits the question.
-fn obstacle(asked: Question) -> Text? {
+fn obstacle(asked: Question, starts: [Size]) -> Text? {
   right = asked.options[asked.answer]
   if asked.is_fixed { return "it's fixed" }
   if right.is_catch_all { return "its answer is one like \"none of the above\"" }
-  if right.pin is some(pin) { return explanation(pin) }
-  if asked.options.filter_map(option => option.pin).first() is some(pin) { return explanation(pin) }
+  if right.pin is some(pin) { return explanation(pin, starts) }
+  if asked.options.filter_map(option => option.pin).first() is some(pin) {
+    return explanation(pin, starts)
+  }
+
   if asked.possible_answers().size > 1 { return none }
   "its answer can't pass an option like \"none of the above\""
 }
@@ -46,8 +55,10 @@ pub fn describe(revised: Revision, is_balanced: Bool) -> Text {
     }
   }
 
+  // A move only shifts text among a question's options, so directions keep their bytes and lines.
+  starts = line_starts(revised.text)
   for asked in revised.before {
-    if not is_balanced and obstacle(asked) is some(reason) {
+    if not is_balanced and obstacle(asked, starts) is some(reason) {
       lines.push("Question {asked.number} is held back: {reason}")
     }
   }
