@@ -58,6 +58,8 @@ SPEC.md is a brief that leaves these out. The owner has accepted them.
 - Nor are directions and passages. They cover the questions that they name by number, or else those up to the next heading. At the top of the paper, those above the last heading cover the whole paper. Directions without a list of codes also cover the question just above them.
 - An example of filling in the sheet may follow a bullet, a label or a colon, and "darkened" and "shaded" count. Text that opens as a passage has no such examples. Under a heading that doesn't say "Section", "Part", "Directions" or "Instructions", one still holds its option in the question just above, since it may be that one's solution.
 - In directions, a list of all the options, as in "four options (A), (B), (C) and (D)", holds nothing back. A lettered list of codes, as in "(a) if both are true", holds back every option, and the report gives the line of its first code.
+- A heading in the key is a Markdown heading or rule, or a title with "Section", "Part", "Set", "Batch" or "Code". "### Explanation" isn't one. Any other title, such as "Physics", counts as part of the solution above it.
+- A line of the key that's numbered like the entry above it, and isn't indented, is an entry. If it can't be read, the paper is refused.
 - If a solution may hold another question's, as in "1. (C)  2. (C)" or "2, 3. Option C fits", neither question moves. Nor does a question whose solution seems to hold a question that wasn't found, such as one after "OR".
 - If a question's text names another question, the letters in that text stay in place in both.
 - A paper is refused, with a line number, if its answers disagree, if it answers a question or names an answer that isn't there, if it seems to have a key or solutions under no known heading, or if a heading or a remark in the key may speak of an option. A title such as "Set B" doesn't.

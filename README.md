@@ -21,8 +21,9 @@ A paper is plain text or Markdown, in English and UTF-8. [examples/science.txt](
 
 - **Questions** start with `7.`, `7)`, `Q7.` or `Question 7`, and their numbers rise through the paper. Indent any other numbered list, unless the questions have a `Q`.
 - **Options** start with `(A)`, `A)` or `A.`, in either case. Those that share a line have a tab or two spaces between them. Indent an option's later lines.
-- **Answers** go under the question, as `Answer: C` or `Ans. (c)`, or after the questions under `Answer Key`, as `7. C` or `7-C, 8-A`. Keep explanations out of the key.
+- **Answers** go under the question, as `Answer: C` or `Ans. (c)`, or after the questions under `Answer Key`, as `7. C` or `7-C, 8-A`.
 - **Solutions** go under the question, after its answer or `Solution:`, or after the questions under `Solutions`, numbered like the questions.
+- **A solution may also be in the key,** on the lines under an entry that's alone on its line, up to the next entry or heading. A question may have one in each place. Under a line with several entries, a remark that may speak of an option gets the paper refused.
 
 A question that has no options or no single answer letter is listed, left alone and not counted.
 

@@ -159,16 +159,17 @@ fn expect_held_back(
   })
 }
 
-fn expect_move_from_c_to_b(before: Str, after: Str, front_page: Str = "") {
-  stdout = """
-    Before: A 1, B 0, C 2, D 0; longest run 2
-    After:  A 1, B 1, C 1, D 0; longest run 1
-    Question 2: C -> B
-    Reordered 1 question. The paper is now within the limits.
+const moved_from_c_to_b = """
+  Before: A 1, B 0, C 2, D 0; longest run 2
+  After:  A 1, B 1, C 1, D 0; longest run 1
+  Question 2: C -> B
+  Reordered 1 question. The paper is now within the limits.
 
-    """
+  """
+
+fn expect_move_from_c_to_b(before: Str, after: Str, front_page: Str = "") {
   with_paper(front_page + paper_of([fixed_at_c, before, fixed_at_a]), () => {
-    expect run_command("--max-run 1 paper") == CommandResult { stdout }
+    expect run_command("--max-run 1 paper") == CommandResult { stdout: moved_from_c_to_b }
     expect read_file("paper") == front_page + paper_of([fixed_at_c, after, fixed_at_a])
   })
 }
@@ -327,4 +328,35 @@ test "the report says where directions hold an option" with scenarios {
     ["it's fixed", "directions or a passage may speak of option C (line 4)", "it's fixed"],
     "Practice paper\n\nUse a black pen.\nMark (C) if you are unsure.\n\n",
   )
+}
+
+// Three questions like those above, with their answers only in the key.
+fn paper_with_key(second: Str, key: Str) -> Text {
+  lines = paper_of([fixed_at_c, second, fixed_at_a]).lines().map(line => copy line)
+  "{lines.filter(line => not line.starts_with("Answer:")).join("\n")}\nAnswer Key\n{key}\n"
+}
+
+fn expect_key_rewritten(before: Str, after: Str) {
+  with_paper(paper_with_key(iron_at_c, before), () => {
+    expect run_command("--max-run 1 paper") == CommandResult { stdout: moved_from_c_to_b }
+    expect read_file("paper") == paper_with_key(iron_at_b, after)
+  })
+}
+
+test "an explanation under an entry in the key is rewritten" with scenarios {
+  expect_key_rewritten(
+    "1. C\n2. C\nExplanation: Option C is right, and option B is wrong.\n3. A",
+    "1. C\n2. B\nExplanation: Option B is right, and option C is wrong.\n3. A",
+  )
+}
+
+test "one under several entries is refused, with its line" with scenarios {
+  text = paper_with_key(iron_at_c, "1-C, 2-C, 3-A\nExplanation: Option C is right.")
+  with_paper(text, () => {
+    expect run_command("--max-run 1 paper") == refusal(
+      "line 21: this may speak of an option, but isn't part of any solution. "
+        + "Put it under \"Solutions\", after its question's number"
+    )
+    expect read_file("paper") == text
+  })
 }

@@ -10,9 +10,13 @@ pub data Entry { number: Int, text: Excerpt }
 pub data Outline {
   preamble: Excerpt,  // This is all that comes before the first question.
   questions: List<Entry>,
-  key_lines: List<Excerpt>,
+  keys: List<List<Excerpt>>,  // These are the lines under each heading that opens a key.
   solutions: List<Entry>,
   headings: List<Excerpt>,  // These open the key or the solutions, or come before the first one.
+}
+
+pub fn no_such_question(at: Size, number: Int) -> Problem {
+  Problem { at, message: "the paper has no question {number}" }
 }
 
 table Section | noun: Str  | prefixes: Str {
@@ -137,12 +141,13 @@ fn check_for_letters(lead: [Excerpt]) {
 }
 
 pub fn outline(paper: Str) -> Outline {
-  var question_lines = List<Excerpt>(), key_lines = List<Excerpt>(), headings = List<Excerpt>()
-  var solution_lists = List<List<Excerpt>>()
+  var question_lines = List<Excerpt>(), headings = List<Excerpt>()
+  var keys = List<List<Excerpt>>(), solution_lists = List<List<Excerpt>>()
   var section = Section.questions, has_seen_options = false
   for line in excerpt.whole(paper).lines() {
     // Before the first question, "Solutions" is the name of a chapter in chemistry.
     if has_seen_options and section_opened_by(line) is some(next) {
+      if next is :key { keys.push([]) }
       if next is :solutions { solution_lists.push([]) }
       headings.push(line)
       section = next
@@ -152,7 +157,7 @@ pub fn outline(paper: Str) -> Outline {
     if labels.opens_with_label(line) { has_seen_options = true }
     match section {
       :questions => question_lines.push(line)
-      :key => key_lines.push(line)
+      :key => keys[keys.size - 1].push(line)
       :solutions => solution_lists[solution_lists.size - 1].push(line)
     }
   }
@@ -169,5 +174,5 @@ pub fn outline(paper: Str) -> Outline {
   questions = entries(question_lines, :questions)
   first_line = question_lines.get(lead_size(question_lines, questions))
   preamble = excerpt.whole(paper).until(first_line?.start else paper.size)
-  Outline { preamble, questions, key_lines, solutions, headings }
+  Outline { preamble, questions, keys, solutions, headings }
 }

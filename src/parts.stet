@@ -20,14 +20,18 @@ pub fn opens_directions(line: Excerpt) -> Bool {
     and (tokens.size == 1 or tokens[1].is_one_of(": ( . - – — for"))
 }
 
-fn is_heading(line: Excerpt, is_after_blank: Bool) -> Bool {
-  text = line.text()
-  first = line.words().first()
-    else return ["---", "===", "***", "___"].any(rule => text.starts_with(rule))
+// A rule across the page counts as one.
+pub fn is_markdown_heading(line: Excerpt) -> Bool {
+  marks: List<Str> = if line.words().is_empty() { ["---", "===", "***", "___"] } else { ["#"] }
+  marks.any(mark => line.text().starts_with(mark))
+}
 
-  is_title = first.text != first.lower
-    and first.is_one_of("section part passage comprehension paragraph read")
-  text.starts_with("#") or is_after_blank and is_title
+fn is_heading(line: Excerpt, is_after_blank: Bool) -> Bool {
+  is_markdown_heading(line)
+    or is_after_blank
+      and line.words().first() is some(first)
+      and first.text != first.lower
+      and first.is_one_of("section part passage comprehension paragraph read")
 }
 
 // Under a heading like "Section B", an example of filling in the sheet shows that the text is

@@ -1,4 +1,5 @@
 // Reads a whole paper.
+import ./answer_key { Key }
 import ./answers { Answer }
 import ./briefings { Briefing }
 import ./excerpt { Excerpt, Problem }
@@ -7,7 +8,7 @@ import ./letters { Place, letter }
 import ./links
 import ./marks
 import ./numbers
-import ./outline { Outline }
+import ./outline { Entry, Outline, no_such_question }
 import ./parts { Part }
 import ./positions { is_catch_all }
 import ./question { Mention, Option, Pin, Question, Span }
@@ -31,17 +32,28 @@ data Dossier {
   answers: List<Answer>,
   is_marked_above: Bool,
   opening_letters: List<Mention> = [],
-  numbered_solutions: List<Excerpt> = [],
   briefings: List<Briefing> = [],
   shared_places: List<Place> = [],   // Text that names two questions has these letters in it.
   has_mixed_solution: Bool = false,  // Its solution may have run together with other text.
 }
 
-fn no_such_question(at: Size, number: Int) -> Problem {
-  Problem { at, message: "the paper has no question {number}" }
+// Adds a solution that has its question's number, in the key or under "Solutions".
+fn Dossier.add_solution(edit self, text: Excerpt) {
+  from text
+
+  if text.is_blank() { return }
+
+  divided = parts.divide(text, :solution)
+  for part in divided.parts {
+    // No question follows a numbered solution, so there's nothing for directions to be about.
+    @parts.push(if part.role is :directions { Part { ..part, role: :aside } } else { part })
+  }
+
+  @answers.extend(divided.answers)
+  if answers.opening_letter(text.lines()[0]) is some(mention) { @opening_letters.push(mention) }
 }
 
-fn gather(found: Outline) -> Map<Int, Dossier> {
+fn gather(found: Outline, key: Key) -> Map<Int, Dossier> {
   var dossiers = Map<Int, Dossier>()
   var above = found.preamble
   for entry in found.questions {
@@ -59,29 +71,11 @@ fn gather(found: Outline) -> Map<Int, Dossier> {
   }
 
   share_briefings(found.preamble, edit dossiers)
-  for line in found.key_lines {
-    for entry in answers.read_key_line(line) {
-      edit dossier = dossiers.get(entry.number) else fail no_such_question(entry.at, entry.number)
-      dossier.answers.push(entry.answer)
-    }
-  }
-
-  for entry in found.solutions {
+  for entry in key.entries { dossiers[entry.number].answers.push(entry.answer) }
+  for entry in key.solutions + found.solutions {
     at = entry.text.start
     edit dossier = dossiers.get(entry.number) else fail no_such_question(at, entry.number)
-    divided = parts.divide(entry.text, :solution)
-    dossier.numbered_solutions.push(entry.text)
-    for part in divided.parts {
-      // No question follows a numbered solution, so there's nothing for directions to be about.
-      dossier.parts.push(
-        if part.role is :directions { Part { ..part, role: :aside } } else { part }
-      )
-    }
-
-    dossier.answers.extend(divided.answers)
-    if answers.opening_letter(entry.text.lines()[0]) is some(mention) {
-      dossier.opening_letters.push(mention)
-    }
+    dossier.add_solution(entry.text)
   }
 
   if found.solutions.is_empty() and found.questions.last() is some(last) {
@@ -91,7 +85,8 @@ fn gather(found: Outline) -> Map<Int, Dossier> {
   }
 
   share_letters(edit dossiers)
-  mark_mixed_solutions(edit dossiers)
+  mark_mixed_solutions(key.solutions, edit dossiers)
+  mark_mixed_solutions(found.solutions, edit dossiers)
   dossiers
 }
 
@@ -150,24 +145,18 @@ fn share_letters(edit dossiers: Map<Int, Dossier>) {
   for (number, places) in shared { dossiers[number].shared_places.extend(places) }
 }
 
-fn mark_mixed_solutions(edit dossiers: Map<Int, Dossier>) {
+// A solution may hold a later question's, if that has none of its own among these `solutions`.
+fn mark_mixed_solutions(solutions: [Entry], edit dossiers: Map<Int, Dossier>) {
   all_numbers = dossiers.keys()
-  var mixed = List<Int>()
-  for own, dossier in dossiers {
-    listed = dossier.numbered_solutions.flat_map(text => {
-      links.line_numbers(text) + links.buried_numbers(text, all_numbers)
-    })
-
-    for number in listed {
-      if number > own
-          and dossiers.get(number) is some(other)
-          and other.numbered_solutions.is_empty() {
-        mixed.extend([own, number])
+  solved = Set.of(solutions.map(entry => entry.number))
+  for entry in solutions {
+    for number in links.line_numbers(entry.text) + links.buried_numbers(entry.text, all_numbers) {
+      if number > entry.number and dossiers.has(number) and not solved.has(number) {
+        dossiers[entry.number].has_mixed_solution = true
+        dossiers[number].has_mixed_solution = true
       }
     }
   }
-
-  for number in mixed { dossiers[number].has_mixed_solution = true }
 }
 
 fn Dossier.stem(self) -> Excerpt {
@@ -300,7 +289,8 @@ fn Dossier.question(self, layout: Layout, answer_letters: [Mention]) -> Question
 pub fn read_paper(text: Str) -> Paper {
   var questions = List<Question>(), omitted = List<Omitted>()
   found = outline.outline(text)
-  for number, dossier in gather(found) {
+  key = answer_key.read(found.keys, Set.of(found.questions.map(entry => entry.number)))
+  for number, dossier in gather(found, key) {
     layout = labels.find_options(dossier.parts[0].text) else {
       omitted.push(Omitted { number, omission: :no_options })
       continue
@@ -320,6 +310,6 @@ pub fn read_paper(text: Str) -> Paper {
   }
 
   strays.check_for_unread_key(text, questions)
-  strays.check_for_unread_remarks(found, questions)
+  strays.check_for_unread_remarks(found.headings + key.remarks, questions)
   Paper { questions, omitted }
 }

@@ -4,7 +4,6 @@ import ./answers { KeyEntry }
 import ./excerpt { Excerpt, Problem, Token }
 import ./letters { place_of }
 import ./links
-import ./outline { Outline }
 import ./positions
 import ./question { Mention, Question }
 import ./sightings
@@ -86,14 +85,9 @@ pub fn check_for_unread_key(paper: Str, questions: [Question]) {
   }
 }
 
-// Headings belong to no question, and nor does a line of the key that has no entries.
-pub fn check_for_unread_remarks(found: Outline, questions: [Question]) {
+// `lines` are those among the answers that belong to no question, such as headings.
+pub fn check_for_unread_remarks(lines: [Excerpt], questions: [Question]) {
   option_count = questions.map(asked => asked.options.size).max() else return
-  var lines = copy found.headings
-  for line in found.key_lines {
-    if answers.read_key_line(line).is_empty() { lines.push(line) }
-  }
-
   for line in lines {
     if sightings.sightings(line, option_count).any(one => not one.is_in_title)
         or positions.names_option_by_position(line) {

@@ -22,7 +22,7 @@ test "matching lists, currents and steps aren't mistaken for them" {
 
 test "a remark in the key or in a heading, which wouldn't be rewritten, is refused" {
   ending =
-    each("Answer Key\n1. B\nExplanation: Option B is right.\n2. A", "Solutions: Option A is right")
+    each("Answer Key\n1. B 2. A\nExplanation: Option B is right.", "Solutions: Option A is right")
 
   expect reader.read_paper(questions + ending) fails Problem { .. }
 }

@@ -1,0 +1,113 @@
+import ./excerpt { Problem }
+import ./letters { letter }
+import ./reader
+import ./writer
+
+// Three questions, with the second one's options in this order.
+fn questions(second: Str = "(A) Wood\n(B) Glass\n(C) Iron") -> Text {
+  others = "Why?\n(A) Red\n(B) Tan\n(C) Blue\n"
+  "1. {others}2. Why?\n{second}\n3. {others}"
+}
+
+// Returns the letters that each counted question may have, with a space between each two.
+fn possible(key: Str) -> Text {
+  reader.read_paper("{questions()}Answer Key\n{key}").questions
+    .map(asked => asked.possible_answers().map(place => "{letter(place)}").join(""))
+    .join(" ")
+}
+
+// Moves question 2's answer from C to B. In the key, # is Iron's letter and % is Glass's.
+fn expect_rewritten(key: Str) {
+  paper = "{questions()}Answer Key\n{key.replace("#", "C").replace("%", "B")}"
+  before = reader.read_paper(paper).questions
+  expect before.size == 3
+  var after = copy before
+  expect before[1].can_move_answer(1)
+  if before[1].can_move_answer(1) { after[1] = before[1].with_answer_at(1) }
+  expect writer.rewrite(paper, before, after)
+    == "{questions("(A) Wood\n(B) Iron\n(C) Glass")}Answer Key\n"
+      + key.replace("#", "B").replace("%", "C")
+}
+
+fn expect_refused_at(key: Str, line: Str) {
+  paper = "{questions()}Answer Key\n{key}"
+  _ = reader.read_paper(paper) catch Problem(problem) {
+    expect paper[problem.at..].starts_with(line)
+    return
+  }
+
+  panic("the paper was accepted")
+}
+
+table Style | before: Str | after: Str | end: Str {
+  stop      | ""          | ". "       | ""
+  hyphen    | ""          | "-"        | ""
+  bare      | ""          | " "        | ""
+  prefixed  | "Q"         | ": ("      | ")"
+  bold      | "- **"      | ")** "     | "."
+}
+
+fn Style.entry(self, number: Int, answer: Str) -> Text { "{@before}{number}{@after}{answer}{@end}" }
+
+test "the lines under an entry are its solution, up to the next entry" {
+  style = each(Style.all)
+  solution = each(
+    "Explanation: Option # is right, and option % is wrong.",
+    "\nIt's a metal.\n\n% is wrong.\nHence (#).\n",
+    "  Iron has 26 electrons, unlike option %.",
+    "Answer: #\nA current of 2 A flows.",
+    "Solution: Vitamin C isn't option %.",
+  )
+
+  key = "{style.entry(1, "C")}\nOption B fails.\n{style.entry(2, "#")}\n{solution}\n"
+    + "{style.entry(3, "A")}\nOption C fails."
+  expect_rewritten(key.replace("\n", each("\n", "\r\n")))
+}
+
+test "a question may have a solution in each place" {
+  expect_rewritten("1. C\n2. #\nOption % fails.\n3. A\nSolutions\n2. (#) Option % is brittle.")
+}
+
+test "a solution in the key holds what one under \"Solutions\" would" {
+  (solution, letters) = each(
+    ("B gives 5.", "ABC AC ABC"),
+    ("Set B has no members", "ABC AC ABC"),
+    ("### Explanation\nB gives 5.", "ABC AC ABC"),
+    ("Its unit is the ampere, (A).", "ABC BC ABC"),
+    ("The third option fits.", "ABC C ABC"),
+    ("Option B of Q1 is similar.", "AC AC ABC"),
+    ("[fixed]", "ABC C ABC"),
+  )
+
+  expect possible("1. C\n2. C\n{solution}\n3. A") == letters
+  expect possible("1. C\n2. C\n3. A\nSolutions\n2. So.\n{solution}") == letters
+}
+
+test "a solution that may hold another question's entry keeps both as they are" {
+  key = "1-C, 2-C, 3-A\n2. C\nOption B fails. 3. A\n"
+  expect possible(key + each("", "Solutions\n3. So.")) == "ABC C A"
+}
+
+test "a solution in the key doesn't excuse one that's run together under \"Solutions\"" {
+  expect possible("1. C\n2. C\n3. A\nSo.\nSolutions\n2. (C)  3. (A)") == "ABC C A"
+}
+
+test "a heading ends a solution, and holds nothing back" {
+  heading = each("Section B", "## Physics", "---", "Batch C (Physics)", "PHYSICS SET-A", "Answers")
+  expect possible("1. C\n2. C\nOption A fails.\n{heading}\n3. A") == "ABC ABC ABC"
+  expect_refused_at("1. C\n2. C\n{heading}\nOption A fails.\n3. A", "Option A")
+}
+
+test "a remark under a line with several entries is refused" {
+  expect_refused_at("1. C\n2-C, 3-A\nExplanation: Option C is right.", "Explanation")
+}
+
+test "an entry that can't be read isn't taken for the solution above it" {
+  style = each(Style.all)
+  entry = style.entry(3, "A since B fails")
+  expect possible("{style.entry(2, "C")}\n{entry}") fails Problem { .. }
+}
+
+test "a solution that disagrees with its entry is refused" {
+  expect_refused_at("2. C\nAnswer: B", "B")
+}
