@@ -23,7 +23,7 @@ A paper is plain text or Markdown, in English and UTF-8. [examples/science.txt](
 - **Options** start with `(A)`, `A)` or `A.`, in either case. Those that share a line have a tab or two spaces between them. Indent an option's later lines.
 - **Answers** go under the question, as `Answer: C` or `Ans. (c)`, or after the questions under `Answer Key`, as `7. C` or `7-C, 8-A`.
 - **Solutions** go under the question, after its answer or `Solution:`, or after the questions under `Solutions`, numbered like the questions.
-- **A solution may also be in the key,** on the lines under an entry that's alone on its line, up to the next entry or heading. A question may have one in each place. Under a line with several entries, a remark that may speak of an option gets the paper refused.
+- **A solution may also be in the key,** on the lines under an entry that's alone on its line, up to the next entry or heading. It may start on the entry's own line, after a letter in brackets (`2. (C) Iron conducts`) or a hyphen with a space on each side (`2. C - Iron conducts`). A question may have one in each place. Under a line with several entries, a remark that may speak of an option gets the paper refused.
 
 A question that has no options or no single answer letter is listed, left alone and not counted.
 

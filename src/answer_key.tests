@@ -64,6 +64,36 @@ test "the lines under an entry are its solution, up to the next entry" {
   expect_rewritten(key.replace("\n", each("\n", "\r\n")))
 }
 
+test "so is the text after a bracketed letter or a spaced hyphen" {
+  style = each(Style.all)
+  (answer, gap) = each(("(#)", " "), ("**[#]**", ": "), ("(#)", " - "), ("#", " - "))
+  solution = each(
+    "Iron conducts",
+    "Iron has 26 electrons - unlike option %.",
+    "% is wrong.\nHence (#).",
+    "A wire of it - or a rod - conducts.\n\nOption % doesn't.",
+  )
+
+  entry = style.entry(2, if style is :prefixed { "#" } else { answer })
+  expect_rewritten("{style.entry(1, "C")} - It's blue.\n{entry}{gap}{solution}\n3. A")
+}
+
+test "an entry with no single letter may be explained too" {
+  entry = each("2. (A) and (C) both conduct", "2. A, C - both conduct", "2. 42 - that's 6 times 7")
+  expect possible("1. C\n{entry}\nOption B fails.\n3. A") == "ABC ABC"
+}
+
+test "a line that's only entries means what it did" {
+  expect_rewritten(each("1. (C) 2. (#) 3. (A)", "1 - C - 2 - # - 3 - A", "1 (C) 2 (#)\n3. (A)"))
+  expect possible(each("1. (C) 3. (A)\n2. (A) (C)", "1. (C) 3. (A)\n2. A - C")) == "ABC ABC"
+  expect possible(each("1. (C) 2. bonus 3. (A)", "1. (A) (C) 2. B\n3. A")) == "ABC ABC"
+}
+
+test "other text on an entry's line is still refused" {
+  line = each("2. C Iron conducts", "2. C -Iron", "2. C- Iron", "2. (C) 3. (A) Red is warm")
+  expect possible("1. C\n{line}") fails Problem { .. }
+}
+
 test "a question may have a solution in each place" {
   expect_rewritten("1. C\n2. #\nOption % fails.\n3. A\nSolutions\n2. (#) Option % is brittle.")
 }

@@ -27,8 +27,12 @@ fn key_answer(words: [Token]) -> Answer {
   if rest.is_empty() and mention_of(words[0]) is some(mention) { :letter(mention) } else { :other }
 }
 
+fn key_words(line: Excerpt) -> List<Token> {
+  line.words().filter(word => not word.is_one_of("q question option ans answer"))
+}
+
 pub fn read_key_line(line: Excerpt) -> List<KeyEntry> {
-  words = line.words().filter(word => not word.is_one_of("q question option ans answer"))
+  words = key_words(line)
   var entries = List<KeyEntry>(), at = 0
   is_heading = words.first() is some(first)
     and (first.is_one_of("section part")
@@ -48,6 +52,28 @@ pub fn read_key_line(line: Excerpt) -> List<KeyEntry> {
   }
 
   entries
+}
+
+pub data ExplainedEntry { entry: KeyEntry, solution: Excerpt }
+
+// Reads a line such as "2. (C) Iron conducts" or "2. C - Iron conducts".
+pub fn read_explained_entry(line: Excerpt) -> ExplainedEntry? {
+  [first, answer, ..] = key_words(line) else return none
+  number = try question_number(first)
+  tokens = line.tokens()
+  at = tokens.partition_point(token => token.at < answer.at)
+  if tokens[at - 1..] is [opener, _, closer, ..]
+      and opener.is_one_of("( [")
+      and closer.is_one_of(") ]")
+      and leading_answer(line.from(opener.at)) is some(given) {
+    entry = KeyEntry { number, at: first.at, answer: given }
+    return ExplainedEntry { entry, solution: line.from(closer.end()) }
+  }
+
+  (head, rest) = line.from(answer.at).text().cut_text(" - ")
+  solution = line.tail(try rest)
+  entries = read_key_line(line.until(answer.at + head.size)) catch _ { [] }
+  if entries is [entry] { ExplainedEntry { entry, solution } } else { none }
 }
 
 // Returns what follows the marker, if the line starts with one such as "Answer:" or "Sol.".

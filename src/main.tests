@@ -350,6 +350,13 @@ test "an explanation under an entry in the key is rewritten" with scenarios {
   )
 }
 
+test "so is one on the entry's own line" with scenarios {
+  expect_key_rewritten(
+    "1. C - The sky is blue.\n2. (C) Iron has free electrons, unlike option B.\n3. A",
+    "1. C - The sky is blue.\n2. (B) Iron has free electrons, unlike option C.\n3. A",
+  )
+}
+
 test "one under several entries is refused, with its line" with scenarios {
   text = paper_with_key(iron_at_c, "1-C, 2-C, 3-A\nExplanation: Option C is right.")
   with_paper(text, () => {
