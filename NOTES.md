@@ -1,7 +1,7 @@
 # Notes
 
 ## Open questions about the spec
-There are none.
+- **Should working in the key still count as an entry?** A line such as "3 moles react" or "= 20 m/s" has always been read as giving question 3 or 20 an answer that isn't a letter. The ticket for explanations keeps what accepted lines mean, so that question is listed as not counted, and the letters in the explanation stay in place. The alternative is to take the line only as working when the key also gives that question a letter, which would free both questions. Starting the line with a word avoids it.
 
 ## Rules that must always hold
 1. Every question keeps the same options, and the same correct answer in substance.
@@ -60,6 +60,7 @@ SPEC.md is a brief that leaves these out. The owner has accepted them.
 - In directions, a list of all the options, as in "four options (A), (B), (C) and (D)", holds nothing back. A lettered list of codes, as in "(a) if both are true", holds back every option, and the report gives the line of its first code.
 - A heading in the key is a Markdown heading or rule, or a title with "Section", "Part", "Set", "Batch" or "Code". "### Explanation" isn't one. Any other title, such as "Physics", counts as part of the solution above it.
 - A line of the key that's numbered like the entry above it, and isn't indented, is an entry. If it can't be read, the paper is refused.
+- A quantity such as "5 A" in a solution in the key is never rewritten, unless it's the key's only entry for question 5, or the key is itself written like "4 C". If question 5's answer is A, that answer stays, and so do the solution's letters.
 - If a solution may hold another question's, as in "1. (C)  2. (C)" or "2, 3. Option C fits", neither question moves. Nor does a question whose solution seems to hold a question that wasn't found, such as one after "OR".
 - If a question's text names another question, the letters in that text stay in place in both.
 - A paper is refused, with a line number, if its answers disagree, if it answers a question or names an answer that isn't there, if it seems to have a key or solutions under no known heading, or if a heading or a remark in the key may speak of an option. A title such as "Set B" doesn't.

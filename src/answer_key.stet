@@ -1,6 +1,7 @@
 // Reads the answer key, with the solutions that are written in it.
 import ./answers { ExplainedEntry, KeyEntry }
 import ./excerpt { Excerpt }
+import ./letters { Place }
 import ./outline { Entry }
 import ./parts
 
@@ -8,14 +9,18 @@ pub data Key {
   entries: List<KeyEntry> = [],
   solutions: List<Entry> = [],  // Each entry that's alone on its line has one, which may be blank.
   remarks: List<Excerpt> = [],  // These are the other lines, such as headings.
+  // These questions have a solution that may run into another's entry, so it can't be rewritten.
+  doubtful: Set<Int> = Set(),
+  // Each is like the "5 A" in a solution, which may be a current or question 5's answer.
+  held: List<(Int, Place)> = [],
 }
 
 // Recognizes "Section B: Physics" and "CHEMISTRY (SET A)", but not "Set C has no members".
 fn is_title(line: Excerpt) -> Bool {
   tokens = line.tokens()
   at = tokens.find_where(token => token.is_one_of("section part set batch code")) else return false
-  tokens[tokens.size - 1].text != "."
-    and not tokens.first_items(at + 3).any(token => token.text[0] is 'a'..='z' | '=')
+  opening = tokens.first_items(at + 3).filter(token => token.text != "answers")
+  tokens[tokens.size - 1].text != "." and not opening.any(token => token.text[0] is 'a'..='z' | '=')
 }
 
 // "### Explanation" belongs to the entry above it.
@@ -24,15 +29,26 @@ fn is_heading(line: Excerpt) -> Bool {
     and answers.after_solution_marker(line) is none
 }
 
-// Returns how the text sets its first number, such as "q#." for "Q7. C" and "#" for "7 C".
-fn numbering(text: Excerpt) -> Text? {
+// How a line sets its first number. "Q.7) C" has the lead "q." and the mark ")".
+data Numbering { lead: Text, mark: Text, is_before_letter: Bool }
+
+fn numbering(text: Excerpt) -> Numbering? {
   tokens = text.tokens().filter(token => not token.is_one_of(", ; |"))
   at = try tokens.find_where(token => answers.question_number(token) is not none)
-  lead = tokens[..at].map(token => token.lower).join("")
   prefix = if tokens[at].lower.starts_with("q") { "q" } else { "" }
-  next = try tokens.get(at + 1)
-  if next.is_word and answers.mention_of(next) is none { return none }
-  "{lead}{prefix}#{if next.is_word { "" } else { next.text }}"
+  next = try tokens[at + 1..].first_where(token => not token.is_one_of("( ["))
+  Numbering {
+    lead: tokens[..at].map(token => token.lower).join("") + prefix,
+    mark: if next.is_word { "" } else { next.text },
+    is_before_letter: answers.mention_of(next) is not none,
+  }
+}
+
+fn is_indented(text: Excerpt, above: Excerpt) -> Bool { text.indent() > max(above.indent(), 1) }
+
+// Returns whether the entry's number is set off as in "7. C" or "7 (C)", unlike that in "7 N".
+fn is_marked(text: Excerpt, entry: KeyEntry) -> Bool {
+  text.from(entry.at).tokens().get(1) is some(mark) and mark.is_one_of(". : - – — ( ) [ ] |")
 }
 
 // A line of the key, in each way that it can be read.
@@ -44,51 +60,144 @@ data Line {
 
 fn Line.new(text: Excerpt) -> Line {
   listed = answers.read_key_line(text) catch _ { [] }
-  explained = if listed.is_empty() { answers.read_explained_entry(text) } else { none }
+  explained = if listed.size == 1 { none } else { answers.read_explained_entry(text) }
   Line { text, listed, explained }
 }
 
-// Text that's numbered like the entry `above` is an entry even if it can't be read, unless it's
-// indented. It's refused, since its answer would be left behind.
-fn is_numbered_like(text: Excerpt, above: Excerpt) -> Bool {
-  text.indent() <= max(above.indent(), 1)
-    and numbering(text) is some(style)
-    and style == numbering(above)
+fn Line.first_entry(self) -> KeyEntry? { @explained?.entry else @listed.first() }
+
+// A bare number isn't enough, unless a letter follows it or the line reads as entries.
+fn Line.is_numbered_like(self, above: Line) -> Bool {
+  (some(own), some(other)) = (numbering(@text), numbering(above.text)) else return false
+  own.lead == other.lead
+    and own.mark == other.mark
+    and (not own.mark.is_empty() or own.is_before_letter or @first_entry() is not none)
 }
 
-// Returns whether the entry's number is set off as in "7. C" or "7 (C)", unlike that in "7 N".
-fn is_marked(text: Excerpt, entry: KeyEntry) -> Bool {
-  text.from(entry.at).tokens().get(1) is some(mark) and mark.is_one_of(". : - – — ( ) [ ] |")
+fn Line.comes_before(self, entry: KeyEntry) -> Bool {
+  @first_entry() is some(own) and own.number < entry.number
 }
 
-fn Line.has_entry(self, above: Excerpt) -> Bool {
-  not @listed.is_empty()
-    or is_numbered_like(@text, above)
-    or @explained is some(explained) and is_marked(@text, explained.entry)
+// What the whole key seems to say. It tells an entry from working that only reads like one, such as
+// "5 N" or "3 moles react". An answer that isn't a letter is none.
+data Survey { questions: Set<Int>, answers: Map<Int, List<Place?>> }
+
+fn Survey.new(lines: [Line], questions: Set<Int>) -> Survey {
+  var survey = Survey { questions, answers: Map() }
+  for line in lines {
+    entries = if line.listed.is_empty() and line.explained is some(explained) {
+      [explained.entry]
+    } else {
+      line.listed
+    }
+
+    for entry in entries {
+      place = if entry.answer is :letter(mention) { some(mention.place) } else { none }
+      survey.answers.get_or_insert(entry.number, []).push(place)
+    }
+  }
+
+  survey
 }
 
-fn Key.add_entries(edit self, entries: [KeyEntry], questions: Set<Int>) {
-  if entries.first_where(entry => not questions.has(entry.number)) is some(entry) {
+fn Survey.has_questions(self, entries: [KeyEntry]) -> Bool {
+  entries.all(entry => @questions.has(entry.number))
+}
+
+// Returns whether the line lists a letter that's an answer, and not a unit as in "5 N".
+fn Survey.lists_answer(self, line: Line, above: Line) -> Bool {
+  lettered = line.listed.filter(entry => entry.answer is :letter(_))
+  first = lettered.first() else return false
+  lettered.any(entry => is_marked(line.text, entry))
+    or above.comes_before(first) and line.is_numbered_like(above)
+    or @has_questions(lettered) and (lettered.size > 1 or @answers[first.number].size == 1)
+}
+
+// Returns whether the line is like "7 A, C", for questions that have no other entry.
+fn Survey.lists_several_letters(self, line: Line) -> Bool {
+  not line.listed.is_empty()
+    and @has_questions(line.listed)
+    and line.listed.all(entry => @answers[entry.number].size == 1)
+    and line.text.words().all(word => {
+      answers.question_number(word) is not none or answers.mention_of(word) is not none
+    })
+}
+
+// Returns whether text that follows the entry `above` starts another, and isn't its solution. One
+// that can't be read is then refused, since its answer would be left behind.
+fn Survey.starts_entry(self, line: Line, above: Line) -> Bool {
+  if @lists_answer(line, above) or @lists_several_letters(line) { return true }
+  if is_indented(line.text, above.text) { return false }
+  first = line.first_entry() else return line.is_numbered_like(above)
+
+  // A step such as "1. Find the mass" reads like an entry, but is out of order or answered already.
+  is_working = match first.answer {
+    :letter(_) => line.explained is none
+    :other => not above.comes_before(first)
+      or @answers.get(first.number) is some(given) and given.any(place => place is not none)
+  }
+
+  not is_working
+    and (line.is_numbered_like(above)
+      or above.comes_before(first) and is_marked(line.text, first) and @questions.has(first.number))
+}
+
+fn Key.add_entries(edit self, entries: [KeyEntry], survey: Survey) {
+  if entries.first_where(entry => not survey.questions.has(entry.number)) is some(entry) {
     fail outline.no_such_question(entry.at, entry.number)
   }
 
   @entries.extend(entries)
 }
 
+// Adds text to the last solution. If it also reads as entries, both readings have to stay true.
+fn Key.add_working(edit self, line: Line, survey: Survey) {
+  edit solution = @solutions[@solutions.size - 1]
+  solution.text.end = line.text.end
+  if line.listed.is_empty() or not survey.has_questions(line.listed) { return }
+
+  if line.listed.all(entry => entry.answer is :other) {
+    @doubtful.add(solution.number)
+    @entries.extend(line.listed)
+  }
+
+  for entry in line.listed {
+    :letter(mention) = entry.answer else continue
+    given = survey.answers[entry.number]
+    may_be_answer = given.count(place => place == mention.place) > 1
+    if may_be_answer { @held.push((entry.number, mention.place)) }
+    if may_be_answer or given.has(none) { @doubtful.add(solution.number) }
+  }
+}
+
+// Returns the text after the line's first entry, if that's its solution and not more entries.
+fn Survey.own_solution(self, line: Line) -> Line? {
+  explained = try line.explained
+  if line.listed.first() is some(first)
+      and first != explained.entry
+      and @has_questions(line.listed) {
+    return none  // Its answer runs on, as in "1. (A) (C) 2. B".
+  }
+
+  listed = line.listed.filter(entry => entry.at >= explained.solution.start)
+  rest = Line { ..Line(explained.solution.trim()), listed }
+  if @starts_entry(rest, line) { none } else { rest }
+}
+
 // Adds a line that's no part of the solution above it. Returns whether it starts one.
-fn Key.add_line(edit self, line: Line, questions: Set<Int>) -> Bool {
+fn Key.add_line(edit self, line: Line, survey: Survey) -> Bool {
   from line
 
-  if line.explained is some(explained)
-      and not is_numbered_like(explained.solution.trim(), line.text) {
-    @add_entries([explained.entry], questions)
+  if line.explained is some(explained) and survey.own_solution(line) is some(rest) {
+    @add_entries([explained.entry], survey)
     @solutions.push(Entry { number: explained.entry.number, text: explained.solution })
+    @add_working(rest, survey)
     return true
   }
 
   // Reading it again gives the reason if it has to be refused.
   listed = if line.listed.is_empty() { answers.read_key_line(line.text) } else { line.listed }
-  @add_entries(listed, questions)
+  @add_entries(listed, survey)
   if listed.is_empty() { @remarks.push(line.text) }
   [entry] = listed else return false
   @solutions.push(Entry { number: entry.number, text: line.text.from(line.text.end) })
@@ -97,16 +206,18 @@ fn Key.add_line(edit self, line: Line, questions: Set<Int>) -> Bool {
 
 // `keys` has the lines under each heading such as "Answer Key".
 pub fn read(keys: [List<Excerpt>], questions: Set<Int>) -> Key {
+  sections = keys.map(texts => texts.map(text => Line(text)))
+  survey = Survey(sections.flatten(), questions)
   var key = Key {}
-  for lines in keys.map(texts => texts.map(text => Line(text))) {
-    var above: Excerpt? = none
-    for line in lines {
-      if above is some(entry_line)
-          and not line.has_entry(entry_line)
+  for lines in sections {
+    var above: Size? = none
+    for at, line in lines {
+      if above is some(entry)
+          and not survey.starts_entry(line, lines[entry])
           and not is_heading(line.text) {
-        key.solutions[key.solutions.size - 1].text.end = line.text.end
+        key.add_working(line, survey)
       } else {
-        above = if key.add_line(line, questions) { line.text } else { none }
+        above = if key.add_line(line, survey) { at } else { none }
       }
     }
   }

@@ -90,7 +90,8 @@ test "a line that's only entries means what it did" {
 }
 
 test "other text on an entry's line is still refused" {
-  line = each("2. C Iron conducts", "2. C -Iron", "2. C- Iron", "2. (C) 3. (A) Red is warm")
+  line =
+    each("2. C Iron conducts", "2. C -Iron", "2. C- Iron", "2. (C) 3. (A) Red", "2. (C) 3) (A) Red")
   expect possible("1. C\n{line}") fails Problem { .. }
 }
 
@@ -123,7 +124,15 @@ test "a solution in the key doesn't excuse one that's run together under \"Solut
 }
 
 test "a heading ends a solution, and holds nothing back" {
-  heading = each("Section B", "## Physics", "---", "Batch C (Physics)", "PHYSICS SET-A", "Answers")
+  heading = each(
+    "Section B",
+    "## Physics",
+    "---",
+    "Batch C (Physics)",
+    "PHYSICS SET-A",
+    "Part A answers",
+    "Answers",
+  )
   expect possible("1. C\n2. C\nOption A fails.\n{heading}\n3. A") == "ABC ABC ABC"
   expect_refused_at("1. C\n2. C\n{heading}\nOption A fails.\n3. A", "Option A")
 }
@@ -140,4 +149,116 @@ test "an entry that can't be read isn't taken for the solution above it" {
 
 test "a solution that disagrees with its entry is refused" {
   expect_refused_at("2. C\nAnswer: B", "B")
+}
+
+test "working that starts with a number is part of the solution" {
+  working = each("12 V", "20 m/s, as in option #", "2 × 3 = 6", "= 5.", "3 N", "25 °C", "7-fold")
+  entry = each("2. #\n", "2. (#) ", "2. # - ", "2. #\nSo\n  ")
+  expect_rewritten("1. C\n{entry}{working}\nOption % fails.\n3. A")
+}
+
+test "a quantity doesn't take the rest of a solution to a question that isn't counted" {
+  expect possible(each("1. 42\n2. C\n1 N\nB gives 5.", "1 A\n2 C\n1 N\n1. So B fails.")) == "AC"
+}
+
+test "nor is a solution rewritten past what may be another question's entry" {
+  expect possible("1 A - 3 moles react.\n2. C\n3 A\nOption B fails.") == "ABC AC"
+}
+
+test "an explained entry in another style is never rewritten as the solution above it" {
+  expect possible("1 (C)\n2 C - Option B fails.\n3 (A)") == "ABC ABC ABC"
+  expect possible("1. C\n2 C - Option B fails.\n3. A\n2-butene fits.") == "C ABC"
+}
+
+test "a quantity that may be its question's answer keeps that answer in place" {
+  expect possible("1. C\n{each("2. C\n= 3 A", "2. (C) 3 A")}\n3. A") == "ABC ABC A"
+  expect possible("1. C\n2. (C) 3 A\n3. B") == "ABC ABC ABC"
+}
+
+test "working that also reads as an entry is still one, and keeps its letters in place" {
+  working = each("\n3 moles react, so option B fails.", " 3 moles react.\nOption B fails.")
+  expect possible("1. C\n2. (C){working}\n3. A") == "ABC AC"
+  steps = "#1. Find the hue.\n#2. So option B fails.".replace("#", each("", "  "))
+  expect possible("1. C\n2. C\n3. A\n{steps}") == "AC"
+}
+
+test "an entry with no single letter holds nothing back in the question above it" {
+  style = each(Style.all)
+  entry = style.entry(2, each("bonus", "42", "A, C"))
+  expect possible("{style.entry(1, "C")}\n{each(entry, "2 bonus", "    2) 42", "Q.2 A, C")}\n3. A")
+    == "ABC ABC"
+}
+
+test "an entry that's written unlike the one above is still an entry" {
+  entry = each("2 #", "    2. #", "Q2) #", "| 2 | # |", "2=#", "2 - # - Iron conducts")
+  expect_rewritten("1. C\n{entry}\nOption % fails.\n3. A")
+  expect_rewritten(each("1. C\n2. #\n3. A\n1 C 2 # 3 A", "1. C\n2. #\n3. A\n2-#"))
+  expect possible("1. C\n{each("2. bonus", "Q2) A, C", "2. 42")}\nOption B fails.\n3. A")
+    == "ABC ABC"
+  expect_refused_at("1. C\n{each("4. A", "4) A", "4. (A) Red")}", "4")
+}
+
+// Lines of a solution, with # for the letter of one of its question's options.
+table Working | text: Str {
+  cited       | "Option # fails."
+  verdict     | "# is wrong, as 2 A flows."
+  unclear     | "Salt # melts."
+  blank       | ""
+  marker      | "Explanation:"
+  title       | "Physics"
+  count       | "3 moles react, so option # fails."
+  speed       | "= 2 m/s"
+  current     | "= 2 A"
+  force       | "1 N"
+  step        | "1. So option # fails."
+  later_step  | "  3. Option # fails."
+  name        | "2-butene fits, unlike option #."
+}
+
+type Layout = below | after_bracket | after_hyphen
+
+data Explained { answer: u8, named: u8, layout: Layout, working: List<Working> }
+
+// Prints three questions, having traded option `to` of the one at `moved` with its answer.
+fn explained_paper(all: [Explained], style: Style, moved: Int, to: Int) -> Text {
+  var text = "", key = "Answer Key\n"
+  for at, one in all {
+    var order = [0, 1, 2]
+    if at == moved { order.swap(Int(one.answer % 3), to) }
+    text.add("{at + 1}. Why?\n")
+    for place, was in order {
+      text.add("({letter(place)}) {["Red", "Tan", "Blue"][was]}\n")
+    }
+
+    answer = "{letter(order[Int(one.answer % 3)])}"
+    key.add(match one.layout {
+      :below => "{style.entry(at + 1, answer)}\n"
+      :after_bracket => "{style.before}{at + 1}{style.after.trim_suffix("(")}({answer}) "
+      :after_hyphen => "{style.entry(at + 1, answer)} - "
+    })
+
+    solution = one.working.first_items(3).map(line => line.text).join("\n")
+    key.add("{solution.replace("#", "{letter(order[Int(one.named % 3)])}")}\n")
+  }
+
+  text + key
+}
+
+test "whatever a key's solutions say, a move changes just the letters that name its options" (
+  first: Explained,
+  second: Explained,
+  third: Explained,
+  style: Style,
+) {
+  all = [first, second, third]
+  paper = explained_paper(all, style, 0, Int(first.answer % 3))
+  before = reader.read_paper(paper).questions catch _ { return }  // A refusal changes nothing.
+  for at, asked in before {
+    for to in asked.possible_answers() {
+      var after = copy before
+      after[at] = asked.with_answer_at(to)
+      expect writer.rewrite(paper, before, after)
+        == explained_paper(all, style, asked.number - 1, to)
+    }
+  }
 }

@@ -37,8 +37,9 @@ data Dossier {
   has_mixed_solution: Bool = false,  // Its solution may have run together with other text.
 }
 
-// Adds a solution that has its question's number, in the key or under "Solutions".
-fn Dossier.add_solution(edit self, text: Excerpt) {
+// Adds a solution that has its question's number, in the key or under "Solutions". One that's
+// doubtful is kept as an aside, whose letters stay in place.
+fn Dossier.add_solution(edit self, text: Excerpt, is_doubtful: Bool) {
   from text
 
   if text.is_blank() { return }
@@ -46,7 +47,8 @@ fn Dossier.add_solution(edit self, text: Excerpt) {
   divided = parts.divide(text, :solution)
   for part in divided.parts {
     // No question follows a numbered solution, so there's nothing for directions to be about.
-    @parts.push(if part.role is :directions { Part { ..part, role: :aside } } else { part })
+    is_aside = part.role is :directions or is_doubtful
+    @parts.push(if is_aside { Part { ..part, role: :aside } } else { part })
   }
 
   @answers.extend(divided.answers)
@@ -72,10 +74,15 @@ fn gather(found: Outline, key: Key) -> Map<Int, Dossier> {
 
   share_briefings(found.preamble, edit dossiers)
   for entry in key.entries { dossiers[entry.number].answers.push(entry.answer) }
-  for entry in key.solutions + found.solutions {
+  for (number, place) in key.held { dossiers[number].shared_places.push(place) }
+  for entry in key.solutions {
+    dossiers[entry.number].add_solution(entry.text, key.doubtful.has(entry.number))
+  }
+
+  for entry in found.solutions {
     at = entry.text.start
     edit dossier = dossiers.get(entry.number) else fail no_such_question(at, entry.number)
-    dossier.add_solution(entry.text)
+    dossier.add_solution(entry.text, is_doubtful: false)
   }
 
   if found.solutions.is_empty() and found.questions.last() is some(last) {
@@ -85,8 +92,8 @@ fn gather(found: Outline, key: Key) -> Map<Int, Dossier> {
   }
 
   share_letters(edit dossiers)
-  mark_mixed_solutions(key.solutions, edit dossiers)
-  mark_mixed_solutions(found.solutions, edit dossiers)
+  mark_mixed_solutions(key.solutions, key.doubtful, edit dossiers)
+  mark_mixed_solutions(found.solutions, Set(), edit dossiers)
   dossiers
 }
 
@@ -145,14 +152,15 @@ fn share_letters(edit dossiers: Map<Int, Dossier>) {
   for (number, places) in shared { dossiers[number].shared_places.extend(places) }
 }
 
-// A solution may hold a later question's, if that has none of its own among these `solutions`.
-fn mark_mixed_solutions(solutions: [Entry], edit dossiers: Map<Int, Dossier>) {
+// A solution may hold a later question's, if that has none of its own among these `solutions`. The
+// `doubtful` ones are never rewritten, so their own questions needn't stay.
+fn mark_mixed_solutions(solutions: [Entry], doubtful: Set<Int>, edit dossiers: Map<Int, Dossier>) {
   all_numbers = dossiers.keys()
   solved = Set.of(solutions.map(entry => entry.number))
   for entry in solutions {
     for number in links.line_numbers(entry.text) + links.buried_numbers(entry.text, all_numbers) {
       if number > entry.number and dossiers.has(number) and not solved.has(number) {
-        dossiers[entry.number].has_mixed_solution = true
+        if not doubtful.has(entry.number) { dossiers[entry.number].has_mixed_solution = true }
         dossiers[number].has_mixed_solution = true
       }
     }
