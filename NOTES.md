@@ -63,4 +63,4 @@ SPEC.md is a brief that leaves these out. The owner has accepted them.
 - A quantity such as "5 A" in a solution in the key is never rewritten, unless it's the key's only entry for question 5, or the key is itself written like "4 C". If question 5's answer is A, that answer stays, and so do the solution's letters.
 - If a solution may hold another question's, as in "1. (C)  2. (C)" or "2, 3. Option C fits", neither question moves. Nor does a question whose solution seems to hold a question that wasn't found, such as one after "OR".
 - If a question's text names another question, the letters in that text stay in place in both.
-- A paper is refused, with a line number, if its answers disagree, if it answers a question or names an answer that isn't there, if it seems to have a key or solutions under no known heading, or if a heading or a remark in the key may speak of an option. A title such as "Set B" doesn't.
+- A paper is refused, with a line number, if its answers disagree, if it answers a question or names an answer that isn't there, if it seems to have a key or solutions under no known heading, or if a heading, or a remark in the key that's no part of a solution, may speak of an option. A title such as "Set B" doesn't.

@@ -75,7 +75,7 @@ Reading the paper is only tested, so the proofs start from the questions as they
 - The new text is read back. It has to have the same questions, with the intended options and answers. Each letter in an option or a solution has to mean the intended option, or else keep that option in place. Otherwise the paper is refused. This uses the same reader, so it can't see a letter that's missed both times.
 
 **Only tested**
-- Finding the questions, options, answers, directions and `[fixed]` marks, the ascending numbers, the options like "None of the above", and the letters that mean options. [src/wordings.tests](src/wordings.tests) tries the last three on hand-written phrases and invented words, which don't come from the reader's word lists.
+- Finding the questions, options, answers, solutions, directions and `[fixed]` marks, the ascending numbers, the options like "None of the above", and the letters that mean options. [src/wordings.tests](src/wordings.tests) tries the last three on hand-written phrases and invented words, which don't come from the reader's word lists.
 - Listing each question's answer and its number of options, which is what the balance is judged from.
 - That the search balances a paper. It may miss a balanced key that exists. It's tested against trying every key on short papers, and on long ones with a balanced key planted in them.
 - The command's options, its report and its exit code, and that no paper makes it crash.

@@ -51,3 +51,13 @@ paper 20000 > large.txt
 expect_exit 0 "$PROGRAM" large.txt
 [ "$(grep -c '^[0-9]*\. C$' large.txt)" = 5001 ]
 [ "$(grep -c 'option C is right' large.txt)" = 5001 ]
+
+# The same paper with its solutions in the key, in each of the three ways.
+paper 20000 | sed '/^Answer Key$/q' > explained.txt
+awk 'BEGIN {
+  split("C\n|(C) |C - ", ways, "|")
+  for (n = 1; n <= 20000; n++) printf "%d. %sA prism shows that option C is right.\n", n, ways[n % 3 + 1]
+}' >> explained.txt
+expect_exit 0 "$PROGRAM" explained.txt
+[ "$(grep -cE '^[0-9]+\. \(?C' explained.txt)" = 5001 ]
+[ "$(grep -c 'option C is right' explained.txt)" = 5001 ]
