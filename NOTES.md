@@ -1,7 +1,7 @@
 # Notes
 
 ## Open questions about the spec
-- **Should working in the key still count as an entry?** A line such as "3 moles react" or "= 20 m/s" has always been read as giving question 3 or 20 an answer that isn't a letter. The ticket for explanations keeps what accepted lines mean, so that question is listed as not counted, and the letters in the explanation stay in place. The alternative is to take the line only as working when the key also gives that question a letter, which would free both questions. Starting the line with a word avoids it.
+- **Should working in the key still count as an entry?** A line such as "3 moles react", "= 20 m/s" or a step "3. Add them", even an indented one, has always been read as giving question 3 or 20 an answer that isn't a letter. The ticket for explanations keeps what accepted lines mean, so that question is listed as not counted, and the letters in the explanation stay in place. The alternative is to take the line only as working when the key also gives that question a letter, which would free both questions. Starting the line with a word avoids it.
 
 ## Rules that must always hold
 1. Every question keeps the same options, and the same correct answer in substance.

@@ -46,7 +46,7 @@ All of this is judged from the wording, which can fool it, so look over the ques
 - It shuffles two numerals beside another option ("I, II, It varies"), and numerals whose wording differs ("Class I, Type II, Class III").
 - It takes "Class-1-lever" for a chemical's name, and lets it move. It takes the digits in "2-butene" and "Buta-1,3-diene" for numbers, which may hold their options.
 - An example that's worded any other way still holds its option ("E.g. fill circle C"), and so may one that an abbreviation or a line break seems to cut short. A real direction that's worded like an example holds nothing ("For example, darken (D) in a tie").
-- In the key, working that starts with a question's number ("3 moles react", "2. (C) 20 m/s") is also read as an entry, so that question isn't counted. A step such as "1. (B) is wrong" is read as question 1's entry unless it's indented.
+- In the key, working that starts with a question's number ("3 moles react", "3. Add them", "2. (C) 20 m/s") is also read as an entry, so that question isn't counted. A step such as "1. (B) is wrong" is taken for question 1's answer unless it's indented.
 - It misses a second key that has no question numbers and no heading.
 - It may take a symbol in brackets for an option if no full stop or comma follows it ("the ampere, (A) for short"), if no comma comes before it ("Its symbol is (A)."), or if it seems to start a list ("the ampere, (A), and (B) is wrong"). Write `$A$` there.
 
