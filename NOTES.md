@@ -1,15 +1,16 @@
 # Notes
 
 ## Open questions about the spec
-- **Should working in the key still count as an entry?** A line such as "3 moles react", "= 20 m/s" or a step "3. Add them", even an indented one, has always been read as giving question 3 or 20 an answer that isn't a letter. The ticket for explanations keeps what accepted lines mean, so that question is listed as not counted, and the letters in the explanation stay in place. The alternative is to take the line only as working when the key also gives that question a letter, which would free both questions. Starting the line with a word avoids it.
+None.
 
 ## Rules that must always hold
 1. Every question keeps the same options, and the same correct answer in substance.
 2. An option or a solution that mentions options still means the same ones, wherever in the paper it's written.
 3. Fixed questions never move.
 4. Ascending numbers stay in order, and "none of the above" stays last.
-5. A paper that's already within the balance limits stays untouched, and no paper ends up further from them.
+5. A paper that's already within the balance limits stays untouched, and no paper ends up further from them. With `--by-section`, that holds of each section instead, byte for byte.
 6. Nothing changes but the order of options and the letters that name them, and a paper is never left half written.
+7. An answer or a solution only ever changes with its own section's question.
 
 ## Settled decisions
 SPEC.md is a brief that leaves these out. The owner has accepted them.
@@ -27,6 +28,11 @@ SPEC.md is a brief that leaves these out. The owner has accepted them.
 - **"None of the light escapes"** isn't like "none of the above", since nothing in it points at the options. "None of the pairs is matched" and "All are metals" are. When in doubt an option stays.
 - **A read-only paper** isn't refused. Saving replaces the file and keeps its permissions, and a hard link to the paper keeps the old text.
 - **An explanation in the key** is that question's solution, and follows every rule for one under "Solutions". A question may have one in each place. Under a line with several entries, a remark that may speak of an option is refused.
+- **Working in the key** that reads as an answer with no letter in it, such as "= 20 m/s" or "3. Add them", is only working if the key also gives that question a letter.
+- **A section** starts at a heading such as "Section B: Physics" or "PART-II", unless that's inside a question or has no question of its own.
+- **Numbers may start again in each section.** Then the sections need different names, every question has to be in one, and the key and the solutions repeat the headings in order. A question number means that section's question, unless its text names another section or is above the first.
+- **`--fixed B:2`** fixes question 2 of section B. A plain number that several sections have is an error.
+- **`--by-section`** judges and balances each section as if it were a paper, and the limits on the whole paper don't apply. It refuses a paper with no sections, or with a question above the first.
 
 ## Other rules
 - A `[fixed]` on a line of its own between two questions fixes both, unless it touches the first and a blank line follows it. One in a heading or in directions doesn't fix the questions under them.
