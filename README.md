@@ -23,7 +23,7 @@ A paper is plain text or Markdown, in English and UTF-8. [examples/science.txt](
 - **Options** start with `(A)`, `A)` or `A.`, in either case. Those that share a line have a tab or two spaces between them. Indent an option's later lines.
 - **Answers** go under the question, as `Answer: C` or `Ans. (c)`, or after the questions under `Answer Key`, as `7. C` or `7-C, 8-A`.
 - **Solutions** go under the question, after its answer or `Solution:`, or after the questions under `Solutions`, numbered like the questions.
-- **A solution may also be in the key,** on the lines under an entry that's alone on its line, up to the next entry or heading. It may start on the entry's own line, after a letter in brackets (`2. (C) Iron conducts`) or a hyphen with a space on each side (`2. C - Iron conducts`). A question may have one in each place. Under a line with several entries, a remark that may speak of an option gets the paper refused.
+- **A solution may also be in the key,** on the lines under an entry that's alone on its line, up to the next entry or heading. It may start on the entry's own line, after a letter in brackets (`2. (C) Iron conducts`) or a hyphen with a space on each side (`2. C - Iron conducts`). A question may have one in each place. Working such as "= 20 m/s" or "3. Add them" is only working, if the key also gives question 20 or 3 a letter. Under a line with several entries, a remark that may speak of an option gets the paper refused.
 
 A question that has no options or no single answer letter is listed, left alone and not counted.
 
@@ -46,7 +46,7 @@ All of this is judged from the wording, which can fool it, so look over the ques
 - It shuffles two numerals beside another option ("I, II, It varies"), and numerals whose wording differs ("Class I, Type II, Class III").
 - It takes "Class-1-lever" for a chemical's name, and lets it move. It takes the digits in "2-butene" and "Buta-1,3-diene" for numbers, which may hold their options.
 - An example that's worded any other way still holds its option ("E.g. fill circle C"), and so may one that an abbreviation or a line break seems to cut short. A real direction that's worded like an example holds nothing ("For example, darken (D) in a tie").
-- In the key, working that starts with a question's number ("3 moles react", "3. Add them", "2. (C) 20 m/s") is also read as an entry, so that question isn't counted. A step such as "1. (B) is wrong" is taken for question 1's answer unless it's indented.
+- In the key, working that starts with a question's number is also read as an entry if it has an option's letter in it ("3. So option B fails"), or if the key gives that question no letter. That question then isn't counted. A step such as "1. (B) is wrong" is taken for question 1's answer unless it's indented.
 - It misses a second key that has no question numbers and no heading.
 - It may take a symbol in brackets for an option if no full stop or comma follows it ("the ampere, (A) for short"), if no comma comes before it ("Its symbol is (A)."), or if it seems to start a list ("the ampere, (A), and (B) is wrong"). Write `$A$` there.
 

@@ -4,6 +4,7 @@ import ./excerpt { Excerpt }
 import ./letters { Place }
 import ./outline { Entry }
 import ./parts
+import ./sightings
 
 pub data Key {
   entries: List<KeyEntry> = [],
@@ -13,6 +14,8 @@ pub data Key {
   doubtful: Set<Int> = Set(),
   // Each is like the "5 A" in a solution, which may be a current or question 5's answer.
   held: List<(Int, Place)> = [],
+  // These are the ends of the lines that read like entries, but are only working.
+  working_ends: Set<Size> = Set(),
 }
 
 // Recognizes "Section B: Physics" and "CHEMISTRY (SET A)", but not "Set C has no members".
@@ -80,9 +83,9 @@ fn Line.comes_before(self, entry: KeyEntry) -> Bool {
 
 // What the whole key seems to say. It tells an entry from working that only reads like one, such as
 // "5 N" or "3 moles react". An answer that isn't a letter is none.
-data Survey { questions: Set<Int>, answers: Map<Int, List<Place?>> }
+data Survey { questions: Map<Int, Int>, answers: Map<Int, List<Place?>> }
 
-fn Survey.new(lines: [Line], questions: Set<Int>) -> Survey {
+fn Survey.new(lines: [Line], questions: Map<Int, Int>) -> Survey {
   var survey = Survey { questions, answers: Map() }
   for line in lines {
     entries = if line.listed.is_empty() and line.explained is some(explained) {
@@ -150,23 +153,54 @@ fn Key.add_entries(edit self, entries: [KeyEntry], survey: Survey) {
   @entries.extend(entries)
 }
 
-// Adds text to the last solution. If it also reads as entries, both readings have to stay true.
-fn Key.add_working(edit self, line: Line, survey: Survey) {
+// A line in the solution to question `owner` that also reads as entries.
+data Lookalike { owner: Int, text: Excerpt, listed: List<KeyEntry> }
+
+// Adds text to the last solution.
+fn Key.add_working(edit self, line: Line, survey: Survey, edit lookalikes: List<Lookalike>) {
+  from line
+
   edit solution = @solutions[@solutions.size - 1]
   solution.text.end = line.text.end
   if line.listed.is_empty() or not survey.has_questions(line.listed) { return }
+  lookalikes.push(Lookalike { owner: solution.number, text: line.text, listed: copy line.listed })
+}
 
-  if line.listed.all(entry => entry.answer is :other) {
-    @doubtful.add(solution.number)
-    @entries.extend(line.listed)
+// Returns whether the entry at this position has an option's letter in it. "20 m/s" has none.
+fn Lookalike.has_letter(self, at: Size, option_count: Int) -> Bool {
+  end = @listed.get(at + 1)?.at else @text.end
+  not sightings.sightings(@text.from(@listed[at].at).until(end), option_count).is_empty()
+}
+
+// One with no letter in it is only working, if the key gives that question a letter. For the
+// others, both readings have to stay true.
+fn Key.settle(edit self, lookalikes: [Lookalike], survey: Survey) {
+  lettered = Set.of(@entries.filter(entry => entry.answer is :letter(_)).map(entry => entry.number))
+  var dismissed = Map<Int, Int>()
+  for line in lookalikes {
+    if line.listed.any(entry => entry.answer is :letter(_)) { continue }
+    var is_working = true
+    for at, entry in line.listed {
+      if lettered.has(entry.number) and not line.has_letter(at, survey.questions[entry.number]) {
+        dismissed.increment(entry.number)
+      } else {
+        @entries.push(entry)
+        is_working = false
+      }
+    }
+
+    if is_working { @working_ends.add(line.text.trim().end) } else { @doubtful.add(line.owner) }
   }
 
-  for entry in line.listed {
-    :letter(mention) = entry.answer else continue
-    given = survey.answers[entry.number]
-    may_be_answer = given.count(place => place == mention.place) > 1
-    if may_be_answer { @held.push((entry.number, mention.place)) }
-    if may_be_answer or given.has(none) { @doubtful.add(solution.number) }
+  for line in lookalikes {
+    for entry in line.listed {
+      :letter(mention) = entry.answer else continue
+      given = survey.answers[entry.number]
+      may_be_answer = given.count(place => place == mention.place) > 1
+      has_other = given.count(place => place is none) > (dismissed.get(entry.number) else 0)
+      if may_be_answer { @held.push((entry.number, mention.place)) }
+      if may_be_answer or has_other { @doubtful.add(line.owner) }
+    }
   }
 }
 
@@ -185,13 +219,13 @@ fn Survey.own_solution(self, line: Line) -> Line? {
 }
 
 // Adds a line that's no part of the solution above it. Returns whether it starts one.
-fn Key.add_line(edit self, line: Line, survey: Survey) -> Bool {
-  from line
+fn Key.add_line(edit self, line: Line, survey: Survey, edit lookalikes: List<Lookalike>) -> Bool {
+  from line, survey
 
   if line.explained is some(explained) and survey.own_solution(line) is some(rest) {
     @add_entries([explained.entry], survey)
     @solutions.push(Entry { number: explained.entry.number, text: explained.solution })
-    @add_working(rest, survey)
+    @add_working(rest, survey, edit lookalikes)
     return true
   }
 
@@ -204,23 +238,25 @@ fn Key.add_line(edit self, line: Line, survey: Survey) -> Bool {
   true
 }
 
-// `keys` has the lines under each heading such as "Answer Key".
-pub fn read(keys: [List<Excerpt>], questions: Set<Int>) -> Key {
-  sections = keys.map(texts => texts.map(text => Line(text)))
-  survey = Survey(sections.flatten(), questions)
-  var key = Key {}
-  for lines in sections {
+// `keys` has the lines under each heading such as "Answer Key". `questions` has the number of
+// options that each question has.
+pub fn read(keys: [List<Excerpt>], questions: Map<Int, Int>) -> Key {
+  blocks = keys.map(texts => texts.map(text => Line(text)))
+  survey = Survey(blocks.flatten(), questions)
+  var key = Key {}, lookalikes = List<Lookalike>()
+  for lines in blocks {
     var above: Size? = none
     for at, line in lines {
       if above is some(entry)
           and not survey.starts_entry(line, lines[entry])
           and not is_heading(line.text) {
-        key.add_working(line, survey)
+        key.add_working(line, survey, edit lookalikes)
       } else {
-        above = if key.add_line(line, survey) { at } else { none }
+        above = if key.add_line(line, survey, edit lookalikes) { at } else { none }
       }
     }
   }
 
+  key.settle(lookalikes, survey)
   key
 }

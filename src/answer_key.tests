@@ -175,11 +175,30 @@ test "a quantity that may be its question's answer keeps that answer in place" {
   expect possible("1. C\n2. (C) 3 A\n3. B") == "ABC ABC ABC"
 }
 
-test "working that also reads as an entry is still one, and keeps its letters in place" {
-  working = each("\n3 moles react, so option B fails.", " 3 moles react.\nOption B fails.")
-  expect possible("1. C\n2. (C){working}\n3. A") == "ABC AC"
+test "working with no letter in it is only working, if the key gives that question a letter" {
+  working =
+    each("= 3 m/s", "3. Add them", "  3. Add a mass", "1 mole gives 3 moles", "= 3 m/s\nSo\n= 3 N")
+  entry = each("2. #\n", "2. (#) ")
+  expect_rewritten("1. C\n{entry}{working}\nOption % fails.\n3. A")
+  expect_rewritten("1. C\n3. A\n{entry}{working}\nOption % fails.")
+}
+
+test "that letter may be on a line with several entries" {
+  expect_rewritten("1-C, 3-A\n2. #\n{each("= 3 m/s", "3. Add them")}\nOption % fails.")
+}
+
+test "working is still an entry if the key gives that question no letter" {
+  expect possible("1. C\n2. C\n= 3 kg\nOption B fails.{each("", "\nSolutions\n3. (A)")}")
+    == "ABC AC"
+  expect possible("1. C\n= 3 N\n2. C\n3. bonus\nOption B fails.") == "ABC AC"
+}
+
+test "so is working with a letter in it, which keeps its solution's letters in place" {
+  gap = each("\n", " ")
+  expect possible("1. C\n2. (C){gap}3 moles react, so option B fails.\n3. A") == "ABC AC"
+  expect possible("1. C\n2. C\n= 3 A, C\n3. A") == "ABC C"
   steps = "#1. Find the hue.\n#2. So option B fails.".replace("#", each("", "  "))
-  expect possible("1. C\n2. C\n3. A\n{steps}") == "AC"
+  expect possible("1. C\n2. C\n3. A\n{steps}") == "ABC AC"
 }
 
 test "an entry with no single letter holds nothing back in the question above it" {

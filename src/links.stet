@@ -112,9 +112,10 @@ pub fn places_spoken_of(part: Part, stem: Excerpt, answer_letters: [Mention]) ->
     .map(one => one.mention.place)
 }
 
-// Returns the numbers that start lines. One may head a solution that's numbered unlike the rest.
-pub fn line_numbers(text: Excerpt) -> List<Int> {
-  text.lines()[1..].filter_map(line => {
+// Returns the numbers that start lines. One may head a solution that's numbered unlike the rest,
+// unless its line ends at one of the `working_ends`.
+pub fn line_numbers(text: Excerpt, working_ends: Set<Size>) -> List<Int> {
+  text.lines()[1..].filter(line => not working_ends.has(line.trim().end)).filter_map(line => {
     line.words()
       .first_where(word => not word.is_one_of(question_words))?.lower
       .trim_prefix("q")
@@ -124,9 +125,10 @@ pub fn line_numbers(text: Excerpt) -> List<Int> {
 
 // Returns the numbers that may head a solution without opening an entry, as in "1. (C)  2. (C)" and
 // "2, 3. Option C fits". `numbers` has all the questions' numbers in order.
-pub fn buried_numbers(solution: Excerpt, numbers: [Int]) -> List<Int> {
+pub fn buried_numbers(solution: Excerpt, numbers: [Int], working_ends: Set<Size>) -> List<Int> {
   var buried = List<Int>()
   for index, line in solution.lines() {
+    if working_ends.has(line.trim().end) { continue }
     tokens = line.tokens()
     if index > 0 { buried.append(numbers_in(leading_ranges(tokens), numbers)) }
     for at in 1..tokens.size - 1 {

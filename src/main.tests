@@ -357,6 +357,13 @@ test "so is one on the entry's own line" with scenarios {
   )
 }
 
+test "working that reads like another question's answer holds nothing back" with scenarios {
+  expect_key_rewritten(
+    "1. C\n2. C\nv = u + at\n= 3 m/s\nHence (C).\n3. A",
+    "1. C\n2. B\nv = u + at\n= 3 m/s\nHence (B).\n3. A",
+  )
+}
+
 test "one under several entries is refused, with its line" with scenarios {
   text = paper_with_key(iron_at_c, "1-C, 2-C, 3-A\nExplanation: Option C is right.")
   with_paper(text, () => {

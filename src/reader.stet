@@ -29,6 +29,7 @@ pub data Paper { questions: List<Question>, omitted: List<Omitted> }
 data Dossier {
   number: Int,
   parts: List<Part>,
+  layout: Layout?,
   answers: List<Answer>,
   is_marked_above: Bool,
   opening_letters: List<Mention> = [],
@@ -55,7 +56,7 @@ fn Dossier.add_solution(edit self, text: Excerpt, is_doubtful: Bool) {
   if answers.opening_letter(text.lines()[0]) is some(mention) { @opening_letters.push(mention) }
 }
 
-fn gather(found: Outline, key: Key) -> Map<Int, Dossier> {
+fn open_dossiers(found: Outline) -> Map<Int, Dossier> {
   var dossiers = Map<Int, Dossier>()
   var above = found.preamble
   for entry in found.questions {
@@ -64,6 +65,7 @@ fn gather(found: Outline, key: Key) -> Map<Int, Dossier> {
     dossiers[number] = Dossier {
       number,
       parts: divided.parts,
+      layout: labels.find_options(divided.parts[0].text),
       answers: divided.answers,
       is_marked_above: marks.ends_with_mark(above),
       has_mixed_solution: links.hides_question(entry.text.from(divided.parts[0].text.end), number),
@@ -71,6 +73,12 @@ fn gather(found: Outline, key: Key) -> Map<Int, Dossier> {
 
     above = entry.text
   }
+
+  dossiers
+}
+
+fn gather(found: Outline, key: Key, edit dossiers: Map<Int, Dossier>) {
+  from found, key
 
   share_briefings(found.preamble, edit dossiers)
   for entry in key.entries { dossiers[entry.number].answers.push(entry.answer) }
@@ -86,15 +94,14 @@ fn gather(found: Outline, key: Key) -> Map<Int, Dossier> {
   }
 
   if found.solutions.is_empty() and found.questions.last() is some(last) {
-    body = dossiers[last.number].parts[0].text
-    tail = last.text.from(labels.find_options(body)?.after.start else body.end)
+    dossier = dossiers[last.number]
+    tail = last.text.from(dossier.layout?.after.start else dossier.parts[0].text.end)
     strays.check_for_unread_solutions(tail, dossiers.keys())
   }
 
   share_letters(edit dossiers)
-  mark_mixed_solutions(key.solutions, key.doubtful, edit dossiers)
-  mark_mixed_solutions(found.solutions, Set(), edit dossiers)
-  dossiers
+  mark_mixed_solutions(key.solutions, key, edit dossiers)
+  mark_mixed_solutions(found.solutions, Key {}, edit dossiers)
 }
 
 // Directions and passages are for the questions that they name, or else for those up to the next
@@ -153,23 +160,23 @@ fn share_letters(edit dossiers: Map<Int, Dossier>) {
 }
 
 // A solution may hold a later question's, if that has none of its own among these `solutions`. The
-// `doubtful` ones are never rewritten, so their own questions needn't stay.
-fn mark_mixed_solutions(solutions: [Entry], doubtful: Set<Int>, edit dossiers: Map<Int, Dossier>) {
+// key's doubtful ones are never rewritten, so their own questions needn't stay.
+fn mark_mixed_solutions(solutions: [Entry], key: Key, edit dossiers: Map<Int, Dossier>) {
   all_numbers = dossiers.keys()
   solved = Set.of(solutions.map(entry => entry.number))
   for entry in solutions {
-    for number in links.line_numbers(entry.text) + links.buried_numbers(entry.text, all_numbers) {
+    inside = links.line_numbers(entry.text, key.working_ends)
+      + links.buried_numbers(entry.text, all_numbers, key.working_ends)
+    for number in inside {
       if number > entry.number and dossiers.has(number) and not solved.has(number) {
-        if not doubtful.has(entry.number) { dossiers[entry.number].has_mixed_solution = true }
+        if not key.doubtful.has(entry.number) { dossiers[entry.number].has_mixed_solution = true }
         dossiers[number].has_mixed_solution = true
       }
     }
   }
 }
 
-fn Dossier.stem(self) -> Excerpt {
-  labels.find_options(@parts[0].text)?.stem else @parts[0].text
-}
+fn Dossier.stem(self) -> Excerpt { @layout?.stem else @parts[0].text }
 
 fn Dossier.stated_letters(self) -> List<Mention> {
   @answers.filter_map(answer => if answer is :letter(one) { some(one) } else { none })
@@ -297,9 +304,12 @@ fn Dossier.question(self, layout: Layout, answer_letters: [Mention]) -> Question
 pub fn read_paper(text: Str) -> Paper {
   var questions = List<Question>(), omitted = List<Omitted>()
   found = outline.outline(text)
-  key = answer_key.read(found.keys, Set.of(found.questions.map(entry => entry.number)))
-  for number, dossier in gather(found, key) {
-    layout = labels.find_options(dossier.parts[0].text) else {
+  var dossiers = open_dossiers(found)
+  option_counts = dossiers.map((number, dossier) => (number, dossier.layout?.options.size else 0))
+  key = answer_key.read(found.keys, Map.of_pairs(option_counts))
+  gather(found, key, edit dossiers)
+  for number, dossier in dossiers {
+    layout = dossier.layout else {
       omitted.push(Omitted { number, omission: :no_options })
       continue
     }
