@@ -12,7 +12,7 @@
 | `-n`, `--dry-run` | Shows the moves that a real run would make, and saves nothing |
 | `--max-run N` | Allows the same letter at most N times in a row (3 by default) |
 | `--tolerance N` | Allows a letter's count to be N away from its fair share (1 by default) |
-| `--fixed 3,7` | Keeps these questions as they are, as `[fixed]` in a question does |
+| `--fixed 3,7,B:2` | Keeps these questions as they are, as `[fixed]` in a question does. `B:2` is question 2 of section B |
 
 It exits with 0 if the paper ends up within the limits. It exits with 1 if it doesn't, after saving the closest arrangement that it found and listing the questions that held it back. It exits with 2 if the paper couldn't be read or saved. The report is printed after the save, so if it's lost, with code 101 or 141, the paper may have changed.
 

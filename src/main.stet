@@ -4,6 +4,7 @@ import io
 import system
 import ./balance
 import ./excerpt { Problem }
+import ./fixing { Fixed }
 import ./limits { Limits, RunLength, Tolerance }
 import ./report
 import ./revision { Refusal, Revision }
@@ -16,7 +17,7 @@ data Options {
   dry_run: Bool,             // show what would change, and save nothing
   max_run: RunLength = 3,    // the most answers in a row that may have the same letter
   tolerance: Tolerance = 1,  // how far a letter's count may be from its fair share
-  fixed: List<Text>,         // questions that mustn't move, such as 3,7
+  fixed: List<Text>,         // questions that mustn't move, such as 3,7 or B:2
 }
 
 Options is cli.Cli {
@@ -26,26 +27,31 @@ Options is cli.Cli {
 // The run stopped, for the reason in this message.
 data Failure { message: Text }
 
-fn fixed_numbers(lists: [Text]) -> List<Int> {
-  var numbers = List<Int>()
+fn fixed_questions(lists: [Text]) -> List<Fixed> {
+  var questions = List<Fixed>()
   for list in lists {
     for item in list.split(',') {
-      numbers.push(item.trim().to_int()
-        else fail Failure { message: "--fixed takes numbers, such as 3,7" })
+      questions.push(fixing.parse(item)
+        else fail Failure { message: "--fixed takes numbers, such as 3,7 or B:2" })
     }
   }
 
-  numbers
+  questions
 }
 
 fn explain(refusal: Refusal) -> Text {
   match refusal {
     :nothing_to_balance => "no question was found with a number, lettered options and an answer"
-    :unknown_fixed_question(number) => "--fixed names question {number}, which isn't in the paper"
+    :wrongly_fixed(:unknown_section(name)) =>
+      "--fixed names section {name}, which isn't in the paper"
+    :wrongly_fixed(:unknown_question(fixed)) => {
+      place = if fixed.section is some(name) { "section {name}" } else { "the paper" }
+      "--fixed names question {fixed.number}, which isn't in {place}"
+    }
   }
 }
 
-fn revise_bytes(contents: [u8], within: Limits, fixed: [Int]) -> Revision {
+fn revise_bytes(contents: [u8], within: Limits, fixed: [Fixed]) -> Revision {
   claim if succeeds {
     contents.utf8() is some(paper)
       and revision.revise(paper, within, fixed) returns revised
@@ -63,7 +69,7 @@ fn revise_bytes(contents: [u8], within: Limits, fixed: [Int]) -> Revision {
   }
 }
 
-fn revise_file(path: Path, within: Limits, fixed: [Int], is_dry_run: Bool) -> Revision {
+fn revise_file(path: Path, within: Limits, fixed: [Fixed], is_dry_run: Bool) -> Revision {
   claim if is_dry_run { io.update never called }
   claim if succeeds and not is_dry_run { io.update returned _ }
   claim io.update.calls.size <= 1
@@ -94,7 +100,7 @@ fn main() -> u8 {
   options = cli.read<Options>("balance-key") catch e { return cli.report(e) }
   within = Limits { max_run: options.max_run, tolerance: options.tolerance }
   path = options.paper.path()
-  revised = revise_file(path, within, fixed_numbers(options.fixed), options.dry_run) catch e {
+  revised = revise_file(path, within, fixed_questions(options.fixed), options.dry_run) catch e {
     return match e {
       Failure(failure) => io.report(2, "balance-key: {system.unquoted_line(failure.message)}")
       io.Error(error) => io.report(2, "balance-key: {error}")

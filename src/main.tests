@@ -94,7 +94,7 @@ test "mistakes are reported, and the paper stays as it was" with scenarios {
   text = paper_with("CCCCC")
   with_paper(text, () => {
     expect run_command("other") == refusal("\"other\": no such file or folder")
-    expect run_command("paper --fixed x") == refusal("--fixed takes numbers, such as 3,7")
+    expect run_command("paper --fixed x") == refusal("--fixed takes numbers, such as 3,7 or B:2")
     expect run_command("paper --fixed 9")
       == refusal("--fixed names question 9, which isn't in the paper")
     expect run_command("paper --max-run 0").exit_code == 2
@@ -371,6 +371,28 @@ test "one under several entries is refused, with its line" with scenarios {
       "line 21: this may speak of an option, but isn't part of any solution. "
         + "Put it under \"Solutions\", after its question's number"
     )
+    expect read_file("paper") == text
+  })
+}
+
+test "--fixed may name a question by its section" with scenarios {
+  text = "Section A\n\n" + paper_with("CCC").replace("3. Why", "\nPart ii: Optics\n\n3. Why")
+  with_paper(text, () => {
+    stdout = """
+      Before: A 0, B 0, C 3, D 0; longest run 3
+      Question 1 is held back: it's fixed
+      Question 2 is held back: it's fixed
+      Question 3 is held back: it's fixed
+      The paper is outside the limits, and no move was found that helps.
+
+      """
+    expect run_command("paper --fixed a:1,2 --fixed II:3") == CommandResult { exit_code: 1, stdout }
+    expect run_command("paper --fixed B:1")
+      == refusal("--fixed names section B, which isn't in the paper")
+    expect run_command("paper --fixed A:3")
+      == refusal("--fixed names question 3, which isn't in section A")
+    expect run_command("paper --fixed {each("A:", ":1", "A:1:1")}")
+      == refusal("--fixed takes numbers, such as 3,7 or B:2")
     expect read_file("paper") == text
   })
 }

@@ -179,7 +179,7 @@ const ordinals = """
   fourteenth fifteenth sixteenth seventeenth eighteenth nineteenth twentieth
   """
 
-fn roman_value(word: Str) -> Int? {
+pub fn roman_value(word: Str) -> Int? {
   var rest = word, value = 0
   for (part, worth) in roman_parts {
     while rest.strip_prefix(part) is some(shorter) {

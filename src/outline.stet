@@ -2,14 +2,19 @@
 import ./excerpt { Excerpt, Problem }
 import ./labels
 import ./letters { place_of }
+import ./parts
+import ./sections { Heading }
 import ./sheet_examples
 
 // A numbered question or solution. Its text starts after the number, and runs to the next one.
 pub data Entry { number: Int, text: Excerpt }
 
+// A question's entry. The first in each section has that section's heading, which is above it.
+pub data Asked { number: Int, text: Excerpt, heading: Heading? }
+
 pub data Outline {
   preamble: Excerpt,  // This is all that comes before the first question.
-  questions: List<Entry>,
+  questions: List<Asked>,
   keys: List<List<Excerpt>>,  // These are the lines under each heading that opens a key.
   solutions: List<Entry>,
   headings: List<Excerpt>,  // These open the key or the solutions, or come before the first one.
@@ -19,10 +24,10 @@ pub fn no_such_question(at: Size, number: Int) -> Problem {
   Problem { at, message: "the paper has no question {number}" }
 }
 
-table Section | noun: Str  | prefixes: Str {
-  questions   | "question" | "question ques que q"
-  key         | "answer"   | ""
-  solutions   | "solution" | "question ques que q solution soln sol answer ans"
+table Division | noun: Str  | prefixes: Str {
+  questions    | "question" | "question ques que q"
+  key          | "answer"   | ""
+  solutions    | "solution" | "question ques que q solution soln sol answer ans"
 }
 
 const decoration = ascii_set(" \t#*_")
@@ -35,7 +40,7 @@ const heading_words = """
   """
 
 // Recognizes headings such as "## Hints and Solutions" and "Answer Key for Test 4".
-fn section_opened_by(line: Excerpt) -> Section? {
+fn division_opened_by(line: Excerpt) -> Division? {
   tokens = line.tokens().filter(token => not token.is_one_of("# & / , = ["))
   start = try tokens.find_where(token => token.is_word)
   end = tokens[start..].find_where(token => not token.is_one_of(heading_words))
@@ -60,9 +65,9 @@ fn section_opened_by(line: Excerpt) -> Section? {
 // The start of an entry. It has a prefix if it's written like "Q7" and not like "7.".
 data Opening { entry: Entry, has_prefix: Bool, line: Excerpt }
 
-fn opening(line: Excerpt, section: Section) -> Opening? {
+fn opening(line: Excerpt, division: Division) -> Opening? {
   var text = line.text().trim_start_chars(decoration)
-  prefix = section.prefixes.words().first_where(word => text.lower_ascii().starts_with(word))
+  prefix = division.prefixes.words().first_where(word => text.lower_ascii().starts_with(word))
   if prefix is some(word) {
     text = text[word.size..].trim_start_chars(full_stop_or_space)
   }
@@ -83,37 +88,87 @@ fn opening(line: Excerpt, section: Section) -> Opening? {
 }
 
 // Numbered lists inside an entry are told apart by its prefix, or else by being indented.
-fn openings(lines: [Excerpt], section: Section) -> List<Opening> {
-  found = lines.filter_map(line => opening(line, section))
+fn openings(lines: [Excerpt], division: Division) -> List<Opening> {
+  found = lines.filter_map(line => opening(line, division))
   if found.any(each => each.has_prefix) { return found.filter(each => each.has_prefix) }
   margin = found.first()?.line.indent() else return []
   found.filter(each => each.line.indent() <= max(margin, 1))
 }
 
-fn entries(lines: [Excerpt], section: Section) -> List<Entry> {
-  starts = openings(lines, section)
+// Each entry's text runs to the next one.
+fn entries(lines: [Excerpt], division: Division) -> List<Opening> {
+  var found = openings(lines, division)
+  for at in 0..found.size {
+    found[at].entry.text.end = found.get(at + 1)?.line.start else lines[lines.size - 1].end
+  }
+
+  found
+}
+
+fn out_of_order(start: Opening, previous: Int, division: Division) -> Problem {
+  message = "{division.noun} {start.entry.number} comes after {division.noun} {previous}. "
+    + "Numbers have to rise through the paper, so indent any other numbered list"
+  Problem { at: start.line.start, message }
+}
+
+fn solutions_in(lines: [Excerpt]) -> List<Entry> {
   var found = List<Entry>()
-  for at, start in starts {
-    entry = start.entry
-    if found.last() is some(previous) and entry.number <= previous.number {
-      if section == :questions and are_instructions(found) {
-        found.clear()
-      } else {
-        message = "{section.noun} {entry.number} comes after {section.noun} {previous.number}. "
-          + "Numbers have to rise through the paper, so indent any other numbered list"
-        fail Problem { at: start.line.start, message }
-      }
+  for start in entries(lines, :solutions) {
+    if found.last() is some(previous) and start.entry.number <= previous.number {
+      fail out_of_order(start, previous.number, :solutions)
     }
 
-    end = starts.get(at + 1)?.line.start else lines[lines.size - 1].end
-    found.push(Entry { ..entry, text: entry.text.until(end) })
+    found.push(start.entry)
+  }
+
+  found
+}
+
+// Of several headings in a row, only the last has a question of its own.
+fn last_heading(lines: [Excerpt]) -> Heading? { lines.filter_map(sections.heading_on).last() }
+
+// Returns a question's last option, even if a line like a heading cuts its list in two.
+fn last_option(text: Excerpt) -> Excerpt? {
+  divided = parts.divide(text, :question).parts
+  end = divided.first_where(part => part.role is :solution | :directions)?.text.start else text.end
+  layout = try labels.find_options(text.until(end))
+  if labels.find_options(divided[0].text) is some(own) and own.stem.end != layout.stem.end {
+    return own.options.last()  // The list under the heading is another one.
+  }
+
+  layout.options.last()
+}
+
+// Returns the heading at the end of a question's text, for the section that follows it.
+fn heading_below(text: Excerpt) -> Heading? {
+  heading = try last_heading(text.lines()[1..])
+  if last_option(text) is some(option) and heading.line.start < option.end { return none }
+  heading
+}
+
+fn questions_in(lines: [Excerpt]) -> List<Asked> {
+  var found = List<Asked>()
+  for start in entries(lines, :questions) {
+    Entry { number, text } = start.entry
+    if found.last() is some(previous) and number <= previous.number {
+      if not are_instructions(found) { fail out_of_order(start, previous.number, :questions) }
+      found.clear()
+    }
+
+    heading = if found.last() is some(previous) {
+      heading_below(previous.text)
+    } else {
+      last_heading(lines[..lead_size(lines, text)])
+    }
+
+    found.push(Asked { number, text, heading })
   }
 
   found
 }
 
 // A numbered list that has no options and ends with a blank line isn't the questions.
-fn are_instructions(list: [Entry]) -> Bool {
+fn are_instructions(list: [Asked]) -> Bool {
   last_lines = list[list.size - 1].text.lines()
   last_lines.size > 2 and last_lines[last_lines.size - 2].is_blank() and list.all(entry => {
     sheet_examples.labels_outside(sheet_examples.find(entry.text), entry.text).is_empty()
@@ -127,9 +182,9 @@ fn has_letter(line: Excerpt) -> Bool {
 }
 
 // Counts the lines that come before the first entry.
-fn lead_size(lines: [Excerpt], found: [Entry]) -> Size {
-  first = found.first() else return lines.size
-  lines.count(line => line.end < first.text.start)
+fn lead_size(lines: [Excerpt], first_text: Excerpt?) -> Size {
+  first = first_text else return lines.size
+  lines.count(line => line.end < first.start)
 }
 
 // Solutions that weren't recognized would keep their old letters, so they're refused.
@@ -143,19 +198,19 @@ fn check_for_letters(lead: [Excerpt]) {
 pub fn outline(paper: Str) -> Outline {
   var question_lines = List<Excerpt>(), headings = List<Excerpt>()
   var keys = List<List<Excerpt>>(), solution_lists = List<List<Excerpt>>()
-  var section = Section.questions, has_seen_options = false
+  var division = Division.questions, has_seen_options = false
   for line in excerpt.whole(paper).lines() {
     // Before the first question, "Solutions" is the name of a chapter in chemistry.
-    if has_seen_options and section_opened_by(line) is some(next) {
+    if has_seen_options and division_opened_by(line) is some(next) {
       if next is :key { keys.push([]) }
       if next is :solutions { solution_lists.push([]) }
       headings.push(line)
-      section = next
+      division = next
       continue
     }
 
     if labels.opens_with_label(line) { has_seen_options = true }
-    match section {
+    match division {
       :questions => question_lines.push(line)
       :key => keys[keys.size - 1].push(line)
       :solutions => solution_lists[solution_lists.size - 1].push(line)
@@ -164,15 +219,15 @@ pub fn outline(paper: Str) -> Outline {
 
   var solutions = List<Entry>()
   for lines in solution_lists {
-    found = entries(lines, :solutions)
-    lead = lines[..lead_size(lines, found)]
+    found = solutions_in(lines)
+    lead = lines[..lead_size(lines, found.first()?.text)]
     check_for_letters(lead)
     headings.extend(lead)
     solutions.extend(found)
   }
 
-  questions = entries(question_lines, :questions)
-  first_line = question_lines.get(lead_size(question_lines, questions))
+  questions = questions_in(question_lines)
+  first_line = question_lines.get(lead_size(question_lines, questions.first()?.text))
   preamble = excerpt.whole(paper).until(first_line?.start else paper.size)
   Outline { preamble, questions, keys, solutions, headings }
 }

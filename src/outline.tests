@@ -59,3 +59,39 @@ test "solutions that are numbered in an unknown way are refused" {
   expect outline("1. Why?{options}Solutions\n[1] Option B.") fails Problem { at: 30, .. }
   expect outline("1. Why?{options}Solutions\nTest 3\nSection A\n1. So.").solutions.size == 1
 }
+
+// Returns each question's number, after the name of any section that it opens.
+fn shape(paper: Str) -> Text {
+  outline(paper).questions
+    .map(asked => "{asked.heading?.section.name else ""}{asked.number}")
+    .join(" ")
+}
+
+test "a section starts at its heading" {
+  gap = each("", "\n", "Answer: A\n", "Answer: A\nSo.\n\n")
+  below = each("", "\nMark (B) in a tie.\n\n", "\nDirections:\n(a) if both\n(b) if neither\n")
+  expect shape("Test\nSection A\n1. Why?{options}2. Why?{options}{gap}Section B\n{below}3. Why?")
+    == "A1 2 B3"
+}
+
+test "so does one under a question with no options" {
+  expect shape("1. How many?\n{each("", "Answer: 4\n")}Section B\n2. Why?{options}") == "1 B2"
+}
+
+test "a line between a question's number and its last option isn't a heading" {
+  asked = each(
+    " Part B{options}",
+    " Match them.\n\nPart A\nx\n\n## Part B\ny{options}",
+    " Why?\n(A) x\n\nPart B\n(B) y\n",
+    " Why?{options}\nPart B\n(C) z\n",
+    " Why?{options}    Part B\n",
+  )
+
+  expect shape("Section A\n1.{asked}2. Why?{options}") == "A1 2"
+}
+
+test "nor is one with no question of its own" {
+  expect shape(
+    "Part I\nSection A\n1. Why?{options}\nPart II\nSection B\n2. Why?{options}\nPart III"
+  ) == "A1 B2"
+}

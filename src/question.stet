@@ -26,6 +26,7 @@ pub data Option {
 
 pub data Question {
   number: Int,
+  section: Size? = none,  // This is its section's position among the paper's.
   options: List<Option>,
   answer: Place,
   answer_letters: List<Size> = [],  // These are the bytes at which the paper gives the answer.
@@ -91,6 +92,7 @@ pub spec fn is_same_option(before: Question, was: Option, after: Question, now: 
 // solution still stands for the same option.
 pub spec fn is_same_in_substance(before: Question, after: Question) -> Bool {
   after.number == before.number
+    and after.section == before.section
     and after.answer_letters == before.answer_letters
     and after.options.size == before.options.size
     and after.options[after.answer].text == before.options[before.answer].text

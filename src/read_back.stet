@@ -32,6 +32,7 @@ fn wording(text: Str, option: Option, letters: [Mention]) -> List<u8> {
 
 fn reads_as(paper: Str, wanted: Question, rewritten: Str, found: Question) -> Bool {
   is_same_question = found.number == wanted.number
+    and found.section == wanted.section
     and found.answer == wanted.answer
     and found.answer_letters == wanted.answer_letters
     and found.options.size == wanted.options.size

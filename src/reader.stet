@@ -13,6 +13,7 @@ import ./parts { Part }
 import ./positions { is_catch_all }
 import ./question { Mention, Option, Pin, Question, Span }
 import ./references
+import ./sections { Section }
 import ./strays
 
 // Why a question is left as it is, and isn't counted.
@@ -22,12 +23,13 @@ pub table Omission | explanation: Str {
   no_single_answer | "its answer isn't a single letter"
 }
 
-pub data Omitted { number: Int, omission: Omission }
-pub data Paper { questions: List<Question>, omitted: List<Omitted> }
+pub data Omitted { number: Int, section: Size?, omission: Omission }
+pub data Paper { questions: List<Question>, omitted: List<Omitted>, sections: List<Section> }
 
 // All that the paper says about one question. The first part is the question itself.
 data Dossier {
   number: Int,
+  section: Size?,
   parts: List<Part>,
   layout: Layout?,
   answers: List<Answer>,
@@ -58,12 +60,17 @@ fn Dossier.add_solution(edit self, text: Excerpt, is_doubtful: Bool) {
 
 fn open_dossiers(found: Outline) -> Map<Int, Dossier> {
   var dossiers = Map<Int, Dossier>()
-  var above = found.preamble
+  var above = found.preamble, section: Size? = none
   for entry in found.questions {
+    if entry.heading is not none {
+      section = if section is some(last) { last + 1 } else { 0 }
+    }
+
     divided = parts.divide(entry.text, :question)
     number = entry.number
     dossiers[number] = Dossier {
       number,
+      section,
       parts: divided.parts,
       layout: labels.find_options(divided.parts[0].text),
       answers: divided.answers,
@@ -293,6 +300,7 @@ fn Dossier.question(self, layout: Layout, answer_letters: [Mention]) -> Question
 
   Question {
     number: @number,
+    section: @section,
     options,
     answer: answer_letters[0].place,
     answer_letters: answer_letters.map(mention => mention.at),
@@ -309,19 +317,20 @@ pub fn read_paper(text: Str) -> Paper {
   key = answer_key.read(found.keys, Map.of_pairs(option_counts))
   gather(found, key, edit dossiers)
   for number, dossier in dossiers {
+    section = dossier.section
     layout = dossier.layout else {
-      omitted.push(Omitted { number, omission: :no_options })
+      omitted.push(Omitted { number, section, omission: :no_options })
       continue
     }
 
     if dossier.answers.has(:other) {
-      omitted.push(Omitted { number, omission: :no_single_answer })
+      omitted.push(Omitted { number, section, omission: :no_single_answer })
       continue
     }
 
     answer_letters = dossier.answer_letters(layout.options.size)
     if answer_letters.is_empty() {
-      omitted.push(Omitted { number, omission: :no_answer })
+      omitted.push(Omitted { number, section, omission: :no_answer })
     } else {
       questions.push(dossier.question(layout, answer_letters))
     }
@@ -329,5 +338,5 @@ pub fn read_paper(text: Str) -> Paper {
 
   strays.check_for_unread_key(text, questions)
   strays.check_for_unread_remarks(found.headings + key.remarks, questions)
-  Paper { questions, omitted }
+  Paper { questions, omitted, sections: found.questions.filter_map(each => each.heading?.section) }
 }

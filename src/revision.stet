@@ -1,19 +1,22 @@
 // Takes a paper from its old text to its new one, without touching any file.
 import ./balance { imbalance_of }
+import ./fixing { Fixed }
 import ./limits { Limits }
 import ./printing { is_rewritten, is_untouched }
 import ./question { Question, is_same_in_substance, keeps_order }
 import ./reader { Omitted }
+import ./sections { Section }
 import ./writer
 
 pub data Revision {
   before: List<Question>,
   after: List<Question>,
   omitted: List<Omitted>,
+  sections: List<Section>,
   text: Text,
 }
 
-pub type Refusal = nothing_to_balance | unknown_fixed_question(Int)
+pub type Refusal = nothing_to_balance | wrongly_fixed(fixing.Mistake)
 
 // The same paper always gets the same key, but two papers with the same old key don't.
 fn seed_of(text: Str) -> Int {
@@ -22,8 +25,12 @@ fn seed_of(text: Str) -> Int {
   seed
 }
 
-// `fixed` has the numbers of questions to treat as if they were marked fixed.
-pub fn revise(text: Str, within: Limits, fixed: [Int]) -> Revision {
+fn is_named(asked: Question, fixed: [Fixed], sections: [Section]) -> Bool {
+  fixed.any(one => one.names(sections, asked.section, asked.number))
+}
+
+// `fixed` has the questions to treat as if they were marked fixed.
+pub fn revise(text: Str, within: Limits, fixed: [Fixed]) -> Revision {
   claim if succeeds {
     result.after.size == result.before.size and every at, before in result.before {
       is_same_in_substance(before, result.after[at]) and keeps_order(before, result.after[at])
@@ -32,25 +39,28 @@ pub fn revise(text: Str, within: Limits, fixed: [Int]) -> Revision {
 
   claim if succeeds {
     every asked in result.before {
-      if fixed.has(asked.number) { asked.is_fixed }
+      if is_named(asked, fixed, result.sections) { asked.is_fixed }
     }
   }
 
   // The other claims are about the questions that the reader found, with nothing left out.
   claim if succeeds {
     reader.read_paper(text) returns found
+      and found.sections == result.sections
       and found.questions.size == result.before.size
       and every at, asked in found.questions {
-        result.before[at]
-          == Question { ..asked, is_fixed: asked.is_fixed or fixed.has(asked.number) }
+        result.before[at] == Question {
+          ..asked,
+          is_fixed: asked.is_fixed or is_named(asked, fixed, found.sections),
+        }
       }
   }
 
   // A paper that's within the limits isn't refused, once it has been read.
   claim if reader.read_paper(text) returns found
       and not found.questions.is_empty()
-      and (every number in fixed {
-        any asked in found.questions { asked.number == number }
+      and (every one in fixed {
+        any asked in found.questions { one.names(found.sections, asked.section, asked.number) }
       })
       and imbalance_of(found.questions, within).is_zero() {
     succeeds and result.text == text
@@ -77,14 +87,12 @@ pub fn revise(text: Str, within: Limits, fixed: [Int]) -> Revision {
 
   paper = reader.read_paper(text)
   if paper.questions.is_empty() { fail Refusal.nothing_to_balance }
-  for number in fixed {
-    is_known = paper.questions.any(asked => asked.number == number)
-      or paper.omitted.any(other => other.number == number)
-    if not is_known { fail Refusal.unknown_fixed_question(number) }
+  for one in fixed {
+    if one.mistake_in(paper) is some(mistake) { fail Refusal.wrongly_fixed(mistake) }
   }
 
   before = paper.questions.map(asked => {
-    Question { ..asked, is_fixed: asked.is_fixed or fixed.has(asked.number) }
+    Question { ..asked, is_fixed: asked.is_fixed or is_named(asked, fixed, paper.sections) }
   })
 
   // Fixing a question doesn't change the key. These steps make the proof much quicker.
@@ -92,5 +100,11 @@ pub fn revise(text: Str, within: Limits, fixed: [Int]) -> Revision {
   prove balance.option_counts(before) == balance.option_counts(paper.questions)
 
   after = balance.balance(before, within, seed_of(text))
-  Revision { text: writer.rewrite(text, before, after), before, after, omitted: paper.omitted }
+  Revision {
+    text: writer.rewrite(text, before, after),
+    before,
+    after,
+    omitted: paper.omitted,
+    sections: paper.sections,
+  }
 }
