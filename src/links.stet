@@ -6,6 +6,7 @@ import ./letters { Place, alphabet_size, place_of }
 import ./parts { Part }
 import ./positions
 import ./question { Mention }
+import ./roster { Id, Naming, Roster, numbers_in }
 import ./sheet_examples
 import ./sightings
 
@@ -34,26 +35,16 @@ fn leading_ranges(tokens: [Token]) -> List<(Int, Int)> {
   ranges
 }
 
-fn numbers_in(ranges: [(Int, Int)], numbers: [Int]) -> List<Int> {
-  var found = List<Int>()
-  for (low, high) in ranges {
-    from = numbers.partition_point(number => number < low)
-    found.extend(numbers[from..max(from, numbers.partition_point(number => number <= high))])
-  }
-
-  found
-}
-
-// Returns the questions that the tokens name by number. `numbers` has them all, in order.
-fn numbered_questions(tokens: [Token], numbers: [Int]) -> List<Int> {
-  var named = List<Int>()
+// Returns the ranges of questions that the tokens name by number.
+fn numbered_questions(tokens: [Token]) -> List<(Int, Int)> {
+  var named = List<(Int, Int)>()
   for at, token in tokens {
     // "Answer these questions. 1 mark each" names none.
     ends_sentence = token.lower == "questions" and tokens.get(at + 1)?.text == "."
     if token.lower.strip_prefix("q")?.to_int() is not none {
-      named.append(numbers_in(leading_ranges(tokens[at..]), numbers))
+      named.append(leading_ranges(tokens[at..]))
     } else if token.is_one_of(question_words) and not ends_sentence {
-      named.append(numbers_in(leading_ranges(tokens[at + 1..]), numbers))
+      named.append(leading_ranges(tokens[at + 1..]))
     }
   }
 
@@ -61,42 +52,35 @@ fn numbered_questions(tokens: [Token], numbers: [Int]) -> List<Int> {
 }
 
 // Returns the questions that a passage or some directions are for, if they say. One that's only
-// named in an example of filling in the sheet doesn't count.
-pub fn questions_covered(text: Excerpt, numbers: [Int]) -> List<Int> {
+// named in an example of filling in the sheet doesn't count. Above the first section, there's no
+// `home` series.
+pub fn questions_covered(text: Excerpt, home: Size?, roster: Roster) -> List<Id> {
   examples = sheet_examples.find(text)
   own_tokens = text.tokens().filter(token => not sheet_examples.cover(examples, token.at))
-  var covered = numbered_questions(own_tokens, numbers)
+  var ranges = numbered_questions(own_tokens)
   opener = text.lines()[0]
   if parts.opens_directions(opener) {
     tokens = opener.tokens().filter(token => not token.is_one_of("# ( for"))
-    covered.append(numbers_in(leading_ranges(tokens[1..]), numbers))
+    ranges.append(leading_ranges(tokens[1..]))
   }
 
-  covered
+  roster.find(Naming { ranges }, home)
 }
 
-// `own` is among the `numbers`.
-pub fn other_questions_named(text: Excerpt, own: Int, numbers: [Int]) -> List<Int> {
+pub fn other_questions_named(text: Excerpt, own: Id, roster: Roster) -> List<Id> {
   tokens = text.tokens()
-  position = numbers.partition_point(number => number < own)
-  var named = numbered_questions(tokens, numbers)
+  var naming = Naming { ranges: numbered_questions(tokens) }, steps = List<Int>()
   for at, token in tokens {
     if at == 0 or not token.is_one_of(question_words) { continue }
-    if tokens[at - 1].is_one_of("previous preceding last above earlier") and position > 0 {
-      named.push(numbers[position - 1])
-    }
-
-    if ordinals.words().list().find(tokens[at - 1].lower) is some(found)
-        and numbers.get(found / 2) is some(number) {
-      named.push(number)
-    }
-
-    if tokens[at - 1].is_one_of("next following") and numbers.get(position + 1) is some(next) {
-      named.push(next)
+    if tokens[at - 1].is_one_of("previous preceding last above earlier") { steps.push(-1) }
+    if tokens[at - 1].is_one_of("next following") { steps.push(1) }
+    if ordinals.words().list().find(tokens[at - 1].lower) is some(found) {
+      naming.positions.push(found / 2)
     }
   }
 
-  named.filter(number => number != own)
+  named = roster.find(naming, own.series) + steps.filter_map(step => roster.neighbor(own, step))
+  named.filter(id => id != own)
 }
 
 // Returns the places that this part may be speaking of, in whichever question it means.

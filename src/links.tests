@@ -5,7 +5,10 @@ import ./writer
 
 const options = "\n(A) x\n(B) y\n(C) z\n"
 
-fn named(text: Str) -> List<Int> { other_questions_named(whole(text), 5, [1, 2, 3, 5, 7]) }
+fn named(text: Str) -> List<Int> {
+  all = Roster { numbers: [[1, 2, 3, 5, 7]] }
+  other_questions_named(whole(text), Id { series: 0, number: 5 }, all).map(id => id.number)
+}
 
 // Returns the letters that each of two questions may have, when both are answered C.
 fn possible(solutions: Str, second_stem: Str = "Why?") -> Text {

@@ -12,11 +12,16 @@ pub data Entry { number: Int, text: Excerpt }
 // A question's entry. The first in each section has that section's heading, which is above it.
 pub data Asked { number: Int, text: Excerpt, heading: Heading? }
 
+// What follows the questions, for one series of them.
+pub data Sheet {
+  keys: List<List<Excerpt>> = [],  // These are its lines under each heading that opens a key.
+  solutions: List<Entry> = [],
+}
+
 pub data Outline {
   preamble: Excerpt,  // This is all that comes before the first question.
   questions: List<Asked>,
-  keys: List<List<Excerpt>>,  // These are the lines under each heading that opens a key.
-  solutions: List<Entry>,
+  sheets: List<Sheet>,
   headings: List<Excerpt>,  // These open the key or the solutions, or come before the first one.
 }
 
@@ -229,5 +234,5 @@ pub fn outline(paper: Str) -> Outline {
   questions = questions_in(question_lines)
   first_line = question_lines.get(lead_size(question_lines, questions.first()?.text))
   preamble = excerpt.whole(paper).until(first_line?.start else paper.size)
-  Outline { preamble, questions, keys, solutions, headings }
+  Outline { preamble, questions, sheets: [Sheet { keys, solutions }], headings }
 }

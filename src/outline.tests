@@ -5,15 +5,15 @@ fn numbers(paper: Str) -> List<Int> { outline(paper).questions.map(entry => entr
 test "a paper has questions, a key and solutions" {
   found = outline("Title\n1. Why?{options}\n## Answer Key\n1. A\nSOLUTIONS:\n1) Because.\nMore.")
   expect found.questions.map(entry => entry.text.text()) == [" Why?{options}"]
-  expect found.keys.flatten().map(line => line.text()) == ["1. A"]
-  expect found.solutions.map(entry => entry.text.text()) == [" Because.\nMore."]
+  expect found.sheets[0].keys.flatten().map(line => line.text()) == ["1. A"]
+  expect found.sheets[0].solutions.map(entry => entry.text.text()) == [" Because.\nMore."]
 }
 
 test "a heading may have a title" {
   key = each("ANSWER KEY (Set 2)", "Answer Key: Test 4", "Answers to Test 4", "== Key ==")
   solutions = each("Solutions - Test 4", "Hints & Solution", "**Worked solutions for Test 4**")
   found = outline("1. Why?{options}{key}\n1. A\n{solutions}\n1. So.")
-  expect found.keys.flatten().size == 1 and found.solutions.size == 1
+  expect found.sheets[0].keys.flatten().size == 1 and found.sheets[0].solutions.size == 1
 }
 
 test "a line under a question that starts like a heading isn't one" {
@@ -26,7 +26,7 @@ test "each way of numbering" {
   expect numbers("{start} Why?{options}") == [7]
   expect outline(
     "7. Why?{options}Solutions\n{each("Sol. 7", "Solution 7:", "Ans 7.")} So."
-  ).solutions.size == 1
+  ).sheets[0].solutions.size == 1
 }
 
 test "other numbers start nothing" {
@@ -57,7 +57,8 @@ test "numbers that don't rise are refused" {
 
 test "solutions that are numbered in an unknown way are refused" {
   expect outline("1. Why?{options}Solutions\n[1] Option B.") fails Problem { at: 30, .. }
-  expect outline("1. Why?{options}Solutions\nTest 3\nSection A\n1. So.").solutions.size == 1
+  expect outline("1. Why?{options}Solutions\nTest 3\nSection A\n1. So.").sheets[0].solutions.size
+    == 1
 }
 
 // Returns each question's number, after the name of any section that it opens.

@@ -8,11 +8,12 @@ import ./letters { Place, letter }
 import ./links
 import ./marks
 import ./numbers
-import ./outline { Entry, Outline, no_such_question }
+import ./outline { Entry, Outline, Sheet, no_such_question }
 import ./parts { Part }
 import ./positions { is_catch_all }
 import ./question { Mention, Option, Pin, Question, Span }
 import ./references
+import ./roster { Id, Roster }
 import ./sections { Section }
 import ./strays
 
@@ -58,8 +59,11 @@ fn Dossier.add_solution(edit self, text: Excerpt, is_doubtful: Bool) {
   if answers.opening_letter(text.lines()[0]) is some(mention) { @opening_letters.push(mention) }
 }
 
-fn open_dossiers(found: Outline) -> Map<Int, Dossier> {
-  var dossiers = Map<Int, Dossier>()
+// The dossiers of one series, by number.
+type Series = Map<Int, Dossier>
+
+fn open_dossiers(found: Outline) -> List<Series> {
+  var all: List<Series> = [Map()]
   var above = found.preamble, section: Size? = none
   for entry in found.questions {
     if entry.heading is not none {
@@ -68,7 +72,7 @@ fn open_dossiers(found: Outline) -> Map<Int, Dossier> {
 
     divided = parts.divide(entry.text, :question)
     number = entry.number
-    dossiers[number] = Dossier {
+    all[all.size - 1][number] = Dossier {
       number,
       section,
       parts: divided.parts,
@@ -81,48 +85,63 @@ fn open_dossiers(found: Outline) -> Map<Int, Dossier> {
     above = entry.text
   }
 
-  dossiers
+  all
 }
 
-fn gather(found: Outline, key: Key, edit dossiers: Map<Int, Dossier>) {
-  from found, key
+fn read_key(sheet: Sheet, dossiers: Series) -> Key {
+  from sheet
 
-  share_briefings(found.preamble, edit dossiers)
+  option_counts = dossiers.map((number, dossier) => (number, dossier.layout?.options.size else 0))
+  answer_key.read(sheet.keys, Map.of_pairs(option_counts))
+}
+
+fn add_answers(sheet: Sheet, key: Key, edit dossiers: Series) {
+  from sheet, key
+
   for entry in key.entries { dossiers[entry.number].answers.push(entry.answer) }
   for (number, place) in key.held { dossiers[number].shared_places.push(place) }
   for entry in key.solutions {
     dossiers[entry.number].add_solution(entry.text, key.doubtful.has(entry.number))
   }
 
-  for entry in found.solutions {
+  for entry in sheet.solutions {
     at = entry.text.start
     edit dossier = dossiers.get(entry.number) else fail no_such_question(at, entry.number)
     dossier.add_solution(entry.text, is_doubtful: false)
   }
 
-  if found.solutions.is_empty() and found.questions.last() is some(last) {
-    dossier = dossiers[last.number]
+  mark_mixed_solutions(key.solutions, key, edit dossiers)
+  mark_mixed_solutions(sheet.solutions, Key {}, edit dossiers)
+}
+
+fn gather(found: Outline, keys: [Key], edit all: List<Series>) {
+  from found, keys
+
+  roster = Roster { numbers: all.map(dossiers => dossiers.keys()) }
+  share_briefings(found, roster, edit all)
+  for series, sheet in found.sheets { add_answers(sheet, keys[series], edit all[series]) }
+
+  if found.sheets.all(sheet => sheet.solutions.is_empty())
+      and found.questions.last() is some(last) {
+    dossier = all[all.size - 1][last.number]
     tail = last.text.from(dossier.layout?.after.start else dossier.parts[0].text.end)
-    strays.check_for_unread_solutions(tail, dossiers.keys())
+    strays.check_for_unread_solutions(tail, roster.numbers)
   }
 
-  share_letters(edit dossiers)
-  mark_mixed_solutions(key.solutions, key, edit dossiers)
-  mark_mixed_solutions(found.solutions, Key {}, edit dossiers)
+  share_letters(roster, edit all)
 }
 
 // Directions and passages are for the questions that they name, or else for those up to the next
 // heading. At the top of the paper, all but the last of them are for the whole paper.
-fn share_briefings(preamble: Excerpt, edit dossiers: Map<Int, Dossier>) {
-  all_numbers = dossiers.keys()
-  var texts = parts.divide(preamble, :aside).parts.map(part => part.text)
+fn share_briefings(found: Outline, roster: Roster, edit all: List<Series>) {
+  var texts = parts.divide(found.preamble, :aside).parts.map(part => part.text)
   var general = List<Briefing>(), current = List<Briefing>()
-  for position, own in all_numbers {
+  for position, own in roster.ids() {
     if not texts.is_empty() { current.clear() }
     for at, text in texts {
       briefing = Briefing(text)
-      covered = links.questions_covered(text, all_numbers)
-      for number in covered { dossiers[number].briefings.push(briefing) }
+      covered = links.questions_covered(text, own.series, roster)
+      for id in covered { all[id.series][id.number].briefings.push(briefing) }
       if not covered.is_empty() { continue }
       if position == 0 and at + 1 < texts.size {
         general.push(briefing)
@@ -131,7 +150,7 @@ fn share_briefings(preamble: Excerpt, edit dossiers: Map<Int, Dossier>) {
       }
     }
 
-    edit dossier = dossiers[own]
+    edit dossier = all[own.series][own.number]
     dossier.briefings.extend(general)
     dossier.briefings.extend(current)
 
@@ -149,26 +168,26 @@ fn share_briefings(preamble: Excerpt, edit dossiers: Map<Int, Dossier>) {
 }
 
 // There's no telling which question a letter belongs to in text that names another one.
-fn share_letters(edit dossiers: Map<Int, Dossier>) {
-  all_numbers = dossiers.keys()
-  var shared = List<(Int, List<Place>)>()
-  for own, dossier in dossiers {
+fn share_letters(roster: Roster, edit all: List<Series>) {
+  var shared = List<(Id, List<Place>)>()
+  for own in roster.ids() {
+    dossier = all[own.series][own.number]
     var answer_letters = dossier.stated_letters()
     answer_letters.extend(dossier.opening_letters)
     for part in dossier.parts {
-      others = links.other_questions_named(part.text, own, all_numbers)
+      others = links.other_questions_named(part.text, own, roster)
       if others.is_empty() or part.role is :directions { continue }
       places = links.places_spoken_of(part, dossier.stem(), answer_letters)
-      for number in others + [own] { shared.push((number, places)) }
+      for id in others + [own] { shared.push((id, places)) }
     }
   }
 
-  for (number, places) in shared { dossiers[number].shared_places.extend(places) }
+  for (id, places) in shared { all[id.series][id.number].shared_places.extend(places) }
 }
 
 // A solution may hold a later question's, if that has none of its own among these `solutions`. The
 // key's doubtful ones are never rewritten, so their own questions needn't stay.
-fn mark_mixed_solutions(solutions: [Entry], key: Key, edit dossiers: Map<Int, Dossier>) {
+fn mark_mixed_solutions(solutions: [Entry], key: Key, edit dossiers: Series) {
   all_numbers = dossiers.keys()
   solved = Set.of(solutions.map(entry => entry.number))
   for entry in solutions {
@@ -309,34 +328,45 @@ fn Dossier.question(self, layout: Layout, answer_letters: [Mention]) -> Question
   }
 }
 
-pub fn read_paper(text: Str) -> Paper {
-  var questions = List<Question>(), omitted = List<Omitted>()
-  found = outline.outline(text)
-  var dossiers = open_dossiers(found)
-  option_counts = dossiers.map((number, dossier) => (number, dossier.layout?.options.size else 0))
-  key = answer_key.read(found.keys, Map.of_pairs(option_counts))
-  gather(found, key, edit dossiers)
-  for number, dossier in dossiers {
-    section = dossier.section
-    layout = dossier.layout else {
-      omitted.push(Omitted { number, section, omission: :no_options })
-      continue
-    }
-
-    if dossier.answers.has(:other) {
-      omitted.push(Omitted { number, section, omission: :no_single_answer })
-      continue
-    }
-
-    answer_letters = dossier.answer_letters(layout.options.size)
-    if answer_letters.is_empty() {
-      omitted.push(Omitted { number, section, omission: :no_answer })
-    } else {
-      questions.push(dossier.question(layout, answer_letters))
-    }
+// Adds the question to those that are counted, or to those that aren't.
+fn Paper.add(edit self, dossier: Dossier) {
+  (number, section) = (dossier.number, dossier.section)
+  layout = dossier.layout else {
+    @omitted.push(Omitted { number, section, omission: :no_options })
+    return
   }
 
-  strays.check_for_unread_key(text, questions)
-  strays.check_for_unread_remarks(found.headings + key.remarks, questions)
-  Paper { questions, omitted, sections: found.questions.filter_map(each => each.heading?.section) }
+  if dossier.answers.has(:other) {
+    @omitted.push(Omitted { number, section, omission: :no_single_answer })
+    return
+  }
+
+  answer_letters = dossier.answer_letters(layout.options.size)
+  if answer_letters.is_empty() {
+    @omitted.push(Omitted { number, section, omission: :no_answer })
+  } else {
+    @questions.push(dossier.question(layout, answer_letters))
+  }
+}
+
+pub fn read_paper(text: Str) -> Paper {
+  found = outline.outline(text)
+  var all = open_dossiers(found), keys = List<Key>()
+  for series, sheet in found.sheets { keys.push(read_key(sheet, all[series])) }
+  gather(found, keys, edit all)
+
+  var paper = Paper {
+    questions: [],
+    omitted: [],
+    sections: found.questions.filter_map(each => each.heading?.section),
+  }
+
+  for dossiers in all {
+    for _, dossier in dossiers { paper.add(dossier) }
+  }
+
+  strays.check_for_unread_key(text, paper.questions)
+  remarks = found.headings + keys.flat_map(key => key.remarks)
+  strays.check_for_unread_remarks(remarks, paper.questions)
+  paper
 }

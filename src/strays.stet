@@ -99,12 +99,14 @@ pub fn check_for_unread_remarks(lines: [Excerpt], questions: [Question]) {
 }
 
 // Solutions under an unknown heading would seem to be the rest of the last question. `tail` is what
-// follows that question's options.
-pub fn check_for_unread_solutions(tail: Excerpt, question_numbers: [Int]) {
+// follows that question's options, and `series` has the question numbers in each series.
+pub fn check_for_unread_solutions(tail: Excerpt, series: [List<Int>]) {
   listed = Set.of(links.line_numbers(tail, Set()))
-  count = question_numbers.count(number => listed.has(number))
-  if count >= 2 and 2 * count > question_numbers.size {
-    message = "what follows looks like numbered solutions. Put them under \"Solutions\""
-    fail Problem { at: tail.start, message }
+  for numbers in series {
+    count = numbers.count(number => listed.has(number))
+    if count >= 2 and 2 * count > numbers.size {
+      message = "what follows looks like numbered solutions. Put them under \"Solutions\""
+      fail Problem { at: tail.start, message }
+    }
   }
 }
