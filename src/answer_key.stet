@@ -83,10 +83,10 @@ fn Line.comes_before(self, entry: KeyEntry) -> Bool {
 
 // What the whole key seems to say. It tells an entry from working that only reads like one, such as
 // "5 N" or "3 moles react". An answer that isn't a letter is none.
-data Survey { questions: Map<Int, Int>, answers: Map<Int, List<Place?>> }
+data Survey { questions: Map<Int, Int>, is_section: Bool, answers: Map<Int, List<Place?>> }
 
-fn Survey.new(lines: [Line], questions: Map<Int, Int>) -> Survey {
-  var survey = Survey { questions, answers: Map() }
+fn Survey.new(lines: [Line], questions: Map<Int, Int>, is_section: Bool) -> Survey {
+  var survey = Survey { questions, is_section, answers: Map() }
   for line in lines {
     entries = if line.listed.is_empty() and line.explained is some(explained) {
       [explained.entry]
@@ -147,7 +147,7 @@ fn Survey.starts_entry(self, line: Line, above: Line) -> Bool {
 
 fn Key.add_entries(edit self, entries: [KeyEntry], survey: Survey) {
   if entries.first_where(entry => not survey.questions.has(entry.number)) is some(entry) {
-    fail outline.no_such_question(entry.at, entry.number)
+    fail outline.no_such_question(entry.at, entry.number, survey.is_section)
   }
 
   @entries.extend(entries)
@@ -239,10 +239,10 @@ fn Key.add_line(edit self, line: Line, survey: Survey, edit lookalikes: List<Loo
 }
 
 // `keys` has the lines under each heading such as "Answer Key". `questions` has the number of
-// options that each question has.
-pub fn read(keys: [List<Excerpt>], questions: Map<Int, Int>) -> Key {
+// options that each question has, in one section or in the whole paper.
+pub fn read(keys: [List<Excerpt>], questions: Map<Int, Int>, is_section: Bool) -> Key {
   blocks = keys.map(texts => texts.map(text => Line(text)))
-  survey = Survey(blocks.flatten(), questions)
+  survey = Survey(blocks.flatten(), questions, is_section)
   var key = Key {}, lookalikes = List<Lookalike>()
   for lines in blocks {
     var above: Size? = none

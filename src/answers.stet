@@ -76,6 +76,11 @@ pub fn read_explained_entry(line: Excerpt) -> ExplainedEntry? {
   if entries is [entry] { ExplainedEntry { entry, solution } } else { none }
 }
 
+pub fn is_key_entry(line: Excerpt) -> Bool {
+  listed = read_key_line(line) catch _ { [] }
+  not listed.is_empty() or read_explained_entry(line) is not none
+}
+
 // Returns what follows the marker, if the line starts with one such as "Answer:" or "Sol.".
 fn after_marker(line: Excerpt, markers: Str) -> Excerpt? {
   tokens = line.tokens().filter(token => token.text != "#")

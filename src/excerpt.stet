@@ -6,6 +6,8 @@ pub data Excerpt { paper: Str, start: Size, end: Size } where start <= end <= pa
 // Something at byte `at` that keeps the paper from being read safely.
 pub data Problem { at: Size, message: Text }
 
+pub fn line_number(paper: Str, at: Size) -> Int { paper[..at].count("\n") + 1 }
+
 const byte_order_mark = "\u{feff}"
 
 pub fn whole(paper: Str) -> Excerpt {

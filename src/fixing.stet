@@ -19,12 +19,25 @@ pub fn Fixed.names(self, sections: [Section], section: Size?, number: Int) -> Bo
   section is some(at) and sections.get(at) is some(found) and found.name == name
 }
 
-pub type Mistake = unknown_section(Text) | unknown_question(Fixed)
+pub type Mistake =
+  | unknown_section(Text)
+  | unknown_question(Fixed)
+  | ambiguous(Int, Text)  // Several sections have this number, and this is the first one's name.
 
 pub fn Fixed.mistake_in(self, paper: Paper) -> Mistake? {
-  is_known = paper.questions.any(asked => @names(paper.sections, asked.section, asked.number))
-    or paper.omitted.any(other => @names(paper.sections, other.section, other.number))
-  if is_known { return none }
+  claim (result is none)
+    == (paper.questions.count(asked => @names(paper.sections, asked.section, asked.number))
+        + paper.omitted.count(other => @names(paper.sections, other.section, other.number))
+      == 1)
+
+  counted = paper.questions.filter(asked => @names(paper.sections, asked.section, asked.number))
+  omitted = paper.omitted.filter(other => @names(paper.sections, other.section, other.number))
+  found = counted.map(asked => asked.section) + omitted.map(other => other.section)
+  if found.size == 1 { return none }
+  if found.filter_map(section => section).min() is some(first) {
+    return :ambiguous(@number, paper.sections[first].name)
+  }
+
   if @section is some(name) and not paper.sections.any(section => section.name == name) {
     return :unknown_section(name)
   }

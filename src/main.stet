@@ -44,6 +44,7 @@ fn explain(refusal: Refusal) -> Text {
     :nothing_to_balance => "no question was found with a number, lettered options and an answer"
     :wrongly_fixed(:unknown_section(name)) =>
       "--fixed names section {name}, which isn't in the paper"
+    :wrongly_fixed(:ambiguous(number, first)) => "--fixed names question {number}, which several sections have. Say which, as in {first}:{number}"
     :wrongly_fixed(:unknown_question(fixed)) => {
       place = if fixed.section is some(name) { "section {name}" } else { "the paper" }
       "--fixed names question {fixed.number}, which isn't in {place}"
@@ -62,7 +63,7 @@ fn revise_bytes(contents: [u8], within: Limits, fixed: [Fixed]) -> Revision {
   revision.revise(text, within, fixed) catch e {
     fail Failure {
       message: match e {
-        Problem(problem) => "line {text[..problem.at].count("\n") + 1}: {problem.message}"
+        Problem(problem) => "line {excerpt.line_number(text, problem.at)}: {problem.message}"
         Refusal(refusal) => explain(refusal)
       },
     }

@@ -330,10 +330,14 @@ test "the report says where directions hold an option" with scenarios {
   )
 }
 
+fn unanswered(questions: [Str]) -> Text {
+  lines = paper_of(questions).lines().map(line => copy line)
+  "{lines.filter(line => not line.starts_with("Answer:")).join("\n")}\n"
+}
+
 // Three questions like those above, with their answers only in the key.
 fn paper_with_key(second: Str, key: Str) -> Text {
-  lines = paper_of([fixed_at_c, second, fixed_at_a]).lines().map(line => copy line)
-  "{lines.filter(line => not line.starts_with("Answer:")).join("\n")}\nAnswer Key\n{key}\n"
+  "{unanswered([fixed_at_c, second, fixed_at_a])}Answer Key\n{key}\n"
 }
 
 fn expect_key_rewritten(before: Str, after: Str) {
@@ -393,6 +397,61 @@ test "--fixed may name a question by its section" with scenarios {
       == refusal("--fixed names question 3, which isn't in section A")
     expect run_command("paper --fixed {each("A:", ":1", "A:1:1")}")
       == refusal("--fixed takes numbers, such as 3,7 or B:2")
+    expect read_file("paper") == text
+  })
+}
+
+// Two sections that each number from 1. Only `physics`, which opens the second, may move.
+fn art_and_physics(physics: Str, ending: Str) -> Text {
+  "Section A: Art\n\n{unanswered([fixed_at_a, fixed_at_c])}"
+    + "Section B: Physics\n\n{unanswered([physics, fixed_at_a])}{ending}"
+}
+
+fn key_and_solutions(right: Str, wrong: Str) -> Text {
+  "Answer Key\nSection A\n1. A\n2. C\nSection B\n1. {right}\n2. A\n\n"
+    + "Solutions\nSection A: Art\n1. Option A is right, and option C is wrong.\n\n"
+    + "Section B: Physics\n1. Option {right} is right, and option {wrong} is wrong.\n"
+}
+
+test "a paper whose numbers start again is balanced as a whole" with scenarios {
+  with_paper(art_and_physics(iron_at_c, key_and_solutions("C", "B")), () => {
+    stdout = """
+      Before: A 2, B 0, C 2, D 0; longest run 2
+      After:  A 2, B 1, C 1, D 0; longest run 1
+      Section B, question 1: C -> B
+      Reordered 1 question. The paper is now within the limits.
+
+      """
+    expect run_command("--max-run 1 paper") == CommandResult { stdout }
+    expect read_file("paper") == art_and_physics(iron_at_b, key_and_solutions("B", "C"))
+  })
+}
+
+test "--fixed has to say which section's question it means" with scenarios {
+  text = art_and_physics(iron_at_c, key_and_solutions("C", "B"))
+  with_paper(text, () => {
+    expect run_command("--fixed 2 paper")
+      == refusal("--fixed names question 2, which several sections have. Say which, as in A:2")
+    expect run_command("--max-run 1 --fixed b:1 paper").stdout
+      .contains("\nSection B, question 1 is held back: it's fixed\n")
+    expect read_file("paper") == text
+    expect run_command("--max-run 1 --fixed a:1 paper").exit_code == 0
+  })
+}
+
+test "a question that isn't counted is named by its section too" with scenarios {
+  with_paper("PART i\n1. How many?\n\nPART ii\n{paper_with("CA")}", () => {
+    expect run_command("--fixed 1 paper").stderr.ends_with("as in I:1\n")
+    expect run_command("--fixed 2,i:1 paper").stdout
+      .contains("\nPart I, question 1 isn't counted: no lettered options were found\n")
+  })
+}
+
+test "a key with no headings is refused when the numbers start again" with scenarios {
+  text = art_and_physics(iron_at_c, "Answer Key\n1. A\n2. C\n1. C\n2. A\n")
+  with_paper(text, () => {
+    expect run_command("--max-run 1 paper")
+      == refusal("line 30: this is under no section's heading, and the paper's numbers start again")
     expect read_file("paper") == text
   })
 }

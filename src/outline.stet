@@ -1,9 +1,11 @@
 // Divides a paper into its numbered questions, its answer key and its numbered solutions.
+import ./answers
+import ./blocks { Block }
 import ./excerpt { Excerpt, Problem }
 import ./labels
 import ./letters { place_of }
 import ./parts
-import ./sections { Heading }
+import ./sections { Heading, Section }
 import ./sheet_examples
 
 // A numbered question or solution. Its text starts after the number, and runs to the next one.
@@ -21,12 +23,17 @@ pub data Sheet {
 pub data Outline {
   preamble: Excerpt,  // This is all that comes before the first question.
   questions: List<Asked>,
+  sections: List<Section>,
+  starts_again: Bool,  // Some section's numbers do, so each section is a series of its own.
   sheets: List<Sheet>,
   headings: List<Excerpt>,  // These open the key or the solutions, or come before the first one.
 }
 
-pub fn no_such_question(at: Size, number: Int) -> Problem {
-  Problem { at, message: "the paper has no question {number}" }
+pub fn no_such_question(at: Size, number: Int, is_section: Bool) -> Problem {
+  Problem {
+    at,
+    message: "{if is_section { "this section" } else { "the paper" }} has no question {number}",
+  }
 }
 
 table Division | noun: Str  | prefixes: Str {
@@ -112,7 +119,7 @@ fn entries(lines: [Excerpt], division: Division) -> List<Opening> {
 
 fn out_of_order(start: Opening, previous: Int, division: Division) -> Problem {
   message = "{division.noun} {start.entry.number} comes after {division.noun} {previous}. "
-    + "Numbers have to rise through the paper, so indent any other numbered list"
+    + "Numbers have to rise through the paper or the section, so indent any other numbered list"
   Problem { at: start.line.start, message }
 }
 
@@ -144,40 +151,108 @@ fn last_option(text: Excerpt) -> Excerpt? {
   layout.options.last()
 }
 
-// Returns the heading at the end of a question's text, for the section that follows it.
-fn heading_below(text: Excerpt) -> Heading? {
+// Returns the heading at the end of a question's text, for the section that follows it. An indented
+// line may carry on the last option, unless the numbers start again after it.
+fn heading_below(text: Excerpt, starts_again: Bool) -> Heading? {
   heading = try last_heading(text.lines()[1..])
-  if last_option(text) is some(option) and heading.line.start < option.end { return none }
-  heading
+  option = last_option(text) else return heading
+  if heading.line.start < if starts_again { option.start } else { option.end } {
+    none
+  } else {
+    heading
+  }
+}
+
+// A numbered list that has no options, and ends with a blank line or a heading, isn't the
+// questions.
+fn are_instructions(list: [Asked], next: Heading?) -> Bool {
+  last_lines = list[list.size - 1].text.lines()
+  is_set_off =
+    next is not none or last_lines.size > 2 and last_lines[last_lines.size - 2].is_blank()
+  is_set_off and list.all(entry => {
+    sheet_examples.labels_outside(sheet_examples.find(entry.text), entry.text).is_empty()
+  })
+}
+
+// Returns whether a list with no options is a section all the same, like the `next` one. It isn't
+// under "Part A: Instructions", or under a list of contents, whose headings come again. `last_uses`
+// has the last byte at which each one does.
+fn is_section(list: [Asked], next: Heading?, last_uses: Map<Text, Size>) -> Bool {
+  list[0].heading is some(heading)
+    and next?.section.word == heading.section.word
+    and last_uses[heading.section.label()] == heading.line.start
+    and not heading.line.words().any(word => word.is_one_of("instructions directions"))
 }
 
 fn questions_in(lines: [Excerpt]) -> List<Asked> {
-  var found = List<Asked>()
+  last_uses =
+    Map.of(lines.filter_map(sections.heading_on), each => (each.section.label(), each.line.start))
+  var found = List<Asked>(), section_start = 0
   for start in entries(lines, :questions) {
     Entry { number, text } = start.entry
-    if found.last() is some(previous) and number <= previous.number {
-      if not are_instructions(found) { fail out_of_order(start, previous.number, :questions) }
-      found.clear()
+    if found.is_empty() {
+      found.push(Asked { number, text, heading: last_heading(lines[..lead_size(lines, text)]) })
+      continue
     }
 
-    heading = if found.last() is some(previous) {
-      heading_below(previous.text)
+    previous = found[found.size - 1].number
+    falls = number <= previous
+    var heading = heading_below(found[found.size - 1].text, falls)
+
+    // A section's instructions may interrupt the numbers, as in "45, 1, 2, 46".
+    resumes = found.get(section_start - 1)?.number == number - 1 and previous != number - 1
+    later = if heading is none and section_start > 0 {
+      found[section_start].heading
     } else {
-      last_heading(lines[..lead_size(lines, text)])
+      heading
     }
 
+    if falls and not is_section(found, later, last_uses) and are_instructions(found, heading) {
+      heading = heading else found.filter_map(each => each.heading).last()
+      found.clear()
+      section_start = 0
+    } else if heading is none
+        and (falls or resumes)
+        and section_start > 0
+        and are_instructions(found[section_start..], none) {
+      heading = found[section_start].heading
+      found.truncate(section_start)
+      found[section_start - 1].text.end = start.line.start
+    } else if heading is none and falls {
+      fail out_of_order(start, previous, :questions)
+    }
+
+    if heading is not none { section_start = found.size }
     found.push(Asked { number, text, heading })
   }
 
   found
 }
 
-// A numbered list that has no options and ends with a blank line isn't the questions.
-fn are_instructions(list: [Asked]) -> Bool {
-  last_lines = list[list.size - 1].text.lines()
-  last_lines.size > 2 and last_lines[last_lines.size - 2].is_blank() and list.all(entry => {
-    sheet_examples.labels_outside(sheet_examples.find(entry.text), entry.text).is_empty()
-  })
+fn has_restart(questions: [Asked]) -> Bool {
+  for at in 1..questions.size {
+    if questions[at].number <= questions[at - 1].number { return true }
+  }
+
+  false
+}
+
+// When the numbers start again, it takes a section's name to say which question is meant.
+fn check_sections(questions: [Asked]) {
+  if questions[0].heading is none {
+    message = "question {questions[0].number} is above the first section. Give it a heading"
+    fail Problem { at: questions[0].text.start, message }
+  }
+
+  var names = Set<Text>()
+  for heading in questions.filter_map(each => each.heading) {
+    if names.has(heading.section.name) {
+      message = "two sections are named {heading.section.name}, and the numbers start again"
+      fail Problem { at: heading.line.start, message }
+    }
+
+    names.add(heading.section.name)
+  }
 }
 
 fn has_letter(line: Excerpt) -> Bool {
@@ -198,6 +273,14 @@ fn check_for_letters(lead: [Excerpt]) {
     message = "this isn't part of any solution. Start each one like \"7.\" or \"Q7.\", all alike"
     fail Problem { at: line.start, message }
   }
+}
+
+// `series` has the sections that are each a series, and is empty if the whole paper is one.
+fn blocks_of(lines: [Excerpt], series: [Section], is_entry: fn(Excerpt) -> Bool) -> List<Block> {
+  from lines
+
+  if series.is_empty() { return [Block { section: 0, lines }] }
+  blocks.divide(lines, series, is_entry)
 }
 
 pub fn outline(paper: Str) -> Outline {
@@ -222,17 +305,30 @@ pub fn outline(paper: Str) -> Outline {
     }
   }
 
-  var solutions = List<Entry>()
-  for lines in solution_lists {
-    found = solutions_in(lines)
-    lead = lines[..lead_size(lines, found.first()?.text)]
-    check_for_letters(lead)
-    headings.extend(lead)
-    solutions.extend(found)
-  }
-
   questions = questions_in(question_lines)
   first_line = question_lines.get(lead_size(question_lines, questions.first()?.text))
   preamble = excerpt.whole(paper).until(first_line?.start else paper.size)
-  Outline { preamble, questions, sheets: [Sheet { keys, solutions }], headings }
+  all = questions.filter_map(each => each.heading?.section)
+  starts_again = has_restart(questions)
+  if starts_again { check_sections(questions) }
+
+  series = all.first_items(if starts_again { all.size } else { 0 })
+  var sheets = List.filled(max(series.size, 1), Sheet {})
+  for lines in keys {
+    for block in blocks_of(lines, series, answers.is_key_entry) {
+      sheets[block.section].keys.push(block.lines)
+    }
+  }
+
+  for lines in solution_lists {
+    for block in blocks_of(lines, series, line => opening(line, :solutions) is not none) {
+      found = solutions_in(block.lines)
+      lead = block.lines[..lead_size(block.lines, found.first()?.text)]
+      check_for_letters(lead)
+      headings.extend(lead)
+      sheets[block.section].solutions.extend(found)
+    }
+  }
+
+  Outline { preamble, questions, sections: all, starts_again, sheets, headings }
 }

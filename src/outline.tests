@@ -96,3 +96,36 @@ test "nor is one with no question of its own" {
     "Part I\nSection A\n1. Why?{options}\nPart II\nSection B\n2. Why?{options}\nPart III"
   ) == "A1 B2"
 }
+
+test "numbers may start again at a heading" {
+  heading = each("Section B", "\nSection B\n", "      SECTION B")
+  expect shape("Section A\n1. Why?{options}2. Why?{options}{heading}\n1. Why?{options}")
+    == "A1 2 B1"
+}
+
+test "then every question needs a section, and every section its own name" {
+  expect outline("1. Why?{options}Section B\n1. Why?{options}") fails Problem { at: 2, .. }
+  twice = "Section A\n1. Why?{options}{each("section a", "Part A")}\n"
+  expect outline("{twice}1. Why?{options}") fails Problem { at: 30, .. }
+  expect shape("{twice}2. Why?{options}") == "A1 A2"
+}
+
+test "numbers still have to rise within a section" {
+  paper = "Section A\n1. Why?{options}Section B\n1. Why?{options}1. Why?{options}"
+  expect outline(paper) fails Problem { at: 60, .. }
+}
+
+test "numbered instructions aren't a section's questions" {
+  rules = "1. Be quiet.\n2. Be quick.\n"
+  top = each("", "Part I\n", "Section 0: Instructions\n", "Section A: Art\nSection B: Law\n")
+  questions = "Section A\n{each("", "\n")}1. Why?{options}Section B\n2. Why?{options}"
+  expect shape("{top}{rules}\n{questions}") == "A1 B2"
+  number = each(1, 46)
+  expect shape(
+    "Section A\n{rules}\n2. Why?{options}45. Why?{options}Section B\n{rules}\n{number}. Why?"
+  ) == "A2 45 B{number}"
+}
+
+test "the first section may have no options" {
+  expect shape("Section A\n1. How many?\n2. How far?\n\nSection B\n\n1. Why?{options}") == "A1 2 B1"
+}

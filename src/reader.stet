@@ -13,7 +13,7 @@ import ./parts { Part }
 import ./positions { is_catch_all }
 import ./question { Mention, Option, Pin, Question, Span }
 import ./references
-import ./roster { Id, Roster }
+import ./roster { Id, Roster, series_of }
 import ./sections { Section }
 import ./strays
 
@@ -25,7 +25,13 @@ pub table Omission | explanation: Str {
 }
 
 pub data Omitted { number: Int, section: Size?, omission: Omission }
-pub data Paper { questions: List<Question>, omitted: List<Omitted>, sections: List<Section> }
+
+pub data Paper {
+  questions: List<Question>,
+  omitted: List<Omitted>,
+  sections: List<Section>,
+  starts_again: Bool,
+}
 
 // All that the paper says about one question. The first part is the question itself.
 data Dossier {
@@ -63,7 +69,7 @@ fn Dossier.add_solution(edit self, text: Excerpt, is_doubtful: Bool) {
 type Series = Map<Int, Dossier>
 
 fn open_dossiers(found: Outline) -> List<Series> {
-  var all: List<Series> = [Map()]
+  var all = List.filled(found.sheets.size, Map<Int, Dossier>())
   var above = found.preamble, section: Size? = none
   for entry in found.questions {
     if entry.heading is not none {
@@ -72,7 +78,7 @@ fn open_dossiers(found: Outline) -> List<Series> {
 
     divided = parts.divide(entry.text, :question)
     number = entry.number
-    all[all.size - 1][number] = Dossier {
+    all[series_of(section, found.starts_again)][number] = Dossier {
       number,
       section,
       parts: divided.parts,
@@ -88,14 +94,14 @@ fn open_dossiers(found: Outline) -> List<Series> {
   all
 }
 
-fn read_key(sheet: Sheet, dossiers: Series) -> Key {
+fn read_key(sheet: Sheet, dossiers: Series, is_section: Bool) -> Key {
   from sheet
 
   option_counts = dossiers.map((number, dossier) => (number, dossier.layout?.options.size else 0))
-  answer_key.read(sheet.keys, Map.of_pairs(option_counts))
+  answer_key.read(sheet.keys, Map.of_pairs(option_counts), is_section)
 }
 
-fn add_answers(sheet: Sheet, key: Key, edit dossiers: Series) {
+fn add_answers(sheet: Sheet, key: Key, is_section: Bool, edit dossiers: Series) {
   from sheet, key
 
   for entry in key.entries { dossiers[entry.number].answers.push(entry.answer) }
@@ -106,7 +112,8 @@ fn add_answers(sheet: Sheet, key: Key, edit dossiers: Series) {
 
   for entry in sheet.solutions {
     at = entry.text.start
-    edit dossier = dossiers.get(entry.number) else fail no_such_question(at, entry.number)
+    edit dossier =
+      dossiers.get(entry.number) else fail no_such_question(at, entry.number, is_section)
     dossier.add_solution(entry.text, is_doubtful: false)
   }
 
@@ -119,7 +126,9 @@ fn gather(found: Outline, keys: [Key], edit all: List<Series>) {
 
   roster = Roster { numbers: all.map(dossiers => dossiers.keys()) }
   share_briefings(found, roster, edit all)
-  for series, sheet in found.sheets { add_answers(sheet, keys[series], edit all[series]) }
+  for series, sheet in found.sheets {
+    add_answers(sheet, keys[series], found.starts_again, edit all[series])
+  }
 
   if found.sheets.all(sheet => sheet.solutions.is_empty())
       and found.questions.last() is some(last) {
@@ -352,20 +361,25 @@ fn Paper.add(edit self, dossier: Dossier) {
 pub fn read_paper(text: Str) -> Paper {
   found = outline.outline(text)
   var all = open_dossiers(found), keys = List<Key>()
-  for series, sheet in found.sheets { keys.push(read_key(sheet, all[series])) }
+  for series, sheet in found.sheets { keys.push(read_key(sheet, all[series], found.starts_again)) }
   gather(found, keys, edit all)
 
   var paper = Paper {
     questions: [],
     omitted: [],
-    sections: found.questions.filter_map(each => each.heading?.section),
+    sections: found.sections,
+    starts_again: found.starts_again,
   }
 
+  var known = Set<Size>()
   for dossiers in all {
-    for _, dossier in dossiers { paper.add(dossier) }
+    for _, dossier in dossiers {
+      paper.add(dossier)
+      for mention in dossier.stated_letters() + dossier.opening_letters { known.add(mention.at) }
+    }
   }
 
-  strays.check_for_unread_key(text, paper.questions)
+  strays.check_for_unread_key(text, paper.questions, paper.starts_again, known)
   remarks = found.headings + keys.flat_map(key => key.remarks)
   strays.check_for_unread_remarks(remarks, paper.questions)
   paper

@@ -44,6 +44,14 @@ fn obstacle(asked: Question, starts: [Size]) -> Text? {
   "its answer can't pass an option like \"none of the above\""
 }
 
+fn question_name(revised: Revision, section: Size?, number: Int) -> Text {
+  if revised.starts_again and section is some(at) {
+    return "{revised.sections[at].label()}, question {number}"
+  }
+
+  "Question {number}"
+}
+
 // The obstacles are only listed if the paper is still outside the limits.
 pub fn describe(revised: Revision, is_balanced: Bool) -> Text {
   var lines: List<Text> = ["Before: {summary(revised.before)}"]
@@ -51,7 +59,8 @@ pub fn describe(revised: Revision, is_balanced: Bool) -> Text {
   for at, before in revised.before {
     answer = revised.after[at].answer
     if answer != before.answer {
-      lines.push("Question {before.number}: {letter(before.answer)} -> {letter(answer)}")
+      name = question_name(revised, before.section, before.number)
+      lines.push("{name}: {letter(before.answer)} -> {letter(answer)}")
     }
   }
 
@@ -59,12 +68,13 @@ pub fn describe(revised: Revision, is_balanced: Bool) -> Text {
   starts = line_starts(revised.text)
   for asked in revised.before {
     if not is_balanced and obstacle(asked, starts) is some(reason) {
-      lines.push("Question {asked.number} is held back: {reason}")
+      lines.push("{question_name(revised, asked.section, asked.number)} is held back: {reason}")
     }
   }
 
   for other in revised.omitted {
-    lines.push("Question {other.number} isn't counted: {other.omission.explanation}")
+    name = question_name(revised, other.section, other.number)
+    lines.push("{name} isn't counted: {other.omission.explanation}")
   }
 
   lines.join("\n")

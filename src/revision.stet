@@ -13,6 +13,7 @@ pub data Revision {
   after: List<Question>,
   omitted: List<Omitted>,
   sections: List<Section>,
+  starts_again: Bool,
   text: Text,
 }
 
@@ -60,7 +61,9 @@ pub fn revise(text: Str, within: Limits, fixed: [Fixed]) -> Revision {
   claim if reader.read_paper(text) returns found
       and not found.questions.is_empty()
       and (every one in fixed {
-        any asked in found.questions { one.names(found.sections, asked.section, asked.number) }
+        found.questions.count(asked => one.names(found.sections, asked.section, asked.number))
+            + found.omitted.count(other => one.names(found.sections, other.section, other.number))
+          == 1
       })
       and imbalance_of(found.questions, within).is_zero() {
     succeeds and result.text == text
@@ -106,5 +109,6 @@ pub fn revise(text: Str, within: Limits, fixed: [Fixed]) -> Revision {
     after,
     omitted: paper.omitted,
     sections: paper.sections,
+    starts_again: paper.starts_again,
   }
 }

@@ -4,6 +4,10 @@
 // again, and then each section is one.
 pub data Id { series: Size, number: Int }
 
+pub fn series_of(section: Size?, starts_again: Bool) -> Size {
+  if starts_again { section else panic("every question is in a section") } else { 0 }
+}
+
 // This has the numbers in each series, in order.
 pub data Roster { numbers: List<List<Int>> }
 

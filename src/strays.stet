@@ -2,10 +2,11 @@
 // students the wrong answers. So a paper that seems to have any is refused.
 import ./answers { KeyEntry }
 import ./excerpt { Excerpt, Problem, Token }
-import ./letters { place_of }
+import ./letters { Place, place_of }
 import ./links
 import ./positions
 import ./question { Mention, Question }
+import ./roster { series_of }
 import ./sightings
 
 // Reads a word such as "7C" as an entry.
@@ -68,20 +69,33 @@ fn seeming_entries(paper: Str) -> List<KeyEntry> {
   entries
 }
 
-// One match could be chance, as with "2 A" for a current, so it takes two.
-pub fn check_for_unread_key(paper: Str, questions: [Question]) {
-  by_number = Map.of(questions, asked => (asked.number, (asked.answer, asked.answer_letters)))
-  var first: KeyEntry? = none
+// One match could be chance, as with "2 A" for a current, so it takes two in one series. The
+// `known` bytes are those that were read as some question's answer.
+pub fn check_for_unread_key(
+  paper: Str,
+  questions: [Question],
+  starts_again: Bool,
+  known: Set<Size>,
+) {
+  var answered = Map<(Int, Place), List<Size>>()
+  for asked in questions {
+    answered.get_or_insert((asked.number, asked.answer), [])
+      .push(series_of(asked.section, starts_again))
+  }
+
+  var firsts = Map<Size, KeyEntry>()
   for entry in seeming_entries(paper) {
     :letter(mention) = entry.answer else continue
-    (answer, known) = by_number.get(entry.number) else continue
-    if mention.place != answer or known.has(mention.at) { continue }
-    if first is some(earlier) and earlier.number != entry.number {
-      message = "this looks like an answer key. Put it after the questions, under \"Answer Key\""
-      fail Problem { at: earlier.at, message }
-    }
+    if known.has(mention.at) { continue }
+    matches = answered.get((entry.number, mention.place)) else continue
+    for series in matches {
+      if firsts.get(series) is some(earlier) and earlier.number != entry.number {
+        message = "this looks like an answer key. Put it after the questions, under \"Answer Key\""
+        fail Problem { at: earlier.at, message }
+      }
 
-    first = entry
+      firsts[series] = entry
+    }
   }
 }
 

@@ -1,0 +1,54 @@
+// Divides a key or a list of solutions among the sections, in a paper whose numbers start again.
+import ./excerpt { Excerpt, Problem }
+import ./sections { Heading, Section }
+
+// Lines that are all for the section at this position.
+pub data Block { section: Size, lines: List<Excerpt> }
+
+fn refusal(entry: Excerpt, heading: Heading?, fault: Str) -> Problem {
+  above = heading else {
+    message = "this is under no section's heading, and the paper's numbers start again"
+    return Problem { at: entry.start, message }
+  }
+
+  line = excerpt.line_number(entry.paper, above.line.start)
+  Problem {
+    at: entry.start,
+    message: "this is under {above.section.label()} (line {line}), which {fault}",
+  }
+}
+
+// Cuts the lines above each one that's worded like a heading.
+fn runs(lines: [Excerpt]) -> List<List<Excerpt>> {
+  var found = List<List<Excerpt>>()
+  for line in lines {
+    if found.is_empty() or sections.heading_on(line) is not none { found.push([]) }
+    found[found.size - 1].push(line)
+  }
+
+  found
+}
+
+// The first block has whatever is above the first heading, and no entries. A heading that the paper
+// doesn't have, with no entry under it, is just text, as "Part 2: the force" in a solution is.
+pub fn divide(lines: [Excerpt], all: [Section], is_entry: fn(Excerpt) -> Bool) -> List<Block> {
+  from lines
+
+  positions = Map.of_pairs(List.filled_by(all.size, at => (all[at].label(), at)))
+  var blocks: List<Block> = [Block { section: 0, lines: [] }]
+  var next = 0
+  for run in runs(lines) {
+    heading = sections.heading_on(run[0])
+    position = if heading is some(found) { positions.get(found.section.label()) } else { none }
+    if run.first_where(is_entry) is some(entry) {
+      at = position else fail refusal(entry, heading, "isn't one of the paper's sections")
+      if at < next { fail refusal(entry, heading, "is repeated or out of order") }
+      next = at + 1
+    }
+
+    if position is some(section) { blocks.push(Block { section, lines: [] }) }
+    blocks[blocks.size - 1].lines.extend(run)
+  }
+
+  blocks
+}
