@@ -2,11 +2,12 @@
 import ./answers { Answer }
 import ./excerpt { Excerpt }
 import ./labels
+import ./sections { Heading }
 import ./sheet_examples
 
 // Directions are for the questions that follow. An aside is text after any other heading, which may
-// be about either.
-pub type Role = question | solution | directions | aside
+// be about either. A preface opens the next section, and has nothing to do with this question.
+pub type Role = question | solution | directions | aside | preface
 
 pub data Part { role: Role, text: Excerpt }
 pub data Parts { parts: List<Part>, answers: List<Answer> }
@@ -74,4 +75,27 @@ pub fn divide(text: Excerpt, first_role: Role) -> Parts {
 
   parts.push(part_of(role, text.from(start)))
   Parts { parts, answers: found }
+}
+
+// Divides the text from a section's heading to its first question. None of it is the answer or the
+// solution to the question above. But unless the numbers start again, the heading may only be a
+// step such as "Part 2: the force", so the letters after its name still have to stay true.
+pub fn divide_preface(text: Excerpt, heading: Heading, starts_again: Bool) -> List<Part> {
+  from text
+
+  var found = [Part { role: :preface, text: text.until(heading.name_end) }].list()
+  for part in divide(text, :aside).parts {
+    if part.text.end <= heading.name_end { continue }
+    role: Role = if starts_again {
+      :preface
+    } else if part.role is :solution {
+      :aside
+    } else {
+      part.role
+    }
+
+    found.push(Part { role, text: part.text.from(max(part.text.start, heading.name_end)) })
+  }
+
+  found
 }

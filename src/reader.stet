@@ -71,21 +71,29 @@ type Series = Map<Int, Dossier>
 fn open_dossiers(found: Outline) -> List<Series> {
   var all = List.filled(found.sheets.size, Map<Int, Dossier>())
   var above = found.preamble, section: Size? = none
-  for entry in found.questions {
+  for at, entry in found.questions {
     if entry.heading is not none {
       section = if section is some(last) { last + 1 } else { 0 }
     }
 
-    divided = parts.divide(entry.text, :question)
     number = entry.number
+    var text = entry.text, preface = List<Part>()
+    if found.starts_again
+        and found.questions.get(at + 1) is some(next)
+        and next.heading is some(heading) {
+      preface = parts.divide_preface(text.from(heading.line.start), heading, next.number <= number)
+      text.end = heading.line.start
+    }
+
+    divided = parts.divide(text, :question)
     all[series_of(section, found.starts_again)][number] = Dossier {
       number,
       section,
-      parts: divided.parts,
+      parts: divided.parts + preface,
       layout: labels.find_options(divided.parts[0].text),
       answers: divided.answers,
       is_marked_above: marks.ends_with_mark(above),
-      has_mixed_solution: links.hides_question(entry.text.from(divided.parts[0].text.end), number),
+      has_mixed_solution: links.hides_question(text.from(divided.parts[0].text.end), number),
     }
 
     above = entry.text
@@ -140,16 +148,31 @@ fn gather(found: Outline, keys: [Key], edit all: List<Series>) {
   share_letters(roster, edit all)
 }
 
+// Divides the text above the first question, and ends a piece at the first section's heading.
+fn top_texts(found: Outline) -> List<Excerpt> {
+  top = found.preamble
+  pieces = if found.starts_again and found.questions.first()?.heading is some(heading) {
+    [top.until(heading.line.start), top.from(heading.line.start)].list()
+  } else {
+    [top].list()
+  }
+
+  pieces.flat_map(piece => parts.divide(piece, :aside).parts).map(part => part.text)
+}
+
 // Directions and passages are for the questions that they name, or else for those up to the next
 // heading. At the top of the paper, all but the last of them are for the whole paper.
 fn share_briefings(found: Outline, roster: Roster, edit all: List<Series>) {
-  var texts = parts.divide(found.preamble, :aside).parts.map(part => part.text)
+  var texts = top_texts(found), above: Size? = none
   var general = List<Briefing>(), current = List<Briefing>()
   for position, own in roster.ids() {
     if not texts.is_empty() { current.clear() }
     for at, text in texts {
       briefing = Briefing(text)
-      covered = links.questions_covered(text, own.series, roster)
+      is_above_heading =
+        found.questions[position].heading is some(heading) and text.start < heading.line.start
+      covered =
+        links.questions_covered(text, if is_above_heading { above } else { own.series }, roster)
       for id in covered { all[id.series][id.number].briefings.push(briefing) }
       if not covered.is_empty() { continue }
       if position == 0 and at + 1 < texts.size {
@@ -170,8 +193,11 @@ fn share_briefings(found: Outline, roster: Roster, edit all: List<Series>) {
       if briefing.codes_at is none { dossier.briefings.push(briefing) }
     }
 
+    above = own.series
     texts = dossier.parts
-      .filter(part => part.role is :directions | :aside and not part.text.words().is_empty())
+      .filter(
+        part => part.role is :directions | :aside | :preface and not part.text.words().is_empty()
+      )
       .map(part => part.text)
   }
 }
@@ -185,7 +211,7 @@ fn share_letters(roster: Roster, edit all: List<Series>) {
     answer_letters.extend(dossier.opening_letters)
     for part in dossier.parts {
       others = links.other_questions_named(part.text, own, roster)
-      if others.is_empty() or part.role is :directions { continue }
+      if others.is_empty() or part.role is :directions | :preface { continue }
       places = links.places_spoken_of(part, dossier.stem(), answer_letters)
       for id in others + [own] { shared.push((id, places)) }
     }
@@ -253,7 +279,7 @@ fn Dossier.names_positions(self, layout: Layout) -> Bool {
     :question => [layout.stem, layout.after].any(positions.names_option_by_position)
     :aside => positions.names_option_by_position(part.text)
     :solution => positions.solution_names_position(part.text, layout.stem)
-    :directions => false
+    :directions | :preface => false
   })
 }
 

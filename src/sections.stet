@@ -8,7 +8,7 @@ pub data Section { word: Text, name: Text }
 
 pub fn Section.label(self) -> Text { "{@word} {@name}" }
 
-pub data Heading { section: Section, line: Excerpt }
+pub data Heading { section: Section, line: Excerpt, name_end: Size }
 
 const markdown_marks = "# > = + | ~ ` \\"
 const dashes = "- – —"
@@ -41,5 +41,5 @@ pub fn heading_on(line: Excerpt) -> Heading? {
     return none
   }
 
-  Heading { section: Section { word, name: name.text.upper_ascii() }, line }
+  Heading { section: Section { word, name: name.text.upper_ascii() }, line, name_end: name.end() }
 }

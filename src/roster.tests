@@ -1,0 +1,68 @@
+import ./letters { letter }
+import ./reader
+
+// Two sections of three questions, all answered C. `extras` go at the top, under each heading, and
+// under the questions, wherever their keys say: "top", "A", "A1" and so on.
+fn paper_with(extras: [(Str, Str)], second_starts_at: Int = 1) -> Text {
+  var paper = "<top>"
+  for (name, title, first) in [("A", "Art", 1), ("B", "Physics", second_starts_at)] {
+    paper.add("Section {name}: {title}\n<{name}>")
+    for number in first..first + 3 {
+      paper.add("{number}. Why?\n(A) w\n(B) x\n(C) y\n(D) z\nAnswer: C\n<{name}{number}>")
+    }
+  }
+
+  for (key, text) in extras { paper = paper.replace("<{key}>", "{text}\n") }
+  paper.split('<').list().map(piece => piece.cut('>').1 else piece).join("")
+}
+
+// Returns the options that have to stay in each question, with a dash for none.
+fn held_in(paper: Str) -> Text {
+  reader.read_paper(paper).questions
+    .map(asked => {
+      held = [0, 1, 2, 3].filter(place => asked.options[place].pin is not none)
+      if held.is_empty() { "-" } else { held.map(place => "{letter(place)}").join("") }
+    })
+    .join(" ")
+}
+
+fn held(key: Str, text: Str) -> Text { held_in(paper_with([(key, text)])) }
+
+test "a heading's name holds nothing back" {
+  expect held("A3", each("", "So.", "So.\n")) == "- - - - - -"
+}
+
+test "a number in directions means that section's question" {
+  text =
+    each("", "\n") + each("Directions for question 2: Mark (D).", "In Q2, option D is for a tie.")
+  expect held("A", text) == "- D - - - -"
+  expect held("B", text) == "- - - - D -"
+  expect held("A3", "\nDirections for question 2: Mark (D).") == "- D D - - -"
+}
+
+test "above the first section, it means that number in every section" {
+  expect held("top", "Directions for question 2: Mark (D).{each("", "\n")}") == "- D - - D -"
+}
+
+test "directions with no number cover their section, or from the top the whole paper" {
+  text = each("Mark (D) in a tie.", "\nDirections: Mark (D) in a tie.\n")
+  expect held("A", text) == "D D D - - -"
+  expect held("B", text) == "- - - D D D"
+  expect held("top", text) == "D D D D D D"
+}
+
+test "an example under a heading isn't the answer to the question above it" {
+  expect held("B", "A sample\nAnswer: D") == "- - - D D D"
+}
+
+test "a number in a solution means that section's question" {
+  text = each("Option D of Q1 is similar.", "See option D of the first question.")
+  expect held("A2", text) == "D D - - - -"
+  expect held("B2", text) == "- - - D D -"
+  expect held_in(paper_with([]) + "Solutions\nSection A\n2. {text}") == "D D - - - -"
+}
+
+test "the previous question and the next one may be in another section" {
+  expect held("B1", "See option D of the previous question.") == "- - D D - -"
+  expect held("A3", "See option D of the next question.") == "- - D D - -"
+}
