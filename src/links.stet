@@ -64,7 +64,7 @@ pub fn questions_covered(text: Excerpt, home: Size?, roster: Roster) -> List<Id>
     ranges.append(leading_ranges(tokens[1..]))
   }
 
-  roster.find(Naming { ranges }, home)
+  roster.find(Naming { ranges }, text, home)
 }
 
 pub fn other_questions_named(text: Excerpt, own: Id, roster: Roster) -> List<Id> {
@@ -79,7 +79,10 @@ pub fn other_questions_named(text: Excerpt, own: Id, roster: Roster) -> List<Id>
     }
   }
 
-  named = roster.find(naming, own.series) + steps.filter_map(step => roster.neighbor(own, step))
+  // A number that its own section doesn't have can only mean another's question.
+  var named = roster.find(naming, text, own.series)
+  if named.is_empty() { named = roster.find(naming, text, none) }
+  named.append(steps.filter_map(step => roster.neighbor(own, step)))
   named.filter(id => id != own)
 }
 

@@ -132,7 +132,7 @@ fn add_answers(sheet: Sheet, key: Key, is_section: Bool, edit dossiers: Series) 
 fn gather(found: Outline, keys: [Key], edit all: List<Series>) {
   from found, keys
 
-  roster = Roster { numbers: all.map(dossiers => dossiers.keys()) }
+  roster = Roster { numbers: all.map(dossiers => dossiers.keys()), sections: copy found.sections }
   share_briefings(found, roster, edit all)
   for series, sheet in found.sheets {
     add_answers(sheet, keys[series], found.starts_again, edit all[series])

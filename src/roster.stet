@@ -1,4 +1,6 @@
 // Says which question a number means.
+import ./excerpt { Excerpt }
+import ./sections { Section }
 
 // A series is a run of questions whose numbers rise. It's the whole paper, unless the numbers start
 // again, and then each section is one.
@@ -8,8 +10,8 @@ pub fn series_of(section: Size?, starts_again: Bool) -> Size {
   if starts_again { section else panic("every question is in a section") } else { 0 }
 }
 
-// This has the numbers in each series, in order.
-pub data Roster { numbers: List<List<Int>> }
+// `numbers` has the numbers in each series, in order.
+pub data Roster { numbers: List<List<Int>>, sections: List<Section> = [] }
 
 pub fn Roster.ids(self) -> List<Id> {
   List
@@ -36,10 +38,16 @@ fn Roster.find_in(self, series: Size, naming: Naming) -> List<Id> {
   found.map(number => Id { series, number })
 }
 
-// `home` is the series that the text is in. Without one, it names those questions in every series.
-pub fn Roster.find(self, naming: Naming, home: Size?) -> List<Id> {
+// `home` is the series that the text is in. If it has none, or names another section, it names
+// those questions in every series.
+pub fn Roster.find(self, naming: Naming, text: Excerpt, home: Size?) -> List<Id> {
   if naming.ranges.is_empty() and naming.positions.is_empty() { return [] }
-  if home is some(series) { return @find_in(series, naming) }
+  if @numbers.size > 1
+      and home is some(series)
+      and not sections.names_another(text, @sections[series], @sections) {
+    return @find_in(series, naming)
+  }
+
   List.filled_by(@numbers.size, series => @find_in(series, naming)).flatten()
 }
 

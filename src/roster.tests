@@ -66,3 +66,26 @@ test "the previous question and the next one may be in another section" {
   expect held("B1", "See option D of the previous question.") == "- - D D - -"
   expect held("A3", "See option D of the next question.") == "- - D D - -"
 }
+
+test "text that names another section covers that number in every section" {
+  other =
+    each("Section A", "section-a", "Sec. A", "Sections B and A", "the previous section", "Art")
+  expect held("B", "For question 2 here and in {other}, mark (D) in a tie.") == "- D - - D -"
+  in_solution = held("B1", "Option D of Q2 in {other} is similar.")
+  expect in_solution.words().map(places => places.has('D'))
+    == [false, true, false, true, true, false]
+}
+
+test "that includes the number of its own question" {
+  expect held("B2", "Option D of Q2 in Art is similar.") == "- D - - D -"
+}
+
+test "naming its own section, or one that isn't there, doesn't" {
+  own = each("Section B", "this section", "Physics", "Section Z", "the art of it")
+  expect held("B", "For question 2 in {own}, mark (D) in a tie.") == "- - - - D -"
+}
+
+test "a number that a solution's own section lacks may be any other's" {
+  paper = paper_with([("B5", "Option D of Q2 is similar.")], second_starts_at: 3)
+  expect held_in(paper) == "- D - - - D"
+}

@@ -1,10 +1,11 @@
 // Recognizes the headings of a paper's sections, such as "Section B: Physics" and "## PART-II".
-import ./excerpt { Excerpt }
+import ./excerpt { Excerpt, Token }
 import ./letters { place_of }
 import ./numbers
 
-// `word` is "Section" or "Part", and `name` is in capitals.
-pub data Section { word: Text, name: Text }
+// `word` is "Section" or "Part", and `name` is in capitals. `subject` is the first word of its
+// title, in small letters.
+pub data Section { word: Text, name: Text, subject: Text? }
 
 pub fn Section.label(self) -> Text { "{@word} {@name}" }
 
@@ -17,6 +18,12 @@ fn is_name(word: Str) -> Bool {
   place_of(word) is not none
     or word.bytes.all(byte => byte.is_digit())
     or numbers.roman_value(word) is not none
+}
+
+fn is_subject(token: Token) -> Bool {
+  token.text.size > 2
+    and token.text.bytes.all(byte => byte.is_letter())
+    and not token.is_one_of("the question questions")
 }
 
 // Reads a line that's worded like a heading. Whether it is one depends on where it stands.
@@ -41,5 +48,47 @@ pub fn heading_on(line: Excerpt) -> Heading? {
     return none
   }
 
-  Heading { section: Section { word, name: name.text.upper_ascii() }, line, name_end: name.end() }
+  subject = tokens.first_where(token => token.at > name.at and is_subject(token))?.lower
+  Heading {
+    section: Section { word, name: name.text.upper_ascii(), subject },
+    line,
+    name_end: name.end(),
+  }
+}
+
+const pointing_words = """
+  previous preceding last above earlier next following later other another each every all both first
+  second third fourth fifth
+  """
+
+// Returns the names at the start of "B", "(B)" or "A and B", in capitals.
+fn leading_names(tokens: [Token]) -> List<Text> {
+  var names = List<Text>()
+  for token in tokens {
+    if is_name(token.lower) {
+      names.push(token.text.upper_ascii())
+    } else if not token.is_one_of("- – — : . , ( ) [ ] \" ' “ ” ‘ ’ & / and or to") {
+      break
+    }
+  }
+
+  names
+}
+
+// Returns whether the text names one of `all` besides its `own`, as "Sections A and B", "the next
+// part" and "in Physics" may.
+pub fn names_another(text: Excerpt, own: Section, all: [Section]) -> Bool {
+  tokens = text.tokens()
+  var names = Set<Text>(), subjects = Set<Text>()
+  for at, token in tokens {
+    if token.text != token.lower and token.lower != own.subject { subjects.add(token.lower) }
+    if not token.is_one_of("section sections sec part parts") { continue }
+    if tokens.get(at - 1) is some(before) and before.is_one_of(pointing_words) { return true }
+    names.extend(leading_names(tokens[at + 1..]))
+  }
+
+  all.any(other => {
+    other.name != own.name
+      and (names.has(other.name) or other.subject is some(subject) and subjects.has(subject))
+  })
 }
