@@ -1,6 +1,7 @@
 // Reads the answer key, with the solutions that are written in it.
 import ./answers { ExplainedEntry, KeyEntry }
-import ./excerpt { Excerpt }
+import ./blocks { Block }
+import ./excerpt { Excerpt, Problem }
 import ./letters { Place }
 import ./outline { Entry }
 import ./parts
@@ -238,13 +239,27 @@ fn Key.add_line(edit self, line: Line, survey: Survey, edit lookalikes: List<Loo
   true
 }
 
+// A second entry for a question may be the next section's, if that has no heading in the key.
+fn check_for_repeats(entries: [KeyEntry]) {
+  var seen = Set<Int>()
+  for entry in entries {
+    if seen.has(entry.number) {
+      message = "question {entry.number} is answered twice under one heading. Is the next section's heading missing?"
+      fail Problem { at: entry.at, message }
+    }
+
+    seen.add(entry.number)
+  }
+}
+
 // `keys` has the lines under each heading such as "Answer Key". `questions` has the number of
 // options that each question has, in one section or in the whole paper.
-pub fn read(keys: [List<Excerpt>], questions: Map<Int, Int>, is_section: Bool) -> Key {
-  blocks = keys.map(texts => texts.map(text => Line(text)))
-  survey = Survey(blocks.flatten(), questions, is_section)
+pub fn read(keys: [Block], questions: Map<Int, Int>, is_section: Bool) -> Key {
+  all_lines = keys.map(block => block.lines.map(text => Line(text)))
+  survey = Survey(all_lines.flatten(), questions, is_section)
   var key = Key {}, lookalikes = List<Lookalike>()
-  for lines in blocks {
+  for index, lines in all_lines {
+    first_entry = key.entries.size
     var above: Size? = none
     for at, line in lines {
       if above is some(entry)
@@ -255,6 +270,8 @@ pub fn read(keys: [List<Excerpt>], questions: Map<Int, Int>, is_section: Bool) -
         above = if key.add_line(line, survey, edit lookalikes) { at } else { none }
       }
     }
+
+    if keys[index].is_before_gap { check_for_repeats(key.entries[first_entry..]) }
   }
 
   key.settle(lookalikes, survey)

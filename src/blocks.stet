@@ -2,8 +2,9 @@
 import ./excerpt { Excerpt, Problem }
 import ./sections { Heading, Section }
 
-// Lines that are all for the section at this position.
-pub data Block { section: Size, lines: List<Excerpt> }
+// Lines that are all for the section at this position. It's `before_gap` if the next section has
+// no block, so that its entries may be here, with their heading left out.
+pub data Block { section: Size, lines: List<Excerpt>, is_before_gap: Bool = false }
 
 fn refusal(entry: Excerpt, heading: Heading?, fault: Str) -> Problem {
   above = heading else {
@@ -29,6 +30,32 @@ fn runs(lines: [Excerpt]) -> List<List<Excerpt>> {
   found
 }
 
+// Returns whether the line is like "PHYSICS" or "Section B answers", and names another section.
+fn is_stray_title(line: Excerpt, own: Section, all: [Section]) -> Bool {
+  words = line.words().filter(word => not word.is_one_of("answer answers key solutions for to"))
+  words.first() is some(first)
+    and not first.text[0].is_digit()
+    and not words.any(
+      word => word.text.size > 1 and word.text == word.lower and word.text[0].is_letter()
+    )
+    and sections.names_another(line, own, all)
+}
+
+// The entries under such a title would be rewritten with the wrong section's questions.
+fn check_for_stray_title(
+  lines: [Excerpt],
+  own: Section,
+  all: [Section],
+  is_entry: fn(Excerpt) -> Bool,
+) {
+  at = lines.find_where(line => is_stray_title(line, own, all) and not is_entry(line)) else return
+  entry = lines[at..].first_where(is_entry) else return
+  line = excerpt.line_number(entry.paper, lines[at].start)
+  message = "this is under a title (line {line}) that seems to be another section's. "
+    + "Write it as a heading, such as \"Section B: Physics\""
+  fail Problem { at: entry.start, message }
+}
+
 // The first block has whatever is above the first heading, and no entries. A heading that the paper
 // doesn't have, with no entry under it, is just text, as "Part 2: the force" in a solution is.
 pub fn divide(lines: [Excerpt], all: [Section], is_entry: fn(Excerpt) -> Bool) -> List<Block> {
@@ -43,11 +70,17 @@ pub fn divide(lines: [Excerpt], all: [Section], is_entry: fn(Excerpt) -> Bool) -
     if run.first_where(is_entry) is some(entry) {
       at = position else fail refusal(entry, heading, "isn't one of the paper's sections")
       if at < next { fail refusal(entry, heading, "is repeated or out of order") }
+      check_for_stray_title(run[1..], all[at], all, is_entry)
       next = at + 1
     }
 
     if position is some(section) { blocks.push(Block { section, lines: [] }) }
     blocks[blocks.size - 1].lines.extend(run)
+  }
+
+  present = Set.of(blocks.map(block => block.section))
+  for edit block in blocks {
+    block.is_before_gap = block.section + 1 < all.size and not present.has(block.section + 1)
   }
 
   blocks

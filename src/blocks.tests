@@ -73,3 +73,19 @@ test "an unread key to any section is still refused" {
   ending = "Key\nSection A\n1. A\n2. A\nSection B\n1. B\n2. C\nSolutions\nSection A\n1. So.\n"
   expect refusal_of("{ending}Check: 1-B, 2-C").starts_with("38: this looks like an answer key")
 }
+
+test "an entry under another section's title isn't taken for the section above" {
+  top = each("Answer Key", "Solutions")
+  title = each("PHYSICS", "## Physics", "Section B Physics", "Section B.", "Section (B) answers")
+  expect refusal_of("{top}\nSection A\n1. (B)\n{title}\n2. (B)")
+    .starts_with("32: this is under a title (line 31)")
+  other = each("## Art", "Colour", "Part (b)", "Physics explains it.", "Section B has one like it.")
+  expect answers_in("{top}\nSection A\n1. (B)\n{other}\n2. (B)") == "A1=B A2=B"
+}
+
+test "nor is one whose heading was left out" {
+  twice = "Section A\n1-B, 2-C\n1. B\n2. C\n"
+  expect refusal_of("Key\n{twice}{each("", "Section C\n1. A")}")
+    .starts_with("31: question 1 is answered twice")
+  expect answers_in("Key\n{twice}Section B\n1. A") == "A1=B A2=C B1=A"
+}

@@ -16,7 +16,7 @@ pub data Asked { number: Int, text: Excerpt, heading: Heading? }
 
 // What follows the questions, for one series of them.
 pub data Sheet {
-  keys: List<List<Excerpt>> = [],  // These are its lines under each heading that opens a key.
+  keys: List<Block> = [],  // These are its lines under each heading that opens a key.
   solutions: List<Entry> = [],
 }
 
@@ -316,7 +316,7 @@ pub fn outline(paper: Str) -> Outline {
   var sheets = List.filled(max(series.size, 1), Sheet {})
   for lines in keys {
     for block in blocks_of(lines, series, answers.is_key_entry) {
-      sheets[block.section].keys.push(block.lines)
+      sheets[block.section].keys.push(block)
     }
   }
 

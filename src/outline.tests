@@ -5,7 +5,7 @@ fn numbers(paper: Str) -> List<Int> { outline(paper).questions.map(entry => entr
 test "a paper has questions, a key and solutions" {
   found = outline("Title\n1. Why?{options}\n## Answer Key\n1. A\nSOLUTIONS:\n1) Because.\nMore.")
   expect found.questions.map(entry => entry.text.text()) == [" Why?{options}"]
-  expect found.sheets[0].keys.flatten().map(line => line.text()) == ["1. A"]
+  expect found.sheets[0].keys[0].lines.map(line => line.text()) == ["1. A"]
   expect found.sheets[0].solutions.map(entry => entry.text.text()) == [" Because.\nMore."]
 }
 
@@ -13,7 +13,7 @@ test "a heading may have a title" {
   key = each("ANSWER KEY (Set 2)", "Answer Key: Test 4", "Answers to Test 4", "== Key ==")
   solutions = each("Solutions - Test 4", "Hints & Solution", "**Worked solutions for Test 4**")
   found = outline("1. Why?{options}{key}\n1. A\n{solutions}\n1. So.")
-  expect found.sheets[0].keys.flatten().size == 1 and found.sheets[0].solutions.size == 1
+  expect found.sheets[0].keys[0].lines.size == 1 and found.sheets[0].solutions.size == 1
 }
 
 test "a line under a question that starts like a heading isn't one" {

@@ -84,6 +84,11 @@ pub fn names_another(text: Excerpt, own: Section, all: [Section]) -> Bool {
     if token.text != token.lower and token.lower != own.subject { subjects.add(token.lower) }
     if not token.is_one_of("section sections sec part parts") { continue }
     if tokens.get(at - 1) is some(before) and before.is_one_of(pointing_words) { return true }
+    is_step = token.is_one_of("part parts")  // It's like "part (b)".
+      and tokens[at + 1..] is [opener, name, ..]
+      and opener.text == "("
+      and name.text == name.lower
+    if is_step { continue }
     names.extend(leading_names(tokens[at + 1..]))
   }
 
