@@ -1,10 +1,10 @@
-// balance-key [--dry-run] [--max-run N] [--tolerance N] [--fixed NUMBERS] PAPER
+// balance-key [--dry-run] [--by-section] [--max-run N] [--tolerance N] [--fixed NUMBERS] PAPER
 import cli
 import io
 import system
-import ./balance
 import ./excerpt { Problem }
 import ./fixing { Fixed }
+import ./groups
 import ./limits { Limits, RunLength, Tolerance }
 import ./report
 import ./revision { Refusal, Revision }
@@ -15,6 +15,7 @@ claim never uses files except [revise_file]
 data Options {
   paper: cli.File,
   dry_run: Bool,             // show what would change, and save nothing
+  by_section: Bool,          // balance each section as if it were a paper
   max_run: RunLength = 3,    // the most answers in a row that may have the same letter
   tolerance: Tolerance = 1,  // how far a letter's count may be from its fair share
   fixed: List<Text>,         // questions that mustn't move, such as 3,7 or B:2
@@ -42,6 +43,7 @@ fn fixed_questions(lists: [Text]) -> List<Fixed> {
 fn explain(refusal: Refusal) -> Text {
   match refusal {
     :nothing_to_balance => "no question was found with a number, lettered options and an answer"
+    :no_sections => "--by-section needs headings such as \"Section A\", and none was found"
     :wrongly_fixed(:unknown_section(name)) =>
       "--fixed names section {name}, which isn't in the paper"
     :wrongly_fixed(:ambiguous(number, first)) => "--fixed names question {number}, which several sections have. Say which, as in {first}:{number}"
@@ -52,15 +54,15 @@ fn explain(refusal: Refusal) -> Text {
   }
 }
 
-fn revise_bytes(contents: [u8], within: Limits, fixed: [Fixed]) -> Revision {
+fn revise_bytes(contents: [u8], within: Limits, fixed: [Fixed], by_section: Bool) -> Revision {
   claim if succeeds {
     contents.utf8() is some(paper)
-      and revision.revise(paper, within, fixed) returns revised
+      and revision.revise(paper, within, fixed, by_section) returns revised
       and result == revised
   }
 
   text = contents.utf8() else fail Failure { message: "the paper isn't plain text in UTF-8" }
-  revision.revise(text, within, fixed) catch e {
+  revision.revise(text, within, fixed, by_section) catch e {
     fail Failure {
       message: match e {
         Problem(problem) => "line {excerpt.line_number(text, problem.at)}: {problem.message}"
@@ -70,24 +72,32 @@ fn revise_bytes(contents: [u8], within: Limits, fixed: [Fixed]) -> Revision {
   }
 }
 
-fn revise_file(path: Path, within: Limits, fixed: [Fixed], is_dry_run: Bool) -> Revision {
+fn revise_file(
+  path: Path,
+  within: Limits,
+  fixed: [Fixed],
+  by_section: Bool,
+  is_dry_run: Bool,
+) -> Revision {
   claim if is_dry_run { io.update never called }
   claim if succeeds and not is_dry_run { io.update returned _ }
   claim io.update.calls.size <= 1
   claim never uses files except [io.read, io.update]
 
-  if is_dry_run { return revise_bytes(io.read(path), within, fixed) }
+  if is_dry_run {
+    return revise_bytes(io.read(path), within, fixed, by_section)
+  }
 
   // An update replaces the file all at once, and not at all if its bytes are the same.
   var saved: Revision? = none
   io.update(path, contents => {
     claim if succeeds {
       contents is some(paper)
-        and revise_bytes(paper, within, fixed) returns wanted
+        and revise_bytes(paper, within, fixed, by_section) returns wanted
         and result == wanted.text.bytes
     }
 
-    revised = revise_bytes(contents else fail io.error(path, :missing), within, fixed)
+    revised = revise_bytes(contents else fail io.error(path, :missing), within, fixed, by_section)
     saved = revised
     copy revised.text.bytes
   })
@@ -101,15 +111,21 @@ fn main() -> u8 {
   options = cli.read<Options>("balance-key") catch e { return cli.report(e) }
   within = Limits { max_run: options.max_run, tolerance: options.tolerance }
   path = options.paper.path()
-  revised = revise_file(path, within, fixed_questions(options.fixed), options.dry_run) catch e {
+  revised = revise_file(
+    path,
+    within,
+    fixed_questions(options.fixed),
+    options.by_section,
+    options.dry_run,
+  ) catch e {
     return match e {
       Failure(failure) => io.report(2, "balance-key: {system.unquoted_line(failure.message)}")
       io.Error(error) => io.report(2, "balance-key: {error}")
     }
   }
 
-  is_balanced = balance.imbalance_of(revised.after, within).is_zero()
-  Console.print(report.describe(revised, is_balanced))
+  is_balanced = groups.are_within(revised.after, revised.groups, within)
+  Console.print(report.describe(revised, within))
   Console.print(report.verdict(revised, is_balanced, options.dry_run))
   if is_balanced { 0 } else { 1 }
 }

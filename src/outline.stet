@@ -25,6 +25,7 @@ pub data Outline {
   questions: List<Asked>,
   sections: List<Section>,
   starts_again: Bool,  // Some section's numbers do, so each section is a series of its own.
+  is_sectioned: Bool,  // Otherwise its sections' headings are read like any others.
   sheets: List<Sheet>,
   headings: List<Excerpt>,  // These open the key or the solutions, or come before the first one.
 }
@@ -238,12 +239,7 @@ fn has_restart(questions: [Asked]) -> Bool {
 }
 
 // When the numbers start again, it takes a section's name to say which question is meant.
-fn check_sections(questions: [Asked]) {
-  if questions[0].heading is none {
-    message = "question {questions[0].number} is above the first section. Give it a heading"
-    fail Problem { at: questions[0].text.start, message }
-  }
-
+fn check_names(questions: [Asked]) {
   var names = Set<Text>()
   for heading in questions.filter_map(each => each.heading) {
     if names.has(heading.section.name) {
@@ -283,7 +279,7 @@ fn blocks_of(lines: [Excerpt], series: [Section], is_entry: fn(Excerpt) -> Bool)
   blocks.divide(lines, series, is_entry)
 }
 
-pub fn outline(paper: Str) -> Outline {
+pub fn outline(paper: Str, by_section: Bool = false) -> Outline {
   var question_lines = List<Excerpt>(), headings = List<Excerpt>()
   var keys = List<List<Excerpt>>(), solution_lists = List<List<Excerpt>>()
   var division = Division.questions, has_seen_options = false
@@ -310,7 +306,13 @@ pub fn outline(paper: Str) -> Outline {
   preamble = excerpt.whole(paper).until(first_line?.start else paper.size)
   all = questions.filter_map(each => each.heading?.section)
   starts_again = has_restart(questions)
-  if starts_again { check_sections(questions) }
+  is_sectioned = starts_again or by_section and not all.is_empty()
+  if is_sectioned and questions[0].heading is none {
+    message = "question {questions[0].number} is above the first section. Give it a heading"
+    fail Problem { at: questions[0].text.start, message }
+  }
+
+  if starts_again { check_names(questions) }
 
   series = all.first_items(if starts_again { all.size } else { 0 })
   var sheets = List.filled(max(series.size, 1), Sheet {})
@@ -330,5 +332,5 @@ pub fn outline(paper: Str) -> Outline {
     }
   }
 
-  Outline { preamble, questions, sections: all, starts_again, sheets, headings }
+  Outline { preamble, questions, sections: all, starts_again, is_sectioned, sheets, headings }
 }

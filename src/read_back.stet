@@ -53,9 +53,9 @@ fn reads_as(paper: Str, wanted: Question, rewritten: Str, found: Question) -> Bo
 }
 
 // `after` has the questions as they should be, with their positions in the old paper.
-pub fn check(paper: Str, rewritten: Str, after: [Question]) {
+pub fn check(paper: Str, rewritten: Str, after: [Question], by_section: Bool = false) {
   message = "wouldn't read the same after its options moved. Mark it [fixed]"
-  reread = reader.read_paper(rewritten) catch _ {
+  reread = reader.read_paper(rewritten, by_section) catch _ {
     fail Problem { at: 0, message: "a question {message}" }
   }
 

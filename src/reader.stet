@@ -78,7 +78,7 @@ fn open_dossiers(found: Outline) -> List<Series> {
 
     number = entry.number
     var text = entry.text, preface = List<Part>()
-    if found.starts_again
+    if found.is_sectioned
         and found.questions.get(at + 1) is some(next)
         and next.heading is some(heading) {
       preface = parts.divide_preface(text.from(heading.line.start), heading, next.number <= number)
@@ -151,7 +151,7 @@ fn gather(found: Outline, keys: [Key], edit all: List<Series>) {
 // Divides the text above the first question, and ends a piece at the first section's heading.
 fn top_texts(found: Outline) -> List<Excerpt> {
   top = found.preamble
-  pieces = if found.starts_again and found.questions.first()?.heading is some(heading) {
+  pieces = if found.is_sectioned and found.questions.first()?.heading is some(heading) {
     [top.until(heading.line.start), top.from(heading.line.start)].list()
   } else {
     [top].list()
@@ -384,8 +384,8 @@ fn Paper.add(edit self, dossier: Dossier) {
   }
 }
 
-pub fn read_paper(text: Str) -> Paper {
-  found = outline.outline(text)
+pub fn read_paper(text: Str, by_section: Bool = false) -> Paper {
+  found = outline.outline(text, by_section)
   var all = open_dossiers(found), keys = List<Key>()
   for series, sheet in found.sheets { keys.push(read_key(sheet, all[series], found.starts_again)) }
   gather(found, keys, edit all)

@@ -1,6 +1,9 @@
 // Tells the teacher what changed, and what stood in the way.
+import ./balance { imbalance_of }
 import ./excerpt
+import ./groups { Group }
 import ./letters { letter }
+import ./limits { Limits }
 import ./question { Pin, Question }
 import ./revision { Revision }
 
@@ -45,36 +48,50 @@ fn obstacle(asked: Question, starts: [Size]) -> Text? {
 }
 
 fn question_name(revised: Revision, section: Size?, number: Int) -> Text {
-  if revised.starts_again and section is some(at) {
+  if revised.starts_again and not revised.by_section and section is some(at) {
     return "{revised.sections[at].label()}, question {number}"
   }
 
   "Question {number}"
 }
 
-// The obstacles are only listed if the paper is still outside the limits.
-pub fn describe(revised: Revision, is_balanced: Bool) -> Text {
-  var lines: List<Text> = ["Before: {summary(revised.before)}"]
-  if revised.after != revised.before { lines.push("After:  {summary(revised.after)}") }
-  for at, before in revised.before {
-    answer = revised.after[at].answer
-    if answer != before.answer {
-      name = question_name(revised, before.section, before.number)
-      lines.push("{name}: {letter(before.answer)} -> {letter(answer)}")
+// The obstacles are only listed if the group is still outside the limits.
+fn describe_group(revised: Revision, group: Group, within: Limits, starts: [Size]) -> List<Text> {
+  (before, after) = (group.of(revised.before), group.of(revised.after))
+  if before.is_empty() { return [] }
+
+  var lines: List<Text> = ["Before: {summary(before)}"]
+  if after != before { lines.push("After:  {summary(after)}") }
+  for at, asked in before {
+    if after[at].answer != asked.answer {
+      name = question_name(revised, asked.section, asked.number)
+      lines.push("{name}: {letter(asked.answer)} -> {letter(after[at].answer)}")
     }
   }
 
-  // A move only shifts text among a question's options, so directions keep their bytes and lines.
-  starts = line_starts(revised.text)
-  for asked in revised.before {
-    if not is_balanced and obstacle(asked, starts) is some(reason) {
+  if imbalance_of(after, within).is_zero() { return lines }
+  for asked in before {
+    if obstacle(asked, starts) is some(reason) {
       lines.push("{question_name(revised, asked.section, asked.number)} is held back: {reason}")
     }
   }
 
-  for other in revised.omitted {
-    name = question_name(revised, other.section, other.number)
-    lines.push("{name} isn't counted: {other.omission.explanation}")
+  lines
+}
+
+pub fn describe(revised: Revision, within: Limits) -> Text {
+  // A move only shifts text among a question's options, so directions keep their bytes and lines.
+  starts = line_starts(revised.text)
+  var lines = List<Text>(), listed = 0
+  for index, group in revised.groups {
+    if revised.by_section { lines.push(revised.sections[index].label()) }
+    lines.append(describe_group(revised, group, within, starts))
+    while revised.omitted.get(listed) is some(other)
+        and (not revised.by_section or other.section == index) {
+      name = question_name(revised, other.section, other.number)
+      lines.push("{name} isn't counted: {other.omission.explanation}")
+      listed += 1
+    }
   }
 
   lines.join("\n")

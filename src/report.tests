@@ -1,4 +1,3 @@
-import ./limits { Limits }
 import ./revision
 
 // A line that may come above a question, and whether it holds option C in all that follow.
@@ -14,7 +13,8 @@ table Notice  | text: Str                                | holds_c: Bool {
 }
 
 fn report_on(paper: Str) -> Text {
-  describe(revision.revise(paper, Limits { max_run: 1, tolerance: 0 }, []), false)
+  within = Limits { max_run: 1, tolerance: 0 }
+  describe(revision.revise(paper, within, []), within)
 }
 
 test "the report gives the paper's first line that holds the option" (

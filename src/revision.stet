@@ -1,6 +1,7 @@
 // Takes a paper from its old text to its new one, without touching any file.
 import ./balance { imbalance_of }
 import ./fixing { Fixed }
+import ./groups { Group }
 import ./limits { Limits }
 import ./printing { is_rewritten, is_untouched }
 import ./question { Question, is_same_in_substance, keeps_order }
@@ -14,10 +15,12 @@ pub data Revision {
   omitted: List<Omitted>,
   sections: List<Section>,
   starts_again: Bool,
+  groups: List<Group>,  // There's one for each section if it was balanced `by_section`.
+  by_section: Bool,
   text: Text,
 }
 
-pub type Refusal = nothing_to_balance | wrongly_fixed(fixing.Mistake)
+pub type Refusal = nothing_to_balance | no_sections | wrongly_fixed(fixing.Mistake)
 
 // The same paper always gets the same key, but two papers with the same old key don't.
 fn seed_of(text: Str) -> Int {
@@ -31,7 +34,7 @@ fn is_named(asked: Question, fixed: [Fixed], sections: [Section]) -> Bool {
 }
 
 // `fixed` has the questions to treat as if they were marked fixed.
-pub fn revise(text: Str, within: Limits, fixed: [Fixed]) -> Revision {
+pub fn revise(text: Str, within: Limits, fixed: [Fixed], by_section: Bool = false) -> Revision {
   claim if succeeds {
     result.after.size == result.before.size and every at, before in result.before {
       is_same_in_substance(before, result.after[at]) and keeps_order(before, result.after[at])
@@ -46,7 +49,7 @@ pub fn revise(text: Str, within: Limits, fixed: [Fixed]) -> Revision {
 
   // The other claims are about the questions that the reader found, with nothing left out.
   claim if succeeds {
-    reader.read_paper(text) returns found
+    reader.read_paper(text, by_section) returns found
       and found.sections == result.sections
       and found.questions.size == result.before.size
       and every at, asked in found.questions {
@@ -58,7 +61,8 @@ pub fn revise(text: Str, within: Limits, fixed: [Fixed]) -> Revision {
   }
 
   // A paper that's within the limits isn't refused, once it has been read.
-  claim if reader.read_paper(text) returns found
+  claim if not by_section
+      and reader.read_paper(text, by_section) returns found
       and not found.questions.is_empty()
       and (every one in fixed {
         found.questions.count(asked => one.names(found.sections, asked.section, asked.number))
@@ -83,13 +87,42 @@ pub fn revise(text: Str, within: Limits, fixed: [Fixed]) -> Revision {
     }
   }
 
-  claim if succeeds and imbalance_of(result.before, within).is_zero() { result.text == text }
-  claim if succeeds {
+  claim if succeeds and not by_section and imbalance_of(result.before, within).is_zero() {
+    result.text == text
+  }
+
+  claim if succeeds and not by_section {
     imbalance_of(result.after, within) <= imbalance_of(result.before, within)
   }
 
-  paper = reader.read_paper(text)
+  claim if succeeds and by_section {
+    result.groups.size == result.sections.size
+      and groups.cover(result.groups, result.before.size)
+      and groups.are_sections(result.groups, result.before)
+  }
+
+  // No section ends up further from the limits, and one that's within them keeps its bytes.
+  claim if succeeds {
+    every group in result.groups {
+      groups.is_no_worse(group.of(result.before), group.of(result.after), within)
+    }
+  }
+
+  claim if succeeds {
+    every group in result.groups {
+      if imbalance_of(group.of(result.before), within).is_zero() {
+        every at in group.start..group.end { is_untouched(text, result.text, result.before[at]) }
+      }
+    }
+  }
+
+  claim if succeeds and groups.are_within(result.before, result.groups, within) {
+    result.text == text
+  }
+
+  paper = reader.read_paper(text, by_section)
   if paper.questions.is_empty() { fail Refusal.nothing_to_balance }
+  if by_section and paper.sections.is_empty() { fail Refusal.no_sections }
   for one in fixed {
     if one.mistake_in(paper) is some(mistake) { fail Refusal.wrongly_fixed(mistake) }
   }
@@ -102,13 +135,29 @@ pub fn revise(text: Str, within: Limits, fixed: [Fixed]) -> Revision {
   prove balance.key_of(before) == balance.key_of(paper.questions)
   prove balance.option_counts(before) == balance.option_counts(paper.questions)
 
-  after = balance.balance(before, within, seed_of(text))
+  judged = if by_section {
+    groups.by_section(before, paper.sections.size)
+  } else {
+    [Group { start: 0, end: before.size }].list()
+  }
+
+  after = groups.balance_each(before, judged, within, seed_of(text))
+
+  // The whole paper is one group.
+  prove if not by_section {
+    judged[0].of(before) == before
+      and judged[0].of(after) == after
+      and groups.is_no_worse(before, after, within)
+  }
+
   Revision {
-    text: writer.rewrite(text, before, after),
+    text: writer.rewrite(text, before, after, by_section),
     before,
     after,
     omitted: paper.omitted,
     sections: paper.sections,
     starts_again: paper.starts_again,
+    groups: judged,
+    by_section,
   }
 }

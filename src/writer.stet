@@ -108,7 +108,12 @@ fn new_text(paper: Str, before: [Question], after: [Question]) -> Text {
 }
 
 // `before` has the questions as they were read from the paper, and `after` as they should be.
-pub fn rewrite(paper: Str, before: [Question], after: [Question]) -> Text {
+pub fn rewrite(
+  paper: Str,
+  before: [Question],
+  after: [Question],
+  by_section: Bool = false,
+) -> Text {
   require before.all(asked => is_as_printed(paper, asked))
   proved require before.size == after.size
   proved require every at, asked in before { is_same_in_substance(asked, after[at]) }
@@ -128,6 +133,6 @@ pub fn rewrite(paper: Str, before: [Question], after: [Question]) -> Text {
     printing.unmoved_is_untouched(paper, rewritten, asked)
   }
 
-  read_back.check(paper, rewritten, after)
+  read_back.check(paper, rewritten, after, by_section)
   rewritten
 }
