@@ -48,16 +48,23 @@ data Dossier {
 }
 
 // Adds a solution that has its question's number, in the key or under "Solutions". One that's
-// doubtful is kept as an aside, whose letters stay in place.
-fn Dossier.add_solution(edit self, text: Excerpt, is_doubtful: Bool) {
+// doubtful is kept as an aside, whose letters stay in place. So is any text from a heading with
+// one of the `section_labels` on.
+fn Dossier.add_solution(edit self, text: Excerpt, is_doubtful: Bool, section_labels: Set<Text>) {
   from text
 
   if text.is_blank() { return }
 
-  divided = parts.divide(text, :solution)
-  for part in divided.parts {
+  var own = text, preface = List<Part>()
+  if sections.first_heading(text, section_labels) is some(heading) {
+    own.end = heading.line.start
+    preface = parts.divide_preface(text.from(own.end), heading, starts_again: false)
+  }
+
+  divided = parts.divide(own, :solution)
+  for part in divided.parts + preface {
     // No question follows a numbered solution, so there's nothing for directions to be about.
-    is_aside = part.role is :directions or is_doubtful
+    is_aside = part.role is :directions or is_doubtful and part.role is not :preface
     @parts.push(if is_aside { Part { ..part, role: :aside } } else { part })
   }
 
@@ -109,20 +116,26 @@ fn read_key(sheet: Sheet, dossiers: Series, is_section: Bool) -> Key {
   answer_key.read(sheet.keys, Map.of_pairs(option_counts), is_section)
 }
 
-fn add_answers(sheet: Sheet, key: Key, is_section: Bool, edit dossiers: Series) {
+fn add_answers(
+  sheet: Sheet,
+  key: Key,
+  is_section: Bool,
+  section_labels: Set<Text>,
+  edit dossiers: Series,
+) {
   from sheet, key
 
   for entry in key.entries { dossiers[entry.number].answers.push(entry.answer) }
   for (number, place) in key.held { dossiers[number].shared_places.push(place) }
   for entry in key.solutions {
-    dossiers[entry.number].add_solution(entry.text, key.doubtful.has(entry.number))
+    dossiers[entry.number].add_solution(entry.text, key.doubtful.has(entry.number), section_labels)
   }
 
   for entry in sheet.solutions {
     at = entry.text.start
     edit dossier =
       dossiers.get(entry.number) else fail no_such_question(at, entry.number, is_section)
-    dossier.add_solution(entry.text, is_doubtful: false)
+    dossier.add_solution(entry.text, false, section_labels)
   }
 
   mark_mixed_solutions(key.solutions, key, edit dossiers)
@@ -134,8 +147,9 @@ fn gather(found: Outline, keys: [Key], edit all: List<Series>) {
 
   roster = Roster { numbers: all.map(dossiers => dossiers.keys()), sections: copy found.sections }
   share_briefings(found, roster, edit all)
+  section_labels = Set.of(found.sections.filter(_ => found.is_sectioned).map(each => each.label()))
   for series, sheet in found.sheets {
-    add_answers(sheet, keys[series], found.starts_again, edit all[series])
+    add_answers(sheet, keys[series], found.starts_again, section_labels, edit all[series])
   }
 
   if found.sheets.all(sheet => sheet.solutions.is_empty())

@@ -17,8 +17,8 @@ fn paper_with(extras: [(Str, Str)], second_starts_at: Int = 1) -> Text {
 }
 
 // Returns the options that have to stay in each question, with a dash for none.
-fn held_in(paper: Str) -> Text {
-  reader.read_paper(paper).questions
+fn held_in(paper: Str, by_section: Bool = false) -> Text {
+  reader.read_paper(paper, by_section).questions
     .map(asked => {
       held = [0, 1, 2, 3].filter(place => asked.options[place].pin is not none)
       if held.is_empty() { "-" } else { held.map(place => "{letter(place)}").join("") }
@@ -88,4 +88,19 @@ test "naming its own section, or one that isn't there, doesn't" {
 test "a number that a solution's own section lacks may be any other's" {
   paper = paper_with([("B5", "Option D of Q2 is similar.")], second_starts_at: 3)
   expect held_in(paper) == "- D - - - D"
+}
+
+test "where the numbers go on rising, --by-section ends a solution at a heading" {
+  rising = paper_with([], second_starts_at: 4)
+  expect held_in(rising) == "- - B - - -"
+  top = each("Solutions", "Answer Key")
+  ending = "{top}\nSection A\n3. (C) So.\n{each("", "\n")}section b\n4. (C) So."
+  expect held_in(rising + ending, by_section: true) == "- - - - - -"
+}
+
+test "but the text under it may be a step of that solution, so its letters stay" {
+  rising = paper_with([("B", "So option D fails.")], second_starts_at: 4)
+  expect held_in(rising, by_section: true) == "- - D D D D"
+  ending = "Solutions\n3. So.\nSection B\nOption D fails.\n4. So."
+  expect held_in(paper_with([], second_starts_at: 4) + ending, by_section: true) == "- - D - - -"
 }

@@ -56,6 +56,14 @@ pub fn heading_on(line: Excerpt) -> Heading? {
   }
 }
 
+// Returns the first heading with one of these labels, below the text's first line.
+pub fn first_heading(text: Excerpt, labels: Set<Text>) -> Heading? {
+  from text
+
+  if labels.is_empty() { return none }
+  text.lines()[1..].filter_map(heading_on).first_where(each => labels.has(each.section.label()))
+}
+
 const pointing_words = """
   previous preceding last above earlier next following later other another each every all both first
   second third fourth fifth
