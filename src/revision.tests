@@ -19,24 +19,32 @@ fn Spec.options(self) -> List<Text> {
   }
 }
 
+data Printed { questions: Text, key: Text, solutions: Text }
+
 // `shown` has each question's options in the order in which they're printed.
-fn print_paper(specs: [Spec], shown: [List<Text>]) -> Text {
-  var questions = "", key = "Answer Key\n", solutions = "Solutions\n"
+fn print_questions(specs: [Spec], shown: [List<Text>], first_number: Int) -> Printed {
+  var questions = "", key = "", solutions = ""
   for at, spec in specs {
+    number = first_number + at
     options = shown[at]
     letters = spec.options().map(option => names[options.find(option) else panic("it's lost")])
-    questions.add("{at + 1}. {if spec.kind == :fixed { "[fixed] " } else { "" }}A lamp is what?\n")
+    questions.add("{number}. {if spec.kind == :fixed { "[fixed] " } else { "" }}A lamp is what?\n")
     for place, option in options {
       both = "Both {min(letters[0], letters[2])} and {max(letters[0], letters[2])}"
       questions.add("({names[place]}) {if option.starts_with("Both") { both } else { option }}\n")
     }
 
     right = letters[spec.answer()]
-    key.add("{at + 1}. {right}\n")
-    solutions.add("{at + 1}. A lamp draws 2 A. Option {letters[1]} is close. Hence ({right}).\n")
+    key.add("{number}. {right}\n")
+    solutions.add("{number}. A lamp draws 2 A. Option {letters[1]} is close. Hence ({right}).\n")
   }
 
-  questions + key + solutions
+  Printed { questions, key, solutions }
+}
+
+fn print_paper(specs: [Spec], shown: [List<Text>]) -> Text {
+  printed = print_questions(specs, shown, 1)
+  "{printed.questions}Answer Key\n{printed.key}Solutions\n{printed.solutions}"
 }
 
 fn shown_options(paper: Str, count: Int) -> List<List<Text>> {
@@ -82,6 +90,72 @@ test "a generated paper keeps every rule" (first: Spec, rest: List<Spec>, is_str
   expect revise(revised.text, Limits { max_run, tolerance }, []).text == revised.text
 }
 
+const section_names = ["A", "B", "C"]
+
+// `shown` has the options of all the sections' questions, in one list.
+fn print_sections(all: [List<Spec>], shown: [List<Text>], starts_again: Bool) -> Text {
+  var questions = "", key = "Answer Key\n", solutions = "Solutions\n", done = 0
+  for at, specs in all {
+    printed = print_questions(specs, shown[done..], if starts_again { 1 } else { done + 1 })
+    questions.add("Section {section_names[at]}: Lamps\n{printed.questions}")
+    key.add("SECTION-{section_names[at]}\n{printed.key}")
+    solutions.add("\n## Section {section_names[at]}\n{printed.solutions}")
+    done += specs.size
+  }
+
+  questions + key + solutions
+}
+
+// Counts the answers that make a run too long, and then how far the counts are from even.
+fn distance(answers: [Int]) -> (Int, Int) {
+  overruns = answers.chunks_by(answer => answer).sum(run => max(run.size - 2, 0))
+  misses = [0, 1, 2, 3].sum(place => {
+    count = answers.count(answer => answer == place)
+    max(answers.size / 4 - count, 0) + max(count - (answers.size + 3) / 4, 0)
+  })
+
+  (overruns, misses)
+}
+
+test "a generated paper in sections keeps every rule" (drawn: [(Spec, List<Spec>); 3]) {
+  (starts_again, by_section) = each((true, false), (true, true), (false, true))
+  all = drawn.map(((first, rest)) => [first].list() + rest.first_items(7))
+  specs = all.flatten()
+  original = print_sections(all, specs.map(spec => spec.options()), starts_again)
+  revised = revise(original, Limits { max_run: 2, tolerance: 0 }, [], by_section)
+  without_headings = revised.text.lines().filter(line => not line.starts_with("Section")).join("\n")
+  shown = shown_options(without_headings, specs.size)
+
+  // So each answer and each solution has followed its own question, and no other.
+  expect revised.text == print_sections(all, shown, starts_again)
+
+  var done = 0
+  for group in if by_section { all } else { [specs].list() } {
+    old_key = group.map(spec => spec.answer())
+    var new_key = List<Int>()
+    for at, spec in group {
+      options = shown[done + at]
+      if spec.kind is :fixed | :ascending or is_within(old_key, 2, 0) {
+        expect options == spec.options()
+      }
+
+      new_key.push(options.find(spec.options()[spec.answer()]) else panic("it's lost"))
+    }
+
+    expect distance(new_key) <= distance(old_key)
+    if group.all(spec => spec.kind is :plain | :both) { expect is_within(new_key, 2, 0) }
+    done += group.size
+  }
+}
+
+test "sections with the same old key don't get the same new one" {
+  specs = List.filled(12, Spec { kind: :plain, pick: 0 })
+  shown = (specs + specs).map(spec => spec.options())
+  original = print_sections([specs, specs], shown, starts_again: true)
+  key = balance.key_of(revise(original, Limits { max_run: 2, tolerance: 0 }, [], true).after)
+  expect key[..12] != key[12..]
+}
+
 // Returns whether the answers are within one of their shares, which are counted in sixtieths.
 fn is_fair(option_counts: [Int], answers: [Int]) -> Bool {
   [0, 1, 2, 3, 4].all(place => {
@@ -122,6 +196,8 @@ table Damage | text: Str {
   letter     | " A "
   sign       | "−"
   point      | "."
+  section    | "\nSection B\n"
+  restart    | "\n\nPart C\n1. "
 }
 
 test "a damaged paper is refused, or balanced with nothing lost" (edits: List<(u16, Damage)>) {
@@ -142,4 +218,21 @@ test "a damaged paper is refused, or balanced with nothing lost" (edits: List<(u
 
 fn other_bytes(text: Str) -> List<u8> {
   text.bytes.filter(byte => byte.lower_ascii() is not 'a'..='e').sorted()
+}
+
+test "so is a damaged paper in sections" (edits: List<(u16, Damage)>, by_section: Bool) {
+  specs = Kind.all.map(kind => Spec { kind, pick: 0 })
+  var text = print_sections([specs, specs], (specs + specs).map(spec => spec.options()), true)
+  for (position, damage) in edits.first_items(3) {
+    at = Int(position) % text.size
+    if not text.is_boundary(at) or not text.is_boundary(at + 1) { continue }
+    text = text[..at] + damage.text + text[at + 1..]
+  }
+
+  revised = revise(text, Limits { max_run: 1, tolerance: 0 }, [], by_section) catch e {
+    if e is Problem(problem) { expect text.is_boundary(problem.at) }
+    return
+  }
+
+  expect other_bytes(revised.text) == other_bytes(text) and revised.text.size == text.size
 }

@@ -61,3 +61,21 @@ awk 'BEGIN {
 expect_exit 0 "$PROGRAM" explained.txt
 [ "$(grep -cE '^[0-9]+\. \(?C' explained.txt)" = 5001 ]
 [ "$(grep -c 'option C is right' explained.txt)" = 5001 ]
+
+# As many questions in 500 sections, which each number from 1.
+paper 40 | awk '
+  /^(Answer Key|Solutions)$/ { titles[++piece] = $0 "\n"; next }
+  { pieces[piece + 0] = pieces[piece + 0] $0 "\n" }
+  END {
+    for (piece = 0; piece < 3; piece++) {
+      printf "%s", titles[piece]
+      for (n = 1; n <= 500; n++) printf "Section %d\n%s", n, pieces[piece]
+    }
+  }' > sections.txt
+cp sections.txt whole.txt
+expect_exit 0 "$PROGRAM" whole.txt
+[ "$(grep -c '^[0-9]*\. C$' whole.txt)" = 5001 ]
+expect_exit 0 "$PROGRAM" --by-section sections.txt
+[ "$(grep -c '^After: .* C 11,' out)" = 500 ]
+[ "$(grep -c '^[0-9]*\. C$' sections.txt)" = 5500 ]
+[ "$(grep -c 'option C is right' sections.txt)" = 5500 ]
