@@ -51,8 +51,12 @@ pub fn by_section(questions: [Question], section_count: Size) -> List<Group> {
   groups
 }
 
+pub fn Group.is_within(self, questions: [Question], within: Limits) -> Bool {
+  imbalance_of(@of(questions), within).is_zero()
+}
+
 pub fn are_within(questions: [Question], groups: [Group], within: Limits) -> Bool {
-  groups.all(group => imbalance_of(group.of(questions), within).is_zero())
+  groups.all(group => group.is_within(questions, within))
 }
 
 spec fn is_fair_move(before: Question, after: Question) -> Bool {
@@ -95,7 +99,9 @@ pub fn balance_each(
       done.end <= balanced.size and is_no_worse(done.of(questions), done.of(balanced), within)
     }
 
-    invariant if are_within(questions, groups, within) { balanced == questions[..balanced.size] }
+    invariant if are_within(questions, groups, within) {
+      every at, after in balanced { after == questions[at] }
+    }
 
     balanced.append(balance(group.of(questions), within, seed +% index))
   }

@@ -124,8 +124,9 @@ fn main() -> u8 {
     }
   }
 
+  are_balanced = revised.groups.map(group => group.is_within(revised.after, within))
   is_balanced = groups.are_within(revised.after, revised.groups, within)
-  Console.print(report.describe(revised, within))
+  Console.print(report.describe(revised, are_balanced))
   Console.print(report.verdict(revised, is_balanced, options.dry_run))
   if is_balanced { 0 } else { 1 }
 }

@@ -1,9 +1,7 @@
 // Tells the teacher what changed, and what stood in the way.
-import ./balance { imbalance_of }
 import ./excerpt
 import ./groups { Group }
 import ./letters { letter }
-import ./limits { Limits }
 import ./question { Pin, Question }
 import ./revision { Revision }
 
@@ -56,7 +54,12 @@ fn question_name(revised: Revision, section: Size?, number: Int) -> Text {
 }
 
 // The obstacles are only listed if the group is still outside the limits.
-fn describe_group(revised: Revision, group: Group, within: Limits, starts: [Size]) -> List<Text> {
+fn describe_group(
+  revised: Revision,
+  group: Group,
+  is_balanced: Bool,
+  starts: [Size],
+) -> List<Text> {
   (before, after) = (group.of(revised.before), group.of(revised.after))
   if before.is_empty() { return [] }
 
@@ -69,7 +72,7 @@ fn describe_group(revised: Revision, group: Group, within: Limits, starts: [Size
     }
   }
 
-  if imbalance_of(after, within).is_zero() { return lines }
+  if is_balanced { return lines }
   for asked in before {
     if obstacle(asked, starts) is some(reason) {
       lines.push("{question_name(revised, asked.section, asked.number)} is held back: {reason}")
@@ -79,13 +82,14 @@ fn describe_group(revised: Revision, group: Group, within: Limits, starts: [Size
   lines
 }
 
-pub fn describe(revised: Revision, within: Limits) -> Text {
+// `are_balanced` says of each group whether it ends within the limits.
+pub fn describe(revised: Revision, are_balanced: [Bool]) -> Text {
   // A move only shifts text among a question's options, so directions keep their bytes and lines.
   starts = line_starts(revised.text)
   var lines = List<Text>(), listed = 0
   for index, group in revised.groups {
     if revised.by_section { lines.push(revised.sections[index].label()) }
-    lines.append(describe_group(revised, group, within, starts))
+    lines.append(describe_group(revised, group, are_balanced[index], starts))
     while revised.omitted.get(listed) is some(other)
         and (not revised.by_section or other.section == index) {
       name = question_name(revised, other.section, other.number)

@@ -1,3 +1,4 @@
+import ./limits { Limits }
 import ./revision
 
 // A line that may come above a question, and whether it holds option C in all that follow.
@@ -13,8 +14,7 @@ table Notice  | text: Str                                | holds_c: Bool {
 }
 
 fn report_on(paper: Str) -> Text {
-  within = Limits { max_run: 1, tolerance: 0 }
-  describe(revision.revise(paper, within, []), within)
+  describe(revision.revise(paper, Limits { max_run: 1, tolerance: 0 }, []), [false])
 }
 
 test "the report gives the paper's first line that holds the option" (
