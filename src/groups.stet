@@ -37,12 +37,7 @@ pub fn by_section(questions: [Question], section_count: Size) -> List<Group> {
     invariant are_sections(groups, questions[..end])
 
     start = end
-    while end < questions.size and questions[end].section == section {
-      invariant start <= end <= questions.size
-      invariant every at in start..end { questions[at].section == section }
-
-      end += 1
-    }
+    while end < questions.size and questions[end].section == section { end += 1 }
 
     groups.push(Group { start, end })
   }
@@ -93,7 +88,6 @@ pub fn balance_each(
   var balanced = List<Question>()
   for index, group in groups {
     invariant balanced.size == if index == 0 { 0 } else { groups[index - 1].end }
-    invariant balanced.size <= questions.size
     invariant every at, after in balanced { is_fair_move(questions[at], after) }
     invariant every done in groups[..index] {
       done.end <= balanced.size and is_no_worse(done.of(questions), done.of(balanced), within)
