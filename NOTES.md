@@ -1,7 +1,8 @@
 # Notes
 
 ## Open questions about the spec
-None.
+- **What's a letter, in "an answer with no letter in it"?** The ticket gives "= 20 m/s" as an answer with no letter, so a letter is taken to be one that could name an option of that question. "3. So option B fails" has one, so it's still read as an entry, and question 3 isn't counted.
+- **May the key say "Part A" for the paper's "Section A"?** It's refused as an unknown heading, since "Part A" is also how a step in a solution starts.
 
 ## Rules that must always hold
 1. Every question keeps the same options, and the same correct answer in substance.
@@ -36,9 +37,17 @@ SPEC.md is a brief that leaves these out. The owner has accepted them.
 
 ## Other rules
 - A `[fixed]` on a line of its own between two questions fixes both, unless it touches the first and a blank line follows it. One in a heading or in directions doesn't fix the questions under them.
+- A section's heading may have spaces around its hyphen, or a longer dash. An indented line right under a last option is part of that option, unless the numbers start again after it.
+- A numbered list with no options is a section's instructions if a blank line follows it, and then the numbers start again with no new heading, or carry on from the section before.
+- Such a list at the top of the paper is a section if it's under a heading with the same word as the next one. It's still instructions if that heading says "Instructions" or "Directions", or comes again, as in a list of contents.
+- With `--by-section`, or when the numbers start again, a section's name holds no option, and the text under its heading is never an answer or a solution. It covers the question just above only if the numbers go on rising there.
+- Text names another section by its name ("Section B", "Sec. B"), by a word such as "previous" or "each" before "section" or "part", or by the first word of its title, with a capital ("Physics"). "Part (b)" names none.
+- A solution that names only question numbers that its own section lacks covers them in every section. "The previous question" and "the next question" may be in another section.
+- When the numbers start again, an entry is refused if it's under another section's title, such as "Physics" or "Section B Physics". So is a second entry for a question under one heading, if that key skips the next section. The message for an unknown or misplaced heading gives the entry's line and the heading's.
+- A paper with no counted question at all is refused, with `--by-section` too.
 - A move trades the right option with one other. The rest of the question's options stay.
 - Moving stops once the paper is within the limits. `--tolerance 0` asks for the evenest key.
-- The same paper and options always give the same result, and different papers get different keys.
+- The same paper and options always give the same result, and different papers get different keys, as do sections that are balanced apart.
 - A letter's fair share comes only from the questions that offer it, and is rounded both ways.
 - When both limits can't be met, shorter runs come before even counts.
 - A question that isn't counted doesn't break a run.
@@ -64,7 +73,7 @@ SPEC.md is a brief that leaves these out. The owner has accepted them.
 - Nor are directions and passages. They cover the questions that they name by number, or else those up to the next heading. At the top of the paper, those above the last heading cover the whole paper. Directions without a list of codes also cover the question just above them.
 - An example of filling in the sheet may follow a bullet, a label or a colon, and "darkened" and "shaded" count. Text that opens as a passage has no such examples. Under a heading that doesn't say "Section", "Part", "Directions" or "Instructions", one still holds its option in the question just above, since it may be that one's solution.
 - In directions, a list of all the options, as in "four options (A), (B), (C) and (D)", holds nothing back. A lettered list of codes, as in "(a) if both are true", holds back every option, and the report gives the line of its first code.
-- A heading in the key is a Markdown heading or rule, or a title with "Section", "Part", "Set", "Batch" or "Code". "### Explanation" isn't one. Any other title, such as "Physics", counts as part of the solution above it.
+- A heading in the key is a Markdown heading or rule, or a title with "Section", "Part", "Set", "Batch" or "Code". "### Explanation" isn't one. Any other title, such as "Physics", counts as part of the solution above it, unless it's another section's.
 - A line of the key that's numbered like the entry above it, and isn't indented, is an entry. If it can't be read, the paper is refused.
 - A quantity such as "5 A" in a solution in the key is never rewritten, unless it's the key's only entry for question 5, or the key is itself written like "4 C". If question 5's answer is A, that answer stays, and so do the solution's letters.
 - If a solution may hold another question's, as in "1. (C)  2. (C)" or "2, 3. Option C fits", neither question moves. Nor does a question whose solution seems to hold a question that wasn't found, such as one after "OR".

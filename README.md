@@ -10,6 +10,7 @@
 | Option | What it does |
 |-|-|
 | `-n`, `--dry-run` | Shows the moves that a real run would make, and saves nothing |
+| `--by-section` | Judges and balances each section as if it were a paper, and not the paper as a whole |
 | `--max-run N` | Allows the same letter at most N times in a row (3 by default) |
 | `--tolerance N` | Allows a letter's count to be N away from its fair share (1 by default) |
 | `--fixed 3,7,B:2` | Keeps these questions as they are, as `[fixed]` in a question does. `B:2` is question 2 of section B |
@@ -19,13 +20,25 @@ It exits with 0 if the paper ends up within the limits. It exits with 1 if it do
 ## The paper
 A paper is plain text or Markdown, in English and UTF-8. [examples/science.txt](examples/science.txt) is a whole one.
 
-- **Questions** start with `7.`, `7)`, `Q7.` or `Question 7`, and their numbers rise through the paper. Indent any other numbered list, unless the questions have a `Q`.
+- **Questions** start with `7.`, `7)`, `Q7.` or `Question 7`, and their numbers rise through the paper, or through each section. Indent any other numbered list, unless the questions have a `Q`.
 - **Options** start with `(A)`, `A)` or `A.`, in either case. Those that share a line have a tab or two spaces between them. Indent an option's later lines.
 - **Answers** go under the question, as `Answer: C` or `Ans. (c)`, or after the questions under `Answer Key`, as `7. C` or `7-C, 8-A`.
 - **Solutions** go under the question, after its answer or `Solution:`, or after the questions under `Solutions`, numbered like the questions.
 - **A solution may also be in the key,** on the lines under an entry that's alone on its line, up to the next entry or heading. It may start on the entry's own line, after a letter in brackets (`2. (C) Iron conducts`) or a hyphen with a space on each side (`2. C - Iron conducts`). A question may have one in each place. Working such as "= 20 m/s" or "3. Add them" is only working, if the key also gives question 20 or 3 a letter. Under a line with several entries, a remark that may speak of an option gets the paper refused.
 
 A question that has no options or no single answer letter is listed, left alone and not counted.
+
+## Sections
+A section starts at a line such as `Section B`, `PART-II` or `## Section 2: Physics`. Its name is a letter, a number or a Roman numeral, and a title may follow a colon, a dash or a bracket. Such a line isn't a heading if it's between a question's number and its last option, or has no question of its own.
+
+Numbers may start again in each section. If they do:
+
+- The sections need different names, and every question has to be in one.
+- The key and the solutions still follow all the questions. They repeat the headings in order, with or without titles, and may skip a section. An entry under no heading, or under an unknown or misplaced one, gets the paper refused.
+- A question number in directions or a solution means that section's question. If the text also names another section, or is above the first, it covers that number in every section.
+- The report says `Section B, question 2`, and `--fixed` needs `B:2` for a number that several sections have.
+
+With `--by-section`, each section has its own fair shares and its own runs, whether or not the numbers start again. The report goes section by section, and lists held questions only for one that ends outside the limits. The paper is within the limits when every section is. A paper with no sections, or with a question above the first, is refused.
 
 ## What stays in place
 - Fixed questions.
@@ -47,6 +60,8 @@ All of this is judged from the wording, which can fool it, so look over the ques
 - It takes "Class-1-lever" for a chemical's name, and lets it move. It takes the digits in "2-butene" and "Buta-1,3-diene" for numbers, which may hold their options.
 - An example that's worded any other way still holds its option ("E.g. fill circle C"), and so may one that an abbreviation or a line break seems to cut short. A real direction that's worded like an example holds nothing ("For example, darken (D) in a tie").
 - In the key, working that starts with a question's number is also read as an entry if it has an option's letter in it ("3. So option B fails"), or if the key gives that question no letter. That question then isn't counted. A step such as "1. (B) is wrong" is taken for question 1's answer unless it's indented.
+- It misses a section whose questions have no `Q` when the others' do, so number them all alike.
+- It takes a step such as "Part 2: the force" in a solution for a heading, if a question or an entry comes next. That matters only with `--by-section`, or when the numbers start again. "Part (b)" is safe.
 - It misses a second key that has no question numbers and no heading.
 - It may take a symbol in brackets for an option if no full stop or comma follows it ("the ampere, (A) for short"), if no comma comes before it ("Its symbol is (A)."), or if it seems to start a list ("the ampere, (A), and (B) is wrong"). Write `$A$` there.
 
@@ -67,15 +82,17 @@ Reading the paper is only tested, so the proofs start from the questions as they
 
 **Proved of the balance**
 - A letter's fair share is the exact sum of its part in each question that offers it, rounded down and up.
-- If no run is too long and each letter is near enough to its fair share, the text comes back unchanged.
-- The key never gets further from the limits. That's judged first by how many answers make a run too long, and then by how far the counts are outside their limits.
+- Without `--by-section`, if no run is too long and each letter is near enough to its fair share, the text comes back unchanged.
+- Without it, the key never gets further from the limits. That's judged first by how many answers make a run too long, and then by how far the counts are outside their limits.
+- With `--by-section`, each section is judged from just the questions that were found in it, and none gets further from the limits. In one that's within them, each question keeps its options and letters byte for byte. If all are, the text comes back unchanged.
 
 **Checked on every run, before a changed paper is saved**
 - Each letter is really where it was found, and no two changes overlap. Otherwise the command stops, since that would be a bug.
-- The new text is read back. It has to have the same questions, with the intended options and answers. Each letter in an option or a solution has to mean the intended option, or else keep that option in place. Otherwise the paper is refused. This uses the same reader, so it can't see a letter that's missed both times.
+- The new text is read back. It has to have the same questions in the same sections, with the intended options and answers. Each letter in an option or a solution has to mean the intended option, or else keep that option in place. Otherwise the paper is refused. This uses the same reader, so it can't see a letter that's missed both times.
 
 **Only tested**
 - Finding the questions, options, answers, solutions, directions and `[fixed]` marks, the ascending numbers, the options like "None of the above", and the letters that mean options. [src/wordings.tests](src/wordings.tests) tries the last three on hand-written phrases and invented words, which don't come from the reader's word lists.
+- Finding the sections, and which section's question an answer, a solution, a number in the text or `--fixed B:2` means. So that an answer or a solution only changes with its own section's question is only tested, on generated papers too.
 - Listing each question's answer and its number of options, which is what the balance is judged from.
 - That the search balances a paper. It may miss a balanced key that exists. It's tested against trying every key on short papers, and on long ones with a balanced key planted in them.
 - The command's options, its report and its exit code, and that no paper makes it crash.
