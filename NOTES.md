@@ -1,8 +1,8 @@
 # Notes
 
 ## Open questions about the spec
-- **What's a letter, in "an answer with no letter in it"?** The ticket gives "= 20 m/s" as an answer with no letter, so a letter is taken to be one that could name an option of that question. "3. So option B fails" has one, so it's still read as an entry, and question 3 isn't counted.
-- **May the key say "Part A" for the paper's "Section A"?** It's refused as an unknown heading, since "Part A" is also how a step in a solution starts.
+- **May `--set` change a paper that's already within the limits, or leave one further from them?** The ticket doesn't say so, and rule 5 and SPEC.md forbid it. So such a setting is an error, which exits with 2 and saves nothing. This means that a teacher can't choose a new letter in a paper that's balanced, as it is after an earlier run. If that should be allowed, rule 5 needs an exception.
+- **Is a solution that repeats its own question and options a question after the key?** It's taken for a solution, if it's under "Solutions" with that question's number and first line, since that was never refused.
 
 ## Rules that must always hold
 1. Every question keeps the same options, and the same correct answer in substance.
@@ -12,6 +12,8 @@
 5. A paper that's already within the balance limits stays untouched, and no paper ends up further from them. With `--by-section`, that holds of each section instead, byte for byte.
 6. Nothing changes but the order of options and the letters that name them, and a paper is never left half written.
 7. An answer or a solution only ever changes with its own section's question.
+8. After a real run that ends without an error, each set question's right option is at the letter that was asked for.
+9. A key never changes for a question whose options didn't move.
 
 ## Settled decisions
 SPEC.md is a brief that leaves these out. The owner has accepted them.
@@ -29,13 +31,21 @@ SPEC.md is a brief that leaves these out. The owner has accepted them.
 - **"None of the light escapes"** isn't like "none of the above", since nothing in it points at the options. "None of the pairs is matched" and "All are metals" are. When in doubt an option stays.
 - **A read-only paper** isn't refused. Saving replaces the file and keeps its permissions, and a hard link to the paper keeps the old text.
 - **An explanation in the key** is that question's solution, and follows every rule for one under "Solutions". A question may have one in each place. Under a line with several entries, a remark that may speak of an option is refused.
-- **Working in the key** that reads as an answer with no letter in it, such as "= 20 m/s" or "3. Add them", is only working if the key also gives that question a letter.
+- **Working in the key** that reads as an answer with no letter in it, such as "= 20 m/s" or "3. Add them", is only working if the key also gives that question a letter. A letter there is one that could name an option of that question, so "3. So option B fails" is still read as an entry.
+- **"Part A" in the key** isn't the paper's "Section A". It's refused as an unknown heading.
 - **A section** starts at a heading such as "Section B: Physics" or "PART-II", unless that's inside a question or has no question of its own.
 - **Numbers may start again in each section.** Then the sections need different names, every question has to be in one, and the key and the solutions repeat the headings in order. A question number means that section's question, unless its text names another section or is above the first.
 - **`--fixed B:2`** fixes question 2 of section B. A plain number that several sections have is an error.
 - **`--by-section`** judges and balances each section as if it were a paper, and the limits on the whole paper don't apply. It refuses a paper with no sections, or with a question above the first.
+- **`--set 7=B`** puts question 7's right option at B, by the usual trade. The question keeps that letter and counts toward the balance, and the others are balanced around it. A setting that can't be read or carried out is an error that names the question.
+- **A question with options after the start of the key** gets the paper refused, with that question's line number. Working such as "3. Add them" stays working.
 
 ## Other rules
+- `--set` can't make a move that the balancing couldn't, such as one of a fixed question or of ascending numbers. It may put "Both A and C" above A or C.
+- A setting for the letter that a question already has is never an error, even if the question is fixed. Nor is the same setting twice. Such a question is listed as set, and not as fixed.
+- If the settings would leave the paper or a section further from the limits, the message names all of those in it that move an answer.
+- The key starts at the first heading for a key or for solutions that comes after some options, so a question under "Solutions" is refused too.
+- There, a numbered line with a list of options under it is a question, unless it's an entry, it's indented, or the list gives a verdict such as "(A) is wrong". Nor is it one if it's in its entry's paragraph, and the next entry has a higher number. A numbered line that asks something, with options right after the question mark, is a question however it's set.
 - A `[fixed]` on a line of its own between two questions fixes both, unless it touches the first and a blank line follows it. One in a heading or in directions doesn't fix the questions under them.
 - A section's heading may have spaces around its hyphen, or a longer dash. An indented line right under a last option is part of that option, unless the numbers start again after it.
 - A numbered list with no options is a section's instructions if a blank line follows it, and then the numbers start again with no new heading, or carry on from the section before.
