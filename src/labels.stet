@@ -60,6 +60,12 @@ fn hides_label(option: Excerpt, style: Style, option_count: Int) -> Bool {
   })
 }
 
+// Returns whether the text starts with the label A and has a B later, however they're spaced.
+pub fn opens_with_options(text: Excerpt) -> Bool {
+  first = opening_label(text) else return false
+  first.place == 0 and hides_label(first.rest, first.style, 1)
+}
+
 pub data Layout {
   stem: Excerpt,
   options: List<Excerpt>,  // These leave out the labels.

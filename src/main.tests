@@ -587,3 +587,35 @@ test "directions for question 2 hold only their own section's" with scenarios {
     expect read_file("paper") == opening + paper_of([fixed_at_c, iron_at_b, fixed_at_a])
   })
 }
+
+const first_test = unanswered([
+  "Which conducts?|Wood|Glass|Iron|Rubber|C",
+  "Which is a vector?|Mass|Time|Force|Speed|C",
+  "Which is a lens?|Prism|Slab|Convex|Mirror|C",
+  "Which is a fluid?|Ice|Rock|Air|Steel|C",
+  "Which floats?|Iron|Lead|Cork|Gold|C",
+])
+
+const second_test = unanswered([
+  "Which is a metal?|Neon|Sulphur|Zinc|Carbon|C",
+  "Which is an acid?|Soap|Lime|Vinegar|Soda|C",
+  "Which is a gas?|Salt|Sand|Argon|Wax|C",
+  "Which is an alloy?|Tin|Lead|Brass|Zinc|C",
+  "Which is a base?|Lemon|Curd|Lime|Vinegar|C",
+])
+
+test "a question after the key is refused, with its line" with scenarios {
+  key = "Answer Key\n1. C\n2. C\n3. C\n4. C\n5. C\n"
+  text = each(
+    "Section A\n{first_test}{key}\nSection B\n{second_test}{key}",
+    "Test 1\n{first_test}{key}\nTest 2\n{second_test}",
+  )
+
+  with_paper(text, () => {
+    expect run_command(each("paper", "paper --by-section")) == refusal(
+      "line 40: this is a question with options, after the start of the key. "
+        + "Put all the questions before the key, or indent this line if it's working"
+    )
+    expect read_file("paper") == text
+  })
+}

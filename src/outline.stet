@@ -3,6 +3,7 @@ import ./answers
 import ./blocks { Block }
 import ./excerpt { Excerpt, Problem }
 import ./labels
+import ./late_questions
 import ./letters { place_of }
 import ./parts
 import ./sections { Heading, Section }
@@ -37,10 +38,10 @@ pub fn no_such_question(at: Size, number: Int, is_section: Bool) -> Problem {
   }
 }
 
-table Division | noun: Str  | prefixes: Str {
-  questions    | "question" | "question ques que q"
-  key          | "answer"   | ""
-  solutions    | "solution" | "question ques que q solution soln sol answer ans"
+pub table Division | noun: Str  | prefixes: Str {
+  questions        | "question" | "question ques que q"
+  key              | "answer"   | ""
+  solutions        | "solution" | "question ques que q solution soln sol answer ans"
 }
 
 const decoration = ascii_set(" \t#*_")
@@ -76,9 +77,9 @@ fn division_opened_by(line: Excerpt) -> Division? {
 }
 
 // The start of an entry. It has a prefix if it's written like "Q7" and not like "7.".
-data Opening { entry: Entry, has_prefix: Bool, line: Excerpt }
+pub data Opening { entry: Entry, has_prefix: Bool, line: Excerpt }
 
-fn opening(line: Excerpt, division: Division) -> Opening? {
+pub fn opening(line: Excerpt, division: Division) -> Opening? {
   var text = line.text().trim_start_chars(decoration)
   prefix = division.prefixes.words().first_where(word => text.lower_ascii().starts_with(word))
   if prefix is some(word) {
@@ -304,6 +305,9 @@ pub fn outline(paper: Str, by_section: Bool = false) -> Outline {
   questions = questions_in(question_lines)
   first_line = question_lines.get(lead_size(question_lines, questions.first()?.text))
   preamble = excerpt.whole(paper).until(first_line?.start else paper.size)
+  margin = first_line?.indent() else 0
+  for lines in keys { late_questions.check_key(lines, margin) }
+
   all = questions.filter_map(each => each.heading?.section)
   starts_again = has_restart(questions)
   is_sectioned = starts_again or by_section and not all.is_empty()

@@ -1,0 +1,83 @@
+import ./reader
+
+const options = "\n(A) Wood\n(B) Glass\n(C) Iron\n"
+const questions = "1. Why?{options}2. Which conducts?{options}3. Why?{options}"
+const key = "Answer Key\n1. C\n2. C\n3. C\n"
+
+// The @ in the ending marks the line that the refusal has to give.
+fn expect_refused(ending: Str, above: Str = questions) {
+  marked = (above + ending).replace("\n", each("\n", "\r\n"))
+  paper = marked.replace("@", "")
+  _ = reader.read_paper(paper) catch Problem(problem) {
+    expect excerpt.line_number(paper, problem.at) == marked.cut('@').0.count("\n") + 1
+    return
+  }
+
+  panic("the paper was accepted")
+}
+
+fn counted(ending: Str) -> Int { reader.read_paper(questions + ending).questions.size }
+
+test "a question after the key is refused, however the key is written" {
+  written = each(key, "Key\n1-C, 2-C, 3-C\n", "Key\nQ1. (C) So.\n2 C\n3 C\n1. Add them\n", "Key\n")
+  heading = each("", "\nSection B\n", "\n## Test 2\n\n", "Test 2\n")
+  asked = each("1. Which is it?", "1. The unit is", "1. Happy", "4. Find 2 x", "1. x = ?")
+  expect_refused("{written}{heading}@{asked}{options}2. Why?{options}{each("", key)}")
+}
+
+test "it may be numbered and laid out in any way that a question can" {
+  start = each("1.", "1)", "**1.**", "### 1.", "Q1", "  Question 1:")
+  rest = each(
+    " The unit is\nthe{options}Answer: C",
+    "\nPick one.\n\na. x\nb. y",
+    " Pick one.\n(a) x  (b) y",
+    " Pick one.\n   1. This\n   2. That{options}",
+  )
+
+  expect_refused("{key}\n@{start}{rest}")
+  expect_refused("{key}\n@Q1. Pick one.\n1. This\n2. That{options}")
+}
+
+test "one with a question mark may be set in other ways too" {
+  start = each("    1.", "(1)", "1", "Q-1", "No. 1")
+  expect_refused("{key}@{start} Which?{each(options, "\n\n- (A) x (B) y", " (a) x (b) y")}")
+}
+
+test "the line is that of the first question with options" {
+  expect_refused("{key}\n1. How many?\nAnswer: 4\n\n@2. The unit is{options}3. Which?{options}")
+}
+
+test "a question among the entries is refused" {
+  expect_refused("Key\n1. C\n{each("@1. Which?", "\nTry this.\n@1. The unit is")}{options}2. C")
+  expect_refused("{key}@1. The unit is{options}1. C")
+}
+
+test "so is a second paper with the same sections" {
+  sections = "Section A\n{questions}Section B\n{questions}"
+  expect_refused(
+    "Key\nSection A\n1. C\nSection B\n1. C\n\nSection A\n@1. Pick 2{options}",
+    sections,
+  )
+}
+
+const walk = "\n(A) Wood doesn't.\n(B) Glass doesn't.\n"
+
+test "a solution may go through its options" {
+  entry = each("3. C", "3. (C) Why not the others?", "Q3: C - Iron", "3 C", "3. C\n1. Add\n3-C")
+  expect counted("Key\n1. C\n2. C\n\n{entry}{walk}") == 3
+  expect counted("Key\n1. C\n2. C\n\n3. {each("A, C", "(A) and (C)", "bonus", "2.5")}{walk}") == 2
+}
+
+test "working stays working" {
+  working = each(
+    "3. Add them\nHence (C).",
+    "3. Add them\n(A) and (B) fail.",
+    "3. Is it so?\nNo.\n(A) is 5.",
+    "3. Add them\n(A) is wrong.\n(B) is too small.",
+    "3. Add them\nExplanation:{walk}",
+    "  3. Add them{walk}",
+  )
+
+  expect counted("{key}{each("", "\n")}{working}") == 3
+  expect counted("Key\n1. C\n2. C\n1. Find them\n3. Add them{walk}\n3. C") == 3
+}
