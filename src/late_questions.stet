@@ -4,7 +4,7 @@ import ./answers
 import ./english
 import ./excerpt { Excerpt, Problem }
 import ./labels
-import ./outline
+import ./outline { Entry }
 import ./parts
 
 fn refusal(question: Excerpt) -> Problem {
@@ -100,4 +100,29 @@ pub fn check_key(lines: [Excerpt], margin: Int) {
   }
 
   check_under_entry(lines[start..], false, margin)
+}
+
+// A solution is numbered like a question, and may go through the options or repeat the `original`.
+fn is_question(solution: Excerpt, original: Excerpt?) -> Bool {
+  own = original else return has_options(solution)
+  line = solution.lines()[0].trim()
+  line.text().has('?')
+    and line.tokens().last()?.text == "?"
+    and answers.opening_letter(line) is none
+    and not own.lines()[0].text().contains(line.text())
+    and (asks(solution) or has_options(solution))
+}
+
+// `lead` has the lines above the first solution, and `questions` the text of each one by number.
+pub fn check_solutions(
+  lead: [Excerpt],
+  solutions: [Entry],
+  questions: Map<Int, Excerpt>,
+  margin: Int,
+) {
+  check_under_entry(lead, false, margin)
+  for at, entry in solutions {
+    if is_question(entry.text, questions.get(entry.number)) { fail refusal(entry.text) }
+    check_under_entry(entry.text.lines()[1..], at + 1 < solutions.size, margin)
+  }
 }

@@ -81,3 +81,42 @@ test "working stays working" {
   expect counted("{key}{each("", "\n")}{working}") == 3
   expect counted("Key\n1. C\n2. C\n1. Find them\n3. Add them{walk}\n3. C") == 3
 }
+
+test "a question after the solutions is refused, however they're numbered" {
+  solutions = each("1. So.\n3. So.\n", "Q1. So.\nQ2. So.\n", "Sol. 1 (C)\n")
+  asked = each("1. Which is it?", "1. The unit is", "4. The unit is")
+  expect_refused(
+    "{each(key, "")}Solutions\n{solutions}\nTest 2\n@{asked}{options}5. Why?{options}{each("", key)}"
+  )
+}
+
+test "so is one that could pass for a solution, or that's above the first" {
+  expect_refused("{key}Solutions\n{each("", "1. So.\n")}@2. Which is a metal?{options}")
+  expect_refused("{key}Solutions\n@1. The unit is{options}Sol. 1 So.")
+}
+
+test "so is a further section, with a key of its own" {
+  sections = "Section A\n{questions}Section B\n{questions}"
+  ending = "Solutions\nSection B\n{each("1.", "Sol. 1")} (C)\n\nSection C\n@1. The unit is{options}"
+  expect_refused("{ending}Key\nSection C\n1. C", sections)
+}
+
+test "a numbered solution may go through its options, or repeat its question" {
+  solution = each(
+    "2. Take each in turn.{walk}",
+    "2.{walk}",
+    "2. (C) Why not the others?{walk}",
+    "2. Iron does.\nWhy not the others?{walk}",
+    "2. Which conducts?{options}Answer: C",
+    "Q1. Steps:\n1. Add.\n2. Halve.{walk}Q2. Take each in turn.{walk}",
+  )
+
+  expect counted("{key}Solutions\n{solution}") == 3
+}
+
+test "each section's solution may repeat its own question" {
+  paper = "Section A\n1. Why?{options}Section B\n1. Which conducts?{options}"
+  ending = "Solutions\nSection B\n1. Which conducts?{options}Answer: C"
+  expect reader.read_paper(paper + ending).questions.size == 1
+  expect_refused(ending.replace("B\n1.", "A\n@1."), paper)
+}

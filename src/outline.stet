@@ -280,6 +280,19 @@ fn blocks_of(lines: [Excerpt], series: [Section], is_entry: fn(Excerpt) -> Bool)
   blocks.divide(lines, series, is_entry)
 }
 
+// Returns each question's text, by its series and then by its number.
+fn texts_by_series(questions: [Asked], starts_again: Bool) -> List<Map<Int, Excerpt>> {
+  from questions
+
+  var all = [Map<Int, Excerpt>()].list()
+  for at, asked in questions {
+    if starts_again and at > 0 and asked.heading is not none { all.push(Map()) }
+    all[all.size - 1][asked.number] = asked.text
+  }
+
+  all
+}
+
 pub fn outline(paper: Str, by_section: Bool = false) -> Outline {
   var question_lines = List<Excerpt>(), headings = List<Excerpt>()
   var keys = List<List<Excerpt>>(), solution_lists = List<List<Excerpt>>()
@@ -320,19 +333,22 @@ pub fn outline(paper: Str, by_section: Bool = false) -> Outline {
 
   series = all.first_items(if starts_again { all.size } else { 0 })
   var sheets = List.filled(max(series.size, 1), Sheet {})
-  for lines in keys {
-    for block in blocks_of(lines, series, answers.is_key_entry) {
-      sheets[block.section].keys.push(block)
-    }
-  }
-
+  texts = texts_by_series(questions, starts_again)
   for lines in solution_lists {
     for block in blocks_of(lines, series, line => opening(line, :solutions) is not none) {
       found = solutions_in(block.lines)
       lead = block.lines[..lead_size(block.lines, found.first()?.text)]
+      late_questions.check_solutions(lead, found, texts[block.section], margin)
       check_for_letters(lead)
       headings.extend(lead)
       sheets[block.section].solutions.extend(found)
+    }
+  }
+
+  // The keys come last, since one may be for questions that are among the solutions.
+  for lines in keys {
+    for block in blocks_of(lines, series, answers.is_key_entry) {
+      sheets[block.section].keys.push(block)
     }
   }
 
