@@ -26,29 +26,65 @@ fn tidy_answers(asked: Question) -> List<Place> {
   places
 }
 
+// Why the letters that were set for some questions can't be given to them.
+pub type Clash = held(Place) | already_within | further_from_limits
+
+pub data Unsettable { questions: List<Question>, clash: Clash }
+
+// The search starts with each set question at its letter, and is given no other place for it.
 fn choose_key(questions: [Question], within: Limits, seed: Int) -> List<Place> {
+  proved require every asked in questions { asked.can_move_answer(asked.set_to else asked.answer) }
   claim result.size == questions.size
   claim every at, asked in questions { asked.can_move_answer(result[at]) }
-  claim if imbalance_of(questions, within).is_zero() { result == key_of(questions) }
-  claim limits.imbalance(result, option_counts(questions), within)
-    <= imbalance_of(questions, within)
-
-  // The second search does nothing if the tidy moves were enough.
-  counts = option_counts(questions)
-  tidy = search.spread(key_of(questions), questions.map(tidy_answers), counts, within, seed)
-  search.spread(tidy, questions.map(each => each.possible_answers()), counts, within, seed)
-}
-
-pub fn balance(questions: [Question], within: Limits, seed: Int) -> List<Question> {
-  claim result.size == questions.size
-  claim every at, before in questions { is_same_in_substance(before, result[at]) }
-  claim every at, before in questions { keeps_order(before, result[at]) }
-  claim every at, before in questions {
-    if before.is_fixed { result[at] == before }
+  claim every at, asked in questions {
+    if asked.set_to is some(place) { result[at] == place }
   }
 
-  claim if imbalance_of(questions, within).is_zero() { result == questions }
-  claim imbalance_of(result, within) <= imbalance_of(questions, within)
+  claim if are_as_set(questions) and imbalance_of(questions, within).is_zero() {
+    result == key_of(questions)
+  }
+
+  claim if are_as_set(questions) {
+    limits.imbalance(result, option_counts(questions), within) <= imbalance_of(questions, within)
+  }
+
+  counts = option_counts(questions)
+  start = questions.map(each => each.set_to else each.answer)
+  tidy_places = questions.map(each => if each.set_to is none { tidy_answers(each) } else { [] })
+  places = questions.map(each => if each.set_to is none { each.possible_answers() } else { [] })
+
+  // The second search does nothing if the tidy moves were enough.
+  tidy = search.spread(start, tidy_places, counts, within, seed)
+  search.spread(tidy, places, counts, within, seed)
+}
+
+// Each question that's set has that letter.
+pub spec fn are_as_set(questions: [Question]) -> Bool {
+  every asked in questions { asked.set_to is none or asked.set_to == asked.answer }
+}
+
+// A setting never outranks the other rules, so it fails if one of them is in the way.
+pub fn balance(questions: [Question], within: Limits, seed: Int) -> List<Question> {
+  claim if are_as_set(questions) { succeeds }
+  claim if succeeds {
+    result.size == questions.size and every at, before in questions {
+      is_same_in_substance(before, result[at])
+        and keeps_order(before, result[at])
+        and (if before.is_fixed { result[at] == before })
+        and if before.set_to is some(place) { result[at].answer == place }
+    }
+  }
+
+  claim if succeeds and imbalance_of(questions, within).is_zero() { result == questions }
+  claim if succeeds {
+    imbalance_of(result, within) <= imbalance_of(questions, within)
+  }
+
+  for asked in questions {
+    if asked.set_to is some(place) and not asked.can_move_answer(place) {
+      fail Unsettable { questions: [asked], clash: :held(place) }
+    }
+  }
 
   key = choose_key(questions, within, seed)
   var balanced = List<Question>()
@@ -59,5 +95,17 @@ pub fn balance(questions: [Question], within: Limits, seed: Int) -> List<Questio
   // These steps make the proof of the last claim much quicker.
   prove key_of(balanced) == key
   prove option_counts(balanced) == option_counts(questions)
+
+  moving = questions.filter(asked => asked.is_set_elsewhere())
+  if moving.is_empty() { return balanced }
+  was = imbalance_of(questions, within)
+  if was.is_zero() {
+    fail Unsettable { questions: moving, clash: :already_within }
+  }
+
+  if imbalance_of(balanced, within) > was {
+    fail Unsettable { questions: moving, clash: :further_from_limits }
+  }
+
   balanced
 }

@@ -38,3 +38,47 @@ test "a paper that can't be helped is left as it is" {
   questions = List.filled(6, Question { ..answered_c(), is_fixed: true })
   expect balance(questions, even, 0) == questions
 }
+
+fn set_to(place: Place, asked: Question = answered_c()) -> Question {
+  Question { ..asked, set_to: place }
+}
+
+test "a set question gets its letter, and the others are balanced around it" {
+  place = Place(each(0..4))
+  questions = [answered_c(), set_to(place), answered_c(), answered_c()]
+  key = key_of(balance(questions, even, each(0..10)))
+  expect key[1] == place and key.sorted() == [0, 1, 2, 3]
+}
+
+test "it keeps that letter even if another would help" {
+  expect key_of(balance([set_to(0), set_to(0), set_to(2), set_to(2)], even, 0)) == [0, 0, 2, 2]
+}
+
+test "it may go above the options that it mentions" {
+  balanced = balance([set_to(3, with_both()), answered_c()], even, 0)
+  expect balanced[0].answer == 3 and balanced[0].looks_ahead()
+}
+
+test "it can't make a move that the balancing couldn't" {
+  fixed = Question { ..answered_c(), is_fixed: true }
+  expect balance([set_to(0, fixed), answered_c()], even, 0) fails Unsettable { clash: :held(0), .. }
+  expect balance([set_to(4), answered_c()], even, 0) fails Unsettable { clash: :held(4), .. }
+  expect balance([set_to(2, fixed), answered_c()], even, 0)[0].answer == 2
+}
+
+test "it can't change questions that are within the limits" {
+  expect balance([set_to(0)], even, 0) fails Unsettable { clash: :already_within, .. }
+  expect balance([set_to(2)], even, 0) == [set_to(2)]
+}
+
+test "it can't leave them further from the limits, unless the others make up for it" {
+  at_a = Question { ..answered_c(), answer: 0 }
+  expect balance([set_to(2), set_to(2), set_to(2, at_a)], even, 0) fails Unsettable {
+    clash: :further_from_limits,
+    ..,
+  }
+
+  expect key_of(balance([answered_c(), answered_c(), set_to(2, at_a)], even, 0))
+      .count(place => place == 2)
+    == 1
+}

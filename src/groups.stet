@@ -1,5 +1,5 @@
 // A group is the questions that are judged together: the whole paper, or one section.
-import ./balance { balance, imbalance_of }
+import ./balance { are_as_set, balance, imbalance_of }
 import ./limits { Limits }
 import ./question { Question, is_same_in_substance, keeps_order }
 
@@ -57,7 +57,8 @@ pub fn are_within(questions: [Question], groups: [Group], within: Limits) -> Boo
 spec fn is_fair_move(before: Question, after: Question) -> Bool {
   is_same_in_substance(before, after)
     and keeps_order(before, after)
-    and if before.is_fixed { after == before }
+    and (if before.is_fixed { after == before })
+    and if before.set_to is some(place) { after.answer == place }
 }
 
 // The questions are no further from the limits, and haven't changed if they were within them.
@@ -74,16 +75,22 @@ pub fn balance_each(
   seed: Int,
 ) -> List<Question> {
   proved require cover(groups, questions.size)
-  claim result.size == questions.size
-  claim every at, before in questions { is_fair_move(before, result[at]) }
-  claim every group in groups { is_no_worse(group.of(questions), group.of(result), within) }
-  claim every group in groups {
-    if imbalance_of(group.of(questions), within).is_zero() {
-      every at in group.start..group.end { result[at] == questions[at] }
+  claim if are_as_set(questions) { succeeds }
+  claim if succeeds {
+    result.size == questions.size
+      and (every at, before in questions { is_fair_move(before, result[at]) })
+      and every group in groups { is_no_worse(group.of(questions), group.of(result), within) }
+  }
+
+  claim if succeeds {
+    every group in groups {
+      if imbalance_of(group.of(questions), within).is_zero() {
+        every at in group.start..group.end { result[at] == questions[at] }
+      }
     }
   }
 
-  claim if are_within(questions, groups, within) { result == questions }
+  claim if succeeds and are_within(questions, groups, within) { result == questions }
 
   var balanced = List<Question>()
   for index, group in groups {

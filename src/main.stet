@@ -2,6 +2,7 @@
 import cli
 import io
 import system
+import ./balance { Unsettable }
 import ./excerpt { Problem }
 import ./fixing { Fixed }
 import ./groups
@@ -67,6 +68,7 @@ fn revise_bytes(contents: [u8], within: Limits, fixed: [Fixed], by_section: Bool
       message: match e {
         Problem(problem) => "line {excerpt.line_number(text, problem.at)}: {problem.message}"
         Refusal(refusal) => explain(refusal)
+        Unsettable(_) => panic("no question is set yet")
       },
     }
   }

@@ -32,6 +32,7 @@ pub data Question {
   answer_letters: List<Size> = [],  // These are the bytes at which the paper gives the answer.
   solution_mentions: List<Mention> = [],
   is_fixed: Bool = false,
+  set_to: Place? = none,  // The teacher wants its answer here.
 }
   where answer < options.size <= alphabet_size
     and are_among(solution_mentions, options.size)
@@ -123,6 +124,8 @@ pub spec fn keeps_order(before: Question, after: Question) -> Bool {
 pub fn Question.options_span(self) -> Span {
   Span { start: @options[0].text.start, end: @options[@options.size - 1].text.end }
 }
+
+pub fn Question.is_set_elsewhere(self) -> Bool { @set_to is some(place) and place != @answer }
 
 // Returns whether the right option may trade places with the one at `to`.
 pub fn Question.can_move_answer(self, to: Place) -> Bool {
