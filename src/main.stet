@@ -1,14 +1,15 @@
-// balance-key [--dry-run] [--by-section] [--max-run N] [--tolerance N] [--fixed NUMBERS] PAPER
+// balance-key [--dry-run] [--by-section] [--max-run N] [--tolerance N] [--fixed NUMBERS]
+//   [--set LETTERS] PAPER
 import cli
 import io
 import system
-import ./balance { Unsettable }
 import ./excerpt { Problem }
 import ./fixing { Fixed }
 import ./groups
 import ./limits { Limits, RunLength, Tolerance }
 import ./report
 import ./revision { Refusal, Revision }
+import ./setting { Choice, WronglySet }
 
 claim never uses files except [revise_file]
 
@@ -20,10 +21,11 @@ data Options {
   max_run: RunLength = 3,    // the most answers in a row that may have the same letter
   tolerance: Tolerance = 1,  // how far a letter's count may be from its fair share
   fixed: List<Text>,         // questions that mustn't move, such as 3,7 or B:2
+  set: List<Text>,           // letters that answers must have, such as 7=B or 3=A,B:2=D
 }
 
 Options is cli.Cli {
-  paper as "PAPER", dry_run as "-n --dry-run", fixed as "--fixed NUMBERS"
+  paper as "PAPER", dry_run as "-n --dry-run", fixed as "--fixed NUMBERS", set as "--set LETTERS"
 }
 
 // The run stopped, for the reason in this message.
@@ -41,6 +43,27 @@ fn fixed_questions(lists: [Text]) -> List<Fixed> {
   questions
 }
 
+fn chosen_letters(lists: [Text]) -> List<Choice> {
+  var choices = List<Choice>()
+  for list in lists {
+    for item in list.split(',') {
+      choice = setting.parse(item) catch e {
+        message = if e.number is some(number) {
+          "--set can't read the setting for question {number}. Write it like {number}=B"
+        } else {
+          "--set takes questions and letters, such as 7=B or 3=A,B:2=D"
+        }
+
+        fail Failure { message }
+      }
+
+      choices.push(choice)
+    }
+  }
+
+  choices
+}
+
 fn explain(refusal: Refusal) -> Text {
   match refusal {
     :nothing_to_balance => "no question was found with a number, lettered options and an answer"
@@ -55,20 +78,26 @@ fn explain(refusal: Refusal) -> Text {
   }
 }
 
-fn revise_bytes(contents: [u8], within: Limits, fixed: [Fixed], by_section: Bool) -> Revision {
+fn revise_bytes(
+  contents: [u8],
+  within: Limits,
+  fixed: [Fixed],
+  by_section: Bool,
+  choices: [Choice],
+) -> Revision {
   claim if succeeds {
     contents.utf8() is some(paper)
-      and revision.revise(paper, within, fixed, by_section) returns revised
+      and revision.revise(paper, within, fixed, by_section, choices) returns revised
       and result == revised
   }
 
   text = contents.utf8() else fail Failure { message: "the paper isn't plain text in UTF-8" }
-  revision.revise(text, within, fixed, by_section) catch e {
+  revision.revise(text, within, fixed, by_section, choices) catch e {
     fail Failure {
       message: match e {
         Problem(problem) => "line {excerpt.line_number(text, problem.at)}: {problem.message}"
         Refusal(refusal) => explain(refusal)
-        Unsettable(_) => panic("no question is set yet")
+        WronglySet(wrong) => report.describe_wrongly_set(wrong, text, by_section)
       },
     }
   }
@@ -79,6 +108,7 @@ fn revise_file(
   within: Limits,
   fixed: [Fixed],
   by_section: Bool,
+  choices: [Choice],
   is_dry_run: Bool,
 ) -> Revision {
   claim if is_dry_run { io.update never called }
@@ -87,7 +117,7 @@ fn revise_file(
   claim never uses files except [io.read, io.update]
 
   if is_dry_run {
-    return revise_bytes(io.read(path), within, fixed, by_section)
+    return revise_bytes(io.read(path), within, fixed, by_section, choices)
   }
 
   // An update replaces the file all at once, and not at all if its bytes are the same.
@@ -95,11 +125,12 @@ fn revise_file(
   io.update(path, contents => {
     claim if succeeds {
       contents is some(paper)
-        and revise_bytes(paper, within, fixed, by_section) returns wanted
+        and revise_bytes(paper, within, fixed, by_section, choices) returns wanted
         and result == wanted.text.bytes
     }
 
-    revised = revise_bytes(contents else fail io.error(path, :missing), within, fixed, by_section)
+    revised =
+      revise_bytes(contents else fail io.error(path, :missing), within, fixed, by_section, choices)
     saved = revised
     copy revised.text.bytes
   })
@@ -118,6 +149,7 @@ fn main() -> u8 {
     within,
     fixed_questions(options.fixed),
     options.by_section,
+    chosen_letters(options.set),
     options.dry_run,
   ) catch e {
     return match e {

@@ -1,9 +1,10 @@
 // Tells the teacher what changed, and what stood in the way.
 import ./excerpt
 import ./groups { Group }
-import ./letters { letter }
+import ./letters { Place, letter }
 import ./question { Pin, Question }
 import ./revision { Revision }
+import ./setting { Choice, WronglySet }
 
 fn summary(questions: [Question]) -> Text {
   letter_count = questions.map(asked => asked.options.size).max() else 0
@@ -34,6 +35,7 @@ fn explanation(pin: Pin, starts: [Size]) -> Text {
 // Returns none if nothing but a catch-all that's a wrong option limits the question.
 fn obstacle(asked: Question, starts: [Size]) -> Text? {
   right = asked.options[asked.answer]
+  if asked.set_to is some(place) { return "it's set to {letter(place)}" }
   if asked.is_fixed { return "it's fixed" }
   if right.is_catch_all { return "its answer is one like \"none of the above\"" }
   if right.pin is some(pin) { return explanation(pin, starts) }
@@ -113,4 +115,38 @@ pub fn verdict(revised: Revision, is_balanced: Bool, is_dry_run: Bool) -> Text {
     (true, false, true) => "Reordered {count}. The paper is now within the limits."
     (true, false, false) => "Reordered {count}, but the paper is still outside the limits."
   }
+}
+
+// Says why the answer can't trade places with the option at `to`.
+fn obstacle_to(asked: Question, to: Place, paper: Str) -> Text {
+  other = asked.options.get(to) else return "it has no option {letter(to)}"
+  right = asked.options[asked.answer]
+  if asked.is_fixed { return "it's fixed" }
+  if right.is_catch_all { return "its answer is one like \"none of the above\"" }
+  if (right.pin else other.pin) is some(pin) { return explanation(pin, line_starts(paper)) }
+  "an option like \"none of the above\" is in the way"
+}
+
+fn choice_name(choice: Choice) -> Text {
+  section = if choice.question.section is some(name) { " of section {name}" } else { "" }
+  "question {choice.question.number}{section} at {letter(choice.place)}"
+}
+
+pub fn describe_wrongly_set(wrong: WronglySet, paper: Str, by_section: Bool) -> Text {
+  group = if by_section { "the section" } else { "the paper" }
+  reason = match wrong.fault {
+    :misnamed(:unknown_section(name)) => "the paper has no section {name}"
+    :misnamed(:unknown_question(_)) => "there's no such question"
+    :misnamed(:ambiguous(number, first)) =>
+      "several sections have that number. Say which, as in {first}:{number}"
+    :uncounted(omission) => "it isn't counted, since {omission.explanation}"
+    :two_letters => "a question can only have one letter"
+    :unsettable(failure) => match failure.clash {
+      :held(place) => obstacle_to(failure.questions[0], place, paper)
+      :already_within => "{group} is already within the limits, so it has to stay untouched"
+      :further_from_limits => "{group} would end up further from the limits"
+    }
+  }
+
+  "--set can't put {wrong.choices.map(choice_name).join(" and ")}: {reason}"
 }

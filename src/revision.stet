@@ -7,6 +7,7 @@ import ./printing { is_rewritten, is_untouched }
 import ./question { Question, is_same_in_substance, keeps_order }
 import ./reader { Omitted }
 import ./sections { Section }
+import ./setting { Choice }
 import ./writer
 
 pub data Revision {
@@ -34,7 +35,13 @@ fn is_named(asked: Question, fixed: [Fixed], sections: [Section]) -> Bool {
 }
 
 // `fixed` has the questions to treat as if they were marked fixed.
-pub fn revise(text: Str, within: Limits, fixed: [Fixed], by_section: Bool = false) -> Revision {
+pub fn revise(
+  text: Str,
+  within: Limits,
+  fixed: [Fixed],
+  by_section: Bool = false,
+  choices: [Choice] = [],
+) -> Revision {
   claim if succeeds {
     result.after.size == result.before.size and every at, before in result.before {
       is_same_in_substance(before, result.after[at]) and keeps_order(before, result.after[at])
@@ -121,6 +128,7 @@ pub fn revise(text: Str, within: Limits, fixed: [Fixed], by_section: Bool = fals
   }
 
   paper = reader.read_paper(text, by_section)
+  for choice in choices { choice.check(paper) }
   if paper.questions.is_empty() { fail Refusal.nothing_to_balance }
   if by_section and paper.sections.is_empty() { fail Refusal.no_sections }
   for one in fixed {
@@ -128,7 +136,11 @@ pub fn revise(text: Str, within: Limits, fixed: [Fixed], by_section: Bool = fals
   }
 
   before = paper.questions.map(asked => {
-    Question { ..asked, is_fixed: asked.is_fixed or is_named(asked, fixed, paper.sections) }
+    Question {
+      ..asked,
+      is_fixed: asked.is_fixed or is_named(asked, fixed, paper.sections),
+      set_to: setting.place_for(asked, choices, paper.sections),
+    }
   })
 
   // Fixing a question doesn't change the key. These steps make the proof much quicker.
@@ -141,7 +153,9 @@ pub fn revise(text: Str, within: Limits, fixed: [Fixed], by_section: Bool = fals
     [Group { start: 0, end: before.size }].list()
   }
 
-  after = groups.balance_each(before, judged, within, seed_of(text))
+  after = groups.balance_each(before, judged, within, seed_of(text)) catch e {
+    fail setting.blame(e, choices, paper.sections)
+  }
 
   // The whole paper is one group.
   prove if not by_section {
