@@ -14,6 +14,14 @@ pub fn imbalance_of(questions: [Question], within: Limits) -> Imbalance {
   limits.imbalance(key_of(questions), option_counts(questions), within)
 }
 
+// Fixing or setting a question doesn't change how far the paper is from the limits.
+pub proof fn depends_on_key(one: [Question], other: [Question], within: Limits) {
+  require key_of(one) == key_of(other), option_counts(one) == option_counts(other)
+  claim if imbalance_of(one, within) returns first {
+    imbalance_of(other, within) returns _ and imbalance_of(other, within) == first
+  }
+}
+
 // The places for the answer that leave an option such as "both A and B" below those it mentions.
 fn tidy_answers(asked: Question) -> List<Place> {
   claim every place in result { asked.can_move_answer(place) }
@@ -63,16 +71,48 @@ pub spec fn are_as_set(questions: [Question]) -> Bool {
   every asked in questions { asked.set_to is none or asked.set_to == asked.answer }
 }
 
+pub spec fn is_fair_move(before: Question, after: Question) -> Bool {
+  is_same_in_substance(before, after)
+    and keeps_order(before, after)
+    and (if before.is_fixed or after.answer == before.answer { after == before })
+    and if before.set_to is some(place) { after.answer == place }
+}
+
+fn rearranged(questions: [Question], within: Limits, seed: Int) -> List<Question> {
+  proved require every asked in questions { asked.can_move_answer(asked.set_to else asked.answer) }
+  claim result.size == questions.size
+  claim every at, before in questions { is_fair_move(before, result[at]) }
+  claim if are_as_set(questions) and imbalance_of(questions, within).is_zero() {
+    result == questions
+  }
+
+  claim if are_as_set(questions) {
+    imbalance_of(result, within) <= imbalance_of(questions, within)
+  }
+
+  key = choose_key(questions, within, seed)
+  var balanced = List<Question>()
+  for at, before in questions {
+    invariant balanced.size == at
+    invariant every done, after in balanced {
+      after.answer == key[done] and is_fair_move(questions[done], after)
+    }
+
+    balanced.push(if key[at] == before.answer { before } else { before.with_answer_at(key[at]) })
+  }
+
+  // These steps make the proof of the last claim much quicker.
+  prove key_of(balanced) == key
+  prove option_counts(balanced) == option_counts(questions)
+  balanced
+}
+
 // A setting never outranks the other rules, so it fails if one of them is in the way.
 pub fn balance(questions: [Question], within: Limits, seed: Int) -> List<Question> {
   claim if are_as_set(questions) { succeeds }
   claim if succeeds {
-    result.size == questions.size and every at, before in questions {
-      is_same_in_substance(before, result[at])
-        and keeps_order(before, result[at])
-        and (if before.is_fixed { result[at] == before })
-        and if before.set_to is some(place) { result[at].answer == place }
-    }
+    result.size == questions.size
+      and every at, before in questions { is_fair_move(before, result[at]) }
   }
 
   claim if succeeds and imbalance_of(questions, within).is_zero() { result == questions }
@@ -86,24 +126,17 @@ pub fn balance(questions: [Question], within: Limits, seed: Int) -> List<Questio
     }
   }
 
-  key = choose_key(questions, within, seed)
-  var balanced = List<Question>()
-  for at, before in questions {
-    balanced.push(if key[at] == before.answer { before } else { before.with_answer_at(key[at]) })
-  }
-
-  // These steps make the proof of the last claim much quicker.
-  prove key_of(balanced) == key
-  prove option_counts(balanced) == option_counts(questions)
-
-  moving = questions.filter(asked => asked.is_set_elsewhere())
-  if moving.is_empty() { return balanced }
+  balanced = rearranged(questions, within, seed)
   was = imbalance_of(questions, within)
+  now = imbalance_of(balanced, within)
+  moving = questions.filter(asked => asked.is_set_elsewhere())
+  prove moving.is_empty() == are_as_set(questions)
+  if moving.is_empty() { return balanced }
   if was.is_zero() {
     fail Unsettable { questions: moving, clash: :already_within }
   }
 
-  if imbalance_of(balanced, within) > was {
+  if now > was {
     fail Unsettable { questions: moving, clash: :further_from_limits }
   }
 

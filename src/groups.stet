@@ -1,7 +1,7 @@
 // A group is the questions that are judged together: the whole paper, or one section.
-import ./balance { are_as_set, balance, imbalance_of }
+import ./balance { are_as_set, balance, imbalance_of, is_fair_move }
 import ./limits { Limits }
-import ./question { Question, is_same_in_substance, keeps_order }
+import ./question { Question }
 
 // A range of positions among the questions that are counted.
 pub data Group { start: Size, end: Size } where start <= end
@@ -52,13 +52,6 @@ pub fn Group.is_within(self, questions: [Question], within: Limits) -> Bool {
 
 pub fn are_within(questions: [Question], groups: [Group], within: Limits) -> Bool {
   groups.all(group => group.is_within(questions, within))
-}
-
-spec fn is_fair_move(before: Question, after: Question) -> Bool {
-  is_same_in_substance(before, after)
-    and keeps_order(before, after)
-    and (if before.is_fixed { after == before })
-    and if before.set_to is some(place) { after.answer == place }
 }
 
 // The questions are no further from the limits, and haven't changed if they were within them.

@@ -5,7 +5,7 @@ import ./groups { Group }
 import ./limits { Limits }
 import ./printing { is_rewritten, is_untouched }
 import ./question { Question, is_same_in_substance, keeps_order }
-import ./reader { Omitted }
+import ./reader { Omitted, Paper }
 import ./sections { Section }
 import ./setting { Choice }
 import ./writer
@@ -34,6 +34,38 @@ fn is_named(asked: Question, fixed: [Fixed], sections: [Section]) -> Bool {
   fixed.any(one => one.names(sections, asked.section, asked.number))
 }
 
+// Returns the paper's questions, with what the command line asks of each.
+fn marked(paper: Paper, fixed: [Fixed], choices: [Choice]) -> List<Question> {
+  proved require setting.are_clear(choices, paper)
+  claim result.size == paper.questions.size and every at, asked in paper.questions {
+    result[at] == Question {
+      ..asked,
+      is_fixed: asked.is_fixed or is_named(asked, fixed, paper.sections),
+      set_to: setting.choice_for(asked, choices, paper.sections)?.place,
+    }
+  }
+
+  claim every choice in choices {
+    (any asked in result { choice.is_for(asked, paper.sections) }) and every asked in result {
+      if choice.is_for(asked, paper.sections) { asked.set_to == choice.place }
+    }
+  }
+
+  claim balance.key_of(result) == balance.key_of(paper.questions)
+  claim balance.option_counts(result) == balance.option_counts(paper.questions)
+  claim if (every choice in choices { setting.is_met_in(choice, paper) }) {
+    balance.are_as_set(result)
+  }
+
+  paper.questions.map(asked => {
+    Question {
+      ..asked,
+      is_fixed: asked.is_fixed or is_named(asked, fixed, paper.sections),
+      set_to: setting.choice_for(asked, choices, paper.sections)?.place,
+    }
+  })
+}
+
 // `fixed` has the questions to treat as if they were marked fixed.
 pub fn revise(
   text: Str,
@@ -54,6 +86,26 @@ pub fn revise(
     }
   }
 
+  // Each setting is for a counted question, whose right option ends up at that letter.
+  claim if succeeds {
+    every choice in choices {
+      (any asked in result.before { choice.is_for(asked, result.sections) })
+        and every at, asked in result.before {
+          if choice.is_for(asked, result.sections) {
+            result.after[at].answer == choice.place
+              and result.after[at].options[choice.place].text == asked.options[asked.answer].text
+          }
+        }
+    }
+  }
+
+  // A key never changes for a question whose right option is still in its old place.
+  claim if succeeds {
+    every at, asked in result.before {
+      if result.after[at].answer == asked.answer { is_untouched(text, result.text, asked) }
+    }
+  }
+
   // The other claims are about the questions that the reader found, with nothing left out.
   claim if succeeds {
     reader.read_paper(text, by_section) returns found
@@ -63,11 +115,13 @@ pub fn revise(
         result.before[at] == Question {
           ..asked,
           is_fixed: asked.is_fixed or is_named(asked, fixed, found.sections),
+          set_to: setting.choice_for(asked, choices, found.sections)?.place,
         }
       }
   }
 
-  // A paper that's within the limits isn't refused, once it has been read.
+  // A paper that's within the limits isn't refused, once it has been read, unless a setting is
+  // wrong or would move an answer.
   claim if not by_section
       and reader.read_paper(text, by_section) returns found
       and not found.questions.is_empty()
@@ -76,7 +130,9 @@ pub fn revise(
             + found.omitted.count(other => one.names(found.sections, other.section, other.number))
           == 1
       })
-      and imbalance_of(found.questions, within).is_zero() {
+      and (every choice in choices { setting.is_met_in(choice, found) })
+      and imbalance_of(found.questions, within) returns distance
+      and distance.is_zero() {
     succeeds and result.text == text
   }
 
@@ -128,25 +184,15 @@ pub fn revise(
   }
 
   paper = reader.read_paper(text, by_section)
-  for choice in choices { choice.check(paper) }
+  setting.check_all(choices, paper)
   if paper.questions.is_empty() { fail Refusal.nothing_to_balance }
   if by_section and paper.sections.is_empty() { fail Refusal.no_sections }
   for one in fixed {
     if one.mistake_in(paper) is some(mistake) { fail Refusal.wrongly_fixed(mistake) }
   }
 
-  before = paper.questions.map(asked => {
-    Question {
-      ..asked,
-      is_fixed: asked.is_fixed or is_named(asked, fixed, paper.sections),
-      set_to: setting.place_for(asked, choices, paper.sections),
-    }
-  })
-
-  // Fixing a question doesn't change the key. These steps make the proof much quicker.
-  prove balance.key_of(before) == balance.key_of(paper.questions)
-  prove balance.option_counts(before) == balance.option_counts(paper.questions)
-
+  before = marked(paper, fixed, choices)
+  proof balance.depends_on_key(paper.questions, before, within)
   judged = if by_section {
     groups.by_section(before, paper.sections.size)
   } else {

@@ -28,6 +28,18 @@ pub fn Choice.is_for(self, asked: Question, sections: [Section]) -> Bool {
   @question.names(sections, asked.section, asked.number)
 }
 
+// The choice names just one question, which is counted and already has that letter.
+pub spec fn is_met_in(choice: Choice, paper: Paper) -> Bool {
+  paper.questions.count(asked => choice.question.names(paper.sections, asked.section, asked.number))
+      == 1
+    and paper.omitted.count(
+      other => choice.question.names(paper.sections, other.section, other.number)
+    ) == 0
+    and every asked in paper.questions {
+      if choice.is_for(asked, paper.sections) { asked.answer == choice.place }
+    }
+}
+
 pub type Fault =
   | misnamed(fixing.Mistake)
   | uncounted(Omission)
@@ -37,8 +49,26 @@ pub type Fault =
 // These choices can't be carried out.
 pub data WronglySet { choices: List<Choice>, fault: Fault }
 
-// Fails unless the choice names just one question, and that's counted.
-pub fn Choice.check(self, paper: Paper) {
+// The choice is for a counted question, and none of `all` gives that question another letter.
+spec fn is_clear(choice: Choice, all: [Choice], paper: Paper) -> Bool {
+  (any asked in paper.questions { choice.is_for(asked, paper.sections) })
+    and every asked in paper.questions {
+      every other in all {
+        if choice.is_for(asked, paper.sections) and other.is_for(asked, paper.sections) {
+          other.place == choice.place
+        }
+      }
+    }
+}
+
+pub spec fn are_clear(choices: [Choice], paper: Paper) -> Bool {
+  every choice in choices { is_clear(choice, choices, paper) }
+}
+
+fn Choice.check(self, paper: Paper, all: [Choice]) {
+  claim if succeeds { is_clear(self, all, paper) }
+  claim if is_met_in(self, paper) and (every other in all { is_met_in(other, paper) }) { succeeds }
+
   if @question.mistake_in(paper) is some(mistake) {
     fail WronglySet { choices: [self], fault: :misnamed(mistake) }
   }
@@ -48,26 +78,31 @@ pub fn Choice.check(self, paper: Paper) {
       fail WronglySet { choices: [self], fault: :uncounted(other.omission) }
     }
   }
-}
 
-// Returns the letter that's chosen for the question, and fails if there are two.
-pub fn place_for(asked: Question, choices: [Choice], sections: [Section]) -> Place? {
-  first = try choices.first_where(choice => choice.is_for(asked, sections))
-  for other in choices {
-    if other.place != first.place and other.is_for(asked, sections) {
-      fail WronglySet { choices: [first, other], fault: :two_letters }
+  for asked in paper.questions {
+    if not @is_for(asked, paper.sections) { continue }
+    if all.first_where(other => other.place != @place and other.is_for(asked, paper.sections))
+        is some(other) {
+      fail WronglySet { choices: [self, other], fault: :two_letters }
     }
   }
+}
 
-  first.place
+pub fn check_all(choices: [Choice], paper: Paper) {
+  claim if succeeds { are_clear(choices, paper) }
+  claim if (every choice in choices { is_met_in(choice, paper) }) { succeeds }
+
+  for choice in choices { choice.check(paper, choices) }
+}
+
+pub fn choice_for(asked: Question, choices: [Choice], sections: [Section]) -> Choice? {
+  choices.first_where(choice => choice.is_for(asked, sections))
 }
 
 // Returns the choices that were made for the questions that couldn't be set.
 pub fn blame(failure: Unsettable, choices: [Choice], sections: [Section]) -> WronglySet {
   WronglySet {
-    choices: failure.questions.filter_map(asked => {
-      choices.first_where(choice => choice.is_for(asked, sections))
-    }),
+    choices: failure.questions.filter_map(asked => choice_for(asked, choices, sections)),
     fault: :unsettable(failure),
   }
 }
