@@ -118,7 +118,7 @@ test "whatever fails, the paper is the old one or the new one" with scenarios {
 
 test "two runs at once act as if one ran after the other" with scenarios {
   with_paper(paper_with("CCCCCC"), () => {
-    second = each("paper", "paper --max-run 1 --tolerance 0", "paper --dry-run")
+    second = each("paper", "paper --max-run 1 --tolerance 0", "paper --dry-run", "paper --set 2=A")
     check_concurrent("paper", second)
   })
 }

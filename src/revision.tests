@@ -1,5 +1,6 @@
 // Generates whole papers, and checks the result by reading its lines without the program's reader.
 import ./excerpt { Problem }
+import ./setting { WronglySet }
 
 type Kind = plain | fixed | ascending | none_last | both
 
@@ -146,6 +147,82 @@ test "a generated paper in sections keeps every rule" (drawn: [(Spec, List<Spec>
     if group.all(spec => spec.kind is :plain | :both) { expect is_within(new_key, 2, 0) }
     done += group.size
   }
+}
+
+fn Spec.can_be_set(self, place: Int) -> Bool {
+  place == @answer() or @kind is :plain | :both or @kind is :none_last and max(place, @answer()) < 3
+}
+
+test "settings are all made, or refused because another rule is in the way" (
+  drawn: [(Spec, List<Spec>); 2],
+  wishes: List<(u8, u8)>,
+  by_section: Bool,
+) {
+  all = drawn.map(((first, rest)) => [first].list() + rest.first_items(5))
+  specs = all.flatten()
+  wanted = Map.of(wishes.first_items(3), wish => (Int(wish.0) % specs.size, Int(wish.1) % 4))
+  choices = wanted.map((at, place) => {
+    name = if at < all[0].size { "A:{at + 1}" } else { "B:{at + 1 - all[0].size}" }
+    setting.parse("{name}={names[place]}")
+  })
+
+  ranges = if by_section {
+    [(0, all[0].size), (all[0].size, specs.size)].list()
+  } else {
+    [(0, specs.size)].list()
+  }
+
+  old_key = specs.map(spec => spec.answer())
+  set_key = List.filled_by(specs.size, at => wanted.get(at) else old_key[at])
+  original = print_sections(all, specs.map(spec => spec.options()), starts_again: true)
+  revised = revise(
+    original,
+    Limits { max_run: 2, tolerance: 0 },
+    [],
+    by_section,
+    choices,
+  ) catch WronglySet(_) {
+    expect wanted.any((at, place) => not specs[at].can_be_set(place))
+      or ranges.any(((start, end)) => {
+        (was, set) = (old_key[start..end], set_key[start..end])
+        set != was and is_within(was, 2, 0) or distance(set) > distance(was)
+      })
+
+    return
+  }
+
+  without_headings = revised.text.lines().filter(line => not line.starts_with("Section")).join("\n")
+  shown = shown_options(without_headings, specs.size)
+  expect revised.text == print_sections(all, shown, starts_again: true)
+  new_key = List.filled_by(specs.size, at => {
+    shown[at].find(specs[at].options()[old_key[at]]) else panic("it's lost")
+  })
+
+  for at, place in wanted { expect new_key[at] == place and specs[at].can_be_set(place) }
+  for (start, end) in ranges {
+    expect distance(new_key[start..end]) <= distance(old_key[start..end])
+    if is_within(old_key[start..end], 2, 0) { expect new_key[start..end] == old_key[start..end] }
+  }
+}
+
+test "a second paper after the key is refused at its first question" (
+  drawn: [(Spec, List<Spec>); 2],
+  starts_again: Bool,
+) {
+  both = drawn.map(((spec, rest)) => [spec].list() + rest.first_items(4))
+  (first, second) = (both[0], both[1])
+  own = print_questions(first, first.map(spec => spec.options()), 1)
+  number = if starts_again { 1 } else { first.size + 1 }
+  later = print_questions(second, second.map(spec => spec.options()), number)
+  solutions = each("", "Solutions\n{own.solutions}")
+  above = "Section A\n{own.questions}Answer Key\n{own.key}{solutions}{each("", "\nSection B\n")}"
+  paper = above + later.questions.replace("?", each("?", ":")) + each("", "Answer Key\n{later.key}")
+  _ = revise(paper, Limits { max_run: 1, tolerance: 0 }, []) catch Problem(problem) {
+    expect excerpt.line_number(paper, problem.at) == above.count("\n") + 1
+    return
+  }
+
+  panic("the paper was accepted")
 }
 
 test "sections with the same old key don't get the same new one" {

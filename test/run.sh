@@ -52,6 +52,13 @@ expect_exit 0 "$PROGRAM" large.txt
 [ "$(grep -c '^[0-9]*\. C$' large.txt)" = 5001 ]
 [ "$(grep -c 'option C is right' large.txt)" = 5001 ]
 
+# The same paper with every tenth question set to A.
+paper 20000 > set.txt
+expect_exit 0 "$PROGRAM" --set "$(seq -s, -f '%g=A' 1 10 20000)" set.txt
+[ "$(grep -c '^[0-9]*1\. A$' set.txt)" = 2000 ]
+[ "$(grep -c '^[0-9]*1\. A prism shows that option A is right' set.txt)" = 2000 ]
+[ "$(grep -c '^[0-9]*\. C$' set.txt)" = 5001 ]
+
 # The same paper with its solutions in the key, in each of the three ways.
 paper 20000 | sed '/^Answer Key$/q' > explained.txt
 awk 'BEGIN {
