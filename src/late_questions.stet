@@ -38,11 +38,18 @@ fn asks(text: Excerpt) -> Bool {
   labels.opens_with_options(text.from(text.start + mark + 1))
 }
 
-// A list that has "(A) is wrong" in it is a solution going through its question's options.
+// Recognizes "(A) is wrong".
+fn judges_option(line: Excerpt) -> Bool {
+  tokens = line.tokens()
+  labels.opens_with_label(line)
+    and tokens.find_where(token => token.is_word) is some(letter)
+    and english.gives_verdict(tokens, letter + 2)
+}
+
+// A verdict shows that the list is a solution's, in whatever order a move leaves its letters.
 fn has_options(text: Excerpt) -> Bool {
   own = parts.divide(text, :question).parts[0].text
-  layout = labels.find_options(own) else return false
-  not layout.options.any(option => english.gives_verdict(option.tokens(), 0))
+  labels.find_options(own) is not none and not own.lines().any(judges_option)
 }
 
 // Most keys have no such line, and needn't be read twice.

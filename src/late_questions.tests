@@ -74,6 +74,7 @@ test "working stays working" {
     "3. Add them\n(A) and (B) fail.",
     "3. Is it so?\nNo.\n(A) is 5.",
     "3. Add them\n(A) is wrong.\n(B) is too small.",
+    "3. Add them\n(C) is right.\n(A) is too big.\n(B) is too small.",
     "3. Add them\nExplanation:{walk}",
     "  3. Add them{walk}",
   )

@@ -785,3 +785,13 @@ test "nor leave it further from them" with scenarios {
     "can't put question 3 at C and question 4 at C: the paper would end up further from the limits",
   )
 }
+
+test "a move that would make working read as a question is refused, with its line" with scenarios {
+  text = paper_with_key(iron_at_c, "1. C\n3. A\n2. C\n1. Add them\n(A) is too big.\n(C) fits.")
+  with_paper(text, () => {
+    expect run_command("--max-run 1 paper") == refusal(
+      "line 23: a question wouldn't read the same after its options moved. Mark it [fixed]"
+    )
+    expect read_file("paper") == text
+  })
+}

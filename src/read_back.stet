@@ -55,8 +55,12 @@ fn reads_as(paper: Str, wanted: Question, rewritten: Str, found: Question) -> Bo
 // `after` has the questions as they should be, with their positions in the old paper.
 pub fn check(paper: Str, rewritten: Str, after: [Question], by_section: Bool = false) {
   message = "wouldn't read the same after its options moved. Mark it [fixed]"
-  reread = reader.read_paper(rewritten, by_section) catch _ {
-    fail Problem { at: 0, message: "a question {message}" }
+  reread = reader.read_paper(rewritten, by_section) catch e {
+    // The two texts have the same size, but a character in an option may have moved.
+    fail Problem {
+      at: if paper.is_boundary(e.at) { e.at } else { 0 },
+      message: "a question {message}",
+    }
   }
 
   for at, wanted in after {
