@@ -2,7 +2,7 @@
 
 ## Open questions about the spec
 - **May `--set` change a paper that's already within the limits, or leave one further from them?** The ticket doesn't say so, and rule 5 and SPEC.md forbid it. So such a setting is an error, which exits with 2 and saves nothing. This means that a teacher can't choose a new letter in a paper that's balanced, as it is after an earlier run. If that should be allowed, rule 5 needs an exception.
-- **Is a solution that repeats its own question and options a question after the key?** It's taken for a solution, if it's under "Solutions" with that question's number and first line, since that was never refused.
+- **Is a solution that repeats its own question and options a question after the key?** It's taken for a solution, if it's under "Solutions" with that question's number, and its first line is that question's or doesn't end in a question mark, since that was never refused.
 
 ## Rules that must always hold
 1. Every question keeps the same options, and the same correct answer in substance.
@@ -45,7 +45,7 @@ SPEC.md is a brief that leaves these out. The owner has accepted them.
 - A setting for the letter that a question already has is never an error, even if the question is fixed. Nor is the same setting twice. Such a question is listed as set, and not as fixed.
 - If the settings would leave the paper or a section further from the limits, the message names all of those in it that move an answer.
 - The key starts at the first heading for a key or for solutions that comes after some options, so a question under "Solutions" is refused too.
-- There, a numbered line with a list of options under it is a question, unless it's an entry, it's indented, or the list gives a verdict such as "(A) is wrong". Nor is it one if it's in its entry's paragraph, and the next entry has a higher number. A numbered line that asks something, with options right after the question mark, is a question however it's set.
+- There, a numbered line with a list of options under it is a question, unless it's an entry, it's indented, or the list is a solution's. That's one with a verdict such as "(A) is wrong", or whose items each repeat that option of the question above and say more. Nor is it one if it's in its entry's paragraph, and the next entry has a higher number. A numbered line that asks something, with options right after the question mark, is a question however it's set, unless it gives an answer letter.
 - A `[fixed]` on a line of its own between two questions fixes both, unless it touches the first and a blank line follows it. One in a heading or in directions doesn't fix the questions under them.
 - A section's heading may have spaces around its hyphen, or a longer dash. An indented line right under a last option is part of that option, unless the numbers start again after it.
 - A numbered list with no options is a section's instructions if a blank line follows it, and then the numbers start again with no new heading, or carry on from the section before.

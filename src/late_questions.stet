@@ -7,6 +7,9 @@ import ./labels
 import ./outline { Entry }
 import ./parts
 
+// The questions before the key: each one's text by series and number, and the first one's indent.
+pub data Earlier { texts: List<Map<Int, Excerpt>>, margin: Int }
+
 fn refusal(question: Excerpt) -> Problem {
   message = "this is a question with options, after the start of the key. "
     + "Put all the questions before the key, or indent this line if it's working"
@@ -46,19 +49,42 @@ fn judges_option(line: Excerpt) -> Bool {
     and english.gives_verdict(tokens, letter + 2)
 }
 
+fn own_text(text: Excerpt) -> Excerpt { parts.divide(text, :question).parts[0].text }
+
 // A verdict shows that the list is a solution's, in whatever order a move leaves its letters.
 fn has_options(text: Excerpt) -> Bool {
-  own = parts.divide(text, :question).parts[0].text
+  own = own_text(text)
   labels.find_options(own) is not none and not own.lines().any(judges_option)
+}
+
+fn option_words(text: Excerpt) -> List<List<Text>> {
+  layout = labels.find_options(own_text(text)) else return []
+  layout.options.map(option => option.words().map(word => word.lower))
+}
+
+// Returns whether each item in the text's list repeats that option of the question and says more,
+// as "(A) Wood doesn't" does.
+fn goes_through(text: Excerpt, question: Excerpt) -> Bool {
+  (items, options) = (option_words(text), option_words(question))
+  for place, item in items {
+    option = options.get(place) else return false
+    if item.size <= option.size or item[..option.size] != option { return false }
+  }
+
+  not items.is_empty()
+}
+
+fn Earlier.is_solution(self, text: Excerpt, number: Int?) -> Bool {
+  own = number else return false
+  @texts.any(series => series.get(own) is some(question) and goes_through(text, question))
 }
 
 // Most keys have no such line, and needn't be read twice.
 fn may_have_options(line: Excerpt) -> Bool { labels.opens_with_label(line) or line.text().has('?') }
 
-// `lines` are those under one entry. If a higher one follows, the `key_goes_on`, and a numbered
-// line in the entry's own paragraph is a step. `margin` is the indent of the paper's first
-// question.
-fn check_under_entry(lines: [Excerpt], key_goes_on: Bool, margin: Int) {
+// `lines` are those under the entry for question `number`. If a higher one follows, the
+// `key_goes_on`, and a numbered line in the entry's own paragraph is a step.
+fn Earlier.check_under_entry(self, lines: [Excerpt], number: Int?, key_goes_on: Bool) {
   if not lines.any(may_have_options) { return }
 
   step_count = if key_goes_on {
@@ -72,41 +98,43 @@ fn check_under_entry(lines: [Excerpt], key_goes_on: Bool, margin: Int) {
   // One that starts like "Q7" may have a numbered list of its own.
   prefixed = pieces(rest, line => outline.opening(line, :questions)?.has_prefix == true)
   plain = pieces(rest, line => {
-    line.indent() <= max(margin, 1) and outline.opening(line, :questions) is not none
+    line.indent() <= max(@margin, 1) and outline.opening(line, :questions) is not none
   })
 
-  found = (prefixed + plain).filter(has_options) + pieces(lines, is_numbered).filter(asks)
+  listed = (prefixed + plain).filter(text => has_options(text) and not @is_solution(text, number))
+  found = listed + pieces(lines, is_numbered).filter(asks)
   if found.min_by(text => text.start) is some(first) { fail refusal(first) }
 }
 
-// Returns the last number on a line that gives answers. "1. Which is a metal?" also reads as an
-// entry, so each answer has to be plainly one.
+// Returns the last number on a line that gives answers. "1. Which is a metal?" and "= 3 m/s" also
+// read as entries, so each answer has to be plainly one.
 fn answered_number(line: Excerpt) -> Int? {
   if answers.read_explained_entry(line) is some(explained) { return explained.entry.number }
   listed = answers.read_key_line(line) catch _ { [] }
   last = try listed.last()
+  if line.text().trim_start().starts_with("=") or line.text().has('?') { return none }
   is_plain = line.words().all(word => {
     word.text.size == 1
       or word.lower.trim_prefix("q").to_float() is not none
       or word.is_one_of("question option ans answer and or bonus dropped cancelled")
   })
 
-  if is_plain and not line.text().has('?') { last.number } else { none }
+  if is_plain { last.number } else { none }
 }
 
 // `lines` are those under one heading such as "Answer Key".
-pub fn check_key(lines: [Excerpt], margin: Int) {
+pub fn Earlier.check_key(self, lines: [Excerpt]) {
   if not lines.any(may_have_options) { return }
 
   var start = 0, above: Int? = none
   for at, line in lines {
     number = answered_number(line) else continue
-    check_under_entry(lines[start..at], above is some(last) and last < number, margin)
+    @check_under_entry(lines[start..at], above, above is some(last) and last < number)
     start = at + 1
     above = number
   }
 
-  check_under_entry(lines[start..], false, margin)
+  @check_under_entry(lines[start..], above, key_goes_on: false)
 }
 
 // A solution is numbered like a question, and may go through the options or repeat the `original`.
@@ -118,18 +146,14 @@ fn is_question(solution: Excerpt, original: Excerpt?) -> Bool {
     and answers.opening_letter(line) is none
     and not own.lines()[0].text().contains(line.text())
     and (asks(solution) or has_options(solution))
+    and not goes_through(solution, own)
 }
 
-// `lead` has the lines above the first solution, and `questions` the text of each one by number.
-pub fn check_solutions(
-  lead: [Excerpt],
-  solutions: [Entry],
-  questions: Map<Int, Excerpt>,
-  margin: Int,
-) {
-  check_under_entry(lead, false, margin)
+// `lead` has the lines above the first of the series' solutions.
+pub fn Earlier.check_solutions(self, lead: [Excerpt], solutions: [Entry], series: Size) {
+  @check_under_entry(lead, none, key_goes_on: false)
   for at, entry in solutions {
-    if is_question(entry.text, questions.get(entry.number)) { fail refusal(entry.text) }
-    check_under_entry(entry.text.lines()[1..], at + 1 < solutions.size, margin)
+    if is_question(entry.text, @texts[series].get(entry.number)) { fail refusal(entry.text) }
+    @check_under_entry(entry.text.lines()[1..], entry.number, at + 1 < solutions.size)
   }
 }

@@ -60,7 +60,7 @@ test "so is a second paper with the same sections" {
   )
 }
 
-const walk = "\n(A) Wood doesn't.\n(B) Glass doesn't.\n"
+const walk = "\n(A) It's dry.\n(B) It's brittle.\n"
 
 test "a solution may go through its options" {
   entry = each("3. C", "3. (C) Why not the others?", "Q3: C - Iron", "3 C", "3. C\n1. Add\n3-C")
@@ -75,12 +75,20 @@ test "working stays working" {
     "3. Is it so?\nNo.\n(A) is 5.",
     "3. Add them\n(A) is wrong.\n(B) is too small.",
     "3. Add them\n(C) is right.\n(A) is too big.\n(B) is too small.",
+    "= 1 m/s\n3. Add them\n(A) Wood doesn't.\n(B) glass: no\n(C) **Iron** does.",
     "3. Add them\nExplanation:{walk}",
     "  3. Add them{walk}",
   )
 
   expect counted("{key}{each("", "\n")}{working}") == 3
+  expect counted("{key}Solutions\nQ3. So.\n{working}") == 3
   expect counted("Key\n1. C\n2. C\n1. Find them\n3. Add them{walk}\n3. C") == 3
+}
+
+test "a question isn't working just because some of its options start like the one above" {
+  list =
+    each("(A) Wood ash\n(B) Tin foil", "(A) Wood ash\n(B) Glass", "(A) Woody bark\n(B) Glassy rock")
+  expect_refused("{key}@1. The softest is\n{list}")
 }
 
 test "a question after the solutions is refused, however they're numbered" {
@@ -109,6 +117,7 @@ test "a numbered solution may go through its options, or repeat its question" {
     "2. (C) Why not the others?{walk}",
     "2. Iron does.\nWhy not the others?{walk}",
     "2. Which conducts?{options}Answer: C",
+    "2. What lets a current through?\n(A) Wood doesn't.\n(B) Glass doesn't.",
     "Q1. Steps:\n1. Add.\n2. Halve.{walk}Q2. Take each in turn.{walk}",
   )
 

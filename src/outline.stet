@@ -318,11 +318,15 @@ pub fn outline(paper: Str, by_section: Bool = false) -> Outline {
   questions = questions_in(question_lines)
   first_line = question_lines.get(lead_size(question_lines, questions.first()?.text))
   preamble = excerpt.whole(paper).until(first_line?.start else paper.size)
-  margin = first_line?.indent() else 0
-  for lines in keys { late_questions.check_key(lines, margin) }
-
   all = questions.filter_map(each => each.heading?.section)
   starts_again = has_restart(questions)
+  earlier = late_questions.Earlier {
+    texts: texts_by_series(questions, starts_again),
+    margin: first_line?.indent() else 0,
+  }
+
+  for lines in keys { earlier.check_key(lines) }
+
   is_sectioned = starts_again or by_section and not all.is_empty()
   if is_sectioned and questions[0].heading is none {
     message = "question {questions[0].number} is above the first section. Give it a heading"
@@ -333,12 +337,11 @@ pub fn outline(paper: Str, by_section: Bool = false) -> Outline {
 
   series = all.first_items(if starts_again { all.size } else { 0 })
   var sheets = List.filled(max(series.size, 1), Sheet {})
-  texts = texts_by_series(questions, starts_again)
   for lines in solution_lists {
     for block in blocks_of(lines, series, line => opening(line, :solutions) is not none) {
       found = solutions_in(block.lines)
       lead = block.lines[..lead_size(block.lines, found.first()?.text)]
-      late_questions.check_solutions(lead, found, texts[block.section], margin)
+      earlier.check_solutions(lead, found, block.section)
       check_for_letters(lead)
       headings.extend(lead)
       sheets[block.section].solutions.extend(found)
