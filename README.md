@@ -14,8 +14,19 @@
 | `--max-run N` | Allows the same letter at most N times in a row (3 by default) |
 | `--tolerance N` | Allows a letter's count to be N away from its fair share (1 by default) |
 | `--fixed 3,7,B:2` | Keeps these questions as they are, as `[fixed]` in a question does. `B:2` is question 2 of section B |
+| `--set 3=A,B:2=d` | Puts each of these questions' right option at that letter, and balances the others around it |
 
-It exits with 0 if the paper ends up within the limits. It exits with 1 if it doesn't, after saving the closest arrangement that it found and listing the questions that held it back. It exits with 2 if the paper couldn't be read or saved. The report is printed after the save, so if it's lost, with code 101 or 141, the paper may have changed.
+It exits with 0 if the paper ends up within the limits. It exits with 1 if it doesn't, after saving the closest arrangement that it found and listing the questions that held it back. It exits with 2 if the paper couldn't be read or saved, or a setting couldn't be carried out. The report is printed after the save, so if it's lost, with code 101 or 141, the paper may have changed.
+
+## Choosing a letter
+`--set 7=B` trades question 7's right option with its option B, and rewrites the letters as for any move. The question keeps that letter and counts toward the balance. One that already has the letter stays there. It takes a list, in any case, and can be repeated. Questions are named as for `--fixed`.
+
+If a setting can't be read or carried out, nothing is saved, and the message names the question. That's so if:
+
+- The question is unknown or isn't counted, doesn't offer the letter, or is given two letters.
+- The trade would move or pass something that [stays in place](#what-stays-in-place).
+- It would move an answer in a paper that's already within the limits, since such a paper stays untouched. So choose letters in the run that balances the paper.
+- The closest arrangement that was found with it is further from the limits than the paper was. With `--by-section`, this rule and the last apply to each section.
 
 ## The paper
 A paper is plain text or Markdown, in English and UTF-8. [examples/science.txt](examples/science.txt) is a whole one.
@@ -25,6 +36,8 @@ A paper is plain text or Markdown, in English and UTF-8. [examples/science.txt](
 - **Answers** go under the question, as `Answer: C` or `Ans. (c)`, or after the questions under `Answer Key`, as `7. C` or `7-C, 8-A`.
 - **Solutions** go under the question, after its answer or `Solution:`, or after the questions under `Solutions`, numbered like the questions.
 - **A solution may also be in the key,** on the lines under an entry that's alone on its line, up to the next entry or heading. It may start on the entry's own line, after a letter in brackets (`2. (C) Iron conducts`) or a hyphen with a space on each side (`2. C - Iron conducts`). A question may have one in each place. Working such as "= 20 m/s" or "3. Add them" is only working, if the key also gives question 20 or 3 a letter. Under a line with several entries, a remark that may speak of an option gets the paper refused.
+
+All the questions come before the key and the solutions. A question with options after the start of either gets the paper refused, with its line number, so put a second test in a file of its own. A solution may still go through its options, and one under `Solutions` may repeat its question. If a numbered step with a lettered list under it is taken for a question, indent the step.
 
 A question that has no options or no single answer letter is listed, left alone and not counted.
 
@@ -62,6 +75,7 @@ All of this is judged from the wording, which can fool it, so look over the ques
 - In the key, working that starts with a question's number is also read as an entry if it has an option's letter in it ("3. So option B fails"), or if the key gives that question no letter. That question then isn't counted. A step such as "1. (B) is wrong" is taken for question 1's answer unless it's indented.
 - It misses a section whose questions have no `Q` when the others' do, so number them all alike.
 - It takes a step such as "Part 2: the force" in a solution for a heading, if a question or an entry comes next. That matters only with `--by-section`, or when the numbers start again. "Part (b)" is safe.
+- It misses a question after the key that has no question mark, if it's indented, is in the middle of the key with no blank line above it, or could be the next numbered solution. It also misses one whose first line reads as an answer, such as "1. A - B is".
 - It misses a second key that has no question numbers and no heading.
 - It may take a symbol in brackets for an option if no full stop or comma follows it ("the ampere, (A) for short"), if no comma comes before it ("Its symbol is (A)."), or if it seems to start a list ("the ampere, (A), and (B) is wrong"). Write `$A$` there.
 
@@ -72,12 +86,13 @@ Reading the paper is only tested, so the proofs start from the questions as they
 - Each question keeps the same options and the same correct one.
 - Each letter that was found to mean an option still means that option. A list that was found to be alphabetical, such as "Both A and C", names the same options and is still alphabetical.
 - An option that was found to need its place keeps it, and one like "None of the above" keeps the same options above it.
+- Each setting is for a counted question, whose right option ends up at that letter. The saved text shows it there, as below.
 
 **Proved of the saved text**
 - Each question's options are there in their new order, byte for byte apart from the letters that name options, and with the old labels and spacing between them.
 - Each of those letters, and each that was found in an answer or a solution, is the one that the moves call for, in its old case.
 - Every other byte stays where it was.
-- A question that was found to be fixed, is named by `--fixed` or just didn't move keeps its options and letters byte for byte.
+- A question that was found to be fixed, is named by `--fixed` or just didn't move keeps its options and letters byte for byte. That includes the letter that was found for it in the key.
 - That text is what's handed over to be saved, in one update of one file, which every real run makes. A dry run writes no file.
 
 **Proved of the balance**
@@ -87,12 +102,15 @@ Reading the paper is only tested, so the proofs start from the questions as they
 - With `--by-section`, each section is judged from just the questions that were found in it, and none gets further from the limits. In one that's within them, each question keeps its options and letters byte for byte. If all are, the text comes back unchanged.
 
 **Checked on every run, before a changed paper is saved**
+- If a setting moves an answer, the paper or the section was outside the limits, and is no further from them. Otherwise the setting is refused. This check is why the rules above hold with `--set`.
 - Each letter is really where it was found, and no two changes overlap. Otherwise the command stops, since that would be a bug.
 - The new text is read back. It has to have the same questions in the same sections, with the intended options and answers. Each letter in an option or a solution has to mean the intended option, or else keep that option in place. Otherwise the paper is refused. This uses the same reader, so it can't see a letter that's missed both times.
 
 **Only tested**
 - Finding the questions, options, answers, solutions, directions and `[fixed]` marks, the ascending numbers, the options like "None of the above", and the letters that mean options. [src/wordings.tests](src/wordings.tests) tries the last three on hand-written phrases and invented words, which don't come from the reader's word lists.
-- Finding the sections, and which section's question an answer, a solution, a number in the text or `--fixed B:2` means. So that an answer or a solution only changes with its own section's question is only tested, on generated papers too.
+- Finding the sections, and which section's question an answer, a solution, a number in the text, `--fixed B:2` or `--set B:2=D` means. So that an answer or a solution only changes with its own section's question is only tested, on generated papers too.
+- Finding a question after the key. So it's only tested that no key is rewritten for a question that was missed there.
+- That a setting which moves an answer is only refused when one of the reasons above applies.
 - Listing each question's answer and its number of options, which is what the balance is judged from.
 - That the search balances a paper. It may miss a balanced key that exists. It's tested against trying every key on short papers, and on long ones with a balanced key planted in them.
 - The command's options, its report and its exit code, and that no paper makes it crash.
