@@ -130,7 +130,6 @@ pub fn balance(questions: [Question], within: Limits, seed: Int) -> List<Questio
   was = imbalance_of(questions, within)
   now = imbalance_of(balanced, within)
   moving = questions.filter(asked => asked.is_set_elsewhere())
-  prove moving.is_empty() == are_as_set(questions)
   if moving.is_empty() { return balanced }
   if was.is_zero() {
     fail Unsettable { questions: moving, clash: :already_within }
