@@ -80,36 +80,36 @@ All of this is judged from the wording, which can fool it, so look over the ques
 - It may take a symbol in brackets for an option if no full stop or comma follows it ("the ampere, (A) for short"), if no comma comes before it ("Its symbol is (A)."), or if it seems to start a list ("the ampere, (A), and (B) is wrong"). Write `$A$` there.
 
 ## What's proved and what's tested
-Reading the paper is only tested, so the proofs start from the questions as they were read. They hold for every run that doesn't stop with an error.
+Reading the paper is only tested. The proofs are about the counted questions as they were read, and hold for every run that doesn't stop with an error. So a paper that's misread can be saved with a wrong key or solution, and no warning. [REVIEWS.md](REVIEWS.md) has cases of that.
 
 **Proved of the moves**
 - Each question keeps the same options and the same correct one.
 - Each letter that was found to mean an option still means that option. A list that was found to be alphabetical, such as "Both A and C", names the same options and is still alphabetical.
 - An option that was found to need its place keeps it, and one like "None of the above" keeps the same options above it.
-- Each setting is for a counted question, whose right option ends up at that letter. The saved text shows it there, as below.
+- Each question that `--set` names has its right option at the chosen letter.
 
 **Proved of the saved text**
 - Each question's options are there in their new order, byte for byte apart from the letters that name options, and with the old labels and spacing between them.
-- Each of those letters, and each that was found in an answer or a solution, is the one that the moves call for, in its old case.
+- Each letter that was found to mean an option is updated to match the moves. A capital stays a capital, and a small letter stays small.
 - Every other byte stays where it was.
 - A question that was found to be fixed, is named by `--fixed` or just didn't move keeps its options and letters byte for byte. That includes the letter that was found for it in the key.
-- That text is what's handed over to be saved, in one update of one file, which every real run makes. A dry run writes no file.
+- A real run hands over exactly that text to be saved, in one update of one file. A dry run writes no file.
 
 **Proved of the balance**
 - A letter's fair share is the exact sum of its part in each question that offers it, rounded down and up.
 - Without `--by-section`, if no run is too long and each letter is near enough to its fair share, the text comes back unchanged.
-- Without it, the key never gets further from the limits. That's judged first by how many answers make a run too long, and then by how far the counts are outside their limits.
+- Without `--by-section`, the key never gets further from the limits. That's judged first by how many answers make a run too long, and then by how far the counts are outside their limits.
 - With `--by-section`, each section is judged from just the questions that were found in it, and none gets further from the limits. In one that's within them, each question keeps its options and letters byte for byte. If all are, the text comes back unchanged.
 
 **Checked on every run, before a changed paper is saved**
-- If a setting moves an answer, the paper or the section was outside the limits, and is no further from them. Otherwise the setting is refused. This check is why the rules above hold with `--set`.
+- If a setting moves an answer, the paper or the section was outside the limits, and is no further from them. Otherwise the setting is refused. With `--set`, the rules about the limits rely on this check.
 - Each letter is really where it was found, and no two changes overlap. Otherwise the command stops, since that would be a bug.
-- The new text is read back. It has to have the same questions in the same sections, with the intended options and answers. Each letter in an option or a solution has to mean the intended option, or else keep that option in place. Otherwise the paper is refused. This uses the same reader, so it can't see a letter that's missed both times.
+- The new text is read back. It has to have the same questions in the same sections, with the intended options and answers. Each letter in an option or a solution has to mean the intended option, or else keep that option in place. Otherwise the paper is refused. This uses the same reader, so it can't see a mistake that's made both times, such as a missed letter or the wrong list taken for the options.
 
 **Only tested**
 - Finding the questions, options, answers, solutions, directions and `[fixed]` marks, the ascending numbers, the options like "None of the above", and the letters that mean options. [src/wordings.tests](src/wordings.tests) tries the last three on hand-written phrases and invented words, which don't come from the reader's word lists.
 - Finding the sections, and which section's question an answer, a solution, a number in the text, `--fixed B:2` or `--set B:2=D` means. So that an answer or a solution only changes with its own section's question is only tested, on generated papers too.
-- Finding a question after the key. So it's only tested that no key is rewritten for a question that was missed there.
+- Finding a question after the key. If one is missed, its key can be taken for an earlier question's, and rewritten though its own options didn't move.
 - That a setting which moves an answer is only refused when one of the reasons above applies.
 - Listing each question's answer and its number of options, which is what the balance is judged from.
 - That the search balances a paper. It may miss a balanced key that exists. It's tested against trying every key on short papers, and on long ones with a balanced key planted in them.
