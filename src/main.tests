@@ -795,3 +795,43 @@ test "a move that would make working read as a question is refused, with its lin
     expect read_file("paper") == text
   })
 }
+
+fn pictures_paper(second: Str, third: Str, answer: Str) -> Text {
+  """
+    Physics
+
+    1. Which of the four circuits in the picture is closed?
+    (A) Option A
+    (B) Option B
+    (C) Option C
+    (D) Option D
+
+    2. Which graph shows a steady speed?
+    (A) ![](option-a.png)
+    (B) ![]({second})
+    (C) ![]({third})
+    (D) None of the above
+
+    3. [fixed] Which floats?
+    (A) Cork
+    (B) Lead
+    (C) Gold
+    (D) Tin
+
+    Answer Key
+    1. C
+    2. {answer}
+    3. A
+
+    Solutions
+    2. See https://example.org/option-c for the graph. Hence ({answer}).
+
+    """
+}
+
+test "pictures move whole, and options that name their own letters stay" with scenarios {
+  with_paper(pictures_paper("option-b.png", "option-c.png", "C"), () => {
+    expect run_command("--max-run 1 paper") == CommandResult { stdout: moved_from_c_to_b }
+    expect read_file("paper") == pictures_paper("option-c.png", "option-b.png", "B")
+  })
+}
