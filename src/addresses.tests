@@ -1,0 +1,89 @@
+// Tries file names and web addresses, and options that are only the labels of a picture.
+import ./helpers { moved, possible }
+import ./letters { Place, letter }
+
+// The part of a name that tells the pictures apart, with # for a letter and % for a number.
+table Name    | text: Str {
+  hyphened    | "option-#"
+  short       | "q2-opt-#"
+  underscored | "choice_#"
+  joined      | "option#"
+  bare        | "#"
+  listed      | "options-#-and-b"
+  numbered    | "option-%"
+  counted     | "%"
+  catch_all   | "none-of-the-above-#"
+}
+
+// Where the name goes, at the @.
+table Address | text: Str {
+  file        | "@.png"
+  path        | "img/2027/@.SVG"
+  windows     | "D:\\pics\\@.jpeg"
+  emphasized  | "_@.pdf_"
+  picture     | "![](@.png)"
+  spaced      | "![graph](my pics/answer (c) @)"
+  link        | "[graph](@ \"Graph\")"
+  tag         | "<img src=\"my pics/@\">"
+  anchor      | "<a href='@'>graph</a>"
+  web         | "https://example.org/@"
+  query       | "<http://example.org/?answer=(c)&q=1#@>"
+  host        | "www.@.example"
+  shortened   | "(youtu.be/@)"
+}
+
+data Drawn { name: Name, address: Address, is_small: Bool }
+
+fn Drawn.text(self, place: Place) -> Text {
+  own = if @is_small { letter(place).lower_ascii() } else { letter(place) }
+  @address.text.replace("@", @name.text.replace("#", "{own}").replace("%", "{place + 1}"))
+}
+
+// Prints a question whose right option, which is the third, has traded places with the one at `to`.
+fn paper(options: [Text], to: Place, solution: Str = "") -> Text {
+  var shown = copy options, text = "1. Which?\n"
+  shown.swap(2, to)
+  for place, option in shown { text.add("({letter(Place(place))}) {option}\n") }
+  "{text}Answer: {letter(to)}\n{solution.replace("$", "{letter(to)}")}"
+}
+
+test "pictures move whole, and the key follows the right one" (is_small: Bool) {
+  drawn = Drawn { name: each(Name.all), address: each(Address.all), is_small }
+  options = List.filled_by(4, place => drawn.text(Place(place)))
+  for to in [0, 1, 3] {
+    expect moved(paper(options, 2), Place(to)) == paper(options, Place(to))
+  }
+}
+
+test "an address in a solution is saved as it was, and the letters beside it follow the move" (
+  drawn: Drawn,
+) {
+  wording = each("See @ for the graph. Hence ($).", "Option $: @", "It's at @. Option $ fits.")
+  solution = wording.replace("@", drawn.text(each(0, 2)))
+  options: List<Text> = ["Red", "Tan", "Blue", "Pink"]
+  expect moved(paper(options, 2, solution), 0) == paper(options, 0, solution)
+}
+
+test "so is a file name of an unknown kind, though its option stays" {
+  name = each("option-c.zqx", "option(c).png", "why-option-C.z7")
+  expect possible(paper(["Red", "Tan", "Blue", "Pink"], 2, "See {name} too.")) == "C"
+}
+
+test "options that are only a picture's labels stay, in whatever order they are" (
+  swaps: List<(u8, u8)>,
+) {
+  var order = [0, 1, 2, 3]
+  for (first, second) in swaps { order.swap(Int(first % 4), Int(second % 4)) }
+  wording = each("Option #", "choice (#)", "Option # in the figure", "![Option #](#.png)")
+  options = order.list().map(place => wording.replace("#", "{letter(Place(place))}"))
+  expect possible(paper(options, 2)) == "C"
+}
+
+test "one that names its own letter stays, and the others still move" {
+  expect possible(paper(["Red", "Option B", "Blue", "Pink"], 2)) == "ACD"
+}
+
+test "one that names an option that names others is still rewritten" {
+  expect moved(paper(["Red", "Tan", "Options A and B", "All but option C"], 2), 0)
+    == paper(["Red", "Tan", "Options B and C", "All but option A"], 0)
+}
