@@ -13,7 +13,8 @@
 6. Nothing changes but the order of options and the letters that name them, and a paper is never left half written.
 7. An answer or a solution only ever changes with its own section's question.
 8. After a real run that ends without an error, each set question's right option is at the letter that was asked for.
-9. A key never changes for a question whose options didn't move.
+9. A key only changes when that question's own right option moves, and then it names that option.
+10. File names and web addresses are saved exactly as they were written.
 
 ## Settled decisions
 SPEC.md is a brief that leaves these out. The owner has accepted them.
@@ -55,6 +56,7 @@ SPEC.md is a brief that leaves these out. The owner has accepted them.
 - A solution that names only question numbers that its own section lacks covers them in every section. "The previous question" and "the next question" may be in another section.
 - When the numbers start again, an entry is refused if it's under another section's title, such as "Physics" or "Section B Physics". So is a second entry for a question under one heading, if that key skips the next section. The message for an unknown or misplaced heading gives the entry's line and the heading's.
 - A paper with no counted question at all is refused, with `--by-section` too.
+- A file name or a web address is read as one word. So its digits aren't a number either, and `fig1.png` to `fig4.png` may be reordered.
 - A move trades the right option with one other. The rest of the question's options stay.
 - Moving stops once the paper is within the limits. `--tolerance 0` asks for the evenest key.
 - The same paper and options always give the same result, and different papers get different keys, as do sections that are balanced apart.

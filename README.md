@@ -60,8 +60,11 @@ With `--by-section`, each section has its own fair shares and its own runs, whet
 - An option whose letter is used unclearly. "Option B", "Hence (B)" and "B is wrong" are rewritten, and "vitamin B", "5 A" and "A ball" aren't. But "B gives 5" could be either, so option B stays at B. Write "option B" to let it move, or `$B$` if it's a name.
 - An option whose letter is in brackets between a comma and a full stop or another comma, as in "Its unit is the ampere, (A)." Letters in a list, and one after "hence", "so", "thus" or "therefore", are still rewritten.
 - An option whose letter comes after a noun in an option or a solution, as in "statement C" or "Compounds A and B". Such a letter is a name only if the question's stem also uses it, in the same case, for something. The article "A" doesn't count. "Vitamin C", "hepatitis B", "Let C be", `$C$`, "P(A)" and units such as "5 A" are names whatever the stem says, unless a verdict follows, as in "`$C$` is wrong".
+- An option that names its own letter, as "(A) Option A" does, and options that name each other in a circle.
 - An option that directions above the question name, as in "Mark (D) if none fits". The report gives the paper's first line that does so. A letter that a passage gives to something else, as in "an alkene (A)", is unclear in the questions under it. But a sentence of directions holds nothing back if it starts with "Example" or "For example", and has "darken", "shade" or "OMR" in it, in any case.
 - A question that speaks of "the third option" or "the options before C", or whose options could be misread.
+
+Nothing in a file name or a web address names an option, so pictures move whole and links are saved as they were. That covers the target of a Markdown link or picture, a quoted `src` or `href`, an address with `://`, `www.` or a host and a slash, and a name with a common ending such as `.png` or `.pdf`. With another short ending, as in `option-c.xcf`, the letter is unclear. But outside a link or a tag, a name with no ending (`notes/option-c`) or with spaces (`option c graph.png`) is read as ordinary words, and may be rewritten.
 
 The rule for nouns has a limit. If the stem has a point C, and the solution says "statement C" to mean option C, that's taken for a name, and goes stale when the option moves. Write "option C" there, or mark the question as fixed. Nouns are known from a list of common ones. After any other word a letter is usually unclear too, but a small "a" may be taken for the article, and a letter whose case isn't the labels' may be taken for part of a formula, as in "x/C".
 

@@ -1,5 +1,6 @@
 // A piece of the paper that knows where it came from, so that it can be rewritten in place.
 import unicode
+import ./addresses
 
 pub data Excerpt { paper: Str, start: Size, end: Size } where start <= end <= paper.size
 
@@ -47,12 +48,13 @@ pub fn Excerpt.lines(self) -> List<Excerpt> {
   lines
 }
 
-// A word, a number or one other character.
+// A word, a number, an address or one other character.
 pub data Token {
   text: Str,
   lower: Text,
   at: Size,
-  is_word: Bool,     // Numbers count as words.
+  is_word: Bool,     // Numbers and addresses count as words.
+  is_address: Bool,  // It's a file name or a web address.
   is_spaced: Bool,   // It's the first token, or white space comes before it.
   is_set_off: Bool,  // A tab, a line break or several spaces come before it.
   starts_line: Bool,
@@ -88,17 +90,36 @@ fn word_size(text: Str) -> Size {
 // Markdown's marks for emphasis are left out, so that "**C**" reads as "C".
 pub fn Excerpt.tokens(self) -> List<Token> {
   var tokens = List<Token>(), at = @start, is_spaced = true, starts_line = true
+  var path_end = @start  // Each run of words such as "1-C-2-A" is only tried once as a path.
   while @paper.bytes[..@end].decode_char(at) is some((char, width)) {
-    is_word = is_word_char(char)
-    text = @paper[at..at + if is_word { word_size(@paper[at..@end]) } else { width }]
-    if char.is_space() or char == '\u{a0}' {
+    (before, rest) = (@paper.bytes[@start..at], @paper[at..@end])
+    var address = addresses.in_markup(before, rest)
+    if address is none and is_word_char(char) and at >= path_end {
+      path = addresses.path_at(rest)
+      address = addresses.written_out(rest, path)
+      path_end = at + path.size
+    }
+
+    is_address = address is not none
+    is_word = is_address or is_word_char(char)
+    text = address else rest[..if is_word { word_size(rest) } else { width }]
+    if not is_address and (char.is_space() or char == '\u{a0}') {
       is_spaced = true
       if char == '\n' { starts_line = true }
-    } else if char is not '*' | '_' {
-      before = @paper.bytes[@start..at]
+    } else if is_address or char is not '*' | '_' {
       is_set_off = starts_line or before.ends_with("\t") or before.ends_with("  ")
       lower = text.lower_ascii()
-      tokens.push(Token { text, lower, at, is_word, is_spaced, is_set_off, starts_line })
+      tokens.push(Token {
+        text,
+        lower,
+        at,
+        is_word,
+        is_address,
+        is_spaced,
+        is_set_off,
+        starts_line,
+      })
+
       is_spaced = false
       starts_line = false
     }

@@ -29,6 +29,7 @@ fn is_locant(tokens: [Token], at: Int) -> Bool {
 // The digits in "CO₂" and "H2O" aren't numbers, but those in "Rs5" are.
 fn number_start(tokens: [Token], at: Size) -> Size? {
   token = tokens[at]
+  if token.is_address { return none }
   for currency in ["rs", "inr", "usd"] {
     if token.lower.strip_prefix(currency)?.get(0) is some('0'..='9') {
       return token.at + currency.size
@@ -213,6 +214,7 @@ fn numeral(word: Str) -> Numeral? {
 fn wording_of(option: Excerpt) -> List<Text> {
   option.tokens()
     .filter(token => not token.is_one_of(". , ;") and (token.text != "-" or token.is_spaced))
+    .filter(token => not token.is_address)
     .map(token => token.lower)
 }
 

@@ -176,7 +176,7 @@ fn bounds_options_by_letter(words: [Token]) -> Bool {
 // The letter in "OptionC" isn't a word, so it would be neither rewritten nor kept in place.
 fn is_joined_to_letter(word: Token) -> Bool {
   rest = word.lower.strip_prefix("option") else word.lower.strip_prefix("choice") else return false
-  rest != "s" and place_of(rest.trim_prefix("_")) is not none
+  not word.is_address and rest != "s" and place_of(rest.trim_prefix("_")) is not none
 }
 
 // Nor are the letters in "options AB".

@@ -67,6 +67,19 @@ fn mention_only_plain_options(in_options: [List<Sighting>]) -> Bool {
   }))
 }
 
+// Returns whether an option names its own letter, as "(A) Option A" does, or names options that
+// lead back to it. Such letters are more likely to be a picture's labels.
+fn leads_to_itself(in_options: [List<Mention>], own: Int) -> Bool {
+  var reached = in_options[own].map(mention => mention.place), done = 0
+  while reached.get(done) is some(place) {
+    if place == own { return true }
+    for mention in in_options[place] { reached.push_unique(mention.place) }
+    done += 1
+  }
+
+  false
+}
+
 fn is_evidence_of_name(one: Sighting) -> Bool {
   one.reading is not :cited and one.context is not :like_article | :beside_option
 }
@@ -171,6 +184,12 @@ pub fn find_references(
       if one.reading is :likely and usage.is_plainly_name(one) { continue }
       usage.record(one, true, edit found.in_options[place], edit found.unclear)
     }
+  }
+
+  in_circles =
+    List.filled_by(count, place => place).filter(place => leads_to_itself(found.in_options, place))
+  for place in in_circles {
+    for mention in replace(edit found.in_options[place], []) { found.unclear.push(mention.place) }
   }
 
   is_review = covers_wrong_options(in_solutions, count, answer_letters[0].place)

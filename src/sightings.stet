@@ -60,8 +60,20 @@ data Group { letters: List<Letter>, is_range: Bool }
 
 fn Group.end(self) -> Size { @letters[@letters.size - 1].end }
 
+// Returns whether the tokens start like the end of a file name whose kind isn't known, as ".xcf"
+// is.
+fn may_end_file_name(tokens: [Token]) -> Bool {
+  [stop, ending, ..] = tokens else return false
+  stop.text == "."
+    and not stop.is_spaced
+    and not ending.is_spaced
+    and ending.text[0].is_letter()
+    and ending.text.size <= 4
+    and (is_small(ending) or ending.text == ending.text.upper_ascii())
+}
+
 fn Group.may_start_term(self, tokens: [Token]) -> Bool {
-  may_start_term(tokens, @letters[@letters.size - 1].token)
+  may_start_term(tokens, @letters[@letters.size - 1].token) or may_end_file_name(tokens[@end()..])
 }
 
 const option_noun = "option choice alternative opt"
@@ -83,6 +95,7 @@ const nouns = """
 
 fn letter_at(tokens: [Token], first: Size) -> Letter? {
   opener = try tokens.get(first)
+  if opener.is_address { return none }
   if opener.text == "(" and tokens.get(first + 2)?.text == ")" {
     return Letter {
       place: try place_of(tokens[first + 1].text),
