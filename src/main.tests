@@ -835,3 +835,32 @@ test "pictures move whole, and options that name their own letters stay" with sc
     expect read_file("paper") == pictures_paper("option-c.png", "option-b.png", "B")
   })
 }
+
+test "a later list isn't reordered in place of the options" with scenarios {
+  text = """
+    1. Which conducts?
+    (A) Wood
+    (B) Glass
+    (C) Iron
+    (D) Rubber
+    Why the others fail:
+    a) It has no free electrons
+    b) It is an insulator
+    c) It does not fail
+    d) It is used to cover wires
+    Answer: C
+
+    2. [fixed] Which floats?
+    (A) Lead
+    (B) Gold
+    (C) Cork
+    (D) Tin
+    Answer: C
+
+    """
+  expect_unset(
+    text,
+    "--max-run 1 --set 1=D",
+    "can't put question 1 at D: it's unclear where its options or its solution end",
+  )
+}
