@@ -62,6 +62,7 @@ With `--by-section`, each section has its own fair shares and its own runs, whet
 - An option whose letter comes after a noun in an option or a solution, as in "statement C" or "Compounds A and B". Such a letter is a name only if the question's stem also uses it, in the same case, for something. The article "A" doesn't count. "Vitamin C", "hepatitis B", "Let C be", `$C$`, "P(A)" and units such as "5 A" are names whatever the stem says, unless a verdict follows, as in "`$C$` is wrong".
 - An option that names its own letter, as "(A) Option A" does, and options that name each other in a circle.
 - An option that directions above the question name, as in "Mark (D) if none fits". The report gives the paper's first line that does so. A letter that a passage gives to something else, as in "an alkene (A)", is unclear in the questions under it. But a sentence of directions holds nothing back if it starts with "Example" or "For example", and has "darken", "shade" or "OMR" in it, in any case.
+- A question with two lettered lists that could each be its options. The second is the options, and may move, only if its labels are set differently and it uses two of the first's, as "A and C only" and "DBCA" do. So a question that lists statements A to D, and asks how many are true, stays too.
 - A question that speaks of "the third option" or "the options before C", or whose options could be misread.
 
 Nothing in a file name or a web address names an option, so pictures move whole and links are saved as they were. That covers the target of a Markdown link or picture, a quoted `src` or `href`, an address with `://`, `www.` or a host and a slash, and a name with a common ending such as `.png` or `.pdf`. With another short ending, as in `option-c.xcf`, the letter is unclear. But outside a link or a tag, a name with no ending (`notes/option-c`) or with spaces (`option c graph.png`) is read as ordinary words, and may be rewritten.
@@ -76,6 +77,7 @@ All of this is judged from the wording, which can fool it, so look over the ques
 - It takes "Class-1-lever" for a chemical's name, and lets it move. It takes the digits in "2-butene" and "Buta-1,3-diene" for numbers, which may hold their options.
 - An example that's worded any other way still holds its option ("E.g. fill circle C"), and so may one that an abbreviation or a line break seems to cut short. A real direction that's worded like an example holds nothing ("For example, darken (D) in a tie").
 - In the key, working that starts with a question's number is also read as an entry if it has an option's letter in it ("3. So option B fails"), or if the key gives that question no letter. That question then isn't counted. A step such as "1. (B) is wrong" is taken for question 1's answer unless it's indented.
+- It takes a later list for the options if that happens to use two of their labels, as the reasons "a) A is an insulator" and "b) B is brittle" do, or the bonus options "(a) AC" and "(b) DC". It does so too if the real options aren't found, because they're on the stem's line or have bold labels. Put such a list after the answer, or mark the question as fixed.
 - It misses a section whose questions have no `Q` when the others' do, so number them all alike.
 - It takes a step such as "Part 2: the force" in a solution for a heading, if a question or an entry comes next. That matters only with `--by-section`, or when the numbers start again. "Part (b)" is safe.
 - It misses a question after the key that has no question mark, if it's indented, is in the middle of the key with no blank line above it, or could be the next numbered solution. It also misses one whose first line reads as an answer, such as "1. A - B is".

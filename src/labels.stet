@@ -2,8 +2,8 @@
 import ./excerpt { Excerpt }
 import ./letters { Place, place_of }
 
-type Punctuation = brackets | closing_bracket | full_stop
-data Style { punctuation: Punctuation, is_lower: Bool }
+pub type Punctuation = brackets | closing_bracket | full_stop
+pub data Style { punctuation: Punctuation, is_lower: Bool }
 
 // "(A)", "A)" or "A.", in either case. `start` is its first byte, and `rest` is what follows it.
 data Label { place: Place, style: Style, start: Size, rest: Excerpt }
@@ -66,17 +66,29 @@ pub fn opens_with_options(text: Excerpt) -> Bool {
   first.place == 0 and hides_label(first.rest, first.style, 1)
 }
 
+// A lettered list above the one that's taken for the options. It has `size` items.
+pub data EarlierList { style: Style, size: Size, end: Size }
+
 pub data Layout {
   stem: Excerpt,
-  options: List<Excerpt>,  // These leave out the labels.
+  earlier: List<EarlierList>,  // These are in the stem.
+  options: List<Excerpt>,      // These leave out the labels.
   after: Excerpt,
-  is_lower: Bool,
+  style: Style,
   has_tag: Bool,   // The end of the last option may not be part of it.
   is_clear: Bool,  // If it's false, what belongs to each option is only a guess.
 }
 
 // An option as it's being read. `indent` is that of the line with its label.
 data Item { label: Label, end: Size, indent: Int, shares_line: Bool }
+
+// Its items are counted however they're spaced. Returns none if there aren't at least two.
+fn earlier_list(items: [Item]) -> EarlierList? {
+  last = try items.last()
+  var size = items.size
+  while hides_label(last.label.rest, last.label.style, size) { size += 1 }
+  if size < 2 { none } else { EarlierList { style: last.label.style, size, end: last.end } }
+}
 
 // An option of several lines only fits under a label that starts a line at the same indent.
 fn are_interchangeable(items: [Item], options: [Excerpt]) -> Bool {
@@ -117,6 +129,7 @@ pub fn Layout.options_without_tag(self) -> List<Excerpt> {
 // Returns none if there aren't at least two.
 pub fn find_options(body: Excerpt) -> Layout? {
   var items = List<Item>(), stem_end = body.start, styles = List<Style>()
+  var earlier = List<EarlierList>()
   var is_clear = true, is_after_blank = false, has_stray_line = false
   for line in body.lines() {
     if line.is_blank() {
@@ -129,6 +142,7 @@ pub fn find_options(body: Excerpt) -> Layout? {
       // Two lists with the same labels may be two questions, or one in two languages.
       is_clear = not styles.has(first.style)
       styles.push(first.style)
+      if earlier_list(items) is some(list) { earlier.push(list) }
       items.clear()
       stem_end = line.start
       has_stray_line = false
@@ -163,9 +177,10 @@ pub fn find_options(body: Excerpt) -> Layout? {
   options = items.map(item => item.label.rest.until(item.end).trim())
   Layout {
     stem: body.until(stem_end),
+    earlier,
     options,
     after: body.from(items[items.size - 1].end),
-    is_lower: style.is_lower,
+    style,
     has_tag: tag_start(options[options.size - 1]) is not none,
     is_clear: is_clear
       and are_interchangeable(items, options)

@@ -31,7 +31,7 @@ test "lettered statements belong to the stem, and a later paragraph to no option
   layout = layout_of("Which?\nA. x\nB. y\nChoose.\n(a) A only\n(b) B only\n\nTurn over")
   expect layout.stem.text() == "Which?\nA. x\nB. y\nChoose.\n"
   expect layout.after.text() == "\n\nTurn over"
-  expect layout.is_clear and layout.is_lower and layout.options.size == 2
+  expect layout.is_clear and layout.style.is_lower and layout.options.size == 2
 }
 
 test "fewer than two options are none" {

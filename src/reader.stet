@@ -13,6 +13,7 @@ import ./parts { Part }
 import ./positions { is_catch_all }
 import ./question { Mention, Option, Pin, Question, Span }
 import ./references
+import ./rivals
 import ./roster { Id, Roster, series_of }
 import ./sections { Section }
 import ./strays
@@ -315,14 +316,16 @@ fn ascending_numerals(layout: Layout, plain_count: Int) -> Set<Size> {
 }
 
 // Returns the options with the pins that their order and layout call for.
-fn Dossier.options(self, layout: Layout) -> List<Option> {
+fn Dossier.options(self, layout: Layout, answer: Place) -> List<Option> {
   others = without_catch_alls(layout.options)
   is_ascending = numbers.are_ascending(others)
   numerals = ascending_numerals(layout, others.size)
   names_positions = @names_positions(layout)
+  has_rival = rivals.find(layout).any(list => answer < list.size)
+  is_clear = layout.is_clear and not @has_mixed_solution and not has_rival
   List.filled_by(layout.options.size, place => {
     text = layout.options[place]
-    pin: Pin? = if not layout.is_clear or @has_mixed_solution {
+    pin: Pin? = if not is_clear {
       :unclear_layout
     } else if numerals.has(place) or is_ascending and numbers.is_number(text) {
       :ascending_numbers
@@ -341,7 +344,7 @@ fn Dossier.options(self, layout: Layout) -> List<Option> {
 }
 
 fn Dossier.question(self, layout: Layout, answer_letters: [Mention]) -> Question {
-  var options = @options(layout)
+  var options = @options(layout, answer_letters[0].place)
   in_passages = @briefings.flat_map(briefing => briefing.names(options.size))
   found = references.find_references(layout, @parts, answer_letters, in_passages)
   for place, mentions in found.in_options {

@@ -176,7 +176,7 @@ pub fn find_references(
   var name_forms = names.map(one => one.form)
   if not mention_only_plain_options(in_options) { name_forms = [:capital, :small, :small_label] }
   if layout.options.any(option => lists_other_letters(option, count)) { name_forms.push(:capital) }
-  usage = Usage { is_lower: layout.is_lower, in_stem, in_passages, name_forms }
+  usage = Usage { is_lower: layout.style.is_lower, in_stem, in_passages, name_forms }
 
   var found = References { in_options: List.filled(count, []), in_solutions: [], unclear: [] }
   for place, in_option in in_options {
