@@ -864,3 +864,26 @@ test "a later list isn't reordered in place of the options" with scenarios {
     "can't put question 1 at D: it's unclear where its options or its solution end",
   )
 }
+
+const floats = "[fixed] Which floats?|Lead|Gold|Cork|Tin|C"
+const conducts = "Which conducts?|Wood|Glass|Iron|Rubber|C"
+const is_a_gas = "[fixed] Which is a gas?|Salt|Sand|Argon|Wax|C"
+
+test "a key in blocks is refused, with its line" with scenarios {
+  (key, line) = each(
+    ("Answer Key\n1-3: C C C", 20),
+    ("Answer Key\n1-3: CCC", 20),
+    ("Answer Key\n1-3: C, C, C", 20),
+    ("Answer Key: CCC", 19),
+    ("Answer Key\nCCC", 20),
+  )
+
+  solutions = "Solutions\n1. (C) Cork is light.\n2. (C) Iron is a metal.\n3. (C) Argon is a gas.\n"
+  text = "{unanswered([floats, conducts, is_a_gas])}{key}\n\n{solutions}"
+  with_paper(text, () => {
+    expect run_command("--max-run 1 paper") == refusal(
+      "line {line}: this looks like a key in blocks. Give each answer its own number, as in \"7. C\""
+    )
+    expect read_file("paper") == text
+  })
+}
