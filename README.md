@@ -39,6 +39,8 @@ A paper is plain text or Markdown, in English and UTF-8. [examples/science.txt](
 
 All the questions come before the key and the solutions. A question with options after the start of either gets the paper refused, with its line number, so put a second test in a file of its own. A solution may still go through its options, and one under `Solutions` may repeat its question. If a numbered step with a lettered list under it is taken for a question, indent the step.
 
+A key in blocks, such as `1-3: C C C`, `Answer Key: CCC` or `CCC` under the heading, gets the paper refused, with its line number. Give each answer its own number. That's a guess from the letters A to E. Outside the key, a block is only noticed if it has three or more letters and they match the answers. A title that ends like a key, as "Answer Key (BCA)" does, is refused if those are the first answers of the paper or a section, if it has five or more capitals, or if the key has no entries.
+
 A question that has no options or no single answer letter is listed, left alone and not counted.
 
 ## Sections
@@ -81,7 +83,7 @@ All of this is judged from the wording, which can fool it, so look over the ques
 - It misses a section whose questions have no `Q` when the others' do, so number them all alike.
 - It takes a step such as "Part 2: the force" in a solution for a heading, if a question or an entry comes next. That matters only with `--by-section`, or when the numbers start again. "Part (b)" is safe.
 - It misses a question after the key that has no question mark, if it's indented, is in the middle of the key with no blank line above it, or could be the next numbered solution. It also misses one whose first line reads as an answer, such as "1. A - B is".
-- It misses a second key that has no question numbers and no heading.
+- It misses a second key that has no question numbers, if it has no heading ("Quick check: C C"), is among an entry's working, or has other words after it.
 - It may take a symbol in brackets for an option if no full stop or comma follows it ("the ampere, (A) for short"), if no comma comes before it ("Its symbol is (A)."), or if it seems to start a list ("the ampere, (A), and (B) is wrong"). Write `$A$` there.
 
 ## What's proved and what's tested

@@ -44,7 +44,6 @@ table Range | text: Str {
   stopped   | "Q.< to Q.>: "
   bold      | "**<->:** "
   row       | "| <-> | "
-  above     | "<->:\n"
 }
 
 fn Range.of(self, first: Int, last: Int) -> Text {
@@ -74,6 +73,12 @@ test "a key with ranges of numbers is refused at its first one" (
 
   heading = each("Answer Key\n", "Answer Key\n\nPhysics\n", "Answers and Explanations\n")
   expect_refused_under(questions(picks, is_answered) + heading, key)
+}
+
+test "so is one whose letters are under its range" (picks: Picks, letters: Letters) {
+  key = "1-{picks.size}:\n{letters.of(picks)}"
+  expect_refused_under("{questions(picks, each(true, false))}Answer Key\n", key)
+  expect reader.read_paper("{questions(picks)}Answers and Explanations\n{key}") fails Problem { .. }
 }
 
 test "so is one that follows ordinary entries, or isn't just a letter for each question" {
@@ -113,7 +118,7 @@ test "a title, a number or some working isn't mistaken for one" {
     "Answer Key\nSet AB\nCBSE\n1. C",
     "Solutions - AC\n1. So.",
     "Answer Key\n1. C\nThe codon is\nCCC",
-    "Answer Key\n1. C\nProcess 1-2: AB\n1-2: a = v/t",
+    "Answer Key\n1. C\nProcess 1-2: AB\n4-5: a = v/t",
     "Answer Key\n1-C, 4-5, 2-C, 3-C",
     "Answer Key\n1-C, 2-C, 3-C\n4 - 300 BCE",
     "Answer Key\n1-C, 2-C, 3-C\n4-5 A",

@@ -2,6 +2,7 @@
 import ./answer_key { Key }
 import ./answers { Answer }
 import ./briefings { Briefing }
+import ./compact_keys
 import ./excerpt { Excerpt, Problem }
 import ./labels { Layout }
 import ./letters { Place, letter }
@@ -422,8 +423,17 @@ pub fn read_paper(text: Str, by_section: Bool = false) -> Paper {
     }
   }
 
-  strays.check_for_unread_key(text, paper.questions, paper.starts_again, known)
   remarks = found.headings + keys.flat_map(key => key.remarks)
+  key_blocks = found.sheets.flat_map(sheet => sheet.keys)
+  compact_keys.check(text, compact_keys.Known {
+    questions: paper.questions,
+    last_number: found.questions.map(asked => asked.number).max() else 0,
+    key_lines: Set.of(key_blocks.flat_map(block => block.lines).map(line => line.start)),
+    titles: Set.of(remarks.map(line => line.start)),
+    has_empty_key: not key_blocks.is_empty() and keys.all(key => key.entries.is_empty()),
+  })
+
+  strays.check_for_unread_key(text, paper.questions, paper.starts_again, known)
   strays.check_for_unread_remarks(remarks, paper.questions)
   paper
 }

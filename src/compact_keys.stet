@@ -1,0 +1,175 @@
+// Finds a key whose letters don't each have a number, such as "1-3: C C C" or "Answer Key: CCC". It
+// can't be rewritten, and would go on showing the old letters, so the paper is refused.
+import ./answers
+import ./excerpt { Excerpt, Problem, Token }
+import ./letters { Place, place_of }
+import ./question { Question }
+
+// What the paper was found to say, which tells a key from a title or some working.
+pub data Known {
+  questions: [Question],
+  last_number: Int,      // No question has a higher one.
+  key_lines: Set<Size>,  // These are where the lines under a key's heading start.
+  titles: Set<Size>,     // So are these, for the headings and remarks among the answers.
+  has_empty_key: Bool,   // There's a heading for a key, but no entry.
+}
+
+// Returns whether the answers are these letters, from the question at some position on.
+fn Known.has_answers(self, places: [Place], is_first: fn(Size) -> Bool) -> Bool {
+  for at in 0..=@questions.size - places.size {
+    if is_first(at) and @questions[at..at + places.size].map(asked => asked.answer) == places {
+      return true
+    }
+  }
+
+  false
+}
+
+// Returns the answers in a word such as "C" or "CABD". Other letters are more likely to spell one.
+fn letters_in(word: Token) -> List<Place> {
+  is_one_case = word.text == word.lower or word.text == word.text.upper_ascii()
+  if not is_one_case or not word.lower.bytes.all(byte => byte is 'a'..='e') { return [] }
+  word.lower.chars.filter_map(char => place_of("{char}"))
+}
+
+fn has_letters(word: Token) -> Bool { not letters_in(word).is_empty() }
+
+fn is_number(word: Token) -> Bool {
+  word.text[0].is_digit() or answers.question_number(word) is not none
+}
+
+// Numbers such as "1-3", "Q.1 to Q.3" or "1, 2, 3". `rest` is what follows them.
+data NumberRange { first: Int, last: Int, rest: [Token] }
+
+fn range_at(tokens: [Token]) -> NumberRange? {
+  first = try answers.question_number(tokens[0])
+  var range = NumberRange { first, last: first, rest: tokens[1..] }
+  while range.rest.first() is some(link) and link.is_one_of("- – — ‑ to , & and") {
+    at = if range.rest.get(1)?.lower == "q" {
+      if range.rest.get(2)?.text == "." { 3 } else { 2 }
+    } else {
+      1
+    }
+
+    next = answers.question_number(range.rest.get(at) else break) else break
+    if next <= range.last { break }
+    range = NumberRange { first, last: next, rest: range.rest[at + 1..] }
+  }
+
+  if range.last > first { range } else { none }
+}
+
+// What follows a range, as far as it could be answers.
+data Listing {
+  leading: List<Place>,  // These letters come before any number.
+  letter_count: Int,
+  has_colon: Bool,
+  is_whole: Bool,  // No other words follow, unless a dash sets them off.
+}
+
+fn Listing.new(tokens: [Token]) -> Listing {
+  end = tokens.find_where(token => {
+    not has_letters(token)
+      and not is_number(token)
+      and not token.is_one_of(": . , ; | / ( ) [ ] - – — → q to bonus dropped cancelled")
+  }) else tokens.size
+
+  listed = tokens[..end]
+  Listing {
+    leading: listed[..listed.find_where(is_number) else end].flat_map(letters_in),
+    letter_count: listed.sum(token => letters_in(token).size),
+    has_colon: listed.first_where(token => not token.is_one_of(") ]"))?.text == ":",
+    is_whole: end == tokens.size or listed.last() is some(last) and last.is_one_of("- – — ("),
+  }
+}
+
+// Among the answers, its shape is enough. But "4-5 A" may be question 4's answer, in amperes.
+fn Known.looks_like_key(self, range: NumberRange, listing: Listing) -> Bool {
+  has_one_each = listing.leading.size - 1 == range.last - range.first
+  if listing.has_colon {
+    return has_one_each
+      or listing.is_whole and (listing.letter_count >= 2 or listing.leading.size == 1)
+  }
+
+  listing.is_whole and range.last <= @last_number and (has_one_each or listing.leading.size >= 3)
+}
+
+// `below` has the next line's tokens, since the letters may be there.
+fn Known.has_range(self, tokens: [Token], below: [Token], is_among_answers: Bool) -> Bool {
+  var may_be_entry = is_among_answers, at = 0
+  while tokens.get(at) is some(token) {
+    range = range_at(tokens[at..]) else {
+      is_lead = has_letters(token)
+        or is_number(token)
+        or token.is_one_of("q question questions no answer answers key section part")
+      if token.is_word and not is_lead { may_be_entry = false }
+      at += 1
+      continue
+    }
+
+    at = tokens.size - range.rest.size
+    is_last = not range.rest.any(next => next.is_word)
+    listing = if is_last { Listing(range.rest + below) } else { Listing(range.rest) }
+    if may_be_entry and @looks_like_key(range, listing) { return true }
+    if listing.leading.size >= 3
+        and listing.leading.size - 1 == range.last - range.first
+        and @has_answers(listing.leading, start => @questions[start].number == range.first) {
+      return true
+    }
+  }
+
+  false
+}
+
+// Returns whether these are the first answers of the paper or of a section. Two could be chance.
+fn Known.opens_with(self, places: [Place]) -> Bool {
+  places.size >= min(3, @questions.size) and @has_answers(places, start => {
+    start == 0 or @questions[start - 1].section != @questions[start].section
+  })
+}
+
+fn is_key_title(words: [Token]) -> Bool {
+  words is [first, second] and first.lower == "answer" and second.lower == "key"
+}
+
+// Returns whether the line ends in a key with no numbers. `above` has the last line's words.
+fn Known.has_bare_letters(self, words: [Token], above: [Token], is_title: Bool) -> Bool {
+  var start = (words.find_last_where(word => not has_letters(word)) else -1) + 1
+  if start < words.size
+      and words.get(start - 1) is some(word)
+      and word.is_one_of("section part set batch code") {
+    start += 1  // That's its name.
+  }
+
+  (lead, places) = (words[..start], words[start..].flat_map(letters_in))
+  if places.size < 2 { return false }
+  if is_title or is_key_title(if lead.is_empty() { above } else { lead }) {
+    // A short title, such as "BCA", may have just such letters.
+    is_long = places.size >= 5 and words[start].text != words[start].lower
+    return is_long or @has_empty_key or @opens_with(places)
+  }
+
+  // "Answers: ABD" may be one question's.
+  lead is [word]
+    and word.is_one_of("answers key")
+    and places.size >= min(5, @questions.size)
+    and @opens_with(places)
+}
+
+pub fn check(paper: Str, known: Known) {
+  lines = excerpt.whole(paper).lines().filter(line => not line.is_blank())
+  var tokens = lines.first()?.tokens() else return, above = List<Token>()
+  for at, line in lines {
+    below = lines.get(at + 1)?.tokens() else []
+    words = tokens.filter(token => token.is_word)
+    is_title = known.titles.has(line.start)
+    if known.has_range(tokens, below, is_title or known.key_lines.has(line.start))
+        or known.has_bare_letters(words, above, is_title) {
+      message = "this looks like a key in blocks. Give each answer its own number, as in \"7. C\""
+      fail Problem { at: line.start, message }
+    }
+
+    above = words
+    tokens = below
+  }
+}
