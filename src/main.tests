@@ -887,3 +887,15 @@ test "a key in blocks is refused, with its line" with scenarios {
     expect read_file("paper") == text
   })
 }
+
+test "a passage between two questions keeps its letters in the options under it" with scenarios {
+  medals = "Who won medals?|Only the tallest|Only the oldest|Both A and B|Only the youngest|C"
+  opening = each("Study the following. ", "Case study\n", "Note: ", "")
+  passage = "{opening}Five friends A, B, C, D and E ran a race.\n\n"
+  expect_unset(
+    unanswered([floats, medals, is_a_gas]).replace("2. Who", "{passage}2. Who")
+      + "Answer Key\n1. C\n2. C\n3. C\n",
+    "--max-run 1 --set 2=A",
+    "can't put question 2 at A: it's unclear whether the letter A means an option",
+  )
+}
