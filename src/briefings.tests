@@ -147,3 +147,112 @@ test "other text that's never rewritten keeps the option that it names" {
   expect possible("1. Why?{options}{each("", "Solutions\n1. So.\n")}\nDirections: option D is up.")
     == "ABC"
 }
+
+// Prints four questions with `text` above the third. The answers are in a key, unless `is_inline`.
+fn paper_around(text: Str, is_inline: Bool, top: Str = "", second: Str = choices) -> Text {
+  var paper = copy top
+  for number in 1..=4 {
+    if number == 3 { paper.add("{text}\n\n") }
+    paper.add("{number}. Why?\n{if number == 2 { second } else { choices }}\n")
+    paper.add(if is_inline { "Answer: C\n\n" } else { "\n" })
+  }
+
+  if is_inline { paper } else { paper + "Answer Key\n1. C\n2. C\n3. C\n4. C\n" }
+}
+
+const choices: Text = "(A) Red\n(B) Tan\n(C) Blue\n(D) Both A and B"
+
+// Returns what may move and what would be rewritten, in the last two questions.
+fn last_two(paper: Str) -> List<Text> {
+  reader.read_paper(paper).questions.last_items(2).map(asked => {
+    places = asked.possible_answers().map(place => "{letter(place)}").join("")
+    "{places} {asked.options[3].mentions.size}"
+  })
+}
+
+const unheld: List<Text> = ["ABCD 2", "ABCD 2"]
+
+table Saying | text: Str {
+  friends    | "Five friends A, B, C, D and E ran a race."
+  compounds  | "An alkene (A) gives (B).\n\nIt burns."
+  marking    | "Mark (D) if none fits."
+  citing     | "Option B is for a tie."
+  numbered   | "In question 4, mark (D) if none fits."
+  codes      | "Use these codes:\n(a) Both hold\n(b) One holds\n(c) Neither holds"
+}
+
+// Its first words may be any at all.
+fn invented(letters: [u8]) -> Text {
+  "Zq" + letters.first_items(6).map(byte => "{Char(97 + byte % 26)}").join("")
+}
+
+test "any paragraph after a question's options covers those under it as directions do" (
+  letters: List<u8>,
+  saying: Saying,
+) {
+  opening = each("", "Note: ", "Case study\n\n", "{invented(letters)}. ", "{invented(letters)}\n")
+  wanted = last_two(paper_around("Directions: {saying.text}", is_inline: false))
+  expect wanted != unheld
+  found = last_two(paper_around(opening + saying.text, is_inline: false))
+  if opening.ends_with("\n\n") and saying is :numbered {
+    expect found == [wanted[1], wanted[1]]  // Its first paragraph names no question.
+  } else {
+    expect found == wanted
+  }
+}
+
+table Opening | text: Str {
+  direction   | "Direction: "
+  general     | "**General Instructions**\n"
+  study       | "Study the following. "
+  case_study  | "CASE STUDY 2\n"
+}
+
+test "so does one after an answer, if it opens like directions or a passage" (saying: Saying) {
+  paper = paper_around(each(Opening.all).text + saying.text, is_inline: true)
+  expect last_two(paper) == last_two(paper_around("Directions: {saying.text}", is_inline: true))
+  expect reader.read_paper(paper).questions[1].solution_mentions.is_empty()
+}
+
+test "it may be a solution all the same, so its letters hold the question above" {
+  text = each("Direction: north. Hence (B).", "Study the graph. B gives 5.")
+  expect reader.read_paper(paper_around(text, is_inline: true)).questions[1].possible_answers()
+    == [0, 2, 3]
+}
+
+test "a paragraph may name its questions, and one that names only others doesn't limit the next" {
+  is_inline = each(true, false)
+  expect last_two(paper_around("Direction (3-3): Mark (D).\n\nSo.", is_inline))
+    == ["ABC 2", "ABCD 2"]
+  expect last_two(paper_around("Direction: Q1 is hard.\n\nMark (D).", is_inline))
+    == ["ABC 2", "ABC 2"]
+}
+
+test "a paragraph doesn't end the directions above it" {
+  text = each("Turn over", "Note: take g = 10.", "Case study\nAnn ran.", "Direction: be brief.")
+  expect last_two(paper_around(text, each(true, false), top: "Directions: Mark (D) in a tie.\n\n"))
+    == ["ABC 2", "ABC 2"]
+}
+
+test "one under a question with no options covers them too" {
+  expect last_two(paper_around(Saying.marking.text, is_inline: false, second: "Say how."))
+    == ["ABC 2", "ABC 2"]
+}
+
+test "a solution, or a question's own text, covers nothing under it" {
+  expect last_two(paper_around(Saying.marking.text, is_inline: true)) == unheld
+  expect last_two(paper_around("", is_inline: true, second: "{choices}\n\nOption B fails."))
+    == unheld
+  own = each(
+    "A. x\nB. y\nC. z\n\nChoose the code for A, B and C.\n(A) 1 2 3\n(B) 3 2 1\n(C) 2 1 3",
+    "\n(A) Red (B) Tan (C) Blue",
+  )
+
+  expect last_two(paper_around("", is_inline: false, second: own)) == unheld
+}
+
+test "a passage's own list isn't the options above it, even if it uses their letters" {
+  passage = "{each(Opening.all).text}\n(a) A beat B.\n(b) C beat D.\n(c) B beat C."
+  expect reader.read_paper(paper_around(passage, is_inline: false)).questions[1].possible_answers()
+    == [2]
+}
