@@ -57,7 +57,7 @@ SPEC.md is a brief that leaves these out. The owner has accepted them.
 - When the numbers start again, an entry is refused if it's under another section's title, such as "Physics" or "Section B Physics". So is a second entry for a question under one heading, if that key skips the next section. The message for an unknown or misplaced heading gives the entry's line and the heading's.
 - A paper with no counted question at all is refused, with `--by-section` too.
 - A file name or a web address is read as one word. So its digits aren't a number either, and `fig1.png` to `fig4.png` may be reordered.
-- A second list uses the first's labels only in their own case, and not in "option A" or "vitamin A". Labels that are run together, as in "DBCA" or "A2, B1", count if two options say nothing else. None counts if the second list is no longer than the first and they could all name its own options above them, or if words such as "questions 2 and 3" come between the lists. A first list that's too short to have the answer's letter can't be the options. A question that's held for this is counted by its last list.
+- A second list uses the first's labels only in their own case, and not in "option A" or "vitamin A". Labels that are run together, as in "DBCA" or "A2, B1", count if two options say nothing else. None counts if the second list is no longer than the first and they could all name its own options above them, or if words such as "questions 2 and 3" or "Case study" come between the lists. A first list that's too short to have the answer's letter can't be the options. A question that's held for this is counted by its last list.
 - A move trades the right option with one other. The rest of the question's options stay.
 - Moving stops once the paper is within the limits. `--tolerance 0` asks for the evenest key.
 - The same paper and options always give the same result, and different papers get different keys, as do sections that are balanced apart.
@@ -84,6 +84,7 @@ SPEC.md is a brief that leaves these out. The owner has accepted them.
 - The rule for letters after a noun also covers text between the options and the answer, and text under a heading that follows them.
 - Stems are never rewritten. An option that a stem cites, or names after a word such as "answer" or "mark", stays in place.
 - Nor are directions and passages. They cover the questions that they name by number, or else those up to the next heading. At the top of the paper, those above the last heading cover the whole paper. Directions without a list of codes also cover the question just above them.
+- A paragraph with no heading doesn't end the directions above it, even if it opens like "Case study". Its letters are also unclear in the question above it. Several in a row are one text, which covers just the questions that it names only if its first paragraphs name some. Text above a question's answer is no such paragraph, and under a question with no options, every paragraph after the first is one.
 - An example of filling in the sheet may follow a bullet, a label or a colon, and "darkened" and "shaded" count. Text that opens as a passage has no such examples. Under a heading that doesn't say "Section", "Part", "Directions" or "Instructions", one still holds its option in the question just above, since it may be that one's solution.
 - In directions, a list of all the options, as in "four options (A), (B), (C) and (D)", holds nothing back. A lettered list of codes, as in "(a) if both are true", holds back every option, and the report gives the line of its first code.
 - A heading in the key is a Markdown heading or rule, or a title with "Section", "Part", "Set", "Batch" or "Code". "### Explanation" isn't one. Any other title, such as "Physics", counts as part of the solution above it, unless it's another section's.

@@ -67,6 +67,8 @@ With `--by-section`, each section has its own fair shares and its own runs, whet
 - A question with two lettered lists that could each be its options. The second is the options, and may move, only if its labels are set differently and it uses two of the first's, as "A and C only" and "DBCA" do. So a question that lists statements A to D, and asks how many are true, stays too.
 - A question that speaks of "the third option" or "the options before C", or whose options could be misread.
 
+A paragraph between two questions that's no part of a solution covers the questions under it as directions do, whatever its first words. After an answer, a paragraph is taken for the solution, unless it's a heading or opens with "Directions", "Direction", "Instructions", "General Instructions", "Study the", "Case study", "Read", "Passage", "Comprehension" or "Paragraph". So there, one that opens with "Note:", or has no blank line above it, covers nothing below, and its letters may be rewritten. Put "Directions:" before it. A solution's paragraph such as "Direction of the force" is never rewritten, and holds the options that it may name, below it too.
+
 Nothing in a file name or a web address names an option, so pictures move whole and links are saved as they were. That covers the target of a Markdown link or picture, a quoted `src` or `href`, an address with `://`, `www.` or a host and a slash, and a name with a common ending such as `.png` or `.pdf`. With another short ending, as in `option-c.xcf`, the letter is unclear. But outside a link or a tag, a name with no ending (`notes/option-c`) or with spaces (`option c graph.png`) is read as ordinary words, and may be rewritten.
 
 The rule for nouns has a limit. If the stem has a point C, and the solution says "statement C" to mean option C, that's taken for a name, and goes stale when the option moves. Write "option C" there, or mark the question as fixed. Nouns are known from a list of common ones. After any other word a letter is usually unclear too, but a small "a" may be taken for the article, and a letter whose case isn't the labels' may be taken for part of a formula, as in "x/C".

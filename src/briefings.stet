@@ -84,6 +84,28 @@ pub fn Briefing.new(text: Excerpt) -> Briefing {
   Briefing { letters, codes_at: if has_codes { list_labels.first() } else { none } }
 }
 
+pub fn Briefing.empty() -> Briefing { Briefing { letters: [], codes_at: none } }
+
+// Returns whether the two have the same effect on every question.
+fn Use.is_like(self, other: Use) -> Bool {
+  (own, theirs) = (@sighting, other.sighting)
+  @offered == other.offered
+    and own.mention.place == theirs.mention.place
+    and own.form == theirs.form
+    and own.is_cued == theirs.is_cued
+    and own.is_in_title == theirs.is_in_title
+    and own.may_be_article == theirs.may_be_article
+}
+
+// Adds what some later text says. Repeats are left out, since every question may have a paragraph.
+pub fn Briefing.add(edit self, later: Briefing) {
+  for each in later.letters {
+    if not @letters.any(known => known.is_like(each)) { @letters.push(each) }
+  }
+
+  @codes_at = @codes_at else later.codes_at
+}
+
 // A list of all the options says the same in any order. A paper that offers four may have a few
 // questions with more.
 fn Briefing.singled_out(self, option_count: Int) -> List<Sighting> {

@@ -48,6 +48,14 @@ pub fn Excerpt.lines(self) -> List<Excerpt> {
   lines
 }
 
+// Returns each run of lines that aren't blank.
+pub fn Excerpt.paragraphs(self) -> List<Excerpt> {
+  @lines()
+    .chunks_by(line => line.is_blank())
+    .filter(lines => not lines[0].is_blank())
+    .map(lines => lines[0].until(lines[lines.size - 1].end))
+}
+
 // A word, a number, an address or one other character.
 pub data Token {
   text: Str,

@@ -51,6 +51,13 @@ fn numbered_questions(tokens: [Token]) -> List<(Int, Int)> {
   named
 }
 
+// Recognizes "Direction (2-3)" and "General Instructions for 2 to 3".
+fn opens_with_range(line: Excerpt) -> Bool {
+  line.tokens().filter(token => token.lower != "general") is [first, second, ..]
+    and first.is_one_of("direction instructions")
+    and second.is_one_of("( for")
+}
+
 // Returns the questions that a passage or some directions are for, if they say. One that's only
 // named in an example of filling in the sheet doesn't count. Above the first section, there's no
 // `home` series.
@@ -59,12 +66,24 @@ pub fn questions_covered(text: Excerpt, home: Size?, roster: Roster) -> List<Id>
   own_tokens = text.tokens().filter(token => not sheet_examples.cover(examples, token.at))
   var ranges = numbered_questions(own_tokens)
   opener = text.lines()[0]
-  if parts.opens_directions(opener) {
-    tokens = opener.tokens().filter(token => not token.is_one_of("# ( for"))
+  if parts.opens_directions(opener) or opens_with_range(opener) {
+    tokens = opener.tokens().filter(token => not token.is_one_of("# ( for general"))
     ranges.append(leading_ranges(tokens[1..]))
   }
 
   roster.find(Naming { ranges }, text, home)
+}
+
+// Returns whether paragraphs above the `next` question are only for the questions that they name.
+// They aren't if one names none, unless it follows one that's for some of the questions below.
+pub fn cover_only_named(text: Excerpt, next: Id, home: Size?, roster: Roster) -> Bool {
+  for paragraph in text.paragraphs() {
+    named = questions_covered(paragraph, home, roster)
+    if named.is_empty() { return false }
+    if named.any(id => (id.series, id.number) >= (next.series, next.number)) { break }
+  }
+
+  true
 }
 
 pub fn other_questions_named(text: Excerpt, own: Id, roster: Roster) -> List<Id> {
@@ -135,7 +154,7 @@ fn may_open_question(line: Excerpt, previous: Int) -> Bool {
   first.text == "OR" or answers.question_number(first) is some(number) and number - 1 == previous
 }
 
-fn states_answer(line: Excerpt) -> Bool { answers.after_answer_marker(line) is not none }
+pub fn states_answer(line: Excerpt) -> Bool { answers.after_answer_marker(line) is not none }
 
 // Returns whether the text after a question's options has another question in it, which wasn't
 // found. A list of options isn't enough, since a solution may go through them.

@@ -9,7 +9,8 @@ import ./sheet_examples
 // be about either. A preface opens the next section, and has nothing to do with this question.
 pub type Role = question | solution | directions | aside | preface
 
-pub data Part { role: Role, text: Excerpt }
+// A paragraph has no heading, so it doesn't end the directions above it.
+pub data Part { role: Role, text: Excerpt, is_paragraph: Bool = false }
 pub data Parts { parts: List<Part>, answers: List<Answer> }
 
 // Recognizes "Directions:" and "Instructions for 6 to 10", but not "Direction of the force".
@@ -19,6 +20,14 @@ pub fn opens_directions(line: Excerpt) -> Bool {
     and first.text != first.lower
     and first.is_one_of("directions instructions")
     and (tokens.size == 1 or tokens[1].is_one_of(": ( . - – — for"))
+}
+
+// Recognizes the openings that set a paragraph apart from a solution above it. It's still an aside,
+// since it may be like "Direction: north, so option C is right".
+pub fn opens_briefing(line: Excerpt) -> Bool {
+  words = line.words().first_items(2).map(word => word.lower)
+  words.first() is some("direction" | "directions")
+    or words.join(" ") is "general instructions" | "study the" | "case study"
 }
 
 // A rule across the page counts as one.
@@ -37,19 +46,19 @@ fn is_heading(line: Excerpt, is_after_blank: Bool) -> Bool {
 
 // Under a heading like "Section B", an example of filling in the sheet shows that the text is
 // directions. Under one like "Working", it may still be a solution.
-fn part_of(role: Role, text: Excerpt) -> Part {
+fn part_of(role: Role, text: Excerpt, is_paragraph: Bool) -> Part {
   is_directions = role is :aside
     and text.lines()[0].words().any(word => word.is_one_of("section part directions instructions"))
     and not sheet_examples.find(text).is_empty()
-  Part { role: if is_directions { :directions } else { role }, text }
+  Part { role: if is_directions { :directions } else { role }, text, is_paragraph }
 }
 
 pub fn divide(text: Excerpt, first_role: Role) -> Parts {
   var parts = List<Part>(), found = List<Answer>()
-  var role = first_role, start = text.start
+  var role = first_role, start = text.start, is_paragraph = false
   var is_after_blank = false, is_in_stem = first_role == :question
   for line in text.lines() {
-    var next = role, is_opener = false
+    var next = role, is_opener = false, opens_paragraph = false
     if answers.after_answer_marker(line) is some(rest) {
       next = :solution
       if answers.leading_answer(rest) is some(answer) { found.push(answer) }
@@ -61,11 +70,18 @@ pub fn divide(text: Excerpt, first_role: Role) -> Parts {
     } else if not is_in_stem and is_heading(line, is_after_blank) {
       next = :aside
       is_opener = true
+    } else if is_after_blank
+        and first_role is :question
+        and role is :solution
+        and opens_briefing(line) {
+      next = :aside
+      opens_paragraph = true
     }
 
     if next != role or is_opener {
-      parts.push(part_of(role, text.from(start).until(line.start)))
+      parts.push(part_of(role, text.from(start).until(line.start), is_paragraph))
       role = next
+      is_paragraph = opens_paragraph
       start = line.start
     }
 
@@ -73,7 +89,7 @@ pub fn divide(text: Excerpt, first_role: Role) -> Parts {
     is_after_blank = line.is_blank()
   }
 
-  parts.push(part_of(role, text.from(start)))
+  parts.push(part_of(role, text.from(start), is_paragraph))
   Parts { parts, answers: found }
 }
 

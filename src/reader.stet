@@ -165,7 +165,7 @@ fn gather(found: Outline, keys: [Key], edit all: List<Series>) {
 }
 
 // Divides the text above the first question, and ends a piece at the first section's heading.
-fn top_texts(found: Outline) -> List<Excerpt> {
+fn top_parts(found: Outline) -> List<Part> {
   top = found.preamble
   pieces = if found.is_sectioned and found.questions.first()?.heading is some(heading) {
     [top.until(heading.line.start), top.from(heading.line.start)].list()
@@ -173,34 +173,77 @@ fn top_texts(found: Outline) -> List<Excerpt> {
     [top].list()
   }
 
-  pieces.flat_map(piece => parts.divide(piece, :aside).parts).map(part => part.text)
+  pieces.flat_map(piece => parts.divide(piece, :aside).parts)
+}
+
+// Returns the end of the question's own text, if that may be meant for the `next` question and
+// those after it. It isn't if the answer comes under it.
+fn Dossier.closing_paragraphs(self, next: Dossier) -> Excerpt? {
+  if @parts.get(1) is some(below)
+      and below.role is :solution
+      and below.text.lines().any(links.states_answer) {
+    return none
+  }
+
+  own = @parts[0].text
+  layout = @layout else {
+    // Its stem is at least one paragraph, and may have options that weren't found.
+    paragraphs = own.paragraphs()
+    last = paragraphs.find_last_where(text => text.lines().any(labels.opens_with_label)) else 0
+    return own.from(paragraphs.get(last + 1)?.start else own.end).trim()
+  }
+
+  // Of two lists that could be the options, it's more likely to be the one that's like the next's.
+  rival =
+    rivals.find(layout).first_where(list => list.style == (next.layout?.style else list.style))
+  own.from(rival?.end else layout.after.start).trim()
+}
+
+// Returns the text under this question that may be directions or a passage for the `next` one.
+fn Dossier.parts_above(self, next: Dossier) -> List<Part> {
+  var found = @parts.filter(part => part.role is :directions | :aside | :preface)
+  if @closing_paragraphs(next) is some(text) {
+    found.insert(0, Part { role: :aside, text, is_paragraph: true })
+  }
+
+  found.filter(part => not part.text.words().is_empty())
 }
 
 // Directions and passages are for the questions that they name, or else for those up to the next
 // heading. At the top of the paper, all but the last of them are for the whole paper.
 fn share_briefings(found: Outline, roster: Roster, edit all: List<Series>) {
-  var texts = top_texts(found), above: Size? = none
-  var general = List<Briefing>(), current = List<Briefing>()
-  for position, own in roster.ids() {
-    if not texts.is_empty() { current.clear() }
-    for at, text in texts {
-      briefing = Briefing(text)
+  ids = roster.ids()
+  var general = Briefing.empty(), current = Briefing.empty()
+  for position, own in ids {
+    above = ids.get(position - 1)
+    lead = if above is some(id) {
+      all[id.series][id.number].parts_above(all[own.series][own.number])
+    } else {
+      top_parts(found)
+    }
+
+    if lead.any(part => not part.is_paragraph) { current = Briefing.empty() }
+    for at, part in lead {
+      briefing = Briefing(part.text)
       is_above_heading =
-        found.questions[position].heading is some(heading) and text.start < heading.line.start
-      covered =
-        links.questions_covered(text, if is_above_heading { above } else { own.series }, roster)
+        found.questions[position].heading is some(heading) and part.text.start < heading.line.start
+      home = if is_above_heading { above?.series } else { own.series }
+      covered = links.questions_covered(part.text, home, roster)
       for id in covered { all[id.series][id.number].briefings.push(briefing) }
-      if not covered.is_empty() { continue }
-      if position == 0 and at + 1 < texts.size {
-        general.push(briefing)
+      if not covered.is_empty()
+          and (not part.is_paragraph or links.cover_only_named(part.text, own, home, roster)) {
+        continue
+      }
+
+      if position == 0 and at + 1 < lead.size {
+        general.add(briefing)
       } else {
-        current.push(briefing)
+        current.add(briefing)
       }
     }
 
     edit dossier = all[own.series][own.number]
-    dossier.briefings.extend(general)
-    dossier.briefings.extend(current)
+    dossier.briefings.extend([copy general, copy current])
 
     // What looks like directions may be the rest of this question's solution.
     for part in dossier.parts {
@@ -208,13 +251,6 @@ fn share_briefings(found: Outline, roster: Roster, edit all: List<Series>) {
       briefing = Briefing(part.text)
       if briefing.codes_at is none { dossier.briefings.push(briefing) }
     }
-
-    above = own.series
-    texts = dossier.parts
-      .filter(
-        part => part.role is :directions | :aside | :preface and not part.text.words().is_empty()
-      )
-      .map(part => part.text)
   }
 }
 

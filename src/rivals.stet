@@ -3,6 +3,7 @@
 import ./excerpt { Excerpt, Token }
 import ./labels { EarlierList, Layout }
 import ./letters { Place, place_of }
+import ./parts
 import ./sightings
 
 // Returns the labels that are run together in a word such as "DBCA" or "A2", if it's like those.
@@ -54,9 +55,17 @@ fn is_used_by(list: EarlierList, layout: Layout) -> Bool {
   used.size >= 2 and not may_be_own
 }
 
-// Recognizes "For questions 2 and 3, use these codes".
+// Recognizes "Case study" and "For questions 2 and 3, use these codes", but not "Study the
+// statements above".
 fn is_for_other_questions(text: Excerpt) -> Bool {
   words = text.words()
+  if text.paragraphs().any(parts.opens_briefing)
+      and not words.any(
+        word => word.is_one_of("above statements choose select code codes correct")
+      ) {
+    return true
+  }
+
   for at in 1..words.size {
     if words[at - 1].is_one_of("question questions") and words[at].text[0].is_digit() {
       return true

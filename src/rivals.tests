@@ -76,7 +76,7 @@ test "a second list that uses two of the first's labels is the options, and move
   codes: Codes,
 ) {
   (first, second) = (each(Labels.stop, :closing), each(Labels.small, :small_stop))
-  stem = "1. Consider these.\n{first.list(materials, first)}\n{each("", "\nChoose.\n")}"
+  stem = "1. Consider these.\n{first.list(materials, first)}\n{each("", "\nChoose.\n", "\nStudy the above.\n")}"
   var items = codes.items.split('|').list()
   before = "{stem}{second.list(items, first)}\nAnswer: c"
   items.swap(2, 1)

@@ -69,6 +69,12 @@ expect_exit 0 "$PROGRAM" explained.txt
 [ "$(grep -cE '^[0-9]+\. \(?C' explained.txt)" = 5001 ]
 [ "$(grep -c 'option C is right' explained.txt)" = 5001 ]
 
+# The same paper with a paragraph under each question, which covers all the later ones.
+paper 20000 | awk '{ print } /^\(D\)/ { print "\nMark (D) in a tie.\n" }' > noted.txt
+expect_exit 1 "$PROGRAM" noted.txt
+grep -q '^After: .* D 0;' out
+[ "$(grep -c '^Mark (D) in a tie' noted.txt)" = 18000 ]
+
 # As many questions in 500 sections, which each number from 1.
 paper 40 | awk '
   /^(Answer Key|Solutions)$/ { titles[++piece] = $0 "\n"; next }
