@@ -899,3 +899,12 @@ test "a passage between two questions keeps its letters in the options under it"
     "can't put question 2 at A: it's unclear whether the letter A means an option",
   )
 }
+
+test "a citation isn't rewritten as an option" with scenarios {
+  speech = "Which protects free speech?|Article 32|Article 21|Article 19 (1) (A)|Article 14|C"
+  expect_unset(
+    unanswered([floats, speech, is_a_gas]).lower_ascii() + "Answer Key\n1. c\n2. c\n3. c\n",
+    "--max-run 1 --set 2=a",
+    "can't put question 2 at A: it's unclear whether the letter A means an option",
+  )
+}
