@@ -14,7 +14,7 @@
 7. An answer or a solution only ever changes with its own section's question.
 8. After a real run that ends without an error, each set question's right option is at the letter that was asked for.
 9. A key only changes when that question's own right option moves, and then it names that option.
-10. File names and web addresses are saved exactly as they were written.
+10. File names, web addresses and citations are saved exactly as they were written.
 
 ## Settled decisions
 SPEC.md is a brief that leaves these out. The owner has accepted them.

@@ -61,6 +61,7 @@ With `--by-section`, each section has its own fair shares and its own runs, whet
 - Options such as "None of the above". That includes any that starts with "none", "all" or "no", and has "option", "choice", "alternative", "answer" or "statement", or a plural, among its first five words. It also includes any with a word like those and then one that points at the list, whatever the noun, as in "None of the compounds above" or "All the metals listed".
 - An option whose letter is used unclearly. "Option B", "Hence (B)" and "B is wrong" are rewritten, and "vitamin B", "5 A" and "A ball" aren't. But "B gives 5" could be either, so option B stays at B. Write "option B" to let it move, or `$B$` if it's a name.
 - An option whose letter is in brackets between a comma and a full stop or another comma, as in "Its unit is the ampere, (A)." Letters in a list, and one after "hence", "so", "thus" or "therefore", are still rewritten.
+- An option whose letter may be a citation's. That's one in brackets after a bracketed number, as in "Article 19 (1) (a)", after "Fig.", "eq.", "Figure 2." and the like, or in a copyright line. Such a line has "copyright", "©" or "rights reserved" in it, or sets off "(C) 2027" from the words before it. "Ans. (c)", "i.e. (c)", "The answer is (C) 1947" and the key's entry "(2) (c)" still name options.
 - An option whose letter comes after a noun in an option or a solution, as in "statement C" or "Compounds A and B". Such a letter is a name only if the question's stem also uses it, in the same case, for something. The article "A" doesn't count. "Vitamin C", "hepatitis B", "Let C be", `$C$`, "P(A)" and units such as "5 A" are names whatever the stem says, unless a verdict follows, as in "`$C$` is wrong".
 - An option that names its own letter, as "(A) Option A" does, and options that name each other in a circle.
 - An option that directions above the question name, as in "Mark (D) if none fits". The report gives the paper's first line that does so. A letter that a passage gives to something else, as in "an alkene (A)", is unclear in the questions under it. But a sentence of directions holds nothing back if it starts with "Example" or "For example", and has "darken", "shade" or "OMR" in it, in any case.
@@ -82,6 +83,7 @@ All of this is judged from the wording, which can fool it, so look over the ques
 - An example that's worded any other way still holds its option ("E.g. fill circle C"), and so may one that an abbreviation or a line break seems to cut short. A real direction that's worded like an example holds nothing ("For example, darken (D) in a tie").
 - In the key, working that starts with a question's number is also read as an entry if it has an option's letter in it ("3. So option B fails"), or if the key gives that question no letter. That question then isn't counted. A step such as "1. (B) is wrong" is taken for question 1's answer unless it's indented.
 - It takes a later list for the options if that happens to use two of their labels, as the reasons "a) A is an insulator" and "b) B is brittle" do, or the bonus options "(a) AC" and "(b) DC". It does so too if the real options aren't found, because they're on the stem's line or have bold labels. Put such a list after the answer, or mark the question as fixed.
+- It may rewrite a citation after an abbreviation that isn't on its list of common ones ("Illustr. (a)"), one that stands apart from its noun ("Fig. (a) is open, and (b) is closed"), or a footer with no year or word for copyright ("Page 4. (C) Apex Classes").
 - It misses a section whose questions have no `Q` when the others' do, so number them all alike.
 - It takes a step such as "Part 2: the force" in a solution for a heading, if a question or an entry comes next. That matters only with `--by-section`, or when the numbers start again. "Part (b)" is safe.
 - It misses a question after the key that has no question mark, if it's indented, is in the middle of the key with no blank line above it, or could be the next numbered solution. It also misses one whose first line reads as an answer, such as "1. A - B is".

@@ -1,6 +1,7 @@
 // Reads the answer key, with the solutions that are written in it.
 import ./answers { ExplainedEntry, KeyEntry }
 import ./blocks { Block }
+import ./citations
 import ./excerpt { Excerpt, Problem }
 import ./letters { Place }
 import ./outline { Entry }
@@ -24,7 +25,9 @@ fn is_title(line: Excerpt) -> Bool {
   tokens = line.tokens()
   at = tokens.find_where(token => token.is_one_of("section part set batch code")) else return false
   opening = tokens.first_items(at + 3).filter(token => token.text != "answers")
-  tokens[tokens.size - 1].text != "." and not opening.any(token => token.text[0] is 'a'..='z' | '=')
+  tokens[tokens.size - 1].text != "."
+    and not opening.any(token => token.text[0] is 'a'..='z' | '=')
+    and not citations.cites_clause(tokens)
 }
 
 // "### Explanation" belongs to the entry above it.

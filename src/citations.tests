@@ -71,12 +71,18 @@ test "a citation is saved as it was, and its option stays" (
   is_small: Bool,
   setting: Setting,
 ) {
-  lead = each(Lead.all).text.replace("%", "{number}")
+  // Among the options, a letter in brackets that starts a line is a label.
+  gap = if setting.site is :option { " " } else { "\n" }
+  lead = each(Lead.all).text.replace("%", "{number}").replace("\n", gap)
   wording = each("@(#)", "It is shown in @(#).", "As @(#) says, it holds.", "@(#) is wrong.")
   expect_kept(wording.replace("@", lead), place, is_small, setting)
 }
 
-test "so is a copyright line" (is_small: Bool, setting: Setting) {
+test "a section's clause in the key isn't taken for a heading" {
+  expect_kept("Section 124 (1) (#)", 0, false, Setting { site: :key, has_small_labels: false })
+}
+
+test "a copyright line is saved as it was too" (is_small: Bool, setting: Setting) {
   footer = each(
     "All rights reserved. (#) 2027 Apex Classes",
     "(#) Apex Classes, Kota. All Rights Reserved.",

@@ -1,5 +1,6 @@
 // Finds the single letters in some text, and judges from the words around each what it stands for.
 import unicode
+import ./citations { may_be_citation }
 import ./english {
   ends_clause, gives_verdict, is_article, is_verb_like, may_be_article, may_start_term,
   starts_sentence,
@@ -336,7 +337,7 @@ fn read_group(tokens: [Token], group: Group, option_count: Int) -> Reading? {
     ends_clause(tokens, end) and (is_answer or is_concluded(tokens[..first], is_opener))
   }
 
-  if is_likely { :likely } else { :unsure }
+  if is_likely and not may_be_citation(tokens, first) { :likely } else { :unsure }
 }
 
 // Returns whether these words lead up to an option, as "Hence," and "This rules out" do.
