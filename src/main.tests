@@ -908,3 +908,13 @@ test "a citation isn't rewritten as an option" with scenarios {
     "can't put question 2 at A: it's unclear whether the letter A means an option",
   )
 }
+
+test "\"No improvement\" stays last" with scenarios {
+  last = each("No improvement", "No correction required")
+  verb = "Improve the verb: She go to school daily.|going|gone|goes|{last}|C"
+  expect_unset(
+    unanswered([floats, verb, is_a_gas]) + "Answer Key\n1. C\n2. C\n3. C\n",
+    "--max-run 1 --set 2=D",
+    "can't put question 2 at D: an option like \"none of the above\" is in the way",
+  )
+}
