@@ -68,6 +68,17 @@ test "it stays last whatever it calls them" (noun: Invented, adjective: Invented
     == "ABC"
 }
 
+const nothing_to_mend = """
+  No error | No improvement | No improvements | No correction | No improvement required
+  No improvement is needed | No correction required | No corrections necessary
+  No change required | No substitution required | No replacement is needed | Needs no improvement
+  """
+
+test "so does one that says that the sentence is right as it is, however it's set" {
+  wording = each("#", "#.", "**#**", "<i>#</i>").replace("#", each(phrases(nothing_to_mend)))
+  expect with_last(each(wording, wording.lower_ascii(), wording.upper_ascii())) == "ABC"
+}
+
 const about_some_others = """
   Both the gases above | Neither of the two gases named above | Both gases listed above
   All the gases above except the first | All except the last | Only the first
