@@ -58,7 +58,7 @@ With `--by-section`, each section has its own fair shares and its own runs, whet
 ## What stays in place
 - Fixed questions.
 - Ascending numbers, in digits or in words, such as "Only one" to "Only three". That includes three or more options that have the same wording around a numeral that never falls, such as "Class I" to "Class III", whatever the others say. The others may trade places. Two are enough if the rest are like "None of the above". A numeral is a Roman one, a word from "zeroth" to "twentieth", "zero", or digits that are joined to a word, as in "pH3". Digits with a letter and a hyphen before them, and a hyphen and a letter after them, as in "But-2-ene", are neither a number nor a numeral.
-- Options such as "None of the above". That includes any that starts with "none", "all" or "no", and has "option", "choice", "alternative", "answer" or "statement", or a plural, among its first five words. It also includes any with a word like those and then one that points at the list, whatever the noun, as in "None of the compounds above" or "All the metals listed".
+- Options such as "None of the above". That includes any that starts with "none", "all" or "no", and has "option", "choice", "alternative", "answer" or "statement", or a plural, among its first five words. It also includes any with a word like those and then one that points at the list, whatever the noun, as in "None of the compounds above" or "All the metals listed". So do "No error", "No improvement", "No correction" and "No change required", in an option of a few words. A plain "No change" may move.
 - An option whose letter is used unclearly. "Option B", "Hence (B)" and "B is wrong" are rewritten, and "vitamin B", "5 A" and "A ball" aren't. But "B gives 5" could be either, so option B stays at B. Write "option B" to let it move, or `$B$` if it's a name.
 - An option whose letter is in brackets between a comma and a full stop or another comma, as in "Its unit is the ampere, (A)." Letters in a list, and one after "hence", "so", "thus" or "therefore", are still rewritten.
 - An option whose letter may be a citation's. That's one in brackets after a bracketed number, as in "Article 19 (1) (a)", after "Fig.", "eq.", "Figure 2." and the like, or in a copyright line. Such a line has "copyright", "©" or "rights reserved" in it, or sets off "(C) 2027" from the words before it. "Ans. (c)", "i.e. (c)", "The answer is (C) 1947" and the key's entry "(2) (c)" still name options.

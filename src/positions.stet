@@ -23,6 +23,8 @@ const give_ups: List<Text> = [
   "not enough information",
   "not attempted",
   "no error",
+  "no improvement",
+  "no correction",
   "t be calculated",
   "t be decided",
   "t be found",
@@ -58,6 +60,14 @@ fn is_summary(tokens: [Token]) -> Bool {
   false
 }
 
+// Recognizes "No change required". "No change" alone may be what an experiment shows.
+fn needs_no_change(words: [Token]) -> Bool {
+  words is [first, noun, .., last]
+    and first.lower == "no"
+    and noun.is_one_of("change changes substitution replacement")
+    and last.is_one_of("required needed necessary")
+}
+
 // Returns whether the words are like "None of the above", "All of these" or "Neither".
 fn is_stock_phrase(words: [Token]) -> Bool {
   first = words.first() else return false
@@ -76,6 +86,7 @@ fn is_stock_phrase(words: [Token]) -> Bool {
   }
 
   if words.size == 1 and first.text == "NA" { return true }
+  if needs_no_change(words) { return true }
   words.size <= 8 and give_ups.any(phrase => text.contains(phrase))
 }
 
