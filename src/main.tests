@@ -918,3 +918,22 @@ test "\"No improvement\" stays last" with scenarios {
     "can't put question 2 at D: an option like \"none of the above\" is in the way",
   )
 }
+
+fn across_sections(second: Str, answer: Str) -> Text {
+  questions = unanswered([floats, second, is_a_gas]).replace("3. [", "Section B\n\n3. [")
+  "Section A\n\n{questions}Answer Key\n1. C\n2. {answer}\n3. C\n"
+}
+
+test "the heading \"Section B\" doesn't hold option B above it" with scenarios {
+  with_paper(across_sections(conducts, "C"), () => {
+    stdout = """
+      Before: A 0, B 0, C 3, D 0; longest run 3
+      After:  A 0, B 1, C 2, D 0; longest run 1
+      Question 2: C -> B
+      Reordered 1 question. The paper is now within the limits.
+
+      """
+    expect run_command("--max-run 1 --set 2=B paper") == CommandResult { stdout }
+    expect read_file("paper") == across_sections("Which conducts?|Wood|Iron|Glass|Rubber|B", "B")
+  })
+}
