@@ -92,7 +92,7 @@ test "a number that a solution's own section lacks may be any other's" {
 
 test "where the numbers go on rising, --by-section ends a solution at a heading" {
   rising = paper_with([], second_starts_at: 4)
-  expect held_in(rising) == "- - B - - -"
+  expect held_in(rising) == "- - - - - -"
   top = each("Solutions", "Answer Key")
   ending = "{top}\nSection A\n3. (C) So.\n{each("", "\n")}section b\n4. (C) So."
   expect held_in(rising + ending, by_section: true) == "- - - - - -"
@@ -103,4 +103,55 @@ test "but the text under it may be a step of that solution, so its letters stay"
   expect held_in(rising, by_section: true) == "- - D D D D"
   ending = "Solutions\n3. So.\nSection B\nOption D fails.\n4. So."
   expect held_in(paper_with([], second_starts_at: 4) + ending, by_section: true) == "- - D - - -"
+}
+
+// Each is a heading, with # for its name.
+table Title | text: Str {
+  plain     | "Section #"
+  small     | "section #"
+  hyphened  | "PART-#"
+  markdown  | "## Section #: Physics"
+  bold      | "**Section #** (20 marks)"
+  ranged    | "Section #: Questions 2 to 3"
+  condition | "Section #: If time allows"
+}
+
+type Name = Int where 0 <= it <= 3
+type Answers = under_questions | in_key | in_solutions
+
+test "a section's name holds no option, wherever its heading is" (
+  first: Name,
+  second: Name,
+  answers: Answers,
+  by_section: Bool,
+) {
+  (title, gap) = (each(Title.all), each("", "\n"))
+  headings = [first, second].map(name => "{gap}{title.text.replace("#", "{letter(name)}")}\n")
+  var paper = "", ending = ""
+  for at, heading in headings {
+    paper.add("{heading}{at + 1}. Why?\n(A) w\n(B) x\n(C) y\n(D) z\n")
+    if answers is :under_questions { paper.add("Answer: C\nIt is so. Hence (C).\n") }
+    ending.add("{heading}{at + 1}. (C) It is so. Hence (C).\n")
+  }
+
+  paper.add(match answers {
+    :under_questions => ""
+    :in_key => "Answer Key\n{ending}"
+    :in_solutions => "Solutions\n{ending}"
+  })
+
+  expect held_in(paper, by_section) == "- -"
+}
+
+test "a letter that only looks like such a name still holds its option" {
+  rising = paper_with([], second_starts_at: 4)
+  expect held_in("{rising}Solutions\n3. So.\n{each("Part D: the anode", "Section D fails.")}")
+    == "- - D - - -"
+  expect held_in(paper_with([("B", "So option B fails.")], 4).replace("Section B", "\nSection B"))
+    == "- - B B B B"
+}
+
+test "a lone line like a heading may be the end of the option above it" {
+  options = "(A) w\n(B) x\n(C) y\n(D) A crime under\n"
+  expect held_in("1. Why?\n{options}Section 302\n2. Why?\nAnswer Key\n1. C") == "ABCD"
 }
