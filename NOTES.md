@@ -51,7 +51,8 @@ SPEC.md is a brief that leaves these out. The owner has accepted them.
 - A section's heading may have spaces around its hyphen, or a longer dash. An indented line right under a last option is part of that option, unless the numbers start again after it.
 - A numbered list with no options is a section's instructions if a blank line follows it, and then the numbers start again with no new heading, or carry on from the section before.
 - Such a list at the top of the paper is a section if it's under a heading with the same word as the next one. It's still instructions if that heading says "Instructions" or "Directions", or comes again, as in a list of contents.
-- With `--by-section`, or when the numbers start again, a section's name holds no option, and the text under its heading is never an answer or a solution. It covers the question just above only if the numbers go on rising there.
+- In a solution, a line such as "Part C: the anode" holds option C, unless the paper has such a section. If the first question is in no section, a heading right under a last option may be that option's end, so that question stays.
+- With `--by-section`, or when the numbers start again, the text under a section's heading is never an answer or a solution. It covers the question just above only if the numbers go on rising there.
 - Text names another section by its name ("Section B", "Sec. B"), by a word such as "previous" or "each" before "section" or "part", or by the first word of its title, with a capital ("Physics"). "Part (b)" names none.
 - A solution that names only question numbers that its own section lacks covers them in every section. "The previous question" and "the next question" may be in another section.
 - When the numbers start again, an entry is refused if it's under another section's title, such as "Physics" or "Section B Physics". So is a second entry for a question under one heading, if that key skips the next section. The message for an unknown or misplaced heading gives the entry's line and the heading's.

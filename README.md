@@ -44,7 +44,7 @@ A key in blocks, such as `1-3: C C C`, `Answer Key: CCC` or `CCC` under the head
 A question that has no options or no single answer letter is listed, left alone and not counted.
 
 ## Sections
-A section starts at a line such as `Section B`, `PART-II` or `## Section 2: Physics`. Its name is a letter, a number or a Roman numeral, and a title may follow a colon, a dash or a bracket. Such a line isn't a heading if it's between a question's number and its last option, or has no question of its own.
+A section starts at a line such as `Section B`, `PART-II` or `## Section 2: Physics`. Its name is a letter, a number or a Roman numeral, and a title may follow a colon, a dash or a bracket. Such a line isn't a heading if it's between a question's number and its last option, or has no question of its own. A section's name in its heading never holds an option.
 
 Numbers may start again in each section. If they do:
 

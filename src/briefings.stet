@@ -3,6 +3,7 @@
 import ./excerpt { Excerpt, Token }
 import ./letters { Place, alphabet_size, place_of }
 import ./question { Mention }
+import ./sections
 import ./sheet_examples
 import ./sightings { Sighting }
 
@@ -53,9 +54,12 @@ pub fn Briefing.new(text: Excerpt) -> Briefing {
   words = text.words()
   examples = sheet_examples.find(text)
   list_labels = sheet_examples.labels_outside(examples, text)
+  section_names = text.lines().filter_map(line => sections.heading_on(line)?.letter())
   var lists = List<List<Sighting>>()
   for one in sightings.sightings(text, alphabet_size) {
-    if list_labels.has(one.mention.at) or sheet_examples.cover(examples, one.mention.at) {
+    if list_labels.has(one.mention.at)
+        or section_names.has(one.mention)
+        or sheet_examples.cover(examples, one.mention.at) {
       continue
     }
 

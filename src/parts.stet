@@ -2,6 +2,7 @@
 import ./answers { Answer }
 import ./excerpt { Excerpt }
 import ./labels
+import ./question { Mention }
 import ./sections { Heading }
 import ./sheet_examples
 
@@ -12,6 +13,16 @@ pub type Role = question | solution | directions | aside | preface
 // A paragraph has no heading, so it doesn't end the directions above it.
 pub data Part { role: Role, text: Excerpt, is_paragraph: Bool = false }
 pub data Parts { parts: List<Part>, answers: List<Answer> }
+
+// Returns the letters that are names in its headings, and so say nothing of options. In a solution,
+// a line such as "Part C: the anode" is only a heading if it has one of the paper's `labels`.
+pub fn Part.section_names(self, labels: Set<Text>) -> List<Mention> {
+  is_solution = @role is :solution
+  @text.lines()[if is_solution { 1 } else { 0 }..]
+    .filter_map(sections.heading_on)
+    .filter(heading => not is_solution or labels.has(heading.section.label()))
+    .filter_map(heading => heading.letter())
+}
 
 // Recognizes "Directions:" and "Instructions for 6 to 10", but not "Direction of the force".
 pub fn opens_directions(line: Excerpt) -> Bool {

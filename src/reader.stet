@@ -16,7 +16,7 @@ import ./question { Mention, Option, Pin, Question, Span }
 import ./references
 import ./rivals
 import ./roster { Id, Roster, series_of }
-import ./sections { Section }
+import ./sections { Heading, Section }
 import ./strays
 
 // Why a question is left as it is, and isn't counted.
@@ -44,6 +44,7 @@ data Dossier {
   answers: List<Answer>,
   is_marked_above: Bool,
   opening_letters: List<Mention> = [],
+  section_names: List<Mention> = [],  // These letters are in the headings among its parts.
   briefings: List<Briefing> = [],
   shared_places: List<Place> = [],   // Text that names two questions has these letters in it.
   has_mixed_solution: Bool = false,  // Its solution may have run together with other text.
@@ -77,6 +78,14 @@ fn Dossier.add_solution(edit self, text: Excerpt, is_doubtful: Bool, section_lab
 // The dossiers of one series, by number.
 type Series = Map<Int, Dossier>
 
+// A section's heading ends the options, even with no blank line above it.
+fn layout_above(heading: Heading?, text: Excerpt) -> Layout? {
+  from text
+
+  layout = try labels.find_options(text.until(min(heading?.line.start else text.end, text.end)))
+  Layout { ..layout, after: layout.after.until(text.end) }
+}
+
 fn open_dossiers(found: Outline) -> List<Series> {
   var all = List.filled(found.sheets.size, Map<Int, Dossier>())
   var above = found.preamble, section: Size? = none
@@ -94,12 +103,19 @@ fn open_dossiers(found: Outline) -> List<Series> {
       text.end = heading.line.start
     }
 
+    // With no heading at the top, a line such as "Section 302" may be the end of the last option.
+    below = if found.questions[0].heading is none {
+      none
+    } else {
+      found.questions.get(at + 1)?.heading
+    }
+
     divided = parts.divide(text, :question)
     all[series_of(section, found.starts_again)][number] = Dossier {
       number,
       section,
       parts: divided.parts + preface,
-      layout: labels.find_options(divided.parts[0].text),
+      layout: layout_above(below, divided.parts[0].text),
       answers: divided.answers,
       is_marked_above: marks.ends_with_mark(above),
       has_mixed_solution: links.hides_question(text.from(divided.parts[0].text.end), number),
@@ -149,7 +165,8 @@ fn gather(found: Outline, keys: [Key], edit all: List<Series>) {
 
   roster = Roster { numbers: all.map(dossiers => dossiers.keys()), sections: copy found.sections }
   share_briefings(found, roster, edit all)
-  section_labels = Set.of(found.sections.filter(_ => found.is_sectioned).map(each => each.label()))
+  all_labels = Set.of(found.sections.map(each => each.label()))
+  section_labels = all_labels.filter(_ => found.is_sectioned)
   for series, sheet in found.sheets {
     add_answers(sheet, keys[series], found.starts_again, section_labels, edit all[series])
   }
@@ -159,6 +176,12 @@ fn gather(found: Outline, keys: [Key], edit all: List<Series>) {
     dossier = all[all.size - 1][last.number]
     tail = last.text.from(dossier.layout?.after.start else dossier.parts[0].text.end)
     strays.check_for_unread_solutions(tail, roster.numbers)
+  }
+
+  for edit dossiers in all {
+    for _, edit dossier in dossiers {
+      dossier.section_names = dossier.parts.flat_map(part => part.section_names(all_labels))
+    }
   }
 
   share_letters(roster, edit all)
@@ -259,12 +282,11 @@ fn share_letters(roster: Roster, edit all: List<Series>) {
   var shared = List<(Id, List<Place>)>()
   for own in roster.ids() {
     dossier = all[own.series][own.number]
-    var answer_letters = dossier.stated_letters()
-    answer_letters.extend(dossier.opening_letters)
+    known = dossier.stated_letters() + dossier.opening_letters + dossier.section_names
     for part in dossier.parts {
       others = links.other_questions_named(part.text, own, roster)
       if others.is_empty() or part.role is :directions | :preface { continue }
-      places = links.places_spoken_of(part, dossier.stem(), answer_letters)
+      places = links.places_spoken_of(part, dossier.stem(), known)
       for id in others + [own] { shared.push((id, places)) }
     }
   }
@@ -383,7 +405,7 @@ fn Dossier.options(self, layout: Layout, answer: Place) -> List<Option> {
 fn Dossier.question(self, layout: Layout, answer_letters: [Mention]) -> Question {
   var options = @options(layout, answer_letters[0].place)
   in_passages = @briefings.flat_map(briefing => briefing.names(options.size))
-  found = references.find_references(layout, @parts, answer_letters, in_passages)
+  found = references.find_references(layout, @parts, answer_letters, in_passages, @section_names)
   for place, mentions in found.in_options {
     options[place].mentions = mentions
     options[place].is_alphabetical =

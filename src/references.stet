@@ -161,6 +161,7 @@ pub fn find_references(
   parts: [Part],
   answer_letters: [Mention],
   in_passages: [Sighting],
+  section_names: [Mention],
 ) -> References {
   count = layout.options.size
   in_stem = sightings.sightings(layout.stem, count)
@@ -168,7 +169,9 @@ pub fn find_references(
   with_answers = parts
     .filter(part => part.role is :solution)
     .flat_map(part => sightings.sightings(part.text, count))
-  in_solutions = with_answers.filter(one => not answer_letters.has(one.mention))
+  in_solutions = with_answers.filter(
+    one => not answer_letters.has(one.mention) and not section_names.has(one.mention)
+  )
 
   names = in_stem.filter(is_evidence_of_name)
     + in_options.flatten().filter(one => one.reading is not :likely and is_evidence_of_name(one))
@@ -211,7 +214,9 @@ pub fn find_references(
   kept =
     in_stem.filter(one => one.is_cued) + asides.flat_map(text => sightings.sightings(text, count))
   for one in kept {
-    if not one.is_name(in_stem) { found.unclear.push(one.mention.place) }
+    if not one.is_name(in_stem) and not section_names.has(one.mention) {
+      found.unclear.push(one.mention.place)
+    }
   }
 
   found

@@ -105,15 +105,15 @@ test "but the text under it may be a step of that solution, so its letters stay"
   expect held_in(paper_with([], second_starts_at: 4) + ending, by_section: true) == "- - D - - -"
 }
 
-// Each is a heading, with # for its name.
+// Each is a heading, with @ for its name.
 table Title | text: Str {
-  plain     | "Section #"
-  small     | "section #"
-  hyphened  | "PART-#"
-  markdown  | "## Section #: Physics"
-  bold      | "**Section #** (20 marks)"
-  ranged    | "Section #: Questions 2 to 3"
-  condition | "Section #: If time allows"
+  plain     | "Section @"
+  small     | "section @"
+  hyphened  | "PART-@"
+  markdown  | "## Section @: Physics"
+  bold      | "**Section @** (20 marks)"
+  ranged    | "\nSection @: Questions 2 to 3"
+  condition | "Section @: If time allows"
 }
 
 type Name = Int where 0 <= it <= 3
@@ -126,7 +126,7 @@ test "a section's name holds no option, wherever its heading is" (
   by_section: Bool,
 ) {
   (title, gap) = (each(Title.all), each("", "\n"))
-  headings = [first, second].map(name => "{gap}{title.text.replace("#", "{letter(name)}")}\n")
+  headings = [first, second].map(name => "{gap}{title.text.replace("@", "{letter(name)}")}\n")
   var paper = "", ending = ""
   for at, heading in headings {
     paper.add("{heading}{at + 1}. Why?\n(A) w\n(B) x\n(C) y\n(D) z\n")

@@ -2,6 +2,7 @@
 import ./excerpt { Excerpt, Token }
 import ./letters { place_of }
 import ./numbers
+import ./question { Mention }
 
 // `word` is "Section" or "Part", and `name` is in capitals. `subject` is the first word of its
 // title, in small letters.
@@ -10,6 +11,11 @@ pub data Section { word: Text, name: Text, subject: Text? }
 pub fn Section.label(self) -> Text { "{@word} {@name}" }
 
 pub data Heading { section: Section, line: Excerpt, name_end: Size }
+
+// Returns its name as a letter of the paper, if it's one.
+pub fn Heading.letter(self) -> Mention? {
+  Mention { at: @name_end - 1, place: try place_of(@section.name) }
+}
 
 const markdown_marks = "# > = + | ~ ` \\"
 const dashes = "- – —"
