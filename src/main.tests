@@ -937,3 +937,25 @@ test "the heading \"Section B\" doesn't hold option B above it" with scenarios {
     expect read_file("paper") == across_sections("Which conducts?|Wood|Iron|Glass|Rubber|B", "B")
   })
 }
+
+fn explained(second: Str, entry: Str) -> Text {
+  unanswered([floats, second, is_a_gas])
+    + "Answers and Explanations\n1. C - Cork is light.\n2. {entry}\n3. C - Argon is a gas.\n"
+}
+
+test "an entry under \"Answers and Explanations\" gives its answer" with scenarios {
+  with_paper(explained(conducts, "C - Iron is a metal, unlike option A."), () => {
+    stdout = """
+      Before: A 0, B 0, C 3, D 0; longest run 3
+      After:  A 1, B 0, C 2, D 0; longest run 1
+      Question 2: C -> A
+      Reordered 1 question. The paper is now within the limits.
+
+      """
+    expect run_command("--max-run 1 --set 2=A paper") == CommandResult { stdout }
+    expect read_file("paper") == explained(
+      "Which conducts?|Iron|Glass|Wood|Rubber|A",
+      "A - Iron is a metal, unlike option C.",
+    )
+  })
+}
