@@ -281,3 +281,48 @@ test "whatever a key's solutions say, a move changes just the letters that name 
     }
   }
 }
+
+// Returns each question's answer and the letters that go with it, counted from the end of the
+// paper.
+fn reading_under(heading: Str, entries: Str) -> List<Text> {
+  paper = "{questions()}{heading}\n{entries}"
+  reader.read_paper(paper).questions.map(asked => {
+    answers = asked.answer_letters.map(at => paper.size - at)
+    others = asked.solution_mentions.map(mention => paper.size - mention.at)
+    "{asked.number}: {asked.answer} at {answers}, {others}, to {asked.possible_answers()}"
+  })
+}
+
+table Hyphenated | text: Str {
+  plain          | "Iron conducts"
+  article        | "A metal conducts, unlike option A."
+  verb           | "conducts well"
+  verdict        | "B is wrong.\nHence (C)."
+  unclear        | "Salt B melts."
+  hyphens        | "It - and no other - conducts."
+  below          | "\nOption B fails."
+}
+
+test "an entry with a hyphen reads as in the key, under any heading that promises answers" (
+  solution: Hyphenated,
+) {
+  heading = each("Answers and Explanations", "## ANSWERS & SOLUTIONS", "Key with Hints")
+  number = each("#. ", "#) ", "Q#: ", "**#.** ")
+  answer = each("C", "c", "**C**", "Option C", "A, C")
+  entries = [(1, "B - Tan."), (2, "{answer} - {solution.text}"), (3, "A - Red.")]
+    .map(((own, rest)) => number.replace("#", "{own}") + rest)
+    .join("\n")
+  wanted = reading_under("Answer Key", entries)
+  expect wanted.size == if answer == "A, C" { 2 } else { 3 }
+  expect reading_under(heading, entries) == wanted
+}
+
+test "it has to agree with the key there too, but other text before a hyphen is no answer" {
+  expect possible("2. C\nAnswers and Explanations\n2. B - Glass") fails Problem { .. }
+  text = each("Iron - a metal", "x + y - z", "a + b - z", "A-level work")
+  expect possible("2. C\nAnswers and Explanations\n2. {text}").has('C')
+}
+
+test "under \"Solutions\", such a letter may be a formula's, and is only unclear" {
+  expect possible("2. C\nSolutions\n2. A - x = 5") == "BC"
+}
