@@ -34,7 +34,7 @@ A paper is plain text or Markdown, in English and UTF-8. [examples/science.txt](
 - **Questions** start with `7.`, `7)`, `Q7.` or `Question 7`, and their numbers rise through the paper, or through each section. Indent any other numbered list, unless the questions have a `Q`.
 - **Options** start with `(A)`, `A)` or `A.`, in either case. Those that share a line have a tab or two spaces between them. Indent an option's later lines.
 - **Answers** go under the question, as `Answer: C` or `Ans. (c)`, or after the questions under `Answer Key`, as `7. C` or `7-C, 8-A`.
-- **Solutions** go under the question, after its answer or `Solution:`, or after the questions under `Solutions`, numbered like the questions.
+- **Solutions** go under the question, after its answer or `Solution:`, or after the questions under `Solutions`, numbered like the questions. If that heading also says "Answers" or "Key", as `Answers and Explanations` does, `2. C - Iron conducts` gives the answer as it does in the key. In both places, a formula such as `2. A - B = 5` is read that way too.
 - **A solution may also be in the key,** on the lines under an entry that's alone on its line, up to the next entry or heading. It may start on the entry's own line, after a letter in brackets (`2. (C) Iron conducts`) or a hyphen with a space on each side (`2. C - Iron conducts`). A question may have one in each place. Working such as "= 20 m/s" or "3. Add them" is only working, if the key also gives question 20 or 3 a letter. Under a line with several entries, a remark that may speak of an option gets the paper refused.
 
 All the questions come before the key and the solutions. A question with options after the start of either gets the paper refused, with its line number, so put a second test in a file of its own. A solution may still go through its options, and one under `Solutions` may repeat its question. If a numbered step with a lettered list under it is taken for a question, indent the step.

@@ -76,6 +76,21 @@ pub fn read_explained_entry(line: Excerpt) -> ExplainedEntry? {
   if entries is [entry] { ExplainedEntry { entry, solution } } else { none }
 }
 
+// Divides text such as "C - Iron conducts", which follows a number, into its answer and its
+// solution.
+pub fn split_at_hyphen(text: Excerpt) -> (Answer, Excerpt)? {
+  line = text.lines()[0]
+  (head, some(rest)) = line.text().cut_text(" - ") else return none
+  given = line.until(line.start + head.size)
+  is_just_letters = given.tokens().all(token => {
+    mention_of(token) is not none or token.is_one_of("option ans answer and or , & / ( ) [ ] . :")
+  })
+
+  words = key_words(given)
+  if not is_just_letters or mention_of(try words.first()) is none { return none }
+  (key_answer(words), text.from(line.tail(rest).start))
+}
+
 pub fn is_key_entry(line: Excerpt) -> Bool {
   listed = read_key_line(line) catch _ { [] }
   not listed.is_empty() or read_explained_entry(line) is not none

@@ -10,7 +10,11 @@ import ./sections { Heading, Section }
 import ./sheet_examples
 
 // A numbered question or solution. Its text starts after the number, and runs to the next one.
-pub data Entry { number: Int, text: Excerpt }
+pub data Entry {
+  number: Int,
+  text: Excerpt,
+  is_among_answers: Bool = false,  // It's under a heading such as "Answers and Explanations".
+}
 
 // A question's entry. The first in each section has that section's heading, which is above it.
 pub data Asked { number: Int, text: Excerpt, heading: Heading? }
@@ -191,7 +195,7 @@ fn questions_in(lines: [Excerpt]) -> List<Asked> {
     Map.of(lines.filter_map(sections.heading_on), each => (each.section.label(), each.line.start))
   var found = List<Asked>(), section_start = 0
   for start in entries(lines, :questions) {
-    Entry { number, text } = start.entry
+    Entry { number, text, .. } = start.entry
     if found.is_empty() {
       found.push(Asked { number, text, heading: last_heading(lines[..lead_size(lines, text)]) })
       continue
@@ -293,15 +297,20 @@ fn texts_by_series(questions: [Asked], starts_again: Bool) -> List<Map<Int, Exce
   all
 }
 
+data SolutionList { heading: Excerpt, lines: List<Excerpt> }
+
 pub fn outline(paper: Str, by_section: Bool = false) -> Outline {
   var question_lines = List<Excerpt>(), headings = List<Excerpt>()
-  var keys = List<List<Excerpt>>(), solution_lists = List<List<Excerpt>>()
+  var keys = List<List<Excerpt>>(), solution_lists = List<SolutionList>()
   var division = Division.questions, has_seen_options = false
   for line in excerpt.whole(paper).lines() {
     // Before the first question, "Solutions" is the name of a chapter in chemistry.
     if has_seen_options and division_opened_by(line) is some(next) {
       if next is :key { keys.push([]) }
-      if next is :solutions { solution_lists.push([]) }
+      if next is :solutions {
+        solution_lists.push(SolutionList { heading: line, lines: [] })
+      }
+
       headings.push(line)
       division = next
       continue
@@ -311,7 +320,7 @@ pub fn outline(paper: Str, by_section: Bool = false) -> Outline {
     match division {
       :questions => question_lines.push(line)
       :key => keys[keys.size - 1].push(line)
-      :solutions => solution_lists[solution_lists.size - 1].push(line)
+      :solutions => solution_lists[solution_lists.size - 1].lines.push(line)
     }
   }
 
@@ -337,14 +346,18 @@ pub fn outline(paper: Str, by_section: Bool = false) -> Outline {
 
   series = all.first_items(if starts_again { all.size } else { 0 })
   var sheets = List.filled(max(series.size, 1), Sheet {})
-  for lines in solution_lists {
-    for block in blocks_of(lines, series, line => opening(line, :solutions) is not none) {
+  for list in solution_lists {
+    is_among_answers = list.heading.words().any(word => word.is_one_of("answer answers key keys"))
+    for block in blocks_of(list.lines, series, line => opening(line, :solutions) is not none) {
       found = solutions_in(block.lines)
       lead = block.lines[..lead_size(block.lines, found.first()?.text)]
       earlier.check_solutions(lead, found, block.section)
       check_for_letters(lead)
       headings.extend(lead)
-      sheets[block.section].solutions.extend(found)
+      sheets[block.section].solutions.extend(found.map(entry => Entry {
+        ..entry,
+        is_among_answers,
+      }))
     }
   }
 

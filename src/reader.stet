@@ -153,7 +153,15 @@ fn add_answers(
     at = entry.text.start
     edit dossier =
       dossiers.get(entry.number) else fail no_such_question(at, entry.number, is_section)
-    dossier.add_solution(entry.text, false, section_labels)
+    var solution = entry.text
+    if entry.is_among_answers
+        and answers.opening_letter(solution.lines()[0]) is none
+        and answers.split_at_hyphen(solution) is some((answer, rest)) {
+      dossier.answers.push(answer)
+      solution = rest
+    }
+
+    dossier.add_solution(solution, false, section_labels)
   }
 
   mark_mixed_solutions(key.solutions, key, edit dossiers)
