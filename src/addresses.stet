@@ -44,7 +44,7 @@ pub fn in_markup(before: [u8], rest: Str) -> Str? {
   }
 
   if not before.ends_with("](") { return none }
-  size = size_before(rest, ascii_set("\"\n"))
+  size = size_before(rest, ascii_set("\"\n[]"))
   if rest.get(size) is not some(')' | '"') { return none }
 
   // Nothing is linked in "[2 marks](C)" or "[2 marks](Ans. C)".
@@ -56,6 +56,13 @@ pub fn in_markup(before: [u8], rest: Str) -> Str? {
   } else {
     none
   }
+}
+
+// Every address has a mark right after its first word, and most words don't.
+pub fn may_go_on(after_word: Str) -> Bool {
+  after_word.bytes is [mark, next, ..]
+    and (mark == ':' or path_marks.has(mark))
+    and not next.is_space()
 }
 
 // Returns what could be a file's path at the start of the text. In "C.https://", that's just "C".

@@ -5,6 +5,8 @@ import ./excerpt { Excerpt, Problem, Token }
 import ./letters { Place, place_of }
 import ./question { Question }
 
+const digits = ascii_set("0123456789")
+
 // What the paper was found to say, which tells a key from a title or some working.
 pub data Known {
   questions: [Question],
@@ -59,7 +61,7 @@ fn range_at(tokens: [Token]) -> NumberRange? {
   if range.last > first { range } else { none }
 }
 
-// What follows a range, as far as it could be answers.
+// What follows a range, as far as it could be answers, and up to the next range.
 data Listing {
   leading: List<Place>,  // These letters come before any number.
   letter_count: Int,
@@ -67,19 +69,26 @@ data Listing {
   is_whole: Bool,  // No other words follow, unless a dash sets them off.
 }
 
+fn may_be_listed(token: Token) -> Bool {
+  has_letters(token)
+    or is_number(token)
+    or token.is_one_of(": . , ; | / ( ) [ ] - – — → q to bonus dropped cancelled")
+}
+
 fn Listing.new(tokens: [Token]) -> Listing {
-  end = tokens.find_where(token => {
-    not has_letters(token)
-      and not is_number(token)
-      and not token.is_one_of(": . , ; | / ( ) [ ] - – — → q to bonus dropped cancelled")
-  }) else tokens.size
+  var end = 0
+  while end < tokens.size and may_be_listed(tokens[end]) and range_at(tokens[end..]) is none {
+    end += 1
+  }
 
   listed = tokens[..end]
   Listing {
     leading: listed[..listed.find_where(is_number) else end].flat_map(letters_in),
     letter_count: listed.sum(token => letters_in(token).size),
     has_colon: listed.first_where(token => not token.is_one_of(") ]"))?.text == ":",
-    is_whole: end == tokens.size or listed.last() is some(last) and last.is_one_of("- – — ("),
+    is_whole: end == tokens.size
+      or may_be_listed(tokens[end])
+      or listed.last() is some(last) and last.is_one_of("- – — ("),
   }
 }
 
@@ -156,20 +165,37 @@ fn Known.has_bare_letters(self, words: [Token], above: [Token], is_title: Bool) 
     and @opens_with(places)
 }
 
+// Most lines have neither two numbers nor a word for the key, and needn't be split into words.
+fn has_two_numbers(line: Excerpt) -> Bool {
+  bytes = line.text().bytes
+  first = bytes.find_in(digits) else return false
+  bytes[bytes.skip(first, digits)..].find_in(digits) is not none
+}
+
+fn may_name_key(line: Excerpt) -> Bool {
+  lower = line.text().lower_ascii()
+  lower.contains("key") or lower.contains("answers")
+}
+
+// `lines` are the paper's, without the blank ones.
+fn Known.is_key_line(self, lines: [Excerpt], at: Size) -> Bool {
+  (line, above) = (lines[at], lines.get(at - 1))
+  is_title = @titles.has(line.start)
+  if has_two_numbers(line) {
+    below = lines.get(at + 1)?.tokens() else []
+    if @has_range(line.tokens(), below, is_title or @key_lines.has(line.start)) { return true }
+  }
+
+  (is_title or may_name_key(line) or above is some(other) and may_name_key(other))
+    and @has_bare_letters(line.words(), above?.words() else [], is_title)
+}
+
 pub fn check(paper: Str, known: Known) {
   lines = excerpt.whole(paper).lines().filter(line => not line.is_blank())
-  var tokens = lines.first()?.tokens() else return, above = List<Token>()
   for at, line in lines {
-    below = lines.get(at + 1)?.tokens() else []
-    words = tokens.filter(token => token.is_word)
-    is_title = known.titles.has(line.start)
-    if known.has_range(tokens, below, is_title or known.key_lines.has(line.start))
-        or known.has_bare_letters(words, above, is_title) {
+    if known.is_key_line(lines, at) {
       message = "this looks like a key in blocks. Give each answer its own number, as in \"7. C\""
       fail Problem { at: line.start, message }
     }
-
-    above = words
-    tokens = below
   }
 }

@@ -99,18 +99,21 @@ fn word_size(text: Str) -> Size {
 pub fn Excerpt.tokens(self) -> List<Token> {
   var tokens = List<Token>(), at = @start, is_spaced = true, starts_line = true
   var path_end = @start  // Each run of words such as "1-C-2-A" is only tried once as a path.
+  tokens.reserve(min(@end - @start, 16))
   while @paper.bytes[..@end].decode_char(at) is some((char, width)) {
     (before, rest) = (@paper.bytes[@start..at], @paper[at..@end])
+    starts_word = is_word_char(char)
+    size = if starts_word { word_size(rest) } else { width }
     var address = addresses.in_markup(before, rest)
-    if address is none and is_word_char(char) and at >= path_end {
+    if address is none and starts_word and at >= path_end and addresses.may_go_on(rest[size..]) {
       path = addresses.path_at(rest)
       address = addresses.written_out(rest, path)
       path_end = at + path.size
     }
 
     is_address = address is not none
-    is_word = is_address or is_word_char(char)
-    text = address else rest[..if is_word { word_size(rest) } else { width }]
+    is_word = is_address or starts_word
+    text = address else rest[..size]
     if not is_address and (char.is_space() or char == '\u{a0}') {
       is_spaced = true
       if char == '\n' { starts_line = true }
