@@ -87,7 +87,7 @@ All of this is judged from the wording, which can fool it, so look over the ques
 - It misses a section whose questions have no `Q` when the others' do, so number them all alike.
 - It takes a step such as "Part 2: the force" in a solution for a heading, if a question or an entry comes next. That matters only with `--by-section`, or when the numbers start again. "Part (b)" is safe.
 - It misses a question after the key that has no question mark, if it's indented, is in the middle of the key with no blank line above it, or could be the next numbered solution. It also misses one whose first line reads as an answer, such as "1. A - B is".
-- It misses a second key that has no question numbers, if it has no heading ("Quick check: C C"), is among an entry's working, or has other words after it.
+- It misses a second key that has no question numbers, if it has no heading ("Quick check: C C"), is among an entry's working, or has other words after it that aren't in brackets.
 - It may take a symbol in brackets for an option if no full stop or comma follows it ("the ampere, (A) for short"), if no comma comes before it ("Its symbol is (A)."), or if it seems to start a list ("the ampere, (A), and (B) is wrong"). Write `$A$` there.
 
 ## What's proved and what's tested

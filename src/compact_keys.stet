@@ -186,8 +186,12 @@ fn Known.is_key_line(self, lines: [Excerpt], at: Size) -> Bool {
     if @has_range(line.tokens(), below, is_title or @key_lines.has(line.start)) { return true }
   }
 
+  // A remark may follow the letters, as in "Answer Key: CCC (Physics)".
+  before_remark = line.until(line.start + (line.text().find_in(ascii_set("([")) else 0))
   (is_title or may_name_key(line) or above is some(other) and may_name_key(other))
-    and @has_bare_letters(line.words(), above?.words() else [], is_title)
+    and [line, before_remark].any(
+      text => @has_bare_letters(text.words(), above?.words() else [], is_title)
+    )
 }
 
 pub fn check(paper: Str, known: Known) {

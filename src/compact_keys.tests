@@ -106,6 +106,10 @@ test "so is one with no numbers, in its heading or under it" (picks: Picks, lett
   expect_refused_under(questions(picks) + above, lead + letters.of(picks))
 }
 
+test "so is one with a remark in brackets after it" {
+  expect_refused_under(questions([2, 2, 2]), "Answer Key: CCC {each("(Physics)", "[Set A]")}")
+}
+
 test "even if it's the only key, or disagrees with the other answers" {
   paper = questions([2, 2, 2], is_answered: each(true, false))
   expect_refused_under("{paper}Answer Key\n", each("CAB", "CCC", "CABDC ABD\n1. C"))
