@@ -40,25 +40,25 @@ fn is_number(word: Token) -> Bool {
   word.text[0].is_digit() or answers.question_number(word) is not none
 }
 
-// Numbers such as "1-3", "Q.1 to Q.3" or "1, 2, 3". `rest` is what follows them.
+// `rest` is what follows the numbers.
 data NumberRange { first: Int, last: Int, rest: [Token] }
 
+// Reads "1-3" or "Q.1 to Q.3".
 fn range_at(tokens: [Token]) -> NumberRange? {
   first = try answers.question_number(tokens[0])
-  var range = NumberRange { first, last: first, rest: tokens[1..] }
-  while range.rest.first() is some(link) and link.is_one_of("- – — ‑ to , & and") {
-    at = if range.rest.get(1)?.lower == "q" {
-      if range.rest.get(2)?.text == "." { 3 } else { 2 }
-    } else {
-      1
-    }
+  if not (try tokens.get(1)).is_one_of("- – — ‑ to") { return none }
+  at = 2 + try tokens[2..].find_where(token => not token.is_one_of("q ."))
+  last = try answers.question_number(tokens[at])
+  if last > first { NumberRange { first, last, rest: tokens[at + 1..] } } else { none }
+}
 
-    next = answers.question_number(range.rest.get(at) else break) else break
-    if next <= range.last { break }
-    range = NumberRange { first, last: next, rest: range.rest[at + 1..] }
-  }
-
-  if range.last > first { range } else { none }
+// Reads "1, 2, 3:". Later in a line, as in "1: 5, 7: C", the first number may be an answer.
+fn opening_list(line: [Token]) -> NumberRange? {
+  colon = try line.find_where(token => token.text == ":")
+  words = line[..colon].filter(token => not token.is_one_of(", & and"))
+  numbers = words.filter_map(answers.question_number)
+  if numbers.size < max(words.size, 2) { return none }
+  NumberRange { first: numbers[0], last: numbers[numbers.size - 1], rest: line[colon..] }
 }
 
 // What follows a range, as far as it could be answers, and up to the next range.
@@ -107,7 +107,7 @@ fn Known.looks_like_key(self, range: NumberRange, listing: Listing) -> Bool {
 fn Known.has_range(self, tokens: [Token], below: [Token], is_among_answers: Bool) -> Bool {
   var may_be_entry = is_among_answers, at = 0
   while tokens.get(at) is some(token) {
-    range = range_at(tokens[at..]) else {
+    range = range_at(tokens[at..]) else (if at == 0 { opening_list(tokens) } else { none }) else {
       is_lead = has_letters(token)
         or is_number(token)
         or token.is_one_of("q question questions no answer answers key section part")

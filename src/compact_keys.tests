@@ -124,6 +124,7 @@ test "a title, a number or some working isn't mistaken for one" {
     "Answer Key\n1. C\nThe codon is\nCCC",
     "Answer Key\n1. C\nProcess 1-2: AB\n4-5: a = v/t",
     "Answer Key\n1-C, 4-5, 2-C, 3-C",
+    "Answer Key\n1: C, 4: 2, 3: C",
     "Answer Key\n1-C, 2-C, 3-C\n4 - 300 BCE",
     "Answer Key\n1-C, 2-C, 3-C\n4-5 A",
   )
