@@ -82,11 +82,13 @@ pub data Layout {
 // An option as it's being read. `indent` is that of the line with its label.
 data Item { label: Label, end: Size, indent: Int, shares_line: Bool }
 
-// Its items are counted however they're spaced. Returns none if there aren't at least two.
+// Its items are counted however they're spaced, and in columns too. Returns none if there aren't at
+// least two.
 fn earlier_list(items: [Item]) -> EarlierList? {
   last = try items.last()
+  text = items[0].label.rest.until(last.end)
   var size = items.size
-  while hides_label(last.label.rest, last.label.style, size) { size += 1 }
+  while hides_label(text, last.label.style, size) { size += 1 }
   if size < 2 { none } else { EarlierList { style: last.label.style, size, end: last.end } }
 }
 

@@ -52,6 +52,11 @@ test "neither list moves if either could be the options" (lead: Lead, later: Lat
   expect possible("1. Which?\n{options}\n{lead.text}{list}\n{ending}") == "C"
 }
 
+test "nor if the first runs down two columns" {
+  later = Labels.small.list(materials, :small)
+  expect possible("1. Which?\n(A) w  (C) y\n(B) x  (D) z\nBonus:\n{later}\nAnswer: C") == "C"
+}
+
 test "nor if the second only names its own items, or is for other questions" {
   (first, second) = (each(Labels.all), each(Labels.all))
   rest = each(
