@@ -1,8 +1,7 @@
 # Notes
 
 ## Open questions about the spec
-- **May `--set` change a paper that's already within the limits, or leave one further from them?** The ticket doesn't say so, and rule 5 and SPEC.md forbid it. So such a setting is an error, which exits with 2 and saves nothing. This means that a teacher can't choose a new letter in a paper that's balanced, as it is after an earlier run. If that should be allowed, rule 5 needs an exception.
-- **Is a solution that repeats its own question and options a question after the key?** It's taken for a solution, if it's under "Solutions" with that question's number, and its first line is that question's or doesn't end in a question mark, since that was never refused.
+There are none.
 
 ## Rules that must always hold
 1. Every question keeps the same options, and the same correct answer in substance.
@@ -40,6 +39,8 @@ SPEC.md is a brief that leaves these out. The owner has accepted them.
 - **`--by-section`** judges and balances each section as if it were a paper, and the limits on the whole paper don't apply. It refuses a paper with no sections, or with a question above the first.
 - **`--set 7=B`** puts question 7's right option at B, by the usual trade. The question keeps that letter and counts toward the balance, and the others are balanced around it. A setting that can't be read or carried out is an error that names the question.
 - **A question with options after the start of the key** gets the paper refused, with that question's line number. Working such as "3. Add them" stays working.
+- **`--set` may not change a paper that's already within the limits,** or leave one further from them. Such a setting is an error, which exits with 2 and saves nothing. So a teacher can't choose a new letter in a paper that an earlier run has balanced.
+- **A solution that repeats its own question and options** is a solution, and not a question after the key, if it's under "Solutions" with that question's number, and its first line is that question's or doesn't end in a question mark.
 
 ## Other rules
 - `--set` can't make a move that the balancing couldn't, such as one of a fixed question or of ascending numbers. It may put "Both A and C" above A or C.
@@ -59,6 +60,8 @@ SPEC.md is a brief that leaves these out. The owner has accepted them.
 - A paper with no counted question at all is refused, with `--by-section` too.
 - A file name or a web address is read as one word. So its digits aren't a number either, and `fig1.png` to `fig4.png` may be reordered.
 - A second list uses the first's labels only in their own case, and not in "option A" or "vitamin A". Labels that are run together, as in "DBCA" or "A2, B1", count if two options say nothing else. None counts if the second list is no longer than the first and they could all name its own options above them, or if words such as "questions 2 and 3" or "Case study" come between the lists. A first list that's too short to have the answer's letter can't be the options. A question that's held for this is counted by its last list.
+- A bare letter after "Fig." or the like is unclear too, as in "Fig. C is correct".
+- In the key, a range with a colon and one letter, as in "1-3: C", is a key in blocks, and so is "1, 2, 3: CCC". "4-5 A" is question 4's answer.
 - A move trades the right option with one other. The rest of the question's options stay.
 - Moving stops once the paper is within the limits. `--tolerance 0` asks for the evenest key.
 - The same paper and options always give the same result, and different papers get different keys, as do sections that are balanced apart.
@@ -84,7 +87,7 @@ SPEC.md is a brief that leaves these out. The owner has accepted them.
 - A letter that isn't in the labels' case is unclear, and not part of a formula, if it only touches quotes or its own brackets, as in "i.e.(c)".
 - The rule for letters after a noun also covers text between the options and the answer, and text under a heading that follows them.
 - Stems are never rewritten. An option that a stem cites, or names after a word such as "answer" or "mark", stays in place.
-- Nor are directions and passages. They cover the questions that they name by number, or else those up to the next heading. At the top of the paper, those above the last heading cover the whole paper. Directions without a list of codes also cover the question just above them.
+- Nor are directions and passages, apart from a paragraph that's taken for a solution. They cover the questions that they name by number, or else those up to the next heading. At the top of the paper, those above the last heading cover the whole paper. Directions without a list of codes also cover the question just above them.
 - A paragraph with no heading doesn't end the directions above it, even if it opens like "Case study". Its letters are also unclear in the question above it. Several in a row are one text, which covers just the questions that it names only if its first paragraphs name some. Text above a question's answer is no such paragraph, and under a question with no options, every paragraph after the first is one.
 - An example of filling in the sheet may follow a bullet, a label or a colon, and "darkened" and "shaded" count. Text that opens as a passage has no such examples. Under a heading that doesn't say "Section", "Part", "Directions" or "Instructions", one still holds its option in the question just above, since it may be that one's solution.
 - In directions, a list of all the options, as in "four options (A), (B), (C) and (D)", holds nothing back. A lettered list of codes, as in "(a) if both are true", holds back every option, and the report gives the line of its first code.

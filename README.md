@@ -32,12 +32,12 @@ If a setting can't be read or carried out, nothing is saved, and the message nam
 A paper is plain text or Markdown, in English and UTF-8. [examples/science.txt](examples/science.txt) is a whole one.
 
 - **Questions** start with `7.`, `7)`, `Q7.` or `Question 7`, and their numbers rise through the paper, or through each section. Indent any other numbered list, unless the questions have a `Q`.
-- **Options** start with `(A)`, `A)` or `A.`, in either case. Those that share a line have a tab or two spaces between them. Indent an option's later lines.
+- **Options** start with `(A)`, `A)` or `A.`, in either case. Set a question's labels all alike. Those that share a line have a tab or two spaces between them. Indent an option's later lines.
 - **Answers** go under the question, as `Answer: C` or `Ans. (c)`, or after the questions under `Answer Key`, as `7. C` or `7-C, 8-A`.
 - **Solutions** go under the question, after its answer or `Solution:`, or after the questions under `Solutions`, numbered like the questions. If that heading also says "Answers" or "Key", as `Answers and Explanations` does, `2. C - Iron conducts` gives the answer as it does in the key. In both places, a formula such as `2. A - B = 5` is read that way too.
 - **A solution may also be in the key,** on the lines under an entry that's alone on its line, up to the next entry or heading. It may start on the entry's own line, after a letter in brackets (`2. (C) Iron conducts`) or a hyphen with a space on each side (`2. C - Iron conducts`). A question may have one in each place. Working such as "= 20 m/s" or "3. Add them" is only working, if the key also gives question 20 or 3 a letter. Under a line with several entries, a remark that may speak of an option gets the paper refused.
 
-All the questions come before the key and the solutions. A question with options after the start of either gets the paper refused, with its line number, so put a second test in a file of its own. A solution may still go through its options, and one under `Solutions` may repeat its question. If a numbered step with a lettered list under it is taken for a question, indent the step.
+All the questions come before the key and the solutions. A question with options after the start of either gets the paper refused, with its line number, unless it's missed in one of the ways [below](#known-mistakes). So put a second test in a file of its own. A solution may still go through its options, and one under `Solutions` may repeat its question. If a numbered step with a lettered list under it is taken for a question, indent the step.
 
 A key in blocks, such as `1-3: C C C`, `Answer Key: CCC` or `CCC` under the heading, gets the paper refused, with its line number. Give each answer its own number. That's a guess from the letters A to E. Outside the key, a block is only noticed if it has three or more letters and they match the answers. A title that ends like a key, as "Answer Key (BCA)" does, is refused if those are the first answers of the paper or a section, if it has five or more capitals, or if the key has no entries.
 
@@ -58,13 +58,13 @@ With `--by-section`, each section has its own fair shares and its own runs, whet
 ## What stays in place
 - Fixed questions.
 - Ascending numbers, in digits or in words, such as "Only one" to "Only three". That includes three or more options that have the same wording around a numeral that never falls, such as "Class I" to "Class III", whatever the others say. The others may trade places. Two are enough if the rest are like "None of the above". A numeral is a Roman one, a word from "zeroth" to "twentieth", "zero", or digits that are joined to a word, as in "pH3". Digits with a letter and a hyphen before them, and a hyphen and a letter after them, as in "But-2-ene", are neither a number nor a numeral.
-- Options such as "None of the above". That includes any that starts with "none", "all" or "no", and has "option", "choice", "alternative", "answer" or "statement", or a plural, among its first five words. It also includes any with a word like those and then one that points at the list, whatever the noun, as in "None of the compounds above" or "All the metals listed". So do "No error", "No improvement", "No correction" and "No change required", in an option of a few words. A plain "No change" may move.
+- Options such as "None of the above", in their usual wordings. That includes any that starts with "none", "all" or "no", and has "option", "choice", "alternative", "answer" or "statement", or a plural, among its first five words. It also includes any with a word like those and then one that points at the list, whatever the noun, as in "None of the compounds above" or "All the metals listed". So do "No error", "No improvement", "No correction" and "No change required", in an option of a few words. A plain "No change" may move.
 - An option whose letter is used unclearly. "Option B", "Hence (B)" and "B is wrong" are rewritten, and "vitamin B", "5 A" and "A ball" aren't. But "B gives 5" could be either, so option B stays at B. Write "option B" to let it move, or `$B$` if it's a name.
 - An option whose letter is in brackets between a comma and a full stop or another comma, as in "Its unit is the ampere, (A)." Letters in a list, and one after "hence", "so", "thus" or "therefore", are still rewritten.
 - An option whose letter may be a citation's. That's one in brackets after a bracketed number, as in "Article 19 (1) (a)", after "Fig.", "eq.", "Figure 2." and the like, or in a copyright line. Such a line has "copyright", "©" or "rights reserved" in it, or sets off "(C) 2027" from the words before it. "Ans. (c)", "i.e. (c)", "The answer is (C) 1947" and the key's entry "(2) (c)" still name options.
 - An option whose letter comes after a noun in an option or a solution, as in "statement C" or "Compounds A and B". Such a letter is a name only if the question's stem also uses it, in the same case, for something. The article "A" doesn't count. "Vitamin C", "hepatitis B", "Let C be", `$C$`, "P(A)" and units such as "5 A" are names whatever the stem says, unless a verdict follows, as in "`$C$` is wrong".
 - An option that names its own letter, as "(A) Option A" does, and options that name each other in a circle.
-- An option that directions above the question name, as in "Mark (D) if none fits". The report gives the paper's first line that does so. A letter that a passage gives to something else, as in "an alkene (A)", is unclear in the questions under it. But a sentence of directions holds nothing back if it starts with "Example" or "For example", and has "darken", "shade" or "OMR" in it, in any case.
+- An option that directions above the question name after a word such as "option", "mark" or "choose", as in "Mark (D) if none fits", or before "if". The report gives the paper's first line that does so. A letter that a passage gives to something else, as in "an alkene (A)", is unclear in the questions under it. If either names some questions by number, it covers just those. But a sentence of directions holds nothing back if it starts with "Example" or "For example", and has "darken", "shade" or "OMR" in it, in any case.
 - A question with two lettered lists that could each be its options. The second is the options, and may move, only if its labels are set differently and it uses two of the first's, as "A and C only" and "DBCA" do. So a question that lists statements A to D, and asks how many are true, stays too.
 - A question that speaks of "the third option" or "the options before C", or whose options could be misread.
 
@@ -74,8 +74,18 @@ Nothing in a file name or a web address names an option, so pictures move whole 
 
 The rule for nouns has a limit. If the stem has a point C, and the solution says "statement C" to mean option C, that's taken for a name, and goes stale when the option moves. Write "option C" there, or mark the question as fixed. Nouns are known from a list of common ones. After any other word a letter is usually unclear too, but a small "a" may be taken for the article, and a letter whose case isn't the labels' may be taken for part of a formula, as in "x/C".
 
-All of this is judged from the wording, which can fool it, so look over the questions that it reports as moved. These are its known mistakes:
+## Known mistakes
+All of this is judged from the wording, which can fool it, so look over the questions that it reports as moved.
 
+- It reads "Q.1 to Q.3", "Question 1 to Question 3" and "questions 1 through 3" as naming only the first and the last, or just the first. So directions or a passage with such a range miss the rest. Write "Q1 to Q3" or "questions 1-3".
+- It misses an option that directions name in other words, as in "mark your answer as (D)", "darken (D)" and "(D) is the answer".
+- It rewrites directions that follow an answer and open with other words than those above ("Note: from here on, choose option D").
+- It takes a result such as "Ans. 3" in the first of the numbered solutions for the start of solution 3, and gives the later solutions to that question.
+- It leaves a stale key for a question that borrows another's options ("Which of the options in question 1 is transparent?").
+- It rewrites the A in "A is true but R is false" as an option, unless the stem also uses that letter, as "Assertion (A)" does.
+- It relabels a solution's lettered steps, or a bonus question's options under an answer, if they have the letters of all the wrong options.
+- It takes a mistyped label on a shared line ("(C) Iron  (d) Rubber") for part of the option before it, which it moves with.
+- It lets "Not among the options", "Above all", "Non of these", "Cannot be ascertained" and "Inadequate data" leave last place.
 - It misses an "A" that reads like the article ("A cut corners"), a letter that reads like a unit ("In step 2 C fails"), and a letter that a stem only puts in brackets ("Why is (C) right?").
 - It misses a position with nothing to mark it as an option's ("The third graph is linear"), a position in directions, and an option such as "Vice versa".
 - It shuffles two numerals beside another option ("I, II, It varies"), and numerals whose wording differs ("Class I, Type II, Class III").
@@ -86,12 +96,15 @@ All of this is judged from the wording, which can fool it, so look over the ques
 - It may rewrite a citation after an abbreviation that isn't on its list of common ones ("Illustr. (a)"), one that stands apart from its noun ("Fig. (a) is open, and (b) is closed"), or a footer with no year or word for copyright ("Page 4. (C) Apex Classes").
 - It misses a section whose questions have no `Q` when the others' do, so number them all alike.
 - It takes a step such as "Part 2: the force" in a solution for a heading, if a question or an entry comes next. That matters only with `--by-section`, or when the numbers start again. "Part (b)" is safe.
-- It misses a question after the key that has no question mark, if it's indented, is in the middle of the key with no blank line above it, or could be the next numbered solution. It also misses one whose first line reads as an answer, such as "1. A - B is".
+- It misses a question after the key that has no question mark, if it's indented, is in the middle of the key with no blank line above it, or could be the next numbered solution. It also misses one whose first line reads as an answer, such as "1. A - B is", and some whose stem has a line of numbers, whose labels are bold or a single space apart, whose number is like "(1)", or that are indented and have words after the question mark. That question's own key is then rewritten with an earlier question's.
+- It moves text at the end of the last option along with it, if that's an indented line, a Markdown line break or a tag with no brackets ("NEET 2019"). It moves options that repeat a stem's labeled parts, as in a question on spotting the error, and leaves the stem's labels.
+- It misses "©" and "Ⓒ" for option C, "Hence 3rd" and "The former two fail". It shuffles some rising values, such as "A quarter, A third, A half" and "e, e², e³".
+- With parts inside sections, `--by-section` balances each part, and ignores the sections.
 - It misses a second key that has no question numbers, if it has no heading ("Quick check: C C"), is among an entry's working, or has other words after it that aren't in brackets.
 - It may take a symbol in brackets for an option if no full stop or comma follows it ("the ampere, (A) for short"), if no comma comes before it ("Its symbol is (A)."), or if it seems to start a list ("the ampere, (A), and (B) is wrong"). Write `$A$` there.
 
 ## What's proved and what's tested
-Reading the paper is only tested. The proofs are about the counted questions as they were read, and hold for every run that doesn't stop with an error. So a paper that's misread can be saved with a wrong key or solution, and no warning. [REVIEWS.md](REVIEWS.md) has cases of that.
+Reading the paper is only tested. The proofs are about the counted questions as they were read, and hold for every run that doesn't stop with an error. So a paper that's misread can be saved with a wrong key or solution, and no warning. The [known mistakes](#known-mistakes) are cases of that.
 
 **Proved of the moves**
 - Each question keeps the same options and the same correct one.
@@ -120,6 +133,7 @@ Reading the paper is only tested. The proofs are about the counted questions as 
 **Only tested**
 - Finding the questions, options, answers, solutions, directions and `[fixed]` marks, the ascending numbers, the options like "None of the above", and the letters that mean options. [src/wordings.tests](src/wordings.tests) tries the last three on hand-written phrases and invented words, which don't come from the reader's word lists.
 - Finding the sections, and which section's question an answer, a solution, a number in the text, `--fixed B:2` or `--set B:2=D` means. So that an answer or a solution only changes with its own section's question is only tested, on generated papers too.
+- Finding file names, web addresses and citations, a second list that could be the options, a key in blocks, and the paragraphs that cover later questions. So that addresses and citations are saved as they were written, and that the key follows the real options, is only tested, on generated ones too.
 - Finding a question after the key. If one is missed, its key can be taken for an earlier question's, and rewritten though its own options didn't move.
 - That a setting which moves an answer is only refused when one of the reasons above applies.
 - Listing each question's answer and its number of options, which is what the balance is judged from.

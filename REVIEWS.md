@@ -1,4 +1,5 @@
 # Reviews
+Each review is as it was written. README.md's known mistakes say which of their bugs remain.
 
 ## 2027-01-07, at 4933f31
 Six bugs were found, all in reading the paper. Each saves a wrong paper, exits with 0 and gives no warning.
