@@ -59,7 +59,7 @@ SPEC.md is a brief that leaves these out. The owner has accepted them.
 - When the numbers start again, an entry is refused if it's under another section's title, such as "Physics" or "Section B Physics". So is a second entry for a question under one heading, if that key skips the next section. The message for an unknown or misplaced heading gives the entry's line and the heading's.
 - A paper with no counted question at all is refused, with `--by-section` too.
 - A file name or a web address is read as one word. So its digits aren't a number either, and `fig1.png` to `fig4.png` may be reordered.
-- A second list uses the first's labels only in their own case, and not in "option A" or "vitamin A". Labels that are run together, as in "DBCA" or "A2, B1", count if two options say nothing else. None counts if the second list is no longer than the first and they could all name its own options above them, or if words such as "questions 2 and 3" or "Case study" come between the lists. A first list that's too short to have the answer's letter can't be the options. A question that's held for this is counted by its last list.
+- A second list uses the first's labels only in their own case, and not in "option A" or "vitamin A". Labels that are run together, as in "DBCA" or "A2, B1", count if two options say nothing else. None counts if the second list is no longer than the first and they could all name its own options above them, or if words such as "questions 2 and 3", "Case study", "why" or "bonus" come between the lists. A first list that's too short to have the answer's letter can't be the options. A question that's held for this is counted by its last list.
 - A bare letter after "Fig." or the like is unclear too, as in "Fig. C is correct".
 - In the key, a range with a colon and one letter, as in "1-3: C", is a key in blocks, and so is "1, 2, 3: CCC". "4-5 A" is question 4's answer.
 - A move trades the right option with one other. The rest of the question's options stay.

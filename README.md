@@ -92,7 +92,7 @@ All of this is judged from the wording, which can fool it, so look over the ques
 - It takes "Class-1-lever" for a chemical's name, and lets it move. It takes the digits in "2-butene" and "Buta-1,3-diene" for numbers, which may hold their options.
 - An example that's worded any other way still holds its option ("E.g. fill circle C"), and so may one that an abbreviation or a line break seems to cut short. A real direction that's worded like an example holds nothing ("For example, darken (D) in a tie").
 - In the key, working that starts with a question's number is also read as an entry if it has an option's letter in it ("3. So option B fails"), or if the key gives that question no letter. That question then isn't counted. A step such as "1. (B) is wrong" is taken for question 1's answer unless it's indented.
-- It takes a later list for the options if that happens to use two of their labels, as the reasons "a) A is an insulator" and "b) B is brittle" do, or the bonus options "(a) AC" and "(b) DC". It does so too if the real options aren't found, because they're on the stem's line or have bold labels. Put such a list after the answer, or mark the question as fixed.
+- It takes a later list for the options if that happens to use two of their labels, as the reasons "a) A is an insulator" and "b) B is brittle" do, or another question's "(a) AC" and "(b) DC", unless "why" or "bonus" comes between the lists. It does so too if the real options aren't found, because they're on the stem's line or have bold labels. Put such a list after the answer, or mark the question as fixed.
 - It may rewrite a citation after an abbreviation that isn't on its list of common ones ("Illustr. (a)"), one that stands apart from its noun ("Fig. (a) is open, and (b) is closed"), or a footer with no year or word for copyright ("Page 4. (C) Apex Classes").
 - It misses a section whose questions have no `Q` when the others' do, so number them all alike.
 - It takes a step such as "Part 2: the force" in a solution for a heading, if a question or an entry comes next. That matters only with `--by-section`, or when the numbers start again. "Part (b)" is safe.

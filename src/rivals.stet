@@ -55,10 +55,12 @@ fn is_used_by(list: EarlierList, layout: Layout) -> Bool {
   used.size >= 2 and not may_be_own
 }
 
-// Recognizes "Case study" and "For questions 2 and 3, use these codes", but not "Study the
-// statements above".
-fn is_for_other_questions(text: Excerpt) -> Bool {
+// Returns whether the text between two lists shows that the second isn't the options, as "Case
+// study", "Why the others fail" and "For questions 2 and 3" do. "Study the statements above"
+// doesn't.
+fn changes_subject(text: Excerpt) -> Bool {
   words = text.words()
+  if words.any(word => word.is_one_of("why bonus")) { return true }
   if text.paragraphs().any(parts.opens_briefing)
       and not words.any(
         word => word.is_one_of("above statements choose select code codes correct")
@@ -77,6 +79,6 @@ fn is_for_other_questions(text: Excerpt) -> Bool {
 
 pub fn find(layout: Layout) -> List<EarlierList> {
   layout.earlier.filter(list => {
-    is_for_other_questions(layout.stem.from(list.end)) or not is_used_by(list, layout)
+    changes_subject(layout.stem.from(list.end)) or not is_used_by(list, layout)
   })
 }

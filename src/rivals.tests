@@ -57,10 +57,11 @@ test "nor if the first runs down two columns" {
   expect possible("1. Which?\n(A) w  (C) y\n(B) x  (D) z\nBonus:\n{later}\nAnswer: C") == "C"
 }
 
-test "nor if the second only names its own items, or is for other questions" {
+test "nor if the second only names its own items, or is about something else" {
   (first, second) = (each(Labels.all), each(Labels.all))
   rest = each(
-    "Bonus: Which?\n{second.list(["Red", "Tan", "Blue", "Both #0 and #1"], second)}",
+    "{each("Why the others fail:", "Bonus")}\n{second.list(["#0 is dry", "#1 is clear", "No"], first)}",
+    "Which else?\n{second.list(["Red", "Tan", "Blue", "Both #0 and #1"], second)}",
     "For questions 2 and 3:\n{second.list(["#0 and #1", "#0 only", "#1 only", "No"], first)}",
   )
 
