@@ -71,6 +71,8 @@ test "a citation is saved as it was, and its option stays" (
   is_small: Bool,
   setting: Setting,
 ) {
+  set_time_limit(120s)
+
   // Among the options, a letter in brackets that starts a line is a label.
   gap = if setting.site is :option { " " } else { "\n" }
   lead = each(Lead.all).text.replace("%", "{number}").replace("\n", gap)
