@@ -29,13 +29,13 @@ If a setting can't be read or carried out, nothing is saved, and the message nam
 - The closest arrangement that was found with it is further from the limits than the paper was. With `--by-section`, this rule and the last apply to each section.
 
 ## The paper
-A paper is plain text or Markdown, in English and UTF-8. [examples/science.txt](examples/science.txt) is a whole one.
+A paper is plain text or Markdown, in English and UTF-8. Word and PDF files are refused. [examples/science.txt](examples/science.txt) is a whole one.
 
 - **Questions** start with `7.`, `7)`, `Q7.` or `Question 7`, and their numbers rise through the paper, or through each section. Indent any other numbered list, unless the questions have a `Q`.
 - **Options** start with `(A)`, `A)` or `A.`, in either case. Set a question's labels all alike. Those that share a line have a tab or two spaces between them. Indent an option's later lines.
 - **Answers** go under the question, as `Answer: C` or `Ans. (c)`, or after the questions under `Answer Key`, as `7. C` or `7-C, 8-A`.
 - **Solutions** go under the question, after its answer or `Solution:`, or after the questions under `Solutions`, numbered like the questions. If that heading also says "Answers" or "Key", as `Answers and Explanations` does, `2. C - Iron conducts` gives the answer as it does in the key. In both places, a formula such as `2. A - B = 5` is read that way too.
-- **A solution may also be in the key,** on the lines under an entry that's alone on its line, up to the next entry or heading. It may start on the entry's own line, after a letter in brackets (`2. (C) Iron conducts`) or a hyphen with a space on each side (`2. C - Iron conducts`). A question may have one in each place. Working such as "= 20 m/s" or "3. Add them" is only working, if the key also gives question 20 or 3 a letter. Under a line with several entries, a remark that may speak of an option gets the paper refused.
+- **A solution may also be in the key,** on the lines under an entry that's alone on its line, up to the next entry or heading. It may start on the entry's own line, after a letter in brackets (`2. (C) Iron conducts`) or a hyphen with a space on each side (`2. C - Iron conducts`). It follows the same rules as one under `Solutions`, and a question may have one in each place. Working such as "= 20 m/s" or "3. Add them" is only working, if the key also gives question 20 or 3 a letter. Under a line with several entries, a remark that may speak of an option gets the paper refused.
 
 All the questions come before the key and the solutions. A question with options after the start of either gets the paper refused, with its line number, unless it's missed in one of the ways [below](#known-mistakes). So put a second test in a file of its own. A solution may still go through its options, and one under `Solutions` may repeat its question. If a numbered step with a lettered list under it is taken for a question, indent the step.
 
@@ -56,7 +56,7 @@ Numbers may start again in each section. If they do:
 With `--by-section`, each section has its own fair shares and its own runs, whether or not the numbers start again. The report goes section by section, and lists held questions only for one that ends outside the limits. The paper is within the limits when every section is. A paper with no sections, or with a question above the first, is refused.
 
 ## What stays in place
-- Fixed questions.
+- Fixed questions, which still count toward the balance.
 - Ascending numbers, in digits or in words, such as "Only one" to "Only three". That includes three or more options that have the same wording around a numeral that never falls, such as "Class I" to "Class III", whatever the others say. The others may trade places. Two are enough if the rest are like "None of the above". A numeral is a Roman one, a word from "zeroth" to "twentieth", "zero", or digits that are joined to a word, as in "pH3". Digits with a letter and a hyphen before them, and a hyphen and a letter after them, as in "But-2-ene", are neither a number nor a numeral.
 - Options such as "None of the above", in their usual wordings. That includes any that starts with "none", "all" or "no", and has "option", "choice", "alternative", "answer" or "statement", or a plural, among its first five words. It also includes any with a word like those and then one that points at the list, whatever the noun, as in "None of the compounds above" or "All the metals listed". So do "No error", "No improvement", "No correction" and "No change required", in an option of a few words. A plain "No change" may move.
 - An option whose letter is used unclearly. "Option B", "Hence (B)" and "B is wrong" are rewritten, and "vitamin B", "5 A" and "A ball" aren't. But "B gives 5" could be either, so option B stays at B. Write "option B" to let it move, or `$B$` if it's a name.
