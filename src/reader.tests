@@ -1,3 +1,5 @@
+import ./excerpt { Problem }
+
 const options = "\n(A) x\n(B) y\n(C) z\n"
 
 fn only_question(text: Str) -> Question {
