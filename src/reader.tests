@@ -1,4 +1,5 @@
 import ./excerpt { Problem }
+import ./question { Question }
 
 const options = "\n(A) x\n(B) y\n(C) z\n"
 
