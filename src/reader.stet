@@ -1,7 +1,6 @@
 // Reads a whole paper.
 import ./answer_key { Key }
 import ./briefings { Briefing }
-import ./compact_keys
 import ./dossiers { Dossier, Series }
 import ./excerpt { Excerpt }
 import ./labels
@@ -39,12 +38,7 @@ fn gather(found: Outline, keys: [Key], edit all: List<Series>) {
   share_briefings(found, roster, edit all)
   all_labels = Set.of(found.sections.map(each => each.label()))
   dossiers.add_answers(found, keys, edit all)
-  if found.sheets.all(sheet => sheet.solutions.is_empty())
-      and found.questions.last() is some(last) {
-    dossier = all[all.size - 1][last.number]
-    tail = last.text.from(dossier.layout?.after.start else dossier.parts[0].text.end)
-    strays.check_for_unread_solutions(tail, roster.numbers)
-  }
+  strays.check_for_unread_solutions(found, all)
 
   for edit series in all {
     for _, edit dossier in series {
@@ -196,25 +190,10 @@ pub fn read_paper(text: Str, by_section: Bool = false) -> Paper {
     starts_again: found.starts_again,
   }
 
-  var known = Set<Size>()
   for series in all {
-    for _, dossier in series {
-      paper.add(dossier)
-      for mention in dossier.stated_letters() + dossier.opening_letters { known.add(mention.at) }
-    }
+    for _, dossier in series { paper.add(dossier) }
   }
 
-  remarks = found.headings + keys.flat_map(key => key.remarks)
-  key_blocks = found.sheets.flat_map(sheet => sheet.keys)
-  compact_keys.check(text, compact_keys.Known {
-    questions: paper.questions,
-    last_number: found.questions.map(asked => asked.number).max() else 0,
-    key_lines: Set.of(key_blocks.flat_map(block => block.lines).map(line => line.start)),
-    titles: Set.of(remarks.map(line => line.start)),
-    has_empty_key: not key_blocks.is_empty() and keys.all(key => key.entries.is_empty()),
-  })
-
-  strays.check_for_unread_key(text, paper.questions, paper.starts_again, known)
-  strays.check_for_unread_remarks(remarks, paper.questions)
+  strays.check_for_unread_keys(text, found, keys, all, paper.questions)
   paper
 }

@@ -1,9 +1,13 @@
 // An answer key or solutions that weren't recognized would go on showing the old letters, and give
 // students the wrong answers. So a paper that seems to have any is refused.
+import ./answer_key { Key }
 import ./answers { KeyEntry }
+import ./compact_keys
+import ./dossiers { Series }
 import ./excerpt { Excerpt, Problem, Token }
 import ./letters { Place, place_of }
 import ./links
+import ./outline { Outline }
 import ./positions
 import ./question { Mention, Question }
 import ./roster { series_of }
@@ -69,9 +73,8 @@ fn seeming_entries(paper: Str) -> List<KeyEntry> {
   entries
 }
 
-// One match could be chance, as with "2 A" for a current, so it takes two in one series. The
-// `known` bytes are those that were read as some question's answer.
-pub fn check_for_unread_key(
+// One match could be chance, as with "2 A" for a current, so it takes two in one series.
+fn check_for_seeming_entries(
   paper: Str,
   questions: [Question],
   starts_again: Bool,
@@ -100,7 +103,7 @@ pub fn check_for_unread_key(
 }
 
 // `lines` are those among the answers that belong to no question, such as headings.
-pub fn check_for_unread_remarks(lines: [Excerpt], questions: [Question]) {
+fn check_remarks(lines: [Excerpt], questions: [Question]) {
   option_count = questions.map(asked => asked.options.size).max() else return
   for line in lines {
     if sightings.sightings(line, option_count).any(one => not one.is_in_title)
@@ -112,13 +115,50 @@ pub fn check_for_unread_remarks(lines: [Excerpt], questions: [Question]) {
   }
 }
 
-// Solutions under an unknown heading would seem to be the rest of the last question. `tail` is what
-// follows that question's options, and `series` has the question numbers in each series.
-pub fn check_for_unread_solutions(tail: Excerpt, series: [List<Int>]) {
+// Returns the bytes that were read as some question's answer.
+fn known_answers(all: [Series]) -> Set<Size> {
+  var known = Set<Size>()
+  for series in all {
+    for _, dossier in series {
+      for mention in dossier.stated_letters() + dossier.opening_letters { known.add(mention.at) }
+    }
+  }
+
+  known
+}
+
+// Looks for answers outside the `keys` that were read: in blocks, as entries or in remarks.
+pub fn check_for_unread_keys(
+  paper: Str,
+  found: Outline,
+  keys: [Key],
+  all: [Series],
+  questions: [Question],
+) {
+  remarks = found.headings + keys.flat_map(key => key.remarks)
+  key_blocks = found.sheets.flat_map(sheet => sheet.keys)
+  compact_keys.check(paper, compact_keys.Known {
+    questions,
+    last_number: found.questions.map(asked => asked.number).max() else 0,
+    key_lines: Set.of(key_blocks.flat_map(block => block.lines).map(line => line.start)),
+    titles: Set.of(remarks.map(line => line.start)),
+    has_empty_key: not key_blocks.is_empty() and keys.all(key => key.entries.is_empty()),
+  })
+
+  check_for_seeming_entries(paper, questions, found.starts_again, known_answers(all))
+  check_remarks(remarks, questions)
+}
+
+// Solutions under an unknown heading would seem to be the rest of the last question.
+pub fn check_for_unread_solutions(found: Outline, all: [Series]) {
+  if found.sheets.any(sheet => not sheet.solutions.is_empty()) { return }
+  last = found.questions.last() else return
+  dossier = all[all.size - 1][last.number]
+  tail = last.text.from(dossier.layout?.after.start else dossier.parts[0].text.end)
   listed = Set.of(links.line_numbers(tail, Set()))
-  for numbers in series {
-    count = numbers.count(number => listed.has(number))
-    if count >= 2 and 2 * count > numbers.size {
+  for series in all {
+    count = series.count((number, _) => listed.has(number))
+    if count >= 2 and 2 * count > series.size {
       message = "what follows looks like numbered solutions. Put them under \"Solutions\""
       fail Problem { at: tail.start, message }
     }
