@@ -7,7 +7,6 @@ import ./parts { Part }
 import ./positions
 import ./question { Mention }
 import ./roster { Id, Naming, Roster, numbers_in }
-import ./sheet_examples
 import ./sightings
 
 const question_words =
@@ -16,7 +15,7 @@ const question_words =
 const ordinals = "first 1st second 2nd third 3rd fourth 4th fifth 5th"
 
 // Returns the ranges of numbers at the start of "5, 7 and 9-12".
-fn leading_ranges(tokens: [Token]) -> List<(Int, Int)> {
+pub fn leading_ranges(tokens: [Token]) -> List<(Int, Int)> {
   var ranges = List<(Int, Int)>(), is_range = false
   for token in tokens {
     if token.lower.trim_prefix("q").to_int() is some(number) {
@@ -36,7 +35,7 @@ fn leading_ranges(tokens: [Token]) -> List<(Int, Int)> {
 }
 
 // Returns the ranges of questions that the tokens name by number.
-fn numbered_questions(tokens: [Token]) -> List<(Int, Int)> {
+pub fn numbered_questions(tokens: [Token]) -> List<(Int, Int)> {
   var named = List<(Int, Int)>()
   for at, token in tokens {
     // "Answer these questions. 1 mark each" names none.
@@ -49,41 +48,6 @@ fn numbered_questions(tokens: [Token]) -> List<(Int, Int)> {
   }
 
   named
-}
-
-// Recognizes "Direction (2-3)" and "General Instructions for 2 to 3".
-fn opens_with_range(line: Excerpt) -> Bool {
-  line.tokens().filter(token => token.lower != "general") is [first, second, ..]
-    and first.is_one_of("direction instructions")
-    and second.is_one_of("( for")
-}
-
-// Returns the questions that a passage or some directions are for, if they say. One that's only
-// named in an example of filling in the sheet doesn't count. Above the first section, there's no
-// `home` series.
-pub fn questions_covered(text: Excerpt, home: Size?, roster: Roster) -> List<Id> {
-  examples = sheet_examples.find(text)
-  own_tokens = text.tokens().filter(token => not sheet_examples.cover(examples, token.at))
-  var ranges = numbered_questions(own_tokens)
-  opener = text.lines()[0]
-  if parts.opens_directions(opener) or opens_with_range(opener) {
-    tokens = opener.tokens().filter(token => not token.is_one_of("# ( for general"))
-    ranges.append(leading_ranges(tokens[1..]))
-  }
-
-  roster.find(Naming { ranges }, text, home)
-}
-
-// Returns whether paragraphs above the `next` question are only for the questions that they name.
-// They aren't if one names none, unless it follows one that's for some of the questions below.
-pub fn cover_only_named(text: Excerpt, next: Id, home: Size?, roster: Roster) -> Bool {
-  for paragraph in text.paragraphs() {
-    named = questions_covered(paragraph, home, roster)
-    if named.is_empty() { return false }
-    if named.any(id => (id.series, id.number) >= (next.series, next.number)) { break }
-  }
-
-  true
 }
 
 pub fn other_questions_named(text: Excerpt, own: Id, roster: Roster) -> List<Id> {

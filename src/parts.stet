@@ -1,17 +1,34 @@
 // Divides the text under one number into the question, its solution and whatever follows.
 import ./answers { Answer }
+import ./directions
 import ./excerpt { Excerpt }
 import ./labels
 import ./question { Mention }
 import ./sections { Heading }
-import ./sheet_examples
 
-// Directions are for the questions that follow. An aside is text after any other heading, which may
-// be about either. A preface opens the next section, and has nothing to do with this question.
-pub type Role = question | solution | directions | aside | preface
+// What a part means for the question that it's under.
+pub type Above =
+  | own        // It's that question, or its solution.
+  | doubtful   // It may be more of the solution, so any option that it may name has to stay.
+  | directing  // It's directions, which hold just the options that they name.
+  | unrelated
 
-// A paragraph has no heading, so it doesn't end the directions above it.
-pub data Part { role: Role, text: Excerpt, is_paragraph: Bool = false }
+// What it means for the questions that follow: it replaces the directions so far, or adds to them.
+pub type Below = nothing | replaces | adds
+
+// Directions have a heading that says so, and an aside has any other. A preface opens the next
+// section. A paragraph has no heading, and nor has an example of filling in the answer sheet.
+pub table Role | above: Above | below: Below {
+  question     | :own         | :nothing
+  solution     | :own         | :nothing
+  directions   | :directing   | :replaces
+  aside        | :doubtful    | :replaces
+  preface      | :unrelated   | :replaces
+  paragraph    | :doubtful    | :adds
+  example      | :directing   | :adds
+}
+
+pub data Part { role: Role, text: Excerpt }
 pub data Parts { parts: List<Part>, answers: List<Answer> }
 
 // Returns the letters that are names in its headings, and so say nothing of options. In a solution,
@@ -24,75 +41,32 @@ pub fn Part.section_names(self, labels: Set<Text>) -> List<Mention> {
     .filter_map(heading => heading.letter())
 }
 
-// Recognizes "Directions:" and "Instructions for 6 to 10", but not "Direction of the force".
-pub fn opens_directions(line: Excerpt) -> Bool {
-  tokens = line.tokens().filter(token => token.text != "#")
-  tokens.first() is some(first)
-    and first.text != first.lower
-    and first.is_one_of("directions instructions")
-    and (tokens.size == 1 or tokens[1].is_one_of(": ( . - – — for"))
-}
-
-// Recognizes the openings that set a paragraph apart from a solution above it. It's still an aside,
-// since it may be like "Direction: north, so option C is right".
-pub fn opens_briefing(line: Excerpt) -> Bool {
-  words = line.words().first_items(2).map(word => word.lower)
-  words.first() is some("direction" | "directions")
-    or words.join(" ") is "general instructions" | "study the" | "case study"
-}
-
 // A rule across the page counts as one.
 pub fn is_markdown_heading(line: Excerpt) -> Bool {
   marks: List<Str> = if line.words().is_empty() { ["---", "===", "***", "___"] } else { ["#"] }
   marks.any(mark => line.text().starts_with(mark))
 }
 
-fn is_heading(line: Excerpt, is_after_blank: Bool) -> Bool {
-  is_markdown_heading(line)
-    or is_after_blank
-      and line.words().first() is some(first)
-      and first.text != first.lower
-      and first.is_one_of("section part passage comprehension paragraph read")
-}
-
-// Under a heading like "Section B", an example of filling in the sheet shows that the text is
-// directions. Under one like "Working", it may still be a solution.
-fn part_of(role: Role, text: Excerpt, is_paragraph: Bool) -> Part {
-  is_directions = role is :aside
-    and text.lines()[0].words().any(word => word.is_one_of("section part directions instructions"))
-    and not sheet_examples.find(text).is_empty()
-  Part { role: if is_directions { :directions } else { role }, text, is_paragraph }
-}
-
 pub fn divide(text: Excerpt, first_role: Role) -> Parts {
   var parts = List<Part>(), found = List<Answer>()
-  var role = first_role, start = text.start, is_paragraph = false
+  var role = first_role, start = text.start
   var is_after_blank = false, is_in_stem = first_role == :question
   for line in text.lines() {
-    var next = role, is_opener = false, opens_paragraph = false
-    if answers.after_answer_marker(line) is some(rest) {
-      next = :solution
-      if answers.leading_answer(rest) is some(answer) { found.push(answer) }
-    } else if answers.after_solution_marker(line) is not none {
-      next = :solution
-    } else if is_after_blank and opens_directions(line) {
-      next = :directions
-      is_opener = true
-    } else if not is_in_stem and is_heading(line, is_after_blank) {
-      next = :aside
-      is_opener = true
-    } else if is_after_blank
-        and first_role is :question
-        and role is :solution
-        and opens_briefing(line) {
-      next = :aside
-      opens_paragraph = true
+    answer_text = answers.after_answer_marker(line)
+    if answer_text is some(rest) and answers.leading_answer(rest) is some(answer) {
+      found.push(answer)
     }
 
-    if next != role or is_opener {
-      parts.push(part_of(role, text.from(start).until(line.start), is_paragraph))
+    opened: Role? = if answer_text is not none or answers.after_solution_marker(line) is not none {
+      if role is :solution { none } else { :solution }
+    } else {
+      is_under_answer = first_role is :question and role is :solution
+      directions.role_opened_by(line, is_after_blank, is_in_stem, is_under_answer)
+    }
+
+    if opened is some(next) {
+      parts.push(directions.part_of(role, text.from(start).until(line.start)))
       role = next
-      is_paragraph = opens_paragraph
       start = line.start
     }
 
@@ -100,7 +74,7 @@ pub fn divide(text: Excerpt, first_role: Role) -> Parts {
     is_after_blank = line.is_blank()
   }
 
-  parts.push(part_of(role, text.from(start), is_paragraph))
+  parts.push(directions.part_of(role, text.from(start)))
   Parts { parts, answers: found }
 }
 

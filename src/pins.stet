@@ -17,9 +17,9 @@ fn names_positions(dossier: Dossier, layout: Layout) -> Bool {
 
   dossier.parts.any(part => match part.role {
     :question => [layout.stem, layout.after].any(positions.names_option_by_position)
-    :aside => positions.names_option_by_position(part.text)
+    :aside | :paragraph => positions.names_option_by_position(part.text)
     :solution => positions.solution_names_position(part.text, layout.stem)
-    :directions | :preface => false
+    :directions | :example | :preface => false
   })
 }
 

@@ -210,7 +210,8 @@ pub fn find_references(
   }
 
   // Stems and asides are never rewritten.
-  asides = [layout.after].list() + parts.filter(part => part.role is :aside).map(part => part.text)
+  asides = [layout.after].list()
+    + parts.filter(part => part.role.above is :doubtful).map(part => part.text)
   kept =
     in_stem.filter(one => one.is_cued) + asides.flat_map(text => sightings.sightings(text, count))
   for one in kept {

@@ -1,9 +1,9 @@
 // A question's options are taken to be its last lettered list. This finds any earlier list that
 // could be the options instead, as one above "Why the others fail:" and a list of reasons is.
+import ./directions
 import ./excerpt { Excerpt, Token }
 import ./labels { EarlierList, Layout }
 import ./letters { Place, place_of }
-import ./parts
 import ./sightings
 
 // Returns the labels that are run together in a word such as "DBCA" or "A2", if it's like those.
@@ -61,7 +61,7 @@ fn is_used_by(list: EarlierList, layout: Layout) -> Bool {
 fn changes_subject(text: Excerpt) -> Bool {
   words = text.words()
   if words.any(word => word.is_one_of("why bonus")) { return true }
-  if text.paragraphs().any(parts.opens_briefing)
+  if text.paragraphs().any(directions.opens_paragraph)
       and not words.any(
         word => word.is_one_of("above statements choose select code codes correct")
       ) {
