@@ -2,8 +2,8 @@
 // rewritten, so the questions under it have to keep what it says true.
 import ./excerpt { Excerpt, Token }
 import ./letters { Place, alphabet_size, place_of }
+import ./parts
 import ./question { Mention }
-import ./sections
 import ./sheet_examples
 import ./sightings { Sighting }
 
@@ -54,12 +54,9 @@ pub fn Briefing.new(text: Excerpt) -> Briefing {
   words = text.words()
   examples = sheet_examples.find(text)
   list_labels = sheet_examples.labels_outside(examples, text)
-  section_names = text.lines().filter_map(line => sections.heading_on(line)?.letter())
   var lists = List<List<Sighting>>()
-  for one in sightings.sightings(text, alphabet_size) {
-    if list_labels.has(one.mention.at)
-        or section_names.has(one.mention)
-        or sheet_examples.cover(examples, one.mention.at) {
+  for one in parts.sightings_in(text, alphabet_size) {
+    if list_labels.has(one.mention.at) or sheet_examples.cover(examples, one.mention.at) {
       continue
     }
 

@@ -131,8 +131,7 @@ fn questions_named(text: Excerpt, home: Size?, roster: Roster) -> List<Id> {
   roster.find(Naming { ranges }, text, home)
 }
 
-// The questions that a part covers. If it `runs_on`, that's also all of them up to the next
-// heading.
+// A part covers the `named` questions, and if it `runs_on`, all the others up to the next heading.
 data Scope { named: List<Id>, runs_on: Bool }
 
 // A part runs on if it names no question. With no heading to tie its paragraphs together, it also

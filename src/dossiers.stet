@@ -22,7 +22,6 @@ pub data Dossier {
   answers: List<Answer>,
   is_marked_above: Bool,
   opening_letters: List<Mention> = [],
-  section_names: List<Mention> = [],  // These letters are in the headings among its parts.
   briefings: List<Briefing> = [],
   shared_places: List<Place> = [],   // Text that names two questions has these letters in it.
   has_mixed_solution: Bool = false,  // Its solution may have run together with other text.
@@ -135,7 +134,7 @@ fn Dossier.add_solution(edit self, text: Excerpt, is_doubtful: Bool, section_lab
   if text.is_blank() { return }
 
   var own = text, preface = List<Part>()
-  if sections.first_heading(text, section_labels) is some(heading) {
+  if sections.headings_below(text, section_labels).first() is some(heading) {
     own.end = heading.line.start
     preface = parts.divide_preface(text.from(own.end), heading, starts_again: false)
   }
@@ -206,7 +205,7 @@ fn add_sheet(
 pub fn add_answers(found: Outline, keys: [Key], edit all: List<Series>) {
   from found, keys
 
-  section_labels = Set.of(found.sections.map(each => each.label())).filter(_ => found.is_sectioned)
+  section_labels = found.section_labels().filter(_ => found.is_sectioned)
   for series, sheet in found.sheets {
     add_sheet(sheet, keys[series], found.starts_again, section_labels, edit all[series])
   }

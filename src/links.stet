@@ -70,14 +70,19 @@ pub fn other_questions_named(text: Excerpt, own: Id, roster: Roster) -> List<Id>
 }
 
 // Returns the places that this part may be speaking of, in whichever question it means. The
-// `known` letters are answers and sections' names.
-pub fn places_spoken_of(part: Part, stem: Excerpt, known: [Mention]) -> List<Place> {
+// `known` letters are its answers.
+pub fn places_spoken_of(
+  part: Part,
+  stem: Excerpt,
+  known: [Mention],
+  section_labels: Set<Text>,
+) -> List<Place> {
   if positions.names_option_by_position(part.text) {
     return List.filled_by(alphabet_size, place => Place(place))
   }
 
   in_stem = sightings.sightings(stem, alphabet_size)
-  sightings.sightings(part.text, alphabet_size)
+  part.sightings(alphabet_size, section_labels)
     .filter(one => not known.has(one.mention))
     .filter(one => one.is_cued or not one.is_name(in_stem) and part.role is not :question)
     .map(one => one.mention.place)

@@ -35,6 +35,8 @@ pub data Outline {
   headings: List<Excerpt>,  // These open the key or the solutions, or come before the first one.
 }
 
+pub fn Outline.section_labels(self) -> Set<Text> { Set.of(@sections.map(each => each.label())) }
+
 pub fn no_such_question(at: Size, number: Int, is_section: Bool) -> Problem {
   Problem {
     at,

@@ -3,8 +3,8 @@ import ./answers { Answer }
 import ./directions
 import ./excerpt { Excerpt }
 import ./labels
-import ./question { Mention }
 import ./sections { Heading }
+import ./sightings { Sighting }
 
 // What a part means for the question that it's under.
 pub type Above =
@@ -31,14 +31,23 @@ pub table Role | above: Above | below: Below {
 pub data Part { role: Role, text: Excerpt }
 pub data Parts { parts: List<Part>, answers: List<Answer> }
 
-// Returns the letters that are names in its headings, and so say nothing of options. In a solution,
-// a line such as "Part C: the anode" is only a heading if it has one of the paper's `labels`.
-pub fn Part.section_names(self, labels: Set<Text>) -> List<Mention> {
-  is_solution = @role is :solution
-  @text.lines()[if is_solution { 1 } else { 0 }..]
-    .filter_map(sections.heading_on)
-    .filter(heading => not is_solution or labels.has(heading.section.label()))
-    .filter_map(heading => heading.letter())
+// A section's name in its heading says nothing of options, so it's left out.
+fn sightings_outside(headings: [Heading], text: Excerpt, option_count: Int) -> List<Sighting> {
+  names = headings.filter_map(heading => heading.letter())
+  var found = sightings.sightings(text, option_count)
+  found.retain(one => not names.has(one.mention))
+  found
+}
+
+// Returns the letters in text that's no solution. There, any line like a heading is taken for one.
+pub fn sightings_in(text: Excerpt, option_count: Int) -> List<Sighting> {
+  sightings_outside(text.lines().filter_map(sections.heading_on), text, option_count)
+}
+
+// In a solution, "Part C: the anode" is only a heading if it has one of the `section_labels`.
+pub fn Part.sightings(self, option_count: Int, section_labels: Set<Text>) -> List<Sighting> {
+  if @role is not :solution { return sightings_in(@text, option_count) }
+  sightings_outside(sections.headings_below(@text, section_labels), @text, option_count)
 }
 
 // A rule across the page counts as one.

@@ -68,14 +68,18 @@ fn options_of(dossier: Dossier, layout: Layout, answer: Place) -> List<Option> {
   })
 }
 
-// Returns the question with its pins. An option keeps the first reason that's found for it, which
-// is the one that the report gives, but a tag outranks them all.
-pub fn question_from(dossier: Dossier, layout: Layout, answer_letters: [Mention]) -> Question {
+// An option keeps the first reason that's found to pin it, which the report gives. Only a tag at
+// the end of the last option outranks that.
+pub fn question_from(
+  dossier: Dossier,
+  layout: Layout,
+  answer_letters: [Mention],
+  section_labels: Set<Text>,
+) -> Question {
   var options = options_of(dossier, layout, answer_letters[0].place)
   in_passages = dossier.briefings.flat_map(briefing => briefing.names(options.size))
-  found = references.find_references(
-    layout, dossier.parts, answer_letters, in_passages, dossier.section_names,
-  )
+  found =
+    references.find_references(layout, dossier.parts, answer_letters, in_passages, section_labels)
   for place, mentions in found.in_options {
     options[place].mentions = mentions
     options[place].is_alphabetical =

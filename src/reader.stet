@@ -1,11 +1,10 @@
 // Reads a whole paper.
-import ./answer_key { Key }
 import ./directions
 import ./dossiers { Dossier, Series }
 import ./excerpt
 import ./letters { Place, letter }
 import ./links
-import ./outline { Outline }
+import ./outline
 import ./pins
 import ./question { Question }
 import ./roster { Id, Roster }
@@ -28,34 +27,16 @@ pub data Paper {
   starts_again: Bool,
 }
 
-fn gather(found: Outline, keys: [Key], edit all: List<Series>) {
-  from found, keys
-
-  roster = Roster { numbers: all.map(series => series.keys()), sections: copy found.sections }
-  directions.share(found, roster, edit all)
-  all_labels = Set.of(found.sections.map(each => each.label()))
-  dossiers.add_answers(found, keys, edit all)
-  strays.check_for_unread_solutions(found, all)
-
-  for edit series in all {
-    for _, edit dossier in series {
-      dossier.section_names = dossier.parts.flat_map(part => part.section_names(all_labels))
-    }
-  }
-
-  share_letters(roster, edit all)
-}
-
 // There's no telling which question a letter belongs to in text that names another one.
-fn share_letters(roster: Roster, edit all: List<Series>) {
+fn share_letters(roster: Roster, section_labels: Set<Text>, edit all: List<Series>) {
   var shared = List<(Id, List<Place>)>()
   for own in roster.ids() {
     dossier = all[own.series][own.number]
-    known = dossier.stated_letters() + dossier.opening_letters + dossier.section_names
+    known = dossier.stated_letters() + dossier.opening_letters
     for part in dossier.parts {
       others = links.other_questions_named(part.text, own, roster)
       if others.is_empty() or part.role.above is :directing | :unrelated { continue }
-      places = links.places_spoken_of(part, dossier.stem(), known)
+      places = links.places_spoken_of(part, dossier.stem(), known, section_labels)
       for id in others + [own] { shared.push((id, places)) }
     }
   }
@@ -64,7 +45,7 @@ fn share_letters(roster: Roster, edit all: List<Series>) {
 }
 
 // Adds the question to those that are counted, or to those that aren't.
-fn Paper.add(edit self, dossier: Dossier) {
+fn Paper.add(edit self, dossier: Dossier, section_labels: Set<Text>) {
   (number, section) = (dossier.number, dossier.section)
   layout = dossier.layout else {
     @omitted.push(Omitted { number, section, omission: :no_options })
@@ -80,7 +61,7 @@ fn Paper.add(edit self, dossier: Dossier) {
   if answer_letters.is_empty() {
     @omitted.push(Omitted { number, section, omission: :no_answer })
   } else {
-    @questions.push(pins.question_from(dossier, layout, answer_letters))
+    @questions.push(pins.question_from(dossier, layout, answer_letters, section_labels))
   }
 }
 
@@ -88,7 +69,14 @@ pub fn read_paper(text: Str, by_section: Bool = false) -> Paper {
   found = outline.outline(text, by_section)
   var all = dossiers.open(found)
   keys = dossiers.read_keys(found, all)
-  gather(found, keys, edit all)
+  roster = Roster { numbers: all.map(series => series.keys()), sections: copy found.sections }
+  section_labels = found.section_labels()
+
+  // Directions are shared out first, since no numbered solution covers a later question.
+  directions.share(found, roster, edit all)
+  dossiers.add_answers(found, keys, edit all)
+  strays.check_for_unread_solutions(found, all)
+  share_letters(roster, section_labels, edit all)
 
   var paper = Paper {
     questions: [],
@@ -98,7 +86,7 @@ pub fn read_paper(text: Str, by_section: Bool = false) -> Paper {
   }
 
   for series in all {
-    for _, dossier in series { paper.add(dossier) }
+    for _, dossier in series { paper.add(dossier, section_labels) }
   }
 
   strays.check_for_unread_keys(text, found, keys, all, paper.questions)

@@ -158,20 +158,18 @@ fn quotes_option(mention: Mention, option: Excerpt) -> Bool {
 // has the letters that text above the question gives to other things.
 pub fn find_references(
   layout: Layout,
-  parts: [Part],
+  own_parts: [Part],
   answer_letters: [Mention],
   in_passages: [Sighting],
-  section_names: [Mention],
+  section_labels: Set<Text>,
 ) -> References {
   count = layout.options.size
   in_stem = sightings.sightings(layout.stem, count)
   in_options = layout.options.map(option => sightings_in_option(option, count))
-  with_answers = parts
+  with_answers = own_parts
     .filter(part => part.role is :solution)
-    .flat_map(part => sightings.sightings(part.text, count))
-  in_solutions = with_answers.filter(
-    one => not answer_letters.has(one.mention) and not section_names.has(one.mention)
-  )
+    .flat_map(part => part.sightings(count, section_labels))
+  in_solutions = with_answers.filter(one => not answer_letters.has(one.mention))
 
   names = in_stem.filter(is_evidence_of_name)
     + in_options.flatten().filter(one => one.reading is not :likely and is_evidence_of_name(one))
@@ -211,13 +209,11 @@ pub fn find_references(
 
   // Stems and asides are never rewritten.
   asides = [layout.after].list()
-    + parts.filter(part => part.role.above is :doubtful).map(part => part.text)
+    + own_parts.filter(part => part.role.above is :doubtful).map(part => part.text)
   kept =
-    in_stem.filter(one => one.is_cued) + asides.flat_map(text => sightings.sightings(text, count))
+    in_stem.filter(one => one.is_cued) + asides.flat_map(text => parts.sightings_in(text, count))
   for one in kept {
-    if not one.is_name(in_stem) and not section_names.has(one.mention) {
-      found.unclear.push(one.mention.place)
-    }
+    if not one.is_name(in_stem) { found.unclear.push(one.mention.place) }
   }
 
   found

@@ -62,12 +62,12 @@ pub fn heading_on(line: Excerpt) -> Heading? {
   }
 }
 
-// Returns the first heading with one of these labels, below the text's first line.
-pub fn first_heading(text: Excerpt, labels: Set<Text>) -> Heading? {
+// Returns the headings with one of these labels, below the text's first line.
+pub fn headings_below(text: Excerpt, labels: Set<Text>) -> List<Heading> {
   from text
 
-  if labels.is_empty() { return none }
-  text.lines()[1..].filter_map(heading_on).first_where(each => labels.has(each.section.label()))
+  if labels.is_empty() { return [] }
+  text.lines()[1..].filter_map(heading_on).filter(each => labels.has(each.section.label()))
 }
 
 const pointing_words = """
