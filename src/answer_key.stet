@@ -66,7 +66,7 @@ data Line {
 }
 
 fn Line.new(text: Excerpt) -> Line {
-  listed = answers.read_key_line(text) catch _ { [] }
+  listed = answers.entries_on(text)
   explained = if listed.size == 1 { none } else { answers.read_explained_entry(text) }
   Line { text, listed, explained }
 }

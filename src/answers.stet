@@ -54,9 +54,21 @@ pub fn read_key_line(line: Excerpt) -> List<KeyEntry> {
   entries
 }
 
+// Returns the line's entries, or none of them if it can't be read. That's for lines that may well
+// be something else, such as working.
+pub fn entries_on(line: Excerpt) -> List<KeyEntry> {
+  read_key_line(line) catch _ { [] }
+}
+
+// Divides "C - Iron conducts" into the text on each side of its first hyphen with spaces around it.
+fn cut_at_hyphen(line: Excerpt) -> (Excerpt, Excerpt)? {
+  (head, some(rest)) = line.text().cut_text(" - ") else return none
+  (line.until(line.start + head.size), line.tail(rest))
+}
+
 pub data ExplainedEntry { entry: KeyEntry, solution: Excerpt }
 
-// Reads a line such as "2. (C) Iron conducts" or "2. C - Iron conducts".
+// Reads a line of the key such as "2. (C) Iron conducts" or "2. C - Iron conducts".
 pub fn read_explained_entry(line: Excerpt) -> ExplainedEntry? {
   [first, answer, ..] = key_words(line) else return none
   number = try question_number(first)
@@ -70,30 +82,29 @@ pub fn read_explained_entry(line: Excerpt) -> ExplainedEntry? {
     return ExplainedEntry { entry, solution: line.from(closer.end()) }
   }
 
-  (head, rest) = line.from(answer.at).text().cut_text(" - ")
-  solution = line.tail(try rest)
-  entries = read_key_line(line.until(answer.at + head.size)) catch _ { [] }
-  if entries is [entry] { ExplainedEntry { entry, solution } } else { none }
+  (given, solution) = try cut_at_hyphen(line.from(answer.at))
+  [entry] = entries_on(line.until(given.end)) else return none
+  ExplainedEntry { entry, solution }
 }
 
-// Divides text such as "C - Iron conducts", which follows a number, into its answer and its
-// solution.
-pub fn split_at_hyphen(text: Excerpt) -> (Answer, Excerpt)? {
-  line = text.lines()[0]
-  (head, some(rest)) = line.text().cut_text(" - ") else return none
-  given = line.until(line.start + head.size)
+// Reads the answer in a numbered solution such as "C - Iron conducts", and returns the rest of it.
+// The key takes any answer before the hyphen, but here it has to be letters, since a solution may
+// open with "Iron - a metal". The "(C)" in "(C) - Iron conducts" is left to `opening_letter`.
+pub fn hyphened_answer(solution: Excerpt) -> (Answer, Excerpt)? {
+  line = solution.lines()[0]
+  (given, rest) = try cut_at_hyphen(line)
   is_just_letters = given.tokens().all(token => {
     mention_of(token) is not none or token.is_one_of("option ans answer and or , & / ( ) [ ] . :")
   })
 
+  if not is_just_letters or opening_letter(line) is not none { return none }
   words = key_words(given)
-  if not is_just_letters or mention_of(try words.first()) is none { return none }
-  (key_answer(words), text.from(line.tail(rest).start))
+  if mention_of(try words.first()) is none { return none }
+  (key_answer(words), solution.from(rest.start))
 }
 
 pub fn is_key_entry(line: Excerpt) -> Bool {
-  listed = read_key_line(line) catch _ { [] }
-  not listed.is_empty() or read_explained_entry(line) is not none
+  not entries_on(line).is_empty() or read_explained_entry(line) is not none
 }
 
 // Returns what follows the marker, if the line starts with one such as "Answer:" or "Sol.".

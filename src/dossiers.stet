@@ -182,23 +182,15 @@ fn add_sheet(
     dossiers[entry.number].add_solution(entry.text, key.doubtful.has(entry.number), section_labels)
   }
 
-  for entry in sheet.solutions {
-    at = entry.text.start
-    edit dossier =
-      dossiers.get(entry.number) else fail no_such_question(at, entry.number, is_section)
-    var solution = entry.text
-    if entry.is_among_answers
-        and answers.opening_letter(solution.lines()[0]) is none
-        and answers.split_at_hyphen(solution) is some((answer, rest)) {
-      dossier.answers.push(answer)
-      solution = rest
-    }
-
-    dossier.add_solution(solution, false, section_labels)
+  for solution in sheet.solutions {
+    (number, at) = (solution.entry.number, solution.entry.text.start)
+    edit dossier = dossiers.get(number) else fail no_such_question(at, number, is_section)
+    if solution.answer is some(answer) { dossier.answers.push(answer) }
+    dossier.add_solution(solution.explanation, false, section_labels)
   }
 
   mark_mixed_solutions(key.solutions, key, edit dossiers)
-  mark_mixed_solutions(sheet.solutions, Key {}, edit dossiers)
+  mark_mixed_solutions(sheet.solutions.map(each => each.entry), Key {}, edit dossiers)
 }
 
 // Adds what follows the questions. `keys` has the key to each series.

@@ -110,7 +110,7 @@ fn Earlier.check_under_entry(self, lines: [Excerpt], number: Int?, key_goes_on: 
 // read as entries, so each answer has to be plainly one.
 fn answered_number(line: Excerpt) -> Int? {
   if answers.read_explained_entry(line) is some(explained) { return explained.entry.number }
-  listed = answers.read_key_line(line) catch _ { [] }
+  listed = answers.entries_on(line)
   last = try listed.last()
   if line.text().trim_start().starts_with("=") or line.text().has('?') { return none }
   is_plain = line.words().all(word => {

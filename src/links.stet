@@ -18,7 +18,7 @@ const ordinals = "first 1st second 2nd third 3rd fourth 4th fifth 5th"
 pub fn leading_ranges(tokens: [Token]) -> List<(Int, Int)> {
   var ranges = List<(Int, Int)>(), is_range = false
   for token in tokens {
-    if token.lower.trim_prefix("q").to_int() is some(number) {
+    if answers.question_number(token) is some(number) {
       if is_range and edit ranges.last() is some(last) {
         last.1 = number
       } else {
@@ -40,7 +40,7 @@ pub fn numbered_questions(tokens: [Token]) -> List<(Int, Int)> {
   for at, token in tokens {
     // "Answer these questions. 1 mark each" names none.
     ends_sentence = token.lower == "questions" and tokens.get(at + 1)?.text == "."
-    if token.lower.strip_prefix("q")?.to_int() is not none {
+    if token.lower.starts_with("q") and answers.question_number(token) is not none {
       named.append(leading_ranges(tokens[at..]))
     } else if token.is_one_of(question_words) and not ends_sentence {
       named.append(leading_ranges(tokens[at + 1..]))
@@ -92,10 +92,8 @@ pub fn places_spoken_of(
 // unless its line ends at one of the `working_ends`.
 pub fn line_numbers(text: Excerpt, working_ends: Set<Size>) -> List<Int> {
   text.lines()[1..].filter(line => not working_ends.has(line.trim().end)).filter_map(line => {
-    line.words()
-      .first_where(word => not word.is_one_of(question_words))?.lower
-      .trim_prefix("q")
-      .to_int()
+    words = line.words()
+    answers.question_number(try words.first_where(word => not word.is_one_of(question_words)))
   })
 }
 

@@ -1,5 +1,5 @@
 // Divides a paper into its numbered questions, its answer key and its numbered solutions.
-import ./answers
+import ./answers { Answer }
 import ./blocks { Block }
 import ./excerpt { Excerpt, Problem }
 import ./labels
@@ -10,11 +10,10 @@ import ./sections { Heading, Section }
 import ./sheet_examples
 
 // A numbered question or solution. Its text starts after the number, and runs to the next one.
-pub data Entry {
-  number: Int,
-  text: Excerpt,
-  is_among_answers: Bool = false,  // It's under a heading such as "Answers and Explanations".
-}
+pub data Entry { number: Int, text: Excerpt }
+
+// An entry among the solutions. Its `explanation` is its text, after any `answer` such as "C - ".
+pub data Solution { entry: Entry, answer: Answer?, explanation: Excerpt }
 
 // A question's entry. The first in each section has that section's heading, which is above it.
 pub data Asked { number: Int, text: Excerpt, heading: Heading? }
@@ -22,7 +21,7 @@ pub data Asked { number: Int, text: Excerpt, heading: Heading? }
 // What follows the questions, for one series of them.
 pub data Sheet {
   keys: List<Block> = [],  // These are its lines under each heading that opens a key.
-  solutions: List<Entry> = [],
+  solutions: List<Solution> = [],
 }
 
 pub data Outline {
@@ -197,7 +196,7 @@ fn questions_in(lines: [Excerpt]) -> List<Asked> {
     Map.of(lines.filter_map(sections.heading_on), each => (each.section.label(), each.line.start))
   var found = List<Asked>(), section_start = 0
   for start in entries(lines, :questions) {
-    Entry { number, text, .. } = start.entry
+    Entry { number, text } = start.entry
     if found.is_empty() {
       found.push(Asked { number, text, heading: last_heading(lines[..lead_size(lines, text)]) })
       continue
@@ -301,6 +300,21 @@ fn texts_by_series(questions: [Asked], starts_again: Bool) -> List<Map<Int, Exce
 
 data SolutionList { heading: Excerpt, lines: List<Excerpt> }
 
+// Under a heading such as "Answers and Explanations", "2. C - Iron" gives an answer as it does in
+// the key. Under a plain "Solutions", it may be a formula.
+fn SolutionList.read(self, found: [Entry]) -> List<Solution> {
+  from found
+
+  gives_answers = @heading.words().any(word => word.is_one_of("answer answers key keys"))
+  found.map(entry => {
+    if gives_answers and answers.hyphened_answer(entry.text) is some((answer, explanation)) {
+      Solution { entry, answer, explanation }
+    } else {
+      Solution { entry, answer: none, explanation: entry.text }
+    }
+  })
+}
+
 pub fn outline(paper: Str, by_section: Bool = false) -> Outline {
   var question_lines = List<Excerpt>(), headings = List<Excerpt>()
   var keys = List<List<Excerpt>>(), solution_lists = List<SolutionList>()
@@ -349,17 +363,13 @@ pub fn outline(paper: Str, by_section: Bool = false) -> Outline {
   series = all.first_items(if starts_again { all.size } else { 0 })
   var sheets = List.filled(max(series.size, 1), Sheet {})
   for list in solution_lists {
-    is_among_answers = list.heading.words().any(word => word.is_one_of("answer answers key keys"))
     for block in blocks_of(list.lines, series, line => opening(line, :solutions) is not none) {
       found = solutions_in(block.lines)
       lead = block.lines[..lead_size(block.lines, found.first()?.text)]
       earlier.check_solutions(lead, found, block.section)
       check_for_letters(lead)
       headings.extend(lead)
-      sheets[block.section].solutions.extend(found.map(entry => Entry {
-        ..entry,
-        is_among_answers,
-      }))
+      sheets[block.section].solutions.append(list.read(found))
     }
   }
 

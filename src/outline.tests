@@ -6,7 +6,7 @@ test "a paper has questions, a key and solutions" {
   found = outline("Title\n1. Why?{options}\n## Answer Key\n1. A\nSOLUTIONS:\n1) Because.\nMore.")
   expect found.questions.map(entry => entry.text.text()) == [" Why?{options}"]
   expect found.sheets[0].keys[0].lines.map(line => line.text()) == ["1. A"]
-  expect found.sheets[0].solutions.map(entry => entry.text.text()) == [" Because.\nMore."]
+  expect found.sheets[0].solutions.map(each => each.entry.text.text()) == [" Because.\nMore."]
 }
 
 test "a heading may have a title" {

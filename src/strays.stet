@@ -32,7 +32,7 @@ fn as_key_line(line: Excerpt, words: [Token]) -> List<KeyEntry> {
   }
 
   start = words.first_where(word => answers.question_number(word) is not none) else return []
-  entries = answers.read_key_line(line.from(start.at)) catch _ { [] }  // Most lines aren't a key.
+  entries = answers.entries_on(line.from(start.at))
   is_prose = line.text().contains("°")
     or words.size > 2 and entries.count(entry => entry.answer is :letter(_)) == 1
   entries.filter(entry => not (is_prose and is_quantity(line, entry)))
