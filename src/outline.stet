@@ -3,7 +3,7 @@ import ./answers { Answer }
 import ./blocks { Block }
 import ./excerpt { Excerpt, Problem }
 import ./labels
-import ./late_questions
+import ./late_questions { Earlier }
 import ./letters { place_of }
 import ./parts
 import ./sections { Heading, Section }
@@ -191,6 +191,43 @@ fn is_section(list: [Asked], next: Heading?, last_uses: Map<Text, Size>) -> Bool
     and not heading.line.words().any(word => word.is_one_of("instructions directions"))
 }
 
+// Returns where the end of `found` turns out to be numbered instructions, now that `number` follows
+// it under this `heading`. The last section so far opens at `section_start`.
+fn instructions_start(
+  found: [Asked],
+  section_start: Size,
+  number: Int,
+  heading: Heading?,
+  last_uses: Map<Text, Size>,
+) -> Size? {
+  previous = found[found.size - 1].number
+  falls = number <= previous
+  section_heading = if section_start > 0 { found[section_start].heading } else { none }
+
+  // The paper's own instructions are all that comes before its first question.
+  if falls
+      and not is_section(found, heading else section_heading, last_uses)
+      and are_instructions(found, heading) {
+    return 0
+  }
+
+  // A section's are under its heading, and may interrupt the numbers, as in "45, 1, 2, 46".
+  if heading is not none or section_heading is none { return none }
+  resumes = found[section_start - 1].number == number - 1 and previous != number - 1
+  if (falls or resumes) and are_instructions(found[section_start..], none) { return section_start }
+
+  none
+}
+
+// Takes back the entries from `start` on, and returns their last heading. Their text, which runs to
+// the byte at `end`, goes to the question above them, if there is one.
+fn drop_instructions(edit found: List<Asked>, start: Size, end: Size) -> Heading? {
+  heading = found[start..].filter_map(each => each.heading).last()
+  found.truncate(start)
+  if edit found.last() is some(above) { above.text.end = end }
+  heading
+}
+
 fn questions_in(lines: [Excerpt]) -> List<Asked> {
   last_uses =
     Map.of(lines.filter_map(sections.heading_on), each => (each.section.label(), each.line.start))
@@ -203,29 +240,12 @@ fn questions_in(lines: [Excerpt]) -> List<Asked> {
     }
 
     previous = found[found.size - 1].number
-    falls = number <= previous
-    var heading = heading_below(found[found.size - 1].text, falls)
-
-    // A section's instructions may interrupt the numbers, as in "45, 1, 2, 46".
-    resumes = found.get(section_start - 1)?.number == number - 1 and previous != number - 1
-    later = if heading is none and section_start > 0 {
-      found[section_start].heading
-    } else {
-      heading
-    }
-
-    if falls and not is_section(found, later, last_uses) and are_instructions(found, heading) {
-      heading = heading else found.filter_map(each => each.heading).last()
-      found.clear()
-      section_start = 0
-    } else if heading is none
-        and (falls or resumes)
-        and section_start > 0
-        and are_instructions(found[section_start..], none) {
-      heading = found[section_start].heading
-      found.truncate(section_start)
-      found[section_start - 1].text.end = start.line.start
-    } else if heading is none and falls {
+    var heading = heading_below(found[found.size - 1].text, starts_again: number <= previous)
+    if instructions_start(found, section_start, number, heading, last_uses) is some(first) {
+      above_them = drop_instructions(edit found, first, start.line.start)
+      heading = heading else above_them
+      section_start = first
+    } else if heading is none and number <= previous {
       fail out_of_order(start, previous, :questions)
     }
 
@@ -242,6 +262,13 @@ fn has_restart(questions: [Asked]) -> Bool {
   }
 
   false
+}
+
+fn check_is_in_section(first: Asked) {
+  if first.heading is none {
+    message = "question {first.number} is above the first section. Give it a heading"
+    fail Problem { at: first.text.start, message }
+  }
 }
 
 // When the numbers start again, it takes a section's name to say which question is meant.
@@ -315,70 +342,88 @@ fn SolutionList.read(self, found: [Entry]) -> List<Solution> {
   })
 }
 
-pub fn outline(paper: Str, by_section: Bool = false) -> Outline {
-  var question_lines = List<Excerpt>(), headings = List<Excerpt>()
-  var keys = List<List<Excerpt>>(), solution_lists = List<SolutionList>()
-  var division = Division.questions, has_seen_options = false
+// The paper's lines, sorted by the `headings` that open a key or solutions.
+data Divided {
+  questions: List<Excerpt> = [],
+  keys: List<List<Excerpt>> = [],
+  solutions: List<SolutionList> = [],
+  headings: List<Excerpt> = [],
+}
+
+fn divide(paper: Str) -> Divided {
+  var divided = Divided {}, division = Division.questions, has_seen_options = false
   for line in excerpt.whole(paper).lines() {
     // Before the first question, "Solutions" is the name of a chapter in chemistry.
     if has_seen_options and division_opened_by(line) is some(next) {
-      if next is :key { keys.push([]) }
+      if next is :key { divided.keys.push([]) }
       if next is :solutions {
-        solution_lists.push(SolutionList { heading: line, lines: [] })
+        divided.solutions.push(SolutionList { heading: line, lines: [] })
       }
 
-      headings.push(line)
+      divided.headings.push(line)
       division = next
       continue
     }
 
     if labels.opens_with_label(line) { has_seen_options = true }
     match division {
-      :questions => question_lines.push(line)
-      :key => keys[keys.size - 1].push(line)
-      :solutions => solution_lists[solution_lists.size - 1].lines.push(line)
+      :questions => divided.questions.push(line)
+      :key => divided.keys[divided.keys.size - 1].push(line)
+      :solutions => divided.solutions[divided.solutions.size - 1].lines.push(line)
     }
   }
 
-  questions = questions_in(question_lines)
-  first_line = question_lines.get(lead_size(question_lines, questions.first()?.text))
-  preamble = excerpt.whole(paper).until(first_line?.start else paper.size)
-  all = questions.filter_map(each => each.heading?.section)
-  starts_again = has_restart(questions)
-  earlier = late_questions.Earlier {
-    texts: texts_by_series(questions, starts_again),
-    margin: first_line?.indent() else 0,
-  }
+  divided
+}
 
-  for lines in keys { earlier.check_key(lines) }
+// Returns a sheet for each series, and the lines that come before the first solution in each list.
+fn Divided.sheets(self, series: [Section], earlier: Earlier) -> (List<Sheet>, List<Excerpt>) {
+  from self
 
-  is_sectioned = starts_again or by_section and not all.is_empty()
-  if is_sectioned and questions[0].heading is none {
-    message = "question {questions[0].number} is above the first section. Give it a heading"
-    fail Problem { at: questions[0].text.start, message }
-  }
-
-  if starts_again { check_names(questions) }
-
-  series = all.first_items(if starts_again { all.size } else { 0 })
-  var sheets = List.filled(max(series.size, 1), Sheet {})
-  for list in solution_lists {
+  var sheets = List.filled(max(series.size, 1), Sheet {}), leads = List<Excerpt>()
+  for list in @solutions {
     for block in blocks_of(list.lines, series, line => opening(line, :solutions) is not none) {
       found = solutions_in(block.lines)
       lead = block.lines[..lead_size(block.lines, found.first()?.text)]
       earlier.check_solutions(lead, found, block.section)
       check_for_letters(lead)
-      headings.extend(lead)
+      leads.extend(lead)
       sheets[block.section].solutions.append(list.read(found))
     }
   }
 
   // The keys come last, since one may be for questions that are among the solutions.
-  for lines in keys {
+  for lines in @keys {
     for block in blocks_of(lines, series, answers.is_key_entry) {
       sheets[block.section].keys.push(block)
     }
   }
 
-  Outline { preamble, questions, sections: all, starts_again, is_sectioned, sheets, headings }
+  (sheets, leads)
+}
+
+pub fn outline(paper: Str, by_section: Bool = false) -> Outline {
+  divided = divide(paper)
+  questions = questions_in(divided.questions)
+  first_line = divided.questions.get(lead_size(divided.questions, questions.first()?.text))
+  all = questions.filter_map(each => each.heading?.section)
+  starts_again = has_restart(questions)
+  is_sectioned = starts_again or by_section and not all.is_empty()
+
+  texts = texts_by_series(questions, starts_again)
+  earlier = Earlier { texts, margin: first_line?.indent() else 0 }
+  for lines in divided.keys { earlier.check_key(lines) }
+  if is_sectioned { check_is_in_section(questions[0]) }
+  if starts_again { check_names(questions) }
+
+  (sheets, leads) = divided.sheets(if starts_again { all } else { [] }, earlier)
+  Outline {
+    preamble: excerpt.whole(paper).until(first_line?.start else paper.size),
+    questions,
+    sections: all,
+    starts_again,
+    is_sectioned,
+    sheets,
+    headings: divided.headings + leads,
+  }
 }
