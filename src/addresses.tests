@@ -1,5 +1,5 @@
 // Tries file names and web addresses, and options that are only the labels of a picture.
-import ./helpers { moved, possible }
+import ./helpers { Case, moved, possible }
 import ./letters { Place, letter }
 
 // The part of a name that tells the pictures apart, with # for a letter and % for a number.
@@ -32,11 +32,11 @@ table Address | text: Str {
   shortened   | "(youtu.be/@)"
 }
 
-data Drawn { name: Name, address: Address, is_small: Bool }
+data Drawn { name: Name, address: Address, case: Case }
 
 fn Drawn.text(self, place: Place) -> Text {
-  own = if @is_small { letter(place).lower_ascii() } else { letter(place) }
-  @address.text.replace("@", @name.text.replace("#", "{own}").replace("%", "{place + 1}"))
+  name = @name.text.replace("#", @case.letter(place)).replace("%", "{place + 1}")
+  @address.text.replace("@", name)
 }
 
 // Prints a question whose right option, which is the third, has traded places with the one at `to`.
@@ -47,8 +47,8 @@ fn paper(options: [Text], to: Place, solution: Str = "") -> Text {
   "{text}Answer: {letter(to)}\n{solution.replace("$", "{letter(to)}")}"
 }
 
-test "pictures move whole, and the key follows the right one" (is_small: Bool) {
-  drawn = Drawn { name: each(Name.all), address: each(Address.all), is_small }
+test "pictures move whole, and the key follows the right one" (case: Case) {
+  drawn = Drawn { name: each(Name.all), address: each(Address.all), case }
   options = List.filled_by(4, place => drawn.text(Place(place)))
   for to in [0, 1, 3] {
     expect moved(paper(options, 2), Place(to)) == paper(options, Place(to))

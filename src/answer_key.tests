@@ -1,4 +1,5 @@
 import ./excerpt { Problem }
+import ./helpers { possible_in_each, problem_in }
 import ./letters { letter }
 import ./reader
 import ./writer
@@ -10,11 +11,7 @@ fn questions(second: Str = "(A) Wood\n(B) Glass\n(C) Iron") -> Text {
 }
 
 // Returns the letters that each counted question may have, with a space between each two.
-fn possible(key: Str) -> Text {
-  reader.read_paper("{questions()}Answer Key\n{key}").questions
-    .map(asked => asked.possible_answers().map(place => "{letter(place)}").join(""))
-    .join(" ")
-}
+fn possible(key: Str) -> Text { possible_in_each("{questions()}Answer Key\n{key}").join(" ") }
 
 // Moves question 2's answer from C to B. In the key, # is Iron's letter and % is Glass's.
 fn expect_rewritten(key: Str) {
@@ -31,12 +28,7 @@ fn expect_rewritten(key: Str) {
 
 fn expect_refused_at(key: Str, line: Str) {
   paper = "{questions()}Answer Key\n{key}"
-  _ = reader.read_paper(paper) catch Problem(problem) {
-    expect paper[problem.at..].starts_with(line)
-    return
-  }
-
-  panic("the paper was accepted")
+  expect paper[problem_in(paper).at..].starts_with(line)
 }
 
 table Style | before: Str | after: Str | end: Str {

@@ -1,3 +1,4 @@
+import ./helpers { problem_in }
 import ./letters { letter }
 import ./reader
 
@@ -22,11 +23,8 @@ fn answers_in(ending: Str) -> Text {
 
 fn refusal_of(ending: Str) -> Text {
   paper = paper_with(ending)
-  _ = reader.read_paper(paper) catch Problem(problem) {
-    return "{excerpt.line_number(paper, problem.at)}: {problem.message}"
-  }
-
-  "it was accepted"
+  problem = problem_in(paper)
+  "{excerpt.line_number(paper, problem.at)}: {problem.message}"
 }
 
 test "the key and the solutions repeat the headings, and may skip a section" {

@@ -1,5 +1,4 @@
-import ./helpers { possible }
-import ./letters { letter }
+import ./helpers { invented_word, possible, possible_for, possible_in_each }
 import ./reader
 
 const options = "\n(A) w\n(B) x\n(C) y\n(D) z\nAnswer: C\n"
@@ -21,8 +20,7 @@ fn possible_under(text: Str, first: Int, solution: Str = "") -> List<Text> {
     paper.add("{number}. Why?{options}{if number >= first { solution } else { "" }}\n\n")
   }
 
-  reader.read_paper(paper).questions
-    .map(asked => asked.possible_answers().map(place => "{letter(place)}").join(""))
+  possible_in_each(paper)
 }
 
 table Opener  | text: Str {
@@ -164,10 +162,9 @@ const choices: Text = "(A) Red\n(B) Tan\n(C) Blue\n(D) Both A and B"
 
 // Returns what may move and what would be rewritten, in the last two questions.
 fn last_two(paper: Str) -> List<Text> {
-  reader.read_paper(paper).questions.last_items(2).map(asked => {
-    places = asked.possible_answers().map(place => "{letter(place)}").join("")
-    "{places} {asked.options[3].mentions.size}"
-  })
+  reader.read_paper(paper).questions
+    .last_items(2)
+    .map(asked => { "{possible_for(asked)} {asked.options[3].mentions.size}" })
 }
 
 const unheld: List<Text> = ["ABCD 2", "ABCD 2"]
@@ -181,16 +178,12 @@ table Saying | text: Str {
   codes      | "Use these codes:\n(a) Both hold\n(b) One holds\n(c) Neither holds"
 }
 
-// Its first words may be any at all.
-fn invented(letters: [u8]) -> Text {
-  "Zq" + letters.first_items(6).map(byte => "{Char(97 + byte % 26)}").join("")
-}
-
 test "any paragraph after a question's options covers those under it as directions do" (
   letters: List<u8>,
   saying: Saying,
 ) {
-  opening = each("", "Note: ", "Case study\n\n", "{invented(letters)}. ", "{invented(letters)}\n")
+  word = "Z{invented_word(letters)[1..]}"  // Its first words may be any at all.
+  opening = each("", "Note: ", "Case study\n\n", "{word}. ", "{word}\n")
   wanted = last_two(paper_around("Directions: {saying.text}", is_inline: false))
   expect wanted != unheld
   found = last_two(paper_around(opening + saying.text, is_inline: false))

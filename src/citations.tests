@@ -1,27 +1,21 @@
 // Tries letters that cite something else, beside wordings that look like them and do name options.
-import ./helpers { moved, possible }
-import ./letters { Place, letter }
+import ./helpers { Case, moved }
+import ./letters { Place }
 
 type Site = option | solution | key | solutions
 
-data Setting { site: Site, has_small_labels: Bool }
-
-fn cased(text: Str, is_small: Bool) -> Text {
-  if is_small { text.lower_ascii() } else { copy text }
-}
+data Setting { site: Site, labels: Case }
 
 // Prints the paper with its third option, which is right, at `to`. That's what a $ in `text` means.
 fn Setting.paper(self, text: Str, to: Place) -> Text {
-  answer = cased("{letter(to)}", @has_small_labels)
+  answer = @labels.letter(to)
   said = text.replace("$", answer)
   var options: List<Text> = ["Red", "Tan", "Blue", if @site is :option { said } else { "Pink" }]
   options.swap(2, to)
 
   var paper = "1. Why?\n"
   for place, option in options {
-    paper.add(
-      "({cased("{letter(Place(place))}", @has_small_labels)}) {option.replace("\n", "\n  ")}\n"
-    )
+    paper.add("({@labels.letter(place)}) {option.replace("\n", "\n  ")}\n")
   }
 
   paper + match @site {
@@ -33,8 +27,8 @@ fn Setting.paper(self, text: Str, to: Place) -> Text {
 }
 
 // The letter at the # stays as it is, and so does its option.
-fn expect_kept(wording: Str, place: Place, is_small: Bool, setting: Setting) {
-  text = wording.replace("#", cased("{letter(place)}", is_small)).trim()
+fn expect_kept(wording: Str, place: Place, case: Case, setting: Setting) {
+  text = wording.replace("#", case.letter(place)).trim()
   paper = setting.paper(text, 2)
   for to in [0, 1] {
     after = moved(paper, Place(to))
@@ -68,7 +62,7 @@ type Cited = Int where 0 <= it <= 2
 test "a citation is saved as it was, and its option stays" (
   number: u8,
   place: Cited,
-  is_small: Bool,
+  case: Case,
   setting: Setting,
 ) {
   set_time_limit(120s)
@@ -77,14 +71,14 @@ test "a citation is saved as it was, and its option stays" (
   gap = if setting.site is :option { " " } else { "\n" }
   lead = each(Lead.all).text.replace("%", "{number}").replace("\n", gap)
   wording = each("@(#)", "It is shown in @(#).", "As @(#) says, it holds.", "@(#) is wrong.")
-  expect_kept(wording.replace("@", lead), place, is_small, setting)
+  expect_kept(wording.replace("@", lead), place, case, setting)
 }
 
 test "a section's clause in the key isn't taken for a heading" {
-  expect_kept("Section 124 (1) (#)", 0, false, Setting { site: :key, has_small_labels: false })
+  expect_kept("Section 124 (1) (#)", 0, :capital, Setting { site: :key, labels: :capital })
 }
 
-test "a copyright line is saved as it was too" (is_small: Bool, setting: Setting) {
+test "a copyright line is saved as it was too" (case: Case, setting: Setting) {
   footer = each(
     "All rights reserved. (#) 2027 Apex Classes",
     "(#) Apex Classes, Kota. All Rights Reserved.",
@@ -95,12 +89,14 @@ test "a copyright line is saved as it was too" (is_small: Bool, setting: Setting
   )
 
   // A list that goes through the options is rewritten, but the footer is no part of it.
-  review = if setting.site is :option { "" } else { each("", "(A) Too warm.\n(B) Too pale.\n") }
-  expect_kept(cased(review, setting.has_small_labels) + footer, 2, is_small, setting)
+  listed = "(A) Too warm.\n(B) Too pale.\n"
+  cased = if setting.labels is :small { listed.lower_ascii() } else { listed }
+  review = if setting.site is :option { "" } else { each("", cased) }
+  expect_kept(review + footer, 2, case, setting)
 }
 
-test "wordings like those still name options" (has_small_labels: Bool) {
-  setting = Setting { site: each(Site.solution, :key, :solutions), has_small_labels }
+test "wordings like those still name options" (labels: Case) {
+  setting = Setting { site: each(Site.solution, :key, :solutions), labels }
   text = each(
     "Ans. ($)",
     "It is blue, i.e. ($)",

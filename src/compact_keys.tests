@@ -1,5 +1,6 @@
 // Prints a paper's real answers in blocks. No move may leave those behind, so it has to be refused.
 import ./excerpt { Problem }
+import ./helpers { Case, expect_refused_under }
 import ./letters { letter }
 import ./reader
 
@@ -25,11 +26,10 @@ table Spelling | one: Str | gap: Str {
   cells        | "#"      | " | "
 }
 
-data Letters { spelling: Spelling, is_small: Bool }
+data Letters { spelling: Spelling, case: Case }
 
 fn Letters.of(self, picks: [Pick]) -> Text {
-  text = picks.map(pick => @spelling.one.replace("#", "{letter(pick)}")).join(@spelling.gap)
-  if @is_small { text.lower_ascii() } else { text }
+  picks.map(pick => @spelling.one.replace("#", @case.letter(pick))).join(@spelling.gap)
 }
 
 // The block's first number goes at the <, and its last at the >.
@@ -48,16 +48,6 @@ table Range | text: Str {
 
 fn Range.of(self, first: Int, last: Int) -> Text {
   @text.replace("<", "{first}").replace(">", "{last}")
-}
-
-fn expect_refused_under(above: Str, rest: Str) {
-  paper = above + rest
-  _ = reader.read_paper(paper) catch Problem(problem) {
-    expect excerpt.line_number(paper, problem.at) == above.count("\n") + 1
-    return
-  }
-
-  panic("the paper was accepted")
 }
 
 test "a key with ranges of numbers is refused at its first one" (

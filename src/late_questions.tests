@@ -1,3 +1,4 @@
+import ./helpers { expect_refused_under }
 import ./reader
 
 const options = "\n(A) Wood\n(B) Glass\n(C) Iron\n"
@@ -7,13 +8,8 @@ const key = "Answer Key\n1. C\n2. C\n3. C\n"
 // The @ in the ending marks the line that the refusal has to give.
 fn expect_refused(ending: Str, above: Str = questions) {
   marked = (above + ending).replace("\n", each("\n", "\r\n"))
-  paper = marked.replace("@", "")
-  _ = reader.read_paper(paper) catch Problem(problem) {
-    expect excerpt.line_number(paper, problem.at) == marked.cut('@').0.count("\n") + 1
-    return
-  }
-
-  panic("the paper was accepted")
+  (before, rest) = marked.cut('@')
+  expect_refused_under(before, rest else panic("no line is marked"))
 }
 
 fn counted(ending: Str) -> Int { reader.read_paper(questions + ending).questions.size }

@@ -1,5 +1,5 @@
 import ./excerpt { whole }
-import ./letters { letter }
+import ./helpers { possible_in_each }
 import ./reader
 import ./writer
 
@@ -13,9 +13,7 @@ fn named(text: Str) -> List<Int> {
 // Returns the letters that each of two questions may have, when both are answered C.
 fn possible(solutions: Str, second_stem: Str = "Why?") -> Text {
   text = "1. Why?{options}2. {second_stem}{options}Key\n1. C 2. C\nSolutions\n{solutions}"
-  reader.read_paper(text).questions
-    .map(asked => asked.possible_answers().map(place => "{letter(place)}").join(""))
-    .join(" ")
+  possible_in_each(text).join(" ")
 }
 
 test "each way of naming another question" {

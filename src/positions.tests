@@ -1,8 +1,4 @@
-import ./helpers { possible }
-
-fn with_last(option: Str, solution: Str = "") -> Text {
-  possible("1. Why?\n(A) Red\n(B) Green\n(C) Blue\n(D) {option}\nAnswer: C\n{solution}")
-}
+import ./helpers { possible, with_last }
 
 test "none of the above stays last" {
   option = each(

@@ -1,5 +1,4 @@
-import ./helpers { moved, possible }
-import ./letters { letter }
+import ./helpers { Case, moved, possible }
 
 fn paper(last_option: Str, solution: Str = "", stem: Str = "Why?") -> Text {
   "1. {stem}\n(A) Red\n(B) Green\n(C) Blue\n(D) {last_option}\nAnswer: C\n{solution}"
@@ -116,11 +115,6 @@ test "a small a after a noun is unclear only beside small labels" {
 
 type Noun = statement | statements | compound | figure | point | set | group | assertion | block
 type Site = option | solution | aside
-type Case = capital | small
-
-fn Case.of(self, text: Str) -> Text {
-  if self is :small { text.lower_ascii() } else { text.upper_ascii() }
-}
 
 // Some of the letters A to C, and the others of them.
 table Letters | list: Str    | rest: Str {
@@ -147,7 +141,7 @@ fn paper_saying(text: Str, site: Site, stem: Str, labels: Case) -> Text {
     "Pink",
     if site is :option { text } else { "Tan" },
   ] {
-    printed.add("({labels.of("{letter(place)}")}) {option}\n")
+    printed.add("({labels.letter(place)}) {option}\n")
   }
 
   printed + match site {

@@ -1,5 +1,6 @@
 // Generates whole papers, and checks the result by reading its lines without the program's reader.
 import ./excerpt { Problem }
+import ./helpers { expect_refused_under, problem_in }
 import ./setting { WronglySet }
 
 type Kind = plain | fixed | ascending | none_last | both
@@ -216,13 +217,10 @@ test "a second paper after the key is refused at its first question" (
   later = print_questions(second, second.map(spec => spec.options()), number)
   solutions = each("", "Solutions\n{own.solutions}")
   above = "Section A\n{own.questions}Answer Key\n{own.key}{solutions}{each("", "\nSection B\n")}"
-  paper = above + later.questions.replace("?", each("?", ":")) + each("", "Answer Key\n{later.key}")
-  _ = revise(paper, Limits { max_run: 1, tolerance: 0 }, []) catch Problem(problem) {
-    expect excerpt.line_number(paper, problem.at) == above.count("\n") + 1
-    return
-  }
-
-  panic("the paper was accepted")
+  rest = later.questions.replace("?", each("?", ":")) + each("", "Answer Key\n{later.key}")
+  expect_refused_under(above, rest)
+  paper = above + rest
+  expect revise(paper, Limits { max_run: 1, tolerance: 0 }, []) fails Problem(problem_in(paper))
 }
 
 test "sections with the same old key don't get the same new one" {

@@ -1,27 +1,21 @@
 // Tries a question with two lettered lists, in every two ways of labeling them.
-import ./helpers { moved, possible }
-import ./letters { Place, letter }
+import ./helpers { Case, moved, possible }
 
-table Labels    | text: Str | is_small: Bool {
-  brackets      | "(#)"     | false
-  closing       | "#)"      | false
-  stop          | "#."      | false
-  small         | "(#)"     | true
-  small_closing | "#)"      | true
-  small_stop    | "#."      | true
-}
-
-fn Labels.letter(self, place: Int) -> Text {
-  name = "{letter(Place(place))}"
-  if @is_small { name.lower_ascii() } else { name }
+table Labels    | text: Str | case: Case {
+  brackets      | "(#)"     | :capital
+  closing       | "#)"      | :capital
+  stop          | "#."      | :capital
+  small         | "(#)"     | :small
+  small_closing | "#)"      | :small
+  small_stop    | "#."      | :small
 }
 
 // In the items, 0 to 3 after a # stand for the letters of the `named` labels.
 fn Labels.list(self, items: [Str], named: Labels, gap: Str = "\n") -> Text {
   var text = List
-    .filled_by(items.size, place => "{@text.replace("#", @letter(place))} {items[place]}")
+    .filled_by(items.size, place => "{@text.replace("#", @case.letter(place))} {items[place]}")
     .join(gap)
-  for place in 0..4 { text = text.replace("#{place}", named.letter(place)) }
+  for place in 0..4 { text = text.replace("#{place}", named.case.letter(place)) }
   text
 }
 

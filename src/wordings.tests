@@ -1,7 +1,7 @@
 // Tries the rules on wording that doesn't come from the reader's word lists, so that a miss can
 // show. The phrases were written by hand, as a teacher would, and the invented words are on no
 // list. When a real paper shows a new miss, add its wording here first.
-import ./helpers { moved, possible }
+import ./helpers { Case, invented_word, moved, possible, with_last }
 import ./letters { Place, letter }
 
 // A word that English doesn't have, though it may end as one does.
@@ -15,16 +15,10 @@ table Ending | text: Str {
   accented   | "é"
 }
 
-fn Invented.text(self) -> Text {
-  "zq" + @letters.first_items(6).map(byte => "{Char(97 + byte % 26)}").join("") + @ending.text
-}
+fn Invented.text(self) -> Text { invented_word(@letters) + @ending.text }
 
 fn phrases(lines: Str) -> List<Text> {
   lines.lines().flat_map(line => line.split('|').map(phrase => copy phrase.trim()))
-}
-
-fn with_last(option: Str) -> Text {
-  possible("1. Why?\n(A) Red\n(B) Green\n(C) Blue\n(D) {option}\nAnswer: C")
 }
 
 const like_none_of_the_above = """
@@ -147,13 +141,6 @@ test "other options with such words still move" {
   options =
     each(phrases("Only two; Only one; Only three | The red one; Blue; Green | No.10; No.9; No.11"))
   expect among(options, 'B') == "ABC"
-}
-
-type Case = capital | small
-
-fn Case.letter(self, place: Int) -> Text {
-  name = "{letter(Place(place))}"
-  if self is :small { name.lower_ascii() } else { name }
 }
 
 // A solution's wording, with # and % for the letters of two options.
