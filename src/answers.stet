@@ -127,6 +127,8 @@ fn after_marker(line: Excerpt, markers: Str) -> Excerpt? {
 
 pub fn after_answer_marker(line: Excerpt) -> Excerpt? { after_marker(line, "ans answer") }
 
+pub fn states_answer(line: Excerpt) -> Bool { after_answer_marker(line) is not none }
+
 pub fn after_solution_marker(line: Excerpt) -> Excerpt? {
   if line.words().first()?.lower is some("correct" | "right") { return none }
   after_marker(line, "sol soln solution explanation hint")

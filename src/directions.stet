@@ -1,10 +1,11 @@
 // Decides which text counts as directions or a passage, and which questions it covers. What it says
 // of their options is read in briefings.stet.
+import ./answers
 import ./briefings { Briefing }
+import ./cross_references
 import ./dossiers { Dossier, Series }
 import ./excerpt { Excerpt }
 import ./labels
-import ./links
 import ./outline { Outline }
 import ./parts { Part, Role }
 import ./rivals
@@ -79,7 +80,7 @@ fn top_parts(found: Outline) -> List<Part> {
 fn closing_paragraphs(dossier: Dossier, next: Dossier) -> Excerpt? {
   if dossier.parts.get(1) is some(below)
       and below.role is :solution
-      and below.text.lines().any(links.states_answer) {
+      and below.text.lines().any(answers.states_answer) {
     return none
   }
 
@@ -121,11 +122,11 @@ fn may_open_with_range(line: Excerpt) -> Bool {
 fn questions_named(text: Excerpt, home: Size?, roster: Roster) -> List<Id> {
   examples = sheet_examples.find(text)
   own_tokens = text.tokens().filter(token => not sheet_examples.cover(examples, token.at))
-  var ranges = links.numbered_questions(own_tokens)
+  var ranges = cross_references.numbered_questions(own_tokens)
   opener = text.lines()[0]
   if may_open_with_range(opener) {
     tokens = opener.tokens().filter(token => not token.is_one_of("# ( for general"))
-    ranges.append(links.leading_ranges(tokens[1..]))
+    ranges.append(cross_references.leading_ranges(tokens[1..]))
   }
 
   roster.find(Naming { ranges }, text, home)

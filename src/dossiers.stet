@@ -5,9 +5,9 @@ import ./briefings { Briefing }
 import ./excerpt { Excerpt, Problem }
 import ./labels { Layout }
 import ./letters { Place, letter }
-import ./links
 import ./marks
-import ./outline { Entry, Outline, Sheet, no_such_question }
+import ./mixed_solutions
+import ./outline { Outline, Sheet, no_such_question }
 import ./parts { Part }
 import ./question { Mention }
 import ./roster { series_of }
@@ -103,7 +103,10 @@ pub fn open(found: Outline) -> List<Series> {
       layout: layout_above(below, divided.parts[0].text),
       answers: divided.answers,
       is_marked_above: marks.ends_with_mark(above),
-      has_mixed_solution: links.hides_question(text.from(divided.parts[0].text.end), number),
+      has_mixed_solution: mixed_solutions.hides_question(
+        text.from(divided.parts[0].text.end),
+        number,
+      ),
     }
 
     above = entry.text
@@ -150,23 +153,6 @@ fn Dossier.add_solution(edit self, text: Excerpt, is_doubtful: Bool, section_lab
   if answers.opening_letter(text.lines()[0]) is some(mention) { @opening_letters.push(mention) }
 }
 
-// A solution may hold a later question's, if that has none of its own among these `solutions`. The
-// key's doubtful ones are never rewritten, so their own questions needn't stay.
-fn mark_mixed_solutions(solutions: [Entry], key: Key, edit dossiers: Series) {
-  all_numbers = dossiers.keys()
-  solved = Set.of(solutions.map(entry => entry.number))
-  for entry in solutions {
-    inside = links.line_numbers(entry.text, key.working_ends)
-      + links.buried_numbers(entry.text, all_numbers, key.working_ends)
-    for number in inside {
-      if number > entry.number and dossiers.has(number) and not solved.has(number) {
-        if not key.doubtful.has(entry.number) { dossiers[entry.number].has_mixed_solution = true }
-        dossiers[number].has_mixed_solution = true
-      }
-    }
-  }
-}
-
 fn add_sheet(
   sheet: Sheet,
   key: Key,
@@ -189,8 +175,8 @@ fn add_sheet(
     dossier.add_solution(solution.explanation, false, section_labels)
   }
 
-  mark_mixed_solutions(key.solutions, key, edit dossiers)
-  mark_mixed_solutions(sheet.solutions.map(each => each.entry), Key {}, edit dossiers)
+  mixed_solutions.mark(key.solutions, key, edit dossiers)
+  mixed_solutions.mark(sheet.solutions.map(each => each.entry), Key {}, edit dossiers)
 }
 
 // Adds what follows the questions. `keys` has the key to each series.

@@ -1,13 +1,12 @@
 // Reads a whole paper.
 import ./directions
-import ./dossiers { Dossier, Series }
+import ./dossiers { Dossier }
 import ./excerpt
-import ./letters { Place, letter }
-import ./links
+import ./cross_references
 import ./outline
 import ./pins
 import ./question { Question }
-import ./roster { Id, Roster }
+import ./roster { Roster }
 import ./sections { Section }
 import ./strays
 
@@ -25,23 +24,6 @@ pub data Paper {
   omitted: List<Omitted>,
   sections: List<Section>,
   starts_again: Bool,
-}
-
-// There's no telling which question a letter belongs to in text that names another one.
-fn share_letters(roster: Roster, section_labels: Set<Text>, edit all: List<Series>) {
-  var shared = List<(Id, List<Place>)>()
-  for own in roster.ids() {
-    dossier = all[own.series][own.number]
-    known = dossier.stated_letters() + dossier.opening_letters
-    for part in dossier.parts {
-      others = links.other_questions_named(part.text, own, roster)
-      if others.is_empty() or part.role.above is :directing | :unrelated { continue }
-      places = links.places_spoken_of(part, dossier.stem(), known, section_labels)
-      for id in others + [own] { shared.push((id, places)) }
-    }
-  }
-
-  for (id, places) in shared { all[id.series][id.number].shared_places.extend(places) }
 }
 
 // Adds the question to those that are counted, or to those that aren't.
@@ -76,7 +58,7 @@ pub fn read_paper(text: Str, by_section: Bool = false) -> Paper {
   directions.share(found, roster, edit all)
   dossiers.add_answers(found, keys, edit all)
   strays.check_for_unread_solutions(found, all)
-  share_letters(roster, section_labels, edit all)
+  cross_references.share_letters(roster, section_labels, edit all)
 
   var paper = Paper {
     questions: [],

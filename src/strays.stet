@@ -6,7 +6,7 @@ import ./compact_keys
 import ./dossiers { Series }
 import ./excerpt { Excerpt, Problem, Token }
 import ./letters { Place, place_of }
-import ./links
+import ./mixed_solutions
 import ./outline { Outline }
 import ./positions
 import ./question { Mention, Question }
@@ -155,7 +155,7 @@ pub fn check_for_unread_solutions(found: Outline, all: [Series]) {
   last = found.questions.last() else return
   dossier = all[all.size - 1][last.number]
   tail = last.text.from(dossier.layout?.after.start else dossier.parts[0].text.end)
-  listed = Set.of(links.line_numbers(tail, Set()))
+  listed = Set.of(mixed_solutions.line_numbers(tail, Set()))
   for series in all {
     count = series.count((number, _) => listed.has(number))
     if count >= 2 and 2 * count > series.size {

@@ -1,42 +1,13 @@
-import ./excerpt { whole }
 import ./helpers { possible_in_each }
 import ./reader
 import ./writer
 
 const options = "\n(A) x\n(B) y\n(C) z\n"
 
-fn named(text: Str) -> List<Int> {
-  all = Roster { numbers: [[1, 2, 3, 5, 7]] }
-  other_questions_named(whole(text), Id { series: 0, number: 5 }, all).map(id => id.number)
-}
-
 // Returns the letters that each of two questions may have, when both are answered C.
-fn possible(solutions: Str, second_stem: Str = "Why?") -> Text {
-  text = "1. Why?{options}2. {second_stem}{options}Key\n1. C 2. C\nSolutions\n{solutions}"
-  possible_in_each(text).join(" ")
-}
-
-test "each way of naming another question" {
-  expect named(each("See Q3.", "as in Q. 3", "question no. 3", "the previous problem")) == [3]
-  expect named("Questions 1-2 and 7") == [1, 2, 7]
-  expect named("the next question") == [7]
-  expect named(each("This question has 3 parts", "Q5", "Q99", "problems 3-1")).is_empty()
-}
-
-test "a letter beside another question's number stays in place in both" {
-  expect possible("2. Option B of Q1 is similar.") == "AC AC"
-  expect possible("", second_stem: "What does option A of the previous question do?") == "BC BC"
-  expect possible("2. See the first option in Q1.") == "C C"
-}
-
-test "a noun's letter may be another question's, unless the stem uses it" {
-  solution = "2. As in Q1, statement B fails."
-  expect possible(solution) == "AC AC"
-  expect possible(solution, second_stem: "Is statement B true?") == "ABC ABC"
-}
-
-test "naming another question isn't enough" {
-  expect possible("2. (C) As in Q1.\nAnswer: C") == "ABC ABC"
+fn possible(solutions: Str) -> Text {
+  possible_in_each("1. Why?{options}2. Why?{options}Key\n1. C 2. C\nSolutions\n{solutions}")
+    .join(" ")
 }
 
 test "a solution that's numbered unlike the rest keeps both questions as they are" {
@@ -52,6 +23,10 @@ test "answers that share a line under \"Solutions\" aren't taken for one solutio
 test "a question that wasn't found isn't taken for a solution" {
   text = "1. Why?{options}Answer: C\n\n2 Why?{options}Answer: C"
   expect reader.read_paper(text).questions[0].possible_answers() == [2]
+}
+
+test "a number in a solution's working holds nothing back" {
+  expect possible(each("1. So x = 2. Hence (C).", "1. It is 2. Use (2).")) == "ABC ABC"
 }
 
 // Returns the paper after each move that its question at this position may make.
@@ -87,27 +62,4 @@ test "however solutions run together, none changes or goes stale by another's mo
   paper = "{questions}Solutions\n1. {text}{others}"
   for saved in after_each_move(paper, 0) { expect saved.ends_with(others) }
   expect after_each_move(paper, each(1, 2)) == [paper]
-}
-
-test "a number in a solution's working holds nothing back" {
-  expect possible(each("1. So x = 2. Hence (C).", "1. It is 2. Use (2).")) == "ABC ABC"
-}
-
-test "a question may be named by an ordinal, or as in \"Que. 1\"" {
-  expect possible(each("2. Option B of Que. 1 fails.", "2. See option B of the first question."))
-    == "AC AC"
-}
-
-test "however another question is named, its letters stay in both" {
-  name = each(
-    "Que. 1",
-    "Qn 1",
-    "Q.No. 1",
-    "Qno 1",
-    "soln 1",
-    "item 1",
-    "the first question",
-    "the 1st problem",
-  )
-  expect possible("2. Option B of {name} is similar.") == "AC AC"
 }

@@ -1,15 +1,15 @@
 // Finds where the text of one question talks about another, as in "see option B of Q5".
 import ./answers
+import ./dossiers { Series }
 import ./excerpt { Excerpt, Token }
-import ./labels
-import ./letters { Place, alphabet_size, place_of }
+import ./letters { Place, alphabet_size }
 import ./parts { Part }
 import ./positions
 import ./question { Mention }
-import ./roster { Id, Naming, Roster, numbers_in }
+import ./roster { Id, Naming, Roster }
 import ./sightings
 
-const question_words =
+pub const question_words =
   "q qs qn qno que ques question questions problem problems item solution soln sol"
 
 const ordinals = "first 1st second 2nd third 3rd fourth 4th fifth 5th"
@@ -50,7 +50,7 @@ pub fn numbered_questions(tokens: [Token]) -> List<(Int, Int)> {
   named
 }
 
-pub fn other_questions_named(text: Excerpt, own: Id, roster: Roster) -> List<Id> {
+fn other_questions_named(text: Excerpt, own: Id, roster: Roster) -> List<Id> {
   tokens = text.tokens()
   var naming = Naming { ranges: numbered_questions(tokens) }, steps = List<Int>()
   for at, token in tokens {
@@ -71,7 +71,7 @@ pub fn other_questions_named(text: Excerpt, own: Id, roster: Roster) -> List<Id>
 
 // Returns the places that this part may be speaking of, in whichever question it means. The
 // `known` letters are its answers.
-pub fn places_spoken_of(
+fn places_spoken_of(
   part: Part,
   stem: Excerpt,
   known: [Mention],
@@ -88,48 +88,19 @@ pub fn places_spoken_of(
     .map(one => one.mention.place)
 }
 
-// Returns the numbers that start lines. One may head a solution that's numbered unlike the rest,
-// unless its line ends at one of the `working_ends`.
-pub fn line_numbers(text: Excerpt, working_ends: Set<Size>) -> List<Int> {
-  text.lines()[1..].filter(line => not working_ends.has(line.trim().end)).filter_map(line => {
-    words = line.words()
-    answers.question_number(try words.first_where(word => not word.is_one_of(question_words)))
-  })
-}
-
-// Returns the numbers that may head a solution without opening an entry, as in "1. (C)  2. (C)" and
-// "2, 3. Option C fits". `numbers` has all the questions' numbers in order.
-pub fn buried_numbers(solution: Excerpt, numbers: [Int], working_ends: Set<Size>) -> List<Int> {
-  var buried = List<Int>()
-  for index, line in solution.lines() {
-    if working_ends.has(line.trim().end) { continue }
-    tokens = line.tokens()
-    if index > 0 { buried.append(numbers_in(leading_ranges(tokens), numbers)) }
-    for at in 1..tokens.size - 1 {
-      before = tokens[at - 1]
-      is_after_end = before.is_one_of(". , ; ) |") or place_of(before.text) is not none
-      if is_after_end and tokens[at + 1].is_one_of(". ) : - –") {
-        buried.append(numbers_in(leading_ranges(tokens[at..at + 1]), numbers))
-      }
+// There's no telling which question a letter belongs to in text that names another one.
+pub fn share_letters(roster: Roster, section_labels: Set<Text>, edit all: List<Series>) {
+  var shared = List<(Id, List<Place>)>()
+  for own in roster.ids() {
+    dossier = all[own.series][own.number]
+    known = dossier.stated_letters() + dossier.opening_letters
+    for part in dossier.parts {
+      others = other_questions_named(part.text, own, roster)
+      if others.is_empty() or part.role.above is :directing | :unrelated { continue }
+      places = places_spoken_of(part, dossier.stem(), known, section_labels)
+      for id in others + [own] { shared.push((id, places)) }
     }
   }
 
-  buried
-}
-
-fn may_open_question(line: Excerpt, previous: Int) -> Bool {
-  first = line.words().first_where(word => not word.is_one_of("no number")) else return false
-  first.text == "OR" or answers.question_number(first) is some(number) and number - 1 == previous
-}
-
-pub fn states_answer(line: Excerpt) -> Bool { answers.after_answer_marker(line) is not none }
-
-// Returns whether the text after a question's options has another question in it, which wasn't
-// found. A list of options isn't enough, since a solution may go through them.
-pub fn hides_question(rest: Excerpt, own: Int) -> Bool {
-  lines = rest.lines()
-  first = lines.find_where(labels.opens_with_label) else return false
-  last = lines.find_last_where(labels.opens_with_label) else panic("a label was found")
-  lines[..last].any(line => may_open_question(line, own))
-    or lines[..first].any(states_answer) and lines[first..].any(states_answer)
+  for (id, places) in shared { all[id.series][id.number].shared_places.extend(places) }
 }
