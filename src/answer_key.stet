@@ -1,6 +1,6 @@
 // Reads the answer key, with the solutions that are written in it.
 import ./answers { ExplainedEntry, KeyEntry }
-import ./blocks { Block }
+import ./answer_sections { Stretch }
 import ./citations
 import ./excerpt { Excerpt, Problem }
 import ./letters { Place }
@@ -257,8 +257,8 @@ fn check_for_repeats(entries: [KeyEntry]) {
 
 // `keys` has the lines under each heading such as "Answer Key". `questions` has the number of
 // options that each question has, in one section or in the whole paper.
-pub fn read(keys: [Block], questions: Map<Int, Int>, is_section: Bool) -> Key {
-  all_lines = keys.map(block => block.lines.map(text => Line(text)))
+pub fn read(keys: [Stretch], questions: Map<Int, Int>, is_section: Bool) -> Key {
+  all_lines = keys.map(stretch => stretch.lines.map(text => Line(text)))
   survey = Survey(all_lines.flatten(), questions, is_section)
   var key = Key {}, lookalikes = List<Lookalike>()
   for index, lines in all_lines {

@@ -4,7 +4,7 @@ import cli
 import io
 import system
 import ./excerpt { Problem }
-import ./fixing { Fixed }
+import ./question_names { QuestionName }
 import ./groups
 import ./limits { Limits, RunLength, Tolerance }
 import ./report
@@ -31,11 +31,11 @@ Options is cli.Cli {
 // The run stopped, for the reason in this message.
 data Failure { message: Text }
 
-fn fixed_questions(lists: [Text]) -> List<Fixed> {
-  var questions = List<Fixed>()
+fn fixed_questions(lists: [Text]) -> List<QuestionName> {
+  var questions = List<QuestionName>()
   for list in lists {
     for item in list.split(',') {
-      questions.push(fixing.parse(item)
+      questions.push(question_names.parse(item)
         else fail Failure { message: "--fixed takes numbers, such as 3,7 or B:2" })
     }
   }
@@ -71,9 +71,9 @@ fn explain(refusal: Refusal) -> Text {
     :wrongly_fixed(:unknown_section(name)) =>
       "--fixed names section {name}, which isn't in the paper"
     :wrongly_fixed(:ambiguous(number, first)) => "--fixed names question {number}, which several sections have. Say which, as in {first}:{number}"
-    :wrongly_fixed(:unknown_question(fixed)) => {
-      place = if fixed.section is some(name) { "section {name}" } else { "the paper" }
-      "--fixed names question {fixed.number}, which isn't in {place}"
+    :wrongly_fixed(:unknown_question(named)) => {
+      place = if named.section is some(name) { "section {name}" } else { "the paper" }
+      "--fixed names question {named.number}, which isn't in {place}"
     }
   }
 }
@@ -81,7 +81,7 @@ fn explain(refusal: Refusal) -> Text {
 fn revise_bytes(
   contents: [u8],
   within: Limits,
-  fixed: [Fixed],
+  fixed: [QuestionName],
   by_section: Bool,
   choices: [Choice],
 ) -> Revision {
@@ -106,7 +106,7 @@ fn revise_bytes(
 fn revise_file(
   path: Path,
   within: Limits,
-  fixed: [Fixed],
+  fixed: [QuestionName],
   by_section: Bool,
   choices: [Choice],
   is_dry_run: Bool,

@@ -1,6 +1,6 @@
 // Divides a paper into its numbered questions, its answer key and its numbered solutions.
 import ./answers { Answer }
-import ./blocks { Block }
+import ./answer_sections { Stretch }
 import ./excerpt { Excerpt, Problem }
 import ./labels
 import ./late_questions { Earlier }
@@ -20,7 +20,7 @@ pub data Asked { number: Int, text: Excerpt, heading: Heading? }
 
 // What follows the questions, for one series of them.
 pub data Sheet {
-  keys: List<Block> = [],  // These are its lines under each heading that opens a key.
+  keys: List<Stretch> = [],  // These are its lines under each heading that opens a key.
   solutions: List<Solution> = [],
 }
 
@@ -305,11 +305,15 @@ fn check_for_letters(lead: [Excerpt]) {
 }
 
 // `series` has the sections that are each a series, and is empty if the whole paper is one.
-fn blocks_of(lines: [Excerpt], series: [Section], is_entry: fn(Excerpt) -> Bool) -> List<Block> {
+fn stretches_of(
+  lines: [Excerpt],
+  series: [Section],
+  is_entry: fn(Excerpt) -> Bool,
+) -> List<Stretch> {
   from lines
 
-  if series.is_empty() { return [Block { section: 0, lines }] }
-  blocks.divide(lines, series, is_entry)
+  if series.is_empty() { return [Stretch { section: 0, lines }] }
+  answer_sections.divide(lines, series, is_entry)
 }
 
 // Returns each question's text, by its series and then by its number.
@@ -382,20 +386,20 @@ fn Divided.sheets(self, series: [Section], earlier: Earlier) -> (List<Sheet>, Li
 
   var sheets = List.filled(max(series.size, 1), Sheet {}), leads = List<Excerpt>()
   for list in @solutions {
-    for block in blocks_of(list.lines, series, line => opening(line, :solutions) is not none) {
-      found = solutions_in(block.lines)
-      lead = block.lines[..lead_size(block.lines, found.first()?.text)]
-      earlier.check_solutions(lead, found, block.section)
+    for stretch in stretches_of(list.lines, series, line => opening(line, :solutions) is not none) {
+      found = solutions_in(stretch.lines)
+      lead = stretch.lines[..lead_size(stretch.lines, found.first()?.text)]
+      earlier.check_solutions(lead, found, stretch.section)
       check_for_letters(lead)
       leads.extend(lead)
-      sheets[block.section].solutions.append(list.read(found))
+      sheets[stretch.section].solutions.append(list.read(found))
     }
   }
 
   // The keys come last, since one may be for questions that are among the solutions.
   for lines in @keys {
-    for block in blocks_of(lines, series, answers.is_key_entry) {
-      sheets[block.section].keys.push(block)
+    for stretch in stretches_of(lines, series, answers.is_key_entry) {
+      sheets[stretch.section].keys.push(stretch)
     }
   }
 

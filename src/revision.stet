@@ -1,6 +1,6 @@
 // Takes a paper from its old text to its new one, without touching any file.
 import ./balance { imbalance_of }
-import ./fixing { Fixed }
+import ./question_names { QuestionName }
 import ./groups { Group }
 import ./limits { Limits }
 import ./printing { is_rewritten, is_untouched }
@@ -21,7 +21,7 @@ pub data Revision {
   text: Text,
 }
 
-pub type Refusal = nothing_to_balance | no_sections | wrongly_fixed(fixing.Mistake)
+pub type Refusal = nothing_to_balance | no_sections | wrongly_fixed(question_names.Mistake)
 
 // The same paper always gets the same key, but two papers with the same old key don't.
 fn seed_of(text: Str) -> Int {
@@ -30,12 +30,12 @@ fn seed_of(text: Str) -> Int {
   seed
 }
 
-fn is_named(asked: Question, fixed: [Fixed], sections: [Section]) -> Bool {
+fn is_named(asked: Question, fixed: [QuestionName], sections: [Section]) -> Bool {
   fixed.any(one => one.names(sections, asked.section, asked.number))
 }
 
 // Returns the paper's questions, with what the command line asks of each.
-fn marked(paper: Paper, fixed: [Fixed], choices: [Choice]) -> List<Question> {
+fn marked(paper: Paper, fixed: [QuestionName], choices: [Choice]) -> List<Question> {
   proved require setting.are_clear(choices, paper)
   claim result.size == paper.questions.size and every at, asked in paper.questions {
     result[at] == Question {
@@ -70,7 +70,7 @@ fn marked(paper: Paper, fixed: [Fixed], choices: [Choice]) -> List<Question> {
 pub fn revise(
   text: Str,
   within: Limits,
-  fixed: [Fixed],
+  fixed: [QuestionName],
   by_section: Bool = false,
   choices: [Choice] = [],
 ) -> Revision {

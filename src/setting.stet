@@ -1,13 +1,13 @@
 // The letters that `--set` chooses.
 import ./balance { Unsettable }
-import ./fixing { Fixed }
+import ./question_names { QuestionName }
 import ./letters { Place, place_of }
 import ./question { Question }
 import ./reader { Omission, Paper }
 import ./sections { Section }
 
-// It's written as "7=B" or "B:2=d". Its question is named as for `--fixed`.
-pub data Choice { question: Fixed, place: Place }
+// It's written as "7=B" or "B:2=d".
+pub data Choice { question: QuestionName, place: Place }
 
 // It has the question's number if that can be made out, as in "7B" and "7=".
 pub data Unreadable { number: Int? }
@@ -16,7 +16,7 @@ const non_digits = ascii_set_where(byte => byte is not '0'..='9')
 
 pub fn parse(item: Str) -> Choice {
   (name, rest) = item.cut('=')
-  (some(question), some(place)) = (fixing.parse(name), place_of((rest else "").trim()))
+  (some(question), some(place)) = (question_names.parse(name), place_of((rest else "").trim()))
     else fail Unreadable {
       number: name.split_in(non_digits).filter_map(part => part.to_int()).last(),
     }
@@ -41,7 +41,7 @@ pub spec fn is_met_in(choice: Choice, paper: Paper) -> Bool {
 }
 
 pub type Fault =
-  | misnamed(fixing.Mistake)
+  | misnamed(question_names.Mistake)
   | uncounted(Omission)
   | two_letters
   | unsettable(Unsettable)

@@ -136,13 +136,13 @@ pub fn check_for_unread_keys(
   questions: [Question],
 ) {
   remarks = found.headings + keys.flat_map(key => key.remarks)
-  key_blocks = found.sheets.flat_map(sheet => sheet.keys)
+  stretches = found.sheets.flat_map(sheet => sheet.keys)
   compact_keys.check(paper, compact_keys.Known {
     questions,
     last_number: found.questions.map(asked => asked.number).max() else 0,
-    key_lines: Set.of(key_blocks.flat_map(block => block.lines).map(line => line.start)),
+    key_lines: Set.of(stretches.flat_map(stretch => stretch.lines).map(line => line.start)),
     titles: Set.of(remarks.map(line => line.start)),
-    has_empty_key: not key_blocks.is_empty() and keys.all(key => key.entries.is_empty()),
+    has_empty_key: not stretches.is_empty() and keys.all(key => key.entries.is_empty()),
   })
 
   check_for_seeming_entries(paper, questions, found.starts_again, known_answers(all))

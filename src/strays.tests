@@ -1,4 +1,4 @@
-import ./fixing { Fixed }
+import ./question_names { QuestionName }
 import ./limits { Limits }
 import ./reader
 import ./revision
@@ -49,7 +49,7 @@ const all_answered_c = """
 // Returns whether the last question's answer moves, and the text at the ending's # stays as it is.
 fn leaves_behind(ending: Str, text: Str) -> Bool {
   paper = all_answered_c + ending.replace("#", text)
-  fixed = [1, 2].map(number => Fixed { number })
+  fixed = [1, 2].map(number => QuestionName { number })
   revised = revision.revise(paper, Limits { max_run: 1, tolerance: 0 }, fixed) catch _ {
     return false
   }

@@ -1,19 +1,19 @@
-// The questions that `--fixed` names.
+// How the command line names a question, for `--fixed` and for `--set`.
 import ./reader { Paper }
 import ./sections { Section }
 
 // It's written as "7", or as "B:2" with its section's name, which is kept in capitals.
-pub data Fixed { section: Text? = none, number: Int }
+pub data QuestionName { section: Text? = none, number: Int }
 
-pub fn parse(item: Str) -> Fixed? {
+pub fn parse(item: Str) -> QuestionName? {
   (first, rest) = item.cut(':')
-  digits = rest else return Fixed { number: try first.trim().to_int() }
+  digits = rest else return QuestionName { number: try first.trim().to_int() }
   if first.is_blank() { return none }
-  Fixed { section: first.trim().upper_ascii(), number: try digits.trim().to_int() }
+  QuestionName { section: first.trim().upper_ascii(), number: try digits.trim().to_int() }
 }
 
 // Returns whether it names the question with this number, in the one of `sections` at `section`.
-pub fn Fixed.names(self, sections: [Section], section: Size?, number: Int) -> Bool {
+pub fn QuestionName.names(self, sections: [Section], section: Size?, number: Int) -> Bool {
   if number != @number { return false }
   name = @section else return true
   section is some(at) and sections.get(at) is some(found) and found.name == name
@@ -21,10 +21,10 @@ pub fn Fixed.names(self, sections: [Section], section: Size?, number: Int) -> Bo
 
 pub type Mistake =
   | unknown_section(Text)
-  | unknown_question(Fixed)
+  | unknown_question(QuestionName)
   | ambiguous(Int, Text)  // Several sections have this number, and this is the first one's name.
 
-pub fn Fixed.mistake_in(self, paper: Paper) -> Mistake? {
+pub fn QuestionName.mistake_in(self, paper: Paper) -> Mistake? {
   claim (result is none)
     == (paper.questions.count(asked => @names(paper.sections, asked.section, asked.number))
         + paper.omitted.count(other => @names(paper.sections, other.section, other.number))

@@ -3,8 +3,8 @@ import ./excerpt { Excerpt, Problem }
 import ./sections { Heading, Section }
 
 // Lines that are all for the section at this position. It's `before_gap` if the next section has
-// no block, so that its entries may be here, with their heading left out.
-pub data Block { section: Size, lines: List<Excerpt>, is_before_gap: Bool = false }
+// no stretch, so that its entries may be here, with their heading left out.
+pub data Stretch { section: Size, lines: List<Excerpt>, is_before_gap: Bool = false }
 
 fn refusal(entry: Excerpt, heading: Heading?, fault: Str) -> Problem {
   above = heading else {
@@ -56,13 +56,13 @@ fn check_for_stray_title(
   fail Problem { at: entry.start, message }
 }
 
-// The first block has whatever is above the first heading, and no entries. A heading that the paper
-// doesn't have, with no entry under it, is just text, as "Part 2: the force" in a solution is.
-pub fn divide(lines: [Excerpt], all: [Section], is_entry: fn(Excerpt) -> Bool) -> List<Block> {
+// The first stretch has whatever is above the first heading, and no entries. A heading that the
+// paper doesn't have, with no entry under it, is just text, as "Part 2: the force" may be.
+pub fn divide(lines: [Excerpt], all: [Section], is_entry: fn(Excerpt) -> Bool) -> List<Stretch> {
   from lines
 
   positions = Map.of_pairs(List.filled_by(all.size, at => (all[at].label(), at)))
-  var blocks: List<Block> = [Block { section: 0, lines: [] }]
+  var stretches: List<Stretch> = [Stretch { section: 0, lines: [] }]
   var next = 0
   for run in runs(lines) {
     heading = sections.heading_on(run[0])
@@ -74,14 +74,14 @@ pub fn divide(lines: [Excerpt], all: [Section], is_entry: fn(Excerpt) -> Bool) -
       next = at + 1
     }
 
-    if position is some(section) { blocks.push(Block { section, lines: [] }) }
-    blocks[blocks.size - 1].lines.extend(run)
+    if position is some(section) { stretches.push(Stretch { section, lines: [] }) }
+    stretches[stretches.size - 1].lines.extend(run)
   }
 
-  present = Set.of(blocks.map(block => block.section))
-  for edit block in blocks {
-    block.is_before_gap = block.section + 1 < all.size and not present.has(block.section + 1)
+  present = Set.of(stretches.map(stretch => stretch.section))
+  for edit stretch in stretches {
+    stretch.is_before_gap = stretch.section + 1 < all.size and not present.has(stretch.section + 1)
   }
 
-  blocks
+  stretches
 }
