@@ -31,7 +31,7 @@ fn is_title(line: Excerpt) -> Bool {
 }
 
 // "### Explanation" belongs to the entry above it.
-fn is_heading(line: Excerpt) -> Bool {
+fn ends_solution(line: Excerpt) -> Bool {
   (parts.is_markdown_heading(line) or is_title(line))
     and answers.after_solution_marker(line) is none
 }
@@ -267,7 +267,7 @@ pub fn read(keys: [Stretch], questions: Map<Int, Int>, is_section: Bool) -> Key 
     for at, line in lines {
       if above is some(entry)
           and not survey.starts_entry(line, lines[entry])
-          and not is_heading(line.text) {
+          and not ends_solution(line.text) {
         key.add_working(line, survey, edit lookalikes)
       } else {
         above = if key.add_line(line, survey, edit lookalikes) { at } else { none }

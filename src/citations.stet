@@ -20,7 +20,7 @@ const answer_leads = "ans answer is so hence thus therefore e viz sol solution e
 // A copyright line's words are looked for this many tokens to each side.
 const copyright_reach = 40
 
-fn is_number(token: Token) -> Bool {
+fn may_number_clause(token: Token) -> Bool {
   token.text[0].is_digit() or token.lower.bytes.all(byte => byte is 'i' | 'v' | 'x')
 }
 
@@ -33,8 +33,8 @@ fn ends_with_bracketed_number(tokens: [Token], is_wrapped: Bool) -> Bool {
     rest = rest[..rest.size - 3]
 
     // A line may also end with an equation's number, but a clause's follows its article's.
-    if is_number(inner) {
-      return not is_wrapped or rest.last() is some(last) and is_number(last)
+    if may_number_clause(inner) {
+      return not is_wrapped or rest.last() is some(last) and may_number_clause(last)
     }
 
     if place_of(inner.text) is none { return false }
@@ -58,8 +58,9 @@ pub fn cites_clause(tokens: [Token]) -> Bool {
 
 // Returns whether the tokens end like "Fig.", "Figure 2." or "Diagram:". "See the figure." doesn't.
 fn ends_with_cited_thing(tokens: [Token]) -> Bool {
-  at = tokens.find_last_where(token => not token.is_one_of(". : - – — no") and not is_number(token))
-    else return false
+  at = tokens.find_last_where(
+    token => not token.is_one_of(". : - – — no") and not may_number_clause(token)
+  ) else return false
   is_sentence_end = tokens[at + 1..] is [stop] and stop.text == "."
   tokens[at].is_one_of(abbreviations) or tokens[at].is_one_of(cited_things) and not is_sentence_end
 }

@@ -36,7 +36,7 @@ fn letters_in(word: Token) -> List<Place> {
 
 fn has_letters(word: Token) -> Bool { not letters_in(word).is_empty() }
 
-fn is_number(word: Token) -> Bool {
+fn may_number_question(word: Token) -> Bool {
   word.text[0].is_digit() or answers.question_number(word) is not none
 }
 
@@ -71,7 +71,7 @@ data Listing {
 
 fn may_be_listed(token: Token) -> Bool {
   has_letters(token)
-    or is_number(token)
+    or may_number_question(token)
     or token.is_one_of(": . , ; | / ( ) [ ] - – — → q to bonus dropped cancelled")
 }
 
@@ -83,7 +83,7 @@ fn Listing.new(tokens: [Token]) -> Listing {
 
   listed = tokens[..end]
   Listing {
-    leading: listed[..listed.find_where(is_number) else end].flat_map(letters_in),
+    leading: listed[..listed.find_where(may_number_question) else end].flat_map(letters_in),
     letter_count: listed.sum(token => letters_in(token).size),
     has_colon: listed.first_where(token => not token.is_one_of(") ]"))?.text == ":",
     is_whole: end == tokens.size
@@ -109,7 +109,7 @@ fn Known.has_range(self, tokens: [Token], below: [Token], is_among_answers: Bool
   while tokens.get(at) is some(token) {
     range = range_at(tokens[at..]) else (if at == 0 { opening_list(tokens) } else { none }) else {
       is_lead = has_letters(token)
-        or is_number(token)
+        or may_number_question(token)
         or token.is_one_of("q question questions no answer answers key section part")
       if token.is_word and not is_lead { may_be_entry = false }
       at += 1

@@ -12,7 +12,8 @@ import ./sightings
 pub const question_words =
   "q qs qn qno que ques question questions problem problems item solution soln sol"
 
-const ordinals = "first 1st second 2nd third 3rd fourth 4th fifth 5th"
+// Each position has two spellings.
+const ordinal_pairs = "first 1st second 2nd third 3rd fourth 4th fifth 5th"
 
 // Returns the ranges of numbers at the start of "5, 7 and 9-12".
 pub fn leading_ranges(tokens: [Token]) -> List<(Int, Int)> {
@@ -57,7 +58,7 @@ fn other_questions_named(text: Excerpt, own: Id, roster: Roster) -> List<Id> {
     if at == 0 or not token.is_one_of(question_words) { continue }
     if tokens[at - 1].is_one_of("previous preceding last above earlier") { steps.push(-1) }
     if tokens[at - 1].is_one_of("next following") { steps.push(1) }
-    if ordinals.words().list().find(tokens[at - 1].lower) is some(found) {
+    if ordinal_pairs.words().list().find(tokens[at - 1].lower) is some(found) {
       naming.positions.push(found / 2)
     }
   }

@@ -29,8 +29,8 @@ pub fn is_verb_like(word: Token) -> Bool {
   word.is_word and word.text == word.lower and word.text.size > 1 and could_follow_letter(word)
 }
 
-// Returns whether a sentence or a line starts with this token.
-pub fn starts_sentence(tokens: [Token], at: Size) -> Bool {
+// Returns whether a sentence could start with this token. Any line or mark that may end one counts.
+pub fn may_start_sentence(tokens: [Token], at: Size) -> Bool {
   tokens[at].starts_line or tokens[at - 1].is_one_of(". ? ! : ; ) - – — • \" “")
 }
 
@@ -43,7 +43,7 @@ pub fn is_article(tokens: [Token], at: Size) -> Bool {
   // It's a letter in "A cut the wire", and may be one in a table's row, as in "A  Copper sinks".
   has_object = tokens.get(at + 2) is some(word) and word.is_one_of("the its their an a")
   is_set_off = next.text[0] is 'A'..='Z' or next.is_set_off
-  tokens[at].text == "A" and starts_sentence(tokens, at) and not has_object and not is_set_off
+  tokens[at].text == "A" and may_start_sentence(tokens, at) and not has_object and not is_set_off
 }
 
 // Returns whether this might be the article even if `is_article` isn't sure, as in "A charged

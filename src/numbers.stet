@@ -38,8 +38,8 @@ fn number_start(tokens: [Token], at: Size) -> Size? {
 
   if not token.is_spaced and tokens[at - 1].is_word { return none }
   first = token.text.char_list()[0]
-  is_number = unicode.category(first).label.starts_with("N") or first is 'π' | '∞'
-  if is_number and not is_locant(tokens, at) { token.at } else { none }
+  is_numeric = unicode.category(first).label.starts_with("N") or first is 'π' | '∞'
+  if is_numeric and not is_locant(tokens, at) { token.at } else { none }
 }
 
 // Splits "1,200.5 kg" or "3/4 kg" into its value and the rest. Commas may be in the Indian style.
@@ -145,7 +145,7 @@ fn Quantity.is_surely_above(self, other: Quantity) -> Bool {
   is_larger and @before == other.before and @after == other.after and not @may_count_down()
 }
 
-pub fn is_number(option: Excerpt) -> Bool { quantity(option) is not none }
+pub fn has_quantity(option: Excerpt) -> Bool { quantity(option) is not none }
 
 // Numbers that can't be compared, such as "500 g" and "1 kg", are taken to be ascending, since
 // leaving them does less harm than shuffling them. At least half the options have to be numbers.
@@ -175,7 +175,7 @@ const roman_parts: List<(Text, Int)> = [
   ("i", 1),
 ]
 
-const ordinals = """
+const ordinal_numerals = """
   zero first second third fourth fifth sixth seventh eighth ninth tenth eleventh twelfth thirteenth
   fourteenth fifteenth sixteenth seventeenth eighteenth nineteenth twentieth
   """
@@ -199,7 +199,7 @@ fn numeral(word: Str) -> Numeral? {
   value = if word == "zeroth" {
     0
   } else {
-    roman_value(word) else ordinals.words().list().find(word)
+    roman_value(word) else ordinal_numerals.words().list().find(word)
   }
 
   if value is some(number) { return Numeral { value: F64(number) } }

@@ -284,7 +284,7 @@ fn check_names(questions: [Asked]) {
   }
 }
 
-fn has_letter(line: Excerpt) -> Bool {
+fn has_lone_letter(line: Excerpt) -> Bool {
   words = line.words()
   is_heading = words.first() is some(first) and first.is_one_of("section part")
   not is_heading and words.any(word => place_of(word.text) is not none)
@@ -298,7 +298,7 @@ fn lead_size(lines: [Excerpt], first_text: Excerpt?) -> Size {
 
 // Solutions that weren't recognized would keep their old letters, so they're refused.
 fn check_for_letters(lead: [Excerpt]) {
-  if lead.first_where(has_letter) is some(line) {
+  if lead.first_where(has_lone_letter) is some(line) {
     message = "this isn't part of any solution. Start each one like \"7.\" or \"Q7.\", all alike"
     fail Problem { at: line.start, message }
   }

@@ -52,7 +52,7 @@ fn options_of(dossier: Dossier, layout: Layout, answer: Place) -> List<Option> {
     text = layout.options[place]
     pin: Pin? = if not is_clear {
       :unclear_layout
-    } else if numerals.has(place) or is_ascending and numbers.is_number(text) {
+    } else if numerals.has(place) or is_ascending and numbers.has_quantity(text) {
       :ascending_numbers
     } else if has_positions {
       :named_by_position

@@ -157,7 +157,7 @@ fn has_pair(words: [Token], firsts: Str, seconds: Str) -> Bool {
 }
 
 const option_nouns = "option options choice choices alternative alternatives"
-const ordinals = "first second third fourth fifth last 1st 2nd 3rd 4th 5th"
+const position_words = "first second third fourth fifth last 1st 2nd 3rd 4th 5th"
 const numerals = "1 2 3 4 5 i ii iii iv v"
 
 // Returns whether the words have a phrase like "the options before C" or "options B onwards".
@@ -223,7 +223,7 @@ pub fn names_option_by_position(text: Excerpt) -> Bool {
   tokens = text.tokens()
   words =
     tokens.filter(token => token.is_word and not token.is_one_of("two three four five no number"))
-  has_pair(words.filter(word => not word.is_one_of("of the one")), ordinals, option_nouns)
+  has_pair(words.filter(word => not word.is_one_of("of the one")), position_words, option_nouns)
     or has_pair(words, "final next previous preceding top bottom middle", option_nouns)
     or has_pair(words, option_nouns, numerals)
     or spells_option_number(tokens)
@@ -235,7 +235,7 @@ pub fn names_option_by_position(text: Excerpt) -> Bool {
 // Returns whether the token is used as in "the third gives 5" or "the third graph is wrong".
 fn is_option_ordinal(tokens: [Token], at: Size) -> Bool {
   next = tokens.get(at + 1) else return false
-  tokens[at].is_one_of(ordinals)
+  tokens[at].is_one_of(position_words)
     and tokens.get(at - 1)?.lower == "the"
     and (next.is_one_of("statement statements")
       or is_verb_like(next) and next.lower.ends_with("s")
@@ -259,7 +259,11 @@ fn is_option_number(tokens: [Token], at: Size) -> Bool {
 pub fn solution_names_position(solution: Excerpt, stem: Excerpt) -> Bool {
   tokens = solution.tokens()
   if names_option_by_position(solution)
-      or has_pair(tokens.filter(token => token.is_word), ordinals, "one two three is are answer") {
+      or has_pair(
+        tokens.filter(token => token.is_word),
+        position_words,
+        "one two three is are answer",
+      ) {
     return true
   }
 
@@ -288,7 +292,7 @@ const narrowing_words = """
 // Returns whether the words are like "Only the first" or "All the gases above except the last".
 fn picks_by_ordinal(words: [Token]) -> Bool {
   words.last() is some(last)
-    and last.is_one_of(ordinals)
+    and last.is_one_of(position_words)
     and has_pair(words, "only except but both either neither", "the")
 }
 
@@ -313,7 +317,7 @@ pub fn points_at_neighbors(option: Excerpt, place: Int) -> Bool {
 
   // "None of the previous options" covers them all, but "All options except the last one" doesn't.
   if is_summary(tokens)
-      and not words.any(word => word.is_one_of(narrowing_words) or word.is_one_of(ordinals)) {
+      and not words.any(word => word.is_one_of(narrowing_words) or word.is_one_of(position_words)) {
     return false
   }
 

@@ -18,7 +18,9 @@ fn is_wrapped(text: Excerpt, tokens: [Token], at: Size) -> Bool {
     or previous.text == ":" and tokens.get(at - 2)?.lower == "example"
 }
 
-fn starts_sentence(text: Excerpt, tokens: [Token], at: Size) -> Bool {
+// It's stricter than `english.may_start_sentence`, since an example may be wrapped over lines, and
+// have a colon or a letter in brackets in it.
+fn is_sentence_break(text: Excerpt, tokens: [Token], at: Size) -> Bool {
   is_in_number = tokens.get(at - 2) is some(word)
     and word.is_one_of("q no")
     and (tokens[at].text[0].is_digit() or tokens[at].lower == "no")  // It's like "Q. No. 5".
@@ -57,7 +59,7 @@ pub fn find(text: Excerpt) -> List<Excerpt> {
   tokens = text.tokens()
   var found = List<Excerpt>(), first = 0
   for end in 1..=tokens.size {
-    if end < tokens.size and not starts_sentence(text, tokens, end) { continue }
+    if end < tokens.size and not is_sentence_break(text, tokens, end) { continue }
     if example_start(tokens[first..end]) is some(start) {
       found.push(text.from(start).until(tokens[end - 1].end()))
     }

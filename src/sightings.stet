@@ -3,7 +3,7 @@ import unicode
 import ./citations { may_be_citation }
 import ./english {
   ends_clause, gives_verdict, is_article, is_verb_like, may_be_article, may_start_term,
-  starts_sentence,
+  may_start_sentence,
 }
 import ./excerpt { Excerpt, Token }
 import ./letters { Place, place_of }
@@ -57,9 +57,9 @@ data Letter { place: Place, token: Size, first: Size, end: Size }
 fn Letter.is_bracketed(self) -> Bool { @first < @token }
 
 // Letters that are read together, as in "A, B and D" or "(a) to (c)".
-data Group { letters: List<Letter>, is_range: Bool }
+data LetterList { letters: List<Letter>, is_range: Bool }
 
-fn Group.end(self) -> Size { @letters[@letters.size - 1].end }
+fn LetterList.end(self) -> Size { @letters[@letters.size - 1].end }
 
 // Returns whether the tokens start like the end of a file name whose kind isn't known, as ".xcf"
 // is.
@@ -73,12 +73,12 @@ fn may_end_file_name(tokens: [Token]) -> Bool {
     and (is_small(ending) or ending.text == ending.text.upper_ascii())
 }
 
-fn Group.may_start_term(self, tokens: [Token]) -> Bool {
+fn LetterList.may_start_term(self, tokens: [Token]) -> Bool {
   may_start_term(tokens, @letters[@letters.size - 1].token) or may_end_file_name(tokens[@end()..])
 }
 
-const option_noun = "option choice alternative opt"
-const option_nouns = "options choices alternatives"
+const singular_option_nouns = "option choice alternative opt"
+const plural_option_nouns = "options choices alternatives"
 const conclusions = "so hence thus therefore"
 const connectives = "so hence thus therefore and but while whereas because since that then , ("
 const before_a_bracket = """
@@ -111,8 +111,8 @@ fn letter_at(tokens: [Token], first: Size) -> Letter? {
 
 fn is_small(token: Token) -> Bool { token.text == token.lower }
 
-fn group_from(tokens: [Token], start: Letter, option_count: Int) -> Group {
-  var group = Group { letters: [start], is_range: false }, last = start
+fn list_from(tokens: [Token], start: Letter, option_count: Int) -> LetterList {
+  var list = LetterList { letters: [start], is_range: false }, last = start
   while tokens.get(last.end) is some(joiner) {
     is_range = joiner.is_one_of("to through - – — ‑ −")
     if not is_range and not joiner.is_one_of(", and or nor & /") { break }
@@ -122,12 +122,12 @@ fn group_from(tokens: [Token], start: Letter, option_count: Int) -> Group {
     if is_small(tokens[next.token]) != is_small(tokens[last.token]) { break }
     if is_article(tokens, next.token) { break }
     if is_range and not last.place < next.place < option_count { break }
-    group.letters.push(next)
-    group.is_range = group.is_range or is_range
+    list.letters.push(next)
+    list.is_range = list.is_range or is_range
     last = next
   }
 
-  group
+  list
 }
 
 // Returns the word that introduces a letter, as "answer" does in "the answer must be C".
@@ -139,7 +139,7 @@ fn introducer(tokens: [Token], first: Size) -> read Token? {
 
 fn follows_option_noun(tokens: [Token], first: Size) -> Bool {
   introducer(tokens, first) is some(cue)
-    and (cue.is_one_of(option_noun) or cue.is_one_of(option_nouns))
+    and (cue.is_one_of(singular_option_nouns) or cue.is_one_of(plural_option_nouns))
 }
 
 fn follows_cue(tokens: [Token], first: Size) -> Bool {
@@ -155,15 +155,15 @@ fn follows_noun(tokens: [Token], first: Size) -> Bool {
 }
 
 // Returns whether the letters are like those in "Section A" and "Batch-B (Physics)".
-fn is_in_title(tokens: [Token], group: Group) -> Bool {
-  word = tokens[..group.letters[0].first].last_where(token => not token.is_one_of("- – \" “ ' ‘"))
+fn is_in_title(tokens: [Token], list: LetterList) -> Bool {
+  word = tokens[..list.letters[0].first].last_where(token => not token.is_one_of("- – \" “ ' ‘"))
     else return false
   if word.is_one_of("section part set")
-      or introducer(tokens, group.letters[0].first)?.lower == "code" {
-    return not gives_verdict(tokens, group.end())
+      or introducer(tokens, list.letters[0].first)?.lower == "code" {
+    return not gives_verdict(tokens, list.end())
   }
 
-  is_in_sentence = tokens.get(group.end()) is some(next)
+  is_in_sentence = tokens.get(list.end()) is some(next)
     and (next.text == "." or next.is_word and next.text[0] is 'a'..='z')
   word.text.size > 1 and not is_small(word) and not is_in_sentence
 }
@@ -177,7 +177,7 @@ fn opens_clause(tokens: [Token], first: Size) -> Bool {
 }
 
 fn opens_clause_here(tokens: [Token], at: Size) -> Bool {
-  starts_sentence(tokens, at) or tokens[at - 1].is_one_of(connectives)
+  may_start_sentence(tokens, at) or tokens[at - 1].is_one_of(connectives)
 }
 
 // A "<" that touches the letters is more likely to open a tag.
@@ -193,16 +193,16 @@ fn is_in_formula(tokens: [Token], first: Size, end: Size) -> Bool {
 }
 
 // Returns whether `$` or a backtick is on each side of the letters.
-fn is_in_math(tokens: [Token], group: Group) -> Bool {
-  tokens.get(group.letters[0].first - 1) is some(before)
+fn is_in_math(tokens: [Token], list: LetterList) -> Bool {
+  tokens.get(list.letters[0].first - 1) is some(before)
     and before.is_one_of("$ `")
-    and tokens.get(group.end())?.text == before.text
+    and tokens.get(list.end())?.text == before.text
 }
 
 // Returns whether letters in math are used as an option's would be, as in "$C$ is wrong".
-fn is_judged_in_math(tokens: [Token], group: Group) -> Bool {
-  if not is_in_math(tokens, group) { return false }
-  (opener, end) = (group.letters[0].first - 1, group.end() + 1)
+fn is_judged_in_math(tokens: [Token], list: LetterList) -> Bool {
+  if not is_in_math(tokens, list) { return false }
+  (opener, end) = (list.letters[0].first - 1, list.end() + 1)
   gives_verdict(tokens, end) or ends_clause(tokens, end) and is_concluded(tokens[..opener], false)
 }
 
@@ -222,16 +222,16 @@ fn follows_prose_mark(tokens: [Token], first: Size) -> Bool {
 
 // Returns whether the marks that touch these letters only frame them, as in "'c' fits", "i.e.(c)"
 // and "[c] is right".
-fn is_framed(tokens: [Token], group: Group) -> Bool {
-  head = group.letters[0]
+fn is_framed(tokens: [Token], list: LetterList) -> Bool {
+  head = list.letters[0]
   before = tokens.get(head.first - 1) else return false
-  after = tokens.get(group.end())
+  after = tokens.get(list.end())
   is_quoted = before.is_one_of("\" “ ' ‘") and after is some(mark) and mark.is_one_of("\" ” ' ’")
   is_quoted
-    or is_judged_in_math(tokens, group)
-    or follows_prose_mark(tokens, head.first) and not precedes_operator(tokens, group.end())
+    or is_judged_in_math(tokens, list)
+    or follows_prose_mark(tokens, head.first) and not precedes_operator(tokens, list.end())
     or head.is_bracketed() and not before.is_word
-    or before.text == "[" and gives_verdict(tokens, group.end() + 1)
+    or before.text == "[" and gives_verdict(tokens, list.end() + 1)
 }
 
 // Returns whether a small "a" stands where an option's letter would, after a word for an option or
@@ -249,16 +249,16 @@ fn is_beside_option(tokens: [Token], head: Letter, option_count: Int) -> Bool {
 
 // Returns whether letters after a word for an option can only be labels. They needn't be in "the
 // best choice is B cells", "in this option c = 3" and "in this option a charged rod is used".
-fn is_citation(tokens: [Token], group: Group) -> Bool {
-  (head, end) = (group.letters[0], group.end())
+fn is_surely_label(tokens: [Token], list: LetterList) -> Bool {
+  (head, end) = (list.letters[0], list.end())
   next = tokens.get(end) else return true
   if head.is_bracketed() { return true }
   if precedes_operator(tokens, end) { return false }
   if not next.is_spaced { return true }
 
   before = tokens[head.first - 1]
-  if group.letters.size == 1 and may_be_article(tokens, head.token) {
-    return before.is_one_of(option_noun)
+  if list.letters.size == 1 and may_be_article(tokens, head.token) {
+    return before.is_one_of(singular_option_nouns)
       and not tokens[head.first].starts_line
       and opens_clause_here(tokens, head.first - 1)
   }
@@ -269,19 +269,19 @@ fn is_citation(tokens: [Token], group: Group) -> Bool {
 
 // Returns whether the first letter is set off as in "the ampere, (A).", and isn't in a list or a
 // conclusion. No list starts in "the ampere, (A), and B fails".
-fn may_be_symbol(tokens: [Token], group: Group) -> Bool {
-  head = group.letters[0]
+fn may_be_symbol(tokens: [Token], list: LetterList) -> Bool {
+  head = list.letters[0]
   head.is_bracketed()
     and tokens.get(head.first - 1)?.text == ","
     and tokens.get(head.end)?.text is some("." | ",")
-    and not group.letters[1..].any(letter => letter.is_bracketed())
+    and not list.letters[1..].any(letter => letter.is_bracketed())
     and not (tokens.get(head.first - 2) is some(word) and word.is_one_of(conclusions))
 }
 
 // Returns none for letters that are just words or units.
-fn read_group(tokens: [Token], group: Group, option_count: Int) -> Reading? {
-  head = group.letters[0]
-  (first, end) = (head.first, group.end())
+fn read_list(tokens: [Token], list: LetterList, option_count: Int) -> Reading? {
+  head = list.letters[0]
+  (first, end) = (head.first, list.end())
   cue = introducer(tokens, first)?.lower else ""
   is_cued = follows_option_noun(tokens, first)
   is_answer = cue is "answer" | "ans"
@@ -297,9 +297,9 @@ fn read_group(tokens: [Token], group: Group, option_count: Int) -> Reading? {
     return if may_be_option { :unsure } else { none }
   }
 
-  is_in_term = group.may_start_term(tokens)
+  is_in_term = list.may_start_term(tokens)
   if is_cued {
-    return if is_citation(tokens, group) and not is_in_term { :cited } else { :unsure }
+    return if is_surely_label(tokens, list) and not is_in_term { :cited } else { :unsure }
   }
 
   if head.is_bracketed() and cue is "choose" | "mark" | "pick" | "select" { return :cited }
@@ -307,9 +307,9 @@ fn read_group(tokens: [Token], group: Group, option_count: Int) -> Reading? {
   has_verdict = gives_verdict(tokens, end)
   if not has_verdict and not tokens[first].starts_line {
     before = tokens[first - 1]
-    is_lone = group.letters.size == 1
-    is_number = unicode.category(before.text.char_list()[0]).label.starts_with("N")
-    if is_lone and tokens[first].text is "A" | "C" | "F" and (is_number or before.text == "°") {
+    is_lone = list.letters.size == 1
+    is_numeric = unicode.category(before.text.char_list()[0]).label.starts_with("N")
+    if is_lone and tokens[first].text is "A" | "C" | "F" and (is_numeric or before.text == "°") {
       return none
     }
 
@@ -318,13 +318,13 @@ fn read_group(tokens: [Token], group: Group, option_count: Int) -> Reading? {
       not tokens[first].is_spaced and place_of(before.text) is not none  // It's like "P(A)".
     } else {
       (before.is_one_of(naming_words) or before.is_one_of(nouns)) and not is_idiom
-        or is_in_math(tokens, group) and not is_judged_in_math(tokens, group) and not is_answer
+        or is_in_math(tokens, list) and not is_judged_in_math(tokens, list) and not is_answer
     }
 
     if is_named { return :name }
   }
 
-  if is_in_term or is_in_formula(tokens, first, end) or may_be_symbol(tokens, group) {
+  if is_in_term or is_in_formula(tokens, first, end) or may_be_symbol(tokens, list) {
     return :unsure
   }
 
@@ -357,43 +357,47 @@ fn form_of(tokens: [Token], letter: Letter) -> Form {
   if is_label { :small_label } else { :small }
 }
 
-fn context_of(tokens: [Token], group: Group, reading: Reading, option_count: Int) -> Context {
-  head = group.letters[0]
+fn context_of(tokens: [Token], list: LetterList, reading: Reading, option_count: Int) -> Context {
+  head = list.letters[0]
   if is_article(tokens, head.token) and is_beside_option(tokens, head, option_count) {
     return :beside_option
   }
 
-  if may_be_symbol(tokens, group) { return :symbol }
-  if is_in_formula(tokens, head.first, group.end()) and not is_framed(tokens, group) {
+  if may_be_symbol(tokens, list) { return :symbol }
+  if is_in_formula(tokens, head.first, list.end()) and not is_framed(tokens, list) {
     return :formula
   }
 
-  if group.may_start_term(tokens) { return :term }
+  if list.may_start_term(tokens) { return :term }
   next = tokens.get(head.end) else return :prose
-  if group.letters.size > 1 { return :prose }
+  if list.letters.size > 1 { return :prose }
 
   first = tokens[head.first]
   if head.is_bracketed() and first.starts_line and not is_verb_like(next) { return :list_item }
-  could_be_article = first.text == "a" or first.text == "A" and starts_sentence(tokens, head.first)
+  could_be_article =
+    first.text == "a" or first.text == "A" and may_start_sentence(tokens, head.first)
   if could_be_article and next.is_word and reading is :unsure { :like_article } else { :prose }
 }
 
 // In "option C, B being the field", the word "option" only vouches for the first letter.
-fn read_member(tokens: [Token], group: Group, at: Size, reading: Reading) -> Reading {
+fn read_member(tokens: [Token], list: LetterList, at: Size, reading: Reading) -> Reading {
   if reading is :name {
     // A list of two has no comma, so a new clause starts in "vitamin C, and B fails".
-    starts_clause = at == 1 and group.letters.size == 2 and tokens[group.letters[0].end].text == ","
+    starts_clause = at == 1 and list.letters.size == 2 and tokens[list.letters[0].end].text == ","
     return if starts_clause { :unsure } else { :name }
   }
 
-  if group.is_range { return :unsure }
+  if list.is_range { return :unsure }
   if at == 0 { return reading }
 
-  head = group.letters[0]
-  last = group.letters[group.letters.size - 1]
-  if group.letters[at].is_bracketed() != head.is_bracketed() { return :unsure }
+  head = list.letters[0]
+  last = list.letters[list.letters.size - 1]
+  if list.letters[at].is_bracketed() != head.is_bracketed() { return :unsure }
   if reading is not :cited { return reading }
-  if introducer(tokens, head.first) is some(cue) and cue.is_one_of(option_nouns) { return :cited }
+  if introducer(tokens, head.first) is some(cue) and cue.is_one_of(plural_option_nouns) {
+    return :cited
+  }
+
   if tokens[last.first - 1].text == "," { :unsure } else { :likely }
 }
 
@@ -408,18 +412,18 @@ pub fn sightings(text: Excerpt, option_count: Int) -> List<Sighting> {
       continue
     }
 
-    group = group_from(tokens, head, option_count)
-    at = group.end()
-    var reading = read_group(tokens, group, option_count) else continue
-    if reading is :likely and group.letters.any(letter => letter.place >= option_count) {
+    list = list_from(tokens, head, option_count)
+    at = list.end()
+    var reading = read_list(tokens, list, option_count) else continue
+    if reading is :likely and list.letters.any(letter => letter.place >= option_count) {
       reading = :unsure
     }
 
     is_cued =
       reading is :cited or follows_cue(tokens, head.first) and not is_article(tokens, head.token)
-    for index, letter in group.letters {
-      from = if group.is_range and index > 0 {
-        group.letters[index - 1].place + 1
+    for index, letter in list.letters {
+      from = if list.is_range and index > 0 {
+        list.letters[index - 1].place + 1
       } else {
         letter.place
       }
@@ -427,13 +431,13 @@ pub fn sightings(text: Excerpt, option_count: Int) -> List<Sighting> {
       for place in min(from, letter.place)..min(letter.place + 1, option_count) {
         found.push(Sighting {
           mention: Mention { at: tokens[letter.token].at, place },
-          reading: read_member(tokens, group, index, reading),
+          reading: read_member(tokens, list, index, reading),
           form: form_of(tokens, letter),
-          context: context_of(tokens, group, reading, option_count),
+          context: context_of(tokens, list, reading, option_count),
           is_cued,
-          is_in_title: not is_cued and reading is not :likely and is_in_title(tokens, group),
+          is_in_title: not is_cued and reading is not :likely and is_in_title(tokens, list),
           follows_noun: follows_noun(tokens, head.first) and not is_article(tokens, head.token),
-          may_be_article: group.letters.size == 1 and may_be_article(tokens, head.token),
+          may_be_article: list.letters.size == 1 and may_be_article(tokens, head.token),
         })
       }
     }
