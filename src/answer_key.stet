@@ -1,11 +1,12 @@
 // Reads the answer key, with the solutions that are written in it.
-import ./answers { ExplainedEntry, KeyEntry }
 import ./answer_sections { Stretch }
+import ./answers { ExplainedEntry, KeyEntry }
 import ./citations
 import ./excerpt { Excerpt, Problem }
 import ./letters { Place }
 import ./outline { Entry }
 import ./parts
+import ./sections { title_words }
 import ./sightings
 
 pub data Key {
@@ -23,7 +24,7 @@ pub data Key {
 // Recognizes "Section B: Physics" and "CHEMISTRY (SET A)", but not "Set C has no members".
 fn is_title(line: Excerpt) -> Bool {
   tokens = line.tokens()
-  at = tokens.find_where(token => token.is_one_of("section part set batch code")) else return false
+  at = tokens.find_where(token => token.is_one_of(title_words)) else return false
   opening = tokens.first_items(at + 3).filter(token => token.text != "answers")
   tokens[tokens.size - 1].text != "."
     and not opening.any(token => token.text[0] is 'a'..='z' | '=')

@@ -9,6 +9,9 @@ pub type Answer = letter(Mention) | other
 
 pub data KeyEntry { number: Int, at: Size, answer: Answer }
 
+// A key may have one of these in place of an answer.
+pub const void_answers = "bonus dropped cancelled"
+
 pub fn mention_of(token: Token) -> Mention? {
   Mention { at: token.at, place: try place_of(token.text) }
 }

@@ -1,5 +1,6 @@
 // Reads the text that comes before questions, such as directions and passages. It's never
 // rewritten, so the questions under it have to keep what it says true.
+import ./english { option_nouns }
 import ./excerpt { Excerpt, Token }
 import ./letters { Place, alphabet_size, place_of }
 import ./parts
@@ -17,10 +18,8 @@ pub type Briefing {
   pub readonly codes_at: Size?,
 }
 
-const words_for_options = """
-  option options choice choices alternative alternatives answer answers response responses circle
-  circles bubble bubbles code codes
-  """
+const words_for_options =
+  "{option_nouns} answer answers response responses circle circles bubble bubbles code codes"
 
 // These are how far back the words that introduce a list are looked for.
 const words_before_letters = 8

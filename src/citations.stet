@@ -1,6 +1,6 @@
 // Recognizes a letter that seems to open a sentence, but may cite a clause or a figure, as in
 // "Article 19 (1) (a)" and "Fig. (a)", or stand for the copyright sign.
-import ./english { is_verb_like }
+import ./english { conclusions, is_verb_like }
 import ./excerpt { Token }
 import ./letters { place_of }
 
@@ -15,7 +15,7 @@ const cited_things = """
   """
 
 // The "e" is that of "i.e.".
-const answer_leads = "ans answer is so hence thus therefore e viz sol solution explanation"
+const answer_leads = "ans answer is {conclusions} e viz sol solution explanation"
 
 // A copyright line's words are looked for this many tokens to each side.
 const copyright_reach = 40

@@ -4,6 +4,7 @@ import ./answers
 import ./excerpt { Excerpt, Problem, Token }
 import ./letters { Place, place_of }
 import ./question { Question }
+import ./sections { title_words }
 
 const digits = ascii_set("0123456789")
 
@@ -69,10 +70,10 @@ data Listing {
   is_whole: Bool,  // No other words follow, unless a dash sets them off.
 }
 
+const listing_marks = ": . , ; | / ( ) [ ] - – — → q to {answers.void_answers}"
+
 fn may_be_listed(token: Token) -> Bool {
-  has_letters(token)
-    or may_number_question(token)
-    or token.is_one_of(": . , ; | / ( ) [ ] - – — → q to bonus dropped cancelled")
+  has_letters(token) or may_number_question(token) or token.is_one_of(listing_marks)
 }
 
 fn Listing.new(tokens: [Token]) -> Listing {
@@ -144,9 +145,7 @@ fn is_key_title(words: [Token]) -> Bool {
 // Returns whether the line ends in a key with no numbers. `above` has the last line's words.
 fn Known.has_bare_letters(self, words: [Token], above: [Token], is_title: Bool) -> Bool {
   var start = (words.find_last_where(word => not has_letters(word)) else -1) + 1
-  if start < words.size
-      and words.get(start - 1) is some(word)
-      and word.is_one_of("section part set batch code") {
+  if start < words.size and words.get(start - 1) is some(word) and word.is_one_of(title_words) {
     start += 1  // That's its name.
   }
 

@@ -2,11 +2,16 @@
 import ./excerpt { Token }
 import ./letters { place_of }
 
+// These lists are shared by the modules that judge letters and positions.
+pub const conclusions = "so hence thus therefore"
+pub const pair_words = "both either neither"
+pub const option_nouns = "option options choice choices alternative alternatives"
+
 const never_after_an_article = """
   and or nor but to too is was has are were does did can cannot could may might must shall should
   will would won isn doesn wasn also alone only just not never always still then here there itself
   the a an this that these it its if as at by for from in into of on with without than through
-  because since so hence thus therefore while whereas which when where being both instead however
+  because since {conclusions} while whereas which when where being both instead however
   correct right wrong incorrect true false best got gave took made forgot left lost had said went
   plus minus versus vs need rather option didn couldn wouldn shouldn hasn put kept drew threw chose
   wrote found thought knew held

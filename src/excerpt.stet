@@ -143,11 +143,13 @@ pub fn Excerpt.tokens(self) -> List<Token> {
 
 pub fn Excerpt.words(self) -> List<Token> { @tokens().filter(token => token.is_word) }
 
+pub const emphasis_tags = "b i u em strong"
+
 // Returns the tokens without HTML's tags for emphasis, such as "<i>" and "</i>".
 pub fn Excerpt.plain_tokens(self) -> List<Token> {
   var plain = List<Token>()
   for token in take @tokens() {
-    if token.text == ">" and plain.last() is some(name) and name.is_one_of("b i u em strong") {
+    if token.text == ">" and plain.last() is some(name) and name.is_one_of(emphasis_tags) {
       size = if plain.get(plain.size - 2)?.text == "/" { 3 } else { 2 }
       if plain.get(plain.size - size)?.text == "<" {
         plain.truncate(plain.size - size)

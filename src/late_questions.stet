@@ -106,6 +106,8 @@ fn Earlier.check_under_entry(self, lines: [Excerpt], number: Int?, key_goes_on: 
   if found.min_by(text => text.start) is some(first) { fail refusal(first) }
 }
 
+const entry_words = "question option ans answer and or {answers.void_answers}"
+
 // Returns the last number on a line that gives answers. "1. Which is a metal?" and "= 3 m/s" also
 // read as entries, so each answer has to be plainly one.
 fn answered_number(line: Excerpt) -> Int? {
@@ -116,7 +118,7 @@ fn answered_number(line: Excerpt) -> Int? {
   is_plain = line.words().all(word => {
     word.text.size == 1
       or word.lower.trim_prefix("q").to_float() is not none
-      or word.is_one_of("question option ans answer and or bonus dropped cancelled")
+      or word.is_one_of(entry_words)
   })
 
   if is_plain { last.number } else { none }

@@ -1,5 +1,5 @@
 // Finds wording that depends on where options stand, without naming their letters.
-import ./english { ends_clause, gives_verdict, is_verb_like }
+import ./english { conclusions, ends_clause, gives_verdict, is_verb_like, option_nouns, pair_words }
 import ./excerpt { Excerpt, Token }
 import ./letters { place_of }
 
@@ -39,9 +39,7 @@ const give_ups: List<Text> = [
   "something else",
 ]
 
-const summary_nouns = """
-  option options choice choices alternative alternatives answer answers statement statements
-  """
+const summary_nouns = "{option_nouns} answer answers statement statements"
 
 // Returns whether an option is like "None of the options provided" or "No answer is correct". The
 // noun has to be among its first five words, and "so-called" counts as one.
@@ -156,9 +154,10 @@ fn has_pair(words: [Token], firsts: Str, seconds: Str) -> Bool {
   false
 }
 
-const option_nouns = "option options choice choices alternative alternatives"
 const position_words = "first second third fourth fifth last 1st 2nd 3rd 4th 5th"
 const numerals = "1 2 3 4 5 i ii iii iv v"
+const before_an_answer = "{conclusions} ans answer"
+const words_for_two = "{pair_words} two"
 
 // Returns whether the words have a phrase like "the options before C" or "options B onwards".
 fn bounds_options_by_letter(words: [Token]) -> Bool {
@@ -249,9 +248,7 @@ fn is_option_number(tokens: [Token], at: Size) -> Bool {
   if tokens[at - 1].text != "(" or tokens.get(at + 1)?.text != ")" { return false }
   lead = tokens[..at - 1].last_where(token => not token.is_one_of(". , : - is"))
   gives_verdict(tokens, at + 2)
-    or lead is some(word)
-      and word.is_one_of("so hence thus therefore ans answer")
-      and ends_clause(tokens, at + 2)
+    or lead is some(word) and word.is_one_of(before_an_answer) and ends_clause(tokens, at + 2)
 }
 
 // A solution may also leave out the noun, as in "the first one" or "the last is wrong". Vaguer
@@ -299,7 +296,7 @@ fn picks_by_ordinal(words: [Token]) -> Bool {
 // Returns whether the words are like "Both the gases above".
 fn means_two_above(words: [Token]) -> Bool {
   quantifies_list(words)
-    and words.any(word => word.is_one_of("both neither either two"))
+    and words.any(word => word.is_one_of(words_for_two))
     and words.any(word => word.is_one_of("above preceding"))
 }
 
@@ -325,7 +322,7 @@ pub fn points_at_neighbors(option: Excerpt, place: Int) -> Bool {
   if place != 2 and means_two_above(words) { return true }
   if is_stock_phrase(words) {
     // It's only safe if it covers every option above it.
-    is_about_two = words.any(word => word.is_one_of("both neither either two"))
+    is_about_two = words.any(word => word.is_one_of(words_for_two))
     return is_about_two and place != 2 and words.any(word => word.is_one_of("above preceding"))
   }
 
@@ -339,7 +336,7 @@ pub fn numbers_options(option: Excerpt, stem: Excerpt) -> Bool {
   words = option.words()
   named = words.filter(word => word.is_one_of(numerals))
   words.first() is some(first)
-    and first.is_one_of("both neither either")
+    and first.is_one_of(pair_words)
     and named.size >= 2
     and not named.all(numeral => stem.words().any(word => word.lower == numeral.lower))
 }

@@ -17,6 +17,9 @@ pub fn Heading.letter(self) -> Mention? {
   Mention { at: @name_end - 1, place: try place_of(@section.name) }
 }
 
+// A title among the answers may name more than a section, as "Set B" does.
+pub const title_words = "section part set batch code"
+
 const markdown_marks = "# > = + | ~ ` \\"
 const dashes = "- – —"
 

@@ -2,10 +2,10 @@
 import unicode
 import ./citations { may_be_citation }
 import ./english {
-  ends_clause, gives_verdict, is_article, is_verb_like, may_be_article, may_start_term,
-  may_start_sentence,
+  conclusions, ends_clause, gives_verdict, is_article, is_verb_like, may_be_article,
+  may_start_sentence, may_start_term, pair_words,
 }
-import ./excerpt { Excerpt, Token }
+import ./excerpt { Excerpt, Token, emphasis_tags }
 import ./letters { Place, place_of }
 import ./question { Mention }
 
@@ -77,14 +77,17 @@ fn LetterList.may_start_term(self, tokens: [Token]) -> Bool {
   may_start_term(tokens, @letters[@letters.size - 1].token) or may_end_file_name(tokens[@end()..])
 }
 
+// Only a plural vouches for a whole list. "Opt" is safe here, since a letter has to follow it.
 const singular_option_nouns = "option choice alternative opt"
 const plural_option_nouns = "options choices alternatives"
-const conclusions = "so hence thus therefore"
-const connectives = "so hence thus therefore and but while whereas because since that then , ("
+const connectives = "{conclusions} and but while whereas because since that then , ("
 const before_a_bracket = """
   is are be or nor not out in for of than unlike like eliminate eliminates eliminating leaves leaving
   """
-const choosing_words = "choose pick select mark tick prefer eliminate reject only"
+const choosing_verbs = "choose pick select mark tick"
+const cues = "answer ans {choosing_verbs}"
+const choosing_words = "{choosing_verbs} prefer eliminate reject only"
+const before_a_list = "{pair_words} only"
 const list_links = ", and or nor not & / vs versus as well"
 const naming_words = "vitamin vitamins hepatitis let"
 const nouns = """
@@ -144,8 +147,7 @@ fn follows_option_noun(tokens: [Token], first: Size) -> Bool {
 
 fn follows_cue(tokens: [Token], first: Size) -> Bool {
   follows_option_noun(tokens, first)
-    or introducer(tokens, first) is some(cue)
-      and cue.is_one_of("answer ans choose pick select mark tick")
+    or introducer(tokens, first) is some(cue) and cue.is_one_of(cues)
 }
 
 // A mark may come between the two, as in "Statement-C".
@@ -169,7 +171,7 @@ fn is_in_title(tokens: [Token], list: LetterList) -> Bool {
 }
 
 fn opens_clause(tokens: [Token], first: Size) -> Bool {
-  if first > 0 and tokens[first - 1].is_one_of("both either neither only") {
+  if first > 0 and tokens[first - 1].is_one_of(before_a_list) {
     return opens_clause_here(tokens, first - 1) or tokens[first - 2].is_one_of("is")
   }
 
@@ -214,7 +216,7 @@ fn follows_prose_mark(tokens: [Token], first: Size) -> Bool {
   match tokens[first - 1].text {
     "-" => word.text.size > 2
     "\{" => word.is_one_of("boxed text textbf mathbf mathrm")
-    ">" => word.text == "=" or word.is_one_of("b i u em strong")
+    ">" => word.text == "=" or word.is_one_of(emphasis_tags)
     "(" => word.text == "\\"
     else => false
   }
@@ -345,7 +347,7 @@ fn is_concluded(before: [Token], is_opener: Bool) -> Bool {
   words = before.last_items(3).filter(token => token.text != ",")
   last = words.last() else return false
   last.is_one_of(conclusions)
-    or is_opener and last.is_one_of("both either neither")
+    or is_opener and last.is_one_of(pair_words)
     or last.lower == "out" and words.any(word => word.is_one_of("rule rules ruling"))
 }
 
