@@ -145,6 +145,10 @@ fn follows_option_noun(tokens: [Token], first: Size) -> Bool {
     and (cue.is_one_of(singular_option_nouns) or cue.is_one_of(plural_option_nouns))
 }
 
+fn follows_answer(tokens: [Token], first: Size) -> Bool {
+  introducer(tokens, first) is some(cue) and cue.lower is "answer" | "ans"
+}
+
 fn follows_cue(tokens: [Token], first: Size) -> Bool {
   follows_option_noun(tokens, first)
     or introducer(tokens, first) is some(cue) and cue.is_one_of(cues)
@@ -280,66 +284,46 @@ fn may_be_symbol(tokens: [Token], list: LetterList) -> Bool {
     and not (tokens.get(head.first - 2) is some(word) and word.is_one_of(conclusions))
 }
 
-// Returns none for letters that are just words or units.
-fn read_list(tokens: [Token], list: LetterList, option_count: Int) -> Reading? {
+// Returns whether an "a" that reads like the article stands where an option's letter could. It may
+// after a noun, since "In figure a light bends" reads just like "It gives the ball a push".
+fn article_may_be_option(tokens: [Token], head: Letter, option_count: Int) -> Bool {
+  first = head.first
+  not tokens[first].starts_line
+      and (tokens[first - 1].is_one_of(choosing_words) or tokens[first - 1].is_one_of(nouns))
+    or follows_option_noun(tokens, first)
+    or follows_answer(tokens, first)
+    or is_beside_option(tokens, head, option_count)
+}
+
+// Recognizes "mark (C)". Without brackets, it may be like "Mark A and B on the line". "Tick" is a
+// cue, which keeps an option in place, but isn't among the verbs that get a letter rewritten.
+fn is_chosen(tokens: [Token], head: Letter) -> Bool {
+  head.is_bracketed()
+    and introducer(tokens, head.first) is some(cue)
+    and cue.lower is "choose" | "mark" | "pick" | "select"
+}
+
+// Recognizes "5 A" and "20 °C".
+fn is_unit(tokens: [Token], list: LetterList) -> Bool {
+  [letter] = list.letters else return false
+  before = tokens[letter.first - 1].text
+  tokens[letter.first].text is "A" | "C" | "F"
+    and (before == "°" or unicode.category(before.char_list()[0]).label.starts_with("N"))
+}
+
+// Recognizes "vitamin C", "point C", "$C$" and "P(A)".
+fn is_given_as_name(tokens: [Token], list: LetterList) -> Bool {
   head = list.letters[0]
-  (first, end) = (head.first, list.end())
-  cue = introducer(tokens, first)?.lower else ""
-  is_cued = follows_option_noun(tokens, first)
-  is_answer = cue is "answer" | "ans"
-  if is_article(tokens, head.token) {
-    // "In figure a light bends" reads just like "It gives the ball a push".
-    is_after_noun = not tokens[first].starts_line and tokens[first - 1].is_one_of(nouns)
-    is_chosen = not tokens[first].starts_line and tokens[first - 1].is_one_of(choosing_words)
-    may_be_option = is_chosen
-      or is_cued
-      or is_answer
-      or is_after_noun
-      or is_beside_option(tokens, head, option_count)
-    return if may_be_option { :unsure } else { none }
+  (first, before) = (head.first, tokens[head.first - 1])
+  if head.is_bracketed() {
+    return not tokens[first].is_spaced and place_of(before.text) is not none
   }
 
-  is_in_term = list.may_start_term(tokens)
-  if is_cued {
-    return if is_surely_label(tokens, list) and not is_in_term { :cited } else { :unsure }
-  }
-
-  if head.is_bracketed() and cue is "choose" | "mark" | "pick" | "select" { return :cited }
-
-  has_verdict = gives_verdict(tokens, end)
-  if not has_verdict and not tokens[first].starts_line {
-    before = tokens[first - 1]
-    is_lone = list.letters.size == 1
-    is_numeric = unicode.category(before.text.char_list()[0]).label.starts_with("N")
-    if is_lone and tokens[first].text is "A" | "C" | "F" and (is_numeric or before.text == "°") {
-      return none
-    }
-
-    is_idiom = first >= 2 and tokens[first - 2].is_one_of("this that")  // "At this point B fails."
-    is_named = if head.is_bracketed() {
-      not tokens[first].is_spaced and place_of(before.text) is not none  // It's like "P(A)".
-    } else {
-      (before.is_one_of(naming_words) or before.is_one_of(nouns)) and not is_idiom
-        or is_in_math(tokens, list) and not is_judged_in_math(tokens, list) and not is_answer
-    }
-
-    if is_named { return :name }
-  }
-
-  if is_in_term or is_in_formula(tokens, first, end) or may_be_symbol(tokens, list) {
-    return :unsure
-  }
-
-  is_opener = opens_clause(tokens, first)
-  is_likely = if head.is_bracketed() {
-    is_opener or is_answer or tokens[first - 1].is_one_of(before_a_bracket)
-  } else if has_verdict {
-    is_opener
-  } else {
-    ends_clause(tokens, end) and (is_answer or is_concluded(tokens[..first], is_opener))
-  }
-
-  if is_likely and not may_be_citation(tokens, first) { :likely } else { :unsure }
+  is_idiom = first >= 2 and tokens[first - 2].is_one_of("this that")  // "At this point B fails."
+  (before.is_one_of(naming_words) or before.is_one_of(nouns)) and not is_idiom
+    or is_in_math(tokens, list)
+      and not is_judged_in_math(tokens, list)
+      and not follows_answer(tokens, first)
 }
 
 // Returns whether these words lead up to an option, as "Hence," and "This rules out" do.
@@ -349,6 +333,55 @@ fn is_concluded(before: [Token], is_opener: Bool) -> Bool {
   last.is_one_of(conclusions)
     or is_opener and last.is_one_of(pair_words)
     or last.lower == "out" and words.any(word => word.is_one_of("rule rules ruling"))
+}
+
+// Recognizes "The sign in (C) is off", "C is wrong" and "Hence C.". Brackets say the most, so they
+// need the least from the words around them.
+fn is_used_like_option(tokens: [Token], list: LetterList, has_verdict: Bool) -> Bool {
+  first = list.letters[0].first
+  is_opener = opens_clause(tokens, first)
+  if list.letters[0].is_bracketed() {
+    is_opener or follows_answer(tokens, first) or tokens[first - 1].is_one_of(before_a_bracket)
+  } else if has_verdict {
+    is_opener
+  } else {
+    ends_clause(tokens, list.end())
+      and (follows_answer(tokens, first) or is_concluded(tokens[..first], is_opener))
+  }
+}
+
+// Returns none for letters that are just words or units. The first rule that applies decides.
+fn read_list(tokens: [Token], list: LetterList, option_count: Int) -> Reading? {
+  head = list.letters[0]
+
+  // The article comes first, so that no cue gets it rewritten in "The only choice is a pulley".
+  if is_article(tokens, head.token) {
+    return if article_may_be_option(tokens, head, option_count) { :unsure } else { none }
+  }
+
+  // A cue comes before the signs of a name, since "option $C$" is no variable.
+  if follows_option_noun(tokens, head.first) {
+    is_sure = is_surely_label(tokens, list) and not list.may_start_term(tokens)
+    return if is_sure { :cited } else { :unsure }
+  }
+
+  if is_chosen(tokens, head) { return :cited }
+
+  // The word before the letters may show that they're no option. That doesn't hold across a line
+  // break, or against a verdict, as in "At step 2 C is wrong".
+  has_verdict = gives_verdict(tokens, list.end())
+  if not has_verdict and not tokens[head.first].starts_line {
+    if is_unit(tokens, list) { return none }
+    if is_given_as_name(tokens, list) { return :name }
+  }
+
+  // What's left is rewritten only if it's used like an option, and has no other likely meaning.
+  is_likely = not list.may_start_term(tokens)
+    and not is_in_formula(tokens, head.first, list.end())
+    and not may_be_symbol(tokens, list)
+    and is_used_like_option(tokens, list, has_verdict)
+    and not may_be_citation(tokens, head.first)
+  if is_likely { :likely } else { :unsure }
 }
 
 fn form_of(tokens: [Token], letter: Letter) -> Form {
