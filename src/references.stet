@@ -68,7 +68,7 @@ fn mention_only_plain_options(in_options: [List<Sighting>]) -> Bool {
 }
 
 // Returns whether an option names its own letter, as "(A) Option A" does, or names options that
-// lead back to it. Such letters are more likely to be a picture's labels.
+// lead back to it.
 fn leads_to_itself(in_options: [List<Mention>], own: Int) -> Bool {
   var reached = in_options[own].map(mention => mention.place), done = 0
   while reached.get(done) is some(place) {
@@ -84,13 +84,33 @@ fn is_evidence_of_name(one: Sighting) -> Bool {
   one.reading is not :cited and one.context is not :like_article | :beside_option
 }
 
-// What's known of a question as a whole. `name_forms` has the ways in which it writes letters that
-// stand for points, statements and the like.
+// What's known of a question as a whole.
 data Usage {
   is_lower: Bool,
   in_stem: List<Sighting>,
   in_passages: List<Sighting>,
   name_forms: List<Form>,
+}
+
+// Returns the ways in which the question writes letters for points, statements and the like.
+fn name_forms(
+  layout: Layout,
+  in_stem: [Sighting],
+  in_options: [List<Sighting>],
+  in_solutions: [Sighting],
+) -> List<Form> {
+  // If the options can't be mentioning each other, their letters are names, in whatever form.
+  if not mention_only_plain_options(in_options) { return [:capital, :small, :small_label] }
+
+  names = in_stem.filter(is_evidence_of_name)
+    + in_options.flatten().filter(one => one.reading is not :likely and is_evidence_of_name(one))
+    + in_solutions.filter(one => one.reading is :name)
+  var forms = names.map(one => one.form)
+  if layout.options.any(option => lists_other_letters(option, layout.options.size)) {
+    forms.push(:capital)
+  }
+
+  forms
 }
 
 fn Usage.is_label_case(self, one: Sighting) -> Bool { @is_lower == (one.form != :capital) }
@@ -154,6 +174,54 @@ fn quotes_option(mention: Mention, option: Excerpt) -> Bool {
     and rest.first_bytes(word.text.size).lower_ascii() == word.lower
 }
 
+fn References.add_options(edit self, in_options: [List<Sighting>], usage: Usage) {
+  for place, in_option in in_options {
+    for one in in_option {
+      // Beside small labels, "A and B only" is about the stem's statements.
+      if one.reading is :likely and usage.is_plainly_name(one) { continue }
+      usage.record(one, true, edit @in_options[place], edit @unclear)
+    }
+  }
+}
+
+// Options that name themselves, or each other in a circle, may only be a picture's labels. To
+// rewrite them would undo the move, and leave the key wrong, so their letters are unclear instead.
+fn References.hold_circles(edit self) {
+  in_circles = List
+    .filled_by(@in_options.size, place => place)
+    .filter(place => leads_to_itself(@in_options, place))
+  for place in in_circles {
+    for mention in replace(edit @in_options[place], []) { @unclear.push(mention.place) }
+  }
+}
+
+fn References.add_solutions(edit self, in_solutions: [Sighting], usage: Usage, answer: Place) {
+  is_review = covers_wrong_options(in_solutions, @in_options.size, answer)
+  for one in in_solutions {
+    is_trusted = usage.is_label_case(one) and (is_review or one.context is not :list_item)
+    usage.record(one, is_trusted, edit @in_solutions, edit @unclear)
+  }
+}
+
+// A letter that gives the answer is always rewritten with a move. But in "1. C. tetani causes it",
+// it may start a term instead, so the answer has to stay, unless the option's own text follows.
+fn References.hold_terms(edit self, in_answers: [Sighting], options: [Excerpt]) {
+  for one in in_answers {
+    if one.context is :term and not quotes_option(one.mention, options[one.mention.place]) {
+      @unclear.push(one.mention.place)
+    }
+  }
+}
+
+// Stems and asides are never rewritten, so the options that they may name have to stay. In a stem,
+// a letter is a name unless a word such as "option" introduces it.
+fn References.hold_unwritten(edit self, in_stem: [Sighting], asides: [Excerpt]) {
+  in_asides = asides.flat_map(text => parts.sightings_in(text, @in_options.size))
+  for one in in_stem.filter(each => each.is_cued) + in_asides {
+    if not one.is_name(in_stem) { @unclear.push(one.mention.place) }
+  }
+}
+
 // The letters that give the answer are rewritten separately, so they're left out. `in_passages`
 // has the letters that text above the question gives to other things.
 pub fn find_references(
@@ -170,51 +238,19 @@ pub fn find_references(
     .filter(part => part.role is :solution)
     .flat_map(part => part.sightings(count, section_labels))
   in_solutions = with_answers.filter(one => not answer_letters.has(one.mention))
-
-  names = in_stem.filter(is_evidence_of_name)
-    + in_options.flatten().filter(one => one.reading is not :likely and is_evidence_of_name(one))
-    + in_solutions.filter(one => one.reading is :name)
-  var name_forms = names.map(one => one.form)
-  if not mention_only_plain_options(in_options) { name_forms = [:capital, :small, :small_label] }
-  if layout.options.any(option => lists_other_letters(option, count)) { name_forms.push(:capital) }
-  usage = Usage { is_lower: layout.style.is_lower, in_stem, in_passages, name_forms }
+  asides = own_parts.filter(part => part.role.above is :doubtful).map(part => part.text)
+  usage = Usage {
+    is_lower: layout.style.is_lower,
+    in_stem,
+    in_passages,
+    name_forms: name_forms(layout, in_stem, in_options, in_solutions),
+  }
 
   var found = References { in_options: List.filled(count, []), in_solutions: [], unclear: [] }
-  for place, in_option in in_options {
-    for one in in_option {
-      if one.reading is :likely and usage.is_plainly_name(one) { continue }
-      usage.record(one, true, edit found.in_options[place], edit found.unclear)
-    }
-  }
-
-  in_circles =
-    List.filled_by(count, place => place).filter(place => leads_to_itself(found.in_options, place))
-  for place in in_circles {
-    for mention in replace(edit found.in_options[place], []) { found.unclear.push(mention.place) }
-  }
-
-  is_review = covers_wrong_options(in_solutions, count, answer_letters[0].place)
-  for one in in_solutions {
-    is_trusted = usage.is_label_case(one) and (is_review or one.context is not :list_item)
-    usage.record(one, is_trusted, edit found.in_solutions, edit found.unclear)
-  }
-
-  for one in with_answers {
-    if one.context is :term
-        and answer_letters.has(one.mention)
-        and not quotes_option(one.mention, layout.options[one.mention.place]) {
-      found.unclear.push(one.mention.place)
-    }
-  }
-
-  // Stems and asides are never rewritten.
-  asides = [layout.after].list()
-    + own_parts.filter(part => part.role.above is :doubtful).map(part => part.text)
-  kept =
-    in_stem.filter(one => one.is_cued) + asides.flat_map(text => parts.sightings_in(text, count))
-  for one in kept {
-    if not one.is_name(in_stem) { found.unclear.push(one.mention.place) }
-  }
-
+  found.add_options(in_options, usage)
+  found.hold_circles()
+  found.add_solutions(in_solutions, usage, answer_letters[0].place)
+  found.hold_terms(with_answers.filter(one => answer_letters.has(one.mention)), layout.options)
+  found.hold_unwritten(in_stem, [layout.after].list() + asides)
   found
 }
