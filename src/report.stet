@@ -32,13 +32,18 @@ fn explanation(pin: Pin, starts: [Size]) -> Text {
   }
 }
 
-// Returns none if nothing but a catch-all that's a wrong option limits the question.
-fn obstacle(asked: Question, starts: [Size]) -> Text? {
+// Says why the right option can't move at all, if it can't.
+fn answer_obstacle(asked: Question, starts: [Size]) -> Text? {
   right = asked.options[asked.answer]
-  if asked.set_to is some(place) { return "it's set to {letter(place)}" }
   if asked.is_fixed { return "it's fixed" }
   if right.is_catch_all { return "its answer is one like \"none of the above\"" }
-  if right.pin is some(pin) { return explanation(pin, starts) }
+  explanation(try right.pin, starts)
+}
+
+// Returns none if nothing but a catch-all that's a wrong option limits the question.
+fn obstacle(asked: Question, starts: [Size]) -> Text? {
+  if asked.set_to is some(place) { return "it's set to {letter(place)}" }
+  if answer_obstacle(asked, starts) is some(reason) { return reason }
   if asked.options.filter_map(option => option.pin).first() is some(pin) {
     return explanation(pin, starts)
   }
@@ -118,12 +123,10 @@ pub fn verdict(revised: Revision, is_balanced: Bool, is_dry_run: Bool) -> Text {
 }
 
 // Says why the answer can't trade places with the option at `to`.
-fn obstacle_to(asked: Question, to: Place, paper: Str) -> Text {
+fn obstacle_to(asked: Question, to: Place, starts: [Size]) -> Text {
   other = asked.options.get(to) else return "it has no option {letter(to)}"
-  right = asked.options[asked.answer]
-  if asked.is_fixed { return "it's fixed" }
-  if right.is_catch_all { return "its answer is one like \"none of the above\"" }
-  if (right.pin else other.pin) is some(pin) { return explanation(pin, line_starts(paper)) }
+  if answer_obstacle(asked, starts) is some(reason) { return reason }
+  if other.pin is some(pin) { return explanation(pin, starts) }
   "an option like \"none of the above\" is in the way"
 }
 
@@ -142,7 +145,7 @@ pub fn describe_wrongly_set(wrong: WronglySet, paper: Str, by_section: Bool) -> 
     :uncounted(omission) => "it isn't counted, since {omission.explanation}"
     :two_letters => "a question can only have one letter"
     :unsettable(failure) => match failure.clash {
-      :held(place) => obstacle_to(failure.questions[0], place, paper)
+      :held(place) => obstacle_to(failure.questions[0], place, line_starts(paper))
       :already_within => "{group} is already within the limits, so it has to stay untouched"
       :further_from_limits => "{group} would end up further from the limits"
     }
