@@ -74,39 +74,8 @@ pub fn revise(
   by_section: Bool = false,
   choices: [Choice] = [],
 ) -> Revision {
-  claim if succeeds {
-    result.after.size == result.before.size and every at, before in result.before {
-      is_same_in_substance(before, result.after[at]) and keeps_order(before, result.after[at])
-    }
-  }
-
-  claim if succeeds {
-    every asked in result.before {
-      if is_named(asked, fixed, result.sections) { asked.is_fixed }
-    }
-  }
-
-  // Each setting is for a counted question, whose right option ends up at that letter.
-  claim if succeeds {
-    every choice in choices {
-      (any asked in result.before { choice.is_for(asked, result.sections) })
-        and every at, asked in result.before {
-          if choice.is_for(asked, result.sections) {
-            result.after[at].answer == choice.place
-              and result.after[at].options[choice.place].text == asked.options[asked.answer].text
-          }
-        }
-    }
-  }
-
-  // A key never changes for a question whose right option is still in its old place.
-  claim if succeeds {
-    every at, asked in result.before {
-      if result.after[at].answer == asked.answer { is_untouched(text, result.text, asked) }
-    }
-  }
-
-  // The other claims are about the questions that the reader found, with nothing left out.
+  // What was read. All the claims below are about these questions, which are the reader's with none
+  // left out. One that the command line names as fixed is marked so.
   claim if succeeds {
     reader.read_paper(text, by_section) returns found
       and found.sections == result.sections
@@ -120,8 +89,62 @@ pub fn revise(
       }
   }
 
-  // A paper that's within the limits isn't refused, once it has been read, unless a setting is
-  // wrong or would move an answer.
+  // The moves. Each question keeps its options and its right one, its letters mean what they did,
+  // and what has to stay in place does.
+  claim if succeeds {
+    result.after.size == result.before.size and every at, before in result.before {
+      is_same_in_substance(before, result.after[at]) and keeps_order(before, result.after[at])
+    }
+  }
+
+  // The settings. Each is for a counted question, whose right option ends up at that letter.
+  claim if succeeds {
+    every choice in choices {
+      (any asked in result.before { choice.is_for(asked, result.sections) })
+        and every at, asked in result.before {
+          if choice.is_for(asked, result.sections) {
+            result.after[at].answer == choice.place
+              and result.after[at].options[choice.place].text == asked.options[asked.answer].text
+          }
+        }
+    }
+  }
+
+  // The saved text. It shows the moves, and every other byte stays.
+  claim if succeeds {
+    if result.after == result.before {
+      result.text == text
+    } else {
+      is_rewritten(text, result.text, result.before, result.after)
+    }
+  }
+
+  // A key never changes for a question whose right option is still in its old place.
+  claim if succeeds {
+    every at, asked in result.before {
+      if result.after[at].answer == asked.answer { is_untouched(text, result.text, asked) }
+    }
+  }
+
+  // Nor does any byte of a fixed question, or of one that's as it was.
+  claim if succeeds {
+    every at, asked in result.before {
+      if asked.is_fixed or result.after[at] == asked { is_untouched(text, result.text, asked) }
+    }
+  }
+
+  // The limits on a whole paper. It ends up no further from them, and is untouched if it was
+  // within them.
+  claim if succeeds and not by_section {
+    imbalance_of(result.after, within) <= imbalance_of(result.before, within)
+  }
+
+  claim if succeeds and not by_section and imbalance_of(result.before, within).is_zero() {
+    result.text == text
+  }
+
+  // Such a paper isn't refused, once it has been read, unless a setting is wrong or would move an
+  // answer.
   claim if not by_section
       and reader.read_paper(text, by_section) returns found
       and not found.questions.is_empty()
@@ -136,35 +159,15 @@ pub fn revise(
     succeeds and result.text == text
   }
 
-  claim if succeeds {
-    if result.after == result.before {
-      result.text == text
-    } else {
-      is_rewritten(text, result.text, result.before, result.after)
-    }
-  }
-
-  claim if succeeds {
-    every at, asked in result.before {
-      if asked.is_fixed or result.after[at] == asked { is_untouched(text, result.text, asked) }
-    }
-  }
-
-  claim if succeeds and not by_section and imbalance_of(result.before, within).is_zero() {
-    result.text == text
-  }
-
-  claim if succeeds and not by_section {
-    imbalance_of(result.after, within) <= imbalance_of(result.before, within)
-  }
-
+  // The limits on sections. Each is judged from just its own questions.
   claim if succeeds and by_section {
     result.groups.size == result.sections.size
       and groups.cover(result.groups, result.before.size)
       and groups.are_sections(result.groups, result.before)
   }
 
-  // No section ends up further from the limits, and one that's within them keeps its bytes.
+  // No group, whether it's a section or the paper, ends up further from the limits. One that's
+  // within them keeps its bytes, and if all are, so does the paper.
   claim if succeeds {
     every group in result.groups {
       groups.is_no_worse(group.of(result.before), group.of(result.after), within)
