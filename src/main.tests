@@ -2,14 +2,9 @@
 import server/scenarios {
   CommandResult, check_all_or_nothing, check_concurrent, read_file, run_command, write_file,
 }
-
-fn paper_with(answers: Str, options: Str = "(A) w\n(B) x\n(C) y\n(D) z") -> Text {
-  var text = ""
-  for at, answer in answers.char_list() {
-    text.add("{at + 1}. Why?\n{options}\nAnswer: {answer}\n")
-  }
-
-  text
+import ./papers {
+  conducts, fixed_at_a, fixed_at_b, fixed_at_c, floats, iron_at_b, iron_at_c, is_a_gas,
+  moved_from_c_to_b, paper_of, paper_with, paper_with_key, unanswered,
 }
 
 fn with_paper(text: Str, scene: fn()) {
@@ -123,24 +118,6 @@ test "two runs at once act as if one ran after the other" with scenarios {
   })
 }
 
-// Numbers the questions. Each is given as its stem, options, answer and any solution, with a bar
-// between each two.
-fn paper_of(questions: [Str]) -> Text {
-  var text = ""
-  for at, asked in questions {
-    parts = asked.split('|').list()
-    text.add("{at + 1}. {parts[0]}\n")
-    for place, name in ["A", "B", "C", "D"] { text.add("({name}) {parts[place + 1]}\n") }
-    text.add("Answer: {parts[5]}\n")
-    if parts.get(6) is some(solution) { text.add("Solution: {solution}\n") }
-    text.add("\n")
-  }
-
-  text
-}
-
-const fixed_at_a = "[fixed] Pick a colour.|red|green|blue|pink|A"
-const fixed_at_c = "[fixed] Pick a colour.|red|green|blue|pink|C"
 const unclear_c = "it's unclear whether the letter C means an option"
 
 fn expect_held_back(
@@ -158,14 +135,6 @@ fn expect_held_back(
     expect read_file("paper") == front_page + paper_of(questions)
   })
 }
-
-const moved_from_c_to_b = """
-  Before: A 1, B 0, C 2, D 0; longest run 2
-  After:  A 1, B 1, C 1, D 0; longest run 1
-  Question 2: C -> B
-  Reordered 1 question. The paper is now within the limits.
-
-  """
 
 fn expect_move_from_c_to_b(before: Str, after: Str, front_page: Str = "") {
   with_paper(front_page + paper_of([fixed_at_c, before, fixed_at_a]), () => {
@@ -291,8 +260,6 @@ test "a move that wouldn't read back is refused, and nothing is saved" with scen
   })
 }
 
-const fixed_at_b = "[fixed] Pick a colour.|red|green|blue|pink|B"
-
 test "a unit in brackets holds its option back" with scenarios {
   asked = "What is the unit of current?|volt|ohm|ampere|None of the above|C"
     + "|Its unit is the ampere, (A)."
@@ -312,9 +279,6 @@ test "the digits in a chemical name hold nothing back" with scenarios {
   )
 }
 
-const iron_at_c = "Which conducts?|Wood|Glass|Iron|None of the above|C"
-const iron_at_b = "Which conducts?|Wood|Iron|Glass|None of the above|B"
-
 test "an example of how to fill in the sheet holds nothing back" with scenarios {
   front_page = "Use a black pen. For example, if your answer is (C), darken circle C.\n\n"
   expect_move_from_c_to_b(iron_at_c, iron_at_b, front_page)
@@ -328,16 +292,6 @@ test "the report says where directions hold an option" with scenarios {
     ["it's fixed", "directions or a passage may speak of option C (line 4)", "it's fixed"],
     "Practice paper\n\nUse a black pen.\nMark (C) if you are unsure.\n\n",
   )
-}
-
-fn unanswered(questions: [Str]) -> Text {
-  lines = paper_of(questions).lines().map(line => copy line)
-  "{lines.filter(line => not line.starts_with("Answer:")).join("\n")}\n"
-}
-
-// Three questions like those above, with their answers only in the key.
-fn paper_with_key(second: Str, key: Str) -> Text {
-  "{unanswered([fixed_at_c, second, fixed_at_a])}Answer Key\n{key}\n"
 }
 
 fn expect_key_rewritten(before: Str, after: Str) {
@@ -864,10 +818,6 @@ test "a later list isn't reordered in place of the options" with scenarios {
     "can't put question 1 at D: it's unclear where its options or its solution end",
   )
 }
-
-const floats = "[fixed] Which floats?|Lead|Gold|Cork|Tin|C"
-const conducts = "Which conducts?|Wood|Glass|Iron|Rubber|C"
-const is_a_gas = "[fixed] Which is a gas?|Salt|Sand|Argon|Wax|C"
 
 test "a key in blocks is refused, with its line" with scenarios {
   (key, line) = each(
