@@ -64,7 +64,7 @@ test "an address in a solution is saved as it was, and the letters beside it fol
   expect moved(paper(options, 2, solution), 0) == paper(options, 0, solution)
 }
 
-test "so is a file name of an unknown kind, though its option stays" {
+test "a file name of an unknown kind is saved as it was, and its option stays" {
   name = each("option-c.zqx", "option(c).png", "why-option-C.z7")
   expect possible(paper(["Red", "Tan", "Blue", "Pink"], 2, "See {name} too.")) == "C"
 }
@@ -79,11 +79,11 @@ test "options that are only a picture's labels stay, in whatever order they are"
   expect possible(paper(options, 2)) == "C"
 }
 
-test "one that names its own letter stays, and the others still move" {
+test "an option that names its own letter stays, and the others still move" {
   expect possible(paper(["Red", "Option B", "Blue", "Pink"], 2)) == "ACD"
 }
 
-test "one that names an option that names others is still rewritten" {
+test "an option that names one that names others is still rewritten" {
   expect moved(paper(["Red", "Tan", "Options A and B", "All but option C"], 2), 0)
     == paper(["Red", "Tan", "Options B and C", "All but option A"], 0)
 }

@@ -56,7 +56,7 @@ test "the lines under an entry are its solution, up to the next entry" {
   expect_rewritten(key.replace("\n", each("\n", "\r\n")))
 }
 
-test "so is the text after a bracketed letter or a spaced hyphen" {
+test "the text after an entry's bracketed letter or spaced hyphen is its solution" {
   style = each(Style.all)
   (answer, gap) = each(("(#)", " "), ("**[#]**", ": "), ("(#)", " - "), ("#", " - "))
   solution = each(
@@ -75,7 +75,7 @@ test "an entry with no single letter may be explained too" {
   expect possible("1. C\n{entry}\nOption B fails.\n3. A") == "ABC ABC"
 }
 
-test "a line that's only entries means what it did" {
+test "a line that's only entries has no solution on it, even with brackets or hyphens" {
   expect_rewritten(each("1. (C) 2. (#) 3. (A)", "1 - C - 2 - # - 3 - A", "1 (C) 2 (#)\n3. (A)"))
   expect possible(each("1. (C) 3. (A)\n2. (A) (C)", "1. (C) 3. (A)\n2. A - C")) == "ABC ABC"
   expect possible(each("1. (C) 2. bonus 3. (A)", "1. (A) (C) 2. B\n3. A")) == "ABC ABC"
@@ -153,7 +153,7 @@ test "a quantity doesn't take the rest of a solution to a question that isn't co
   expect possible(each("1. 42\n2. C\n1 N\nB gives 5.", "1 A\n2 C\n1 N\n1. So B fails.")) == "AC"
 }
 
-test "nor is a solution rewritten past what may be another question's entry" {
+test "a solution isn't rewritten past what may be another question's entry" {
   expect possible("1 A - 3 moles react.\n2. C\n3 A\nOption B fails.") == "ABC AC"
 }
 
@@ -175,7 +175,7 @@ test "working with no letter in it is only working, if the key gives that questi
   expect_rewritten("1. C\n3. A\n{entry}{working}\nOption % fails.")
 }
 
-test "that letter may be on a line with several entries" {
+test "working is only working if a line with several entries gives that question a letter" {
   expect_rewritten("1-C, 3-A\n2. #\n{each("= 3 m/s", "3. Add them")}\nOption % fails.")
 }
 
@@ -185,7 +185,7 @@ test "working is still an entry if the key gives that question no letter" {
   expect possible("1. C\n= 3 N\n2. C\n3. bonus\nOption B fails.") == "ABC AC"
 }
 
-test "so is working with a letter in it, which keeps its solution's letters in place" {
+test "working with a letter in it is still an entry, and keeps its solution's letters in place" {
   gap = each("\n", " ")
   expect possible("1. C\n2. (C){gap}3 moles react, so option B fails.\n3. A") == "ABC AC"
   expect possible("1. C\n2. C\n= 3 A, C\n3. A") == "ABC C"
@@ -309,12 +309,12 @@ test "an entry with a hyphen reads as in the key, under any heading that promise
   expect reading_under(heading, entries) == wanted
 }
 
-test "it has to agree with the key there too, but other text before a hyphen is no answer" {
+test "an entry with a hyphen has to agree with the key, but other text before one is no answer" {
   expect possible("2. C\nAnswers and Explanations\n2. B - Glass") fails Problem { .. }
   text = each("Iron - a metal", "x + y - z", "a + b - z", "A-level work")
   expect possible("2. C\nAnswers and Explanations\n2. {text}").has('C')
 }
 
-test "under \"Solutions\", such a letter may be a formula's, and is only unclear" {
+test "under \"Solutions\", a letter before a hyphen may be a formula's, and is only unclear" {
   expect possible("2. C\nSolutions\n2. A - x = 5") == "BC"
 }

@@ -81,7 +81,7 @@ test "an entry under another section's title isn't taken for the section above" 
   expect answers_in("{top}\nSection A\n1. (B)\n{other}\n2. (B)") == "A1=B A2=B"
 }
 
-test "nor is one whose heading was left out" {
+test "an entry whose heading was left out isn't taken for the section above" {
   twice = "Section A\n1-B, 2-C\n1. B\n2. C\n"
   expect refusal_of("Key\n{twice}{each("", "Section C\n1. A")}")
     .starts_with("31: question 1 is answered twice")

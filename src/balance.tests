@@ -28,7 +28,7 @@ test "an option stays below those it mentions when the limits allow" {
   expect not balanced.any(asked => asked.looks_ahead())
 }
 
-test "it moves above them when nothing else balances the paper" {
+test "an option moves above those it mentions when nothing else balances the paper" {
   balanced = balance(List.filled(4, with_both()), even, each(0..10))
   expect imbalance_of(balanced, even).is_zero()
   expect balanced.count(asked => asked.looks_ahead()) == 1
@@ -50,28 +50,28 @@ test "a set question gets its letter, and the others are balanced around it" {
   expect key[1] == place and key.sorted() == [0, 1, 2, 3]
 }
 
-test "it keeps that letter even if another would help" {
+test "a set question keeps its letter even if another would help" {
   expect key_of(balance([set_to(0), set_to(0), set_to(2), set_to(2)], even, 0)) == [0, 0, 2, 2]
 }
 
-test "it may go above the options that it mentions" {
+test "a set answer may put an option above those that it mentions" {
   balanced = balance([set_to(3, with_both()), answered_c()], even, 0)
   expect balanced[0].answer == 3 and balanced[0].looks_ahead()
 }
 
-test "it can't make a move that the balancing couldn't" {
+test "a setting can't make a move that the balancing couldn't" {
   fixed = Question { ..answered_c(), is_fixed: true }
   expect balance([set_to(0, fixed), answered_c()], even, 0) fails Unsettable { clash: :held(0), .. }
   expect balance([set_to(4), answered_c()], even, 0) fails Unsettable { clash: :held(4), .. }
   expect balance([set_to(2, fixed), answered_c()], even, 0)[0].answer == 2
 }
 
-test "it can't change questions that are within the limits" {
+test "a setting can't change questions that are within the limits" {
   expect balance([set_to(0)], even, 0) fails Unsettable { clash: :already_within, .. }
   expect balance([set_to(2)], even, 0) == [set_to(2)]
 }
 
-test "it can't leave them further from the limits, unless the others make up for it" {
+test "a setting can't leave a key further from the limits, unless the others make up for it" {
   at_a = Question { ..answered_c(), answer: 0 }
   expect balance([set_to(2), set_to(2), set_to(2, at_a)], even, 0) fails Unsettable {
     clash: :further_from_limits,

@@ -201,13 +201,15 @@ table Opening | text: Str {
   case_study  | "CASE STUDY 2\n"
 }
 
-test "so does one after an answer, if it opens like directions or a passage" (saying: Saying) {
+test "a paragraph after an answer covers later questions if it opens like directions" (
+  saying: Saying,
+) {
   paper = paper_around(each(Opening.all).text + saying.text, is_inline: true)
   expect last_two(paper) == last_two(paper_around("Directions: {saying.text}", is_inline: true))
   expect reader.read_paper(paper).questions[1].solution_mentions.is_empty()
 }
 
-test "it may be a solution all the same, so its letters hold the question above" {
+test "a paragraph after an answer may be its solution, so its letters hold that question" {
   text = each("Direction: north. Hence (B).", "Study the graph. B gives 5.")
   expect reader.read_paper(paper_around(text, is_inline: true)).questions[1].possible_answers()
     == [0, 2, 3]
@@ -227,7 +229,7 @@ test "a paragraph doesn't end the directions above it" {
     == ["ABC 2", "ABC 2"]
 }
 
-test "one under a question with no options covers them too" {
+test "a paragraph under a question with no options covers those under it" {
   expect last_two(paper_around(Saying.marking.text, is_inline: false, second: "Say how."))
     == ["ABC 2", "ABC 2"]
 }

@@ -95,7 +95,7 @@ test "a copyright line is saved as it was too" (case: Case, setting: Setting) {
   expect_kept(review + footer, 2, case, setting)
 }
 
-test "wordings like those still name options" (labels: Case) {
+test "wordings that only look like citations still name options" (labels: Case) {
   setting = Setting { site: each(Site.solution, :key, :solutions), labels }
   text = each(
     "Ans. ($)",
@@ -113,7 +113,7 @@ test "wordings like those still name options" (labels: Case) {
   expect moved(setting.paper(text, 2), 0) == setting.paper(text, 0)
 }
 
-test "so does an entry whose number is in brackets" {
+test "an entry whose number is in brackets still names an option" {
   key = each("(1) ($)", "(1) ($) It is blue.", "(1) ($)\nHence ($).")
   paper = "1. Why?\n(a) #\n(b) Tan\n(c) %\nAnswer Key\n{key}"
   expect moved(paper.replace("#", "Red").replace("%", "Blue").replace("$", "c"), 0)

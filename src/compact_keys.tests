@@ -65,24 +65,27 @@ test "a key with ranges of numbers is refused at its first one" (
   expect_refused_under(questions(picks, is_answered) + heading, key)
 }
 
-test "so is one whose letters are under its range" (picks: Picks, letters: Letters) {
+test "a key whose letters are under its range is refused" (picks: Picks, letters: Letters) {
   key = "1-{picks.size}:\n{letters.of(picks)}"
   expect_refused_under("{questions(picks, each(true, false))}Answer Key\n", key)
   expect reader.read_paper("{questions(picks)}Answers and Explanations\n{key}") fails Problem { .. }
 }
 
-test "so is one that follows ordinary entries, or isn't just a letter for each question" {
+test "a block is refused after ordinary entries, or without just a letter for each question" {
   key = each("2-4: C C C", "2-4: C", "2-4: C C", "2-4: C, bonus, C", "2-4: 42 C C", "2, 3, 4: CCC")
   expect_refused_under("{questions([2, 2, 2, 2])}Answer Key\n1. C\n", key)
 }
 
-test "so is one under no known heading" (picks: Picks, letters: Letters) {
+test "a key in blocks under no known heading is refused" (picks: Picks, letters: Letters) {
   key = "{each("", "Quick check ")}{Range.colon.of(1, picks.size)}{letters.of(picks)}\n\n"
   expect_refused_under(questions(picks) + each("", "Solutions\n1. So.\n"), key)
   expect_refused_under("Test 4\n", key + questions(picks))
 }
 
-test "so is one with no numbers, in its heading or under it" (picks: Picks, letters: Letters) {
+test "a key with no numbers is refused, in its heading or under it" (
+  picks: Picks,
+  letters: Letters,
+) {
   (above, lead) = each(
     ("", "Answer Key: "),
     ("", "## ANSWER KEY - "),
@@ -96,16 +99,16 @@ test "so is one with no numbers, in its heading or under it" (picks: Picks, lett
   expect_refused_under(questions(picks) + above, lead + letters.of(picks))
 }
 
-test "so is one with a remark in brackets after it" {
+test "a key with no numbers is refused with a remark in brackets after it" {
   expect_refused_under(questions([2, 2, 2]), "Answer Key: CCC {each("(Physics)", "[Set A]")}")
 }
 
-test "even if it's the only key, or disagrees with the other answers" {
+test "a key with no numbers is refused even if it's the only key, or disagrees with the answers" {
   paper = questions([2, 2, 2], is_answered: each(true, false))
   expect_refused_under("{paper}Answer Key\n", each("CAB", "CCC", "CABDC ABD\n1. C"))
 }
 
-test "a title, a number or some working isn't mistaken for one" {
+test "a title, a number or some working isn't mistaken for a key in blocks" {
   ending = each(
     "Answer Key: DC Circuits\n1. C",
     "Answer Key (BCA)\n1. C",

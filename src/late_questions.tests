@@ -21,7 +21,7 @@ test "a question after the key is refused, however the key is written" {
   expect_refused("{written}{heading}@{asked}{options}2. Why?{options}{each("", key)}")
 }
 
-test "it may be numbered and laid out in any way that a question can" {
+test "a question after the key is refused however it's numbered and laid out" {
   start = each("1.", "1)", "**1.**", "### 1.", "Q1", "  Question 1:")
   rest = each(
     " The unit is\nthe{options}Answer: C",
@@ -34,7 +34,7 @@ test "it may be numbered and laid out in any way that a question can" {
   expect_refused("{key}\n@Q1. Pick one.\n1. This\n2. That{options}")
 }
 
-test "one with a question mark may be set in other ways too" {
+test "a question after the key with a question mark is refused in looser layouts too" {
   start = each("    1.", "(1)", "1", "Q-1", "No. 1")
   expect_refused("{key}@{start} Which?{each(options, "\n\n- (A) x (B) y", " (a) x (b) y")}")
 }
@@ -48,7 +48,7 @@ test "a question among the entries is refused" {
   expect_refused("{key}@1. The unit is{options}1. C")
 }
 
-test "so is a second paper with the same sections" {
+test "a second paper with the same sections is refused" {
   sections = "Section A\n{questions}Section B\n{questions}"
   expect_refused(
     "Key\nSection A\n1. C\nSection B\n1. C\n\nSection A\n@1. Pick 2{options}",
@@ -95,12 +95,12 @@ test "a question after the solutions is refused, however they're numbered" {
   )
 }
 
-test "so is one that could pass for a solution, or that's above the first" {
+test "a question that could pass for a solution, or is above the first one, is refused" {
   expect_refused("{key}Solutions\n{each("", "1. So.\n")}@2. Which is a metal?{options}")
   expect_refused("{key}Solutions\n@1. The unit is{options}Sol. 1 So.")
 }
 
-test "so is a further section, with a key of its own" {
+test "a further section after the solutions is refused, with a key of its own" {
   sections = "Section A\n{questions}Section B\n{questions}"
   ending = "Solutions\nSection B\n{each("1.", "Sol. 1")} (C)\n\nSection C\n@1. The unit is{options}"
   expect_refused("{ending}Key\nSection C\n1. C", sections)

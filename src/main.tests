@@ -308,7 +308,7 @@ test "an explanation under an entry in the key is rewritten" with scenarios {
   )
 }
 
-test "so is one on the entry's own line" with scenarios {
+test "an explanation on an entry's own line is rewritten" with scenarios {
   expect_key_rewritten(
     "1. C - The sky is blue.\n2. (C) Iron has free electrons, unlike option B.\n3. A",
     "1. C - The sky is blue.\n2. (B) Iron has free electrons, unlike option C.\n3. A",
@@ -322,7 +322,7 @@ test "working that reads like another question's answer holds nothing back" with
   )
 }
 
-test "one under several entries is refused, with its line" with scenarios {
+test "an explanation under several entries is refused, with its line" with scenarios {
   text = paper_with_key(iron_at_c, "1-C, 2-C, 3-A\nExplanation: Option C is right.")
   with_paper(text, () => {
     expect run_command("--max-run 1 paper") == refusal(
@@ -635,7 +635,7 @@ test "a set question is listed as held back, whether or not it moved" with scena
   })
 }
 
-test "one that already has its letter stays there" with scenarios {
+test "a set question that already has its letter stays there" with scenarios {
   expect_held_back(
     [fixed_at_c, iron_at_c],
     "--max-run 1 --set 1=C,2=C paper",
@@ -684,7 +684,8 @@ test "a setting that can't be read is an error" with scenarios {
   expect_unset(paper_with("CCCCC"), "--set {set}", message)
 }
 
-test "so is one for no single counted question, or with no single letter" with scenarios {
+test "a setting for no single counted question, or with no single letter, is an error"
+    with scenarios {
   (set, message) = each(
     ("9=A", "9 at A: there's no such question"),
     ("A:4=A", "4 of section A at A: there's no such question"),
@@ -723,7 +724,7 @@ test "a setting can't move what has to stay" with scenarios {
   )
 }
 
-test "nor can it change a paper or a section that's within the limits" with scenarios {
+test "a setting can't change a paper or a section that's within the limits" with scenarios {
   (args, group) = each(("", "paper"), (" --max-run 1 --by-section", "section"))
   expect_unset(
     two_sections(iron_at_c, force_at_d),
@@ -732,7 +733,7 @@ test "nor can it change a paper or a section that's within the limits" with scen
   )
 }
 
-test "nor leave it further from them" with scenarios {
+test "a setting can't leave a paper further from the limits" with scenarios {
   expect_unset(
     paper_of([fixed_at_c, fixed_at_c, iron_at_b, force_at_d]),
     "--max-run 1 --set 3=C,4=C",

@@ -75,7 +75,7 @@ test "a section starts at its heading" {
     == "A1 2 B3"
 }
 
-test "so does one under a question with no options" {
+test "a section starts at a heading under a question with no options" {
   expect shape("1. How many?\n{each("", "Answer: 4\n")}Section B\n2. Why?{options}") == "1 B2"
 }
 
@@ -91,7 +91,7 @@ test "a line between a question's number and its last option isn't a heading" {
   expect shape("Section A\n1.{asked}2. Why?{options}") == "A1 2"
 }
 
-test "nor is one with no question of its own" {
+test "a heading with no question of its own starts no section" {
   expect shape(
     "Part I\nSection A\n1. Why?{options}\nPart II\nSection B\n2. Why?{options}\nPart III"
   ) == "A1 B2"
@@ -103,7 +103,7 @@ test "numbers may start again at a heading" {
     == "A1 2 B1"
 }
 
-test "then every question needs a section, and every section its own name" {
+test "if the numbers start again, each question needs a section, and each section its own name" {
   expect outline("1. Why?{options}Section B\n1. Why?{options}") fails Problem { at: 2, .. }
   twice = "Section A\n1. Why?{options}{each("section a", "Part A")}\n"
   expect outline("{twice}1. Why?{options}") fails Problem { at: 30, .. }

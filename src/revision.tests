@@ -295,7 +295,10 @@ fn other_bytes(text: Str) -> List<u8> {
   text.bytes.filter(byte => byte.lower_ascii() is not 'a'..='e').sorted()
 }
 
-test "so is a damaged paper in sections" (edits: List<(u16, Damage)>, by_section: Bool) {
+test "a damaged paper in sections is refused, or balanced with nothing lost" (
+  edits: List<(u16, Damage)>,
+  by_section: Bool,
+) {
   specs = Kind.all.map(kind => Spec { kind, pick: 0 })
   var text = print_sections([specs, specs], (specs + specs).map(spec => spec.options()), true)
   for (position, damage) in edits.first_items(3) {

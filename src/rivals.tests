@@ -46,12 +46,12 @@ test "neither list moves if either could be the options" (lead: Lead, later: Lat
   expect possible("1. Which?\n{options}\n{lead.text}{list}\n{ending}") == "C"
 }
 
-test "nor if the first runs down two columns" {
+test "neither list moves if the first runs down two columns" {
   later = Labels.small.list(materials, :small)
   expect possible("1. Which?\n(A) w  (C) y\n(B) x  (D) z\nBonus:\n{later}\nAnswer: C") == "C"
 }
 
-test "nor if the second only names its own items, or is about something else" {
+test "neither list moves if the second only names its own items, or is about something else" {
   (first, second) = (each(Labels.all), each(Labels.all))
   rest = each(
     "{each("Why the others fail:", "Bonus")}\n{second.list(["#0 is dry", "#1 is clear", "No"], first)}",
@@ -83,7 +83,7 @@ test "a second list that uses two of the first's labels is the options, and move
   expect moved(before, 1) == "{stem}{second.list(items, first)}\nAnswer: b"
 }
 
-test "so it is in the same case, or under small labels" {
+test "a second list that uses the first's labels moves in the same case, or under small labels" {
   (first, second) = each((Labels.stop, Labels.brackets), (:small, :brackets), (:small_stop, :small))
   list = second.list(Codes.ordered.items.split('|').list(), first)
   expect possible("1. Put in order.\n{first.list(materials, first)}\n{list}\nAnswer: C") == "ABCD"

@@ -40,7 +40,7 @@ test "a number in directions means that section's question" {
   expect held("A3", "\nDirections for question 2: Mark (D).") == "- D D - - -"
 }
 
-test "above the first section, it means that number in every section" {
+test "a number in directions above the first section means that number in every section" {
   expect held("top", "Directions for question 2: Mark (D).{each("", "\n")}") == "- D - - D -"
 }
 
@@ -76,11 +76,11 @@ test "text that names another section covers that number in every section" {
     == [false, true, false, true, true, false]
 }
 
-test "that includes the number of its own question" {
+test "text that names another section covers its own question's number there too" {
   expect held("B2", "Option D of Q2 in Art is similar.") == "- D - - D -"
 }
 
-test "naming its own section, or one that isn't there, doesn't" {
+test "text that names its own section, or one that isn't there, covers no other section" {
   own = each("Section B", "this section", "Physics", "Section Z", "the art of it")
   expect held("B", "For question 2 in {own}, mark (D) in a tie.") == "- - - - D -"
 }
@@ -98,7 +98,7 @@ test "where the numbers go on rising, --by-section ends a solution at a heading"
   expect held_in(rising + ending, by_section: true) == "- - - - - -"
 }
 
-test "but the text under it may be a step of that solution, so its letters stay" {
+test "text under a heading may be a step of the solution above it, so its letters stay" {
   rising = paper_with([("B", "So option D fails.")], second_starts_at: 4)
   expect held_in(rising, by_section: true) == "- - D D D D"
   ending = "Solutions\n3. So.\nSection B\nOption D fails.\n4. So."
@@ -143,7 +143,7 @@ test "a section's name holds no option, wherever its heading is" (
   expect held_in(paper, by_section) == "- -"
 }
 
-test "a letter that only looks like such a name still holds its option" {
+test "a letter that only looks like a section's name still holds its option" {
   rising = paper_with([], second_starts_at: 4)
   expect held_in("{rising}Solutions\n3. So.\n{each("Part D: the anode", "Section D fails.")}")
     == "- - D - - -"

@@ -47,12 +47,15 @@ test "an option that speaks of the others stays last" {
   expect with_last(each(phrases(like_none_of_the_above))) == "ABC"
 }
 
-test "it stays last even where more is held back than has to be" {
+test "an option that speaks of the others stays last even where too much is held back" {
   expect with_last(each("Each of the above", "Every one of the above")) == "C"
   expect with_last("N.O.T.A.") == "BC"
 }
 
-test "it stays last whatever it calls them" (noun: Invented, adjective: Invented) {
+test "an option that speaks of the others stays last whatever it calls them" (
+  noun: Invented,
+  adjective: Invented,
+) {
   wording = each(
     phrases(
       "None of the # above | All the # listed | None of the given # | No # above is # | Any of the # given above | In none of these #"
@@ -68,7 +71,7 @@ const nothing_to_mend = """
   No change required | No substitution required | No replacement is needed | Needs no improvement
   """
 
-test "so does one that says that the sentence is right as it is, however it's set" {
+test "an option that calls the sentence right as it is stays last, however it's set" {
   wording = each("#", "#.", "**#**", "<i>#</i>").replace("#", each(phrases(nothing_to_mend)))
   expect with_last(each(wording, wording.lower_ascii(), wording.upper_ascii())) == "ABC"
 }
@@ -201,23 +204,25 @@ const remarks_in_the_labels_case = """
   Eliminate # first. | Students pick # often. | Mark # straight away. | Only # fit. | Option# is right.
   """
 
-test "nor does one in the labels' case, with less to go by" {
+test "a letter in the labels' case never goes stale, even with little to go by" {
   set_time_limit(120s)
   case = each(Case.all)
   expect_never_stale(each(phrases(remarks_in_the_labels_case)), case, case)
 }
 
-test "nor does such a capital beside small labels" {
+test "a capital with little to go by never goes stale beside small labels" {
   set_time_limit(120s)
   expect_never_stale(each(phrases(remarks_in_the_labels_case)), :capital, :small)
 }
 
-test "nor does a capital that opens a sentence, if no article could stand there" (word: Invented) {
+test "a capital that opens a sentence never goes stale, if no article could stand there" (
+  word: Invented,
+) {
   wording = each("# @ the sign.", "# @ its mass.", "# Zq@ sinks.", "#\n@ sinks.", "#\t@ sinks.")
   expect_never_stale(wording.replace("@", word.text()), :capital, each(Case.all))
 }
 
-test "nor does a capital between any two words" (before: Invented, after: Invented) {
+test "a capital between any two words never goes stale" (before: Invented, after: Invented) {
   expect_never_stale("{before.text()} # {after.text()}.", :capital, each(Case.all))
 }
 
@@ -371,7 +376,10 @@ test "digits inside a name hold nothing back" (values: Values, word: Invented) {
   expect among(options.join(";"), 'B') == "ABCDE"[..options.size]
 }
 
-test "but any other number beside a hyphen stays in order" (values: Values, word: Invented) {
+test "a number beside a hyphen that isn't inside a name stays in order" (
+  values: Values,
+  word: Invented,
+) {
   wording =
     each(phrases("@-# | #-@ | @ #-@ | @-# @ | @-#- @ | @-#-5 | # g of @-2-ene | @-2-ene, # g"))
   options = values.sorted().map(value => {
