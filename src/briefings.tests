@@ -1,3 +1,5 @@
+// Tries what text above some questions says of their options, and which of them it covers, which
+// directions.stet decides.
 import ./helpers { invented_word, possible, possible_for, possible_in_each }
 import ./reader
 
